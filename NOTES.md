@@ -1,0 +1,15 @@
+# Notes
+
+## Open questions about the spec
+- **Which slots count as processor waits?** Here, every slot in which the processor wants memory and doesn't get it, whoever has the slot. Counting only the copier's slots would let the processor wait longer, so this reading keeps the promise of both.
+- **What if video and sound reserve the same slot?** They can't both have it, so the plan is refused before anything runs, and the refusal names the slot.
+- **How wide is an access?** One byte.
+
+## What must always hold
+1. No slot serves two accesses.
+2. Video and sound get every slot that they reserved, and no other, whatever the copier and the processor want.
+3. Once the processor has waited as long as a polite copier promised, the copier takes no slot until the processor has had one.
+4. Every read sees exactly the writes from earlier slots.
+5. No slot goes unused while the copier or the processor wants one.
+6. Skipping ahead changes nothing: the answer is the one that stepping through each slot gives.
+7. A plan that can't be carried out is refused with its reason, and never half run.
