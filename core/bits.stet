@@ -1,0 +1,54 @@
+// Masks of 64 slots, in which the lowest bit is the earliest slot.
+
+pub const word_size = 64
+
+// combs[n - 1] has every nth bit set, starting with the lowest.
+const combs: List<u64> = List.filled_by(word_size, index => comb(index + 1))
+
+// Returns the mask of the slots before `end`, which may be past the word's last slot.
+pub inline fn before(end: Int) -> u64 {
+  require end >= 0
+  claim every slot in 0..64 { has_bit(result, slot) == (slot < end) } by bits
+
+  if end >= word_size { u64.max_value() } else { (u64(1) << end) - 1 }
+}
+
+// Returns the first `count` slots of a mask, or all of them if it has fewer.
+pub inline fn earliest(mask: u64, count: Int) -> u64 {
+  require count >= 0
+
+  if count >= word_size or count >= mask.count_ones() { return mask }
+  var later = mask
+  for _ in 0..count { later &= later -% 1 }
+  mask & ~later
+}
+
+// Returns the slots that a unit gets if it takes the first free one, and after each access the
+// first free one that's at least `period` slots later.
+pub inline fn paced(free: u64, period: Int) -> u64 {
+  require period >= 1
+
+  if period == 1 { return free }
+  teeth = combs[min(period, word_size) - 1]
+
+  // Each pass deals all the accesses up to the next stall, so a word with no stall takes one.
+  var remaining = free, taken: u64 = 0
+  while remaining != 0 {
+    wanted = teeth <<% remaining.trailing_zeros()
+    stalls = wanted & ~remaining
+    before_stall = (stalls -% 1) & ~stalls
+    taken |= wanted & before_stall
+    remaining &= ~before_stall
+  }
+
+  taken
+}
+
+fn comb(period: Int) -> u64 {
+  var mask: u64 = 0
+  for slot in 0..word_size {
+    if slot % period == 0 { mask |= u64(1) << slot }
+  }
+
+  mask
+}
