@@ -2,6 +2,9 @@
 
 pub module
 
+import ./core/chart
 import ./core/slots
 
 pub type Slots = slots.Slots
+pub type Chart = chart.Chart
+pub type Unit = chart.Unit

@@ -1,0 +1,99 @@
+// Records which unit has each slot of a run. Slots are numbered from the start of the run, so a
+// line can begin anywhere in a word.
+import ./bits { word_size }
+
+pub table Unit | symbol: Str {
+  video        | "V"
+  sound        | "S"
+  copier       | "c"
+  processor    | "p"
+}
+
+// The owners of 64 slots, as a mask for each unit.
+internal type Word { video: u64 = 0, sound: u64 = 0, copier: u64 = 0, processor: u64 = 0 }
+
+pub type Chart { pub readonly line_slots: Size, pub readonly lines: Size, words: List<Word> }
+
+internal inline fn Word.mask(self, unit: Unit) -> u64 {
+  match unit {
+    :video => @video
+    :sound => @sound
+    :copier => @copier
+    :processor => @processor
+  }
+}
+
+internal inline fn Word.free(self) -> u64 { ~(@video | @sound | @copier | @processor) }
+
+inline fn Word.grant(edit self, unit: Unit, slots: u64) {
+  require slots & ~@free() == 0
+
+  match unit {
+    :video => @video |= slots
+    :sound => @sound |= slots
+    :copier => @copier |= slots
+    :processor => @processor |= slots
+  }
+}
+
+// Returns a chart in which every slot is free.
+internal fn Chart.new(line_slots: Size, lines: Size) -> Chart {
+  Chart { line_slots, lines, words: List.filled((line_slots * lines).ceil_div(word_size), Word {}) }
+}
+
+// Returns the number of slots in the run.
+pub inline fn Chart.size(self) -> Size { @line_slots * @lines }
+
+// Returns the unit that a slot served, or none if it was idle.
+pub inline fn Chart.owner(self, slot: Size) -> Unit? {
+  require slot < @size()
+
+  word = @words[slot / word_size]
+  bit = u64(1) << (slot % word_size)
+  if word.video & bit != 0 { return :video }
+  if word.sound & bit != 0 { return :sound }
+  if word.copier & bit != 0 { return :copier }
+  if word.processor & bit != 0 { return :processor }
+  none
+}
+
+// Returns how many slots a unit had in the whole run.
+pub fn Chart.total(self, unit: Unit) -> Size { @words.sum(word => word.mask(unit).count_ones()) }
+
+// Returns how many slots a unit had, from `start` up to but not including `end`.
+pub inline fn Chart.count(self, unit: Unit, start: Size, end: Size) -> Size {
+  require start <= end <= @size()
+
+  var count = 0
+  for index in start / word_size..end.ceil_div(word_size) {
+    count += (@words[index].mask(unit) & window(index, start, end)).count_ones()
+  }
+
+  count
+}
+
+// Draws a line with a letter for each slot: V for video, S for sound, c for the copier, p for the
+// processor and a period for nobody.
+pub fn Chart.line_text(self, line: Size) -> Text {
+  require line < @lines
+
+  var text = ""
+  for slot in line * @line_slots..(line + 1) * @line_slots {
+    text.add(@owner(slot)?.symbol else ".")
+  }
+
+  text
+}
+
+internal inline fn Chart.free(self, index: Size) -> u64 { @words[index].free() }
+
+// Gives a unit some of the free slots in one word.
+internal inline fn Chart.grant(edit self, unit: Unit, index: Size, slots: u64) {
+  @words[index].grant(unit, slots)
+}
+
+// Returns the mask of a word's slots from `start` up to but not including `end`.
+internal inline fn window(index: Size, start: Int, end: Int) -> u64 {
+  first = index * word_size
+  bits.before(max(end - first, 0)) & ~bits.before(max(start - first, 0))
+}
