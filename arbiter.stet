@@ -3,8 +3,29 @@
 pub module
 
 import ./core/chart
+import ./core/plan
+import ./core/schedule
 import ./core/slots
 
+pub type Gap = plan.Gap
+
+pub type LineSlots = plan.LineSlots
+
+// What goes in.
+pub type Plan = plan.Plan
+pub type Band = plan.Band
+pub type Sample = plan.Sample
 pub type Slots = slots.Slots
+
+// What comes out.
+pub type Schedule = schedule.Schedule
 pub type Chart = chart.Chart
 pub type Unit = chart.Unit
+
+// Why a plan is refused.
+pub type Problem = plan.Problem
+pub type Job = plan.Job
+pub type Clash = plan.Clash
+
+// Decides which unit gets each slot, without touching any memory.
+pub fn deal(plan: Plan) -> Schedule fails Problem { schedule.deal(plan) }

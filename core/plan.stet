@@ -1,0 +1,55 @@
+// What a machine designer supplies, and the reasons that it may be refused.
+import ./chart { Unit }
+import ./slots { Slots }
+
+// The bytes to skip between the end of one row and the start of the next. It may be negative.
+pub type Gap = Int where -(1 << 56) <= it <= 1 << 56
+
+pub type LineSlots = Size where it >= 1
+
+// A run of `lines` lines, each of which has `line_slots` slots. A slot can move one byte.
+pub data Plan {
+  line_slots: LineSlots,
+  lines: Size,
+  video: List<Band> = [],
+  sound: List<Sample> = [],
+}
+
+// Some lines of the screen that share a mode. Each line reads one row of bytes, a byte in each of
+// `slots`. The mode changes where one band ends and another starts. Bands may also share lines, as
+// layers do, if their slots differ.
+pub data Band { first_line: Size, lines: Size, slots: Slots, address: Size, gap: Gap = 0 }
+
+// Reads a byte in each of `slots` on every line from `first_line`, until it has `size` bytes.
+// Several samples can play at once if their slots differ.
+pub data Sample { first_line: Size = 0, slots: Slots, address: Size, size: Size }
+
+// Names an item of a plan by its list and its position there.
+pub data Job { unit: Unit, index: Size }
+
+// `job` reserves a slot that an earlier job of the unit `holder` already has.
+pub data Clash { job: Job, holder: Unit, line: Size, slot: Size }
+
+pub type Problem =
+  | run_too_long
+  | below_last_line(Job)
+  | outside_line(Job)
+  | no_slots(Job)
+  | clash(Clash)
+
+Job is Shown {
+  fn text(self) -> Text { "{@unit.name} job {@index}" }
+}
+
+Problem is Shown {
+  fn text(self) -> Text {
+    match self {
+      :run_too_long => "the run has more than 2^56 slots"
+      :below_last_line(job) => "{job} goes past the run's last line"
+      :outside_line(job) => "{job} reserves a slot past the end of the line"
+      :no_slots(job) => "{job} has bytes to fetch, but reserves no slots"
+      :clash(clash) =>
+        "{clash.job} reserves slot {clash.slot} of line {clash.line}, which {clash.holder.name} has"
+    }
+  }
+}

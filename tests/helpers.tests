@@ -1,0 +1,11 @@
+import arbiter { Band, Plan, Slots }
+
+// Returns the plan's chart, with a text for each line.
+pub fn drawn(plan: Plan) -> List<Text> {
+  chart = arbiter.deal(plan).chart
+  List.filled_by(chart.lines, line => chart.line_text(line))
+}
+
+pub fn band(first_line: Size, lines: Size, slots: [Size], address: Size = 0) -> Band {
+  Band { first_line, lines, slots: Slots.of(slots), address }
+}
