@@ -15,6 +15,9 @@ pub type LineSlots = plan.LineSlots
 pub type Plan = plan.Plan
 pub type Band = plan.Band
 pub type Sample = plan.Sample
+pub type Step = plan.Step
+pub type Read = plan.Read
+pub type Write = plan.Write
 pub type Slots = slots.Slots
 
 // What comes out.

@@ -13,6 +13,7 @@ pub data Plan {
   lines: Size,
   video: List<Band> = [],
   sound: List<Sample> = [],
+  processor: List<Step> = [],
 }
 
 // Some lines of the screen that share a mode. Each line reads one row of bytes, a byte in each of
@@ -23,6 +24,17 @@ pub data Band { first_line: Size, lines: Size, slots: Slots, address: Size, gap:
 // Reads a byte in each of `slots` on every line from `first_line`, until it has `size` bytes.
 // Several samples can play at once if their slots differ.
 pub data Sample { first_line: Size = 0, slots: Slots, address: Size, size: Size }
+
+// The processor takes its steps in order, and stalls until it gets each slot that it asks for.
+pub type Step =
+  | read(Read)
+  | write(Write)
+  | work(Size)        // Spends this many slots without using memory.
+  | wait_until(Size)  // Rests until this slot of the run, unless that has passed.
+
+// Accesses to consecutive addresses. The processor works for `pause` slots before each one.
+pub data Read { address: Size, size: Size = 1, pause: Size = 0 }
+pub data Write { address: Size, bytes: List<u8>, pause: Size = 0 }
 
 // Names an item of a plan by its list and its position there.
 pub data Job { unit: Unit, index: Size }

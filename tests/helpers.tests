@@ -1,4 +1,4 @@
-import arbiter { Band, Plan, Slots }
+import arbiter { Band, Plan, Read, Slots, Step }
 
 // Returns the plan's chart, with a text for each line.
 pub fn drawn(plan: Plan) -> List<Text> {
@@ -9,3 +9,5 @@ pub fn drawn(plan: Plan) -> List<Text> {
 pub fn band(first_line: Size, lines: Size, slots: [Size], address: Size = 0) -> Band {
   Band { first_line, lines, slots: Slots.of(slots), address }
 }
+
+pub fn reads(size: Size, pause: Size = 0) -> Step { :read(Read { address: 0, size, pause }) }
