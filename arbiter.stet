@@ -15,6 +15,10 @@ pub type LineSlots = plan.LineSlots
 pub type Plan = plan.Plan
 pub type Band = plan.Band
 pub type Sample = plan.Sample
+pub type Blit = plan.Blit
+pub type Source = plan.Source
+pub type Place = plan.Place
+pub type Manner = plan.Manner
 pub type Step = plan.Step
 pub type Read = plan.Read
 pub type Write = plan.Write

@@ -92,6 +92,36 @@ internal inline fn Chart.grant(edit self, unit: Unit, index: Size, slots: u64) {
   @words[index].grant(unit, slots)
 }
 
+// Gives a unit every free slot from `start` up to but not including `end`, and returns how many.
+internal inline fn Chart.grant_rest(edit self, unit: Unit, start: Size, end: Size) -> Size {
+  var count = 0
+  for index in start / word_size..end.ceil_div(word_size) {
+    slots = @free(index) & window(index, start, end)
+    @grant(unit, index, slots)
+    count += slots.count_ones()
+  }
+
+  count
+}
+
+// Returns where the first `count` free slots from `start` end, or the run's end if it has fewer.
+internal inline fn Chart.end_of_free(self, start: Size, count: Size) -> Size {
+  require count > 0
+
+  end = @size()
+  var left = count
+  for index in start / word_size..@words.size {
+    free = @free(index) & window(index, start, end)
+    if free.count_ones() >= left {
+      return index * word_size + bits.earliest(free, left).bit_width()
+    }
+
+    left -= free.count_ones()
+  }
+
+  end
+}
+
 // Returns the mask of a word's slots from `start` up to but not including `end`.
 internal inline fn window(index: Size, start: Int, end: Int) -> u64 {
   first = index * word_size

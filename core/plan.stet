@@ -13,6 +13,7 @@ pub data Plan {
   lines: Size,
   video: List<Band> = [],
   sound: List<Sample> = [],
+  copier: List<Blit> = [],
   processor: List<Step> = [],
 }
 
@@ -24,6 +25,25 @@ pub data Band { first_line: Size, lines: Size, slots: Slots, address: Size, gap:
 // Reads a byte in each of `slots` on every line from `first_line`, until it has `size` bytes.
 // Several samples can play at once if their slots differ.
 pub data Sample { first_line: Size = 0, slots: Slots, address: Size, size: Size }
+
+// Copies or fills `rows` rows of `width` bytes, each from its lowest address up. A copied byte
+// takes a slot to read and another to write, and a filled byte takes one. The copier does its blits
+// in order, and starts each as soon as it can from the slot `not_before`.
+pub data Blit {
+  from: Source,
+  to: Place,
+  width: Size,
+  rows: Size = 1,
+  not_before: Size = 0,
+  manner: Manner = :greedy,
+}
+
+pub data Place { address: Size, gap: Gap = 0 }
+pub type Source = memory(Place) | fill(u8)
+
+// A greedy copier takes every slot that isn't reserved. A polite one leaves the next such slot to
+// the processor once that has waited for this many.
+pub type Manner = greedy | polite(Size)
 
 // The processor takes its steps in order, and stalls until it gets each slot that it asks for.
 pub type Step =
@@ -48,6 +68,18 @@ pub type Problem =
   | outside_line(Job)
   | no_slots(Job)
   | clash(Clash)
+  | blit_too_large(Job)
+
+// Returns the number of slots that it takes to move one byte.
+internal inline fn Blit.slots_per_byte(self) -> Size {
+  if @from is :fill(_) { 1 } else { 2 }
+}
+
+// Returns the number of slots that the whole blit takes, or none if no run is that long.
+internal fn Blit.accesses(self) -> Size? {
+  bytes = try Size.of(try @width.checked_mul(@rows))
+  Size.of(bytes * @slots_per_byte())
+}
 
 Job is Shown {
   fn text(self) -> Text { "{@unit.name} job {@index}" }
@@ -60,6 +92,7 @@ Problem is Shown {
       :below_last_line(job) => "{job} goes past the run's last line"
       :outside_line(job) => "{job} reserves a slot past the end of the line"
       :no_slots(job) => "{job} has bytes to fetch, but reserves no slots"
+      :blit_too_large(job) => "{job} needs more than 2^56 slots"
       :clash(clash) =>
         "{clash.job} reserves slot {clash.slot} of line {clash.line}, which {clash.holder.name} has"
     }

@@ -26,15 +26,17 @@ pub fn Processor.new(steps: [Step], run_end: Size) -> Processor {
 }
 
 // Gives the processor the free slots that it asks for, from `start` up to but not including `end`.
-pub fn Processor.take_slots(edit self, edit chart: Chart, start: Size, end: Size) {
+// It passes up those that come before it has waited for `delay`, as they're the copier's.
+pub fn Processor.take_slots(edit self, edit chart: Chart, start: Size, end: Size, delay: Size) {
   var now: Int = start
   while @left > 0 {
-    now = max(now, @asks_at)
+    now = max(now, @asks_at + delay)
     if now >= end { return }
 
     index = now / word_size
     free = chart.free(index) & window(index, now, end)
-    slots = bits.earliest(if @left == 1 { free } else { bits.paced(free, @pause + 1) }, @left)
+    slots =
+      bits.earliest(if @left == 1 { free } else { bits.paced(free, @pause + delay + 1) }, @left)
     if slots != 0 {
       chart.grant(:processor, index, slots)
       if @record(slots.count_ones(), index * word_size + slots.bit_width()) { continue }
