@@ -2,6 +2,7 @@
 
 pub module
 
+import ./access/machine
 import ./core/chart
 import ./core/plan
 import ./core/schedule
@@ -25,6 +26,7 @@ pub type Write = plan.Write
 pub type Slots = slots.Slots
 
 // What comes out.
+pub type Outcome = machine.Outcome
 pub type Schedule = schedule.Schedule
 pub type Chart = chart.Chart
 pub type Unit = chart.Unit
@@ -36,3 +38,6 @@ pub type Clash = plan.Clash
 
 // Decides which unit gets each slot, without touching any memory.
 pub fn deal(plan: Plan) -> Schedule fails Problem { schedule.deal(plan) }
+
+// Deals out the slots, and makes each read and write of `memory` in its slot.
+pub fn run(plan: Plan, take memory: List<u8>) -> Outcome fails Problem { machine.run(plan, memory) }

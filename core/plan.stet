@@ -69,6 +69,7 @@ pub type Problem =
   | no_slots(Job)
   | clash(Clash)
   | blit_too_large(Job)
+  | outside_memory(Job)
 
 // Returns the number of slots that it takes to move one byte.
 internal inline fn Blit.slots_per_byte(self) -> Size {
@@ -93,6 +94,7 @@ Problem is Shown {
       :outside_line(job) => "{job} reserves a slot past the end of the line"
       :no_slots(job) => "{job} has bytes to fetch, but reserves no slots"
       :blit_too_large(job) => "{job} needs more than 2^56 slots"
+      :outside_memory(job) => "{job} reaches outside the memory"
       :clash(clash) =>
         "{clash.job} reserves slot {clash.slot} of line {clash.line}, which {clash.holder.name} has"
     }

@@ -1,0 +1,79 @@
+// Carries out the copier's reads and writes.
+import ../core/plan { Blit, Place }
+
+// The copier is at a row and a column of the blit at `index`.
+pub type Copier {
+  blits: [Blit],
+  index: Size = 0,
+  row: Size = 0,
+  column: Size = 0,
+
+  // A byte that has been read, and will be written in the copier's next slot.
+  held: u8? = none,
+}
+
+pub fn Copier.new(blits: [Blit]) -> Copier { Copier { blits } }
+
+// Makes the copier's next `count` accesses, with no other unit's in between.
+pub fn Copier.advance(edit self, edit memory: [u8], count: Size) {
+  var left = count
+  while left > 0 {
+    blit = @blits[@index]
+    if @row == blit.rows or blit.width == 0 {
+      @index += 1
+      @row = 0
+      continue
+    }
+
+    left -= @advance_in_row(edit memory, blit, left)
+    if @column == blit.width {
+      @row += 1
+      @column = 0
+    }
+  }
+}
+
+// Makes at least one access and at most `limit`, and returns how many.
+inline fn Copier.advance_in_row(edit self, edit memory: [u8], blit: Blit, limit: Size) -> Size {
+  to = row_start(blit.to, blit.width, @row) + @column
+  match blit.from {
+    :fill(byte) => {
+      size = min(limit, blit.width - @column)
+      memory[to..to + size].fill(byte)
+      @column += size
+      size
+    }
+    :memory(place) => {
+      if @held.take() is some(byte) {
+        memory[to] = byte
+        @column += 1
+        return 1
+      }
+
+      from = row_start(place, blit.width, @row) + @column
+      if limit == 1 {
+        @held = memory[from]
+        return 1
+      }
+
+      size = min(limit / 2, blit.width - @column)
+      copy_upward(edit memory, from, to, size)
+      @column += size
+      2 * size
+    }
+  }
+}
+
+// Copies as the hardware does, a byte at a time. If the target starts inside the source, the bytes
+// that were just written are read again, where `copy_items` would use the old ones.
+inline fn copy_upward(edit memory: [u8], from: Int, to: Int, size: Size) {
+  if from < to < from + size {
+    for offset in 0..size { memory[to + offset] = memory[from + offset] }
+  } else {
+    memory.copy_items(from, to, size)
+  }
+}
+
+inline fn row_start(place: Place, width: Size, row: Size) -> Int {
+  place.address + row * (width + place.gap)
+}
