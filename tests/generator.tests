@@ -1,0 +1,102 @@
+// Makes random plans whose jobs all fit their memory.
+import arbiter { Band, Blit, Manner, Place, Plan, Read, Sample, Slots, Source, Step, Write }
+import random
+
+type Generator { rng: random.Rng, line_slots: Size, lines: Size, memory_size: Size }
+
+// In a small memory the units keep touching each other's bytes, and in a large one they seldom do.
+// The lines' lengths lie on both sides of a word's. A few of the plans have a clash.
+pub fn plan_and_memory(seed: u64) -> (Plan, List<u8>) {
+  var g = Generator { rng: random.new(seed), line_slots: 1, lines: 0, memory_size: 0 }
+  g.line_slots = g.pick([1, 3, 8, 20, 63, 64, 65, 128, 227])
+  g.lines = g.rng.below(4 + 600 / g.line_slots)
+  g.memory_size = g.pick([8, 40, 300, 1500])
+  plan = Plan {
+    line_slots: g.line_slots,
+    lines: g.lines,
+    video: g.bands(),
+    sound: List.filled_by(g.rng.below(4), voice => g.sample(voice)),
+    copier: List.filled_by(g.rng.below(8), _ => g.blit()),
+    processor: List.filled_by(g.rng.below(20), _ => g.step()),
+  }
+
+  (plan, g.bytes(g.memory_size))
+}
+
+fn Generator.pick(edit self, choices: [Int]) -> Int { choices[@rng.below(choices.size)] }
+
+fn Generator.bytes(edit self, size: Size) -> List<u8> {
+  List.filled_by(size, _ => u8(@rng.below(256)))
+}
+
+fn Generator.size(edit self) -> Size { @rng.below(min(@pick([3, 12, 200]), @memory_size) + 1) }
+
+fn Generator.time(edit self) -> Size { @rng.below(@line_slots * @lines + 3) }
+
+fn Generator.address(edit self, size: Size) -> Size { @rng.below(@memory_size - size + 1) }
+
+// The rows may run down or up, overlap, or all be the same one.
+fn Generator.place(edit self, width: Size, rows: Size) -> Place {
+  address = @address(width)
+  stride = (@address(width) - address) / max(rows - 1, 1)
+  Place { address, gap: stride - width }
+}
+
+// The last slots of each 16 are for the three voices, though a rare band takes those too.
+fn Generator.bands(edit self) -> List<Band> {
+  var bands = List<Band>(), line = @rng.below(3)
+  while line < @lines {
+    lines = @rng.below(@lines - line + 1)
+    density = @pick([0, 2, 5, 8])
+    limit = if @rng.below(20) == 0 { 16 } else { 13 }
+    wanted = @slots_where(slot => slot % 16 < limit).filter(_ => @rng.below(8) < density)
+    slots = wanted.last_items(@memory_size)
+    place = @place(slots.size, lines)
+    band = Band { first_line: line, lines, slots: Slots.of(slots), address: place.address }
+    bands.push(Band { ..band, gap: place.gap })
+    line += lines + @pick([0, 0, 1, 3])
+  }
+
+  @rng.shuffle(edit bands)
+  bands
+}
+
+fn Generator.sample(edit self, voice: Size) -> Sample {
+  slots = @slots_where(slot => slot % 16 == 13 + voice)
+  size = if slots.is_empty() { 0 } else { @size() }
+  Sample {
+    first_line: @rng.below(@lines + 2),
+    slots: Slots.of(slots),
+    address: @address(size),
+    size,
+  }
+}
+
+fn Generator.slots_where(self, is_wanted: fn(Size) -> Bool) -> List<Size> {
+  List<Size>.filled_by(@line_slots, slot => slot).filter(is_wanted)
+}
+
+fn Generator.blit(edit self) -> Blit {
+  width = @size()
+  rows = @pick([0, 1, 1, 1, 2, 3, 9])
+  from: Source = if @rng.below(3) == 0 { :fill(@bytes(1)[0]) } else { :memory(@place(width, rows)) }
+  manner: Manner = if @rng.below(4) == 0 {
+    :greedy
+  } else {
+    :polite(@pick([0, 1, 2, 3, 7, 62, 70]))
+  }
+
+  not_before = if @rng.below(3) == 0 { @time() } else { 0 }
+  Blit { from, to: @place(width, rows), width, rows, not_before, manner }
+}
+
+fn Generator.step(edit self) -> Step {
+  size = @size()
+  pause = @pick([0, 0, 0, 0, 1, 1, 2, 3, 5, if size < 4 { 63 } else { 0 }])
+  match @rng.below(12) {
+    0 => :wait_until(@time())
+    1 | 2 => :work(@size())
+    3..=6 => :read(Read { address: @address(size), size, pause })
+    else => :write(Write { address: @address(size), bytes: @bytes(size), pause })
+  }
+}

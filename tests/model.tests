@@ -1,0 +1,158 @@
+// A slow and obvious arbiter, which steps through every slot with no masks. It's written from the
+// rules, and of the package's code it calls only `Slots.has`, to read the plan.
+import arbiter { Blit, Outcome, Plan, Step }
+
+pub data Record {
+  memory: List<u8>,
+  video: List<List<u8>>,
+  sound: List<List<u8>>,
+  processor: List<u8> = [],
+  chart: Text = "",
+  blits_done: List<Size> = [],
+  steps_done: List<Size> = [],
+  processor_waits: Size = 0,
+}
+
+// The counters are for the current blit and the current step.
+type Model {
+  record: Record,
+  blit_accesses: Size = 0,
+  held: u8 = 0,
+  step_accesses: Size = 0,
+  worked: Size = 0,
+  waited: Size = 0,
+}
+
+// Puts the package's answer in the same form as the model's.
+pub fn record_of(outcome: Outcome) -> Record {
+  chart = outcome.schedule.chart
+  Record {
+    memory: outcome.memory,
+    video: outcome.video,
+    sound: outcome.sound,
+    processor: outcome.processor,
+    chart: List.filled_by(chart.lines, line => chart.line_text(line)).join(""),
+    blits_done: outcome.schedule.blits_done,
+    steps_done: outcome.schedule.steps_done,
+    processor_waits: outcome.schedule.processor_waits,
+  }
+}
+
+// Returns none if two jobs reserve one slot.
+pub fn run(plan: Plan, take memory: List<u8>) -> Record? {
+  video = plan.video.map(_ => List<u8>())
+  sound = plan.sound.map(_ => List<u8>())
+  var model = Model { record: Record { memory, video, sound } }
+  for line in 0..plan.lines {
+    for slot in 0..plan.line_slots {
+      now = line * plan.line_slots + slot
+      model.finish_jobs(plan, now)
+      model.fetch(plan, line, slot)
+      if model.record.chart.size > now + 1 { return none }
+      model.compete(plan, now)
+    }
+  }
+
+  model.finish_jobs(plan, plan.lines * plan.line_slots)
+  model.record
+}
+
+fn Model.fetch(edit self, plan: Plan, line: Size, slot: Size) {
+  for index, band in plan.video {
+    row = line - band.first_line
+    if 0 <= row < band.lines and band.slots.has(slot) {
+      address = band.address + @record.video[index].size + row * band.gap
+      @record.video[index].push(@record.memory[address])
+      @record.chart.add("V")
+    }
+  }
+
+  for index, sample in plan.sound {
+    played = @record.sound[index].size
+    if line >= sample.first_line and played < sample.size and sample.slots.has(slot) {
+      @record.sound[index].push(@record.memory[sample.address + played])
+      @record.chart.add("S")
+    }
+  }
+}
+
+fn Model.compete(edit self, plan: Plan, now: Size) {
+  step = plan.processor.get(@record.steps_done.size)
+  asks = match step {
+    some(:read(access)) => @worked == access.pause
+    some(:write(access)) => @worked == access.pause
+    else => false
+  }
+
+  if @record.chart.size == now and plan.copier.get(@record.blits_done.size) is some(blit) {
+    yields = asks and blit.manner is :polite(waits) and @waited >= waits
+    if now >= blit.not_before and not yields { @serve_copier(blit) }
+  }
+
+  if not asks {
+    @worked += 1
+  } else if @record.chart.size > now {
+    @waited += 1
+    @record.processor_waits += 1
+  } else if step is some(current) {
+    @serve_processor(current)
+  }
+
+  if @record.chart.size == now { @record.chart.add(".") }
+}
+
+fn Model.serve_copier(edit self, blit: Blit) {
+  match blit.from {
+    :fill(value) => {
+      byte = @blit_accesses
+      @record.memory[blit.to.address + byte + byte / blit.width * blit.to.gap] = value
+    }
+    :memory(from) => {
+      byte = @blit_accesses / 2
+      if @blit_accesses % 2 == 0 {
+        @held = @record.memory[from.address + byte + byte / blit.width * from.gap]
+      } else {
+        @record.memory[blit.to.address + byte + byte / blit.width * blit.to.gap] = @held
+      }
+    }
+  }
+
+  @blit_accesses += 1
+  @record.chart.add("c")
+}
+
+fn Model.serve_processor(edit self, step: Step) {
+  if step is :read(access) {
+    @record.processor.push(@record.memory[access.address + @step_accesses])
+  }
+
+  if step is :write(access) {
+    @record.memory[access.address + @step_accesses] = access.bytes[@step_accesses]
+  }
+
+  @step_accesses += 1
+  (@worked, @waited) = (0, 0)
+  @record.chart.add("p")
+}
+
+fn Model.finish_jobs(edit self, plan: Plan, now: Size) {
+  while plan.copier.get(@record.blits_done.size) is some(blit) {
+    needed = blit.width * blit.rows * if blit.from is :memory(_) { 2 } else { 1 }
+    if now < blit.not_before or @blit_accesses < needed { break }
+    @record.blits_done.push(now)
+    @blit_accesses = 0
+  }
+
+  while plan.processor.get(@record.steps_done.size) is some(step) {
+    is_done = match step {
+      :read(access) => @step_accesses == access.size
+      :write(access) => @step_accesses == access.bytes.size
+      :work(slots) => @worked == slots
+      :wait_until(slot) => now >= slot
+    }
+
+    if not is_done { break }
+    @record.steps_done.push(now)
+    (@step_accesses, @worked) = (0, 0)
+  }
+}
