@@ -1,5 +1,6 @@
 // Carries out the copier's reads and writes.
 import ../core/plan { Blit, Place }
+import ./footprint { Footprint }
 
 // The copier is at a row and a column of the blit at `index`.
 pub type Copier {
@@ -13,6 +14,30 @@ pub type Copier {
 }
 
 pub fn Copier.new(blits: [Blit]) -> Copier { Copier { blits } }
+
+// Adds the bytes that the copier's next `count` accesses will touch.
+pub fn Copier.add_footprint(self, edit footprint: Footprint, count: Size) {
+  if count == 0 { return }
+
+  // A held byte is counted as if it hadn't been read yet.
+  var left = count + Int(@held is not none), index = @index, row = @row, column = @column
+  while left > 0 {
+    blit = @blits[index]
+    size = min(left.ceil_div(blit.slots_per_byte()), (blit.rows - row) * blit.width - column)
+    if size > 0 {
+      target = extent(blit.to, blit.width, row, column, size)
+      footprint.add_write(:copier, target.0, target.1)
+      if blit.from is :memory(place) {
+        source = extent(place, blit.width, row, column, size)
+        footprint.add_read(:copier, source.0, source.1)
+      }
+    }
+
+    left -= size * blit.slots_per_byte()
+    index += 1
+    (row, column) = (0, 0)
+  }
+}
 
 // Makes the copier's next `count` accesses, with no other unit's in between.
 pub fn Copier.advance(edit self, edit memory: [u8], count: Size) {
@@ -72,6 +97,14 @@ inline fn copy_upward(edit memory: [u8], from: Int, to: Int, size: Size) {
   } else {
     memory.copy_items(from, to, size)
   }
+}
+
+// Returns the start and the end of a span that covers `size` bytes of a block, from a given one on.
+inline fn extent(place: Place, width: Size, row: Size, column: Size, size: Size) -> (Int, Int) {
+  first = row_start(place, width, row)
+  if column + size <= width { return (first + column, first + column + size) }
+  last = row_start(place, width, row + (column + size - 1) / width)
+  (min(first, last), max(first, last) + width)
 }
 
 inline fn row_start(place: Place, width: Size, row: Size) -> Int {

@@ -5,8 +5,12 @@ import ../core/plan { Plan }
 import ../core/schedule { Schedule }
 import ./bounds
 import ./copier { Copier }
+import ./footprint { Footprint }
 import ./program { Program }
 import ./streams { Streams }
+
+// Comparing this many pairs of spans takes about as long as stepping through one slot.
+const pairs_per_slot = 8
 
 pub data Outcome {
   memory: List<u8>,
@@ -32,17 +36,38 @@ pub fn run(plan: Plan, take memory: List<u8>) -> Outcome {
     program: Program.new(plan.processor),
   }
 
-  for line in 0..plan.lines {
-    machine.streams.start_line(line)
-    machine.step_through(dealt.chart, line)
-  }
-
+  machine.perform(dealt.chart)
   Outcome {
     video: machine.streams.take_bytes(:video),
     sound: machine.streams.take_bytes(:sound),
     processor: machine.program.take_bytes(),
     memory: take machine.memory,
     schedule: dealt,
+  }
+}
+
+// Idle lines are skipped. If no unit writes what another touches in a line, their order can't
+// matter, so each makes all of its accesses there at once.
+fn Machine.perform(edit self, chart: Chart) {
+  var footprint = Footprint.new(), end: Size = 0
+  while chart.next_busy(end) is some(busy) {
+    line = busy / chart.line_slots
+    end = (line + 1) * chart.line_slots
+    copier_slots = chart.count(:copier, busy, end)
+    processor_slots = chart.count(:processor, busy, end)
+    @streams.start_line(line)
+
+    footprint.clear()
+    @streams.add_footprint(edit footprint)
+    @copier.add_footprint(edit footprint, copier_slots)
+    @program.add_footprint(edit footprint, processor_slots)
+    if footprint.pairs() > pairs_per_slot * chart.line_slots or footprint.has_race() {
+      @step_through(chart, line)
+    } else {
+      @streams.read_line(@memory)
+      @copier.advance(edit @memory, copier_slots)
+      @program.advance(edit @memory, processor_slots)
+    }
   }
 }
 

@@ -1,10 +1,31 @@
 // Carries out the processor's reads and writes.
 import ../core/plan { Step }
+import ./footprint { Footprint }
 
 // The processor has made `offset` accesses of the step at `index`.
 pub type Program { steps: [Step], index: Size = 0, offset: Size = 0, bytes_read: List<u8> = [] }
 
 pub fn Program.new(steps: [Step]) -> Program { Program { steps } }
+
+// Adds the bytes that the processor's next `count` accesses will touch.
+pub fn Program.add_footprint(self, edit footprint: Footprint, count: Size) {
+  var left = count, index = @index, start = @offset
+  while left > 0 {
+    step = @steps[index]
+    end = min(start + left, accesses(step))
+    if start < end {
+      match step {
+        :read(run) => footprint.add_read(:processor, run.address + start, run.address + end)
+        :write(run) => footprint.add_write(:processor, run.address + start, run.address + end)
+        :work(_) | :wait_until(_) => {}
+      }
+    }
+
+    left -= end - start
+    index += 1
+    start = 0
+  }
+}
 
 // Makes the processor's next `count` accesses, with no other unit's in between.
 pub fn Program.advance(edit self, edit memory: [u8], count: Size) {

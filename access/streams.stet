@@ -1,6 +1,7 @@
 // Carries out the reads of video and sound, a line at a time.
 import ../core/chart { Unit }
 import ../core/fetch { Fetch }
+import ./footprint { Footprint }
 
 type Stream { fetch: read Fetch, bytes: List<u8> = [] }
 
@@ -34,6 +35,24 @@ pub fn Streams.start_line(edit self, line: Size) {
   }
 }
 
+// Adds the bytes that `read_line` would read.
+pub fn Streams.add_footprint(self, edit footprint: Footprint) {
+  for index in @active {
+    stream = @all[index]
+    start = stream.next_address(@line)
+    footprint.add_read(stream.fetch.job.unit, start, start + stream.next_row_size())
+  }
+}
+
+// Reads all of the line's bytes at once.
+pub fn Streams.read_line(edit self, memory: [u8]) {
+  for index in @active {
+    edit stream = @all[index]
+    start = stream.next_address(@line)
+    stream.bytes.extend(memory[start..start + stream.next_row_size()])
+  }
+}
+
 // Reads one byte, for the stream that reserved this slot of the line.
 pub fn Streams.read_slot(edit self, memory: [u8], slot: Size) {
   index = @active.first_where(at => @all[at].left() > 0 and @all[at].fetch.slots.has(slot))
@@ -53,6 +72,8 @@ pub fn Streams.take_bytes(edit self, unit: Unit) -> List<List<u8>> {
 }
 
 inline fn Stream.left(self) -> Int { @fetch.size - @bytes.size }
+
+inline fn Stream.next_row_size(self) -> Int { min(@fetch.width, @left()) }
 
 inline fn Stream.next_address(self, line: Size) -> Int {
   @fetch.address + @bytes.size + (line - @fetch.first_line) * @fetch.gap

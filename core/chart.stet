@@ -104,6 +104,16 @@ internal inline fn Chart.grant_rest(edit self, unit: Unit, start: Size, end: Siz
   count
 }
 
+// Returns the first slot from `start` that has an owner.
+pub inline fn Chart.next_busy(self, start: Size) -> Size? {
+  for index in start / word_size..@words.size {
+    busy = ~@free(index) & window(index, start, @size())
+    if busy != 0 { return index * word_size + busy.trailing_zeros() }
+  }
+
+  none
+}
+
 // Returns where the first `count` free slots from `start` end, or the run's end if it has fewer.
 internal inline fn Chart.end_of_free(self, start: Size, count: Size) -> Size {
   require count > 0

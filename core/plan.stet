@@ -72,7 +72,7 @@ pub type Problem =
   | outside_memory(Job)
 
 // Returns the number of slots that it takes to move one byte.
-internal inline fn Blit.slots_per_byte(self) -> Size {
+pub inline fn Blit.slots_per_byte(self) -> Size {
   if @from is :fill(_) { 1 } else { 2 }
 }
 
