@@ -1,4 +1,4 @@
-import arbiter
+import arbiter { Blit, Place, Plan, Read, Step, Write }
 import ./generator
 import ./helpers { refusal }
 import ./model
@@ -16,4 +16,29 @@ test "it agrees with stepping through every slot" (seed: u64) { compare(seed) }
 test "it agrees on the same 600 plans in every run" {
   batch = each(0..20)
   for seed in 30 * batch..30 * (batch + 1) { compare(u64(seed)) }
+}
+
+// Random plans seldom have a race on just one byte at the edge of what a line touches.
+test "one access races with two blits, at every address and in every slot" {
+  line_slots = each(1..10)
+  gap = each(1, -7)
+  memory = List.filled_by(24, address => u8(address))
+  blit = Blit {
+    from: :memory(Place { address: 4, gap }),
+    to: Place { address: 16, gap },
+    width: 3,
+    rows: 2,
+    manner: :polite(0),
+  }
+
+  empty = Plan { line_slots, lines: 27.ceil_div(line_slots) }
+  for slot in 0..25 {
+    for address in 0..memory.size {
+      accesses: [Step; 2] = [:read(Read { address }), :write(Write { address, bytes: [99] })]
+      for access in accesses {
+        plan = Plan { ..empty, copier: [blit, blit], processor: [:wait_until(slot), access] }
+        expect model.run(plan, memory) == model.record_of(arbiter.run(plan, memory))
+      }
+    }
+  }
 }
