@@ -4,6 +4,8 @@ pub module
 
 import ./access/machine
 import ./core/chart
+import ./core/cost
+import ./core/mode
 import ./core/plan
 import ./core/schedule
 import ./core/slots
@@ -15,6 +17,8 @@ pub type LineSlots = plan.LineSlots
 // What goes in.
 pub type Plan = plan.Plan
 pub type Band = plan.Band
+pub type Mode = mode.Mode
+pub type Colors = mode.Colors
 pub type Sample = plan.Sample
 pub type Blit = plan.Blit
 pub type Source = plan.Source
@@ -30,6 +34,7 @@ pub type Outcome = machine.Outcome
 pub type Schedule = schedule.Schedule
 pub type Chart = chart.Chart
 pub type Unit = chart.Unit
+pub type Cost = cost.Cost
 
 // Why a plan is refused.
 pub type Problem = plan.Problem
@@ -41,3 +46,14 @@ pub fn deal(plan: Plan) -> Schedule fails Problem { schedule.deal(plan) }
 
 // Deals out the slots, and makes each read and write of `memory` in its slot.
 pub fn run(plan: Plan, take memory: List<u8>) -> Outcome fails Problem { machine.run(plan, memory) }
+
+// Deals the plan that `plan_for` makes for each number of colors, and measures what the game gets.
+pub fn color_costs(color_counts: [Colors], plan_for: fn(Colors) -> Plan fails Problem) -> List<Cost>
+    fails Problem {
+  var costs = List<Cost>()
+  for colors in color_counts { costs.push(cost.measure(colors, plan_for(colors))) }
+  costs
+}
+
+// Lays costs out as a table. A row's delay is how many slots later it's done than the row above.
+pub fn cost_table(costs: [Cost]) -> Text { cost.as_table(costs) }

@@ -70,6 +70,7 @@ pub type Problem =
   | clash(Clash)
   | blit_too_large(Job)
   | outside_memory(Job)
+  | too_many_colors
 
 // Returns the number of slots that it takes to move one byte.
 pub inline fn Blit.slots_per_byte(self) -> Size {
@@ -95,6 +96,7 @@ Problem is Shown {
       :no_slots(job) => "{job} has bytes to fetch, but reserves no slots"
       :blit_too_large(job) => "{job} needs more than 2^56 slots"
       :outside_memory(job) => "{job} reaches outside the memory"
+      :too_many_colors => "the mode has more planes than a cell has slots"
       :clash(clash) =>
         "{clash.job} reserves slot {clash.slot} of line {clash.line}, which {clash.holder.name} has"
     }
