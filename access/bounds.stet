@@ -36,6 +36,10 @@ pub fn check(plan: Plan, memory_size: Size) {
 
 // The rows are evenly spaced, so they all fit if the first and the last do.
 fn fits(place: Place, width: Size, rows: Size, memory_size: Size) -> Bool {
+  claim result == every row in 0..rows {
+    width == 0 or 0 <= place.address + row * (width + place.gap) <= memory_size - width
+  }
+
   if rows == 0 { return true }
   last = i128(rows - 1) * (width + place.gap) + place.address
   row_fits(place.address, width, memory_size) and row_fits(last, width, memory_size)

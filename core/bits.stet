@@ -16,6 +16,7 @@ pub inline fn before(end: Int) -> u64 {
 // Returns the first `count` slots of a mask, or all of them if it has fewer.
 pub inline fn earliest(mask: u64, count: Int) -> u64 {
   require count >= 0
+  claim result & ~mask == 0
 
   if count >= word_size or count >= mask.count_ones() { return mask }
   var later = mask
@@ -27,6 +28,7 @@ pub inline fn earliest(mask: u64, count: Int) -> u64 {
 // first free one that's at least `period` slots later.
 pub inline fn paced(free: u64, period: Int) -> u64 {
   require period >= 1
+  claim result & ~free == 0
 
   if period == 1 { return free }
   teeth = combs[min(period, word_size) - 1]
@@ -34,14 +36,28 @@ pub inline fn paced(free: u64, period: Int) -> u64 {
   // Each pass deals all the accesses up to the next stall, so a word with no stall takes one.
   var remaining = free, taken: u64 = 0
   while remaining != 0 {
+    invariant (taken | remaining) & ~free == 0
+
     wanted = teeth <<% remaining.trailing_zeros()
-    stalls = wanted & ~remaining
-    before_stall = (stalls -% 1) & ~stalls
+    before_stall = before_first(wanted & ~remaining)
+    proof pass_takes_free_slots(free, taken, remaining, wanted, before_stall)
     taken |= wanted & before_stall
     remaining &= ~before_stall
   }
 
   taken
+}
+
+// Returns the slots before a mask's first one, or all 64 if it's empty.
+inline fn before_first(mask: u64) -> u64 {
+  claim result & mask == 0
+
+  (mask -% 1) & ~mask
+}
+
+proof fn pass_takes_free_slots(free: u64, taken: u64, remaining: u64, wanted: u64, dealt: u64) {
+  require (taken | remaining) & ~free == 0, dealt & (wanted & ~remaining) == 0
+  claim (taken | (wanted & dealt) | (remaining & ~dealt)) & ~free == 0 by bits
 }
 
 fn comb(period: Int) -> u64 {

@@ -11,6 +11,9 @@ pub table Unit | symbol: Str {
 
 // The owners of 64 slots, as a mask for each unit.
 internal type Word { video: u64 = 0, sound: u64 = 0, copier: u64 = 0, processor: u64 = 0 }
+  // No slot serves two units.
+  claim @video & @sound == 0 and (@video | @sound) & @copier == 0
+  claim (@video | @sound | @copier) & @processor == 0
 
 pub type Chart { pub readonly line_slots: Size, pub readonly lines: Size, words: List<Word> }
 
@@ -26,7 +29,10 @@ internal inline fn Word.mask(self, unit: Unit) -> u64 {
 internal inline fn Word.free(self) -> u64 { ~(@video | @sound | @copier | @processor) }
 
 inline fn Word.grant(edit self, unit: Unit, slots: u64) {
-  require slots & ~@free() == 0
+  proved require slots & ~@free() == 0
+  claim every other: Unit {
+    @mask(other) == (old self).mask(other) | (if other == unit { slots } else { 0 })
+  }
 
   match unit {
     :video => @video |= slots
@@ -89,13 +95,21 @@ internal inline fn Chart.free(self, index: Size) -> u64 { @words[index].free() }
 
 // Gives a unit some of the free slots in one word.
 internal inline fn Chart.grant(edit self, unit: Unit, index: Size, slots: u64) {
+  require index < @words.size
+  proved require slots & ~@free(index) == 0
+  claim if unit is :copier | :processor { @has_reservations_of(old self) }
+
   @words[index].grant(unit, slots)
 }
 
 // Gives a unit every free slot from `start` up to but not including `end`, and returns how many.
 internal inline fn Chart.grant_rest(edit self, unit: Unit, start: Size, end: Size) -> Size {
+  claim if unit is :copier | :processor { @has_reservations_of(old self) }
+
   var count = 0
   for index in start / word_size..end.ceil_div(word_size) {
+    invariant if unit is :copier | :processor { @has_reservations_of(old self) }
+
     slots = @free(index) & window(index, start, end)
     @grant(unit, index, slots)
     count += slots.count_ones()
@@ -136,4 +150,11 @@ internal inline fn Chart.end_of_free(self, start: Size, count: Size) -> Size {
 internal inline fn window(index: Size, start: Int, end: Int) -> u64 {
   first = index * word_size
   bits.before(max(end - first, 0)) & ~bits.before(max(start - first, 0))
+}
+
+// Whether video and sound have just the same slots in both charts.
+internal spec fn Chart.has_reservations_of(self, other: Chart) -> Bool {
+  @words.size == other.words.size and every index, word in @words {
+    word.video == other.words[index].video and word.sound == other.words[index].sound
+  }
 }

@@ -28,8 +28,12 @@ pub fn Processor.new(steps: [Step], run_end: Size) -> Processor {
 // Gives the processor the free slots that it asks for, from `start` up to but not including `end`.
 // It passes up those that come before it has waited for `delay`, as they're the copier's.
 pub fn Processor.take_slots(edit self, edit chart: Chart, start: Size, end: Size, delay: Size) {
+  claim chart.has_reservations_of(old chart)
+
   var now: Int = start
   while @left > 0 {
+    invariant chart.has_reservations_of(old chart)
+
     now = max(now, @asks_at + delay)
     if now >= end { return }
 

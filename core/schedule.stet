@@ -33,6 +33,8 @@ pub fn deal(plan: Plan) -> Schedule {
 // Divides the slots that aren't reserved between the copier and the processor. Returns when each
 // blit finished.
 fn share_free_slots(edit chart: Chart, blits: [Blit], edit processor: Processor) -> List<Size> {
+  claim chart.has_reservations_of(old chart)
+
   var done = List<Size>(), now: Size = 0
   for blit in blits {
     if blit.not_before > chart.size() { break }
@@ -48,6 +50,8 @@ fn share_free_slots(edit chart: Chart, blits: [Blit], edit processor: Processor)
 
 // Returns when the blit finished, or none if it was still going at the end of the run.
 fn deal_blit(edit chart: Chart, blit: Blit, start: Size, edit processor: Processor) -> Size? {
+  claim chart.has_reservations_of(old chart)
+
   var left = blit.accesses() else panic("the blit's size was checked"), now = start
   while left > 0 {
     if now == chart.size() { return none }
