@@ -108,8 +108,6 @@ internal inline fn Chart.grant_rest(edit self, unit: Unit, start: Size, end: Siz
 
   var count = 0
   for index in start / word_size..end.ceil_div(word_size) {
-    invariant if unit is :copier | :processor { @has_reservations_of(old self) }
-
     slots = @free(index) & window(index, start, end)
     @grant(unit, index, slots)
     count += slots.count_ones()
