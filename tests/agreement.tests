@@ -1,4 +1,4 @@
-import arbiter { Blit, Place, Plan, Read, Step, Write }
+import arbiter { Band, Blit, Gap, Place, Plan, Read, Sample, Slots, Step, Write }
 import ./generator
 import ./helpers { refusal }
 import ./model
@@ -39,6 +39,40 @@ test "one access races with two blits, at every address and in every slot" {
         plan = Plan { ..empty, copier: [blit, blit], processor: [:wait_until(slot), access] }
         expect model.run(plan, memory) == model.record_of(arbiter.run(plan, memory))
       }
+    }
+  }
+}
+
+// Generated numbers reach the ends of their ranges. The jobs that fit the memory are run together.
+test "a job with any numbers is either refused or run exactly" (
+  blits: List<Blit>,
+  steps: List<Step>,
+) {
+  empty = Plan { line_slots: 50, lines: 4 }
+  memory = List.filled_by(300, address => u8(address % 251))
+  plan = Plan {
+    ..empty,
+    copier: blits.filter(blit => refusal(Plan { ..empty, copier: [blit] }, memory) is none),
+    processor: steps.filter(step => refusal(Plan { ..empty, processor: [step] }, memory) is none),
+  }
+
+  expect model.run(plan, memory) == model.record_of(arbiter.run(plan, memory))
+}
+
+test "a band or a sample with any numbers is either refused or run exactly" (
+  first_line: Size,
+  size: Size,
+  address: Size,
+  gap: Gap,
+) {
+  empty = Plan { line_slots: 5, lines: 20 }
+  memory = List.filled_by(300, at => u8(at % 251))
+  slots = Slots.of([1, 4])
+  with_band = Plan { ..empty, video: [Band { first_line, lines: size, slots, address, gap }] }
+  with_sample = Plan { ..empty, sound: [Sample { first_line, slots, address, size }] }
+  for plan in [with_band, with_sample] {
+    if refusal(plan, memory) is none {
+      expect model.run(plan, memory) == model.record_of(arbiter.run(plan, memory))
     }
   }
 }
