@@ -13,3 +13,12 @@
 5. No slot goes unused while the copier or the processor wants one.
 6. Skipping ahead changes nothing: the answer is the one that stepping through each slot gives.
 7. A plan that can't be carried out is refused with its reason, and never half run.
+
+## Other rules
+- The processor's waits carry over from one blit to the next, and the manner of the blit that wants the slot decides.
+- The copier can lose the memory between reading a byte and writing it. It then writes the byte that it read.
+- With `:polite(0)` the processor always wins, so one that never pauses starves the copier.
+- Addresses don't wrap. A job that would leave the memory is refused, even if the run would end before it got there. A job with no bytes may have any address.
+- A band has to end within the run, but a sample, a blit or a step may outlast it.
+- A mode changes only at the start of a line.
+- A mode's width is rounded up to whole cells of 8 pixels, and its colors up to a power of two.

@@ -13,8 +13,8 @@ pub fn Mode.planes(self) -> Size { (@colors - 1).bit_width() }
 // Returns how many bytes video fetches on each line.
 pub fn Mode.line_bytes(self) -> Size { @width.ceil_div(8) * @planes() }
 
-// Returns the slots that the mode reserves. They're spread evenly over each cell, so that the other
-// units never wait for longer than they have to.
+// Returns the slots that the mode reserves. They're spread evenly over each cell, which leaves the
+// other units short waits.
 pub fn Mode.slots(self) -> Slots fails Problem {
   planes = @planes()
   if planes > @cell_slots { fail :too_many_colors }
