@@ -14,7 +14,7 @@ fn main() {
     lines: 2,
     video: [
       Band { first_line: 0, lines: 1, slots: two_colors.slots(), address: 0 },
-      Band { first_line: 1, lines: 1, slots: sixteen_colors.slots(), address: 19 },
+      Band { first_line: 1, lines: 1, slots: sixteen_colors.slots(), address: 17 },
     ],
     sound: [Sample { slots: Slots.of([0]), address: 40, size: 2 }],
     copier: [Blit { from: :fill(7), to: Place { address: 0 }, width: 28, manner: :polite(3) }],
@@ -30,7 +30,7 @@ This prints the chart (**V**ideo, **S**ound, **c**opier, **p**rocessor), and wha
 ```
 ScccVpccccpcVccpccccpccc
 SpccVcVpVcVcVpVcVcVpcccc
-[0, 0, 0, 0, 0, 0, 0, 0]
+[7, 7, 7, 7, 7, 0, 0, 0]
 ```
 
 demo/main.stet prices a frame of a game in 2 to 256 colors. Build it with `stet build demo/main.stet -o tmp/demo`, and run `tmp/demo`.
