@@ -1,6 +1,9 @@
-import arbiter { Band, Blit, Gap, Place, Plan, Read, Sample, Slots, Step, Write }
+import arbiter {
+  Band, Blit, Colors, Cost, Gap, Place, Plan, Problem, Read, Sample, Slots, Step, Unit, Write,
+}
+import ../bench/game { Scene }
 import ./generator
-import ./helpers { refusal }
+import ./helpers { drawn, refusal }
 import ./model
 
 fn compare(seed: u64) {
@@ -16,6 +19,69 @@ test "it agrees with stepping through every slot" (seed: u64) { compare(seed) }
 test "it agrees on the same 600 plans in every run" {
   batch = each(0..20)
   for seed in 30 * batch..30 * (batch + 1) { compare(u64(seed)) }
+}
+
+// The price is worked out from the model's chart, since pricing needn't make one.
+fn compare_game(plan: Plan, memory: [u8]) {
+  expected = model.run(plan, copy memory) else panic("a game has no clash")
+  expect model.record_of(arbiter.run(plan, copy memory)) == expected
+
+  is_done =
+    expected.blits_done.size == plan.copier.size and expected.steps_done.size == plan.processor.size
+  video_slots = expected.chart.count("V")
+  expect arbiter.color_costs([2], _ => plan) == [
+    Cost {
+      colors: 2,
+      video_slots,
+      slots_left: expected.chart.size - video_slots - expected.chart.count("S"),
+      processor_waits: expected.processor_waits,
+      done_at: if is_done {
+        (expected.blits_done + expected.steps_done).max() else 0
+      } else {
+        none
+      },
+    },
+  ]
+}
+
+test "it agrees on a longer plan that's like a game's" (seed: u64) {
+  (plan, memory) = generator.game_and_memory(seed)
+  compare_game(plan, memory)
+}
+
+test "it agrees on the same 120 games in every run" {
+  (plan, memory) = generator.game_and_memory(u64(each(0..120)))
+  compare_game(plan, memory)
+}
+
+test "it agrees on three frames of the benchmark's game" {
+  (scene, colors) =
+    each<(Scene, Colors)>((:hidden, 16), (:shown, 16), (:title, 16), (:shown, 2), (:shown, 256))
+  compare_game(game.plan(scene, colors, 3), game.memory())
+}
+
+test "a refusal names the first job that clashes, and its first slot that was taken" (seed: u64) {
+  plan = generator.crowded_plan(seed)
+  expect refusal(plan, List.filled(64, 0))
+    == model.first_clash(plan).map(clash => Problem.clash(clash))
+}
+
+test "the chart's counts and searches agree with its drawing" (seed: u64) {
+  (plan, _) = generator.plan_and_memory(seed)
+  chart = arbiter.deal(plan).chart catch _ { return }
+  drawing = drawn(plan).join("")
+  for start in 0..=chart.size() by 37 {
+    end = min(start + start * 7 % 300, chart.size())
+    for unit in Unit.all {
+      expect chart.count(unit, start, end) == drawing[start..end].count(unit.symbol)
+    }
+
+    busy = drawing.bytes[start..].find_where(letter => letter != '.')
+    expect chart.next_busy(start) == busy.map(offset => start + offset)
+  }
+
+  for unit in Unit.all { expect chart.total(unit) == drawing.count(unit.symbol) }
+  for slot, letter in drawing.bytes { expect (chart.owner(slot)?.symbol else ".")[0] == letter }
 }
 
 // Random plans seldom have a race on just one byte at the edge of what a line touches.

@@ -23,6 +23,48 @@ pub fn plan_and_memory(seed: u64) -> (Plan, List<u8>) {
   (plan, g.bytes(g.memory_size))
 }
 
+// Makes a longer plan that's more like a game's. A few modes keep coming back, blits come in runs
+// of one manner, and the processor takes many short steps. Its variables have the top of the memory
+// to themselves, though in some plans a few of its steps, or all of them, stray from there.
+pub fn game_and_memory(seed: u64) -> (Plan, List<u8>) {
+  var g = Generator { rng: random.new(seed), line_slots: 1, lines: 0, memory_size: 0 }
+  g.line_slots = g.pick([1, 5, 24, 64, 100, 150])
+  g.lines = g.pick([3000, 8000]) / g.line_slots
+  g.memory_size = g.pick([300, 9000])
+  variables = g.memory_size / 4
+  strays_in_100 = g.pick([0, 0, 2, 100])
+  pause = g.pick([0, 1, 1, 2, 9])
+  plan = Plan {
+    line_slots: g.line_slots,
+    lines: g.lines,
+    video: g.recurring_bands(),
+    sound: List.filled_by(g.rng.below(4), voice => g.sample(voice)),
+    copier: List.filled_by(g.rng.below(8), _ => g.run_of_blits()).flatten(),
+    processor: List.filled_by(g.pick([300, 1500]), _ => {
+      strays = g.rng.below(100) < strays_in_100
+      g.short_step(if strays { 0 } else { g.memory_size + variables / 2 }, variables / 2, pause)
+    }),
+  }
+
+  (plan, g.bytes(g.memory_size + variables))
+}
+
+// Makes a small plan whose bands and samples overlap freely, so that most such plans have clashes.
+pub fn crowded_plan(seed: u64) -> Plan {
+  var g = Generator { rng: random.new(seed), line_slots: 1, lines: 8, memory_size: 0 }
+  g.line_slots = g.pick([6, 70, 140])
+  video = List.filled_by(g.rng.below(5), _ => {
+    first_line = g.rng.below(8)
+    Band { first_line, lines: g.rng.below(9 - first_line), slots: g.few_slots(), address: 0 }
+  })
+
+  sound = List.filled_by(g.rng.below(5), _ => {
+    Sample { first_line: g.rng.below(9), slots: g.few_slots(), address: 0, size: g.rng.below(12) }
+  })
+
+  Plan { line_slots: g.line_slots, lines: g.lines, video, sound }
+}
+
 fn Generator.pick(edit self, choices: [Int]) -> Int { choices[@rng.below(choices.size)] }
 
 fn Generator.bytes(edit self, size: Size) -> List<u8> {
@@ -98,5 +140,48 @@ fn Generator.step(edit self) -> Step {
     1 | 2 => :work(@size())
     3..=6 => :read(Read { address: @address(size), size, pause })
     else => :write(Write { address: @address(size), bytes: @bytes(size), pause })
+  }
+}
+
+fn Generator.few_slots(edit self) -> Slots {
+  Slots.of(List.filled_by(1 + @rng.below(3), _ => @rng.below(6) * (@line_slots / 6)))
+}
+
+// In the densest mode, the processor's accesses are far apart.
+fn Generator.recurring_bands(edit self) -> List<Band> {
+  modes = List.filled_by(2, _ => {
+    density = @pick([2, 4, 7, 8])
+    Slots.of(@slots_where(slot => slot % 16 < 13).filter(_ => @rng.below(8) < density))
+  })
+
+  var bands = List<Band>(), line = 0
+  while line < @lines {
+    lines = min(1 + @rng.below(@lines / 4), @lines - line)
+    slots = modes[@rng.below(2)]
+    place = @place(slots.count(), lines)
+    bands.push(Band { first_line: line, lines, slots, address: place.address, gap: place.gap })
+    line += lines + @pick([0, 0, @lines / 8])
+  }
+
+  bands
+}
+
+fn Generator.run_of_blits(edit self) -> List<Blit> {
+  first = @blit()
+  [first]
+    + List.filled_by(@rng.below(6), _ => Blit { ..@blit(), manner: first.manner, not_before: 0 })
+}
+
+// An access stays within the `room` bytes from `base`.
+fn Generator.short_step(edit self, base: Size, room: Size, usual_pause: Size) -> Step {
+  size = @rng.below(@pick([3, 3, 3, 20]))
+  address = base + @rng.below(room - size + 1)
+  pause = if @rng.below(10) == 0 { @pick([0, 3, 40]) } else { usual_pause }
+  match @rng.below(300) {
+    0 => :wait_until(@time() / 2)
+    1 => :work(@pick([255, 256]))
+    2..=99 => :work(@rng.below(9))
+    100..=199 => :read(Read { address, size, pause })
+    else => :write(Write { address, bytes: @bytes(size), pause })
   }
 }

@@ -1,6 +1,6 @@
 // A slow and obvious arbiter, which steps through every slot with no masks. It's written from the
 // rules, and of the package's code it calls only `Slots.has`, to read the plan.
-import arbiter { Blit, Outcome, Plan, Step }
+import arbiter { Blit, Clash, Job, Outcome, Plan, Slots, Step, Unit }
 
 pub data Record {
   memory: List<u8>,
@@ -55,6 +55,42 @@ pub fn run(plan: Plan, take memory: List<u8>) -> Record? {
 
   model.finish_jobs(plan, plan.lines * plan.line_slots)
   model.record
+}
+
+// Gives each band and then each sample its slots, and returns the first that was already taken.
+pub fn first_clash(plan: Plan) -> Clash? {
+  var wishes = List<(Job, Size, Size)>()
+  for index, band in plan.video {
+    for (line, slot) in places(plan, band.slots, band.first_line, band.first_line + band.lines) {
+      wishes.push((Job { unit: :video, index }, line, slot))
+    }
+  }
+
+  for index, sample in plan.sound {
+    wanted = places(plan, sample.slots, sample.first_line, plan.lines)
+    for (line, slot) in wanted.first_items(sample.size) {
+      wishes.push((Job { unit: :sound, index }, line, slot))
+    }
+  }
+
+  var holders = Map<(Size, Size), Unit>()
+  for (job, line, slot) in wishes {
+    if holders.get((line, slot)) is some(holder) { return Clash { job, holder, line, slot } }
+    holders[(line, slot)] = job.unit
+  }
+
+  none
+}
+
+fn places(plan: Plan, slots: Slots, first_line: Size, end_line: Size) -> List<(Size, Size)> {
+  var found = List<(Size, Size)>()
+  for line in first_line..end_line {
+    for slot in 0..plan.line_slots {
+      if slots.has(slot) { found.push((line, slot)) }
+    }
+  }
+
+  found
 }
 
 fn Model.fetch(edit self, plan: Plan, line: Size, slot: Size) {
