@@ -48,6 +48,20 @@ pub inline fn paced(free: u64, period: Int) -> u64 {
   taken
 }
 
+// Returns the 64 slots that start `shift` slots into `low`, and go on into `high`.
+pub inline fn straddle(low: u64, high: u64, shift: Int) -> u64 {
+  require 0 <= shift < word_size
+
+  (low >> shift) | (high <<% 1 <<% (63 - shift))
+}
+
+// Returns the slots that land in the next word when a mask is moved `shift` slots later.
+pub inline fn overflow(mask: u64, shift: Int) -> u64 {
+  require 0 <= shift < word_size
+
+  mask >> 1 >> (63 - shift)
+}
+
 // Returns the slots before a mask's first one, or all 64 if it's empty.
 inline fn before_first(mask: u64) -> u64 {
   claim result & mask == 0

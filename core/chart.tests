@@ -1,12 +1,21 @@
+import ./fetch
+import ./plan { Band, Plan, Sample }
+import ./slots { Slots }
+
 // Two lines of 40 slots, so the second one crosses from one word into the next.
 fn sample() -> Chart {
-  var chart = Chart.new(40, 2)
-  chart.grant(:video, 0, 0b0110)
-  chart.grant(:sound, 0, 1 << 40)
-  chart.grant(:copier, 0, 1 << 63)
-  chart.grant(:copier, 1, 0b001)
-  chart.grant(:processor, 1, 1 << 15)
-  chart
+  plan = Plan {
+    line_slots: 40,
+    lines: 2,
+    video: [Band { first_line: 0, lines: 1, slots: Slots.of([1, 2]), address: 0 }],
+    sound: [Sample { first_line: 1, slots: Slots.of([0]), address: 0, size: 1 }],
+  }
+
+  var processor = Marks.with_room(80)
+  processor.add(64, 1 << 15)
+  Chart.new(Reservations.new(40, 2, fetch.fetches_of(plan)), processor, Timeline.new([
+    0, 63, 65, 80,
+  ]))
 }
 
 test "a line is drawn with a letter for each slot" {

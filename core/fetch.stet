@@ -1,7 +1,5 @@
 // Video and sound, which fetch in slots that they reserve ahead of the other units.
-import ./bits { word_size }
-import ./chart { Chart, Unit }
-import ./plan { Clash, Gap, Job, Plan, Problem }
+import ./plan { Gap, Job, Plan, Problem }
 import ./slots { Slots }
 
 // A band or a sample. Each reads a row of `width` bytes on every line, until it has `size` in all.
@@ -18,6 +16,7 @@ pub data Fetch {
 // Returns the plan's bands and then its samples, once they're known to fit the run's lines.
 pub fn fetches_of(plan: Plan) -> List<Fetch> {
   var fetches = List<Fetch>()
+  fetches.reserve_exact(plan.video.size + plan.sound.size)
   for index, band in plan.video {
     job = Job { unit: :video, index }
     if band.slots.end() > plan.line_slots { fail Problem.outside_line(job) }
@@ -51,40 +50,4 @@ pub fn fetches_of(plan: Plan) -> List<Fetch> {
   }
 
   fetches
-}
-
-// Marks the fetch's slots in the chart, or fails at the first one that's taken.
-pub fn Fetch.reserve(self, edit chart: Chart) {
-  var left = @size, line = @first_line
-  while left > 0 and line < chart.lines {
-    for index, word in @slots.words {
-      slots = bits.earliest(word, left)
-      left -= slots.count_ones()
-
-      // A word of the line usually straddles two words of the chart.
-      start = line * chart.line_slots + index * word_size
-      shift = start % word_size
-      reserve_word(edit chart, @job, start / word_size, slots <<% shift)
-      if shift > 0 {
-        reserve_word(edit chart, @job, start / word_size + 1, slots >> (word_size - shift))
-      }
-    }
-
-    line += 1
-  }
-}
-
-inline fn reserve_word(edit chart: Chart, job: Job, index: Size, slots: u64) {
-  if slots == 0 { return }
-  taken = slots & ~chart.free(index)
-  if taken != 0 {
-    fail clash_at(chart, job, index * word_size + taken.trailing_zeros())
-  }
-
-  chart.grant(job.unit, index, slots)
-}
-
-fn clash_at(chart: Chart, job: Job, slot: Size) -> Problem {
-  holder = chart.owner(slot) else panic("a slot that isn't free has an owner")
-  :clash(Clash { job, holder, line: slot / chart.line_slots, slot: slot % chart.line_slots })
 }

@@ -1,14 +1,17 @@
 // Works out when the processor asks for memory, and which slots it gets.
-import ./bits { word_size }
-import ./chart { Chart, window }
+import ./bits
+import ./marks { Marks }
 import ./plan { Step }
+import ./reservations { Cursor, Reservations }
 
 pub type Processor {
   steps: [Step],
   run_end: Size,
+  cursor: Cursor,
+  slots: Marks,
 
   // When each finished step ended. The current step is the one after those.
-  pub readonly done: List<Size> = [],
+  done: List<Size> = [],
 
   // The current step's remaining accesses, which is 0 only if no step will ask for more.
   left: Size = 0,
@@ -19,36 +22,40 @@ pub type Processor {
   past_waits: Size = 0,
 }
 
-pub fn Processor.new(steps: [Step], run_end: Size) -> Processor {
-  var processor = Processor { steps, run_end }
+pub fn Processor.new(steps: [Step], reserved: read Reservations) -> Processor {
+  slots = if steps.is_empty() { Marks.empty() } else { Marks.with_room(reserved.size) }
+  var processor = Processor { steps, run_end: reserved.size, cursor: Cursor.new(reserved), slots }
   processor.start_next_access(0)
   processor
 }
 
-// Gives the processor the free slots that it asks for, from `start` up to but not including `end`.
-// It passes up those that come before it has waited for `delay`, as they're the copier's.
-pub fn Processor.take_slots(edit self, edit chart: Chart, start: Size, end: Size, delay: Size) {
-  claim chart.has_reservations_of(old chart)
-
-  var now: Int = start
+// Gives the processor the free slots that it asks for, from `start` up to but not including `end`,
+// and returns how many. It passes up those that come before it has waited for `delay`, as they're
+// the copier's.
+pub fn Processor.take_slots(edit self, start: Size, end: Size, delay: Size) -> Size {
+  var now: Int = start, taken = 0
   while @left > 0 {
-    invariant chart.has_reservations_of(old chart)
-
     now = max(now, @asks_at + delay)
-    if now >= end { return }
+    if now >= end { break }
 
-    index = now / word_size
-    free = chart.free(index) & window(index, now, end)
+    @cursor.move_to(now)
+    (free, mask_end) = @cursor.free_before(end)
     slots =
       bits.earliest(if @left == 1 { free } else { bits.paced(free, @pause + delay + 1) }, @left)
     if slots != 0 {
-      chart.grant(:processor, index, slots)
-      if @record(slots.count_ones(), index * word_size + slots.bit_width()) { continue }
+      @slots.add(now, slots)
+      taken += slots.count_ones()
+      if @record(slots.count_ones(), now + slots.bit_width()) { continue }
     }
 
-    now = (index + 1) * word_size
+    now = mask_end
   }
+
+  taken
 }
+
+// Returns when each finished step ended, and the slots that the processor had.
+pub fn Processor.into_record(take self) -> (List<Size>, Marks) { (take @done, take @slots) }
 
 // Returns all of the processor's waits, once the whole run has been dealt.
 pub fn Processor.waits(self) -> Size {

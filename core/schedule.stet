@@ -1,8 +1,11 @@
 // Deals out a run's slots. Who gets a slot never depends on what's in memory, so this needs none.
+import ./chains { Chain }
 import ./chart { Chart }
 import ./fetch
-import ./plan { Blit, Job, Plan, Problem }
+import ./plan { Blit, Plan, Problem }
 import ./processor { Processor }
+import ./reservations { Reservations }
+import ./timeline { Timeline }
 
 pub data Schedule {
   chart: Chart,
@@ -15,54 +18,105 @@ pub data Schedule {
   processor_waits: Size,
 }
 
+// When the copier worked on a chain. `end` is none if it was still going at the end of the run.
+type Turn { start: Size, end: Size? }
+
 pub fn deal(plan: Plan) -> Schedule {
+  tested claim if succeeds { result.chart.serves_each_slot_once() }
+
   if i128(plan.line_slots) * plan.lines > Size.largest() { fail Problem.run_too_long }
-  for index, blit in plan.copier {
-    if blit.accesses() is none { fail Problem.blit_too_large(Job { unit: :copier, index }) }
-  }
+  all_chains = chains.chains_of(plan.copier)
+  reserved = Reservations.new(plan.line_slots, plan.lines, fetch.fetches_of(plan))
 
-  fetches = fetch.fetches_of(plan)
-  var chart = Chart.new(plan.line_slots, plan.lines)
-  for each_fetch in fetches { each_fetch.reserve(edit chart) }
-
-  var processor = Processor.new(plan.processor, chart.size())
-  blits_done = share_free_slots(edit chart, plan.copier, edit processor)
-  Schedule { blits_done, processor_waits: processor.waits(), steps_done: processor.done, chart }
+  var processor = Processor.new(plan.processor, reserved)
+  turns = share_free_slots(reserved, all_chains, edit processor)
+  processor_waits = processor.waits()
+  (steps_done, processor_slots) = processor.into_record()
+  copier = busy_periods(turns, reserved.size)
+  chart = Chart.new(reserved, processor_slots, copier)
+  blits_done = blit_ends(chart, plan.copier, all_chains, turns)
+  Schedule { chart, blits_done, steps_done, processor_waits }
 }
 
-// Divides the slots that aren't reserved between the copier and the processor. Returns when each
-// blit finished.
-fn share_free_slots(edit chart: Chart, blits: [Blit], edit processor: Processor) -> List<Size> {
-  claim chart.has_reservations_of(old chart)
-
-  var done = List<Size>(), now: Size = 0
-  for blit in blits {
-    if blit.not_before > chart.size() { break }
-    start = max(now, blit.not_before)
-    processor.take_slots(edit chart, now, start, delay: 0)
-    now = deal_blit(edit chart, blit, start, edit processor) else return done
-    done.push(now)
+// Divides the slots that aren't reserved between the copier and the processor. Returns a turn for
+// each chain that started.
+fn share_free_slots(
+  reserved: Reservations,
+  all_chains: [Chain],
+  edit processor: Processor,
+) -> List<Turn> {
+  var turns = List<Turn>(), now: Size = 0
+  for chain in all_chains {
+    if chain.not_before > reserved.size { break }
+    start = max(now, chain.not_before)
+    _ = processor.take_slots(now, start, delay: 0)
+    end = deal_chain(reserved, chain, start, edit processor)
+    turns.push(Turn { start, end })
+    now = end else return turns
   }
 
-  processor.take_slots(edit chart, now, chart.size(), delay: 0)
-  done
+  _ = processor.take_slots(now, reserved.size, delay: 0)
+  turns
 }
 
-// Returns when the blit finished, or none if it was still going at the end of the run.
-fn deal_blit(edit chart: Chart, blit: Blit, start: Size, edit processor: Processor) -> Size? {
-  claim chart.has_reservations_of(old chart)
-
-  var left = blit.accesses() else panic("the blit's size was checked"), now = start
+// Returns when the chain finished, or none if it was still going at the end of the run.
+fn deal_chain(
+  reserved: Reservations,
+  chain: Chain,
+  start: Size,
+  edit processor: Processor,
+) -> Size? {
+  var left = chain.accesses, now = start
   while left > 0 {
-    if now == chart.size() { return none }
-
     // The copier wants every one of the next `left` free slots, whatever the processor does. So the
-    // processor's share of them can be dealt first, and the copier gets the rest.
-    end = chart.end_of_free(now, left)
-    if blit.manner is :polite(waits) { processor.take_slots(edit chart, now, end, delay: waits) }
-    left -= chart.grant_rest(:copier, now, end)
+    // processor's share of them can be dealt first, and the copier still needs that many more.
+    last = reserved.find(:free, now, skipped: left - 1)
+    end = if last is some(slot) { slot + 1 } else { reserved.size }
+    left = match chain.manner {
+      :greedy => 0
+      :polite(waits) => processor.take_slots(now, end, delay: waits)
+    }
+
+    if last is none { return none }
     now = end
   }
 
   now
+}
+
+// Returns a timeline whose odd periods are the ones in which the copier is busy.
+fn busy_periods(turns: [Turn], run_end: Size) -> Timeline {
+  var bounds: List<Size> = [0]
+  for turn in turns {
+    end = turn.end else run_end
+    if end == turn.start { continue }
+    if bounds.size > 1 and bounds.last() == turn.start {
+      bounds.pop()
+    } else {
+      bounds.push(turn.start)
+    }
+
+    bounds.push(end)
+  }
+
+  bounds.push(run_end)
+  Timeline.new(bounds)
+}
+
+// Finds where each blit of a chain finished, by counting off the copier's slots.
+fn blit_ends(chart: Chart, blits: [Blit], all_chains: [Chain], turns: [Turn]) -> List<Size> {
+  var ends = List<Size>()
+  for index, turn in turns {
+    chain = all_chains[index]
+    var now = turn.start
+    for blit in blits[chain.first..chain.end - 1] {
+      accesses = blit.accesses() else panic("the blit's size was checked")
+      now = chart.end_of_copier_slots(now, accesses) else return ends
+      ends.push(now)
+    }
+
+    if turn.end is some(end) { ends.push(end) }
+  }
+
+  ends
 }

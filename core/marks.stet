@@ -1,0 +1,46 @@
+// A set of a run's slots, with a bit for each.
+import ./bits { word_size }
+
+// The slots past the last word aren't in the set, so an empty set needs no words.
+pub type Marks { words: List<u64> }
+
+pub fn Marks.empty() -> Marks { Marks { words: [] } }
+
+// Returns an empty set to which the slots of a run of this size can be added.
+pub fn Marks.with_room(size: Size) -> Marks {
+  Marks { words: List.filled(size / word_size + 2, 0) }
+}
+
+// Adds a mask of the 64 slots from `start`.
+pub inline fn Marks.add(edit self, start: Size, slots: u64) {
+  (index, shift) = (start / word_size, start % word_size)
+  @words[index] |= slots <<% shift
+  @words[index + 1] |= bits.overflow(slots, shift)
+}
+
+// Returns the mask of the 64 slots from `start`.
+pub inline fn Marks.mask_at(self, start: Size) -> u64 {
+  index = start / word_size
+  if index + 1 >= @words.size { return 0 }
+  bits.straddle(@words[index], @words[index + 1], start % word_size)
+}
+
+// Returns how many slots it has from `start` up to but not including `end`.
+pub inline fn Marks.count(self, start: Size, end: Size) -> Size {
+  if @words.is_empty() { return 0 }
+  (first, last) = (start / word_size, end / word_size)
+  @words[first..last].sum(word => word.count_ones())
+    + (@words[last] & bits.before(end % word_size)).count_ones()
+    - (@words[first] & bits.before(start % word_size)).count_ones()
+}
+
+// Returns its first slot from `start`, or `end` if it has none before that.
+pub inline fn Marks.next(self, start: Size, end: Size) -> Size {
+  if @words.is_empty() { return end }
+  for slot in start..end by word_size {
+    mask = @mask_at(slot)
+    if mask != 0 { return min(slot + mask.trailing_zeros(), end) }
+  }
+
+  end
+}
