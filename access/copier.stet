@@ -1,11 +1,13 @@
 // Carries out the copier's reads and writes.
-import ../core/plan { Blit, Place }
-import ./footprint { Footprint }
+import ../core/plan { Blit }
+import ./block { Block, Span }
 
-// The copier is at a row and a column of the blit at `index`.
+// What the copier's next few accesses will touch.
+pub data Reach { reads: Span = Span {}, writes: Span = Span {} }
+
+// A blit that's under way. The next byte that it writes is at `row` and `column`.
 pub type Copier {
-  blits: [Blit],
-  index: Size = 0,
+  pub readonly blit: read Blit,
   row: Size = 0,
   column: Size = 0,
 
@@ -13,100 +15,110 @@ pub type Copier {
   held: u8? = none,
 }
 
-pub fn Copier.new(blits: [Blit]) -> Copier { Copier { blits } }
+pub inline fn Copier.new(blit: read Blit) -> Copier { Copier { blit } }
 
-// Adds the bytes that the copier's next `count` accesses will touch.
-pub fn Copier.add_footprint(self, edit footprint: Footprint, count: Size) {
+// Returns the number of accesses that the blit still has to make.
+pub inline fn Copier.left(self) -> Size {
+  (@blit.rows * @blit.width - @bytes_written()) * @blit.slots_per_byte() - Int(@held is not none)
+}
+
+pub inline fn Copier.reach(self, count: Size) -> Reach {
+  if count == 0 { return Reach {} }
+
+  // A byte counts as both read and written if either of its accesses is among these.
+  start = @bytes_written()
+  end = start + (count + Int(@held is not none)).ceil_div(@blit.slots_per_byte())
+  reads = match @blit.from {
+    :memory(place) => @span(Block { place, width: @blit.width }, start, end)
+    :fill(_) => Span {}
+  }
+
+  Reach { reads, writes: @span(@target(), start, end) }
+}
+
+// Returns the address that the next access writes, or none if it's a read.
+pub inline fn Copier.next_write(self) -> Int? {
+  if @blit.from is :memory(_) and @held is none { return none }
+  @target().row_start(@row) + @column
+}
+
+// Makes the next access.
+pub inline fn Copier.step(edit self, edit memory: [u8]) {
+  byte = match @blit.from {
+    :fill(value) => value
+    :memory(place) => @held.take() else {
+      @held = memory[Block { place, width: @blit.width }.row_start(@row) + @column]
+      return
+    }
+  }
+
+  memory[@target().row_start(@row) + @column] = byte
+  @column += 1
+  if @column == @blit.width { (@row, @column) = (@row + 1, 0) }
+}
+
+// Makes the next `count` accesses, with no other unit's in between.
+pub inline fn Copier.advance(edit self, edit memory: [u8], count: Size) {
   if count == 0 { return }
-
-  // A held byte is counted as if it hadn't been read yet.
-  var left = count + Int(@held is not none), index = @index, row = @row, column = @column
-  while left > 0 {
-    blit = @blits[index]
-    size = min(left.ceil_div(blit.slots_per_byte()), (blit.rows - row) * blit.width - column)
-    if size > 0 {
-      target = extent(blit.to, blit.width, row, column, size)
-      footprint.add_write(:copier, target.0, target.1)
-      if blit.from is :memory(place) {
-        source = extent(place, blit.width, row, column, size)
-        footprint.add_read(:copier, source.0, source.1)
-      }
-    }
-
-    left -= size * blit.slots_per_byte()
-    index += 1
-    (row, column) = (0, 0)
-  }
-}
-
-// Makes the copier's next `count` accesses, with no other unit's in between.
-pub fn Copier.advance(edit self, edit memory: [u8], count: Size) {
-  var left = count
-  while left > 0 {
-    blit = @blits[@index]
-    if @row == blit.rows or blit.width == 0 {
-      @index += 1
-      @row = 0
-      continue
-    }
-
-    left -= @advance_in_row(edit memory, blit, left)
-    if @column == blit.width {
-      @row += 1
-      @column = 0
-    }
-  }
-}
-
-// Makes at least one access and at most `limit`, and returns how many.
-inline fn Copier.advance_in_row(edit self, edit memory: [u8], blit: Blit, limit: Size) -> Size {
-  to = row_start(blit.to, blit.width, @row) + @column
-  match blit.from {
-    :fill(byte) => {
-      size = min(limit, blit.width - @column)
-      memory[to..to + size].fill(byte)
-      @column += size
-      size
-    }
+  target = @target()
+  match @blit.from {
+    :fill(value) => @each_run(count, target, (_, to, size) => memory[to..to + size].fill(value))
     :memory(place) => {
-      if @held.take() is some(byte) {
-        memory[to] = byte
-        @column += 1
-        return 1
-      }
-
-      from = row_start(place, blit.width, @row) + @column
-      if limit == 1 {
-        @held = memory[from]
-        return 1
-      }
-
-      size = min(limit / 2, blit.width - @column)
-      copy_upward(edit memory, from, to, size)
-      @column += size
-      2 * size
+      left = count - Int(@held is not none)
+      if @held is not none { @step(edit memory) }
+      source = Block { place, width: @blit.width }
+      @each_run(left / 2, source, (from, to, size) => copy_upward(edit memory, from, to, size))
+      if left % 2 == 1 { @step(edit memory) }
     }
   }
+}
+
+// Passes over `count` bytes, and calls `move` with the source, the target and the size of each run
+// of them that has no gap.
+inline fn Copier.each_run(edit self, count: Size, source: Block, move: fn(Int, Int, Size)) {
+  (target, width) = (@target(), @blit.width)
+  var from = source.row_start(@row), to = target.row_start(@row)
+  var row = @row, column = @column, left = count
+  if source.place.gap == 0 and target.place.gap == 0 {
+    move(from + column, to + column, count)
+    (@row, @column) = (row + (column + count) / width, (column + count) % width)
+    return
+  }
+
+  while left > 0 {
+    size = min(left, width - column)
+    move(from + column, to + column, size)
+    left -= size
+    column += size
+    if column < width { break }
+    (row, column) = (row + 1, 0)
+    (from, to) = (from + source.stride(), to + target.stride())
+  }
+
+  (@row, @column) = (row, column)
+}
+
+inline fn Copier.target(self) -> Block { Block { place: @blit.to, width: @blit.width } }
+
+inline fn Copier.bytes_written(self) -> Size { @row * @blit.width + @column }
+
+// The usual case of a whole blit needs no division.
+inline fn Copier.span(self, block: Block, start: Size, end: Size) -> Span {
+  is_whole = start == 0 and end == @blit.rows * @blit.width
+  if is_whole { block.span_of_rows(@blit.rows) } else { block.span_of_bytes(start, end) }
 }
 
 // Copies as the hardware does, a byte at a time. If the target starts inside the source, the bytes
-// that were just written are read again, where `copy_items` would use the old ones.
+// that were just written are read again, where `copy_items` would use the old ones. A sprite's rows
+// are short, so those are moved as two words that may overlap, which saves a call.
 inline fn copy_upward(edit memory: [u8], from: Int, to: Int, size: Size) {
   if from < to < from + size {
     for offset in 0..size { memory[to + offset] = memory[from + offset] }
+  } else if 8 <= size <= 16 {
+    (head, tail) = (memory.load_le64(from), memory.load_le64(from + size - 8))
+    memory.store_le64(to, head)
+    memory.store_le64(to + size - 8, tail)
   } else {
     memory.copy_items(from, to, size)
   }
-}
-
-// Returns the start and the end of a span that covers `size` bytes of a block, from a given one on.
-inline fn extent(place: Place, width: Size, row: Size, column: Size, size: Size) -> (Int, Int) {
-  first = row_start(place, width, row)
-  if column + size <= width { return (first + column, first + column + size) }
-  last = row_start(place, width, row + (column + size - 1) / width)
-  (min(first, last), max(first, last) + width)
-}
-
-inline fn row_start(place: Place, width: Size, row: Size) -> Int {
-  place.address + row * (width + place.gap)
 }

@@ -1,37 +1,33 @@
-// Finds out whether the order of a line's accesses could matter.
-import ../core/chart { Unit }
+// Finds out whether the order of two units' accesses could ever matter.
+import ./block { Span }
 
-// The addresses from `start` up to but not including `end`.
-type Span { unit: Unit, start: Int, end: Int }
+// The memory is cut into at most 2^12 pages, so that a footprint stays small.
+const page_count_bits = 12
 
-// Covers every byte that the units will touch in a line, and perhaps some that they won't.
-pub type Footprint { reads: List<Span> = [], writes: List<Span> = [] }
-
-pub fn Footprint.new() -> Footprint { Footprint {} }
-
-pub inline fn Footprint.clear(edit self) {
-  @reads.clear()
-  @writes.clear()
+pub table Access | flag: u8 | conflicting_flags: u8 {
+  reading        | 0b01     | 0b10
+  writing        | 0b10     | 0b11
 }
 
-pub inline fn Footprint.add_read(edit self, unit: Unit, start: Int, end: Int) {
-  @reads.push(Span { unit, start, end })
+// The pages that some jobs read or write at any time in the run.
+pub type Footprint { page_bits: Int where 0 <= it <= 56, flags: List<u8> }
+
+pub fn Footprint.new(memory_size: Size) -> Footprint {
+  page_bits = max(max(memory_size - 1, 0).bit_width() - page_count_bits, 0)
+  Footprint { page_bits, flags: List.filled(memory_size.ceil_div(1 << page_bits), 0) }
 }
 
-pub inline fn Footprint.add_write(edit self, unit: Unit, start: Int, end: Int) {
-  @writes.push(Span { unit, start, end })
+pub inline fn Footprint.add(edit self, access: Access, span: Span) {
+  if span.start == span.end { return }
+  (first, last) = (span.start >> @page_bits, (span.end - 1) >> @page_bits)
+  @flags[first] |= access.flag
+  @flags[last] |= access.flag
+  for page in first + 1..last { @flags[page] |= access.flag }
 }
 
-// Returns how many pairs of spans `has_race` may compare.
-pub inline fn Footprint.pairs(self) -> Int { @writes.size * (@reads.size + @writes.size) }
-
-// Returns true if one unit writes a byte that another reads or writes.
-pub fn Footprint.has_race(self) -> Bool {
-  @writes.any(
-    write => @reads.any(other => races(write, other)) or @writes.any(other => races(write, other))
-  )
-}
-
-inline fn races(a: Span, b: Span) -> Bool {
-  a.start < b.end and b.start < a.end and a.unit != b.unit
+// Returns true if it might matter whether this access comes before or after those of the jobs.
+pub inline fn Footprint.conflicts(self, access: Access, span: Span) -> Bool {
+  if span.start == span.end { return false }
+  (first, last) = (span.start >> @page_bits, (span.end - 1) >> @page_bits)
+  @flags[first..last + 1].any(flags => flags & access.conflicting_flags != 0)
 }

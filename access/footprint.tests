@@ -1,18 +1,18 @@
-test "a write races with another unit's access only if they share a byte" {
-  (start, end, is_race) =
+test "a write conflicts with any access to its page, and a read only with a write" {
+  (earlier, later) = (each(Access.all), each(Access.all))
+  (start, end, is_shared) =
     each((5, 10, false), (5, 11, true), (12, 13, true), (19, 30, true), (20, 30, false))
-  var reading = Footprint.new()
-  reading.add_write(:copier, 10, 20)
-  var writing = copy reading
-  reading.add_read(:video, start, end)
-  writing.add_write(:processor, start, end)
-  expect reading.has_race() == is_race and writing.has_race() == is_race
+  var footprint = Footprint.new(30)
+  footprint.add(earlier, Span { start: 10, end: 20 })
+  is_conflict = is_shared and (earlier is :writing or later is :writing)
+  expect footprint.conflicts(later, Span { start, end }) == is_conflict
 }
 
-test "reads don't race with each other, and a unit doesn't race with itself" {
-  var footprint = Footprint.new()
-  footprint.add_read(:video, 0, 10)
-  footprint.add_read(:copier, 0, 20)
-  footprint.add_write(:copier, 10, 20)
-  expect not footprint.has_race()
+test "the pages of a large memory reach its last byte" {
+  size = each(4096, 4097, 1 << 20, (1 << 56) - 1, 1 << 56)
+  last_byte = Span { start: size - 1, end: size }
+  var footprint = Footprint.new(size)
+  footprint.add(:writing, last_byte)
+  expect footprint.conflicts(:reading, last_byte)
+  expect not footprint.conflicts(:reading, Span { start: 0, end: size - size / 1000 })
 }

@@ -1,16 +1,21 @@
-// Carries out the accesses of a dealt chart, in the order of their slots.
-import ../core/chart { Chart }
+// Carries out the accesses of a dealt chart. The order of two accesses only matters if they touch
+// one byte and one of them writes it, so each unit makes as many at once as it safely can.
+import ../core/bits
+import ../core/chart { free_slots }
 import ../core/fetch
-import ../core/plan { Plan }
+import ../core/plan { Blit, Place, Plan }
 import ../core/schedule { Schedule }
-import ./bounds
 import ./copier { Copier }
 import ./footprint { Footprint }
 import ./program { Program }
 import ./streams { Streams }
+import ./survey
 
-// Comparing this many pairs of spans takes about as long as stepping through one slot.
-const pairs_per_slot = 8
+// A race within this many slots is stepped through, as that's quicker than narrowing it down.
+const short_race = 32
+
+// The copier has this once its blits are done.
+const no_blit = Blit { from: :fill(0), to: Place { address: 0 }, width: 0 }
 
 pub data Outcome {
   memory: List<u8>,
@@ -23,61 +28,145 @@ pub data Outcome {
   schedule: Schedule,
 }
 
-type Machine { memory: List<u8>, streams: Streams, copier: Copier, program: Program }
+// The copier has made its accesses before the slot `now`. The processor may be ahead of that, and
+// the streams behind.
+type Machine {
+  dealt: read Schedule,
+  blits: [Blit],
+  memory: List<u8>,
+  streams: Streams,
+  program: Program,
+  now: Size = 0,
+  copier: Copier,
+  blit_index: Size = 0,
+
+  // When the processor's current step starts. Any slots that it has before then are done.
+  step_start: Size = 0,
+}
 
 pub fn run(plan: Plan, take memory: List<u8>) -> Outcome {
-  bounds.check(plan, memory.size)
+  devices = survey.of_devices(plan, memory.size)
+  steps = survey.of_steps(plan.processor, memory.size)
   dealt = schedule.deal(plan)
   fetches = fetch.fetches_of(plan)
+  undisturbed = fetches.map(each_fetch => streams.undisturbed(each_fetch, plan.lines, memory))
   var machine = Machine {
+    dealt,
+    blits: plan.copier,
     memory,
-    streams: Streams.new(fetches),
-    copier: Copier.new(plan.copier),
-    program: Program.new(plan.processor),
+    streams: Streams.new(fetches, plan.line_slots, undisturbed, span => {
+      devices.conflicts(:reading, span) or steps.footprint.conflicts(:reading, span)
+    }),
+    program: Program.new(plan.processor, min(steps.bytes_read, dealt.chart.size())),
+    copier: Copier.new(plan.copier.first() else no_blit),
   }
 
-  machine.perform(dealt.chart)
-  Outcome {
-    video: machine.streams.take_bytes(:video),
-    sound: machine.streams.take_bytes(:sound),
-    processor: machine.program.take_bytes(),
-    memory: take machine.memory,
-    schedule: dealt,
-  }
+  machine.perform(devices)
+  var video = (take machine.streams).finish(machine.memory)
+  sound = video.split_off(plan.video.size)
+  processor = (take machine.program).into_stream()
+  Outcome { memory: take machine.memory, video, sound, processor, schedule: dealt }
 }
 
-// Idle lines are skipped. If no unit writes what another touches in a line, their order can't
-// matter, so each makes all of its accesses there at once.
-fn Machine.perform(edit self, chart: Chart) {
-  var footprint = Footprint.new(), end: Size = 0
-  while chart.next_busy(end) is some(busy) {
-    line = busy / chart.line_slots
-    end = (line + 1) * chart.line_slots
-    copier_slots = chart.count(:copier, busy, end)
-    processor_slots = chart.count(:processor, busy, end)
-    @streams.start_line(line)
+// The processor runs ahead through the steps that the devices can't notice or affect. At any other
+// step it waits for them to catch up, as it does at a step that the end of the run cuts short.
+fn Machine.perform(edit self, devices: Footprint) {
+  steps_done = @dealt.steps_done[..]
+  loop {
+    @program.run_ahead(
+      edit @memory,
+      steps_done.size,
+      (access, span) => devices.conflicts(access, span),
+    )
+    @step_start = steps_done[..@program.index].last() else 0
+    @perform_until(steps_done.get(@program.index) else break)
+    @program.start_next_step()
+  }
 
-    footprint.clear()
-    @streams.add_footprint(edit footprint)
-    @copier.add_footprint(edit footprint, copier_slots)
-    @program.add_footprint(edit footprint, processor_slots)
-    if footprint.pairs() > pairs_per_slot * chart.line_slots or footprint.has_race() {
-      @step_through(chart, line)
+  @perform_until(@dealt.chart.size())
+}
+
+// Cuts the time before `end` into windows in which no blit or stream starts.
+fn Machine.perform_until(edit self, end: Size) {
+  while @now < end {
+    while @blit_end() is some(blit_end) and blit_end <= @now {
+      @blit_index += 1
+      @copier = Copier.new(@blits.get(@blit_index) else no_blit)
+    }
+
+    next_stream = @streams.start_due(@memory, @now) else end
+    next_blit = if @now < @copier.blit.not_before {
+      @copier.blit.not_before
     } else {
-      @streams.read_line(@memory)
-      @copier.advance(edit @memory, copier_slots)
-      @program.advance(edit @memory, processor_slots)
+      @blit_end() else end
     }
+
+    @perform_window(min(end, min(next_stream, next_blit)))
   }
 }
 
-fn Machine.step_through(edit self, chart: Chart, line: Size) {
-  for slot in 0..chart.line_slots {
-    unit = chart.owner(line * chart.line_slots + slot) else continue
-    match unit {
-      :video | :sound => @streams.read_slot(@memory, slot)
-      :copier => @copier.advance(edit @memory, 1)
-      :processor => @program.advance(edit @memory, 1)
-    }
+// Makes a window's accesses a unit at a time if nothing in it races, and otherwise halves it.
+fn Machine.perform_window(edit self, end: Size) {
+  chart = @dealt.chart
+  copier_slots = if @blit_end() == end { @copier.left() } else { chart.count(:copier, @now, end) }
+  processor_slots = if @step_start < end {
+    chart.count(:processor, max(@now, @step_start), end)
+  } else {
+    0
+  }
+
+  if @make_way(copier_slots, processor_slots, end) {
+    @copier.advance(edit @memory, copier_slots)
+    @program.advance(edit @memory, processor_slots)
+    @now = end
+  } else if end - @now > short_race {
+    @perform_window((@now + end) / 2)
+    @perform_window(end)
+  } else {
+    while @now < end { @step_through(end, is_copier_busy: copier_slots > 0) }
   }
 }
+
+// Gets the streams ready for the other units' accesses before `end`. Returns false if they race.
+inline fn Machine.make_way(
+  edit self,
+  copier_slots: Size,
+  processor_slots: Size,
+  end: Size,
+) -> Bool {
+  blit = @copier.reach(copier_slots)
+  (access, span) = @program.reach(processor_slots)
+  if span.overlaps(blit.writes) { return false }
+  if access is :writing {
+    if span.overlaps(blit.reads) or not @streams.make_way(@memory, span, @now, end) { return false }
+  }
+
+  @streams.make_way(@memory, blit.writes, @now, end)
+}
+
+// Makes the accesses in one mask of slots, in their order.
+fn Machine.step_through(edit self, end: Size, is_copier_busy: Bool) {
+  (others, processor, mask_end) = free_slots(@dealt.chart, @now, end)
+  var slots = processor & ~bits.before(max(@step_start - @now, 0))
+  if is_copier_busy { slots |= others }
+  while slots != 0 {
+    offset = slots.trailing_zeros()
+    slots &= slots - 1
+    if (processor >> offset) & 1 == 1 {
+      (access, span) = @program.reach(1)
+      if access is :writing {
+        @streams.make_way_for_byte(@memory, span.start, @now + offset)
+      }
+
+      @program.advance(edit @memory, 1)
+    } else {
+      if @copier.next_write() is some(to) { @streams.make_way_for_byte(@memory, to, @now + offset) }
+      @copier.step(edit @memory)
+    }
+  }
+
+  @now = mask_end
+}
+
+// Returns when the current blit finishes, if that's within the run.
+inline fn Machine.blit_end(self) -> Size? { @dealt.blits_done.get(@blit_index) }

@@ -86,6 +86,16 @@ pub fn Chart.next_busy(self, start: Size) -> Size? {
   if busy < @size() { busy } else { none }
 }
 
+// Returns the unreserved slots from `start`, as a mask of those that the processor left and a mask
+// of those that it took, and where the masks end. That's after `start`, and no later than `end`.
+pub inline fn free_slots(chart: Chart, start: Size, end: Size) -> (u64, u64, Size) {
+  var cursor = Cursor.new(chart.reserved)
+  cursor.move_to(start)
+  (free, mask_end) = cursor.free_before(end)
+  processor = chart.processor.mask_at(start)
+  (free & ~processor, free & processor, mask_end)
+}
+
 // Returns where the copier's next `count` slots from `start` end, or none if the run ends first. It
 // mustn't rest until then.
 internal inline fn Chart.end_of_copier_slots(self, start: Size, count: Size) -> Size? {

@@ -1,5 +1,5 @@
 // Video and sound, which fetch in slots that they reserve ahead of the other units.
-import ./plan { Gap, Job, Plan, Problem }
+import ./plan { Gap, Job, LineSlots, Plan, Problem }
 import ./slots { Slots }
 
 // A band or a sample. Each reads a row of `width` bytes on every line, until it has `size` in all.
@@ -50,4 +50,10 @@ pub fn fetches_of(plan: Plan) -> List<Fetch> {
   }
 
   fetches
+}
+
+// Returns how many bytes it fetches before a slot of the run that isn't before its first line.
+pub inline fn Fetch.bytes_before(self, slot: Size, line_slots: LineSlots) -> Size {
+  (line, position) = (slot / line_slots, slot % line_slots)
+  min((line - @first_line) * @width + @slots.count_before(position), @size)
 }

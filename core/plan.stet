@@ -7,6 +7,9 @@ pub type Gap = Int where -(1 << 56) <= it <= 1 << 56
 
 pub type LineSlots = Size where it >= 1
 
+// A long plan is far larger than the cache, so a pass over its steps asks for them this far ahead.
+pub const prefetch_distance = 80
+
 // A run of `lines` lines, each of which has `line_slots` slots. A slot can move one byte.
 pub data Plan {
   line_slots: LineSlots,

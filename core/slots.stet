@@ -26,6 +26,12 @@ pub fn Slots.end(self) -> Size {
   (@words.size - 1) * word_size + last.mask.bit_width()
 }
 
+// Returns how many of the slots come before `end`.
+internal inline fn Slots.count_before(self, end: Size) -> Size {
+  word = @words.get(end / word_size) else return @count()
+  word.earlier + (word.mask & bits.before(end % word_size)).count_ones()
+}
+
 // Returns one word's share of the first `count` slots.
 internal inline fn Slots.mask_of_first(self, count: Size, index: Size) -> u64 {
   word = @words.get(index) else return 0
