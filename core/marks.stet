@@ -1,6 +1,11 @@
 // A set of a run's slots, with a bit for each.
 import ./bits { word_size }
 
+// firsts[n] has the first n of 128 slots.
+const firsts: List<[u64; 2]> = List.filled_by(2 * word_size + 1, count => {
+  [bits.before(count), bits.before(max(count - word_size, 0))]
+})
+
 // The slots past the last word aren't in the set, so an empty set needs no words.
 pub type Marks { words: List<u64> }
 
@@ -8,7 +13,7 @@ pub fn Marks.empty() -> Marks { Marks { words: [] } }
 
 // Returns an empty set to which the slots of a run of this size can be added.
 pub fn Marks.with_room(size: Size) -> Marks {
-  Marks { words: List.filled(size / word_size + 2, 0) }
+  Marks { words: List.filled(size / word_size + 3, 0) }
 }
 
 // Adds a mask of the 64 slots from `start`.
@@ -16,6 +21,17 @@ pub inline fn Marks.add(edit self, start: Size, slots: u64) {
   (index, shift) = (start / word_size, start % word_size)
   @words[index] |= slots <<% shift
   @words[index + 1] |= bits.overflow(slots, shift)
+}
+
+// Adds those of the 128 slots from `start` that are in a pair of masks, and among the first
+// `count`.
+pub inline fn Marks.add_first(edit self, start: Size, masks: [u64; 2], count: Size) {
+  (index, shift) = (start / word_size, start % word_size)
+  (low, high) = (masks[0] & firsts[count][0], masks[1] & firsts[count][1])
+  edit words = @words[index..index + 3]
+  words[0] |= low <<% shift
+  words[1] |= bits.overflow(low, shift) | (high <<% shift)
+  words[2] |= bits.overflow(high, shift)
 }
 
 // Returns the mask of the 64 slots from `start`.

@@ -1,17 +1,26 @@
 // Works out when the processor asks for memory, and which slots it gets.
-import ./bits
+import ./bits { word_size }
+import ./hops { Hops, mask_slots, most_accesses }
 import ./marks { Marks }
-import ./plan { Step }
 import ./reservations { Cursor, Reservations }
+import ./script { Script }
+
+// When each finished step ended, and the slots that the processor had.
+pub data Record { done: List<Size>, slots: Marks }
 
 pub type Processor {
-  steps: [Step],
+  script: read Script,
+  line_slots: Size,
   run_end: Size,
   cursor: Cursor,
-  slots: Marks,
+  hops: Hops,
 
-  // When each finished step ended. The current step is the one after those.
-  done: List<Size> = [],
+  // Until the run has been dealt, `record.done` has an item for every step.
+  record: Record,
+
+  // The current step is the one after those that have finished.
+  finished: Size = 0,
+  long_steps: Size = 0,
 
   // The current step's remaining accesses, which is 0 only if no step will ask for more.
   left: Size = 0,
@@ -22,9 +31,18 @@ pub type Processor {
   past_waits: Size = 0,
 }
 
-pub fn Processor.new(steps: [Step], reserved: read Reservations) -> Processor {
-  slots = if steps.is_empty() { Marks.empty() } else { Marks.with_room(reserved.size) }
-  var processor = Processor { steps, run_end: reserved.size, cursor: Cursor.new(reserved), slots }
+pub fn Processor.new(script: read Script, reserved: read Reservations) -> Processor {
+  steps = script.briefs.size
+  slots = if steps == 0 { Marks.empty() } else { Marks.with_room(reserved.size) }
+  var processor = Processor {
+    script,
+    line_slots: reserved.line_slots,
+    run_end: reserved.size,
+    cursor: Cursor.new(reserved),
+    hops: Hops.new(reserved.line_slots, reserved.patterns(), steps),
+    record: Record { done: List.filled(steps, 0), slots },
+  }
+
   processor.start_next_access(0)
   processor
 }
@@ -42,54 +60,97 @@ pub fn Processor.take_slots(edit self, start: Size, end: Size, delay: Size) -> S
     (free, mask_end) = @cursor.free_before(end)
     slots =
       bits.earliest(if @left == 1 { free } else { bits.paced(free, @pause + delay + 1) }, @left)
-    if slots != 0 {
-      @slots.add(now, slots)
-      taken += slots.count_ones()
-      if @record(slots.count_ones(), now + slots.bit_width()) { continue }
+    if slots != 0 { taken += @accept(now, slots) }
+    if @left > 0 {
+      now = mask_end
+      continue
     }
 
-    now = mask_end
+    now += slots.bit_width()
+    @finish_step(now)
+    @hops.note_miss(@cursor, @pause + delay)
+    (ready, accesses) = @hop(now, min(end, @cursor.stretch_end), delay)
+    taken += accesses
+    @start_next_access(ready)
   }
 
   taken
 }
-
-// Returns when each finished step ended, and the slots that the processor had.
-pub fn Processor.into_record(take self) -> (List<Size>, Marks) { (take @done, take @slots) }
 
 // Returns all of the processor's waits, once the whole run has been dealt.
 pub fn Processor.waits(self) -> Size {
   if @left > 0 and @asks_at < @run_end { @past_waits + @run_end - @asks_at } else { @past_waits }
 }
 
-// Notes `count` accesses, the last of which ended at `end`. Returns true if they finished the step.
-inline fn Processor.record(edit self, count: Size, end: Size) -> Bool {
+pub fn Processor.into_record(take self) -> Record {
+  @record.done.truncate(@finished)
+  take @record
+}
+
+// Takes a mask of the slots from `start` for the current step, and returns how many it has.
+inline fn Processor.accept(edit self, start: Size, slots: u64) -> Size {
+  (count, end) = (slots.count_ones(), start + slots.bit_width())
+  @record.slots.add(start, slots)
   @past_waits += end - @asks_at - count - (count - 1) * @pause
   @left -= count
-  if @left > 0 {
-    @asks_at = end + @pause
-    return false
+  @asks_at = end + @pause
+  count
+}
+
+// Takes whole steps from `start` for as long as they have hops that finish by `end`, which is
+// within the cursor's stretch. Returns when the last one finished, and how many accesses they made.
+simd fn Processor.hop(edit self, start: Size, end: Size, delay: Size) -> (Size, Size) {
+  (briefs, hops, masks) = (@script.briefs[..], @hops.hops[..], @hops.masks[..])
+  entries = @hops.entries_of(@cursor.pattern)
+  line_slots = @line_slots
+  var now: Int = start, position: Int = @cursor.position_of(start), index = @finished
+  var accesses = 0, waits = 0
+  while index < briefs.size {
+    (count, pause) = (Int(briefs[index].count), Int(briefs[index].pause))
+    if count == 0 {
+      if now + pause > end { break }
+      now += pause
+      position += pause
+      if position >= line_slots { position %= line_slots }
+    } else {
+      if count > most_accesses { break }
+      some(:table(table)) = entries.get(pause + delay) else break
+      hop = hops[(Int(table) * most_accesses + count - 1) * line_slots + position]
+      if now + hop.slots > end or hop.slots > mask_slots { break }
+      @record.slots.add_first(now, masks[Int(table) * line_slots + position], hop.slots)
+      accesses += count
+      waits += hop.slots - count * (pause + 1)
+      now += hop.slots
+      position = hop.position
+    }
+
+    @record.done[index] = now
+    index += 1
   }
 
-  @done.push(end)
-  @start_next_access(end)
-  true
+  @finished = index
+  @past_waits += waits
+  (now, accesses)
 }
 
 // Finishes the steps that need no memory, and stops at one that does or that outlasts the run.
-fn Processor.start_next_access(edit self, start: Size) {
+inline fn Processor.start_next_access(edit self, start: Size) {
   var now: Int = start
-  for step in @steps[@done.size..] {
-    match step {
-      :read(run) => (@left, @pause) = (run.size, run.pause)
-      :write(run) => (@left, @pause) = (run.bytes.size, run.pause)
+  while @finished < @script.briefs.size {
+    match @script.read(@finished, edit @long_steps) {
+      :access(run) => (@left, @pause) = (run.count, run.pause)
       :work(slots) => now += slots
       :wait_until(slot) => now = max(now, slot)
     }
 
     if @left > 0 or now > @run_end { break }
-    @done.push(now)
+    @finish_step(now)
   }
 
   @asks_at = now + @pause
+}
+
+inline fn Processor.finish_step(edit self, end: Size) {
+  @record.done[@finished] = end
+  @finished += 1
 }

@@ -52,6 +52,9 @@ pub fn Reservations.new(line_slots: LineSlots, lines: Size, fetches: [Fetch]) ->
   Reservations { line_slots, size, words, stretches, timeline: Timeline.new(bounds), total }
 }
 
+// Returns how many different patterns the lines have.
+pub fn Reservations.patterns(self) -> Size { @words.size / pattern_words(@line_slots) }
+
 // Returns who reserved a slot.
 pub inline fn Reservations.use_of(self, slot: Size) -> Use {
   period = @timeline.period_at(slot)
@@ -104,13 +107,14 @@ inline fn Reservations.pattern(self, number: Size) -> [Word] {
 // Moves forward through a run, and reads its free slots a mask at a time.
 pub type Cursor {
   reserved: read Reservations,
-  pub readonly slot: Size = 0,
+  slot: Size = 0,
 
   // Where `slot` is in its line.
-  pub readonly position: Size = 0,
+  position: Size = 0,
 
   // These describe the stretch that `slot` is in.
   pub readonly stretch_end: Size = 0,
+  pub readonly pattern: Size = 0,
   words: [Word],
 }
 
@@ -120,17 +124,22 @@ pub inline fn Cursor.new(reserved: read Reservations) -> Cursor {
 }
 
 pub inline fn Cursor.move_to(edit self, slot: Size) {
+  (@slot, @position) = (slot, @position_of(slot))
+  if slot >= @stretch_end {
+    period = @reserved.timeline.period_at(slot)
+    @stretch_end = @reserved.timeline.end(period)
+    @pattern = @reserved.stretches[period].pattern
+    @words = @reserved.pattern(@pattern)
+  }
+}
+
+// Returns where a slot that isn't before the cursor is in its line. That seldom takes a division.
+pub inline fn Cursor.position_of(self, slot: Size) -> Size {
   line_slots = @reserved.line_slots
   var position = @position + slot - @slot
   if position >= line_slots { position -= line_slots }
   if position >= line_slots { position %= line_slots }
-  (@slot, @position) = (slot, position)
-
-  if slot >= @stretch_end {
-    period = @reserved.timeline.period_at(slot)
-    @stretch_end = @reserved.timeline.end(period)
-    @words = @reserved.pattern(@reserved.stretches[period].pattern)
-  }
+  position
 }
 
 // Returns the free slots among the next 64 that are in this stretch and before `end`, and where

@@ -5,6 +5,7 @@ import ./fetch
 import ./plan { Blit, Plan, Problem }
 import ./processor { Processor }
 import ./reservations { Reservations }
+import ./script { Script }
 import ./timeline { Timeline }
 
 pub data Schedule {
@@ -28,14 +29,15 @@ pub fn deal(plan: Plan) -> Schedule {
   all_chains = chains.chains_of(plan.copier)
   reserved = Reservations.new(plan.line_slots, plan.lines, fetch.fetches_of(plan))
 
-  var processor = Processor.new(plan.processor, reserved)
+  script = Script.of(plan.processor)
+  var processor = Processor.new(script, reserved)
   turns = share_free_slots(reserved, all_chains, edit processor)
   processor_waits = processor.waits()
-  (steps_done, processor_slots) = processor.into_record()
+  record = processor.into_record()
   copier = busy_periods(turns, reserved.size)
-  chart = Chart.new(reserved, processor_slots, copier)
+  chart = Chart.new(reserved, take record.slots, copier)
   blits_done = blit_ends(chart, plan.copier, all_chains, turns)
-  Schedule { chart, blits_done, steps_done, processor_waits }
+  Schedule { chart, blits_done, steps_done: take record.done, processor_waits }
 }
 
 // Divides the slots that aren't reserved between the copier and the processor. Returns a turn for
