@@ -1,8 +1,9 @@
 // Shows what each extra color costs a game.
 import unicode
 import ./mode { Colors }
-import ./plan { Plan, Problem }
+import ./plan { Plan, Problem, Step, prefetch_distance }
 import ./schedule
+import ./script { Script }
 
 pub data Cost {
   colors: Colors,
@@ -16,18 +17,25 @@ pub data Cost {
   done_at: Size?,
 }
 
-pub fn measure(colors: Colors, plan: Plan) -> Cost fails Problem {
-  dealt = schedule.deal(plan)
-  video_slots = dealt.chart.total(:video)
-  is_done =
-    dealt.blits_done.size == plan.copier.size and dealt.steps_done.size == plan.processor.size
-  last_done = max(dealt.blits_done.last() else 0, dealt.steps_done.last() else 0)
+pub fn measure(colors: Colors, take plan: Plan) -> Cost fails Problem {
+  setup = schedule.set_up(plan)
+  script = Script.of(plan.processor)
+  discard(take plan.processor)
+  totals = schedule.totals(setup, script)
   Cost {
     colors,
-    video_slots,
-    slots_left: dealt.chart.size() - video_slots - dealt.chart.total(:sound),
-    processor_waits: dealt.processor_waits,
-    done_at: if is_done { last_done } else { none },
+    video_slots: setup.reserved.count_before(:video, setup.reserved.size),
+    slots_left: setup.reserved.count_before(:free, setup.reserved.size),
+    processor_waits: totals.processor_waits,
+    done_at: totals.done_at,
+  }
+}
+
+// Frees the steps. Dropping the list would do that too, but would wait for memory at each one.
+fn discard(take steps: List<Step>) {
+  while not steps.is_empty() {
+    steps.prefetch(steps.size - prefetch_distance)
+    steps.pop()
   }
 }
 

@@ -15,11 +15,13 @@ pub type Processor {
   cursor: Cursor,
   hops: Hops,
 
-  // Until the run has been dealt, `record.done` has an item for every step.
+  // Until the run has been dealt, `record.done` has an item for every step, if it's being kept.
+  keeps_record: Bool,
   record: Record,
 
-  // The current step is the one after those that have finished.
+  // How many steps have finished, and when the last of them did. The current step is the next one.
   finished: Size = 0,
+  finished_at: Size = 0,
   long_steps: Size = 0,
 
   // The current step's remaining accesses, which is 0 only if no step will ask for more.
@@ -31,16 +33,26 @@ pub type Processor {
   past_waits: Size = 0,
 }
 
-pub fn Processor.new(script: read Script, reserved: read Reservations) -> Processor {
+pub fn Processor.new(
+  script: read Script,
+  reserved: read Reservations,
+  keeps_record: Bool,
+) -> Processor {
   steps = script.briefs.size
-  slots = if steps == 0 { Marks.empty() } else { Marks.with_room(reserved.size) }
+  record = if keeps_record and steps > 0 {
+    Record { done: List.filled(steps, 0), slots: Marks.with_room(reserved.size) }
+  } else {
+    Record { done: [], slots: Marks.empty() }
+  }
+
   var processor = Processor {
     script,
     line_slots: reserved.line_slots,
     run_end: reserved.size,
     cursor: Cursor.new(reserved),
     hops: Hops.new(reserved.line_slots, reserved.patterns(), steps),
-    record: Record { done: List.filled(steps, 0), slots },
+    keeps_record,
+    record,
   }
 
   processor.start_next_access(0)
@@ -82,6 +94,11 @@ pub fn Processor.waits(self) -> Size {
   if @left > 0 and @asks_at < @run_end { @past_waits + @run_end - @asks_at } else { @past_waits }
 }
 
+// Returns when the last step finished, or none if it hasn't.
+pub fn Processor.done_at(self) -> Size? {
+  if @finished == @script.briefs.size { @finished_at } else { none }
+}
+
 pub fn Processor.into_record(take self) -> Record {
   @record.done.truncate(@finished)
   take @record
@@ -90,7 +107,7 @@ pub fn Processor.into_record(take self) -> Record {
 // Takes a mask of the slots from `start` for the current step, and returns how many it has.
 inline fn Processor.accept(edit self, start: Size, slots: u64) -> Size {
   (count, end) = (slots.count_ones(), start + slots.bit_width())
-  @record.slots.add(start, slots)
+  if @keeps_record { @record.slots.add(start, slots) }
   @past_waits += end - @asks_at - count - (count - 1) * @pause
   @left -= count
   @asks_at = end + @pause
@@ -100,6 +117,21 @@ inline fn Processor.accept(edit self, start: Size, slots: u64) -> Size {
 // Takes whole steps from `start` for as long as they have hops that finish by `end`, which is
 // within the cursor's stretch. Returns when the last one finished, and how many accesses they made.
 simd fn Processor.hop(edit self, start: Size, end: Size, delay: Size) -> (Size, Size) {
+  // Each side gets its own copy of the loop.
+  if @keeps_record {
+    @hop_loop(start, end, delay, keeps_record: true)
+  } else {
+    @hop_loop(start, end, delay, keeps_record: false)
+  }
+}
+
+inline fn Processor.hop_loop(
+  edit self,
+  start: Size,
+  end: Size,
+  delay: Size,
+  keeps_record: Bool,
+) -> (Size, Size) {
   (briefs, hops, masks) = (@script.briefs[..], @hops.hops[..], @hops.masks[..])
   entries = @hops.entries_of(@cursor.pattern)
   line_slots = @line_slots
@@ -116,19 +148,23 @@ simd fn Processor.hop(edit self, start: Size, end: Size, delay: Size) -> (Size, 
       if count > most_accesses { break }
       some(:table(table)) = entries.get(pause + delay) else break
       hop = hops[(Int(table) * most_accesses + count - 1) * line_slots + position]
-      if now + hop.slots > end or hop.slots > mask_slots { break }
-      @record.slots.add_first(now, masks[Int(table) * line_slots + position], hop.slots)
+      if now + hop.slots > end { break }
+      if keeps_record {
+        if hop.slots > mask_slots { break }
+        @record.slots.add_first(now, masks[Int(table) * line_slots + position], hop.slots)
+      }
+
       accesses += count
       waits += hop.slots - count * (pause + 1)
       now += hop.slots
       position = hop.position
     }
 
-    @record.done[index] = now
+    if keeps_record { @record.done[index] = now }
     index += 1
   }
 
-  @finished = index
+  (@finished, @finished_at) = (index, now)
   @past_waits += waits
   (now, accesses)
 }
@@ -151,6 +187,6 @@ inline fn Processor.start_next_access(edit self, start: Size) {
 }
 
 inline fn Processor.finish_step(edit self, end: Size) {
-  @record.done[@finished] = end
-  @finished += 1
+  if @keeps_record { @record.done[@finished] = end }
+  (@finished, @finished_at) = (@finished + 1, end)
 }

@@ -19,18 +19,36 @@ pub data Schedule {
   processor_waits: Size,
 }
 
+// What's left of a schedule without its details. `done_at` is when the last blit and the last step
+// were both done, or none if the run ended first.
+pub data Totals { processor_waits: Size, done_at: Size? }
+
+// The parts of dealing that can refuse a plan, which are all but the processor's.
+pub data Setup { reserved: Reservations, chains: List<Chain> }
+
 // When the copier worked on a chain. `end` is none if it was still going at the end of the run.
 type Turn { start: Size, end: Size? }
+
+pub fn set_up(plan: Plan) -> Setup fails Problem {
+  if i128(plan.line_slots) * plan.lines > Size.largest() { fail :run_too_long }
+  all_chains = chains.chains_of(plan.copier)
+  reserved = Reservations.new(plan.line_slots, plan.lines, fetch.fetches_of(plan))
+  Setup { reserved, chains: all_chains }
+}
+
+// Deals the run without recording who had each slot or when each job was done.
+pub fn totals(setup: Setup, script: Script) -> Totals {
+  var processor = Processor.new(script, setup.reserved, keeps_record: false)
+  turns = share_free_slots(setup.reserved, setup.chains, edit processor)
+  Totals { processor_waits: processor.waits(), done_at: done_at(setup.chains, turns, processor) }
+}
 
 pub fn deal(plan: Plan) -> Schedule {
   tested claim if succeeds { result.chart.serves_each_slot_once() }
 
-  if i128(plan.line_slots) * plan.lines > Size.largest() { fail Problem.run_too_long }
-  all_chains = chains.chains_of(plan.copier)
-  reserved = Reservations.new(plan.line_slots, plan.lines, fetch.fetches_of(plan))
-
+  Setup { reserved, chains: all_chains } = set_up(plan)
   script = Script.of(plan.processor)
-  var processor = Processor.new(script, reserved)
+  var processor = Processor.new(script, reserved, keeps_record: true)
   turns = share_free_slots(reserved, all_chains, edit processor)
   processor_waits = processor.waits()
   record = processor.into_record()
@@ -84,6 +102,12 @@ fn deal_chain(
   }
 
   now
+}
+
+fn done_at(all_chains: [Chain], turns: [Turn], processor: Processor) -> Size? {
+  if turns.size < all_chains.size { return none }
+  copier_done_at = if turns.last() is some(turn) { try turn.end } else { 0 }
+  max(copier_done_at, try processor.done_at())
 }
 
 // Returns a timeline whose odd periods are the ones in which the copier is busy.
