@@ -18,10 +18,25 @@ pub inline fn earliest(mask: u64, count: Int) -> u64 {
   require count >= 0
   claim result & ~mask == 0
 
-  if count >= word_size or count >= mask.count_ones() { return mask }
-  var later = mask
-  for _ in 0..count { later &= later -% 1 }
-  mask & ~later
+  if count >= mask.count_ones() { return mask }
+  if count == 1 { return mask & ~(mask -% 1) }
+  mask & before(position_of(mask, count))
+}
+
+// Returns the slot of a mask that has `rank` others before it. It halves the search six times, in a
+// way that needs no branch.
+pub inline fn position_of(mask: u64, rank: Int) -> Int {
+  require 0 <= rank < mask.count_ones()
+
+  var position = 0, left = rank
+  for half in [32, 16, 8, 4, 2, 1] {
+    lower = ((mask >> position) & before(half)).count_ones()
+    is_upper = Int(left >= lower)
+    position += is_upper * half
+    left -= is_upper * lower
+  }
+
+  position
 }
 
 // Returns the slots that a unit gets if it takes the first free one, and after each access the

@@ -18,6 +18,12 @@ test "earliest keeps the first slots of a mask" (seed: u64, count: u8) {
   }
 }
 
+test "position_of finds each slot of a mask" (seed: u64) {
+  for mask in masks_from(seed) {
+    for rank, slot in slots_of(mask) { expect position_of(mask, rank) == slot }
+  }
+}
+
 test "a stall delays every later access" {
   expect slots_of(paced(0b1111_1111_1111, 3)) == [0, 3, 6, 9]
   expect slots_of(paced(0b1111_1110_0111, 3)) == [0, 5, 8, 11]

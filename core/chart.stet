@@ -105,7 +105,7 @@ internal inline fn Chart.end_of_copier_slots(self, start: Size, count: Size) -> 
     cursor.move_to(now)
     (free, end) = cursor.free_before(@size())
     slots = free & ~@processor.mask_at(now)
-    if slots.count_ones() >= left { return now + bits.earliest(slots, left).bit_width() }
+    if slots.count_ones() >= left { return now + bits.position_of(slots, left - 1) + 1 }
     left -= slots.count_ones()
     now = end
   }

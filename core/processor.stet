@@ -1,16 +1,16 @@
 // Works out when the processor asks for memory, and which slots it gets.
-import ./bits { word_size }
-import ./hops { Hops, mask_slots, most_accesses }
+import hint
+import ./bits
+import ./hops { Hops, Table, mask_slots, most_accesses }
 import ./marks { Marks }
 import ./reservations { Cursor, Reservations }
-import ./script { Script }
+import ./script { Brief, Script }
 
 // When each finished step ended, and the slots that the processor had.
 pub data Record { done: List<Size>, slots: Marks }
 
 pub type Processor {
   script: read Script,
-  line_slots: Size,
   run_end: Size,
   cursor: Cursor,
   hops: Hops,
@@ -33,6 +33,13 @@ pub type Processor {
   past_waits: Size = 0,
 }
 
+// Steps may hop from the one at `step`, which starts in the slot `start` at `position` in a line,
+// for as long as they have this pause and finish by `end`.
+data Course { step: Size, start: Size, position: Size, end: Size, pause: Size }
+
+// The hops stopped at `step`, in the slot `now`.
+data Progress { step: Size, now: Size, accesses: Size, waits: Size }
+
 pub fn Processor.new(
   script: read Script,
   reserved: read Reservations,
@@ -47,7 +54,6 @@ pub fn Processor.new(
 
   var processor = Processor {
     script,
-    line_slots: reserved.line_slots,
     run_end: reserved.size,
     cursor: Cursor.new(reserved),
     hops: Hops.new(reserved.line_slots, reserved.patterns(), steps),
@@ -55,7 +61,7 @@ pub fn Processor.new(
     record,
   }
 
-  processor.start_next_access(0)
+  processor.start_next_access()
   processor
 }
 
@@ -81,9 +87,8 @@ pub fn Processor.take_slots(edit self, start: Size, end: Size, delay: Size) -> S
     now += slots.bit_width()
     @finish_step(now)
     @hops.note_miss(@cursor, @pause + delay)
-    (ready, accesses) = @hop(now, min(end, @cursor.stretch_end), delay)
-    taken += accesses
-    @start_next_access(ready)
+    taken += @hop(min(end, @cursor.stretch_end), delay)
+    @start_next_access()
   }
 
   taken
@@ -114,64 +119,42 @@ inline fn Processor.accept(edit self, start: Size, slots: u64) -> Size {
   count
 }
 
-// Takes whole steps from `start` for as long as they have hops that finish by `end`, which is
-// within the cursor's stretch. Returns when the last one finished, and how many accesses they made.
-simd fn Processor.hop(edit self, start: Size, end: Size, delay: Size) -> (Size, Size) {
-  // Each side gets its own copy of the loop.
-  if @keeps_record {
-    @hop_loop(start, end, delay, keeps_record: true)
-  } else {
-    @hop_loop(start, end, delay, keeps_record: false)
-  }
-}
-
-inline fn Processor.hop_loop(
-  edit self,
-  start: Size,
-  end: Size,
-  delay: Size,
-  keeps_record: Bool,
-) -> (Size, Size) {
-  (briefs, hops, masks) = (@script.briefs[..], @hops.hops[..], @hops.masks[..])
-  entries = @hops.entries_of(@cursor.pattern)
-  line_slots = @line_slots
-  var now: Int = start, position: Int = @cursor.position_of(start), index = @finished
-  var accesses = 0, waits = 0
-  while index < briefs.size {
-    (count, pause) = (Int(briefs[index].count), Int(briefs[index].pause))
-    if count == 0 {
-      if now + pause > end { break }
-      now += pause
-      position += pause
-      if position >= line_slots { position %= line_slots }
-    } else {
-      if count > most_accesses { break }
-      some(:table(table)) = entries.get(pause + delay) else break
-      hop = hops[(Int(table) * most_accesses + count - 1) * line_slots + position]
-      if now + hop.slots > end { break }
-      if keeps_record {
-        if hop.slots > mask_slots { break }
-        @record.slots.add_first(now, masks[Int(table) * line_slots + position], hop.slots)
-      }
-
-      accesses += count
-      waits += hop.slots - count * (pause + 1)
-      now += hop.slots
-      position = hop.position
+// Takes whole steps for as long as they have hops that finish by `end`, which is within the
+// cursor's stretch. Returns how many accesses they made.
+inline fn Processor.hop(edit self, end: Size, delay: Size) -> Size {
+  var accesses = 0, pause = @pause
+  while @hops.table(@cursor.pattern, pause + delay) is some(table) {
+    course = Course {
+      step: @finished,
+      start: @finished_at,
+      position: @cursor.position_of(@finished_at),
+      end,
+      pause,
     }
 
-    if keeps_record { @record.done[index] = now }
-    index += 1
+    briefs = @script.briefs[..]
+    reached = if @keeps_record {
+      hop_and_record(table, briefs, course, edit @record)
+    } else {
+      hop_only(table, briefs, course)
+    }
+
+    (@finished, @finished_at) = (reached.step, reached.now)
+    @past_waits += reached.waits
+    accesses += reached.accesses
+
+    // A step with another pause needs another table.
+    next = briefs.get(@finished) else break
+    if next.count == 0 or next.pause == pause { break }
+    pause = next.pause
   }
 
-  (@finished, @finished_at) = (index, now)
-  @past_waits += waits
-  (now, accesses)
+  accesses
 }
 
 // Finishes the steps that need no memory, and stops at one that does or that outlasts the run.
-inline fn Processor.start_next_access(edit self, start: Size) {
-  var now: Int = start
+inline fn Processor.start_next_access(edit self) {
+  var now: Int = @finished_at
   while @finished < @script.briefs.size {
     match @script.read(@finished, edit @long_steps) {
       :access(run) => (@left, @pause) = (run.count, run.pause)
@@ -189,4 +172,60 @@ inline fn Processor.start_next_access(edit self, start: Size) {
 inline fn Processor.finish_step(edit self, end: Size) {
   if @keeps_record { @record.done[@finished] = end }
   (@finished, @finished_at) = (@finished + 1, end)
+}
+
+// These two are the hottest loops. Each is a function of its own so that it has enough registers.
+fn hop_only(table: Table, briefs: [Brief], course: Course) -> Progress {
+  hint.no_inline()
+  var unused = Record { done: [], slots: Marks.empty() }
+  hop_through(table, briefs, course, edit unused, keeps_record: false)
+}
+
+simd fn hop_and_record(
+  table: Table,
+  briefs: [Brief],
+  course: Course,
+  edit record: Record,
+) -> Progress {
+  hop_through(table, briefs, course, edit record, keeps_record: true)
+}
+
+inline fn hop_through(
+  table: Table,
+  briefs: [Brief],
+  course: Course,
+  edit record: Record,
+  keeps_record: Bool,
+) -> Progress {
+  line_slots = table.masks.size
+  var step = course.step, now = course.start, position: Int = course.position
+  var accesses = 0, worked = 0
+  while step < briefs.size {
+    (count, pause) = (Int(briefs[step].count), Int(briefs[step].pause))
+    if count == 0 {
+      if now + pause > course.end { break }
+      now += pause
+      worked += pause
+      position += pause
+      if position >= line_slots { position %= line_slots }
+    } else {
+      if count > most_accesses or pause != course.pause { break }
+      hop = table.hops[(count - 1) * line_slots + position]
+      if now + hop.slots > course.end { break }
+      if keeps_record {
+        if hop.slots > mask_slots { break }
+        record.slots.add_first(now, table.masks[position], hop.slots)
+      }
+
+      now += hop.slots
+      accesses += count
+      position = hop.position
+    }
+
+    if keeps_record { record.done[step] = now }
+    step += 1
+  }
+
+  waits = now - course.start - worked - accesses * (course.pause + 1)
+  Progress { step, now, accesses, waits }
 }

@@ -189,7 +189,7 @@ fn add_pattern(edit all_words: List<Word>, line: [Masks], line_slots: LineSlots)
 inline fn find_in_line(words: [Word], use: Use, rank: Size) -> Size {
   index = last_with(0, words.size, at => words[at].earlier.of(use, among: at * word_size) <= rank)
   in_word = rank - words[index].earlier.of(use, among: index * word_size)
-  index * word_size + bits.earliest(words[index].mask(use), in_word + 1).bit_width() - 1
+  index * word_size + bits.position_of(words[index].mask(use), in_word)
 }
 
 // Returns the last number before `end` that passes a test, which `start` does, and which none does
