@@ -25,9 +25,38 @@ pub inline fn Footprint.add(edit self, access: Access, span: Span) {
   for page in first + 1..last { @flags[page] |= access.flag }
 }
 
+// `other` is of the same memory.
+pub fn Footprint.add_all(edit self, other: Footprint) {
+  require other.flags.size == @flags.size
+
+  for page, flags in other.flags { @flags[page] |= flags }
+}
+
 // Returns true if it might matter whether this access comes before or after those of the jobs.
 pub inline fn Footprint.conflicts(self, access: Access, span: Span) -> Bool {
   if span.start == span.end { return false }
   (first, last) = (span.start >> @page_bits, (span.end - 1) >> @page_bits)
   @flags[first..last + 1].any(flags => flags & access.conflicting_flags != 0)
+}
+
+// Returns true if one of the two writes a page that the other reads or writes.
+pub fn Footprint.conflicts_with(self, other: Footprint) -> Bool {
+  for page, flags in @flags {
+    for access in Access.all {
+      if flags & access.flag != 0 and other.flags[page] & access.conflicting_flags != 0 {
+        return true
+      }
+    }
+  }
+
+  false
+}
+
+// Copies the pages that the jobs write from one memory to another.
+pub fn Footprint.copy_written(self, from: [u8], edit to: [u8]) {
+  for page, flags in @flags {
+    if flags & Access.writing.flag != 0 {
+      to.chunk_up_to(page, 1 << @page_bits).copy_from(from.chunk_up_to(page, 1 << @page_bits))
+    }
+  }
 }

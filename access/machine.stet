@@ -1,10 +1,11 @@
 // Carries out the accesses of a dealt chart. The order of two accesses only matters if they touch
 // one byte and one of them writes it, so each unit makes as many at once as it safely can.
+import parallel
 import ../core/bits
 import ../core/chart { free_slots }
-import ../core/fetch
 import ../core/plan { Blit, Place, Plan }
 import ../core/schedule { Schedule }
+import ../core/threads
 import ./copier { Copier }
 import ./footprint { Footprint }
 import ./program { Program }
@@ -13,6 +14,9 @@ import ./survey
 
 // A race within this many slots is stepped through, as that's quicker than narrowing it down.
 const short_race = 32
+
+// Copying this much memory takes no longer than one of the processor's steps.
+const bytes_per_step = 8
 
 // The copier has this once its blits are done.
 const no_blit = Blit { from: :fill(0), to: Place { address: 0 }, width: 0 }
@@ -45,11 +49,25 @@ type Machine {
 }
 
 pub fn run(plan: Plan, take memory: List<u8>) -> Outcome {
-  devices = survey.of_devices(plan, memory.size)
-  steps = survey.of_steps(plan.processor, memory.size)
-  dealt = schedule.deal(plan)
-  fetches = fetch.fetches_of(plan)
-  undisturbed = fetches.map(each_fetch => streams.undisturbed(each_fetch, plan.lines, memory))
+  jobs = plan.video.size + plan.sound.size + plan.copier.size + plan.processor.size
+  (devices, (script, steps)) = threads.both(
+    jobs,
+    () => survey.of_devices(plan, memory.size),
+    () => survey.of_steps(plan.processor, memory.size),
+  )
+
+  setup = schedule.set_up(plan)
+  fetches = setup.fetches[..]
+  (dealt, undisturbed) = threads.both(
+    jobs,
+    () => schedule.complete(setup, plan.copier, script),
+    () => threads.filled_by(
+      fetches.size,
+      fetches.size,
+      index => streams.undisturbed(fetches[index], plan.lines, memory),
+    ),
+  )
+
   var machine = Machine {
     dealt,
     blits: plan.copier,
@@ -61,7 +79,14 @@ pub fn run(plan: Plan, take memory: List<u8>) -> Outcome {
     copier: Copier.new(plan.copier.first() else no_blit),
   }
 
-  machine.perform(devices)
+  if threads.are_worth_it(plan.processor.size)
+      and machine.memory.size <= bytes_per_step * plan.processor.size
+      and not steps.footprint.conflicts_with(devices) {
+    machine.perform_apart(steps.footprint)
+  } else {
+    machine.perform(devices)
+  }
+
   var video = (take machine.streams).finish(machine.memory)
   sound = video.split_off(plan.video.size)
   processor = (take machine.program).into_stream()
@@ -84,6 +109,24 @@ fn Machine.perform(edit self, devices: Footprint) {
   }
 
   @perform_until(@dealt.chart.size())
+}
+
+// If the processor shares no page with the devices, it can run beside them on a copy of the memory.
+fn Machine.perform_apart(edit self, steps: Footprint) {
+  (steps_done, run_end) = (@dealt.steps_done[..], @dealt.chart.size())
+  cut_short = @dealt.chart.count(:processor, steps_done.last() else 0, run_end)
+  var program = replace(edit @program, Program.new([], 0)), memory = copy @memory
+  @step_start = run_end
+  _ = parallel.both_complete(
+    () => @perform_until(run_end),
+    () => {
+      program.run_ahead(edit memory, steps_done.size, (_, _) => false)
+      program.advance(edit memory, cut_short)
+    },
+  )
+
+  steps.copy_written(from: memory, to: edit @memory)
+  @program = program
 }
 
 // Cuts the time before `end` into windows in which no blit or stream starts.

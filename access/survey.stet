@@ -3,6 +3,7 @@
 // if the run would end before it got there.
 import ../core/chart { Unit }
 import ../core/plan { Job, Place, Plan, Problem, Step }
+import ../core/script { Script }
 import ./block { Block, Span }
 import ./footprint { Access, Footprint }
 
@@ -37,12 +38,25 @@ pub fn of_devices(plan: Plan, memory_size: Size) -> Footprint fails Problem {
   footprint
 }
 
-pub fn of_steps(steps: [Step], memory_size: Size) -> Survey fails Problem {
+// Also returns the steps' script, which is made in the same pass.
+pub fn of_steps(steps: [Step], memory_size: Size) -> (Script, Survey) fails Problem {
+  (script, surveys) =
+    Script.of_batches(steps, (first, batch) => of_batch(first, batch, memory_size))
+  var whole = Survey { footprint: Footprint.new(memory_size), bytes_read: 0 }
+  for part in surveys {
+    whole.footprint.add_all(part.footprint)
+    whole.bytes_read = min(whole.bytes_read + part.bytes_read, Size.largest())
+  }
+
+  (script, whole)
+}
+
+fn of_batch(first: Size, steps: [Step], memory_size: Size) -> Survey fails Problem {
   var footprint = Footprint.new(memory_size), bytes_read: Size = 0
   for index, step in steps {
     (access, span) = access_of(step) else continue
     if not row_fits(span.start, span.end - span.start, memory_size) {
-      fail outside(:processor, index)
+      fail outside(:processor, first + index)
     }
 
     footprint.add(access, span)

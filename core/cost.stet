@@ -4,6 +4,7 @@ import ./mode { Colors }
 import ./plan { Plan, Problem, Step, prefetch_distance }
 import ./schedule
 import ./script { Script }
+import ./threads
 
 pub data Cost {
   colors: Colors,
@@ -18,21 +19,21 @@ pub data Cost {
 }
 
 pub fn measure(colors: Colors, take plan: Plan) -> Cost fails Problem {
-  setup = schedule.set_up(plan)
   script = Script.of(plan.processor)
-  discard(take plan.processor)
-  totals = schedule.totals(setup, script)
+  var steps = plan.processor.take()
+  (_, totals) =
+    threads.both(steps.size, () => discard(edit steps), () => schedule.totals(plan, script))
   Cost {
     colors,
-    video_slots: setup.reserved.count_before(:video, setup.reserved.size),
-    slots_left: setup.reserved.count_before(:free, setup.reserved.size),
+    video_slots: totals.video_slots,
+    slots_left: totals.free_slots,
     processor_waits: totals.processor_waits,
     done_at: totals.done_at,
   }
 }
 
 // Frees the steps. Dropping the list would do that too, but would wait for memory at each one.
-fn discard(take steps: List<Step>) {
+fn discard(edit steps: List<Step>) {
   while not steps.is_empty() {
     steps.prefetch(steps.size - prefetch_distance)
     steps.pop()

@@ -1,5 +1,6 @@
 // A set of a run's slots, with a bit for each.
 import ./bits { word_size }
+import ./threads
 
 // firsts[n] has the first n of 128 slots.
 const firsts: List<[u64; 2]> = List.filled_by(2 * word_size + 1, count => {
@@ -11,9 +12,9 @@ pub type Marks { words: List<u64> }
 
 pub fn Marks.empty() -> Marks { Marks { words: [] } }
 
-// Returns an empty set to which the slots of a run of this size can be added.
-pub fn Marks.with_room(size: Size) -> Marks {
-  Marks { words: List.filled(size / word_size + 3, 0) }
+// Returns an empty set to which these many jobs can add the slots of a run of this size.
+pub fn Marks.with_room(size: Size, jobs: Size) -> Marks {
+  Marks { words: threads.zeros(jobs, size / word_size + 3, 0) }
 }
 
 // Adds a mask of the 64 slots from `start`.

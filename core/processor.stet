@@ -5,6 +5,7 @@ import ./hops { Hops, Table, mask_slots, most_accesses }
 import ./marks { Marks }
 import ./reservations { Cursor, Reservations }
 import ./script { Brief, Script }
+import ./threads
 
 // When each finished step ended, and the slots that the processor had.
 pub data Record { done: List<Size>, slots: Marks }
@@ -47,7 +48,7 @@ pub fn Processor.new(
 ) -> Processor {
   steps = script.briefs.size
   record = if keeps_record and steps > 0 {
-    Record { done: List.filled(steps, 0), slots: Marks.with_room(reserved.size) }
+    Record { done: threads.zeros(steps, steps, 0), slots: Marks.with_room(reserved.size, steps) }
   } else {
     Record { done: [], slots: Marks.empty() }
   }

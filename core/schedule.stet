@@ -1,12 +1,15 @@
 // Deals out a run's slots. Who gets a slot never depends on what's in memory, so this needs none.
 import ./chains { Chain }
 import ./chart { Chart }
-import ./fetch
+import ./fetch { Fetch }
 import ./plan { Blit, Plan, Problem }
 import ./processor { Processor }
 import ./reservations { Reservations }
 import ./script { Script }
+import ./threads
 import ./timeline { Timeline }
+
+const turns_in_batch = 64
 
 pub data Schedule {
   chart: Chart,
@@ -21,10 +24,10 @@ pub data Schedule {
 
 // What's left of a schedule without its details. `done_at` is when the last blit and the last step
 // were both done, or none if the run ended first.
-pub data Totals { processor_waits: Size, done_at: Size? }
+pub data Totals { video_slots: Size, free_slots: Size, processor_waits: Size, done_at: Size? }
 
 // The parts of dealing that can refuse a plan, which are all but the processor's.
-pub data Setup { reserved: Reservations, chains: List<Chain> }
+pub data Setup { fetches: List<Fetch>, reserved: Reservations, chains: List<Chain> }
 
 // When the copier worked on a chain. `end` is none if it was still going at the end of the run.
 type Turn { start: Size, end: Size? }
@@ -32,29 +35,51 @@ type Turn { start: Size, end: Size? }
 pub fn set_up(plan: Plan) -> Setup fails Problem {
   if i128(plan.line_slots) * plan.lines > Size.largest() { fail :run_too_long }
   all_chains = chains.chains_of(plan.copier)
-  reserved = Reservations.new(plan.line_slots, plan.lines, fetch.fetches_of(plan))
-  Setup { reserved, chains: all_chains }
+  fetches = fetch.fetches_of(plan)
+  reserved = Reservations.new(plan.line_slots, plan.lines, fetches)
+  Setup { fetches, reserved, chains: all_chains }
 }
 
-// Deals the run without recording who had each slot or when each job was done.
-pub fn totals(setup: Setup, script: Script) -> Totals {
-  var processor = Processor.new(script, setup.reserved, keeps_record: false)
-  turns = share_free_slots(setup.reserved, setup.chains, edit processor)
-  Totals { processor_waits: processor.waits(), done_at: done_at(setup.chains, turns, processor) }
+// Deals the run without recording who had each slot or when each job was done. The script stands in
+// for the plan's steps.
+pub fn totals(plan: Plan, script: Script) -> Totals fails Problem {
+  setup = set_up(plan)
+  (reserved, all_chains) = (setup.reserved, setup.chains)
+  var processor = Processor.new(script, reserved, keeps_record: false)
+  turns = share_free_slots(reserved, all_chains, edit processor)
+  Totals {
+    video_slots: reserved.count_before(:video, reserved.size),
+    free_slots: reserved.count_before(:free, reserved.size),
+    processor_waits: processor.waits(),
+    done_at: done_at(all_chains, turns, processor),
+  }
 }
 
-pub fn deal(plan: Plan) -> Schedule {
+pub fn deal(plan: Plan) -> Schedule fails Problem {
   tested claim if succeeds { result.chart.serves_each_slot_once() }
 
-  Setup { reserved, chains: all_chains } = set_up(plan)
-  script = Script.of(plan.processor)
+  complete(set_up(plan), plan.copier, Script.of(plan.processor))
+}
+
+// Deals the run that was set up.
+pub fn complete(setup: Setup, blits: [Blit], script: Script) -> Schedule {
+  (reserved, all_chains) = (setup.reserved, setup.chains)
   var processor = Processor.new(script, reserved, keeps_record: true)
   turns = share_free_slots(reserved, all_chains, edit processor)
   processor_waits = processor.waits()
   record = processor.into_record()
   copier = busy_periods(turns, reserved.size)
   chart = Chart.new(reserved, take record.slots, copier)
-  blits_done = blit_ends(chart, plan.copier, all_chains, turns)
+  blits_done = threads
+    .filled_by(blits.size, turns.size.ceil_div(turns_in_batch), k => {
+      blit_ends(
+        chart,
+        blits,
+        all_chains[k * turns_in_batch..],
+        turns.chunk_up_to(k, turns_in_batch),
+      )
+    })
+    .flatten()
   Schedule { chart, blits_done, steps_done: take record.done, processor_waits }
 }
 

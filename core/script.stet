@@ -1,5 +1,6 @@
 // All that dealing needs to know about the processor's steps. A step takes 48 bytes in a plan, but
 // usually 2 here, so a pass over these doesn't have to wait for memory.
+import parallel
 import ./plan { Step, prefetch_distance }
 
 pub type Timing = access(Accesses) | work(Size) | wait_until(Size)
@@ -11,12 +12,38 @@ pub data Brief { count: u8, pause: u8 }
 // This count stands for the next of a script's `long` steps.
 const long_count = 255
 
+// This many steps fit in a core's own cache.
+const batch_size = 1 << 14
+
 pub type Script { pub readonly briefs: List<Brief>, long: List<Timing> }
 
-pub fn Script.of(steps: [Step]) -> Script {
+pub fn Script.of(steps: [Step]) -> Script { Script.of_batches(steps, (_, _) => ()).0 }
+
+// Also returns what `inspect` makes of each batch of the steps, given the index of its first. That
+// saves the caller from fetching them all from memory again.
+pub inline fn Script.of_batches<T: Owned, E>(
+  steps: [Step],
+  inspect: pure fn(Size, [Step]) -> T fails E,
+) -> (Script, List<T>) fails E {
   var briefs = List.filled(steps.size, Brief { count: 0, pause: 0 })
-  long = abbreviate(steps, edit briefs)
-  Script { briefs, long }
+  if steps.size <= batch_size {
+    long = abbreviate(steps, edit briefs)
+    return (Script { briefs, long }, [inspect(0, steps)])
+  }
+
+  bounds = List.filled_by(steps.size.ceil_div(batch_size) + 1, k => min(k * batch_size, steps.size))
+  parts = parallel.map_parts(edit briefs, bounds, (k, edit part) => {
+    batch = steps[bounds[k]..bounds[k + 1]]
+    (abbreviate(batch, edit part), inspect(bounds[k], batch))
+  })
+
+  var long = List<Timing>(), findings = List<T>()
+  for (timings, finding) in take parts {
+    long.append(timings)
+    findings.push(finding)
+  }
+
+  (Script { briefs, long }, findings)
 }
 
 // Returns a step's timing. `long_steps` counts the long ones that have been read, so each of those
