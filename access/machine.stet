@@ -58,15 +58,10 @@ pub fn run(plan: Plan, take memory: List<u8>) -> Outcome {
 
   setup = schedule.set_up(plan)
   fetches = setup.fetches[..]
-  (dealt, undisturbed) = threads.both(
-    jobs,
-    () => schedule.complete(setup, plan.copier, script),
-    () => threads.filled_by(
-      fetches.size,
-      fetches.size,
-      index => streams.undisturbed(fetches[index], plan.lines, memory),
-    ),
-  )
+  dealt = schedule.complete(setup, plan.copier, script)
+  undisturbed = threads.filled_by(fetches.size, fetches.size, index => {
+    streams.undisturbed(fetches[index], plan.lines, memory)
+  })
 
   var machine = Machine {
     dealt,

@@ -11,11 +11,10 @@ fn sample() -> Chart {
     sound: [Sample { first_line: 1, slots: Slots.of([0]), address: 0, size: 1 }],
   }
 
-  var processor = Marks.with_room(80, jobs: 1)
-  processor.add(64, 1 << 15)
-  Chart.new(Reservations.new(40, 2, fetch.fetches_of(plan)), processor, Timeline.new([
-    0, 63, 65, 80,
-  ]))
+  var processor = marks.room_for(80)
+  marks.add(edit processor, 64, 1 << 15)
+  reserved = Reservations.new(40, 2, fetch.fetches_of(plan))
+  Chart.new(reserved, Marks.of(processor), Timeline.new([0, 63, 65, 80]))
 }
 
 test "a line is drawn with a letter for each slot" {

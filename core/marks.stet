@@ -1,38 +1,38 @@
 // A set of a run's slots, with a bit for each.
 import ./bits { word_size }
-import ./threads
 
 // firsts[n] has the first n of 128 slots.
 const firsts: List<[u64; 2]> = List.filled_by(2 * word_size + 1, count => {
   [bits.before(count), bits.before(max(count - word_size, 0))]
 })
 
-// The slots past the last word aren't in the set, so an empty set needs no words.
+// Adding a slot may touch this many words after its own.
+pub const margin = 2
+
+// A set is made from words that `room_for` provides and `add` fills, or from none if it's empty.
 pub type Marks { words: List<u64> }
 
-pub fn Marks.empty() -> Marks { Marks { words: [] } }
+pub fn Marks.of(take words: List<u64>) -> Marks { Marks { words } }
 
-// Returns an empty set to which these many jobs can add the slots of a run of this size.
-pub fn Marks.with_room(size: Size, jobs: Size) -> Marks {
-  Marks { words: threads.zeros(jobs, size / word_size + 3, 0) }
-}
+// Returns the words for the slots before `end`.
+pub fn room_for(end: Size) -> List<u64> { List.filled(end.ceil_div(word_size) + margin, 0) }
 
 // Adds a mask of the 64 slots from `start`.
-pub inline fn Marks.add(edit self, start: Size, slots: u64) {
+pub inline fn add(edit words: [u64], start: Size, slots: u64) {
   (index, shift) = (start / word_size, start % word_size)
-  @words[index] |= slots <<% shift
-  @words[index + 1] |= bits.overflow(slots, shift)
+  words[index] |= slots <<% shift
+  words[index + 1] |= bits.overflow(slots, shift)
 }
 
 // Adds those of the 128 slots from `start` that are in a pair of masks, and among the first
 // `count`.
-pub inline fn Marks.add_first(edit self, start: Size, masks: [u64; 2], count: Size) {
+pub inline fn add_first(edit words: [u64], start: Size, masks: [u64; 2], count: Size) {
   (index, shift) = (start / word_size, start % word_size)
   (low, high) = (masks[0] & firsts[count][0], masks[1] & firsts[count][1])
-  edit words = @words[index..index + 3]
-  words[0] |= low <<% shift
-  words[1] |= bits.overflow(low, shift) | (high <<% shift)
-  words[2] |= bits.overflow(high, shift)
+  edit three = words[index..index + 3]
+  three[0] |= low <<% shift
+  three[1] |= bits.overflow(low, shift) | (high <<% shift)
+  three[2] |= bits.overflow(high, shift)
 }
 
 // Returns the mask of the 64 slots from `start`.

@@ -1,29 +1,24 @@
 // Works out when the processor asks for memory, and which slots it gets.
+//
+// It notes when each step finished in `done`, and adds its slots to `words`, counting them from its
+// own start. If `done` is empty it records neither.
 import hint
 import ./bits
 import ./hops { Hops, Table, mask_slots, most_accesses }
-import ./marks { Marks }
+import ./marks
 import ./reservations { Cursor, Reservations }
-import ./script { Brief, Script }
-import ./threads
-
-// When each finished step ended, and the slots that the processor had.
-pub data Record { done: List<Size>, slots: Marks }
+import ./script { Brief, Excerpt }
 
 pub type Processor {
-  script: read Script,
-  run_end: Size,
+  steps: Excerpt,
+  start: Size,
+  end: Size,
   cursor: Cursor,
   hops: Hops,
 
-  // Until the run has been dealt, `record.done` has an item for every step, if it's being kept.
-  keeps_record: Bool,
-  record: Record,
-
   // How many steps have finished, and when the last of them did. The current step is the next one.
-  finished: Size = 0,
-  finished_at: Size = 0,
-  long_steps: Size = 0,
+  pub readonly finished: Size = 0,
+  finished_at: Size,
 
   // The current step's remaining accesses, which is 0 only if no step will ask for more.
   left: Size = 0,
@@ -35,41 +30,45 @@ pub type Processor {
 }
 
 // Steps may hop from the one at `step`, which starts in the slot `start` at `position` in a line,
-// for as long as they have this pause and finish by `end`.
-data Course { step: Size, start: Size, position: Size, end: Size, pause: Size }
+// for as long as they have this pause and finish by `end`. `words` counts from `origin`.
+data Course { step: Size, start: Size, position: Size, end: Size, pause: Size, origin: Size }
 
 // The hops stopped at `step`, in the slot `now`.
 data Progress { step: Size, now: Size, accesses: Size, waits: Size }
 
+// Returns a processor that takes its steps from the slot `start`, and stops at `end`.
 pub fn Processor.new(
-  script: read Script,
+  steps: Excerpt,
   reserved: read Reservations,
-  keeps_record: Bool,
+  start: Size,
+  end: Size,
+  edit done: [Size],
 ) -> Processor {
-  steps = script.briefs.size
-  record = if keeps_record and steps > 0 {
-    Record { done: threads.zeros(steps, steps, 0), slots: Marks.with_room(reserved.size, steps) }
-  } else {
-    Record { done: [], slots: Marks.empty() }
-  }
-
+  hops = Hops.new(reserved.line_slots, reserved.patterns(), steps.briefs.size)
   var processor = Processor {
-    script,
-    run_end: reserved.size,
+    steps,
+    start,
+    end,
     cursor: Cursor.new(reserved),
-    hops: Hops.new(reserved.line_slots, reserved.patterns(), steps),
-    keeps_record,
-    record,
+    hops,
+    finished_at: start,
   }
 
-  processor.start_next_access()
+  processor.start_next_access(edit done)
   processor
 }
 
 // Gives the processor the free slots that it asks for, from `start` up to but not including `end`,
 // and returns how many. It passes up those that come before it has waited for `delay`, as they're
 // the copier's.
-pub fn Processor.take_slots(edit self, start: Size, end: Size, delay: Size) -> Size {
+pub fn Processor.take_slots(
+  edit self,
+  start: Size,
+  end: Size,
+  delay: Size,
+  edit done: [Size],
+  edit words: [u64],
+) -> Size {
   var now: Int = start, taken = 0
   while @left > 0 {
     now = max(now, @asks_at + delay)
@@ -79,41 +78,39 @@ pub fn Processor.take_slots(edit self, start: Size, end: Size, delay: Size) -> S
     (free, mask_end) = @cursor.free_before(end)
     slots =
       bits.earliest(if @left == 1 { free } else { bits.paced(free, @pause + delay + 1) }, @left)
-    if slots != 0 { taken += @accept(now, slots) }
+    if slots != 0 {
+      if not done.is_empty() { marks.add(edit words, now - @start, slots) }
+      taken += @accept(now, slots)
+    }
+
     if @left > 0 {
       now = mask_end
       continue
     }
 
     now += slots.bit_width()
-    @finish_step(now)
+    @finish_step(now, edit done)
     @hops.note_miss(@cursor, @pause + delay)
-    taken += @hop(min(end, @cursor.stretch_end), delay)
-    @start_next_access()
+    taken += @hop(min(end, @cursor.stretch_end), delay, edit done, edit words)
+    @start_next_access(edit done)
   }
 
   taken
 }
 
-// Returns all of the processor's waits, once the whole run has been dealt.
+// Returns all of the processor's waits, once its slots have been dealt.
 pub fn Processor.waits(self) -> Size {
-  if @left > 0 and @asks_at < @run_end { @past_waits + @run_end - @asks_at } else { @past_waits }
+  if @left > 0 and @asks_at < @end { @past_waits + @end - @asks_at } else { @past_waits }
 }
 
 // Returns when the last step finished, or none if it hasn't.
 pub fn Processor.done_at(self) -> Size? {
-  if @finished == @script.briefs.size { @finished_at } else { none }
-}
-
-pub fn Processor.into_record(take self) -> Record {
-  @record.done.truncate(@finished)
-  take @record
+  if @finished == @steps.briefs.size { @finished_at } else { none }
 }
 
 // Takes a mask of the slots from `start` for the current step, and returns how many it has.
 inline fn Processor.accept(edit self, start: Size, slots: u64) -> Size {
   (count, end) = (slots.count_ones(), start + slots.bit_width())
-  if @keeps_record { @record.slots.add(start, slots) }
   @past_waits += end - @asks_at - count - (count - 1) * @pause
   @left -= count
   @asks_at = end + @pause
@@ -122,7 +119,13 @@ inline fn Processor.accept(edit self, start: Size, slots: u64) -> Size {
 
 // Takes whole steps for as long as they have hops that finish by `end`, which is within the
 // cursor's stretch. Returns how many accesses they made.
-inline fn Processor.hop(edit self, end: Size, delay: Size) -> Size {
+inline fn Processor.hop(
+  edit self,
+  end: Size,
+  delay: Size,
+  edit done: [Size],
+  edit words: [u64],
+) -> Size {
   var accesses = 0, pause = @pause
   while @hops.table(@cursor.pattern, pause + delay) is some(table) {
     course = Course {
@@ -131,13 +134,14 @@ inline fn Processor.hop(edit self, end: Size, delay: Size) -> Size {
       position: @cursor.position_of(@finished_at),
       end,
       pause,
+      origin: @start,
     }
 
-    briefs = @script.briefs[..]
-    reached = if @keeps_record {
-      hop_and_record(table, briefs, course, edit @record)
-    } else {
+    briefs = @steps.briefs
+    reached = if done.is_empty() {
       hop_only(table, briefs, course)
+    } else {
+      hop_and_record(table, briefs, course, edit done, edit words)
     }
 
     (@finished, @finished_at) = (reached.step, reached.now)
@@ -153,49 +157,51 @@ inline fn Processor.hop(edit self, end: Size, delay: Size) -> Size {
   accesses
 }
 
-// Finishes the steps that need no memory, and stops at one that does or that outlasts the run.
-inline fn Processor.start_next_access(edit self) {
+// Finishes the steps that need no memory, and stops at one that does or that lasts beyond the end.
+inline fn Processor.start_next_access(edit self, edit done: [Size]) {
   var now: Int = @finished_at
-  while @finished < @script.briefs.size {
-    match @script.read(@finished, edit @long_steps) {
+  while @finished < @steps.briefs.size {
+    match @steps.read(@finished) {
       :access(run) => (@left, @pause) = (run.count, run.pause)
       :work(slots) => now += slots
       :wait_until(slot) => now = max(now, slot)
     }
 
-    if @left > 0 or now > @run_end { break }
-    @finish_step(now)
+    if @left > 0 or now > @end { break }
+    @finish_step(now, edit done)
   }
 
   @asks_at = now + @pause
 }
 
-inline fn Processor.finish_step(edit self, end: Size) {
-  if @keeps_record { @record.done[@finished] = end }
+inline fn Processor.finish_step(edit self, end: Size, edit done: [Size]) {
+  if not done.is_empty() { done[@finished] = end }
   (@finished, @finished_at) = (@finished + 1, end)
 }
 
 // These two are the hottest loops. Each is a function of its own so that it has enough registers.
 fn hop_only(table: Table, briefs: [Brief], course: Course) -> Progress {
   hint.no_inline()
-  var unused = Record { done: [], slots: Marks.empty() }
-  hop_through(table, briefs, course, edit unused, keeps_record: false)
+  var done = List<Size>(), words = List<u64>()
+  hop_through(table, briefs, course, edit done, edit words, keeps_record: false)
 }
 
 simd fn hop_and_record(
   table: Table,
   briefs: [Brief],
   course: Course,
-  edit record: Record,
+  edit done: [Size],
+  edit words: [u64],
 ) -> Progress {
-  hop_through(table, briefs, course, edit record, keeps_record: true)
+  hop_through(table, briefs, course, edit done, edit words, keeps_record: true)
 }
 
 inline fn hop_through(
   table: Table,
   briefs: [Brief],
   course: Course,
-  edit record: Record,
+  edit done: [Size],
+  edit words: [u64],
   keeps_record: Bool,
 ) -> Progress {
   line_slots = table.masks.size
@@ -215,7 +221,7 @@ inline fn hop_through(
       if now + hop.slots > course.end { break }
       if keeps_record {
         if hop.slots > mask_slots { break }
-        record.slots.add_first(now, table.masks[position], hop.slots)
+        marks.add_first(edit words, now - course.origin, table.masks[position], hop.slots)
       }
 
       now += hop.slots
@@ -223,7 +229,7 @@ inline fn hop_through(
       position = hop.position
     }
 
-    if keeps_record { record.done[step] = now }
+    if keeps_record { done[step] = now }
     step += 1
   }
 

@@ -2,10 +2,11 @@
 import ./chains { Chain }
 import ./chart { Chart }
 import ./fetch { Fetch }
+import ./pieces { Record }
 import ./plan { Blit, Plan, Problem }
-import ./processor { Processor }
 import ./reservations { Reservations }
 import ./script { Script }
+import ./sharing { Turn }
 import ./threads
 import ./timeline { Timeline }
 
@@ -29,9 +30,6 @@ pub data Totals { video_slots: Size, free_slots: Size, processor_waits: Size, do
 // The parts of dealing that can refuse a plan, which are all but the processor's.
 pub data Setup { fetches: List<Fetch>, reserved: Reservations, chains: List<Chain> }
 
-// When the copier worked on a chain. `end` is none if it was still going at the end of the run.
-type Turn { start: Size, end: Size? }
-
 pub fn set_up(plan: Plan) -> Setup fails Problem {
   if i128(plan.line_slots) * plan.lines > Size.largest() { fail :run_too_long }
   all_chains = chains.chains_of(plan.copier)
@@ -44,14 +42,15 @@ pub fn set_up(plan: Plan) -> Setup fails Problem {
 // for the plan's steps.
 pub fn totals(plan: Plan, script: Script) -> Totals fails Problem {
   setup = set_up(plan)
-  (reserved, all_chains) = (setup.reserved, setup.chains)
-  var processor = Processor.new(script, reserved, keeps_record: false)
-  turns = share_free_slots(reserved, all_chains, edit processor)
+  reserved = setup.reserved
+  var done = List<Size>(), words = List<u64>()
+  share =
+    sharing.share(reserved, pieces.whole(reserved, script, setup.chains), edit done, edit words)
   Totals {
     video_slots: reserved.count_before(:video, reserved.size),
     free_slots: reserved.count_before(:free, reserved.size),
-    processor_waits: processor.waits(),
-    done_at: done_at(all_chains, turns, processor),
+    processor_waits: share.processor_waits,
+    done_at: share.done_at,
   }
 }
 
@@ -63,76 +62,24 @@ pub fn deal(plan: Plan) -> Schedule fails Problem {
 
 // Deals the run that was set up.
 pub fn complete(setup: Setup, blits: [Blit], script: Script) -> Schedule {
-  (reserved, all_chains) = (setup.reserved, setup.chains)
-  var processor = Processor.new(script, reserved, keeps_record: true)
-  turns = share_free_slots(reserved, all_chains, edit processor)
-  processor_waits = processor.waits()
-  record = processor.into_record()
-  copier = busy_periods(turns, reserved.size)
-  chart = Chart.new(reserved, take record.slots, copier)
-  blits_done = threads
-    .filled_by(blits.size, turns.size.ceil_div(turns_in_batch), k => {
-      blit_ends(
-        chart,
-        blits,
-        all_chains[k * turns_in_batch..],
-        turns.chunk_up_to(k, turns_in_batch),
-      )
-    })
-    .flatten()
-  Schedule { chart, blits_done, steps_done: take record.done, processor_waits }
-}
+  Record { share, steps_done, processor } = pieces.record(setup.reserved, script, setup.chains)
+  turns = share.turns
+  chart = Chart.new(setup.reserved, processor, busy_periods(turns, setup.reserved.size))
+  batches = threads.filled_by(blits.size, turns.size.ceil_div(turns_in_batch), k => {
+    blit_ends(
+      chart,
+      blits,
+      setup.chains[k * turns_in_batch..],
+      turns.chunk_up_to(k, turns_in_batch),
+    )
+  })
 
-// Divides the slots that aren't reserved between the copier and the processor. Returns a turn for
-// each chain that started.
-fn share_free_slots(
-  reserved: Reservations,
-  all_chains: [Chain],
-  edit processor: Processor,
-) -> List<Turn> {
-  var turns = List<Turn>(), now: Size = 0
-  for chain in all_chains {
-    if chain.not_before > reserved.size { break }
-    start = max(now, chain.not_before)
-    _ = processor.take_slots(now, start, delay: 0)
-    end = deal_chain(reserved, chain, start, edit processor)
-    turns.push(Turn { start, end })
-    now = end else return turns
+  Schedule {
+    chart,
+    blits_done: batches.flatten(),
+    steps_done,
+    processor_waits: share.processor_waits,
   }
-
-  _ = processor.take_slots(now, reserved.size, delay: 0)
-  turns
-}
-
-// Returns when the chain finished, or none if it was still going at the end of the run.
-fn deal_chain(
-  reserved: Reservations,
-  chain: Chain,
-  start: Size,
-  edit processor: Processor,
-) -> Size? {
-  var left = chain.accesses, now = start
-  while left > 0 {
-    // The copier wants every one of the next `left` free slots, whatever the processor does. So the
-    // processor's share of them can be dealt first, and the copier still needs that many more.
-    last = reserved.find(:free, now, skipped: left - 1)
-    end = if last is some(slot) { slot + 1 } else { reserved.size }
-    left = match chain.manner {
-      :greedy => 0
-      :polite(waits) => processor.take_slots(now, end, delay: waits)
-    }
-
-    if last is none { return none }
-    now = end
-  }
-
-  now
-}
-
-fn done_at(all_chains: [Chain], turns: [Turn], processor: Processor) -> Size? {
-  if turns.size < all_chains.size { return none }
-  copier_done_at = if turns.last() is some(turn) { try turn.end } else { 0 }
-  max(copier_done_at, try processor.done_at())
 }
 
 // Returns a timeline whose odd periods are the ones in which the copier is busy.

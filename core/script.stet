@@ -15,7 +15,13 @@ const long_count = 255
 // This many steps fit in a core's own cache.
 const batch_size = 1 << 14
 
-pub type Script { pub readonly briefs: List<Brief>, long: List<Timing> }
+// The step at `index`, which has no brief form.
+type Long { index: Size, timing: Timing }
+
+pub type Script { briefs: List<Brief>, long: List<Long> }
+
+// Some of a script's steps, which are read in order.
+pub type Excerpt { pub readonly briefs: [Brief], long: [Long] }
 
 pub fn Script.of(steps: [Step]) -> Script { Script.of_batches(steps, (_, _) => ()).0 }
 
@@ -27,48 +33,67 @@ pub inline fn Script.of_batches<T: Owned, E>(
 ) -> (Script, List<T>) fails E {
   var briefs = List.filled(steps.size, Brief { count: 0, pause: 0 })
   if steps.size <= batch_size {
-    long = abbreviate(steps, edit briefs)
+    long = abbreviate(0, steps, edit briefs)
     return (Script { briefs, long }, [inspect(0, steps)])
   }
 
   bounds = List.filled_by(steps.size.ceil_div(batch_size) + 1, k => min(k * batch_size, steps.size))
   parts = parallel.map_parts(edit briefs, bounds, (k, edit part) => {
     batch = steps[bounds[k]..bounds[k + 1]]
-    (abbreviate(batch, edit part), inspect(bounds[k], batch))
+    (abbreviate(bounds[k], batch, edit part), inspect(bounds[k], batch))
   })
 
-  var long = List<Timing>(), findings = List<T>()
-  for (timings, finding) in take parts {
-    long.append(timings)
+  var long = List<Long>(), findings = List<T>()
+  for (long_steps, finding) in take parts {
+    long.append(long_steps)
     findings.push(finding)
   }
 
   (Script { briefs, long }, findings)
 }
 
-// Returns a step's timing. `long_steps` counts the long ones that have been read, so each of those
-// has to be read once, and in order.
-pub inline fn Script.read(self, index: Size, edit long_steps: Size) -> Timing {
+pub inline fn Script.size(self) -> Size { @briefs.size }
+
+pub fn Script.excerpt(self, start: Size, end: Size) -> Excerpt {
+  Excerpt { briefs: @briefs[start..end], long: @long[@long_before(start)..@long_before(end)] }
+}
+
+// Returns the index of the first `:wait_until` from `start`, and the slot that it waits for.
+pub fn Script.next_wait(self, start: Size) -> (Size, Size)? {
+  for step in @long[@long_before(start)..] {
+    if step.timing is :wait_until(slot) { return (step.index, slot) }
+  }
+
+  none
+}
+
+fn Script.long_before(self, index: Size) -> Size {
+  @long.partition_point(step => step.index < index)
+}
+
+// Returns a step's timing. Each long step has to be read once, and in order.
+pub inline fn Excerpt.read(edit self, index: Size) -> Timing {
   brief = @briefs[index]
   if brief.count == 0 { return :work(brief.pause) }
   if brief.count < long_count {
     return :access(Accesses { count: brief.count, pause: brief.pause })
   }
 
-  long_steps += 1
-  @long[long_steps - 1]
+  timing = @long[0].timing
+  @long = @long[1..]
+  timing
 }
 
-// Returns the timings of the steps that have no brief form.
-fn abbreviate(steps: [Step], edit briefs: [Brief]) -> List<Timing> {
+// Returns the steps that have no brief form. `first` is the index of the first step.
+fn abbreviate(first: Size, steps: [Step], edit briefs: [Brief]) -> List<Long> {
   require briefs.size == steps.size
 
-  var long = List<Timing>()
+  var long = List<Long>()
   for index, step in steps {
     steps.prefetch(index + prefetch_distance)
     timing = timing_of(step)
     briefs[index] = brief_of(timing) else {
-      long.push(timing)
+      long.push(Long { index: first + index, timing })
       Brief { count: long_count, pause: 0 }
     }
   }

@@ -10,8 +10,8 @@ test "a script gives back every step's timing, on both sides of the brief form's
   }
 
   script = Script.of(steps)
-  var long_steps: Size = 0
-  for index, step in steps {
-    expect script.read(index, edit long_steps) == timing_of(step)
+  for start in 0..=steps.size {
+    var excerpt = script.excerpt(start, steps.size)
+    for index, step in steps[start..] { expect excerpt.read(index) == timing_of(step) }
   }
 }

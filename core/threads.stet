@@ -18,13 +18,3 @@ pub inline fn both<A: Owned, B: Owned, E>(
 pub inline fn filled_by<T>(jobs: Int, size: Size, make: pure fn(Int) -> T) -> List<T> {
   if are_worth_it(jobs) { parallel.filled_by(size, make) } else { List.filled_by(size, make) }
 }
-
-// Returns a list of zeros that one thread will then work through. The system only provides memory
-// when it's first written, so if there are enough jobs to use all of it, the cores share that cost.
-pub inline fn zeros<T: Copy>(jobs: Int, size: Size, zero: T) -> List<T> {
-  if are_worth_it(jobs) and size <= jobs {
-    parallel.filled_by(size, _ => zero)
-  } else {
-    List.filled(size, zero)
-  }
-}

@@ -1,5 +1,5 @@
 import arbiter {
-  Band, Blit, Colors, Cost, Gap, Place, Plan, Problem, Read, Sample, Slots, Step, Unit, Write,
+  Band, Blit, Colors, Cost, Gap, Job, Place, Plan, Problem, Read, Sample, Slots, Step, Unit, Write,
 }
 import ../bench/game { Scene }
 import ./generator
@@ -52,6 +52,19 @@ test "it agrees on a longer plan that's like a game's" (seed: u64) {
 test "it agrees on the same 120 games in every run" {
   (plan, memory) = generator.game_and_memory(u64(each(0..120)))
   compare_game(plan, memory)
+}
+
+test "it agrees on a game that's long enough to be shared among threads" {
+  (plan, memory) = generator.long_game_and_memory(u64(each(0..3)), each(generator.Twist.all))
+  compare_game(plan, memory)
+}
+
+test "a step far into a long plan is refused by its own number" {
+  outside = Step.read(Read { address: 8 })
+  var steps = List.filled(50_000, Step.work(1))
+  (steps[20_000], steps[40_000]) = (outside, outside)
+  expect refusal(Plan { line_slots: 1, lines: 1, processor: steps }, List.filled(8, 0))
+    == :outside_memory(Job { unit: :processor, index: 20_000 })
 }
 
 test "it agrees on three frames of the benchmark's game" {

@@ -49,6 +49,70 @@ pub fn game_and_memory(seed: u64) -> (Plan, List<u8>) {
   (plan, g.bytes(g.memory_size + variables))
 }
 
+// How a long game differs from one that finishes each frame early, and keeps its variables apart.
+pub type Twist =
+  | plain
+  | late_copier
+  | late_processor
+  | just_in_time
+  | no_rest
+  | stray_step
+  | cut_short
+
+// Makes a game that's long enough to be dealt in pieces, and run on several threads.
+pub fn long_game_and_memory(seed: u64, twist: Twist) -> (Plan, List<u8>) {
+  var g = Generator { rng: random.new(seed), line_slots: 50, lines: 2000, memory_size: 300 }
+  var plan = Plan {
+    line_slots: g.line_slots,
+    lines: g.lines - if twist is :cut_short { 15 } else { 0 },
+  }
+
+  slots = Slots.of([3, 9, 10, 40])
+  plan.video = [Band { first_line: 0, lines: plan.lines, slots, address: g.address(4), gap: -4 }]
+  for frame in 0..100 {
+    start = 1000 * frame
+    from: Source = :memory(g.place(30, 4))
+    plan.copier.push(Blit {
+      from,
+      to: g.place(30, 4),
+      width: 30,
+      rows: 4,
+      not_before: start,
+      manner: :polite(2),
+    })
+
+    if twist is :late_copier {
+      plan.copier.push(Blit {
+        from,
+        to: g.place(30, 4),
+        width: 30,
+        rows: 4,
+        not_before: start + 750,
+      })
+    }
+
+    plan.processor.push(:wait_until(if twist is :no_rest { 0 } else { start }))
+    for _ in 0..65 {
+      plan.processor.push(:read(Read { address: 300 + g.rng.below(50), size: g.rng.below(3) }))
+      plan.processor.push(:work(g.rng.below(4)))
+      plan.processor.push(:write(Write { address: 300 + g.rng.below(50), bytes: g.bytes(2) }))
+    }
+
+    if twist is :stray_step {
+      plan.processor.push(:read(Read { address: g.address(9), size: 9 }))
+    }
+
+    if twist is :late_processor | :just_in_time {
+      plan.processor.push(
+        :work(if twist is :late_processor { 500 } else { 250 + g.rng.below(100) })
+      )
+      plan.processor.push(:read(Read { address: 300, size: 3 }))
+    }
+  }
+
+  (plan, g.bytes(360))
+}
+
 // Makes a small plan whose bands and samples overlap freely, so that most such plans have clashes.
 pub fn crowded_plan(seed: u64) -> Plan {
   var g = Generator { rng: random.new(seed), line_slots: 1, lines: 8, memory_size: 0 }
