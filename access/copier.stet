@@ -1,4 +1,5 @@
 // Carries out the copier's reads and writes.
+import hint
 import ../core/plan { Blit }
 import ./block { Block, Span }
 
@@ -60,42 +61,43 @@ pub inline fn Copier.step(edit self, edit memory: [u8]) {
 // Makes the next `count` accesses, with no other unit's in between.
 pub inline fn Copier.advance(edit self, edit memory: [u8], count: Size) {
   if count == 0 { return }
-  target = @target()
-  match @blit.from {
-    :fill(value) => @each_run(count, target, (_, to, size) => memory[to..to + size].fill(value))
-    :memory(place) => {
-      left = count - Int(@held is not none)
-      if @held is not none { @step(edit memory) }
-      source = Block { place, width: @blit.width }
-      @each_run(left / 2, source, (from, to, size) => copy_upward(edit memory, from, to, size))
-      if left % 2 == 1 { @step(edit memory) }
-    }
+  left = count - Int(@held is not none)
+  if @held is not none { @step(edit memory) }
+  if @blit.from is :fill(_) {
+    @move_bytes(edit memory, left)
+  } else {
+    @move_bytes(edit memory, left / 2)
+    if left % 2 == 1 { @step(edit memory) }
   }
 }
 
-// Passes over `count` bytes, and calls `move` with the source, the target and the size of each run
-// of them that has no gap.
-inline fn Copier.each_run(edit self, count: Size, source: Block, move: fn(Int, Int, Size)) {
-  (target, width) = (@target(), @blit.width)
-  var from = source.row_start(@row), to = target.row_start(@row)
-  var row = @row, column = @column, left = count
-  if source.place.gap == 0 and target.place.gap == 0 {
-    move(from + column, to + column, count)
-    (@row, @column) = (row + (column + count) / width, (column + count) % width)
-    return
-  }
-
+// Moves the rest of a row, then whole rows, and then the start of a row.
+inline fn Copier.move_bytes(edit self, edit memory: [u8], count: Size) {
+  width = @blit.width
+  var left = count
   while left > 0 {
-    size = min(left, width - column)
-    move(from + column, to + column, size)
-    left -= size
-    column += size
-    if column < width { break }
-    (row, column) = (row + 1, 0)
-    (from, to) = (from + source.stride(), to + target.stride())
+    size = min(left, width - @column)
+    rows = if size == width { left / width } else { 1 }
+    @move_rows(edit memory, size, rows)
+    left -= size * rows
+    @column += size
+    if @column == width { (@row, @column) = (@row + rows, 0) }
   }
+}
 
-  (@row, @column) = (row, column)
+// Moves `size` bytes of each of some rows, from the current row and column.
+inline fn Copier.move_rows(self, edit memory: [u8], size: Size, rows: Size) {
+  target = @target()
+  to = target.row_start(@row) + @column
+  match @blit.from {
+    :fill(value) if target.stride() == size => memory[to..to + rows * size].fill(value)
+    :fill(value) => for row in 0..rows { memory[to + row * target.stride()..][..size].fill(value) }
+    :memory(place) => {
+      source = Block { place, width: @blit.width }
+      from = source.row_start(@row) + @column
+      copy_rows(edit memory, from, source.stride(), to, target.stride(), size, rows)
+    }
+  }
 }
 
 inline fn Copier.target(self) -> Block { Block { place: @blit.to, width: @blit.width } }
@@ -108,17 +110,31 @@ inline fn Copier.span(self, block: Block, start: Size, end: Size) -> Span {
   if is_whole { block.span_of_rows(@blit.rows) } else { block.span_of_bytes(start, end) }
 }
 
-// Copies as the hardware does, a byte at a time. If the target starts inside the source, the bytes
-// that were just written are read again, where `copy_items` would use the old ones. A sprite's rows
-// are short, so those are moved as two words that may overlap, which saves a call.
-inline fn copy_upward(edit memory: [u8], from: Int, to: Int, size: Size) {
-  if from < to < from + size {
-    for offset in 0..size { memory[to + offset] = memory[from + offset] }
-  } else if 8 <= size <= 16 {
-    (head, tail) = (memory.load_le64(from), memory.load_le64(from + size - 8))
-    memory.store_le64(to, head)
-    memory.store_le64(to + size - 8, tail)
-  } else {
-    memory.copy_items(from, to, size)
+// Copies as the hardware does, a byte at a time. If a row's target starts inside its source, the
+// bytes that were just written are read again, where `copy_items` would use the old ones. A
+// sprite's rows are short, so those are moved as two words that may overlap, which saves a call.
+fn copy_rows(
+  edit memory: [u8],
+  first_from: Size,
+  from_stride: Int,
+  first_to: Size,
+  to_stride: Int,
+  size: Size,
+  rows: Size,
+) {
+  hint.no_inline()
+  var from: Int = first_from, to: Int = first_to
+  for _ in 0..rows {
+    if size < 8 or from < to < from + size {
+      for offset in 0..size { memory[to + offset] = memory[from + offset] }
+    } else if size <= 16 {
+      (head, tail) = (memory.load_le64(from), memory.load_le64(from + size - 8))
+      memory.store_le64(to, head)
+      memory.store_le64(to + size - 8, tail)
+    } else {
+      memory.copy_items(from, to, size)
+    }
+
+    (from, to) = (from + from_stride, to + to_stride)
   }
 }

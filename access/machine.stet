@@ -48,6 +48,9 @@ type Machine {
   step_start: Size = 0,
 }
 
+// The slots from now up to `end`, and how many the current blit and the current step have there.
+data Window { end: Size, copier_slots: Size, processor_slots: Size }
+
 pub fn run(plan: Plan, take memory: List<u8>) -> Outcome {
   jobs = plan.video.size + plan.sound.size + plan.copier.size + plan.processor.size
   (devices, (script, steps)) = threads.both(
@@ -139,41 +142,49 @@ fn Machine.perform_until(edit self, end: Size) {
       @blit_end() else end
     }
 
-    @perform_window(min(end, min(next_stream, next_blit)))
+    @perform_window(@window_until(min(end, min(next_stream, next_blit))))
+  }
+}
+
+inline fn Machine.window_until(self, end: Size) -> Window {
+  chart = @dealt.chart
+  Window {
+    end,
+    copier_slots: if @blit_end() == end { @copier.left() } else { chart.count(:copier, @now, end) },
+    processor_slots: if @step_start < end {
+      chart.count(:processor, max(@now, @step_start), end)
+    } else {
+      0
+    },
   }
 }
 
 // Makes a window's accesses a unit at a time if nothing in it races, and otherwise halves it.
-fn Machine.perform_window(edit self, end: Size) {
-  chart = @dealt.chart
-  copier_slots = if @blit_end() == end { @copier.left() } else { chart.count(:copier, @now, end) }
-  processor_slots = if @step_start < end {
-    chart.count(:processor, max(@now, @step_start), end)
+fn Machine.perform_window(edit self, window: Window) {
+  if @make_way(window) {
+    @copier.advance(edit @memory, window.copier_slots)
+    @program.advance(edit @memory, window.processor_slots)
+    @now = window.end
+  } else if window.end - @now > short_race {
+    early = @window_until((@now + window.end) / 2)
+    @perform_window(early)
+    @perform_window(Window {
+      end: window.end,
+      copier_slots: window.copier_slots - early.copier_slots,
+      processor_slots: window.processor_slots - early.processor_slots,
+    })
   } else {
-    0
-  }
-
-  if @make_way(copier_slots, processor_slots, end) {
-    @copier.advance(edit @memory, copier_slots)
-    @program.advance(edit @memory, processor_slots)
-    @now = end
-  } else if end - @now > short_race {
-    @perform_window((@now + end) / 2)
-    @perform_window(end)
-  } else {
-    while @now < end { @step_through(end, is_copier_busy: copier_slots > 0) }
+    while @now < window.end {
+      @step_through(window.end, is_copier_busy: window.copier_slots > 0)
+    }
   }
 }
 
-// Gets the streams ready for the other units' accesses before `end`. Returns false if they race.
-inline fn Machine.make_way(
-  edit self,
-  copier_slots: Size,
-  processor_slots: Size,
-  end: Size,
-) -> Bool {
-  blit = @copier.reach(copier_slots)
-  (access, span) = @program.reach(processor_slots)
+// Gets the streams ready for the other units' accesses in a window. Returns false if they race.
+inline fn Machine.make_way(edit self, window: Window) -> Bool {
+  end = window.end
+  blit = @copier.reach(window.copier_slots)
+  (access, span) = @program.reach(window.processor_slots)
   if span.overlaps(blit.writes) { return false }
   if access is :writing {
     if span.overlaps(blit.reads) or not @streams.make_way(@memory, span, @now, end) { return false }
