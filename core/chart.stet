@@ -1,6 +1,7 @@
 // Records which unit has each slot of a run. Slots are numbered from the start of the run.
 import ./bits
 import ./marks { Marks }
+import ./plan { Blit }
 import ./reservations { Cursor, Reservations }
 import ./timeline { Timeline }
 
@@ -66,12 +67,22 @@ pub fn Chart.count(self, unit: Unit, start: Size, end: Size) -> Size {
 pub fn Chart.line_text(self, line: Size) -> Text {
   require line < @lines
 
-  var text = ""
-  for slot in line * @line_slots..(line + 1) * @line_slots {
-    text.add(@owner(slot)?.symbol else ".")
+  var letters = List<u8>.filled(@line_slots, '.'), cursor = Cursor.new(@reserved)
+  (start, end) = (line * @line_slots, (line + 1) * @line_slots)
+  var now = start
+  while now < end {
+    cursor.move_to(now)
+    period = @copier.period_at(now)
+    (free, mask_end) = cursor.mask_before(:free, min(@copier.end(period), end))
+    edit window = letters[now - start..]
+    draw(edit window, :video, cursor.mask_before(:video, mask_end).0)
+    draw(edit window, :sound, cursor.mask_before(:sound, mask_end).0)
+    draw(edit window, :processor, free & @processor.mask_at(now))
+    if is_busy(period) { draw(edit window, :copier, free & ~@processor.mask_at(now)) }
+    now = mask_end
   }
 
-  text
+  letters.into_text() else panic("the letters are ASCII")
 }
 
 // Returns the first slot from `start` that has an owner.
@@ -91,26 +102,40 @@ pub fn Chart.next_busy(self, start: Size) -> Size? {
 pub inline fn free_slots(chart: Chart, start: Size, end: Size) -> (u64, u64, Size) {
   var cursor = Cursor.new(chart.reserved)
   cursor.move_to(start)
-  (free, mask_end) = cursor.free_before(end)
+  (free, mask_end) = cursor.mask_before(:free, end)
   processor = chart.processor.mask_at(start)
   (free & ~processor, free & processor, mask_end)
 }
 
-// Returns where the copier's next `count` slots from `start` end, or none if the run ends first. It
-// mustn't rest until then.
-internal inline fn Chart.end_of_copier_slots(self, start: Size, count: Size) -> Size? {
-  var cursor = Cursor.new(@reserved), now = start, left = count
-  while left > 0 {
-    if now == @size() { return none }
-    cursor.move_to(now)
-    (free, end) = cursor.free_before(@size())
-    slots = free & ~@processor.mask_at(now)
-    if slots.count_ones() >= left { return now + bits.position_of(slots, left - 1) + 1 }
-    left -= slots.count_ones()
-    now = end
+// Counts off the copier's slots from `start`, and adds when each blit ends to `ends`. The copier
+// mustn't rest between them. Returns false if the run ends first.
+internal inline fn Chart.add_blit_ends(
+  self,
+  start: Size,
+  blits: [Blit],
+  edit ends: List<Size>,
+) -> Bool {
+  var cursor = Cursor.new(@reserved), mask_start = start, mask_end = start, slots: u64 = 0
+  var now = start, needed = 0
+  for blit in blits {
+    accesses = blit.accesses() else panic("the blit's size was checked")
+
+    // This counts from the start of the mask.
+    needed += accesses
+    while needed > slots.count_ones() {
+      if mask_end == @size() { return false }
+      needed -= slots.count_ones()
+      mask_start = mask_end
+      cursor.move_to(mask_start)
+      (free, end) = cursor.mask_before(:free, @size())
+      (slots, mask_end) = (free & ~@processor.mask_at(mask_start), end)
+    }
+
+    if accesses > 0 { now = mask_start + bits.position_of(slots, needed - 1) + 1 }
+    ends.push(now)
   }
 
-  now
+  true
 }
 
 inline fn Chart.count_copier(self, start: Size, end: Size) -> Size {
@@ -133,6 +158,14 @@ inline fn Chart.count_copier(self, start: Size, end: Size) -> Size {
 internal spec fn Chart.serves_each_slot_once(self) -> Bool {
   @reserved.are_distinct() and every slot in 0..@size() {
     @processor.mask_at(slot) & 1 == 0 or @reserved.use_of(slot) is :free
+  }
+}
+
+inline fn draw(edit letters: [u8], unit: Unit, slots: u64) {
+  var left = slots
+  while left != 0 {
+    letters[left.trailing_zeros()] = unit.symbol[0]
+    left &= left - 1
   }
 }
 

@@ -92,7 +92,7 @@ fn single_hops(cursor: Cursor, line_slots: LineSlots, spacing: Size) -> List<Hop
   var stalls = List.filled(line_slots, 0), stall = 0
   for _ in 0..2 {
     for position in reverse 0..line_slots {
-      stall = if cursor.free_at(position) & 1 == 1 { 0 } else { stall + 1 }
+      stall = if cursor.mask_at(:free, position) & 1 == 1 { 0 } else { stall + 1 }
       stalls[position] = stall
     }
   }

@@ -75,7 +75,7 @@ pub fn Processor.take_slots(
     if now >= end { break }
 
     @cursor.move_to(now)
-    (free, mask_end) = @cursor.free_before(end)
+    (free, mask_end) = @cursor.mask_before(:free, end)
     slots =
       bits.earliest(if @left == 1 { free } else { bits.paced(free, @pause + delay + 1) }, @left)
     if slots != 0 {

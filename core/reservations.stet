@@ -104,7 +104,7 @@ inline fn Reservations.pattern(self, number: Size) -> [Word] {
   @words.chunk(number, pattern_words(@line_slots))
 }
 
-// Moves forward through a run, and reads its free slots a mask at a time.
+// Moves forward through a run, and reads its slots a mask at a time.
 pub type Cursor {
   reserved: read Reservations,
   slot: Size = 0,
@@ -142,17 +142,29 @@ pub inline fn Cursor.position_of(self, slot: Size) -> Size {
   position
 }
 
-// Returns the free slots among the next 64 that are in this stretch and before `end`, and where
-// that mask ends.
-pub inline fn Cursor.free_before(self, end: Size) -> (u64, Size) {
+// Returns the slots with this use among the next 64 that are in this stretch and before `end`, and
+// where that mask ends.
+pub inline fn Cursor.mask_before(self, use: Use, end: Size) -> (u64, Size) {
   mask_end = min(@slot + word_size, min(@stretch_end, end))
-  (@free_at(@position) & bits.before(mask_end - @slot), mask_end)
+  (@mask_at(use, @position) & bits.before(mask_end - @slot), mask_end)
 }
 
-// Returns the free slots among the 64 from a position in a line, as if this stretch never ended.
-pub inline fn Cursor.free_at(self, position: Size) -> u64 {
+// Returns the mask of the 64 slots from a position in a line, as if this stretch never ended.
+pub inline fn Cursor.mask_at(self, use: Use, position: Size) -> u64 {
   index = position / word_size
-  bits.straddle(@words[index].mask(:free), @words[index + 1].mask(:free), position % word_size)
+  bits.straddle(@words[index].mask(use), @words[index + 1].mask(use), position % word_size)
+}
+
+// Returns the free slot that has `skipped` others between `start` and itself, and may move to
+// `start`. The slot is often within one mask, which saves a search.
+pub inline fn Cursor.find_free(edit self, start: Size, skipped: Size) -> Size? {
+  if skipped < word_size and start < @reserved.size {
+    @move_to(start)
+    (free, _) = @mask_before(:free, @reserved.size)
+    if skipped < free.count_ones() { return start + bits.position_of(free, skipped) }
+  }
+
+  @reserved.find(:free, start, skipped)
 }
 
 inline fn pattern_words(line_slots: Size) -> Size { line_slots.ceil_div(word_size) + 1 }

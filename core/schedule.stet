@@ -101,18 +101,12 @@ fn busy_periods(turns: [Turn], run_end: Size) -> Timeline {
   Timeline.new(bounds)
 }
 
-// Finds where each blit of a chain finished, by counting off the copier's slots.
+// Returns when each blit of these turns finished. A chain's last one did so at the end of its turn.
 fn blit_ends(chart: Chart, blits: [Blit], all_chains: [Chain], turns: [Turn]) -> List<Size> {
   var ends = List<Size>()
   for index, turn in turns {
     chain = all_chains[index]
-    var now = turn.start
-    for blit in blits[chain.first..chain.end - 1] {
-      accesses = blit.accesses() else panic("the blit's size was checked")
-      now = chart.end_of_copier_slots(now, accesses) else return ends
-      ends.push(now)
-    }
-
+    if not chart.add_blit_ends(turn.start, blits[chain.first..chain.end - 1], edit ends) { break }
     if turn.end is some(end) { ends.push(end) }
   }
 

@@ -1,7 +1,7 @@
 // Divides the slots that aren't reserved between the copier and the processor.
 import ./chains { Chain }
 import ./processor { Processor }
-import ./reservations { Reservations }
+import ./reservations { Cursor, Reservations }
 import ./script { Excerpt }
 
 // Some slots of a run, and the jobs for them.
@@ -51,12 +51,12 @@ inline fn take_turns(
   piece: Piece,
   offer: fn(Size, Size, Size) -> Size,
 ) -> List<Turn> {
-  var turns = List<Turn>(), now = piece.start
+  var turns = List<Turn>(), now = piece.start, cursor = Cursor.new(reserved)
   for chain in piece.chains {
     if chain.not_before > piece.end { break }
     start = max(now, chain.not_before)
     _ = offer(now, start, 0)
-    end = deal_chain(reserved, chain, start, piece.end, offer)
+    end = deal_chain(edit cursor, chain, start, piece.end, offer)
     turns.push(Turn { start, end })
     now = end else return turns
   }
@@ -67,7 +67,7 @@ inline fn take_turns(
 
 // Returns when the chain finished, or none if it was still going at `limit`.
 inline fn deal_chain(
-  reserved: Reservations,
+  edit cursor: Cursor,
   chain: Chain,
   start: Size,
   limit: Size,
@@ -77,7 +77,7 @@ inline fn deal_chain(
   while left > 0 {
     // The copier wants every one of the next `left` free slots, whatever the processor does. So the
     // processor's share of them can be dealt first, and the copier still needs that many more.
-    last = reserved.find(:free, now, skipped: left - 1) else limit
+    last = cursor.find_free(now, skipped: left - 1) else limit
     left = match chain.manner {
       :greedy => 0
       :polite(waits) => offer(now, min(last + 1, limit), waits)
