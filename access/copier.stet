@@ -1,5 +1,4 @@
 // Carries out the copier's reads and writes.
-import hint
 import ../core/plan { Blit }
 import ./block { Block, Span }
 
@@ -113,7 +112,7 @@ inline fn Copier.span(self, block: Block, start: Size, end: Size) -> Span {
 // Copies as the hardware does, a byte at a time. If a row's target starts inside its source, the
 // bytes that were just written are read again, where `copy_items` would use the old ones. A
 // sprite's rows are short, so those are moved as two words that may overlap, which saves a call.
-fn copy_rows(
+simd fn copy_rows(
   edit memory: [u8],
   first_from: Size,
   from_stride: Int,
@@ -122,7 +121,6 @@ fn copy_rows(
   size: Size,
   rows: Size,
 ) {
-  hint.no_inline()
   var from: Int = first_from, to: Int = first_to
   for _ in 0..rows {
     if size < 8 or from < to < from + size {

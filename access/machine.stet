@@ -77,9 +77,9 @@ pub fn run(plan: Plan, take memory: List<u8>) -> Outcome {
     copier: Copier.new(plan.copier.first() else no_blit),
   }
 
-  if threads.are_worth_it(plan.processor.size)
-      and machine.memory.size <= bytes_per_step * plan.processor.size
-      and not steps.footprint.conflicts_with(devices) {
+  is_worth_a_copy = threads.are_worth_it(plan.processor.size)
+    and machine.memory.size <= bytes_per_step * plan.processor.size
+  if is_worth_a_copy and not steps.footprint.conflicts_with(devices) {
     machine.perform_apart(steps.footprint)
   } else {
     machine.perform(devices)
@@ -160,6 +160,7 @@ inline fn Machine.window_until(self, end: Size) -> Window {
 }
 
 // Makes a window's accesses a unit at a time if nothing in it races, and otherwise halves it.
+// allow(may-not-terminate): each call has half of the window, so they go at most 56 deep.
 fn Machine.perform_window(edit self, window: Window) {
   if @make_way(window) {
     @copier.advance(edit @memory, window.copier_slots)
@@ -167,6 +168,7 @@ fn Machine.perform_window(edit self, window: Window) {
     @now = window.end
   } else if window.end - @now > short_race {
     early = @window_until((@now + window.end) / 2)
+
     @perform_window(early)
     @perform_window(Window {
       end: window.end,

@@ -19,6 +19,7 @@ pub data Cost {
 }
 
 pub fn measure(colors: Colors, take plan: Plan) -> Cost fails Problem {
+  // Freeing the steps takes as long as dealing them, so the two are done side by side.
   script = Script.of(plan.processor)
   var steps = plan.processor.take()
   (_, totals) =

@@ -2,23 +2,32 @@
 // where in the line a step starts, on how many accesses it has, and on their spacing, which is the
 // number of slots that pass before each can be made. So a short step can be dealt by one lookup.
 import ./bits { word_size }
+import ./marks
 import ./plan { LineSlots }
 import ./reservations { Cursor }
+import ./script { Brief }
 
 // These limits keep a table in the cache. Other steps are dealt a mask at a time.
-pub const most_accesses = 16
+const most_accesses = 16
 const spacings = 32
 const longest_line = 2048
 
 // How many slots a table's masks cover.
-pub const mask_slots = 2 * word_size
+const mask_slots = 2 * word_size
 
 // A step lasts for `slots`, and ends at `position` in a line.
-pub data Hop { slots: u16, position: u16 }
+data Hop { slots: u16, position: u16 }
 
 // `hops` has a line of positions for each number of accesses from 1 up. A step with n accesses has
 // the first n slots of its position's `masks`.
-pub data Table { hops: List<Hop>, masks: List<[u64; 2]> }
+pub type Table { hops: List<Hop>, masks: List<[u64; 2]> }
+
+// Steps may hop from the one at `step`, which starts in the slot `start` at `position` in a line,
+// for as long as they have this pause and finish by `end`. `words` counts from `origin`.
+pub data Course { step: Size, start: Size, position: Size, end: Size, pause: Size, origin: Size }
+
+// The hops stopped at `step`, in the slot `now`.
+pub data Progress { step: Size, now: Size, accesses: Size, waits: Size }
 
 pub type Hops {
   line_slots: LineSlots,
@@ -52,6 +61,64 @@ pub inline fn Hops.note_miss(edit self, cursor: Cursor, spacing: Int) {
     @entries[index] = :table(u32(@tables.size))
     @tables.push(make_table(cursor, @line_slots, spacing))
   }
+}
+
+// This is the hottest loop. A `simd fn` isn't inlined, which leaves it enough registers.
+pub simd fn Table.hop(self, briefs: [Brief], course: Course) -> Progress {
+  var done = List<Size>(), words = List<u64>()
+  @hop_through(briefs, course, edit done, edit words, keeps_record: false)
+}
+
+// Also notes when each step finished in `done`, and adds its slots to `words`.
+pub simd fn Table.hop_and_record(
+  self,
+  briefs: [Brief],
+  course: Course,
+  edit done: [Size],
+  edit words: [u64],
+) -> Progress {
+  @hop_through(briefs, course, edit done, edit words, keeps_record: true)
+}
+
+inline fn Table.hop_through(
+  self,
+  briefs: [Brief],
+  course: Course,
+  edit done: [Size],
+  edit words: [u64],
+  keeps_record: Bool,
+) -> Progress {
+  line_slots = @masks.size
+  var step = course.step, now = course.start, position: Int = course.position
+  var accesses = 0, worked = 0
+  while step < briefs.size {
+    (count, pause) = (Int(briefs[step].count), Int(briefs[step].pause))
+    if count == 0 {
+      if now + pause > course.end { break }
+      now += pause
+      worked += pause
+      position += pause
+      if position >= line_slots { position %= line_slots }
+    } else {
+      if count > most_accesses or pause != course.pause { break }
+      hop = @hops[(count - 1) * line_slots + position]
+      if now + hop.slots > course.end { break }
+      if keeps_record {
+        if hop.slots > mask_slots { break }
+        marks.add_first(edit words, now - course.origin, @masks[position], hop.slots)
+      }
+
+      now += hop.slots
+      accesses += count
+      position = hop.position
+    }
+
+    if keeps_record { done[step] = now }
+    step += 1
+  }
+
+  waits = now - course.start - worked - accesses * (course.pause + 1)
+  Progress { step, now, accesses, waits }
 }
 
 inline fn Hops.index_of(self, pattern: Size, spacing: Int) -> Size? {

@@ -66,6 +66,7 @@ fn record_in(reserved: Reservations, pieces: [Piece]) -> Record? {
   Record { share, steps_done: done, processor: Marks.of(words) }
 }
 
+// allow(may-not-terminate): each call has half of the pieces.
 fn share_pieces(
   reserved: Reservations,
   pieces: [Piece],

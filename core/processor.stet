@@ -2,12 +2,11 @@
 //
 // It notes when each step finished in `done`, and adds its slots to `words`, counting them from its
 // own start. If `done` is empty it records neither.
-import hint
 import ./bits
-import ./hops { Hops, Table, mask_slots, most_accesses }
+import ./hops { Course, Hops }
 import ./marks
 import ./reservations { Cursor, Reservations }
-import ./script { Brief, Excerpt }
+import ./script { Excerpt }
 
 pub type Processor {
   steps: Excerpt,
@@ -28,13 +27,6 @@ pub type Processor {
   asks_at: Int = 0,
   past_waits: Size = 0,
 }
-
-// Steps may hop from the one at `step`, which starts in the slot `start` at `position` in a line,
-// for as long as they have this pause and finish by `end`. `words` counts from `origin`.
-data Course { step: Size, start: Size, position: Size, end: Size, pause: Size, origin: Size }
-
-// The hops stopped at `step`, in the slot `now`.
-data Progress { step: Size, now: Size, accesses: Size, waits: Size }
 
 // Returns a processor that takes its steps from the slot `start`, and stops at `end`.
 pub fn Processor.new(
@@ -139,9 +131,9 @@ inline fn Processor.hop(
 
     briefs = @steps.briefs
     reached = if done.is_empty() {
-      hop_only(table, briefs, course)
+      table.hop(briefs, course)
     } else {
-      hop_and_record(table, briefs, course, edit done, edit words)
+      table.hop_and_record(briefs, course, edit done, edit words)
     }
 
     (@finished, @finished_at) = (reached.step, reached.now)
@@ -177,62 +169,4 @@ inline fn Processor.start_next_access(edit self, edit done: [Size]) {
 inline fn Processor.finish_step(edit self, end: Size, edit done: [Size]) {
   if not done.is_empty() { done[@finished] = end }
   (@finished, @finished_at) = (@finished + 1, end)
-}
-
-// These two are the hottest loops. Each is a function of its own so that it has enough registers.
-fn hop_only(table: Table, briefs: [Brief], course: Course) -> Progress {
-  hint.no_inline()
-  var done = List<Size>(), words = List<u64>()
-  hop_through(table, briefs, course, edit done, edit words, keeps_record: false)
-}
-
-simd fn hop_and_record(
-  table: Table,
-  briefs: [Brief],
-  course: Course,
-  edit done: [Size],
-  edit words: [u64],
-) -> Progress {
-  hop_through(table, briefs, course, edit done, edit words, keeps_record: true)
-}
-
-inline fn hop_through(
-  table: Table,
-  briefs: [Brief],
-  course: Course,
-  edit done: [Size],
-  edit words: [u64],
-  keeps_record: Bool,
-) -> Progress {
-  line_slots = table.masks.size
-  var step = course.step, now = course.start, position: Int = course.position
-  var accesses = 0, worked = 0
-  while step < briefs.size {
-    (count, pause) = (Int(briefs[step].count), Int(briefs[step].pause))
-    if count == 0 {
-      if now + pause > course.end { break }
-      now += pause
-      worked += pause
-      position += pause
-      if position >= line_slots { position %= line_slots }
-    } else {
-      if count > most_accesses or pause != course.pause { break }
-      hop = table.hops[(count - 1) * line_slots + position]
-      if now + hop.slots > course.end { break }
-      if keeps_record {
-        if hop.slots > mask_slots { break }
-        marks.add_first(edit words, now - course.origin, table.masks[position], hop.slots)
-      }
-
-      now += hop.slots
-      accesses += count
-      position = hop.position
-    }
-
-    if keeps_record { done[step] = now }
-    step += 1
-  }
-
-  waits = now - course.start - worked - accesses * (course.pause + 1)
-  Progress { step, now, accesses, waits }
 }
