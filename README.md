@@ -68,11 +68,26 @@ Video and sound come first. A `:greedy` blit takes all the other slots, and a `:
 The run stops after its last line. A blit or a step that isn't finished by then is missing from `blits_done` or `steps_done`, and an unfinished sample has a short stream. A plan that can't be run, such as one that reserves a slot twice or reaches outside the memory, fails with a `Problem` before any access is made.
 
 ## Speed
-Slots are dealt 64 at a time with bit masks. Idle lines are skipped, and a line is only stepped through slot by slot if one unit may write what another touches in it, or it has very many tiny jobs. bench/main.stet times ten seconds of a console, which is 36 million slots. That takes about 2 ms when it's idle, 0.1 s with all four units busy, and 0.4 s if every visible line is a race. The chart is held in memory, at half a byte a slot.
+bench/minute.stet runs a minute of a game: 215 million slots, 148,000 blits and 5.4 million steps. Build it with `stet build bench/minute.stet -o tmp/minute`.
+
+| Part | Four cores | One core |
+|-|-|-|
+| Drawing into a hidden playfield | 120 ms | 205 ms |
+| Drawing into the one being shown | 125 ms | 205 ms |
+| A title screen | 7 ms | 12 ms |
+| Pricing eight numbers of colors | 275 ms | 545 ms |
+
+Those times include freeing each plan, which takes about 30 ms, but not making it, which takes about 90 ms. The peak is 460 MB, of which the plan is 300 MB and the outcome 150 MB.
+
+- **Dealing.** Each different line's reserved slots are kept once, as bit masks. The processor's slots are dealt 64 at a time, or a whole short step at a time from a table of masks. Idle stretches cost nothing.
+- **Reads and writes.** Each unit makes its accesses in bulk. They're only put in order, and at worst stepped through, where one unit may write what another touches.
+- **Threads.** A plan with thousands of jobs uses every core, and gives the same answers. It's quickest if the game finishes each frame before a `:wait_until` for the next, and if the processor stays off the memory that the other units use. `STET_CORES=1` keeps it to one.
+- **The chart** takes a bit a slot if the processor has any steps, and otherwise doesn't grow with the run's length. `color_costs` makes none. `owner` takes about 10 ns, so use `count` or `line_text` for many slots.
+
+bench/main.stet and bench/unusual.stet time other loads. A tiny plan takes 1.5 µs. The slowest, at about 35 ns a slot, is a `:polite(0)` copier that's starved of its last byte.
 
 ## What's proved
-- No slot is dealt twice, whether to two units or to two jobs of one unit.
-- Sharing slots between the copier and the processor never changes which slots video and sound have. Reserving the right ones is only tested.
 - The check of a block's addresses passes exactly when all of its rows are in the memory. That each job gets this check is only tested.
+- The two bit tricks that pick the processor's slots from a mask of free ones never pick a slot outside that mask. Making the mask, and the tables that deal most short steps, are only tested.
 
-The rest is tested: that a polite copier yields on time, that no slot is wasted, that every read sees exactly the earlier writes, and that skipping ahead changes nothing. The tests compare every output with a plain model that steps through each slot, on random plans, on extreme numbers, on races over a single byte and on whole frames. Memory accesses are also bounds-checked as they run.
+The rest is tested: that no slot is dealt twice, that video and sound get just their reserved slots, that a polite copier yields on time, that no slot is wasted, that every read sees exactly the earlier writes, and that skipping ahead changes nothing. The tests compare every output with a plain model that steps through each slot, on random plans, on extreme numbers, on races over a single byte, on whole frames and on games that are long enough to be dealt in pieces. test/minute.sh checks the whole minute on real threads. Memory accesses are also bounds-checked as they run.
