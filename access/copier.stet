@@ -5,6 +5,14 @@ import ./block { Block, Span }
 // What the copier's next few accesses will touch.
 pub data Reach { reads: Span = Span {}, writes: Span = Span {} }
 
+// Whether it has the address that one of a blit's bytes goes to, and any that it comes from.
+pub spec fn Reach.has(self, blit: Blit, byte: Int) -> Bool {
+  @writes.has(Block { place: blit.to, width: blit.width }.address_of(byte))
+    and if blit.from is :memory(place) {
+      @reads.has(Block { place, width: blit.width }.address_of(byte))
+    }
+}
+
 // A blit that's under way. The next byte that it writes is at `row` and `column`.
 pub type Copier {
   pub readonly blit: read Blit,
@@ -17,12 +25,21 @@ pub type Copier {
 
 pub inline fn Copier.new(blit: read Blit) -> Copier { Copier { blit } }
 
+// The number of accesses that it has made.
+pub spec fn Copier.made(self) -> Int {
+  (@row * @blit.width + @column) * @blit.slots_per_byte() + Int(@held is not none)
+}
+
 // Returns the number of accesses that the blit still has to make.
 pub inline fn Copier.left(self) -> Size {
   (@blit.rows * @blit.width - @bytes_written()) * @blit.slots_per_byte() - Int(@held is not none)
 }
 
 pub inline fn Copier.reach(self, count: Size) -> Reach {
+  claim if @blit.width > 0 {
+    every access in @made()..@made() + count { result.has(@blit, access / @blit.slots_per_byte()) }
+  }
+
   if count == 0 { return Reach {} }
 
   // A byte counts as both read and written if either of its accesses is among these.
@@ -105,6 +122,8 @@ inline fn Copier.bytes_written(self) -> Size { @row * @blit.width + @column }
 
 // The usual case of a whole blit needs no division.
 inline fn Copier.span(self, block: Block, start: Size, end: Size) -> Span {
+  claim if block.width == @blit.width > 0 { result.covers(block, start, end) }
+
   is_whole = start == 0 and end == @blit.rows * @blit.width
   if is_whole { block.span_of_rows(@blit.rows) } else { block.span_of_bytes(start, end) }
 }

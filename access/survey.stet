@@ -2,8 +2,8 @@
 // and notes which pages its jobs touch. A job that would reach outside the memory is refused, even
 // if the run would end before it got there.
 import ../core/chart { Unit }
-import ../core/plan { Job, Place, Plan, Problem, Step }
-import ../core/script { Script }
+import ../core/plan { Band, Blit, Job, Place, Plan, Problem, Sample, Step }
+import ../core/script { Script, batch_size }
 import ./block { Block, Span }
 import ./footprint { Access, Footprint }
 
@@ -11,21 +11,79 @@ import ./footprint { Access, Footprint }
 // as no run is longer.
 pub data Survey { footprint: Footprint, bytes_read: Size }
 
+// A batch's survey, or the index of its first step that reaches outside the memory.
+type Finding = fits(Survey) | outside(Size)
+
+// Whether the first `size` bytes of a block are all in the footprint.
+pub spec fn has_block(footprint: Footprint, access: Access, block: Block, size: Int) -> Bool {
+  every byte in 0..size { footprint.has(access, block.address_of(byte)) }
+}
+
+pub spec fn has_band(footprint: Footprint, band: Band) -> Bool {
+  block = Block { place: Place { address: band.address, gap: band.gap }, width: band.slots.count() }
+  has_block(footprint, :reading, block, band.lines * block.width)
+}
+
+pub spec fn has_sample(footprint: Footprint, sample: Sample) -> Bool {
+  block = Block { place: Place { address: sample.address }, width: sample.size }
+  has_block(footprint, :reading, block, sample.size)
+}
+
+pub spec fn has_blit(footprint: Footprint, blit: Blit) -> Bool {
+  (width, size) = (blit.width, blit.rows * blit.width)
+  has_block(footprint, :writing, Block { place: blit.to, width }, size)
+    and if blit.from is :memory(place) {
+      has_block(footprint, :reading, Block { place, width }, size)
+    }
+}
+
+pub spec fn has_step(footprint: Footprint, step: Step) -> Bool {
+  match step {
+    :read(run) => every at in run.address..run.address + run.size { footprint.has(:reading, at) }
+    :write(run) => every at in run.address..run.address + run.bytes.size {
+      footprint.has(:writing, at)
+    }
+    :work(_) | :wait_until(_) => true
+  }
+}
+
 // Returns the footprint of video, sound and the copier, which together are the devices.
 pub fn of_devices(plan: Plan, memory_size: Size) -> Footprint fails Problem {
+  claim if succeeds {
+    every band in plan.video { has_band(result, band) }
+  }
+
+  claim if succeeds {
+    every sample in plan.sound { has_sample(result, sample) }
+  }
+
+  claim if succeeds {
+    every blit in plan.copier { has_blit(result, blit) }
+  }
+
   var footprint = Footprint.new(memory_size)
   for index, band in plan.video {
+    invariant every earlier in plan.video[..index] { has_band(footprint, earlier) }
+
     place = Place { address: band.address, gap: band.gap }
     span = span_in_memory(place, band.slots.count(), band.lines, memory_size)
     footprint.add(:reading, span else fail outside(:video, index))
   }
 
+  spec with_video = footprint
   for index, sample in plan.sound {
+    invariant footprint.has_all(with_video)
+    invariant every earlier in plan.sound[..index] { has_sample(footprint, earlier) }
+
     span = span_in_memory(Place { address: sample.address }, sample.size, 1, memory_size)
     footprint.add(:reading, span else fail outside(:sound, index))
   }
 
+  spec with_sound = footprint
   for index, blit in plan.copier {
+    invariant footprint.has_all(with_sound)
+    invariant every earlier in plan.copier[..index] { has_blit(footprint, earlier) }
+
     if blit.from is :memory(from) {
       source = span_in_memory(from, blit.width, blit.rows, memory_size)
       footprint.add(:reading, source else fail outside(:copier, index))
@@ -40,23 +98,51 @@ pub fn of_devices(plan: Plan, memory_size: Size) -> Footprint fails Problem {
 
 // Also returns the steps' script, which is made in the same pass.
 pub fn of_steps(steps: [Step], memory_size: Size) -> (Script, Survey) fails Problem {
-  (script, surveys) =
+  claim if succeeds {
+    every step in steps { has_step(result.1.footprint, step) }
+  }
+
+  (script, findings) =
     Script.of_batches(steps, (first, batch) => of_batch(first, batch, memory_size))
+  prove every index, step in steps {
+    if findings[index / batch_size] is :fits(part) { has_step(part.footprint, step) }
+  } by {
+    start = index / batch_size * batch_size
+    prove step == steps[start..min(start + batch_size, steps.size)][index - start]
+  }
+
   var whole = Survey { footprint: Footprint.new(memory_size), bytes_read: 0 }
-  for part in surveys {
+  for index, finding in findings {
+    invariant every earlier in findings[..index] {
+      earlier is :fits(survey) and whole.footprint.has_all(survey.footprint)
+    }
+
+    part = match finding {
+      :fits(survey) => survey
+      :outside(step) => fail outside(:processor, step)
+    }
+
     whole.footprint.add_all(part.footprint)
     whole.bytes_read = min(whole.bytes_read + part.bytes_read, Size.largest())
+  }
+
+  prove every index, step in steps { has_step(whole.footprint, step) } by {
+    prove findings[index / batch_size] is :fits(part) and whole.footprint.has_all(part.footprint)
   }
 
   (script, whole)
 }
 
-fn of_batch(first: Size, steps: [Step], memory_size: Size) -> Survey fails Problem {
+fn of_batch(first: Size, steps: [Step], memory_size: Size) -> Finding {
+  claim if result is :fits(survey) {
+    every step in steps { has_step(survey.footprint, step) }
+  }
+
   var footprint = Footprint.new(memory_size), bytes_read: Size = 0
   for index, step in steps {
     (access, span) = access_of(step) else continue
     if not row_fits(span.start, span.end - span.start, memory_size) {
-      fail outside(:processor, first + index)
+      return :outside(first + index)
     }
 
     footprint.add(access, span)
@@ -65,7 +151,7 @@ fn of_batch(first: Size, steps: [Step], memory_size: Size) -> Survey fails Probl
     }
   }
 
-  Survey { footprint, bytes_read }
+  :fits(Survey { footprint, bytes_read })
 }
 
 pub inline fn access_of(step: Step) -> (Access, Span)? {
@@ -77,6 +163,8 @@ pub inline fn access_of(step: Step) -> (Access, Span)? {
 }
 
 inline fn span_in_memory(place: Place, width: Size, rows: Size, memory_size: Size) -> Span? {
+  claim if result is some(span) { span.covers(Block { place, width }, 0, rows * width) }
+
   if fits(place, width, rows, memory_size) {
     Block { place, width }.span_of_rows(rows)
   } else {

@@ -13,7 +13,7 @@ pub data Brief { count: u8, pause: u8 }
 const long_count = 255
 
 // This many steps fit in a core's own cache.
-const batch_size = 1 << 14
+pub const batch_size = 1 << 14
 
 // The step at `index`, which has no brief form.
 type Long { index: Size, timing: Timing }
@@ -27,13 +27,20 @@ pub fn Script.of(steps: [Step]) -> Script { Script.of_batches(steps, (_, _) => (
 
 // Also returns what `inspect` makes of each batch of the steps, given the index of its first. That
 // saves the caller from fetching them all from memory again.
-pub inline fn Script.of_batches<T: Owned, E>(
+pub inline fn Script.of_batches<T: Owned>(
   steps: [Step],
-  inspect: pure fn(Size, [Step]) -> T fails E,
-) -> (Script, List<T>) fails E {
+  inspect: pure fn(Size, [Step]) -> T,
+) -> (Script, List<T>) {
+  claim result.1.size == max(steps.size.ceil_div(batch_size), 1)
+  claim every k, finding in result.1 {
+    start = k * batch_size
+    identical(finding, inspect(start, steps[start..min(start + batch_size, steps.size)]))
+  }
+
   var briefs = List.filled(steps.size, Brief { count: 0, pause: 0 })
   if steps.size <= batch_size {
     long = abbreviate(0, steps, edit briefs)
+    prove identical(steps[0..min(batch_size, steps.size)], steps)
     return (Script { briefs, long }, [inspect(0, steps)])
   }
 
@@ -43,8 +50,20 @@ pub inline fn Script.of_batches<T: Owned, E>(
     (abbreviate(bounds[k], batch, edit part), inspect(bounds[k], batch))
   })
 
+  prove every k in 0..parts.size {
+    bounds[k] == k * batch_size and bounds[k + 1] == min(k * batch_size + batch_size, steps.size)
+  }
+
+  prove every k, part in parts {
+    identical(part.1, inspect(bounds[k], steps[bounds[k]..bounds[k + 1]]))
+  }
+
+  spec all_parts = parts
   var long = List<Long>(), findings = List<T>()
-  for (long_steps, finding) in take parts {
+  for done, (long_steps, finding) in take parts {
+    invariant findings.size == done
+      and every k in 0..done { identical(findings[k], all_parts[k].1) }
+
     long.append(long_steps)
     findings.push(finding)
   }
