@@ -2,25 +2,58 @@
 
 // Period i is from `bounds[i]` up to `bounds[i + 1]`. The slots are grouped into about as many
 // blocks as there are periods, and `firsts` has the period in which each block starts.
-pub type Timeline { bounds: List<Size>, block_bits: Int where 0 <= it <= 57, firsts: List<Size> }
+pub type Timeline {
+  pub readonly bounds: List<Size>,
+  block_bits: Int where 0 <= it <= 57,
+  firsts: List<Size>,
+}
+  claim are_bounds(@bounds)
+  claim every block, first in @firsts { is_first(@bounds, block << @block_bits, first) }
 
-// `bounds` is sorted, starts with 0 and ends with the run's size. A period may be empty.
+// Bounds are sorted and start with 0. A period may be empty.
+pub spec fn are_bounds(bounds: [Size]) -> Bool {
+  bounds.size > 0 and bounds[0] == 0 and every later in 0..bounds.size {
+    every earlier in 0..later { bounds[earlier] <= bounds[later] }
+  }
+}
+
+// Whether a slot is in this period, which for one past the run's end is the last.
+spec fn is_first(bounds: [Size], slot: Int, period: Int) -> Bool {
+  0 <= period < max(bounds.size - 1, 1)
+    and bounds.size > 0
+    and bounds[period] <= slot
+    and (period + 2 >= bounds.size or slot < bounds[period + 1])
+}
+
+// `bounds` ends with the run's size.
 pub fn Timeline.new(take bounds: List<Size>) -> Timeline {
+  require bounds.first() == 0, bounds.is_sorted()
+  claim result.bounds == bounds
+
   size = bounds.last() else panic("a run has an end")
   block_bits = (size / bounds.size).bit_width()
   var period = 0
-  firsts = List<Size>.filled_by((size >> block_bits) + 2, block => {
+  var firsts = List<Size>.filled((size >> block_bits) + 2, 0)
+  for block in 0..firsts.size {
+    invariant 0 <= period < max(bounds.size - 1, 1) and bounds[period] <= block << block_bits
+    invariant every done in 0..block { is_first(bounds, done << block_bits, firsts[done]) }
+
     while period + 2 < bounds.size and bounds[period + 1] <= block << block_bits { period += 1 }
-    period
-  })
+    firsts[block] = period
+  }
 
   Timeline { bounds, block_bits, firsts }
 }
 
 // Returns the period of a slot that's in the run.
 pub inline fn Timeline.period_at(self, slot: Size) -> Size {
+  claim if slot < @bounds[@bounds.size - 1] {
+    result + 1 < @bounds.size and @bounds[result] <= slot < @bounds[result + 1]
+  }
+
   block = slot >> @block_bits
   first = @firsts[block]
+  prove block << @block_bits <= slot < (block + 1) << @block_bits
   first + @bounds[first + 1..@firsts[block + 1] + 1].partition_point(bound => bound <= slot)
 }
 
