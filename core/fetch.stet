@@ -13,11 +13,54 @@ pub data Fetch {
   gap: Gap,
 }
 
+// Whether it asks for the slot at `position` in a line.
+pub spec fn Fetch.reserves(self, line: Int, position: Int) -> Bool {
+  opaque
+
+  line >= @first_line
+    and @slots.contains(position)
+    and (line - @first_line) * @width + @slots.rank_of(position) < @size
+}
+
+pub spec fn Fetch.fits(self, line_slots: Int) -> Bool {
+  @width == @slots.width() and @job.unit is :video | :sound and every position: Int {
+    if @slots.contains(position) { 0 <= position < line_slots }
+  }
+}
+
+// Whether these are the plan's bands and then its samples.
+pub spec fn are_fetches_of(fetches: [Fetch], plan: Plan) -> Bool {
+  fetches.size == plan.video.size + plan.sound.size
+    and every index, fetch in fetches { is_fetch_of(fetch, plan, index) }
+}
+
+pub spec fn is_fetch_of(fetch: Fetch, plan: Plan, index: Int) -> Bool {
+  fetch.fits(plan.line_slots)
+    and if 0 <= index < plan.video.size {
+      band = plan.video[index]
+      fetch.job == Job { unit: :video, index }
+        and (fetch.first_line, fetch.address, fetch.gap)
+          == (band.first_line, band.address, band.gap)
+        and identical(fetch.slots, band.slots)
+        and fetch.size == fetch.width * band.lines
+    } else {
+      plan.sound.get(index - plan.video.size) is some(sample)
+        and fetch.job == Job { unit: :sound, index: index - plan.video.size }
+        and (fetch.first_line, fetch.address, fetch.gap) == (sample.first_line, sample.address, 0)
+        and identical(fetch.slots, sample.slots)
+        and fetch.size == sample.size
+    }
+}
+
 // Returns the plan's bands and then its samples, once they're known to fit the run's lines.
 pub fn fetches_of(plan: Plan) -> List<Fetch> {
+  claim if succeeds { are_fetches_of(result, plan) }
+
   var fetches = List<Fetch>()
   fetches.reserve_exact(plan.video.size + plan.sound.size)
   for index, band in plan.video {
+    invariant fetches.size == index and every at, fetch in fetches { is_fetch_of(fetch, plan, at) }
+
     job = Job { unit: :video, index }
     if band.slots.end() > plan.line_slots { fail Problem.outside_line(job) }
     if band.first_line + band.lines > plan.lines { fail Problem.below_last_line(job) }
@@ -34,6 +77,9 @@ pub fn fetches_of(plan: Plan) -> List<Fetch> {
   }
 
   for index, sample in plan.sound {
+    invariant fetches.size == plan.video.size + index
+    invariant every at, fetch in fetches { is_fetch_of(fetch, plan, at) }
+
     job = Job { unit: :sound, index }
     if sample.slots.end() > plan.line_slots { fail Problem.outside_line(job) }
     width = sample.slots.count()

@@ -75,6 +75,16 @@ pub type Problem =
   | outside_memory(Job)
   | too_many_colors
 
+// Whether it asks for the slot at `position` in a line.
+pub spec fn Band.reserves(self, line: Int, position: Int) -> Bool {
+  @first_line <= line < @first_line + @lines and @slots.contains(position)
+}
+
+pub spec fn Sample.reserves(self, line: Int, position: Int) -> Bool {
+  played = (line - @first_line) * @slots.width() + @slots.rank_of(position)
+  line >= @first_line and @slots.contains(position) and played < @size
+}
+
 // Returns the number of slots that it takes to move one byte.
 pub inline fn Blit.slots_per_byte(self) -> Size {
   if @from is :fill(_) { 1 } else { 2 }

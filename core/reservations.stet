@@ -3,8 +3,8 @@
 // this depends on the number of jobs, and not on the length of the run.
 import ./bits { word_size }
 import ./fetch { Fetch }
-import ./holds { Masks }
-import ./plan { LineSlots }
+import ./holds { Masks, Sweep }
+import ./plan { LineSlots, Problem }
 import ./timeline { Timeline }
 
 pub type Use = video | sound | free
@@ -31,15 +31,24 @@ pub type Reservations {
 }
 
 pub fn Reservations.new(line_slots: LineSlots, lines: Size, fetches: [Fetch]) -> Reservations {
+  proved require every fetch in fetches { fetch.fits(line_slots) }
+
   var words = List<Word>(), stretches = List<Stretch>(), bounds = List<Size>()
   var known = Map<List<Masks>, Stretch>()
-  holds.each_change(fetches, lines, (line, masks) => {
+  all_holds = holds.holds_of(fetches, lines)
+  var sweep = Sweep.new(all_holds, lines)
+  while sweep.line < lines {
+    invariant sweep.is_sound() and sweep.lines == lines
+
+    line = sweep.line
+    if not sweep.advance() { fail Problem.clash(holds.first_clash(all_holds, lines)) }
+    masks = sweep.held
     stretch = known.get_or_insert_by(masks, () => add_pattern(edit words, masks, line_slots))
     if stretches.last()?.pattern != stretch.pattern {
       stretches.push(stretch)
       bounds.push(line * line_slots)
     }
-  })
+  }
 
   size = line_slots * lines
   bounds.push(size)
