@@ -12,7 +12,7 @@ pub data Masks { video: u64 = 0, sound: u64 = 0 }
 
 // A job's hold on the first `count` of `slots`, from `first_line` up to but not including
 // `end_line`.
-pub type Hold { job: Job, first_line: Size, end_line: Size, slots: read Slots, count: Size }
+pub data Hold { job: Job, first_line: Size, end_line: Size, slots: read Slots, count: Size }
 
 // The hold at `index` starts or ends at the top of a line.
 type Change { line: Size, starts: Bool, index: Size }

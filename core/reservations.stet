@@ -1,13 +1,14 @@
 // The slots that video and sound have in a run. A line's masks are its pattern, and the lines that
 // follow each other with one pattern are a stretch. Each pattern is stored once, so the size of
 // this depends on the number of jobs, and not on the length of the run.
+part proofs/reservations
+
 import ./bits { word_size }
 import ./fetch { Fetch }
 import ./holds { Masks, Sweep }
 import ./plan { LineSlots, Problem }
 import ./timeline { Timeline }
-
-pub type Use = video | sound | free
+import ./uses { Use, count_of }
 
 // A number of reserved slots.
 type Tally { video: Size = 0, sound: Size = 0 }
@@ -28,37 +29,127 @@ pub type Reservations {
   stretches: List<Stretch>,
   timeline: Timeline,
   total: Tally,
+  pub readonly uses: ProofOnly<List<Use>>,
+}
+  claim @uses.size == @size and @size % @line_slots == 0
+  claim describe(@words, @stretches, @timeline.bounds, @uses, @line_slots)
+  claim @timeline.bounds[@timeline.bounds.size - 1] == @size
+
+// What the fetches reserve a slot for.
+pub spec fn use_by(fetches: [Fetch], line: Int, position: Int) -> Use {
+  opaque
+
+  if any fetch in fetches { fetch.job.unit is :video and fetch.reserves(line, position) } {
+    :video
+  } else if any fetch in fetches { fetch.reserves(line, position) } {
+    :sound
+  } else {
+    :free
+  }
+}
+
+// Whether no slot of a line is reserved by two jobs.
+pub spec fn are_apart(fetches: [Fetch], line: Int) -> Bool {
+  opaque
+
+  every position: Int {
+    every fetch in fetches {
+      every other in fetches {
+        if fetch.reserves(line, position) and other.reserves(line, position) {
+          fetch.job == other.job
+        }
+      }
+    }
+  }
+}
+
+// The uses of a pattern's slots.
+pub spec fn Reservations.line_of(self, pattern: Int) -> [Use] {
+  uses_in(pattern_in(@words, @line_slots, pattern))
 }
 
 pub fn Reservations.new(line_slots: LineSlots, lines: Size, fetches: [Fetch]) -> Reservations {
   proved require every fetch in fetches { fetch.fits(line_slots) }
+  claim if succeeds {
+    result.line_slots == line_slots and result.size == line_slots * lines
+  }
 
-  var words = List<Word>(), stretches = List<Stretch>(), bounds = List<Size>()
+  claim if succeeds { are_uses_by(result.uses, fetches, line_slots) }
+  claim if succeeds {
+    every line in 0..lines { are_apart(fetches, line) }
+  }
+
+  spec all_uses = range_list(0, line_slots * lines)
+    .map(slot => use_by(fetches, slot / line_slots, slot % line_slots))
+  prove are_uses_by(all_uses, fetches, line_slots)
+  var words = List<Word>(), stretches = List<Stretch>(), bounds: List<Size> = [0]
   var known = Map<List<Masks>, Stretch>()
   all_holds = holds.holds_of(fetches, lines)
   var sweep = Sweep.new(all_holds, lines)
   while sweep.line < lines {
-    invariant sweep.is_sound() and sweep.lines == lines
+    invariant sweep.is_sound()
+      and sweep.line <= sweep.lines == lines
+      and identical(sweep.holds, all_holds)
+    invariant every line in 0..sweep.line { are_apart(fetches, line) }
+    invariant every masks, stretch in known { stretch.has_line(words, line_slots, masks) }
+    invariant describe(words, stretches, bounds, all_uses, line_slots)
+    invariant bounds.last() == sweep.line * line_slots
+      and words.size % pattern_words(line_slots) == 0
 
-    line = sweep.line
+    spec (first_line, earlier_words) = (sweep.line, words)
     if not sweep.advance() { fail Problem.clash(holds.first_clash(all_holds, lines)) }
     masks = sweep.held
-    stretch = known.get_or_insert_by(masks, () => add_pattern(edit words, masks, line_slots))
-    if stretches.last()?.pattern != stretch.pattern {
-      stretches.push(stretch)
-      bounds.push(line * line_slots)
+    prove every line in first_line..sweep.line {
+      are_apart(fetches, line) and is_line_by(masks, fetches, line)
+    } by {
+      held_is_reserved(masks, all_holds, fetches, lines, line)
     }
+
+    proof reserved_line_fits(masks, fetches, line_slots, first_line)
+    stretch = known.get(masks) else {
+      added = add_pattern(edit words, masks, line_slots)
+      proof patterns_stay(earlier_words, words, line_slots)
+      known[masks] = added
+      added
+    }
+
+    proof patterns_stay(earlier_words, words, line_slots)
+    proof lines_have_pattern(
+      words, stretch, masks, all_uses, fetches, line_slots, first_line, sweep.line,
+    )
+    add_lines(
+      edit stretches,
+      edit bounds,
+      stretch,
+      sweep.line * line_slots,
+      proof_only(words),
+      proof_only(all_uses),
+      line_slots,
+    )
   }
 
   size = line_slots * lines
-  bounds.push(size)
+  spec uncounted = stretches
   var total = Tally {}
   for index, edit stretch in stretches {
+    invariant stretches.size == uncounted.size
+    invariant every at, other in stretches {
+      other.pattern == uncounted[at].pattern and other.per_line == uncounted[at].per_line
+    }
+
     stretch.earlier = total
     total = total.plus(stretch.per_line, times: (bounds[index + 1] - bounds[index]) / line_slots)
   }
 
-  Reservations { line_slots, size, words, stretches, timeline: Timeline.new(bounds), total }
+  Reservations {
+    line_slots,
+    size,
+    words,
+    stretches,
+    timeline: Timeline.new(bounds),
+    total,
+    uses: proof_only(all_uses),
+  }
 }
 
 // Returns how many different patterns the lines have.
@@ -66,10 +157,15 @@ pub fn Reservations.patterns(self) -> Size { @words.size / pattern_words(@line_s
 
 // Returns who reserved a slot.
 pub inline fn Reservations.use_of(self, slot: Size) -> Use {
+  claim if slot < @size { result == @uses[slot] }
+
   period = @timeline.period_at(slot)
+  proof if slot < @size { in_stretch(self, period) }
   position = slot % @line_slots
   masks = @pattern(@stretches[period].pattern)[position / word_size].masks
   bit = u64(1) << (position % word_size)
+  prove (masks.video & bit != 0) == has_bit(masks.video, position % word_size)
+  prove (masks.sound & bit != 0) == has_bit(masks.sound, position % word_size)
   if masks.video & bit != 0 { :video } else if masks.sound & bit != 0 { :sound } else { :free }
 }
 
@@ -110,13 +206,15 @@ inline fn Reservations.count_before_stretch(self, use: Use, period: Size) -> Siz
 }
 
 inline fn Reservations.pattern(self, number: Size) -> [Word] {
+  claim result == pattern_in(@words, @line_slots, number)
+
   @words.chunk(number, pattern_words(@line_slots))
 }
 
 // Moves forward through a run, and reads its slots a mask at a time.
 pub type Cursor {
-  reserved: read Reservations,
-  slot: Size = 0,
+  pub readonly reserved: read Reservations,
+  pub readonly slot: Size = 0,
 
   // Where `slot` is in its line.
   position: Size = 0,
@@ -126,16 +224,24 @@ pub type Cursor {
   pub readonly pattern: Size = 0,
   words: [Word],
 }
+  claim @position == @slot % @reserved.line_slots and @stretch_end <= @reserved.size
+  claim if @slot < @stretch_end { is_stretch(@reserved, @words, @pattern, @slot, @stretch_end) }
 
 // Returns a cursor that has to be moved to a slot before it's read.
 pub inline fn Cursor.new(reserved: read Reservations) -> Cursor {
+  claim identical(result.reserved, reserved) and result.slot == 0
+
   Cursor { reserved, words: reserved.words[..0] }
 }
 
 pub inline fn Cursor.move_to(edit self, slot: Size) {
+  require @slot <= slot < @reserved.size
+  claim identical(@reserved, old @reserved) and @slot == slot < @stretch_end
+
   (@slot, @position) = (slot, @position_of(slot))
   if slot >= @stretch_end {
     period = @reserved.timeline.period_at(slot)
+    proof in_stretch(@reserved, period)
     @stretch_end = @reserved.timeline.end(period)
     @pattern = @reserved.stretches[period].pattern
     @words = @reserved.pattern(@pattern)
@@ -144,8 +250,11 @@ pub inline fn Cursor.move_to(edit self, slot: Size) {
 
 // Returns where a slot that isn't before the cursor is in its line. That seldom takes a division.
 pub inline fn Cursor.position_of(self, slot: Size) -> Size {
+  claim if slot >= @slot { result == slot % @reserved.line_slots }
+
   line_slots = @reserved.line_slots
   var position = @position + slot - @slot
+  proof if slot >= @slot { positions_add(@slot, slot - @slot, line_slots) }
   if position >= line_slots { position -= line_slots }
   if position >= line_slots { position %= line_slots }
   position
@@ -154,12 +263,37 @@ pub inline fn Cursor.position_of(self, slot: Size) -> Size {
 // Returns the slots with this use among the next 64 that are in this stretch and before `end`, and
 // where that mask ends.
 pub inline fn Cursor.mask_before(self, use: Use, end: Size) -> (u64, Size) {
+  require @slot < @stretch_end
+  claim result.1 == min(@slot + word_size, min(@stretch_end, end))
+  claim every bit in 0..64 {
+    has_bit(result.0, bit) == (@slot + bit < result.1 and @reserved.uses[@slot + bit] == use)
+  }
+
   mask_end = min(@slot + word_size, min(@stretch_end, end))
-  (@mask_at(use, @position) & bits.before(mask_end - @slot), mask_end)
+  (mask, window) = (@mask_at(use, @position), bits.before(mask_end - @slot))
+  proof bits.slots_of_both(mask, window)
+  prove every bit in 0..64 {
+    (@position + bit) % @reserved.line_slots == (@slot + bit) % @reserved.line_slots
+  } by {
+    positions_add(@slot, bit, @reserved.line_slots)
+  }
+
+  (mask & window, mask_end)
 }
 
 // Returns the mask of the 64 slots from a position in a line, as if this stretch never ended.
 pub inline fn Cursor.mask_at(self, use: Use, position: Size) -> u64 {
+  require @slot < @stretch_end, position < @reserved.line_slots
+  claim every bit in 0..64 {
+    has_bit(result, bit)
+      == (@reserved.line_of(@pattern).get((position + bit) % @reserved.line_slots) == use)
+  }
+
+  prove every bit in 0..64 {
+    has_use(@words, use, position + bit)
+      == (uses_in(@words).get((position + bit) % @reserved.line_slots) == use)
+  }
+
   index = position / word_size
   bits.straddle(@words[index].mask(use), @words[index + 1].mask(use), position % word_size)
 }
@@ -167,6 +301,9 @@ pub inline fn Cursor.mask_at(self, use: Use, position: Size) -> u64 {
 // Returns the free slot that has `skipped` others between `start` and itself, and may move to
 // `start`. The slot is often within one mask, which saves a search.
 pub inline fn Cursor.find_free(edit self, start: Size, skipped: Size) -> Size? {
+  require @slot <= start
+  claim identical(@reserved, old @reserved) and @slot <= start
+
   if skipped < word_size and start < @reserved.size {
     @move_to(start)
     (free, _) = @mask_before(:free, @reserved.size)
@@ -178,32 +315,105 @@ pub inline fn Cursor.find_free(edit self, start: Size, skipped: Size) -> Size? {
 
 inline fn pattern_words(line_slots: Size) -> Size { line_slots.ceil_div(word_size) + 1 }
 
+// Carries the stretches on to `end`, with lines that have this stretch's pattern.
+inline fn add_lines(
+  edit stretches: List<Stretch>,
+  edit bounds: List<Size>,
+  stretch: Stretch,
+  end: Size,
+  _words: ProofOnly<List<Word>>,
+  _uses: ProofOnly<List<Use>>,
+  _line_slots: LineSlots,
+) {
+  proved require describe(_words, stretches, bounds, _uses, _line_slots)
+  proved require bounds.last() is some(start)
+    and stretch.covers(_words, _uses, _line_slots, start, end)
+  claim describe(_words, stretches, bounds, _uses, _line_slots) and bounds.last() == end
+
+  if stretches.last()?.pattern == stretch.pattern {
+    bounds[stretches.size] = end
+  } else {
+    stretches.push(stretch)
+    bounds.push(end)
+  }
+}
+
 // Returns a stretch that has the new pattern.
 fn add_pattern(edit all_words: List<Word>, line: [Masks], line_slots: LineSlots) -> Stretch {
+  proved require all_words.size % pattern_words(line_slots) == 0, is_line(line, line_slots)
+  claim all_words.size % pattern_words(line_slots) == 0 and (old all_words).is_prefix_of(all_words)
+  claim result.has_line(all_words, line_slots, line)
+
   size = pattern_words(line_slots)
   pattern = all_words.size / size
-  all_words.grow_by(size, Word {})
-  edit words = all_words.chunk(pattern, size)
-  for start in 0..size * word_size by line_slots {
-    shift = start % word_size
-    for index, masks in line {
-      if edit words.get(start / word_size + index) is some(word) {
-        word.masks.video |= masks.video <<% shift
-        word.masks.sound |= masks.sound <<% shift
-      }
+  words = repeated(line, line_slots)
+  all_words.extend(words)
+  proof last_pattern(all_words, words, line_slots, pattern)
+  Stretch { pattern, per_line: tally_before(words, line_slots), earlier: Tally {} }
+}
 
-      if edit words.get(start / word_size + index + 1) is some(word) {
-        word.masks.video |= bits.overflow(masks.video, shift)
-        word.masks.sound |= bits.overflow(masks.sound, shift)
-      }
+// Returns the words of a line's pattern.
+inline fn repeated(line: [Masks], line_slots: LineSlots) -> List<Word> {
+  proved require is_line(line, line_slots)
+  claim is_pattern(result, line_slots) and shows(result, line_slots, line)
+
+  var words = List.filled(pattern_words(line_slots), Word {}), start = 0
+  while start < words.size * word_size {
+    invariant words.size == pattern_words(line_slots) and start >= 0 and start % line_slots == 0
+    invariant repeats_before(words, line, line_slots, start)
+
+    spec before = words
+    for index, masks in line {
+      invariant words.size == before.size
+        and has_more(words, before, line, start, index * word_size)
+
+      add_masks(edit words, start + index * word_size, masks)
     }
+
+    proof one_more_repeat(words, before, line, line_slots, start)
+    start += line_slots
   }
 
-  for index in 1..size {
+  spec uncounted = words
+  for index in 1..words.size {
+    invariant words.size == uncounted.size
+      and every at, word in words { word.masks == uncounted[at].masks }
+
     words[index].earlier = words[index - 1].tally_before(word_size)
   }
 
-  Stretch { pattern, per_line: tally_before(words, line_slots), earlier: Tally {} }
+  prove repeats_before(words, line, line_slots, start)
+  proof repeats_make_pattern(words, line, line_slots, start)
+  words
+}
+
+// Adds the masks of the 64 slots from `start`, as far as the words go.
+inline fn add_masks(edit words: [Word], start: Size, masks: Masks) {
+  claim words.size == old words.size
+  claim every slot in 0..words.size * word_size {
+    has_use(words, :video, slot)
+        == (has_use(old words, :video, slot) or has_bit(masks.video, slot - start))
+      and has_use(words, :sound, slot)
+        == (has_use(old words, :sound, slot) or has_bit(masks.sound, slot - start))
+  }
+
+  (index, shift) = (start / word_size, start % word_size)
+  proof bits.slots_of_shift(masks.video, shift)
+  proof bits.slots_of_shift(masks.sound, shift)
+  if edit words.get(index) is some(word) { word.add(masks.video <<% shift, masks.sound <<% shift) }
+  if edit words.get(index + 1) is some(word) {
+    word.add(bits.overflow(masks.video, shift), bits.overflow(masks.sound, shift))
+  }
+}
+
+inline fn Word.add(edit self, video: u64, sound: u64) {
+  claim every bit in 0..64 {
+    has_bit(@masks.video, bit) == (has_bit(old @masks.video, bit) or has_bit(video, bit))
+      and has_bit(@masks.sound, bit) == (has_bit(old @masks.sound, bit) or has_bit(sound, bit))
+  }
+
+  @masks.video |= video
+  @masks.sound |= sound
 }
 
 // Returns the position of the slot that has `rank` others with its use before it in the line.

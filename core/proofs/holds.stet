@@ -8,7 +8,7 @@ pub spec fn Hold.fits(self, lines: Int) -> Bool {
   @first_line < @end_line <= lines and @job.unit is :video | :sound
 }
 
-spec fn Hold.is_part_of(self, fetch: Fetch) -> Bool {
+pub spec fn Hold.is_part_of(self, fetch: Fetch) -> Bool {
   @job == fetch.job and every line in @first_line..@end_line {
     every position: Int {
       if @has(line, position) { fetch.reserves(line, position) }
@@ -16,7 +16,7 @@ spec fn Hold.is_part_of(self, fetch: Fetch) -> Bool {
   }
 }
 
-spec fn is_held(fetch: Fetch, holds: [Hold], lines: Int) -> Bool {
+pub spec fn is_held(fetch: Fetch, holds: [Hold], lines: Int) -> Bool {
   every line in 0..lines {
     every position: Int {
       if fetch.reserves(line, position) {

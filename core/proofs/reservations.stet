@@ -1,0 +1,286 @@
+part of reservations
+
+spec fn pattern_in(words: [Word], line_slots: Size, number: Int) -> [Word] {
+  opaque
+
+  size = pattern_words(line_slots)
+  if 0 <= number and (number + 1) * size <= words.size {
+    words[number * size..(number + 1) * size]
+  } else {
+    []
+  }
+}
+
+spec fn has_use(words: [Word], use: Use, slot: Int) -> Bool {
+  0 <= slot < words.size * word_size
+    and has_bit(words[slot / word_size].mask(use), slot % word_size)
+}
+
+spec fn uses_in(words: [Word]) -> [Use] {
+  opaque
+
+  claim result.size == words.size * word_size
+  claim every slot, use in result { use == use_in(words, slot) }
+
+  range_list(0, words.size * word_size).map(slot => use_in(words, slot))
+}
+
+spec fn use_in(words: [Word], slot: Int) -> Use {
+  if has_use(words, :video, slot) {
+    :video
+  } else if has_use(words, :sound, slot) {
+    :sound
+  } else {
+    :free
+  }
+}
+
+// Whether each slot has one use, which is that of the slot a line before it.
+spec fn is_pattern(words: [Word], line_slots: Size) -> Bool {
+  line_slots >= 1 and words.size == pattern_words(line_slots) and every use: Use {
+    every slot in 0..words.size * word_size {
+      has_use(words, use, slot) == (uses_in(words).get(slot % line_slots) == use)
+    }
+  }
+}
+
+// Whether the masks fit in a line, and give no slot to both units.
+spec fn is_line(masks: [Masks], line_slots: Int) -> Bool {
+  every position: Int {
+    (video, sound) = (holds.gives(masks, :video, position), holds.gives(masks, :sound, position))
+    not (video and sound) and if video or sound { position < line_slots }
+  }
+}
+
+spec fn use_given(masks: [Masks], position: Int) -> Use {
+  if holds.gives(masks, :video, position) {
+    :video
+  } else if holds.gives(masks, :sound, position) {
+    :sound
+  } else {
+    :free
+  }
+}
+
+spec fn shows(words: [Word], line_slots: Int, masks: [Masks]) -> Bool {
+  every position in 0..line_slots { uses_in(words).get(position) == use_given(masks, position) }
+}
+
+spec fn is_line_by(masks: [Masks], fetches: [Fetch], line: Int) -> Bool {
+  every position: Int {
+    use_given(masks, position) == use_by(fetches, line, position)
+      and not (holds.gives(masks, :video, position) and holds.gives(masks, :sound, position))
+  }
+}
+
+pub spec fn are_uses_by(all_uses: [Use], fetches: [Fetch], line_slots: Int) -> Bool {
+  line_slots >= 1
+    and every slot, use in all_uses { use == use_by(fetches, slot / line_slots, slot % line_slots) }
+}
+
+spec fn Stretch.has_line(self, words: [Word], line_slots: Size, masks: [Masks]) -> Bool {
+  pattern = pattern_in(words, line_slots, @pattern)
+  is_pattern(pattern, line_slots) and shows(pattern, line_slots, masks)
+}
+
+// Whether the slots from `start` up to `end` are whole lines that have the stretch's pattern.
+spec fn Stretch.covers(
+  self,
+  words: [Word],
+  all_uses: [Use],
+  line_slots: Size,
+  start: Int,
+  end: Int,
+) -> Bool {
+  pattern = pattern_in(words, line_slots, @pattern)
+  is_pattern(pattern, line_slots)
+    and 0 <= start <= end <= all_uses.size
+    and start % line_slots == 0
+    and end % line_slots == 0
+    and follow(all_uses, uses_in(pattern), line_slots, start, end)
+}
+
+// Whether the slots from `start` up to `end` have the uses of their positions in a line.
+pub spec fn follow(all_uses: [Use], line: [Use], line_slots: Int, start: Int, end: Int) -> Bool {
+  line_slots >= 1 and every slot in start..end { all_uses.get(slot) == line.get(slot % line_slots) }
+}
+
+spec fn describe(
+  words: [Word],
+  stretches: [Stretch],
+  bounds: [Size],
+  all_uses: [Use],
+  line_slots: Size,
+) -> Bool {
+  opaque
+
+  bounds.size == stretches.size + 1 and bounds[0] == 0 and every period, stretch in stretches {
+    stretch.covers(words, all_uses, line_slots, bounds[period], bounds[period + 1])
+  }
+}
+
+spec fn is_stretch(
+  reserved: Reservations,
+  words: [Word],
+  pattern: Int,
+  start: Int,
+  end: Int,
+) -> Bool {
+  words == pattern_in(reserved.words, reserved.line_slots, pattern)
+    and is_pattern(words, reserved.line_slots)
+    and follow(reserved.uses, reserved.line_of(pattern), reserved.line_slots, start, end)
+}
+
+proof fn in_stretch(reserved: Reservations, period: Int) {
+  spec bounds = reserved.timeline.bounds
+
+  require 0 <= period < bounds.size - 1
+
+  claim period < reserved.stretches.size
+  claim reserved.stretches[period].covers(
+    reserved.words,
+    reserved.uses,
+    reserved.line_slots,
+    bounds[period],
+    bounds[period + 1],
+  )
+}
+
+pub proof fn positions_add(slot: Int, more: Int, line_slots: Int) {
+  require slot >= 0, more >= 0, line_slots >= 1
+  claim (slot % line_slots + more) % line_slots == (slot + more) % line_slots
+}
+
+proof fn held_is_reserved(
+  masks: [Masks],
+  all_holds: [holds.Hold],
+  fetches: [Fetch],
+  lines: Int,
+  line: Int,
+) {
+  require holds.are_held(masks, all_holds, line), holds.are_holds_of(all_holds, fetches, lines)
+  require 0 <= line < lines, every fetch in fetches { fetch.job.unit is :video | :sound }
+  claim are_apart(fetches, line) and is_line_by(masks, fetches, line)
+
+  unfold holds.are_held(masks, all_holds, line)
+  prove every position: Int {
+    every fetch in fetches {
+      if fetch.reserves(line, position) { holds.gives(masks, fetch.job.unit, position) }
+    }
+  }
+
+  prove every position: Int {
+    not (holds.gives(masks, :video, position) and holds.gives(masks, :sound, position))
+  }
+
+  prove every position: Int {
+    if holds.gives(masks, :video, position) {
+      any fetch in fetches { fetch.job.unit is :video and fetch.reserves(line, position) }
+    }
+  }
+
+  prove every position: Int {
+    if holds.gives(masks, :sound, position) {
+      any fetch in fetches { fetch.reserves(line, position) }
+    }
+  }
+}
+
+proof fn reserved_line_fits(masks: [Masks], fetches: [Fetch], line_slots: Int, line: Int) {
+  require is_line_by(masks, fetches, line), every fetch in fetches { fetch.fits(line_slots) }
+  claim is_line(masks, line_slots)
+
+  prove every position: Int {
+    if position >= line_slots { use_by(fetches, line, position) is :free }
+  }
+}
+
+proof fn patterns_stay(words: [Word], longer: [Word], line_slots: Size) {
+  require words.is_prefix_of(longer)
+  claim every number: Size {
+    pattern = pattern_in(words, line_slots, number)
+    if is_pattern(pattern, line_slots) { pattern_in(longer, line_slots, number) == pattern }
+  }
+}
+
+proof fn last_pattern(all_words: [Word], words: [Word], line_slots: Size, number: Int) {
+  require words.size == pattern_words(line_slots),
+    number >= 0,
+    all_words.size == (number + 1) * words.size
+  require all_words[all_words.size - words.size..] == words
+  claim pattern_in(all_words, line_slots, number) == words
+}
+
+proof fn lines_have_pattern(
+  words: [Word],
+  stretch: Stretch,
+  masks: [Masks],
+  all_uses: [Use],
+  fetches: [Fetch],
+  line_slots: Size,
+  first_line: Int,
+  end_line: Int,
+) {
+  require stretch.has_line(words, line_slots, masks), are_uses_by(all_uses, fetches, line_slots)
+  require 0 <= first_line <= end_line, end_line * line_slots <= all_uses.size
+  require every line in first_line..end_line { is_line_by(masks, fetches, line) }
+  claim stretch.covers(words, all_uses, line_slots, first_line * line_slots, end_line * line_slots)
+
+  prove every slot in first_line * line_slots..end_line * line_slots {
+    all_uses[slot] == use_given(masks, slot % line_slots)
+  } by {
+    prove first_line <= slot / line_slots < end_line
+    prove is_line_by(masks, fetches, slot / line_slots)
+  }
+}
+
+spec fn repeats_before(words: [Word], line: [Masks], line_slots: Int, end: Int) -> Bool {
+  line_slots >= 1 and every slot in 0..words.size * word_size {
+    has_use(words, :video, slot) == (slot < end and holds.gives(line, :video, slot % line_slots))
+      and has_use(words, :sound, slot)
+        == (slot < end and holds.gives(line, :sound, slot % line_slots))
+  }
+}
+
+// Whether the first `count` slots of a line have been added from `start`.
+spec fn has_more(words: [Word], before: [Word], line: [Masks], start: Int, count: Int) -> Bool {
+  every slot in 0..words.size * word_size {
+    is_new = slot - start < count
+    has_use(words, :video, slot)
+        == (has_use(before, :video, slot) or (is_new and holds.gives(line, :video, slot - start)))
+      and has_use(words, :sound, slot)
+        == (has_use(before, :sound, slot) or (is_new and holds.gives(line, :sound, slot - start)))
+  }
+}
+
+proof fn one_more_repeat(
+  words: [Word],
+  before: [Word],
+  line: [Masks],
+  line_slots: Int,
+  start: Int,
+) {
+  require repeats_before(before, line, line_slots, start), words.size == before.size
+  require has_more(words, before, line, start, line.size * word_size)
+  require is_line(line, line_slots), start >= 0, start % line_slots == 0
+  claim repeats_before(words, line, line_slots, start + line_slots)
+  claim (start + line_slots) % line_slots == 0
+
+  prove every slot in start..start + line_slots { slot % line_slots == slot - start } by {
+    positions_add(start, slot - start, line_slots)
+  }
+}
+
+proof fn repeats_make_pattern(words: [Word], line: [Masks], line_slots: Size, end: Int) {
+  require repeats_before(words, line, line_slots, end), end >= words.size * word_size
+  require words.size == pattern_words(line_slots), is_line(line, line_slots)
+  claim is_pattern(words, line_slots) and shows(words, line_slots, line)
+
+  prove every slot in 0..words.size * word_size {
+    has_use(words, :free, slot)
+      == not (has_use(words, :video, slot) or has_use(words, :sound, slot))
+  }
+
+  prove every position in 0..line_slots { position % line_slots == position }
+  prove shows(words, line_slots, line)
+}
