@@ -8,7 +8,7 @@ import ./fetch { Fetch }
 import ./holds { Masks, Sweep }
 import ./plan { LineSlots, Problem }
 import ./timeline { Timeline }
-import ./uses { Use, count_of }
+import ./uses { Use, count_of, is_found }
 
 // A number of reserved slots.
 type Tally { video: Size = 0, sound: Size = 0 }
@@ -34,6 +34,7 @@ pub type Reservations {
   claim @uses.size == @size and @size % @line_slots == 0
   claim describe(@words, @stretches, @timeline.bounds, @uses, @line_slots)
   claim @timeline.bounds[@timeline.bounds.size - 1] == @size
+  claim are_tallied(@stretches, @timeline.bounds, @uses) and @total.counts(@uses, @size)
 
 // What the fetches reserve a slot for.
 pub spec fn use_by(fetches: [Fetch], line: Int, position: Int) -> Use {
@@ -137,6 +138,17 @@ pub fn Reservations.new(line_slots: LineSlots, lines: Size, fetches: [Fetch]) ->
       other.pattern == uncounted[at].pattern and other.per_line == uncounted[at].per_line
     }
 
+    invariant are_tallied(stretches[..index], bounds, all_uses)
+      and total.counts(all_uses, bounds[index])
+
+    proof counts_to_end(
+      words,
+      uncounted[index],
+      all_uses,
+      line_slots,
+      bounds[index],
+      bounds[index + 1],
+    )
     stretch.earlier = total
     total = total.plus(stretch.per_line, times: (bounds[index + 1] - bounds[index]) / line_slots)
   }
@@ -160,7 +172,7 @@ pub inline fn Reservations.use_of(self, slot: Size) -> Use {
   claim if slot < @size { result == @uses[slot] }
 
   period = @timeline.period_at(slot)
-  proof if slot < @size { in_stretch(self, period) }
+  proof if slot < @size { in_period(self, period) }
   position = slot % @line_slots
   masks = @pattern(@stretches[period].pattern)[position / word_size].masks
   bit = u64(1) << (position % word_size)
@@ -171,29 +183,44 @@ pub inline fn Reservations.use_of(self, slot: Size) -> Use {
 
 // Returns how many of the slots before `end` have this use.
 pub inline fn Reservations.count_before(self, use: Use, end: Size) -> Size {
+  claim if end <= @size { result == count_of(@uses, use, end) }
+
+  proof if end <= @size { uses.counts_add_up(@uses, end) }
   if end == @size { return @total.of(use, among: end) }
   period = @timeline.period_at(end)
   stretch = @stretches[period]
   offset = end - @timeline.start(period)
+  proof if end < @size { counts_in_period(self, period, end) }
   stretch.earlier
     .plus(stretch.per_line, times: offset / @line_slots)
-    .plus(tally_before(@pattern(stretch.pattern), offset % @line_slots))
+    .plus(tally_before(@pattern(stretch.pattern), offset % @line_slots, @line_slots))
     .of(use, among: end)
 }
 
 // Returns the slot with this use that has `skipped` others between `start` and itself.
 pub inline fn Reservations.find(self, use: Use, start: Size, skipped: Size) -> Size? {
+  claim if start <= @size { is_found(@uses, use, start, skipped, result) }
+
+  proof uses.counts_add_up(@uses, @size)
   rank = @count_before(use, start) + skipped
   if rank >= @total.of(use, among: @size) { return none }
-  period = last_with(@timeline.period_at(start), @stretches.size, later => {
-    @count_before_stretch(use, later) <= rank
-  })
+  first = @timeline.period_at(start)
+  proof if start < @size { uses.counts_rise(@uses, use, @timeline.bounds[first], start) }
+  period = last_with(first, @stretches.size, later => @count_before_stretch(use, later) <= rank)
 
   stretch = @stretches[period]
   in_stretch = rank - @count_before_stretch(use, period)
   per_line = stretch.per_line.of(use, among: @line_slots)
   line_start = @timeline.start(period) + in_stretch / per_line * @line_slots
-  line_start + find_in_line(@pattern(stretch.pattern), use, in_stretch % per_line)
+  proof in_period(self, period)
+  proof uses.counts_add_up(@line_of(stretch.pattern), @line_slots)
+  position = find_in_line(@pattern(stretch.pattern), use, in_stretch % per_line, @line_slots)
+  proof if start < @size { finds_in_period(self, use, period, in_stretch, position) }
+  proof if line_start + position < start {
+    uses.counts_rise(@uses, use, line_start + position + 1, start)
+  }
+
+  line_start + position
 }
 
 // Whether video and sound share no slot.
@@ -202,6 +229,10 @@ pub spec fn Reservations.are_distinct(self) -> Bool {
 }
 
 inline fn Reservations.count_before_stretch(self, use: Use, period: Size) -> Size {
+  claim result == count_of(@uses, use, @timeline.bounds[period])
+
+  proof if period < @stretches.size { in_period(self, period) }
+  proof if period < @stretches.size { uses.counts_add_up(@uses, @timeline.bounds[period]) }
   @stretches[period].earlier.of(use, among: @timeline.start(period))
 }
 
@@ -241,7 +272,7 @@ pub inline fn Cursor.move_to(edit self, slot: Size) {
   (@slot, @position) = (slot, @position_of(slot))
   if slot >= @stretch_end {
     period = @reserved.timeline.period_at(slot)
-    proof in_stretch(@reserved, period)
+    proof in_period(@reserved, period)
     @stretch_end = @reserved.timeline.end(period)
     @pattern = @reserved.stretches[period].pattern
     @words = @reserved.pattern(@pattern)
@@ -303,11 +334,16 @@ pub inline fn Cursor.mask_at(self, use: Use, position: Size) -> u64 {
 pub inline fn Cursor.find_free(edit self, start: Size, skipped: Size) -> Size? {
   require @slot <= start
   claim identical(@reserved, old @reserved) and @slot <= start
+  claim if start <= @reserved.size { is_found(@reserved.uses, :free, start, skipped, result) }
 
   if skipped < word_size and start < @reserved.size {
     @move_to(start)
     (free, _) = @mask_before(:free, @reserved.size)
-    if skipped < free.count_ones() { return start + bits.position_of(free, skipped) }
+    if skipped < free.count_ones() {
+      offset = bits.position_of(free, skipped)
+      proof uses.counts_in_mask(@reserved.uses, :free, start, free, offset)
+      return start + offset
+    }
   }
 
   @reserved.find(:free, start, skipped)
@@ -349,7 +385,7 @@ fn add_pattern(edit all_words: List<Word>, line: [Masks], line_slots: LineSlots)
   words = repeated(line, line_slots)
   all_words.extend(words)
   proof last_pattern(all_words, words, line_slots, pattern)
-  Stretch { pattern, per_line: tally_before(words, line_slots), earlier: Tally {} }
+  Stretch { pattern, per_line: tally_before(words, line_slots, line_slots), earlier: Tally {} }
 }
 
 // Returns the words of a line's pattern.
@@ -360,12 +396,13 @@ inline fn repeated(line: [Masks], line_slots: LineSlots) -> List<Word> {
   var words = List.filled(pattern_words(line_slots), Word {}), start = 0
   while start < words.size * word_size {
     invariant words.size == pattern_words(line_slots) and start >= 0 and start % line_slots == 0
-    invariant repeats_before(words, line, line_slots, start)
+    invariant repeats_before(words, line, line_slots, start) and words[0].earlier == Tally {}
 
     spec before = words
     for index, masks in line {
       invariant words.size == before.size
         and has_more(words, before, line, start, index * word_size)
+      invariant words[0].earlier == Tally {}
 
       add_masks(edit words, start + index * word_size, masks)
     }
@@ -375,21 +412,26 @@ inline fn repeated(line: [Masks], line_slots: LineSlots) -> List<Word> {
   }
 
   spec uncounted = words
+  proof repeats_make_pattern(words, line, line_slots, start)
   for index in 1..words.size {
+    invariant every at in 0..index { words[at].earlier.counts(uses_in(uncounted), at * word_size) }
     invariant words.size == uncounted.size
       and every at, word in words { word.masks == uncounted[at].masks }
 
+    proof counts_in_word(uncounted, line_slots, index - 1, word_size)
     words[index].earlier = words[index - 1].tally_before(word_size)
   }
 
   prove repeats_before(words, line, line_slots, start)
   proof repeats_make_pattern(words, line, line_slots, start)
+  prove uses_in(words) == uses_in(uncounted)
   words
 }
 
 // Adds the masks of the 64 slots from `start`, as far as the words go.
 inline fn add_masks(edit words: [Word], start: Size, masks: Masks) {
   claim words.size == old words.size
+    and every at, word in words { word.earlier == (old words)[at].earlier }
   claim every slot in 0..words.size * word_size {
     has_use(words, :video, slot)
         == (has_use(old words, :video, slot) or has_bit(masks.video, slot - start))
@@ -417,22 +459,46 @@ inline fn Word.add(edit self, video: u64, sound: u64) {
 }
 
 // Returns the position of the slot that has `rank` others with its use before it in the line.
-inline fn find_in_line(words: [Word], use: Use, rank: Size) -> Size {
+inline fn find_in_line(words: [Word], use: Use, rank: Size, _line_slots: Size) -> Size {
+  proved require is_pattern(words, _line_slots)
+  claim uses_in(words).get(result) == use and count_of(uses_in(words), use, result) == rank
+
+  prove every at, word in words {
+    word.earlier.amount(use, at * word_size) == count_of(uses_in(words), use, at * word_size)
+  } by {
+    uses.counts_add_up(uses_in(words), at * word_size)
+  }
+
   index = last_with(0, words.size, at => words[at].earlier.of(use, among: at * word_size) <= rank)
   in_word = rank - words[index].earlier.of(use, among: index * word_size)
-  index * word_size + bits.position_of(words[index].mask(use), in_word)
+  bit = bits.position_of(words[index].mask(use), in_word)
+  proof counts_in_word(words, _line_slots, index, bit)
+  index * word_size + bit
 }
 
 // Returns the last number before `end` that passes a test, which `start` does, and which none does
 // after one has failed. It's quickest if that's close to `start`.
 inline fn last_with(start: Size, end: Size, passes: fn(Size) -> Bool) -> Size {
+  claim start <= result < max(end, start + 1) and (result == start or passes(result))
+  claim result + 1 >= end or not passes(result + 1)
+
   var last = start, step = 1
+  spec var doublings = 0
   while last + step < end and passes(last + step) {
+    invariant start <= last < max(end, start + 1) and (last == start or passes(last))
+    invariant doublings >= 0 and step == 1 << doublings
+
+    spec doublings += 1
     last += step
     step *= 2
   }
 
   while step > 1 {
+    invariant start <= last < max(end, start + 1) and (last == start or passes(last))
+    invariant doublings >= 0 and step == 1 << doublings
+    invariant last + step >= end or not passes(last + step)
+
+    spec doublings -= 1
     step /= 2
     if last + step < end and passes(last + step) { last += step }
   }
@@ -440,11 +506,23 @@ inline fn last_with(start: Size, end: Size, passes: fn(Size) -> Bool) -> Size {
   last
 }
 
-inline fn tally_before(words: [Word], position: Size) -> Tally {
+inline fn tally_before(words: [Word], position: Size, _line_slots: Size) -> Tally {
+  claim if is_pattern(words, _line_slots) { result.counts(uses_in(words), position) }
+
+  proof if is_pattern(words, _line_slots) and position < words.size * word_size {
+    counts_in_word(words, _line_slots, position / word_size, position % word_size)
+  }
+
   words[position / word_size].tally_before(position % word_size)
 }
 
 inline fn Word.tally_before(self, end: Size) -> Tally {
+  require end <= word_size
+  claim result.video == @earlier.video + bits.rank_of(@masks.video, end)
+  claim result.sound == @earlier.sound + bits.rank_of(@masks.sound, end)
+
+  proof bits.counts_before(@masks.video, end)
+  proof bits.counts_before(@masks.sound, end)
   window = bits.before(end)
   Tally {
     video: @earlier.video + (@masks.video & window).count_ones(),

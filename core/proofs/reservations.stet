@@ -35,8 +35,30 @@ spec fn use_in(words: [Word], slot: Int) -> Use {
   }
 }
 
-// Whether each slot has one use, which is that of the slot a line before it.
+spec fn Tally.counts(self, all_uses: [Use], end: Int) -> Bool {
+  @video == count_of(all_uses, :video, end) and @sound == count_of(all_uses, :sound, end)
+}
+
+spec fn Tally.amount(self, use: Use, among: Int) -> Int {
+  match use {
+    :video => @video
+    :sound => @sound
+    :free => among - @video - @sound
+  }
+}
+
 spec fn is_pattern(words: [Word], line_slots: Size) -> Bool {
+  repeats(words, line_slots)
+    and every index, word in words { word.earlier.counts(uses_in(words), index * word_size) }
+}
+
+spec fn are_tallied(stretches: [Stretch], bounds: [Size], all_uses: [Use]) -> Bool {
+  stretches.size < bounds.size
+    and every period, stretch in stretches { stretch.earlier.counts(all_uses, bounds[period]) }
+}
+
+// Whether each slot has one use, which is that of the slot a line before it.
+spec fn repeats(words: [Word], line_slots: Size) -> Bool {
   line_slots >= 1 and words.size == pattern_words(line_slots) and every use: Use {
     every slot in 0..words.size * word_size {
       has_use(words, use, slot) == (uses_in(words).get(slot % line_slots) == use)
@@ -80,7 +102,9 @@ pub spec fn are_uses_by(all_uses: [Use], fetches: [Fetch], line_slots: Int) -> B
 
 spec fn Stretch.has_line(self, words: [Word], line_slots: Size, masks: [Masks]) -> Bool {
   pattern = pattern_in(words, line_slots, @pattern)
-  is_pattern(pattern, line_slots) and shows(pattern, line_slots, masks)
+  is_pattern(pattern, line_slots)
+    and shows(pattern, line_slots, masks)
+    and @per_line.counts(uses_in(pattern), line_slots)
 }
 
 // Whether the slots from `start` up to `end` are whole lines that have the stretch's pattern.
@@ -94,6 +118,7 @@ spec fn Stretch.covers(
 ) -> Bool {
   pattern = pattern_in(words, line_slots, @pattern)
   is_pattern(pattern, line_slots)
+    and @per_line.counts(uses_in(pattern), line_slots)
     and 0 <= start <= end <= all_uses.size
     and start % line_slots == 0
     and end % line_slots == 0
@@ -131,7 +156,7 @@ spec fn is_stretch(
     and follow(reserved.uses, reserved.line_of(pattern), reserved.line_slots, start, end)
 }
 
-proof fn in_stretch(reserved: Reservations, period: Int) {
+proof fn in_period(reserved: Reservations, period: Int) {
   spec bounds = reserved.timeline.bounds
 
   require 0 <= period < bounds.size - 1
@@ -274,7 +299,7 @@ proof fn one_more_repeat(
 proof fn repeats_make_pattern(words: [Word], line: [Masks], line_slots: Size, end: Int) {
   require repeats_before(words, line, line_slots, end), end >= words.size * word_size
   require words.size == pattern_words(line_slots), is_line(line, line_slots)
-  claim is_pattern(words, line_slots) and shows(words, line_slots, line)
+  claim repeats(words, line_slots) and shows(words, line_slots, line)
 
   prove every slot in 0..words.size * word_size {
     has_use(words, :free, slot)
@@ -283,4 +308,165 @@ proof fn repeats_make_pattern(words: [Word], line: [Masks], line_slots: Size, en
 
   prove every position in 0..line_slots { position % line_slots == position }
   prove shows(words, line_slots, line)
+}
+
+proof fn counts_in_word(words: [Word], line_slots: Size, index: Int, bit: Int) {
+  require repeats(words, line_slots), 0 <= index < words.size, 0 <= bit <= word_size
+
+  spec start = index * word_size
+  claim every use: Use {
+    count_of(uses_in(words), use, start + bit)
+      == count_of(uses_in(words), use, start) + bits.rank_of(words[index].mask(use), bit)
+  } by {
+    uses.counts_in_mask(uses_in(words), use, start, words[index].mask(use), bit)
+  }
+
+  claim every use: Use {
+    if has_bit(words[index].mask(use), bit) { uses_in(words).get(start + bit) == use }
+  }
+
+  prove every use: Use {
+    every slot in 0..words.size * word_size {
+      has_use(words, use, slot) == (uses_in(words)[slot] == use)
+    }
+  } by {
+    prove has_use(words, :video, slot) == (uses_in(words).get(slot % line_slots) is some(:video))
+    prove has_use(words, :sound, slot) == (uses_in(words).get(slot % line_slots) is some(:sound))
+    prove has_use(words, :free, slot) == (uses_in(words).get(slot % line_slots) is some(:free))
+  }
+}
+
+// A stretch's slots are some whole lines, and then part of one.
+proof fn counts_in_lines(
+  all_uses: [Use],
+  line: [Use],
+  line_slots: Int,
+  start: Int,
+  end: Int,
+  use: Use,
+) {
+  require follow(all_uses, line, line_slots, start, end), 0 <= start <= end, start % line_slots == 0
+
+  spec (lines, rest) = ((end - start) / line_slots, (end - start) % line_slots)
+  claim count_of(all_uses, use, end)
+    == count_of(all_uses, use, start)
+      + lines * count_of(line, use, line_slots)
+      + count_of(line, use, rest)
+
+  if end > start {
+    counts_in_lines(all_uses, line, line_slots, start, end - 1, use)
+    bits.next_position(end - 1 - start, line_slots)
+    positions_add(start, end - 1 - start, line_slots)
+    prove all_uses.get(end - 1) == line.get((end - 1 - start) % line_slots)
+  }
+}
+
+proof fn counts_to_end(
+  words: [Word],
+  stretch: Stretch,
+  all_uses: [Use],
+  line_slots: Size,
+  start: Int,
+  end: Int,
+) {
+  require stretch.covers(words, all_uses, line_slots, start, end)
+
+  spec lines = (end - start) / line_slots
+  claim count_of(all_uses, :video, end)
+    == count_of(all_uses, :video, start) + lines * stretch.per_line.video
+  claim count_of(all_uses, :sound, end)
+    == count_of(all_uses, :sound, start) + lines * stretch.per_line.sound
+
+  line = uses_in(pattern_in(words, line_slots, stretch.pattern))
+  positions_add(start, end - start, line_slots)
+  counts_in_lines(all_uses, line, line_slots, start, end, :video)
+  counts_in_lines(all_uses, line, line_slots, start, end, :sound)
+}
+
+proof fn counts_in_period(reserved: Reservations, period: Int, end: Int) {
+  spec bounds = reserved.timeline.bounds
+
+  require 0 <= period < reserved.stretches.size,
+    period + 1 < bounds.size,
+    bounds[period] <= end <= bounds[period + 1]
+
+  spec stretch = reserved.stretches[period]
+  spec line = reserved.line_of(stretch.pattern)
+  spec (lines, rest) =
+    ((end - bounds[period]) / reserved.line_slots, (end - bounds[period]) % reserved.line_slots)
+  claim count_of(reserved.uses, :video, end)
+    == stretch.earlier.video + lines * stretch.per_line.video + count_of(line, :video, rest)
+  claim count_of(reserved.uses, :sound, end)
+    == stretch.earlier.sound + lines * stretch.per_line.sound + count_of(line, :sound, rest)
+  claim is_pattern(
+    pattern_in(reserved.words, reserved.line_slots, stretch.pattern),
+    reserved.line_slots,
+  )
+
+  in_period(reserved, period)
+  counts_in_lines(reserved.uses, line, reserved.line_slots, bounds[period], end, :video)
+  counts_in_lines(reserved.uses, line, reserved.line_slots, bounds[period], end, :sound)
+}
+
+// The slot with a rank in a stretch is found by dividing that by the number in a line.
+proof fn finds_in_lines(
+  all_uses: [Use],
+  line: [Use],
+  line_slots: Int,
+  start: Int,
+  end: Int,
+  use: Use,
+  rank: Int,
+  position: Int,
+) {
+  require follow(all_uses, line, line_slots, start, end), 0 <= start <= end
+  require start % line_slots == 0, end % line_slots == 0
+  require 0 <= rank < count_of(all_uses, use, end) - count_of(all_uses, use, start)
+
+  spec per_line = count_of(line, use, line_slots)
+
+  require per_line > 0, line.get(position) == use, count_of(line, use, position) == rank % per_line
+
+  spec slot = start + rank / per_line * line_slots + position
+  claim all_uses.get(slot) == use
+    and count_of(all_uses, use, slot) == count_of(all_uses, use, start) + rank
+
+  if position >= line_slots { uses.counts_rise(line, use, line_slots, position) }
+  positions_add(start, end - start, line_slots)
+  counts_in_lines(all_uses, line, line_slots, start, end, use)
+  prove rank / per_line < (end - start) / line_slots
+  prove slot < end
+  prove (slot - start) / line_slots == rank / per_line and (slot - start) % line_slots == position
+  positions_add(start, slot - start, line_slots)
+  counts_in_lines(all_uses, line, line_slots, start, slot, use)
+}
+
+proof fn finds_in_period(reserved: Reservations, use: Use, period: Int, rank: Int, position: Int) {
+  spec bounds = reserved.timeline.bounds
+
+  require 0 <= period < reserved.stretches.size, period + 1 < bounds.size
+
+  spec line = reserved.line_of(reserved.stretches[period].pattern)
+  spec earlier = count_of(reserved.uses, use, bounds[period])
+
+  require 0 <= rank < count_of(reserved.uses, use, bounds[period + 1]) - earlier
+
+  spec per_line = count_of(line, use, reserved.line_slots)
+
+  require per_line > 0, line.get(position) == use, count_of(line, use, position) == rank % per_line
+
+  spec slot = bounds[period] + rank / per_line * reserved.line_slots + position
+  claim reserved.uses.get(slot) == use and count_of(reserved.uses, use, slot) == earlier + rank
+
+  in_period(reserved, period)
+  finds_in_lines(
+    reserved.uses,
+    line,
+    reserved.line_slots,
+    bounds[period],
+    bounds[period + 1],
+    use,
+    rank,
+    position,
+  )
 }
