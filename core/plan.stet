@@ -85,6 +85,25 @@ pub spec fn Sample.reserves(self, line: Int, position: Int) -> Bool {
   line >= @first_line and @slots.contains(position) and played < @size
 }
 
+pub spec fn Plan.reserves(self, job: Job, line: Int, position: Int) -> Bool {
+  match job.unit {
+    :video => @video.get(job.index) is some(band) and band.reserves(line, position)
+    :sound => @sound.get(job.index) is some(sample) and sample.reserves(line, position)
+    :copier | :processor => false
+  }
+}
+
+// Whether no two jobs ask for the same slot of a line.
+pub spec fn Plan.reserves_once(self, line: Int) -> Bool {
+  every position: Int {
+    every job: Job {
+      every other: Job {
+        if @reserves(job, line, position) and @reserves(other, line, position) { job == other }
+      }
+    }
+  }
+}
+
 // Returns the number of slots that it takes to move one byte.
 pub inline fn Blit.slots_per_byte(self) -> Size {
   if @from is :fill(_) { 1 } else { 2 }

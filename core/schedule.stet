@@ -1,12 +1,16 @@
 // Deals out a run's slots. Who gets a slot never depends on what's in memory, so this needs none.
+part proofs/schedule
+
 import ./chains { Chain }
 import ./chart { Chart }
 import ./fetch { Fetch }
 import ./pieces { Record }
-import ./plan { Blit, Plan, Problem }
+import ./plan { Blit, Job, Plan, Problem }
 import ./reservations { Reservations }
+import ./rules { Run }
 import ./script { Script }
 import ./sharing { Turn }
+import ./slots
 import ./threads
 import ./timeline { Timeline }
 
@@ -31,10 +35,26 @@ pub data Totals { video_slots: Size, free_slots: Size, processor_waits: Size, do
 pub data Setup { fetches: List<Fetch>, reserved: Reservations, chains: List<Chain> }
 
 pub fn set_up(plan: Plan) -> Setup fails Problem {
+  claim if succeeds {
+    result.reserved.uses == Run.of(plan).uses and result.reserved.line_slots == plan.line_slots
+  }
+
+  claim if succeeds {
+    every line in 0..plan.lines { plan.reserves_once(line) }
+  }
+
   if i128(plan.line_slots) * plan.lines > Size.largest() { fail :run_too_long }
   all_chains = chains.chains_of(plan.copier)
   fetches = fetch.fetches_of(plan)
   reserved = Reservations.new(plan.line_slots, plan.lines, fetches)
+  prove every slot, use in reserved.uses { use == rules.use_of(plan, slot) } by {
+    use_by_plan(fetches, plan, slot)
+  }
+
+  prove every line in 0..plan.lines { plan.reserves_once(line) } by {
+    apart_in_plan(fetches, plan, line)
+  }
+
   Setup { fetches, reserved, chains: all_chains }
 }
 

@@ -1,0 +1,132 @@
+part of rules
+
+pub spec fn Run.request_at(self, slot: Int) -> Request { @state_at(slot).request }
+
+pub spec fn Run.copied_by(self, slot: Int) -> Int { @state_at(slot).copied }
+
+// Whether the processor gets a slot.
+pub spec fn Run.serves(self, slot: Int) -> Bool {
+  opaque
+
+  @owner(slot) == Unit.processor
+}
+
+pub spec fn Run.manner_in(self, slot: Int) -> Manner? {
+  manner_at(@blits, 0, @copied_by(slot), slot)
+}
+
+// The number of accesses that the steps before `index` make.
+pub spec fn served_before(steps: [Step], index: Int) -> Int {
+  claim result >= 0
+
+  if index <= 0 { return 0 }
+  served_before(steps, index - 1)
+    + if steps.get(index - 1) is some(step) { accesses_of(step) } else { 0 }
+}
+
+// The number of accesses that the processor has made before a slot.
+pub spec fn Run.served_by(self, slot: Int) -> Int {
+  served_before(@steps, @request_at(slot).step) + @request_at(slot).made
+}
+
+// Whether the processor may have each free slot from `start` up to `end` once it has waited for
+// `delay`.
+pub spec fn Run.has_delay(self, start: Int, end: Int, delay: Size) -> Bool {
+  every slot in start..end { @delay_in(slot) == delay }
+}
+
+pub spec fn Run.delay_in(self, slot: Int) -> Size? {
+  opaque
+
+  match @manner_in(slot) {
+    none => 0
+    some(:polite(promised)) => promised
+    some(:greedy) => none
+  }
+}
+
+// Whether the steps before the one at `index` are done by the slot `now`, and it starts then.
+pub spec fn Run.rests(self, index: Int, now: Int) -> Bool {
+  now >= @start and index >= 0 and @request_at(now) == next_request(@steps, index, now)
+}
+
+// What one slot does for the processor.
+pub proof fn one_slot(run: Run, slot: Int) {
+  require slot >= run.start
+
+  spec request = run.request_at(slot)
+  claim run.serves(slot)
+    == (run.uses.get(slot) == Use.free
+      and run.delay_in(slot) is some(delay)
+      and waits_at(run.steps, request, slot) >= delay)
+  claim run.request_at(slot + 1)
+    == if run.serves(slot) { after_access(run.steps, request, slot + 1) } else { request }
+
+  unfold run.state_at(slot + 1)
+}
+
+pub proof fn request_stays(run: Run, start: Int, end: Int) {
+  require run.start <= start <= end, every slot in start..end { not run.serves(slot) }
+  decreases end - start
+  claim run.request_at(end) == run.request_at(start)
+
+  if end > start {
+    request_stays(run, start, end - 1)
+    one_slot(run, end - 1)
+  }
+}
+
+// Whether a request can have none of the slots from `start` up to `end`.
+pub spec fn Run.passes_over(self, request: Request, start: Int, end: Int) -> Bool {
+  every slot in start..end {
+    waits = waits_at(@steps, request, slot)
+    waits < 0
+      or @uses.get(slot) != Use.free
+      or not (@delay_in(slot) is some(delay) and waits >= delay)
+  }
+}
+
+pub proof fn waits_through(run: Run, start: Int, end: Int) {
+  require run.start <= start <= end, run.passes_over(run.request_at(start), start, end)
+  decreases end - start
+  claim run.request_at(end) == run.request_at(start)
+  claim every slot in start..end { not run.serves(slot) }
+
+  if end > start {
+    waits_through(run, start, end - 1)
+    one_slot(run, end - 1)
+  }
+}
+
+// The processor asks for nothing until a step that needs no memory has ended.
+pub proof fn works_through(run: Run, index: Int, now: Int) {
+  require run.rests(index, now), index < run.steps.size, accesses_of(run.steps[index]) == 0
+
+  spec end = end_of(run.steps[index], now)
+  claim run.rests(index + 1, end) and run.request_at(end) == run.request_at(now)
+  claim every slot in now..end { not run.serves(slot) }
+
+  unfold next_request(run.steps, index, now)
+  waits_through(run, now, end)
+}
+
+pub proof fn served_at_rest(steps: [Step], index: Int, now: Int) {
+  require index >= 0
+  decreases steps.size - index
+  claim served_before(steps, next_request(steps, index, now).step) == served_before(steps, index)
+
+  unfold next_request(steps, index, now)
+  if steps.get(index) is some(step) and accesses_of(step) == 0 {
+    served_at_rest(steps, index + 1, end_of(step, now))
+  }
+}
+
+proof fn manner_is_a_blits(blits: [Blit], index: Int, copied: Int, slot: Int) {
+  decreases blits.size - index
+  claim if manner_at(blits, index, copied, slot) is some(manner) {
+    any blit in blits { blit.manner == manner }
+  }
+
+  unfold manner_at(blits, index, copied, slot)
+  if 0 <= index < blits.size { manner_is_a_blits(blits, index + 1, copied, slot) }
+}
