@@ -10,7 +10,21 @@ const firsts: List<[u64; 2]> = List.filled_by(2 * word_size + 1, count => {
 pub const margin = 2
 
 // A set is made from words that `room_for` provides and `add` fills, or from none if it's empty.
-pub type Marks { words: List<u64> }
+pub type Marks { pub readonly words: List<u64> }
+
+pub spec fn has(words: [u64], slot: Int) -> Bool {
+  0 <= slot < words.size * word_size and has_bit(words[slot / word_size], slot % word_size)
+}
+
+// The number of slots before `end`.
+pub spec fn rank_of(words: [u64], end: Int) -> Int {
+  if end <= 0 { 0 } else { rank_of(words, end - 1) + Int(has(words, end - 1)) }
+}
+
+// Whether a pair of masks has a slot.
+pub spec fn in_pair(masks: [u64; 2], slot: Int) -> Bool {
+  has_bit(masks[0], slot) or has_bit(masks[1], slot - word_size)
+}
 
 pub fn Marks.of(take words: List<u64>) -> Marks { Marks { words } }
 
@@ -19,7 +33,18 @@ pub fn room_for(end: Size) -> List<u64> { List.filled(end.ceil_div(word_size) + 
 
 // Adds a mask of the 64 slots from `start`.
 pub inline fn add(edit words: [u64], start: Size, slots: u64) {
+  claim words.size == old words.size
+  claim every slot: Int {
+    has(words, slot) == (has(old words, slot) or has_bit(slots, slot - start))
+  }
+
   (index, shift) = (start / word_size, start % word_size)
+  proof bits.slots_of_shift(slots, shift)
+  proof if index + 1 < words.size {
+    bits.slots_of_both(words[index], slots <<% shift)
+    bits.slots_of_both(words[index + 1], bits.overflow(slots, shift))
+  }
+
   words[index] |= slots <<% shift
   words[index + 1] |= bits.overflow(slots, shift)
 }
@@ -27,9 +52,22 @@ pub inline fn add(edit words: [u64], start: Size, slots: u64) {
 // Adds those of the 128 slots from `start` that are in a pair of masks, and among the first
 // `count`.
 pub inline fn add_first(edit words: [u64], start: Size, masks: [u64; 2], count: Size) {
+  claim words.size == old words.size
+  claim every slot: Int {
+    has(words, slot)
+      == (has(old words, slot) or (slot - start < count and in_pair(masks, slot - start)))
+  }
+
   (index, shift) = (start / word_size, start % word_size)
   (low, high) = (masks[0] & firsts[count][0], masks[1] & firsts[count][1])
+  proof first_slots(masks, count)
+  proof bits.slots_of_shift(low, shift)
+  proof bits.slots_of_shift(high, shift)
   edit three = words[index..index + 3]
+  proof bits.slots_of_both(three[0], low <<% shift)
+  proof bits.slots_of_both(bits.overflow(low, shift), high <<% shift)
+  proof bits.slots_of_both(three[1], bits.overflow(low, shift) | (high <<% shift))
+  proof bits.slots_of_both(three[2], bits.overflow(high, shift))
   three[0] |= low <<% shift
   three[1] |= bits.overflow(low, shift) | (high <<% shift)
   three[2] |= bits.overflow(high, shift)
@@ -37,6 +75,10 @@ pub inline fn add_first(edit words: [u64], start: Size, masks: [u64; 2], count: 
 
 // Returns the mask of the 64 slots from `start`.
 pub inline fn Marks.mask_at(self, start: Size) -> u64 {
+  claim if @words.is_empty() or start / word_size + 1 < @words.size {
+    every bit in 0..64 { has_bit(result, bit) == has(@words, start + bit) }
+  }
+
   index = start / word_size
   if index + 1 >= @words.size { return 0 }
   bits.straddle(@words[index], @words[index + 1], start % word_size)
@@ -44,8 +86,20 @@ pub inline fn Marks.mask_at(self, start: Size) -> u64 {
 
 // Returns how many slots it has from `start` up to but not including `end`.
 pub inline fn Marks.count(self, start: Size, end: Size) -> Size {
+  claim result == rank_of(@words, end) - rank_of(@words, start)
+
+  prove if @words.is_empty() {
+    every slot in 0..max(start, end) + 1 { rank_of(@words, slot) == 0 }
+  }
+
   if @words.is_empty() { return 0 }
   (first, last) = (start / word_size, end / word_size)
+  proof if first <= last < @words.size {
+    rank_in_word(@words, first, start % word_size)
+    rank_in_word(@words, last, end % word_size)
+    rank_of_words(@words, first, last)
+  }
+
   @words[first..last].sum(word => word.count_ones())
     + (@words[last] & bits.before(end % word_size)).count_ones()
     - (@words[first] & bits.before(start % word_size)).count_ones()
@@ -60,4 +114,49 @@ pub inline fn Marks.next(self, start: Size, end: Size) -> Size {
   }
 
   end
+}
+
+proof fn first_slots(masks: [u64; 2], count: Int) {
+  require 0 <= count < firsts.size
+
+  spec (low, high) = (masks[0] & firsts[count][0], masks[1] & firsts[count][1])
+  claim every slot in 0..64 {
+    has_bit(low, slot) == (has_bit(masks[0], slot) and slot < count)
+  }
+
+  claim every slot in 0..64 {
+    has_bit(high, slot) == (has_bit(masks[1], slot) and slot + 64 < count)
+  }
+
+  prove firsts[count][0] == bits.before(count)
+      and firsts[count][1] == bits.before(max(count - 64, 0)) by {
+    cases count
+  }
+
+  bits.slots_of_both(masks[0], firsts[count][0])
+  bits.slots_of_both(masks[1], firsts[count][1])
+}
+
+proof fn rank_in_word(words: [u64], index: Int, bit: Int) {
+  require 0 <= index < words.size, 0 <= bit <= word_size
+  claim rank_of(words, index * word_size + bit)
+    == rank_of(words, index * word_size) + (words[index] & bits.before(bit)).count_ones()
+
+  bits.counts_before(words[index], bit)
+  prove every end in 0..bit + 1 {
+    rank_of(words, index * word_size + end)
+      == rank_of(words, index * word_size) + bits.rank_of(words[index], end)
+  }
+}
+
+proof fn rank_of_words(words: [u64], first: Int, last: Int) {
+  require 0 <= first <= last <= words.size
+  decreases last
+  claim rank_of(words, last * word_size)
+    == rank_of(words, first * word_size) + words[first..last].sum(word => word.count_ones())
+
+  if last > first {
+    rank_of_words(words, first, last - 1)
+    rank_in_word(words, last - 1, word_size)
+  }
 }
