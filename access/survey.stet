@@ -98,6 +98,7 @@ pub fn of_devices(plan: Plan, memory_size: Size) -> Footprint fails Problem {
 
 // Also returns the steps' script, which is made in the same pass.
 pub fn of_steps(steps: [Step], memory_size: Size) -> (Script, Survey) fails Problem {
+  claim if succeeds { identical(result.0.steps, steps) }
   claim if succeeds {
     every step in steps { has_step(result.1.footprint, step) }
   }

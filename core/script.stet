@@ -1,7 +1,10 @@
 // All that dealing needs to know about the processor's steps. A step takes 48 bytes in a plan, but
 // usually 2 here, so a pass over these doesn't have to wait for memory.
+part proofs/script
+
 import parallel
 import ./plan { Step, prefetch_distance }
+import ./rules { accesses_of, pause_of }
 
 pub type Timing = access(Accesses) | work(Size) | wait_until(Size)
 pub data Accesses { count: Size, pause: Size }
@@ -10,7 +13,7 @@ pub data Accesses { count: Size, pause: Size }
 pub data Brief { count: u8, pause: u8 }
 
 // This count stands for the next of a script's `long` steps.
-const long_count = 255
+pub const long_count = 255
 
 // This many steps fit in a core's own cache.
 pub const batch_size = 1 << 14
@@ -18,12 +21,56 @@ pub const batch_size = 1 << 14
 // The step at `index`, which has no brief form.
 type Long { index: Size, timing: Timing }
 
-pub type Script { briefs: List<Brief>, long: List<Long> }
+pub type Script { briefs: List<Brief>, long: List<Long>, pub readonly steps: ProofOnly<List<Step>> }
+  claim @briefs.size == @steps.size and are_briefs(@briefs, @steps, 0)
+  claim are_long(@long, @steps, 0, @steps.size)
 
 // Some of a script's steps, which are read in order.
-pub type Excerpt { pub readonly briefs: [Brief], long: [Long] }
+pub type Excerpt {
+  pub readonly briefs: [Brief],
+  long: [Long],
 
-pub fn Script.of(steps: [Step]) -> Script { Script.of_batches(steps, (_, _) => ()).0 }
+  // The briefs are of these steps from the one at `first`.
+  pub readonly steps: ProofOnly<List<Step>>,
+  pub readonly first: ProofOnly<Size>,
+}
+  claim are_briefs(@briefs, @steps, @first)
+
+// Whether the step at `index` can be read next.
+pub spec fn Excerpt.is_at(self, index: Int) -> Bool {
+  are_long(@long, @steps, @first + index, @first + @briefs.size)
+}
+
+pub spec fn is_timing(timing: Timing, step: Step) -> Bool {
+  match timing {
+    :access(run) => run.count == accesses_of(step) > 0 and run.pause == pause_of(step)
+    :work(slots) => step == :work(slots)
+      or (slots == 0 and step is :read(_) | :write(_) and accesses_of(step) == 0)
+    :wait_until(slot) => step == :wait_until(slot)
+  }
+}
+
+// Whether it has the step's timing, or says that the step is long.
+pub spec fn Brief.is_of(self, step: Step) -> Bool {
+  if @count == long_count { return is_long(step) }
+  not is_long(step)
+    and is_timing(
+      if @count == 0 { :work(@pause) } else { :access(Accesses { count: @count, pause: @pause }) },
+      step,
+    )
+}
+
+// Whether these are the briefs of some steps from the one at `first`.
+pub spec fn are_briefs(briefs: [Brief], steps: [Step], first: Size) -> Bool {
+  first + briefs.size <= steps.size
+    and every index, brief in briefs { brief.is_of(steps[first + index]) }
+}
+
+pub fn Script.of(steps: [Step]) -> Script {
+  claim identical(result.steps, steps)
+
+  Script.of_batches(steps, (_, _) => ()).0
+}
 
 // Also returns what `inspect` makes of each batch of the steps, given the index of its first. That
 // saves the caller from fetching them all from memory again.
@@ -31,6 +78,7 @@ pub inline fn Script.of_batches<T: Owned>(
   steps: [Step],
   inspect: pure fn(Size, [Step]) -> T,
 ) -> (Script, List<T>) {
+  claim identical(result.0.steps, steps)
   claim result.1.size == max(steps.size.ceil_div(batch_size), 1)
   claim every k, finding in result.1 {
     start = k * batch_size
@@ -39,15 +87,18 @@ pub inline fn Script.of_batches<T: Owned>(
 
   var briefs = List.filled(steps.size, Brief { count: 0, pause: 0 })
   if steps.size <= batch_size {
-    long = abbreviate(0, steps, edit briefs)
+    long = abbreviate(steps, 0, edit briefs)
     prove identical(steps[0..min(batch_size, steps.size)], steps)
-    return (Script { briefs, long }, [inspect(0, steps)])
+    return (Script { briefs, long, steps: proof_only(steps) }, [inspect(0, steps)])
   }
 
   bounds = List.filled_by(steps.size.ceil_div(batch_size) + 1, k => min(k * batch_size, steps.size))
   parts = parallel.map_parts(edit briefs, bounds, (k, edit part) => {
+    invariant briefs.size == steps.size
+      and every index in 0..bounds[k] { briefs[index].is_of(steps[index]) }
+
     batch = steps[bounds[k]..bounds[k + 1]]
-    (abbreviate(bounds[k], batch, edit part), inspect(bounds[k], batch))
+    (abbreviate(steps, bounds[k], edit part), inspect(bounds[k], batch))
   })
 
   prove every k in 0..parts.size {
@@ -58,27 +109,43 @@ pub inline fn Script.of_batches<T: Owned>(
     identical(part.1, inspect(bounds[k], steps[bounds[k]..bounds[k + 1]]))
   }
 
+  prove every k, part in parts { are_long(part.0, steps, bounds[k], bounds[k + 1]) }
   spec all_parts = parts
   var long = List<Long>(), findings = List<T>()
   for done, (long_steps, finding) in take parts {
     invariant findings.size == done
       and every k in 0..done { identical(findings[k], all_parts[k].1) }
 
+    invariant are_long(long, steps, 0, bounds[done])
+
+    proof long_steps_join(long, long_steps, steps, 0, bounds[done], bounds[done + 1])
     long.append(long_steps)
     findings.push(finding)
   }
 
-  (Script { briefs, long }, findings)
+  (Script { briefs, long, steps: proof_only(steps) }, findings)
 }
 
 pub inline fn Script.size(self) -> Size { @briefs.size }
 
 pub fn Script.excerpt(self, start: Size, end: Size) -> Excerpt {
-  Excerpt { briefs: @briefs[start..end], long: @long[@long_before(start)..@long_before(end)] }
+  claim result.is_at(0) and result.briefs.size == end - start
+  claim identical(result.steps, @steps) and result.first == start
+
+  briefs = @briefs[start..end]
+  (first_long, end_long) = (@long_before(start), @long_before(end))
+  long = @long[first_long..end_long]
+  proof long_steps_between(@long, @steps, start, end, first_long, end_long)
+  Excerpt { briefs, long, steps: @steps, first: proof_only(start) }
 }
 
 // Returns the index of the first `:wait_until` from `start`, and the slot that it waits for.
 pub fn Script.next_wait(self, start: Size) -> (Size, Size)? {
+  claim if result is some((index, slot)) {
+    start <= index < @steps.size and @steps[index] == :wait_until(slot)
+  }
+
+  proof unfold are_long(@long, @steps, 0, @steps.size)
   for step in @long[@long_before(start)..] {
     if step.timing is :wait_until(slot) { return (step.index, slot) }
   }
@@ -87,12 +154,24 @@ pub fn Script.next_wait(self, start: Size) -> (Size, Size)? {
 }
 
 fn Script.long_before(self, index: Size) -> Size {
+  claim result <= @long.size and every at, step in @long { (at < result) == (step.index < index) }
+
+  proof unfold are_long(@long, @steps, 0, @steps.size)
   @long.partition_point(step => step.index < index)
 }
 
 // Returns a step's timing. Each long step has to be read once, and in order.
 pub inline fn Excerpt.read(edit self, index: Size) -> Timing {
+  claim identical(@steps, old @steps) and @first == old @first and @briefs == old @briefs
+  claim if (old self).is_at(index) {
+    @is_at(index + 1) and is_timing(result, @steps[@first + index])
+  }
+
   brief = @briefs[index]
+  proof if @is_at(index) {
+    first_step_is_read(@long, @steps, @first + index, @first + @briefs.size)
+  }
+
   if brief.count == 0 { return :work(brief.pause) }
   if brief.count < long_count {
     return :access(Accesses { count: brief.count, pause: brief.pause })
@@ -103,14 +182,22 @@ pub inline fn Excerpt.read(edit self, index: Size) -> Timing {
   timing
 }
 
-// Returns the steps that have no brief form. `first` is the index of the first step.
-fn abbreviate(first: Size, steps: [Step], edit briefs: [Brief]) -> List<Long> {
-  require briefs.size == steps.size
+// Fills in the briefs of the steps from the one at `first`, and returns those that have no brief
+// form.
+fn abbreviate(steps: [Step], first: Size, edit briefs: [Brief]) -> List<Long> {
+  claim briefs.size == old briefs.size and are_briefs(briefs, steps, first)
+  claim are_long(result, steps, first, first + briefs.size)
 
+  batch = steps[first..first + briefs.size]
   var long = List<Long>()
-  for index, step in steps {
-    steps.prefetch(index + prefetch_distance)
+  for index, step in batch {
+    invariant briefs.size == batch.size
+      and every at in 0..index { briefs[at].is_of(steps[first + at]) }
+    invariant are_long(long, steps, first, first + index)
+
+    batch.prefetch(index + prefetch_distance)
     timing = timing_of(step)
+    proof one_more_step(long, steps, first, first + index, timing)
     briefs[index] = brief_of(timing) else {
       long.push(Long { index: first + index, timing })
       Brief { count: long_count, pause: 0 }
@@ -121,6 +208,8 @@ fn abbreviate(first: Size, steps: [Step], edit briefs: [Brief]) -> List<Long> {
 }
 
 inline fn timing_of(step: Step) -> Timing {
+  claim is_timing(result, step)
+
   match step {
     :read(run) => timing_of_accesses(run.size, run.pause)
     :write(run) => timing_of_accesses(run.bytes.size, run.pause)
