@@ -6,6 +6,7 @@ import ./bits
 import ./hops { Course, Hops }
 import ./marks
 import ./reservations { Cursor, Reservations }
+import ./rules { Run }
 import ./script { Excerpt }
 
 pub type Processor {
@@ -26,6 +27,9 @@ pub type Processor {
   // The slot in which the next access is first wanted.
   asks_at: Int = 0,
   past_waits: Size = 0,
+
+  // The run whose rules it follows.
+  pub readonly run: ProofOnly<Run>,
 }
 
 // Returns a processor that takes its steps from the slot `start`, and stops at `end`.
@@ -35,6 +39,7 @@ pub fn Processor.new(
   start: Size,
   end: Size,
   edit done: [Size],
+  run: ProofOnly<Run>,
 ) -> Processor {
   hops = Hops.new(reserved.line_slots, reserved.patterns(), steps.briefs.size)
   var processor = Processor {
@@ -44,6 +49,7 @@ pub fn Processor.new(
     cursor: Cursor.new(reserved),
     hops,
     finished_at: start,
+    run,
   }
 
   processor.start_next_access(edit done)
@@ -127,6 +133,9 @@ inline fn Processor.hop(
       end,
       pause,
       origin: @start,
+      run: @run,
+      first: @steps.first,
+      delay: proof_only(delay),
     }
 
     briefs = @steps.briefs

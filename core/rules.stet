@@ -3,6 +3,7 @@
 part proofs/rules
 
 import ./chart { Unit }
+import ./marks
 import ./plan { Blit, Manner, Plan, Step }
 import ./uses { Use }
 

@@ -2,10 +2,18 @@
 import ./chains { Chain }
 import ./processor { Processor }
 import ./reservations { Cursor, Reservations }
+import ./rules { Run, State }
 import ./script { Excerpt }
+import ./uses { Use }
 
 // Some slots of a run, and the jobs for them.
 pub data Piece { start: Size, end: Size, steps: Excerpt, chains: [Chain] }
+
+// The run that a piece would be if it had nothing left over from the one before.
+pub spec fn Piece.run(self, uses: [Use]) -> Run {
+  request = rules.next_request(@steps.steps, @steps.first, @start)
+  Run { uses, blits: [], steps: @steps.steps, start: @start, first: State { copied: 0, request } }
+}
 
 // When the copier worked on a chain. `end` is none if it was still going at the end of the piece.
 pub data Turn { start: Size, end: Size? }
@@ -23,7 +31,9 @@ pub data Share {
 // Notes when each step finished in `done`, and adds the processor's slots to `words`, counting them
 // from the piece's start. If `done` is empty it records neither.
 pub fn share(reserved: Reservations, piece: Piece, edit done: [Size], edit words: [u64]) -> Share {
-  var processor = Processor.new(piece.steps, reserved, piece.start, piece.end, edit done)
+  spec run = piece.run(reserved.uses)
+  var processor =
+    Processor.new(piece.steps, reserved, piece.start, piece.end, edit done, proof_only(run))
   turns = take_turns(reserved, piece, (start, end, delay) => {
     processor.take_slots(start, end, delay, edit done, edit words)
   })

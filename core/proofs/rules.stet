@@ -50,6 +50,39 @@ pub spec fn Run.rests(self, index: Int, now: Int) -> Bool {
   now >= @start and index >= 0 and @request_at(now) == next_request(@steps, index, now)
 }
 
+// Whether `words` has just the processor's slots before `end`, counting them from the start.
+pub spec fn Run.has_marks(self, words: [u64], end: Int) -> Bool {
+  opaque
+
+  every offset: Int {
+    marks.has(words, offset) == (0 <= offset < end - @start and @serves(@start + offset))
+  }
+}
+
+// Whether `done` says when `count` steps from the one at `first` finished, which was by `end`. It's
+// enough that the processor had then made their accesses, and no others.
+pub spec fn Run.has_ends(self, done: [Size], first: Int, count: Int, end: Int) -> Bool {
+  opaque
+
+  count <= done.size and every index in 0..count {
+    @start <= done[index] <= end
+      and @served_by(done[index]) == served_before(@steps, first + index + 1)
+  }
+}
+
+pub proof fn marks_stay(run: Run, words: [u64], start: Int, end: Int) {
+  require start <= end, every slot in start..end { not run.serves(slot) }
+  claim run.has_marks(words, end) == run.has_marks(words, start)
+}
+
+pub proof fn one_more_end(run: Run, done: [Size], first: Int, count: Int, earlier: Int, now: Size) {
+  require run.has_ends(done, first, count, earlier), 0 <= count < done.size, earlier <= now
+  require run.rests(first + count + 1, now)
+  claim run.has_ends(done.with_item_at(count, now), first, count + 1, now)
+
+  served_at_rest(run.steps, first + count + 1, now)
+}
+
 // What one slot does for the processor.
 pub proof fn one_slot(run: Run, slot: Int) {
   require slot >= run.start
