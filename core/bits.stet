@@ -26,6 +26,27 @@ pub spec fn takes(free: u64, period: Int, slot: Int) -> Bool {
   has_bit(free, slot) and ready_at(free, period, slot) <= slot
 }
 
+// Where the last of a mask's slots before `end` ends, or 0 if it has none.
+pub spec fn end_before(mask: u64, end: Int) -> Int {
+  claim 0 <= result <= max(end, 0) and (result == 0) == (rank_of(mask, end) == 0)
+
+  if end <= 0 { 0 } else if has_bit(mask, end - 1) { end } else { end_before(mask, end - 1) }
+}
+
+// Whether each free slot is taken if it's at least `period` after the last, until there are
+// `count`.
+pub spec fn are_first_paced(slots: u64, free: u64, period: Int, count: Int) -> Bool {
+  every slot in 0..word_size { is_first_paced(slots, free, period, count, slot) }
+}
+
+pub spec fn is_first_paced(slots: u64, free: u64, period: Int, count: Int, slot: Int) -> Bool {
+  last = end_before(slots, slot)
+  has_bit(slots, slot)
+    == (has_bit(free, slot)
+      and rank_of(slots, slot) < count
+      and (last == 0 or slot >= last - 1 + period))
+}
+
 // Returns the mask of the slots before `end`, which may be past the word's last slot.
 pub inline fn before(end: Int) -> u64 {
   require end >= 0
@@ -106,6 +127,17 @@ pub inline fn paced(free: u64, period: Int) -> u64 {
   }
 
   taken
+}
+
+// Returns the first `count` of the slots that `paced` gives.
+pub inline fn first_paced(free: u64, period: Int, count: Int) -> u64 {
+  require period >= 1, count >= 1
+  claim are_first_paced(result, free, period, count)
+
+  all = if count == 1 { free } else { paced(free, period) }
+  slots = earliest(all, count)
+  proof earliest_are_paced(slots, all, free, period, count, word_size)
+  slots
 }
 
 // Returns the 64 slots that start `shift` slots into `low`, and go on into `high`.

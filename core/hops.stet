@@ -101,6 +101,7 @@ pub spec fn is_along(briefs: [Brief], course: Course, step: Int, now: Int, acces
   (run, first) = (course.run, course.first)
   course.step <= step <= briefs.size
     and course.start <= now <= course.end
+    and (step > course.step or now == course.start)
     and (every index in course.step..step { briefs[index].count != script.long_count })
     and run.rests(first + step, now)
     and accesses

@@ -16,6 +16,10 @@ pub spec fn has(words: [u64], slot: Int) -> Bool {
   0 <= slot < words.size * word_size and has_bit(words[slot / word_size], slot % word_size)
 }
 
+pub spec fn are_empty(words: [u64]) -> Bool {
+  every word in words { word == 0 }
+}
+
 // The number of slots before `end`.
 pub spec fn rank_of(words: [u64], end: Int) -> Int {
   if end <= 0 { 0 } else { rank_of(words, end - 1) + Int(has(words, end - 1)) }

@@ -2,17 +2,20 @@
 //
 // It notes when each step finished in `done`, and adds its slots to `words`, counting them from its
 // own start. If `done` is empty it records neither.
+part proofs/processor
+
 import ./bits
 import ./hops { Course, Hops }
 import ./marks
 import ./reservations { Cursor, Reservations }
 import ./rules { Run }
 import ./script { Excerpt }
+import ./uses { Use }
 
 pub type Processor {
-  steps: Excerpt,
+  pub readonly steps: Excerpt,
   start: Size,
-  end: Size,
+  pub readonly end: Size,
   cursor: Cursor,
   hops: Hops,
 
@@ -31,6 +34,35 @@ pub type Processor {
   // The run whose rules it follows.
   pub readonly run: ProofOnly<Run>,
 }
+  claim @run.start == @start <= @finished_at <= @end <= @run.uses.size
+  claim @cursor.reserved.uses == @run.uses and @hops.are_for(@cursor.reserved)
+  claim @finished <= @steps.briefs.size and has_all_steps(@run, @steps, @end)
+
+// Whether these are steps of the run, and none after them could start before `end`.
+pub spec fn has_all_steps(run: Run, steps: Excerpt, end: Int) -> Bool {
+  identical(steps.steps, run.steps)
+    and if run.steps.get(steps.first + steps.briefs.size) is some(next) {
+      next is :wait_until(slot) and slot >= end
+    }
+}
+
+// Whether it's where the rules have it in the slot `now`, and has recorded how it got there.
+pub spec fn Processor.is_at(self, now: Int, done: [Size], words: [u64]) -> Bool {
+  opaque
+
+  @start <= now <= @end
+    and @cursor.slot <= now
+    and @asks_as_ruled(now)
+    and @has_ends(done)
+    and if done.size == @steps.briefs.size { @run.has_marks(words, now) }
+}
+
+pub spec fn Processor.is_like(self, other: Processor) -> Bool {
+  identical(@run, other.run)
+    and @end == other.end
+    and @steps.first == other.steps.first
+    and @steps.briefs.size == other.steps.briefs.size
+}
 
 // Returns a processor that takes its steps from the slot `start`, and stops at `end`.
 pub fn Processor.new(
@@ -41,6 +73,15 @@ pub fn Processor.new(
   edit done: [Size],
   run: ProofOnly<Run>,
 ) -> Processor {
+  proved require run.start == start <= end <= reserved.size and identical(run.uses, reserved.uses)
+  proved require has_all_steps(run, steps, end) and steps.is_at(0) and run.rests(steps.first, start)
+  proved require done.is_empty() or done.size == steps.briefs.size
+  claim identical(result.run, run) and result.end == end and done.size == old done.size
+  claim result.steps.first == steps.first and result.steps.briefs.size == steps.briefs.size
+  claim every words: List<u64> {
+    if marks.are_empty(words) { result.is_at(start, done, words) }
+  }
+
   hops = Hops.new(reserved.line_slots, reserved.patterns(), steps.briefs.size)
   var processor = Processor {
     steps,
@@ -67,32 +108,41 @@ pub fn Processor.take_slots(
   edit done: [Size],
   edit words: [u64],
 ) -> Size {
+  proved require @is_at(start, done, words)
+    and start <= end <= @end
+    and @run.has_delay(start, end, delay)
+  claim @is_at(end, done, words) and @is_like(old self)
+  claim done.size == old done.size and words.size == old words.size
+  claim result == @run.served_by(end) - @run.served_by(start)
+
   var now: Int = start, taken = 0
+  spec var dealt = start
   while @left > 0 {
+    invariant start <= now <= end
+      and dealt == now
+      and @is_at(now, done, words)
+      and @is_like(old self)
+    invariant done.size == old done.size and words.size == old words.size
+    invariant taken == @run.served_by(now) - @run.served_by(start)
+
     now = max(now, @asks_at + delay)
+    proof waits_until(self, dealt, min(now, end), delay, done, words)
+    spec dealt = min(now, end)
     if now >= end { break }
 
-    @cursor.move_to(now)
-    (free, mask_end) = @cursor.mask_before(:free, end)
-    slots =
-      bits.earliest(if @left == 1 { free } else { bits.paced(free, @pause + delay + 1) }, @left)
-    if slots != 0 {
-      if not done.is_empty() { marks.add(edit words, now - @start, slots) }
-      taken += @accept(now, slots)
+    taken += @take_mask(edit now, end, delay, edit done, edit words)
+    if @left == 0 {
+      @hops.note_miss(@cursor, @pause + delay)
+      taken += @hop(min(end, @cursor.stretch_end), delay, edit done, edit words)
+      now = @finished_at
+      @start_next_access(edit done)
+      proof is_at_rest(self, now, done, words)
     }
 
-    if @left > 0 {
-      now = mask_end
-      continue
-    }
-
-    now += slots.bit_width()
-    @finish_step(now, edit done)
-    @hops.note_miss(@cursor, @pause + delay)
-    taken += @hop(min(end, @cursor.stretch_end), delay, edit done, edit words)
-    @start_next_access(edit done)
+    spec dealt = now
   }
 
+  proof waits_until(self, dealt, end, delay, done, words)
   taken
 }
 
@@ -104,6 +154,55 @@ pub fn Processor.waits(self) -> Size {
 // Returns when the last step finished, or none if it hasn't.
 pub fn Processor.done_at(self) -> Size? {
   if @finished == @steps.briefs.size { @finished_at } else { none }
+}
+
+// Takes the current step's slots among the next 64, and moves `now` past those or to the step's
+// end. Returns how many it took.
+inline fn Processor.take_mask(
+  edit self,
+  edit now: Int,
+  end: Size,
+  delay: Size,
+  edit done: [Size],
+  edit words: [u64],
+) -> Size {
+  proved require @is_at(now, done, words) and @left > 0 and @asks_at + delay <= now < end <= @end
+  proved require @run.has_delay(now, end, delay)
+  claim @is_like(old self) and done.size == old done.size and words.size == old words.size
+  claim old now <= now <= end and result == @run.served_by(now) - @run.served_by(old now)
+  claim if @left > 0 { @is_at(now, done, words) }
+  claim if @left == 0 {
+    @is_between_steps(done, words)
+      and @finished_at == now <= @cursor.stretch_end
+      and hops.has_free_slot(@cursor)
+  }
+
+  spec earlier_words = words
+  proof unfold @is_at(now, done, words)
+  @cursor.move_to(now)
+  (free, mask_end) = @cursor.mask_before(:free, end)
+  slots = bits.first_paced(free, @pause + delay + 1, @left)
+  spec next = if slots.count_ones() < @left { mask_end } else { now + slots.bit_width() }
+  proof mask_follows_rules(@run, now, mask_end, delay, free, slots, @left)
+  proof if slots != 0 { shows_free_slot(@cursor, now + slots.trailing_zeros()) }
+  var taken = 0
+  if slots != 0 {
+    if not done.is_empty() { marks.add(edit words, now - @start, slots) }
+    taken = @accept(now, slots)
+  }
+
+  proof if done.size == @steps.briefs.size {
+    mask_is_marked(@run, earlier_words, words, now, next, slots)
+  }
+
+  if @left > 0 {
+    now = mask_end
+  } else {
+    now += slots.bit_width()
+    @finish_step(now, edit done)
+  }
+
+  taken
 }
 
 // Takes a mask of the slots from `start` for the current step, and returns how many it has.
@@ -124,8 +223,24 @@ inline fn Processor.hop(
   edit done: [Size],
   edit words: [u64],
 ) -> Size {
+  proved require @is_between_steps(done, words)
+    and @finished_at <= end <= min(@end, @cursor.stretch_end)
+  proved require @cursor.slot < @cursor.stretch_end and @run.has_delay(@finished_at, end, delay)
+  claim @is_between_steps(done, words)
+    and @is_like(old self)
+    and old @finished_at <= @finished_at <= end
+  claim done.size == old done.size and words.size == old words.size
+  claim result == @run.served_by(@finished_at) - @run.served_by(old @finished_at)
+
   var accesses = 0, pause = @pause
   while @hops.table(@cursor.pattern, pause + delay) is some(table) {
+    invariant @is_between_steps(done, words)
+      and @is_like(old self)
+      and identical(@cursor, old @cursor)
+    invariant old @finished_at <= @finished_at <= end
+    invariant done.size == old done.size and words.size == old words.size
+    invariant accesses == @run.served_by(@finished_at) - @run.served_by(old @finished_at)
+
     course = Course {
       step: @finished,
       start: @finished_at,
@@ -139,12 +254,16 @@ inline fn Processor.hop(
     }
 
     briefs = @steps.briefs
+    prove table.suits(briefs, course)
     reached = if done.is_empty() {
       table.hop(briefs, course)
     } else {
       table.hop_and_record(briefs, course, edit done, edit words)
     }
 
+    proof script.skips_briefs(@steps, @finished, reached.step)
+    proof rules.served_at_rest(@run.steps, @steps.first + @finished, @finished_at)
+    proof rules.served_at_rest(@run.steps, @steps.first + reached.step, reached.now)
     (@finished, @finished_at) = (reached.step, reached.now)
     @past_waits += reached.waits
     accesses += reached.accesses
@@ -160,8 +279,19 @@ inline fn Processor.hop(
 
 // Finishes the steps that need no memory, and stops at one that does or that lasts beyond the end.
 inline fn Processor.start_next_access(edit self, edit done: [Size]) {
+  proved require @rests() and @has_ends(done)
+  claim @is_like(old self) and identical(@cursor, old @cursor) and done.size == old done.size
+  claim @asks_as_ruled(old @finished_at) and @has_ends(done)
+
   var now: Int = @finished_at
   while @finished < @steps.briefs.size {
+    invariant @is_like(old self) and identical(@cursor, old @cursor) and done.size == old done.size
+    invariant @rests() and @has_ends(done) and now == @finished_at
+    invariant @run.request_at(now) == @run.request_at(old @finished_at)
+
+    spec index = @steps.first + @finished
+    proof unfold rules.next_request(@run.steps, index, now)
+    proof if rules.accesses_of(@run.steps[index]) == 0 { rules.works_through(@run, index, now) }
     match @steps.read(@finished) {
       :access(run) => (@left, @pause) = (run.count, run.pause)
       :work(slots) => now += slots
@@ -172,10 +302,23 @@ inline fn Processor.start_next_access(edit self, edit done: [Size]) {
     @finish_step(now, edit done)
   }
 
+  proof if @finished == @steps.briefs.size {
+    unfold rules.next_request(@run.steps, @steps.first + @finished, now)
+  }
+
   @asks_at = now + @pause
 }
 
 inline fn Processor.finish_step(edit self, end: Size, edit done: [Size]) {
+  proved require @has_ends(done) and @finished < @steps.briefs.size and @finished_at <= end <= @end
+  proved require @run.rests(@steps.first + @finished + 1, end)
+  claim @has_ends(done) and done.size == old done.size
+  claim identical(self, Processor { ..old self, finished: old @finished + 1, finished_at: end })
+
+  proof if not done.is_empty() {
+    rules.one_more_end(@run, done, @steps.first, @finished, @finished_at, end)
+  }
+
   if not done.is_empty() { done[@finished] = end }
   (@finished, @finished_at) = (@finished + 1, end)
 }

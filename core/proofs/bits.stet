@@ -165,3 +165,36 @@ pub proof fn next_position(slot: Int, period: Int) {
   claim (slot + 1) % period == if wraps { 0 } else { slot % period + 1 }
   claim (slot + 1) / period == slot / period + Int(wraps)
 }
+
+proof fn earliest_are_paced(slots: u64, all: u64, free: u64, period: Int, count: Int, end: Int) {
+  require period >= 1, count >= 1, 0 <= end <= 64
+  require every slot in 0..64 {
+    has_bit(all, slot) == if count == 1 { has_bit(free, slot) } else { takes(free, period, slot) }
+  }
+
+  require every slot in 0..64 {
+    has_bit(slots, slot) == (has_bit(all, slot) and rank_of(all, slot) < count)
+  }
+
+  spec last = end_before(slots, end)
+  claim every slot in 0..end { is_first_paced(slots, free, period, count, slot) }
+  claim rank_of(slots, end) == min(rank_of(all, end), count)
+  claim if rank_of(slots, end) < count {
+    ready_at(free, period, end) == if last == 0 { 0 } else { last - 1 + period }
+  }
+
+  if end > 0 { earliest_are_paced(slots, all, free, period, count, end - 1) }
+}
+
+// Nothing changes after a mask's last slot.
+pub proof fn after_last_slot(mask: u64, end: Int) {
+  require mask.bit_width() <= end <= 64
+  claim end_before(mask, end) == mask.bit_width() and rank_of(mask, end) == mask.count_ones()
+
+  ends_of_mask(mask)
+  ranks_of_word(mask)
+  prove every later in mask.bit_width()..65 {
+    end_before(mask, later) == mask.bit_width()
+      and rank_of(mask, later) == rank_of(mask, mask.bit_width())
+  }
+}

@@ -83,6 +83,11 @@ pub proof fn one_more_end(run: Run, done: [Size], first: Int, count: Int, earlie
   served_at_rest(run.steps, first + count + 1, now)
 }
 
+// Whether the steps before the one at `index` are done by the slot `now`.
+pub spec fn Run.has_finished(self, index: Int, now: Int) -> Bool {
+  if index < @steps.size { @rests(index, now) } else { @request_at(now).step >= @steps.size }
+}
+
 // What one slot does for the processor.
 pub proof fn one_slot(run: Run, slot: Int) {
   require slot >= run.start
