@@ -20,6 +20,11 @@ pub spec fn are_empty(words: [u64]) -> Bool {
   every word in words { word == 0 }
 }
 
+// Whether a mask can be read from each slot before `end`.
+pub spec fn Marks.has_room(self, end: Int) -> Bool {
+  @words.is_empty() or (@words.size - margin) * word_size >= end
+}
+
 // The number of slots before `end`.
 pub spec fn rank_of(words: [u64], end: Int) -> Int {
   if end <= 0 { 0 } else { rank_of(words, end - 1) + Int(has(words, end - 1)) }

@@ -2,13 +2,17 @@
 // time that it waits for the next frame, and then what came before makes no difference. So the run
 // is cut at some of those waits, and each piece is dealt by itself. If a piece turns out not to
 // have finished, the guess was wrong, and the run is dealt whole.
+part proofs/pieces
+
 import parallel
 import ./bits { word_size }
-import ./chains { Chain }
+import ./chains { Chain, are_chains_of }
 import ./marks { Marks }
+import ./plan { Blit }
 import ./reservations { Reservations }
+import ./rules { Run }
 import ./script { Script }
-import ./sharing { Piece, Share }
+import ./sharing { Cut, Jobs, Piece, Scope, Share }
 
 // Each cut is a chance to guess wrong, so there are only enough to keep the cores busy.
 const most_pieces = 16
@@ -17,52 +21,120 @@ const fewest_steps = 1 << 13
 // A share, with when each step finished and which slots the processor had.
 pub data Record { share: Share, steps_done: List<Size>, processor: Marks }
 
-pub fn whole(reserved: Reservations, script: Script, chains: [Chain]) -> Piece {
-  from script, chains
-
-  Piece { start: 0, end: reserved.size, steps: script.excerpt(0, script.size()), chains }
+pub spec fn Record.is_of(self, scope: Scope) -> Bool {
+  @share.is_of(scope, @steps_done, @processor.words)
+    and @steps_done.size == @share.steps_finished
+    and @processor.has_room(scope.end.slot)
 }
 
-pub fn record(reserved: Reservations, script: Script, chains: [Chain]) -> Record {
+// The scope of a whole run.
+pub spec fn scope_of(
+  reserved: Reservations,
+  script: Script,
+  chains: [Chain],
+  blits: [Blit],
+) -> Scope {
+  Scope {
+    jobs: Jobs { uses: reserved.uses, blits, chains, steps: script.steps },
+    start: Cut { slot: 0, step: 0, chain: 0 },
+    end: Cut { slot: reserved.size, step: script.steps.size, chain: chains.size },
+  }
+}
+
+pub fn whole(reserved: Reservations, script: Script, chains: [Chain], blits: [Blit]) -> Piece {
+  from script, chains
+  proved require are_chains_of(chains, blits, blits.size)
+  claim result.is_sound() and identical(result.scope, scope_of(reserved, script, chains, blits))
+
+  scope: ProofOnly<Scope> = proof_only(scope_of(reserved, script, chains, blits))
+  Piece { start: 0, end: reserved.size, steps: script.excerpt(0, script.size()), chains, scope }
+}
+
+pub fn record(reserved: Reservations, script: Script, chains: [Chain], blits: [Blit]) -> Record {
+  proved require are_chains_of(chains, blits, blits.size)
+  claim result.is_of(scope_of(reserved, script, chains, blits))
+
+  run = whole(reserved, script, chains, blits)
   if script.size() > fewest_steps {
-    pieces = cut(script, chains, reserved.size, max(script.size() / most_pieces, fewest_steps))
+    pieces = cut(run, script, max(script.size() / most_pieces, fewest_steps))
     if record_in(reserved, pieces) is some(guessed) { return guessed }
   }
 
-  record_in(reserved, [whole(reserved, script, chains)]) else panic("a whole run has no cut")
+  record_in(reserved, [run]) else panic("a whole run has no cut")
 }
 
 // Each piece gets whole words of the processor's slots, and ends early enough to leave their
 // margin.
-fn cut(script: Script, chains: [Chain], run_end: Size, piece_steps: Size) -> List<Piece> {
-  var pieces = List<Piece>(), start: Size = 0, first_step: Size = 0, rest = chains
+fn cut(run: Piece, script: Script, piece_steps: Size) -> List<Piece> {
+  proved require run.is_sound() and identical(run.steps.steps, script.steps)
+  proved require run.scope.start == Cut { slot: 0, step: 0, chain: 0 }
+  proved require run.scope.end.step == script.steps.size
+    and run.scope.end.chain == run.scope.jobs.chains.size
+  claim are_consecutive(result) and identical(joint_scope(result), run.scope)
+
+  chains = run.chains
+  var pieces = List<Piece>(), start: Size = 0, first_step: Size = 0, first_chain: Size = 0
   while script.next_wait(first_step + piece_steps) is some((step, until)) {
+    invariant start <= run.end and first_step <= script.size() and first_chain <= chains.size
+    invariant lead_up_to(pieces, run.scope, Cut {
+      slot: start,
+      step: first_step,
+      chain: first_chain,
+    })
+
     next = until - until % word_size
     end = next - marks.margin * word_size
-    if end <= start or next >= run_end { break }
-    count = rest.partition_point(chain => chain.not_before < next)
-    pieces.push(Piece {
+    if end <= start or next >= run.end { break }
+    end_chain =
+      first_chain + chains[first_chain..].partition_point(chain => chain.not_before < next)
+    piece = Piece {
       start,
       end,
       steps: script.excerpt(first_step, step),
-      chains: rest[..count],
-    })
+      chains: chains[first_chain..end_chain],
+      scope: proof_only(
+        Scope {
+          jobs: run.scope.jobs,
+          start: Cut { slot: start, step: first_step, chain: first_chain },
+          end: Cut { slot: end, step, chain: end_chain },
+        }
+      ),
+    }
 
-    (start, first_step, rest) = (next, step, rest[count..])
+    prove piece.is_sound()
+    proof one_more_piece(pieces, run.scope, piece)
+    pieces.push(piece)
+    (start, first_step, first_chain) = (next, step, end_chain)
   }
 
-  steps = script.excerpt(first_step, script.size())
-  pieces.push(Piece { start, end: run_end, steps, chains: rest })
+  last = Piece {
+    start,
+    end: run.end,
+    steps: script.excerpt(first_step, script.size()),
+    chains: chains[first_chain..],
+    scope: proof_only(
+      Scope { ..run.scope, start: Cut { slot: start, step: first_step, chain: first_chain } }
+    ),
+  }
+
+  prove last.is_sound()
+  proof one_more_piece(pieces, run.scope, last)
+  pieces.push(last)
   pieces
 }
 
-// Returns none if a cut was wrong.
-fn record_in(reserved: Reservations, pieces: [Piece]) -> Record? {
+// Returns none if a cut was wrong. The proof of `record` needs this to be inline.
+inline fn record_in(reserved: Reservations, pieces: [Piece]) -> Record? {
+  proved require are_consecutive(pieces) and identical(joint_scope(pieces).jobs.uses, reserved.uses)
+  claim if result is some(record) { record.is_of(joint_scope(pieces)) }
+
   steps = count_steps(pieces)
   var done = List<Size>.filled(steps, 0)
   var words = if steps == 0 { List<u64>() } else { marks.room_for(reserved.size) }
   share = try share_pieces(reserved, pieces, edit done, edit words)
+  spec all_done = done
   done.truncate(share.steps_finished)
+  proof ends_are_kept(joint_scope(pieces), all_done, done)
   Record { share, steps_done: done, processor: Marks.of(words) }
 }
 
@@ -73,24 +145,40 @@ fn share_pieces(
   edit done: [Size],
   edit words: [u64],
 ) -> Share? {
+  proved require are_consecutive(pieces) and identical(joint_scope(pieces).jobs.uses, reserved.uses)
+  proved require done.size == steps_in(pieces) and marks.are_empty(words)
+  claim done.size == old done.size and words.size == old words.size
+  claim if result is some(share) { share.is_of(joint_scope(pieces), done, words) }
+
   if pieces.size == 1 {
     return sharing.share(reserved, pieces[0], edit done, edit words)
   }
 
   (early, late) = (pieces[..pieces.size / 2], pieces[pieces.size / 2..])
-  (first, second) = done.edit_split(count_steps(early), (edit early_done, edit late_done) => {
-    words.edit_split(
-      (late[0].start - early[0].start) / word_size,
-      (edit early_words, edit late_words) => {
-        parallel.both_complete(
-          () => share_pieces(reserved, early, edit early_done, edit early_words),
-          () => share_pieces(reserved, late, edit late_done, edit late_words),
-        )
-      },
-    )
+  proof halves_are_consecutive(pieces, pieces.size / 2)
+  (early_steps, middle) = (count_steps(early), (late[0].start - early[0].start) / word_size)
+  (first, second) = done.edit_split(early_steps, (edit early_done, edit late_done) => {
+    words.edit_split(middle, (edit early_words, edit late_words) => {
+      parallel.both_complete(
+        () => share_pieces(reserved, early, edit early_done, edit early_words),
+        () => share_pieces(reserved, late, edit late_done, edit late_words),
+      )
+    })
   })
 
-  (try first).followed_by(try second)
+  (early_share, late_share) = (try first, try second)
+  prove early_share.is_of(joint_scope(early), done[..early_steps], words[..middle])
+  prove late_share.is_of(joint_scope(late), done[early_steps..], words[middle..])
+  spec shares = (early_share, late_share)
+  joined = try early_share.followed_by(late_share)
+  proof shares_join(joint_scope(early), joint_scope(late), shares.0, shares.1, joined, done, words)
+  joined
 }
 
-fn count_steps(pieces: [Piece]) -> Size { pieces.sum(piece => piece.steps.briefs.size) }
+fn count_steps(pieces: [Piece]) -> Size {
+  proved require are_consecutive(pieces)
+  claim result == steps_in(pieces)
+
+  proof steps_add_up(pieces, pieces.size)
+  pieces.sum(piece => piece.steps.briefs.size)
+}

@@ -1,5 +1,6 @@
 // What a machine designer supplies, and the reasons that it may be refused.
 import ./chart { Unit }
+import ./rules
 import ./slots { Slots }
 
 // The bytes to skip between the end of one row and the start of the next. It may be negative.
@@ -111,6 +112,8 @@ pub inline fn Blit.slots_per_byte(self) -> Size {
 
 // Returns the number of slots that the whole blit takes, or none if no run is that long.
 internal fn Blit.accesses(self) -> Size? {
+  claim if result is some(accesses) { accesses == rules.slots_of(self) }
+
   bytes = try Size.of(try @width.checked_mul(@rows))
   Size.of(bytes * @slots_per_byte())
 }

@@ -10,11 +10,17 @@ import ./uses { Use }
 // The processor has made `made` accesses of the step at `step`, and has had no slot from `since`.
 pub spec data Request { step: Int, made: Int, since: Int }
 
+pub spec fn Request.is_in(self, steps: [Step]) -> Bool {
+  @step >= 0
+    and if steps.get(@step) is some(step) { 0 <= @made < accesses_of(step) } else { @made == 0 }
+}
+
 // The copier has made `copied` accesses.
 pub spec data State { copied: Int, request: Request }
 
 // Some jobs, and their state in the slot `start`. That's 0 unless this is a piece of a longer run.
-pub spec data Run { uses: [Use], blits: [Blit], steps: [Step], start: Int, first: State }
+pub spec data Run { uses: [Use], blits: [Blit], steps: [Step], start: Size, first: State }
+  where first.request.is_in(steps)
 
 pub spec fn Run.of(plan: Plan) -> Run {
   Run.whole(

@@ -40,6 +40,10 @@ pub fn set_up(plan: Plan) -> Setup fails Problem {
   }
 
   claim if succeeds {
+    chains.are_chains_of(result.chains, plan.copier, plan.copier.size)
+  }
+
+  claim if succeeds {
     every line in 0..plan.lines { plan.reserves_once(line) }
   }
 
@@ -64,8 +68,12 @@ pub fn totals(plan: Plan, script: Script) -> Totals fails Problem {
   setup = set_up(plan)
   reserved = setup.reserved
   var done = List<Size>(), words = List<u64>()
-  share =
-    sharing.share(reserved, pieces.whole(reserved, script, setup.chains), edit done, edit words)
+  share = sharing.share(
+    reserved,
+    pieces.whole(reserved, script, setup.chains, plan.copier),
+    edit done,
+    edit words,
+  )
   Totals {
     video_slots: reserved.count_before(:video, reserved.size),
     free_slots: reserved.count_before(:free, reserved.size),
@@ -82,7 +90,10 @@ pub fn deal(plan: Plan) -> Schedule fails Problem {
 
 // Deals the run that was set up.
 pub fn complete(setup: Setup, blits: [Blit], script: Script) -> Schedule {
-  Record { share, steps_done, processor } = pieces.record(setup.reserved, script, setup.chains)
+  proved require chains.are_chains_of(setup.chains, blits, blits.size)
+
+  Record { share, steps_done, processor } =
+    pieces.record(setup.reserved, script, setup.chains, blits)
   turns = share.turns
   chart = Chart.new(setup.reserved, processor, busy_periods(turns, setup.reserved.size))
   batches = threads.filled_by(blits.size, turns.size.ceil_div(turns_in_batch), k => {

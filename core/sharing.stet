@@ -1,19 +1,26 @@
 // Divides the slots that aren't reserved between the copier and the processor.
-import ./chains { Chain }
-import ./processor { Processor }
+part proofs/sharing
+
+import ./chains { Chain, blits_before }
+import ./marks
+import ./plan { Blit, Step }
+import ./processor { Processor, at_end, stays }
 import ./reservations { Cursor, Reservations }
-import ./rules { Run, State }
+import ./rules { Run, State, copied_before, served_before }
 import ./script { Excerpt }
-import ./uses { Use }
+import ./uses { Use, count_of }
 
 // Some slots of a run, and the jobs for them.
-pub data Piece { start: Size, end: Size, steps: Excerpt, chains: [Chain] }
+pub data Piece { start: Size, end: Size, steps: Excerpt, chains: [Chain], scope: ProofOnly<Scope> }
 
-// The run that a piece would be if it had nothing left over from the one before.
-pub spec fn Piece.run(self, uses: [Use]) -> Run {
-  request = rules.next_request(@steps.steps, @steps.first, @start)
-  Run { uses, blits: [], steps: @steps.steps, start: @start, first: State { copied: 0, request } }
-}
+// All of a run's jobs.
+pub spec data Jobs { uses: [Use], blits: [Blit], chains: [Chain], steps: [Step] }
+
+// A slot of a run, and the first step and the first chain that come after it.
+pub spec data Cut { slot: Size, step: Size, chain: Size }
+
+// The part of a run between two cuts.
+pub spec data Scope { jobs: Jobs, start: Cut, end: Cut }
 
 // When the copier worked on a chain. `end` is none if it was still going at the end of the piece.
 pub data Turn { start: Size, end: Size? }
@@ -28,16 +35,92 @@ pub data Share {
   done_at: Size?,
 }
 
+// The run from a cut, if nothing is left over from before it.
+pub spec fn Jobs.from(self, cut: Cut) -> Run {
+  copied = copied_before(@blits, blits_before(@chains, cut.chain))
+  request = rules.next_request(@steps, cut.step, cut.slot)
+  Run {
+    uses: @uses,
+    blits: @blits,
+    steps: @steps,
+    start: cut.slot,
+    first: State { copied, request },
+  }
+}
+
+pub spec fn Scope.run(self) -> Run {
+  opaque
+
+  claim result.start == @start.slot and identical(result.uses, @jobs.uses)
+  claim identical(result.blits, @jobs.blits) and identical(result.steps, @jobs.steps)
+
+  @jobs.from(@start)
+}
+
+// Whether no job after a cut can start before its slot.
+pub spec fn Jobs.wait_for(self, cut: Cut) -> Bool {
+  (if @steps.get(cut.step) is some(step) { step is :wait_until(slot) and slot >= cut.slot })
+    and if @chains.get(cut.chain) is some(chain) { chain.not_before >= cut.slot }
+}
+
+pub spec fn Scope.is_sound(self) -> Bool {
+  chains.are_chains_of(@jobs.chains, @jobs.blits, @jobs.blits.size)
+    and @start.slot <= @end.slot <= @jobs.uses.size
+    and @start.step <= @end.step <= @jobs.steps.size
+    and @start.chain <= @end.chain <= @jobs.chains.size
+    and @jobs.wait_for(@end)
+}
+
+// Whether it has its scope's slots and jobs.
+pub spec fn Piece.is_sound(self) -> Bool {
+  (jobs, start, end) = (@scope.jobs, @scope.start, @scope.end)
+  @scope.is_sound()
+    and (@start, @end) == (start.slot, end.slot)
+    and @chains == jobs.chains[start.chain..end.chain]
+    and identical(@steps.steps, jobs.steps)
+    and @steps.first == start.step
+    and @steps.briefs.size == end.step - start.step
+    and @steps.is_at(0)
+}
+
+// Whether a share and its record are what the rules give for a scope.
+pub spec fn Share.is_of(self, scope: Scope, done: [Size], words: [u64]) -> Bool {
+  (run, end, next_step) = (scope.run(), scope.end.slot, scope.start.step + @steps_finished)
+  next_step <= scope.end.step
+    and run.has_marks(words, end)
+    and run.has_ends(done, scope.start.step, @steps_finished, end)
+    and served_before(run.steps, next_step)
+      <= run.served_by(end)
+      <= served_before(run.steps, next_step + 1)
+    and are_turns(@turns, scope, end)
+    and if @done_at is not none {
+      next_step == scope.end.step
+        and run.has_finished(next_step, end)
+        and @turns.size == scope.end.chain - scope.start.chain
+        and have_ended(@turns)
+    }
+}
+
 // Notes when each step finished in `done`, and adds the processor's slots to `words`, counting them
 // from the piece's start. If `done` is empty it records neither.
 pub fn share(reserved: Reservations, piece: Piece, edit done: [Size], edit words: [u64]) -> Share {
-  spec run = piece.run(reserved.uses)
-  var processor =
-    Processor.new(piece.steps, reserved, piece.start, piece.end, edit done, proof_only(run))
-  turns = take_turns(reserved, piece, (start, end, delay) => {
-    processor.take_slots(start, end, delay, edit done, edit words)
-  })
+  proved require piece.is_sound() and identical(piece.scope.jobs.uses, reserved.uses)
+  proved require marks.are_empty(words)
+    and (done.is_empty() or done.size == piece.steps.briefs.size)
+  claim done.size == old done.size and words.size == old words.size
+  claim if done.size == piece.steps.briefs.size { result.is_of(piece.scope, done, words) }
 
+  proof starts_afresh(piece.scope)
+  var processor = Processor.new(
+    piece.steps,
+    reserved,
+    piece.start,
+    piece.end,
+    edit done,
+    proof_only(piece.scope.run()),
+  )
+  turns = take_turns(reserved, piece, edit processor, edit done, edit words)
+  proof at_end(processor, done, words)
   done_at = done_at_of(piece, turns, processor)
   Share { turns, steps_finished: processor.finished, processor_waits: processor.waits(), done_at }
 }
@@ -45,6 +128,8 @@ pub fn share(reserved: Reservations, piece: Piece, edit done: [Size], edit words
 // Joins the shares of two pieces, or returns none if the first left work that the second should
 // have begun with.
 pub fn Share.followed_by(take self, take later: Share) -> Share? {
+  claim if result is some(joined) { joined.joins(self, later) }
+
   if @done_at is none { return none }
   Share {
     turns: @turns + later.turns,
@@ -54,47 +139,95 @@ pub fn Share.followed_by(take self, take later: Share) -> Share? {
   }
 }
 
-// `offer` lets the processor take slots from a start up to an end, after a delay, and returns how
-// many it took.
 inline fn take_turns(
   reserved: Reservations,
   piece: Piece,
-  offer: fn(Size, Size, Size) -> Size,
+  edit processor: Processor,
+  edit done: [Size],
+  edit words: [u64],
 ) -> List<Turn> {
+  spec scope = piece.scope
+  proved require piece.is_sound() and identical(scope.jobs.uses, reserved.uses)
+  proved require identical(processor.run, scope.run()) and processor.end == piece.end
+  proved require processor.is_at(piece.start, done, words)
+  claim processor.is_like(old processor) and processor.is_at(piece.end, done, words)
+  claim done.size == old done.size and words.size == old words.size
+  claim are_turns(result, scope, piece.end)
+
   var turns = List<Turn>(), now = piece.start, cursor = Cursor.new(reserved)
-  for chain in piece.chains {
+  proof starts_afresh(scope)
+  for index, chain in piece.chains {
+    invariant processor.is_like(old processor) and processor.is_at(now, done, words)
+    invariant done.size == old done.size and words.size == old words.size
+    invariant identical(cursor.reserved, reserved)
+      and cursor.slot <= now
+      and piece.start <= now <= piece.end
+    invariant turns.size == index and have_ended(turns) and are_turns(turns, scope, now)
+
+    prove chain == scope.jobs.chains[scope.start.chain + index]
     if chain.not_before > piece.end { break }
     start = max(now, chain.not_before)
-    _ = offer(now, start, 0)
-    end = deal_chain(edit cursor, chain, start, piece.end, offer)
+    proof rests_between_turns(turns, scope, now, start)
+    _ = processor.take_slots(now, start, 0, edit done, edit words)
+    end = deal_chain(edit cursor, chain, start, edit processor, edit done, edit words)
+    proof one_more_turn(turns, scope, Turn { start, end })
     turns.push(Turn { start, end })
     now = end else return turns
   }
 
-  _ = offer(now, piece.end, 0)
+  proof rests_between_turns(turns, scope, now, piece.end)
+  _ = processor.take_slots(now, piece.end, 0, edit done, edit words)
   turns
 }
 
-// Returns when the chain finished, or none if it was still going at `limit`.
+// Returns when the chain finished, or none if it was still going at the processor's end.
 inline fn deal_chain(
   edit cursor: Cursor,
   chain: Chain,
   start: Size,
-  limit: Size,
-  offer: fn(Size, Size, Size) -> Size,
+  edit processor: Processor,
+  edit done: [Size],
+  edit words: [u64],
 ) -> Size? {
+  from constants
+  spec run = old processor.run
+  proved require processor.is_at(start, done, words) and run.start <= start <= processor.end
+  proved require identical(cursor.reserved.uses, run.uses) and cursor.slot <= start
+  proved require chain.is_of(run.blits) and start >= chain.not_before
+  proved require run.copied_by(start) == copied_before(run.blits, chain.first)
+  claim processor.is_like(old processor) and processor.is_at(result else processor.end, done, words)
+  claim done.size == old done.size and words.size == old words.size
+  claim identical(cursor.reserved, old cursor.reserved)
+    and cursor.slot <= (result else processor.end)
+  claim Turn { start, end: result }.is_of(chain, run, processor.end)
+
+  limit = processor.end
   var left = chain.accesses, now = start
   while left > 0 {
+    invariant processor.is_like(old processor) and processor.is_at(now, done, words)
+    invariant done.size == old done.size and words.size == old words.size
+    invariant identical(cursor.reserved, old cursor.reserved)
+      and cursor.slot <= now
+      and start <= now <= limit
+    invariant left <= chain.accesses
+      and run.copied_by(now) + left == copied_before(run.blits, chain.end)
+    invariant is_busy(run, start, now)
+
     // The copier wants every one of the next `left` free slots, whatever the processor does. So the
     // processor's share of them can be dealt first, and the copier still needs that many more.
     last = cursor.find_free(now, skipped: left - 1) else limit
+    end = min(last + 1, limit)
+    proof uses.counts_rise(run.uses, :free, max(end - 1, 0), min(last, run.uses.size))
+    proof uses.counts_rise(run.uses, :free, max(end - 1, 0), run.uses.size)
+    proof shares_free_slots(run, chain, now, end, left)
+    proof if chain.manner is :greedy { stays(processor, now, end, done, words) }
     left = match chain.manner {
       :greedy => 0
-      :polite(waits) => offer(now, min(last + 1, limit), waits)
+      :polite(waits) => processor.take_slots(now, end, waits, edit done, edit words)
     }
 
     if last >= limit { return none }
-    now = last + 1
+    now = end
   }
 
   now

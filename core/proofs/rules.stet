@@ -11,6 +11,12 @@ pub spec fn Run.serves(self, slot: Int) -> Bool {
   @owner(slot) == Unit.processor
 }
 
+pub spec fn Run.copies(self, slot: Int) -> Bool {
+  opaque
+
+  @owner(slot) == Unit.copier
+}
+
 pub spec fn Run.manner_in(self, slot: Int) -> Manner? {
   manner_at(@blits, 0, @copied_by(slot), slot)
 }
@@ -167,4 +173,77 @@ proof fn manner_is_a_blits(blits: [Blit], index: Int, copied: Int, slot: Int) {
 
   unfold manner_at(blits, index, copied, slot)
   if 0 <= index < blits.size { manner_is_a_blits(blits, index + 1, copied, slot) }
+}
+
+pub proof fn request_is_in_steps(run: Run, slot: Int) {
+  decreases slot - run.start
+  claim run.request_at(slot).is_in(run.steps)
+
+  unfold run.state_at(slot)
+  if slot > run.start { request_is_in_steps(run, slot - 1) }
+}
+
+// Each slot adds one to the count of the unit that has it.
+pub proof fn counts_one_slot(run: Run, slot: Int) {
+  require slot >= run.start
+  claim run.served_by(slot + 1) == run.served_by(slot) + Int(run.serves(slot))
+  claim run.copied_by(slot + 1) == run.copied_by(slot) + Int(run.copies(slot))
+  claim run.copies(slot)
+    == (run.uses.get(slot) == Use.free and run.manner_in(slot) is not none and not run.serves(slot))
+
+  unfold run.state_at(slot + 1)
+  request_is_in_steps(run, slot)
+  served_at_rest(run.steps, run.request_at(slot).step + 1, slot + 1)
+}
+
+// The slot from which the copier may work on the blit before `index`.
+pub spec fn earliest_start(blits: [Blit], index: Int) -> Int {
+  claim result >= 0
+
+  if index <= 0 { return 0 }
+  max(
+    earliest_start(blits, index - 1),
+    if blits.get(index - 1) is some(blit) { blit.not_before } else { 0 },
+  )
+}
+
+pub proof fn blits_go_in_order(blits: [Blit], index: Int, later: Int) {
+  require index <= later
+  claim copied_before(blits, index) <= copied_before(blits, later)
+  claim earliest_start(blits, index) <= earliest_start(blits, later)
+}
+
+// The copier is past the blits whose accesses it has made, once their times have come.
+pub proof fn passes_blits(blits: [Blit], index: Int, copied: Int, slot: Int) {
+  require 0 <= index <= blits.size, copied >= copied_before(blits, index), slot >= 0
+  decreases index
+  claim manner_at(blits, 0, copied, slot)
+    == if slot < earliest_start(blits, index) {
+      none
+    } else {
+      manner_at(blits, index, copied, slot)
+    }
+
+  if index > 0 {
+    passes_blits(blits, index - 1, copied, slot)
+    unfold manner_at(blits, index - 1, copied, slot)
+  }
+}
+
+// The copier rests until the blit at `index` may start, or for good if that was the last.
+pub proof fn copier_rests(run: Run, index: Int, start: Int, end: Int) {
+  require run.start <= start <= end, 0 <= index <= run.blits.size
+  require run.copied_by(start) == copied_before(run.blits, index)
+  require end == start or index == run.blits.size or end <= earliest_start(run.blits, index + 1)
+  decreases end - start
+  claim run.copied_by(end) == run.copied_by(start) and run.has_delay(start, end, 0)
+  claim every slot in start..end { run.manner_in(slot) is none }
+
+  if end > start {
+    copier_rests(run, index, start, end - 1)
+    passes_blits(run.blits, index, run.copied_by(start), end - 1)
+    unfold manner_at(run.blits, index, run.copied_by(start), end - 1)
+    counts_one_slot(run, end - 1)
+    unfold run.delay_in(end - 1)
+  }
 }

@@ -1,0 +1,237 @@
+part of pieces
+
+// Whether a scope starts with the jobs that another leaves, a whole number of words into the run,
+// and none of those can start between the two.
+spec fn is_next(early: Scope, late: Scope) -> Bool {
+  identical(early.jobs, late.jobs)
+    and early.end.slot <= late.start.slot
+    and early.end.step == late.start.step < late.jobs.steps.size
+    and early.end.chain == late.start.chain
+    and late.jobs.wait_for(late.start)
+}
+
+spec fn are_consecutive(pieces: [Piece]) -> Bool {
+  pieces.size > 0 and every index, piece in pieces {
+    piece.is_sound()
+      and piece.start % word_size == 0
+      and (index == 0 or is_next(pieces[index - 1].scope, piece.scope))
+  }
+}
+
+spec fn joint_scope(pieces: [Piece]) -> Scope {
+  require pieces.size > 0
+
+  Scope { ..pieces[0].scope, end: pieces[pieces.size - 1].scope.end }
+}
+
+spec fn steps_in(pieces: [Piece]) -> Int {
+  require pieces.size > 0
+
+  joint_scope(pieces).end.step - joint_scope(pieces).start.step
+}
+
+// Whether these are the pieces of a whole run that come before a cut.
+spec fn lead_up_to(pieces: [Piece], run: Scope, next: Cut) -> Bool {
+  if pieces.is_empty() { return next == run.start }
+  are_consecutive(pieces)
+    and identical(pieces[0].scope.jobs, run.jobs)
+    and pieces[0].scope.start == run.start
+    and next.slot % word_size == 0
+    and is_next(pieces[pieces.size - 1].scope, Scope { ..run, start: next })
+}
+
+proof fn one_more_piece(pieces: [Piece], run: Scope, piece: Piece) {
+  require lead_up_to(pieces, run, piece.scope.start), run.start.slot == 0
+  require piece.is_sound(), identical(piece.scope.jobs, run.jobs)
+  claim are_consecutive(pieces + [piece])
+  claim identical(joint_scope(pieces + [piece]), Scope { ..run, end: piece.scope.end })
+}
+
+proof fn steps_add_up(pieces: [Piece], count: Int) {
+  require are_consecutive(pieces), 1 <= count <= pieces.size
+  decreases count
+  claim pieces[..count].sum(piece => piece.steps.briefs.size) == steps_in(pieces[..count])
+  claim joint_scope(pieces[..count]).is_sound()
+    and identical(pieces[count - 1].scope.jobs, pieces[0].scope.jobs)
+
+  if count > 1 { steps_add_up(pieces, count - 1) }
+}
+
+proof fn halves_are_consecutive(pieces: [Piece], half: Int) {
+  require are_consecutive(pieces), 0 < half < pieces.size
+
+  spec (early, late) = (pieces[..half], pieces[half..])
+  claim are_consecutive(early)
+    and are_consecutive(late)
+    and is_next(joint_scope(early), joint_scope(late))
+  claim joint_scope(early).is_sound() and joint_scope(late).is_sound()
+
+  prove are_consecutive(late)
+  steps_add_up(pieces, half)
+  steps_add_up(late, late.size)
+}
+
+proof fn ends_are_kept(scope: Scope, done: [Size], kept: [Size]) {
+  require scope.run().has_ends(done, scope.start.step, kept.size, scope.end.slot),
+    kept.is_prefix_of(done)
+  claim scope.run().has_ends(kept, scope.start.step, kept.size, scope.end.slot)
+}
+
+// A piece that has finished its jobs leaves nothing for the next: nothing happens between the two,
+// and the rules then have the state that the next one starts with.
+proof fn leaves_nothing(early: Scope, late: Scope, turns: [sharing.Turn]) {
+  spec (run, end, next) = (early.run(), early.end.slot, late.start.slot)
+
+  require early.is_sound(), is_next(early, late), run.has_finished(early.end.step, end)
+  require sharing.are_turns(turns, early, end),
+    sharing.have_ended(turns),
+    early.start.chain + turns.size == early.end.chain
+
+  claim identical(run.state_at(next), late.run().first)
+  claim sharing.are_turns(turns, early, next) and every slot in end..next { not run.serves(slot) }
+
+  sharing.rests_between_turns(turns, early, end, next)
+  unfold rules.next_request(run.steps, early.end.step, end)
+  unfold rules.next_request(run.steps, early.end.step, next)
+  rules.waits_through(run, end, next)
+  unfold late.run()
+}
+
+// Whether one run is the rest of another.
+spec fn is_rest_of(rest: Run, run: Run) -> Bool {
+  run.start <= rest.start
+    and identical(rest.uses, run.uses)
+    and identical(rest.blits, run.blits)
+    and identical(rest.steps, run.steps)
+    and identical(rest.first, run.state_at(rest.start))
+}
+
+proof fn runs_agree(rest: Run, run: Run, slot: Int) {
+  require is_rest_of(rest, run), slot >= rest.start
+  decreases slot - rest.start
+  claim identical(rest.state_at(slot), run.state_at(slot)) and rest.serves(slot) == run.serves(slot)
+
+  unfold rest.state_at(slot)
+  if slot > rest.start {
+    runs_agree(rest, run, slot - 1)
+    unfold run.state_at(slot)
+  }
+}
+
+spec fn agree(rest: Run, run: Run, end: Int) -> Bool {
+  is_rest_of(rest, run) and every slot in rest.start..end + 1 {
+    identical(rest.state_at(slot), run.state_at(slot)) and rest.serves(slot) == run.serves(slot)
+  }
+}
+
+proof fn marks_join(run: Run, rest: Run, words: [u64], middle: Int, end: Int) {
+  require agree(rest, run, end),
+    0 <= middle <= words.size,
+    middle * word_size == rest.start - run.start,
+    rest.start <= end
+  require run.has_marks(words[..middle], rest.start), rest.has_marks(words[middle..], end)
+  claim run.has_marks(words, end)
+
+  prove every offset: Int {
+    marks.has(words, offset) == (0 <= offset < end - run.start and run.serves(run.start + offset))
+  } by {
+    if offset < middle * word_size {
+      prove marks.has(words, offset) == marks.has(words[..middle], offset)
+    } else {
+      prove marks.has(words, offset) == marks.has(words[middle..], offset - middle * word_size)
+    }
+  }
+}
+
+proof fn ends_join(
+  run: Run,
+  rest: Run,
+  done: [Size],
+  first: Int,
+  middle: Int,
+  count: Int,
+  early_end: Int,
+  end: Int,
+) {
+  require agree(rest, run, end), 0 <= middle <= done.size, count >= 0, early_end <= end
+  require run.has_ends(done[..middle], first, middle, early_end),
+    rest.has_ends(done[middle..], first + middle, count, end)
+  claim run.has_ends(done, first, middle + count, end)
+
+  unfold rest.has_ends(done[middle..], first + middle, count, end)
+  prove every index in middle..middle + count { done[index] == done[middle..][index - middle] }
+}
+
+proof fn turns_join(early: Scope, late: Scope, turns: [sharing.Turn], later: [sharing.Turn]) {
+  spec (run, next, end) = (early.run(), late.start.slot, late.end.slot)
+  spec both = Scope { ..early, end: late.end }
+
+  require agree(late.run(), run, end), identical(early.jobs, late.jobs), next <= end
+  require sharing.are_turns(turns, early, next),
+    sharing.have_ended(turns),
+    early.start.chain + turns.size == late.start.chain
+  require sharing.are_turns(later, late, end)
+
+  claim sharing.are_turns(turns + later, both, end)
+
+  unfold sharing.are_turns(turns, early, next)
+  unfold sharing.are_turns(later, late, end)
+  prove identical(both.run(), run)
+  all = turns + later
+  prove every turn in turns { turn.end is some(stop) and stop <= next }
+  prove every slot in next..end { late.run().manner_in(slot) == run.manner_in(slot) }
+  prove every index, turn in later {
+    turn.is_of(late.jobs.chains[late.start.chain + index], run, end) and turn.start >= next
+  }
+
+  prove every index, turn in all {
+    turn.is_of(late.jobs.chains[early.start.chain + index], run, end)
+  } by {
+    cases index < turns.size
+  }
+
+  prove sharing.are_in_order(all)
+  prove every slot in run.start..end {
+    run.manner_in(slot) is none or sharing.is_in_turn(all, end, slot)
+  } by {
+    prove every index, turn in later { all[turns.size + index] == turn }
+    prove every index, turn in turns { all[index] == turn }
+    cases slot < next
+  }
+}
+
+proof fn shares_join(
+  early: Scope,
+  late: Scope,
+  first: Share,
+  second: Share,
+  joined: Share,
+  done: [Size],
+  words: [u64],
+) {
+  spec (steps, middle) =
+    (early.end.step - early.start.step, (late.start.slot - early.start.slot) / word_size)
+
+  require early.is_sound(), late.is_sound(), is_next(early, late), joined.joins(first, second)
+  require (late.start.slot - early.start.slot) % word_size == 0,
+    steps <= done.size,
+    middle <= words.size
+  require first.is_of(early, done[..steps], words[..middle]),
+    second.is_of(late, done[steps..], words[middle..])
+
+  claim joined.is_of(Scope { ..early, end: late.end }, done, words)
+
+  (run, rest, end) = (early.run(), late.run(), late.end.slot)
+  leaves_nothing(early, late, first.turns)
+  prove every slot in rest.start..end + 1 {
+    identical(rest.state_at(slot), run.state_at(slot)) and rest.serves(slot) == run.serves(slot)
+  } by {
+    runs_agree(rest, run, slot)
+  }
+
+  rules.marks_stay(run, words[..middle], early.end.slot, rest.start)
+  marks_join(run, rest, words, middle, end)
+  ends_join(run, rest, done, early.start.step, steps, second.steps_finished, early.end.slot, end)
+  turns_join(early, late, first.turns, second.turns)
+  prove identical(Scope { ..early, end: late.end }.run(), run)
+}

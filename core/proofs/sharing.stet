@@ -1,0 +1,131 @@
+part of sharing
+
+// Whether the copier wants every slot from `start` up to `end`.
+pub spec fn is_busy(run: Run, start: Int, end: Int) -> Bool {
+  every slot in start..end { run.manner_in(slot) is not none }
+}
+
+// Whether it's the chain's turn by the rules, as far as the slot `limit`.
+pub spec fn Turn.is_of(self, chain: Chain, run: Run, limit: Int) -> Bool {
+  end = @stop(limit)
+  run.start <= @start <= end <= limit
+    and is_busy(run, @start, end)
+    and run.copied_by(@start) == copied_before(run.blits, chain.first)
+    and run.copied_by(end) <= copied_before(run.blits, chain.end)
+    and (@end is none or run.copied_by(end) == copied_before(run.blits, chain.end))
+}
+
+pub spec fn Turn.stop(self, limit: Int) -> Int {
+  if @end is some(end) { end } else { limit }
+}
+
+pub spec fn have_ended(turns: [Turn]) -> Bool {
+  turns.is_empty() or turns[turns.size - 1].end is not none
+}
+
+pub spec fn are_in_order(turns: [Turn]) -> Bool {
+  every later in 0..turns.size {
+    every earlier in 0..later {
+      turns[earlier].end is some(end) and end <= turns[later].start
+    }
+  }
+}
+
+pub spec fn is_in_turn(turns: [Turn], limit: Int, slot: Int) -> Bool {
+  any turn in turns { turn.start <= slot < turn.stop(limit) }
+}
+
+// Whether these are all of the copier's turns in a scope, as far as the slot `limit`.
+pub spec fn are_turns(turns: [Turn], scope: Scope, limit: Int) -> Bool {
+  opaque
+
+  (run, all_chains, first) = (scope.run(), scope.jobs.chains, scope.start.chain)
+  first + turns.size <= scope.end.chain <= all_chains.size
+    and are_in_order(turns)
+    and (every index, turn in turns { turn.is_of(all_chains[first + index], run, limit) })
+    and (every slot in run.start..limit {
+      run.manner_in(slot) is none or is_in_turn(turns, limit, slot)
+    })
+    and if have_ended(turns) {
+      run.copied_by(limit) == copied_before(run.blits, blits_before(all_chains, first + turns.size))
+    }
+}
+
+pub spec fn Share.joins(self, earlier: Share, later: Share) -> Bool {
+  earlier.done_at is not none
+    and @turns == earlier.turns + later.turns
+    and @steps_finished == earlier.steps_finished + later.steps_finished
+    and @done_at == later.done_at
+}
+
+proof fn starts_afresh(scope: Scope) {
+  require scope.is_sound()
+  claim scope.run().rests(scope.start.step, scope.start.slot)
+    and are_turns([], scope, scope.start.slot)
+
+  unfold scope.run()
+  unfold scope.run().state_at(scope.start.slot)
+}
+
+pub proof fn rests_between_turns(turns: [Turn], scope: Scope, now: Int, start: Int) {
+  spec (run, next) = (scope.run(), scope.start.chain + turns.size)
+
+  require chains.are_chains_of(scope.jobs.chains, scope.jobs.blits, scope.jobs.blits.size)
+  require are_turns(turns, scope, now), have_ended(turns), run.start <= now <= start
+  require start == now
+    or if scope.jobs.chains.get(next) is some(chain) { start <= chain.not_before }
+
+  claim are_turns(turns, scope, start) and run.has_delay(now, start, 0)
+  claim run.copied_by(start) == copied_before(run.blits, blits_before(scope.jobs.chains, next))
+
+  unfold are_turns(turns, scope, now)
+  rules.copier_rests(run, blits_before(scope.jobs.chains, next), now, start)
+  prove every turn in turns { turn.end is not none }
+}
+
+proof fn one_more_turn(turns: [Turn], scope: Scope, turn: Turn) {
+  spec (next, limit) = (scope.start.chain + turns.size, scope.end.slot)
+
+  require are_turns(turns, scope, turn.start),
+    have_ended(turns),
+    next < scope.end.chain <= scope.jobs.chains.size
+  require turn.is_of(scope.jobs.chains[next], scope.run(), limit)
+
+  claim are_turns(turns + [turn], scope, turn.stop(limit))
+
+  unfold are_turns(turns, scope, turn.start)
+  prove every earlier in turns { earlier.end is some(end) and end <= turn.start }
+  prove every slot in scope.start.slot..turn.stop(limit) {
+    scope.run().manner_in(slot) is none or is_in_turn(turns + [turn], turn.stop(limit), slot)
+  } by {
+    prove (turns + [turn])[turns.size] == turn
+    cases slot < turn.start
+  }
+}
+
+// While the copier needs more free slots than have passed, each goes to it or to the processor.
+proof fn shares_free_slots(run: Run, chain: Chain, now: Int, end: Int, left: Int) {
+  require chain.is_of(run.blits), run.start <= now <= end, chain.not_before <= now
+  require 0 < left <= chain.accesses,
+    run.copied_by(now) + left == copied_before(run.blits, chain.end)
+  require end == now or count_of(run.uses, :free, end - 1) - count_of(run.uses, :free, now) < left
+  decreases end - now
+
+  spec (copied, served) =
+    (run.copied_by(end) - run.copied_by(now), run.served_by(end) - run.served_by(now))
+  claim copied >= 0 and served >= 0 and copied + served <= left
+  claim copied + served == count_of(run.uses, :free, end) - count_of(run.uses, :free, now)
+  claim is_busy(run, now, end)
+  claim match chain.manner {
+    :greedy => every slot in now..end { run.delay_in(slot) is none }
+    :polite(waits) => run.has_delay(now, end, waits)
+  }
+
+  if end > now {
+    shares_free_slots(run, chain, now, end - 1, left)
+    chains.has_its_manner(chain, run.blits, chain.first, run.copied_by(end - 1), end - 1)
+    rules.counts_one_slot(run, end - 1)
+    rules.one_slot(run, end - 1)
+    unfold run.delay_in(end - 1)
+  }
+}
