@@ -7,6 +7,7 @@ import ./core/chart
 import ./core/cost
 import ./core/mode
 import ./core/plan
+import ./core/promises
 import ./core/schedule
 import ./core/slots
 
@@ -42,7 +43,15 @@ pub type Job = plan.Job
 pub type Clash = plan.Clash
 
 // Decides which unit gets each slot, without touching any memory.
-pub fn deal(plan: Plan) -> Schedule fails Problem { schedule.deal(plan) }
+pub fn deal(plan: Plan) -> Schedule fails Problem {
+  claim if succeeds { promises.serves_each_slot_once(result.chart, plan) }
+  claim if succeeds { promises.keeps_reservations(result.chart, plan) }
+  claim if succeeds { promises.shares_by_the_rules(result.chart, plan) }
+
+  dealt = schedule.deal(plan)
+  proof promises.are_kept(dealt.chart, plan)
+  dealt
+}
 
 // Deals out the slots, and makes each read and write of `memory` in its slot.
 pub fn run(plan: Plan, take memory: List<u8>) -> Outcome fails Problem { machine.run(plan, memory) }

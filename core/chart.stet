@@ -1,9 +1,13 @@
 // Records which unit has each slot of a run. Slots are numbered from the start of the run.
+part proofs/chart
+
 import ./bits
 import ./marks { Marks }
 import ./plan { Blit }
 import ./reservations { Cursor, Reservations }
+import ./rules { Run, copied_before }
 import ./timeline { Timeline }
+import ./uses { Use, count_of }
 
 pub table Unit | symbol: Str {
   video        | "V"
@@ -22,12 +26,56 @@ pub type Chart {
   // has.
   copier: Timeline,
 }
+  claim @line_slots == @reserved.line_slots and @lines * @line_slots == @reserved.size
+  claim @processor.has_room(@reserved.size) and @copier.bounds.last() == @reserved.size
+
+  // The processor has no slot that's reserved for video or sound.
+  claim are_apart(@processor, @reserved)
+
+pub spec fn are_apart(processor: Marks, reserved: Reservations) -> Bool {
+  opaque
+
+  every slot: Int {
+    if marks.has(processor.words, slot) { reserved.uses.get(slot) == Use.free }
+  }
+}
+
+// Whether a unit's own record has a slot, whatever the others' say. The copier has what's left.
+pub spec fn Chart.gives(self, unit: Unit, slot: Int) -> Bool {
+  match unit {
+    :video => @reserved.uses.get(slot) == Use.video
+    :sound => @reserved.uses.get(slot) == Use.sound
+    :processor => marks.has(@processor.words, slot)
+    :copier => @is_spare(slot) and is_in_busy_period(@copier.bounds, slot)
+  }
+}
+
+// Whether it has the run's slots, and gives each to just the unit that the rules do.
+pub spec fn shows(chart: Chart, run: Run) -> Bool {
+  opaque
+
+  run.start == 0 and run.uses == chart.reserved.uses and every unit: Unit {
+    every slot in 0..chart.slots() { chart.gives(unit, slot) == (run.owner(slot) == unit) }
+  }
+}
+
+pub spec fn Chart.slots(self) -> Int { @reserved.size }
+
+// The number of slots before `end` that a unit has.
+pub spec fn Chart.count_before(self, unit: Unit, end: Int) -> Int {
+  if end <= 0 { 0 } else { @count_before(unit, end - 1) + Int(@gives(unit, end - 1)) }
+}
 
 internal fn Chart.new(
   take reserved: Reservations,
   take processor: Marks,
   take copier: Timeline,
 ) -> Chart {
+  proved require processor.has_room(reserved.size) and copier.bounds.last() == reserved.size
+  proved require are_apart(processor, reserved)
+  claim result.is_made_of(reserved, processor, copier) and result.slots() == reserved.size
+  claim result.line_slots == reserved.line_slots
+
   line_slots = reserved.line_slots
   Chart { line_slots, lines: reserved.size / line_slots, reserved, processor, copier }
 }
@@ -38,7 +86,10 @@ pub inline fn Chart.size(self) -> Size { @reserved.size }
 // Returns the unit that a slot served, or none if it was idle.
 pub inline fn Chart.owner(self, slot: Size) -> Unit? {
   require slot < @size()
+  claim every unit: Unit { (result == unit) == @gives(unit, slot) }
 
+  proof unfold are_apart(@processor, @reserved)
+  prove (@processor.mask_at(slot) & 1 == 1) == has_bit(@processor.mask_at(slot), 0)
   if @processor.mask_at(slot) & 1 == 1 { return :processor }
   match @reserved.use_of(slot) {
     :video => :video
@@ -53,7 +104,10 @@ pub fn Chart.total(self, unit: Unit) -> Size { @count(unit, 0, @size()) }
 // Returns how many slots a unit had, from `start` up to but not including `end`.
 pub fn Chart.count(self, unit: Unit, start: Size, end: Size) -> Size {
   require start <= end <= @size()
+  claim result == @count_before(unit, end) - @count_before(unit, start)
 
+  proof counts_of_units(self, start)
+  proof counts_of_units(self, end)
   match unit {
     :video => @reserved.count_before(:video, end) - @reserved.count_before(:video, start)
     :sound => @reserved.count_before(:sound, end) - @reserved.count_before(:sound, start)
@@ -71,6 +125,8 @@ pub fn Chart.line_text(self, line: Size) -> Text {
   (start, end) = (line * @line_slots, (line + 1) * @line_slots)
   var now = start
   while now < end {
+    invariant identical(cursor.reserved, @reserved) and cursor.slot <= now
+
     cursor.move_to(now)
     period = @copier.period_at(now)
     (free, mask_end) = cursor.mask_before(:free, min(@copier.end(period), end))
@@ -100,49 +156,97 @@ pub fn Chart.next_busy(self, start: Size) -> Size? {
 // Returns the unreserved slots from `start`, as a mask of those that the processor left and a mask
 // of those that it took, and where the masks end. That's after `start`, and no later than `end`.
 pub inline fn free_slots(chart: Chart, start: Size, end: Size) -> (u64, u64, Size) {
+  require start < end <= chart.size()
+  claim start < result.2 <= min(end, start + 64)
+  claim every bit in 0..64 {
+    has_bit(result.0, bit) == (start + bit < result.2 and chart.is_spare(start + bit))
+  }
+
+  claim every bit in 0..64 {
+    has_bit(result.1, bit) == (start + bit < result.2 and chart.gives(:processor, start + bit))
+  }
+
   var cursor = Cursor.new(chart.reserved)
   cursor.move_to(start)
   (free, mask_end) = cursor.mask_before(:free, end)
   processor = chart.processor.mask_at(start)
+  proof unfold are_apart(chart.processor, chart.reserved)
+  proof bits.slots_of_both(free, processor)
+  proof bits.slots_of_both(free, ~processor)
   (free & ~processor, free & processor, mask_end)
 }
 
-// Counts off the copier's slots from `start`, and adds when each blit ends to `ends`. The copier
-// mustn't rest between them. Returns false if the run ends first.
+// Counts off the copier's slots from `start`, and adds when each of the blits from `first` up to
+// `last` ends to `ends`, as far as the run goes. The copier mustn't rest between them.
 internal inline fn Chart.add_blit_ends(
   self,
   start: Size,
   blits: [Blit],
+  first: Size,
+  last: Size,
   edit ends: List<Size>,
-) -> Bool {
+) {
+  proved require start <= @slots() and first <= last <= blits.size
+  claim (old ends).is_prefix_of(ends) and ends.size <= old ends.size + last - first
+  claim @are_blit_ends(start, blits, first, ends[old ends.size..])
+  claim if ends.size < old ends.size + last - first {
+    next = first + ends.size - old ends.size
+    @spare_between(start, @slots()) < copied_before(blits, next + 1) - copied_before(blits, first)
+  }
+
   var cursor = Cursor.new(@reserved), mask_start = start, mask_end = start, slots: u64 = 0
   var now = start, needed = 0
-  for blit in blits {
-    accesses = blit.accesses() else panic("the blit's size was checked")
+  for index in first..last {
+    invariant identical(cursor.reserved, @reserved) and cursor.slot <= mask_start
+    invariant start <= mask_start and @are_spare(slots, mask_start, mask_end)
+    invariant (old ends).is_prefix_of(ends) and ends.size == old ends.size + index - first
+    invariant @are_blit_ends(start, blits, first, ends[old ends.size..])
+    invariant @is_end_of(start, copied_before(blits, index) - copied_before(blits, first), now)
+    invariant 0 <= needed == @spare_between(mask_start, now)
+
+    accesses = blits[index].accesses() else panic("the blit's size was checked")
 
     // This counts from the start of the mask.
     needed += accesses
     while needed > slots.count_ones() {
-      if mask_end == @size() { return false }
+      invariant identical(cursor.reserved, @reserved) and cursor.slot <= mask_start
+      invariant start <= mask_start and @are_spare(slots, mask_start, mask_end)
+      invariant 0 <= needed == @spare_between(mask_start, now) + accesses
+
+      proof spare_in_mask(self, slots, mask_start, mask_end, mask_end - mask_start)
+      if mask_end == @size() { return }
       needed -= slots.count_ones()
       mask_start = mask_end
       cursor.move_to(mask_start)
       (free, end) = cursor.mask_before(:free, @size())
-      (slots, mask_end) = (free & ~@processor.mask_at(mask_start), end)
+      processor = @processor.mask_at(mask_start)
+      proof bits.slots_of_both(free, processor)
+      proof bits.slots_of_both(free, ~processor)
+      (slots, mask_end) = (free & ~processor, end)
     }
 
-    if accesses > 0 { now = mask_start + bits.position_of(slots, needed - 1) + 1 }
+    if accesses > 0 {
+      offset = bits.position_of(slots, needed - 1)
+      proof spare_in_mask(self, slots, mask_start, mask_end, offset)
+      now = mask_start + offset + 1
+    }
+
     ends.push(now)
   }
-
-  true
 }
 
 inline fn Chart.count_copier(self, start: Size, end: Size) -> Size {
+  proved require start <= end <= @reserved.size
+  claim result == @count_before(:copier, end) - @count_before(:copier, start)
+
   var count = 0, now = start
   while now < end {
+    invariant start <= now <= end
+      and count == @count_before(:copier, now) - @count_before(:copier, start)
+
     period = @copier.period_at(now)
     until = min(@copier.end(period), end)
+    proof counts_in_period(self, period, now, until)
     if is_busy(period) {
       free = @reserved.count_before(:free, until) - @reserved.count_before(:free, now)
       count += free - @processor.count(now, until)
@@ -152,13 +256,6 @@ inline fn Chart.count_copier(self, start: Size, end: Size) -> Size {
   }
 
   count
-}
-
-// Whether no slot serves two units. The copier only has what the others leave, so it can't share.
-internal spec fn Chart.serves_each_slot_once(self) -> Bool {
-  @reserved.are_distinct() and every slot in 0..@size() {
-    @processor.mask_at(slot) & 1 == 0 or @reserved.use_of(slot) is :free
-  }
 }
 
 inline fn draw(edit letters: [u8], unit: Unit, slots: u64) {

@@ -50,7 +50,13 @@ pub fn whole(reserved: Reservations, script: Script, chains: [Chain], blits: [Bl
   Piece { start: 0, end: reserved.size, steps: script.excerpt(0, script.size()), chains, scope }
 }
 
-pub fn record(reserved: Reservations, script: Script, chains: [Chain], blits: [Blit]) -> Record {
+// Proofs can only follow the parallel recursion below through callers that are inline.
+pub inline fn record(
+  reserved: Reservations,
+  script: Script,
+  chains: [Chain],
+  blits: [Blit],
+) -> Record {
   proved require are_chains_of(chains, blits, blits.size)
   claim result.is_of(scope_of(reserved, script, chains, blits))
 
@@ -123,7 +129,7 @@ fn cut(run: Piece, script: Script, piece_steps: Size) -> List<Piece> {
   pieces
 }
 
-// Returns none if a cut was wrong. The proof of `record` needs this to be inline.
+// Returns none if a cut was wrong.
 inline fn record_in(reserved: Reservations, pieces: [Piece]) -> Record? {
   proved require are_consecutive(pieces) and identical(joint_scope(pieces).jobs.uses, reserved.uses)
   claim if result is some(record) { record.is_of(joint_scope(pieces)) }

@@ -223,11 +223,6 @@ pub inline fn Reservations.find(self, use: Use, start: Size, skipped: Size) -> S
   line_start + position
 }
 
-// Whether video and sound share no slot.
-pub spec fn Reservations.are_distinct(self) -> Bool {
-  every word in @words { word.masks.video & word.masks.sound == 0 }
-}
-
 inline fn Reservations.count_before_stretch(self, use: Use, period: Size) -> Size {
   claim result == count_of(@uses, use, @timeline.bounds[period])
 
@@ -266,7 +261,7 @@ pub inline fn Cursor.new(reserved: read Reservations) -> Cursor {
 }
 
 pub inline fn Cursor.move_to(edit self, slot: Size) {
-  require @slot <= slot < @reserved.size
+  proved require @slot <= slot < @reserved.size
   claim identical(@reserved, old @reserved) and @slot == slot < @stretch_end
 
   (@slot, @position) = (slot, @position_of(slot))
@@ -294,7 +289,7 @@ pub inline fn Cursor.position_of(self, slot: Size) -> Size {
 // Returns the slots with this use among the next 64 that are in this stretch and before `end`, and
 // where that mask ends.
 pub inline fn Cursor.mask_before(self, use: Use, end: Size) -> (u64, Size) {
-  require @slot < @stretch_end
+  proved require @slot < @stretch_end
   claim result.1 == min(@slot + word_size, min(@stretch_end, end))
   claim every bit in 0..64 {
     has_bit(result.0, bit) == (@slot + bit < result.1 and @reserved.uses[@slot + bit] == use)
@@ -314,7 +309,7 @@ pub inline fn Cursor.mask_before(self, use: Use, end: Size) -> (u64, Size) {
 
 // Returns the mask of the 64 slots from a position in a line, as if this stretch never ended.
 pub inline fn Cursor.mask_at(self, use: Use, position: Size) -> u64 {
-  require @slot < @stretch_end, position < @reserved.line_slots
+  proved require @slot < @stretch_end, position < @reserved.line_slots
   claim every bit in 0..64 {
     has_bit(result, bit)
       == (@reserved.line_of(@pattern).get((position + bit) % @reserved.line_slots) == use)
@@ -332,7 +327,7 @@ pub inline fn Cursor.mask_at(self, use: Use, position: Size) -> u64 {
 // Returns the free slot that has `skipped` others between `start` and itself, and may move to
 // `start`. The slot is often within one mask, which saves a search.
 pub inline fn Cursor.find_free(edit self, start: Size, skipped: Size) -> Size? {
-  require @slot <= start
+  proved require @slot <= start
   claim identical(@reserved, old @reserved) and @slot <= start
   claim if start <= @reserved.size { is_found(@reserved.uses, :free, start, skipped, result) }
 

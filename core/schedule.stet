@@ -1,15 +1,15 @@
 // Deals out a run's slots. Who gets a slot never depends on what's in memory, so this needs none.
 part proofs/schedule
 
-import ./chains { Chain }
-import ./chart { Chart }
+import ./chains { Chain, blits_before }
+import ./chart { Chart, is_in_busy_period, shows }
 import ./fetch { Fetch }
 import ./pieces { Record }
 import ./plan { Blit, Job, Plan, Problem }
 import ./reservations { Reservations }
-import ./rules { Run }
+import ./rules { Run, copied_before, served_before }
 import ./script { Script }
-import ./sharing { Turn }
+import ./sharing { Scope, Turn }
 import ./slots
 import ./threads
 import ./timeline { Timeline }
@@ -27,6 +27,19 @@ pub data Schedule {
   processor_waits: Size,
 }
 
+// Whether the chart is the one that the rules give, and each job that's done had just made its last
+// access by then.
+pub spec fn follows(dealt: Schedule, run: Run) -> Bool {
+  (end, steps, blits) = (run.uses.size, dealt.steps_done.size, dealt.blits_done.size)
+  shows(dealt.chart, run)
+    and dealt.chart.slots() == end
+    and steps <= run.steps.size
+    and run.has_ends(dealt.steps_done, 0, steps, end)
+    and served_before(run.steps, steps) <= run.served_by(end) <= served_before(run.steps, steps + 1)
+    and are_blit_ends(run, 0, dealt.blits_done)
+    and run.copied_by(end) <= copied_before(run.blits, blits + 1)
+}
+
 // What's left of a schedule without its details. `done_at` is when the last blit and the last step
 // were both done, or none if the run ended first.
 pub data Totals { video_slots: Size, free_slots: Size, processor_waits: Size, done_at: Size? }
@@ -36,7 +49,8 @@ pub data Setup { fetches: List<Fetch>, reserved: Reservations, chains: List<Chai
 
 pub fn set_up(plan: Plan) -> Setup fails Problem {
   claim if succeeds {
-    result.reserved.uses == Run.of(plan).uses and result.reserved.line_slots == plan.line_slots
+    identical(result.reserved.uses, Run.of(plan).uses)
+      and result.reserved.line_slots == plan.line_slots
   }
 
   claim if succeeds {
@@ -83,7 +97,13 @@ pub fn totals(plan: Plan, script: Script) -> Totals fails Problem {
 }
 
 pub fn deal(plan: Plan) -> Schedule fails Problem {
-  tested claim if succeeds { result.chart.serves_each_slot_once() }
+  claim if succeeds {
+    follows(result, Run.of(plan)) and result.chart.line_slots == plan.line_slots
+  }
+
+  claim if succeeds {
+    every line in 0..plan.lines { plan.reserves_once(line) }
+  }
 
   complete(set_up(plan), plan.copier, Script.of(plan.processor))
 }
@@ -91,54 +111,136 @@ pub fn deal(plan: Plan) -> Schedule fails Problem {
 // Deals the run that was set up.
 pub fn complete(setup: Setup, blits: [Blit], script: Script) -> Schedule {
   proved require chains.are_chains_of(setup.chains, blits, blits.size)
+  claim follows(result, Run.whole(setup.reserved.uses, blits, script.steps))
+  claim result.chart.line_slots == setup.reserved.line_slots
 
+  spec scope = pieces.scope_of(setup.reserved, script, setup.chains, blits)
+  spec run = scope.run()
+  prove identical(run, Run.whole(setup.reserved.uses, blits, script.steps))
   Record { share, steps_done, processor } =
     pieces.record(setup.reserved, script, setup.chains, blits)
   turns = share.turns
-  chart = Chart.new(setup.reserved, processor, busy_periods(turns, setup.reserved.size))
-  batches = threads.filled_by(blits.size, turns.size.ceil_div(turns_in_batch), k => {
-    blit_ends(
-      chart,
-      blits,
-      setup.chains[k * turns_in_batch..],
-      turns.chunk_up_to(k, turns_in_batch),
-    )
-  })
-
-  Schedule {
-    chart,
-    blits_done: batches.flatten(),
-    steps_done,
-    processor_waits: share.processor_waits,
-  }
+  proof turns_of_whole_run(turns, scope)
+  copier = busy_periods(turns, setup.reserved.size)
+  spec parts = (processor, copier)
+  proof chart.marks_are_free(run, setup.reserved, processor)
+  dealt = Chart.new(setup.reserved, processor, copier)
+  proof chart.parts_show_run(dealt, run, setup.reserved, parts.0, parts.1)
+  blits_done = blit_ends(dealt, blits, setup.chains, turns, proof_only(run))
+  proof rules.blits_go_in_order(blits, blits_done.size, blits_done.size + 1)
+  Schedule { chart: dealt, blits_done, steps_done, processor_waits: share.processor_waits }
 }
 
 // Returns a timeline whose odd periods are the ones in which the copier is busy.
 fn busy_periods(turns: [Turn], run_end: Size) -> Timeline {
-  var bounds: List<Size> = [0]
-  for turn in turns {
-    end = turn.end else run_end
-    if end == turn.start { continue }
-    if bounds.size > 1 and bounds.last() == turn.start {
-      bounds.pop()
-    } else {
-      bounds.push(turn.start)
-    }
-
-    bounds.push(end)
+  proved require sharing.are_in_order(turns)
+    and every turn in turns { turn.start <= turn.stop(run_end) <= run_end }
+  claim result.bounds.last() == run_end
+  claim every slot in 0..run_end {
+    is_in_busy_period(result.bounds, slot) == sharing.is_in_turn(turns, run_end, slot)
   }
 
+  var bounds: List<Size> = [0]
+  for index, turn in turns {
+    invariant are_busy_periods(bounds, turns[..index], run_end)
+    invariant every later in turns[index..] { bounds[bounds.size - 1] <= later.start }
+
+    end = turn.end else run_end
+    proof one_more_period(bounds, turns[..index], turn, run_end)
+    prove turns[..index] + [turn] == turns[..index + 1]
+    if end == turn.start { continue }
+    if bounds.size > 1 and bounds.last() == turn.start {
+      bounds[bounds.size - 1] = end
+    } else {
+      bounds.push(turn.start)
+      bounds.push(end)
+    }
+  }
+
+  proof last_period_is_idle(bounds, run_end)
   bounds.push(run_end)
   Timeline.new(bounds)
 }
 
-// Returns when each blit of these turns finished. A chain's last one did so at the end of its turn.
-fn blit_ends(chart: Chart, blits: [Blit], all_chains: [Chain], turns: [Turn]) -> List<Size> {
+// Returns when each blit finished, if that was within the run.
+fn blit_ends(
+  dealt: Chart,
+  blits: [Blit],
+  all_chains: [Chain],
+  turns: [Turn],
+  run: ProofOnly<Run>,
+) -> List<Size> {
+  proved require are_dealt(dealt, run, blits, all_chains, turns)
+  claim are_ends_of_turns(run, all_chains, turns, 0, turns.size, result)
+
+  batches = threads.filled_by(blits.size, turns.size.ceil_div(turns_in_batch), k => {
+    start = k * turns_in_batch
+    batch_ends(dealt, blits, all_chains, turns, start, min(start + turns_in_batch, turns.size), run)
+  })
+
   var ends = List<Size>()
-  for index, turn in turns {
-    chain = all_chains[index]
-    if not chart.add_blit_ends(turn.start, blits[chain.first..chain.end - 1], edit ends) { break }
+  ends.reserve_exact(blits.size)
+  for k, batch in batches {
+    invariant are_ends_of_turns(
+      run,
+      all_chains,
+      turns,
+      0,
+      min(k * turns_in_batch, turns.size),
+      ends,
+    )
+
+    spec start = k * turns_in_batch
+    proof batches_join(
+      run,
+      all_chains,
+      turns,
+      0,
+      start,
+      min(start + turns_in_batch, turns.size),
+      ends,
+      batch,
+    )
+    ends.extend(batch)
+  }
+
+  ends
+}
+
+// Returns when each blit of some turns finished. A chain's last one did so at the end of its turn.
+fn batch_ends(
+  dealt: Chart,
+  blits: [Blit],
+  all_chains: [Chain],
+  turns: [Turn],
+  first: Size,
+  last: Size,
+  run: ProofOnly<Run>,
+) -> List<Size> {
+  proved require are_dealt(dealt, run, blits, all_chains, turns) and first < last <= turns.size
+  claim are_ends_of_turns(run, all_chains, turns, first, last, result)
+
+  var ends = List<Size>()
+  for index in first..last {
+    invariant are_ends_of_turns(run, all_chains, turns, first, index, ends)
+
+    (turn, chain) = (turns[index], all_chains[index])
+    spec earlier = ends
+    dealt.add_blit_ends(turn.start, blits, chain.first, chain.end - 1, edit ends)
+    proof ends_in_turn(dealt, run, chain, turn, ends[earlier.size..])
     if turn.end is some(end) { ends.push(end) }
+    prove are_ends_of_turns(run, all_chains, turns, index, index + 1, ends[earlier.size..])
+    proof batches_join(
+      run,
+      all_chains,
+      turns,
+      first,
+      index,
+      index + 1,
+      earlier,
+      ends[earlier.size..],
+    )
+    prove earlier + ends[earlier.size..] == ends
   }
 
   ends
