@@ -50,7 +50,8 @@ pub fn whole(reserved: Reservations, script: Script, chains: [Chain], blits: [Bl
   Piece { start: 0, end: reserved.size, steps: script.excerpt(0, script.size()), chains, scope }
 }
 
-// Proofs can only follow the parallel recursion below through callers that are inline.
+// The prover can't look into a short function that leads to the parallel recursion below, unless
+// it's inline. That's why this is, as are `record_in` and `schedule.deal`.
 pub inline fn record(
   reserved: Reservations,
   script: Script,

@@ -96,7 +96,7 @@ pub fn totals(plan: Plan, script: Script) -> Totals fails Problem {
   }
 }
 
-pub fn deal(plan: Plan) -> Schedule fails Problem {
+pub inline fn deal(plan: Plan) -> Schedule fails Problem {
   claim if succeeds {
     follows(result, Run.of(plan)) and result.chart.line_slots == plan.line_slots
   }
