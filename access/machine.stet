@@ -8,6 +8,7 @@ import ../core/schedule { Schedule }
 import ../core/threads
 import ./copier { Copier }
 import ./footprint { Footprint }
+import ./moves
 import ./program { Program }
 import ./streams { Streams }
 import ./survey
