@@ -86,3 +86,11 @@ proof fn within_rows(block: Block, byte: Int, first_row: Int, last_row: Int) {
   prove block.address_of(byte)
     == block.place.address + byte / block.width * stride + byte % block.width
 }
+
+pub proof fn address_in_row(block: Block, row: Int, column: Int) {
+  require row >= 0, 0 <= column < block.width
+  claim block.address_of(row * block.width + column)
+    == block.place.address + row * (block.width + block.place.gap) + column
+
+  prove (row * block.width + column) / block.width == row
+}

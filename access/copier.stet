@@ -1,6 +1,10 @@
 // Carries out the copier's reads and writes.
+part proofs/copier
+
 import ../core/plan { Blit }
+import ../core/rules { slots_of }
 import ./block { Block, Span }
+import ./moves { Contents, Move, blit_move, byte_in, put }
 
 // What the copier's next few accesses will touch.
 pub data Reach { reads: Span = Span {}, writes: Span = Span {} }
@@ -20,18 +24,41 @@ pub type Copier {
   column: Size = 0,
 
   // A byte that has been read, and will be written in the copier's next slot.
-  held: u8? = none,
+  pub readonly held: u8? = none,
 }
+  claim @column < max(@blit.width, 1) and (@held is none or @blit.from is :memory(_))
 
-pub inline fn Copier.new(blit: read Blit) -> Copier { Copier { blit } }
+pub inline fn Copier.new(blit: read Blit) -> Copier {
+  claim identical(result.blit, blit) and result.made() == 0 and result.held is none
+
+  Copier { blit }
+}
 
 // The number of accesses that it has made.
 pub spec fn Copier.made(self) -> Int {
   (@row * @blit.width + @column) * @blit.slots_per_byte() + Int(@held is not none)
 }
 
+// Whether a copier and the memory are as `count` more of its accesses would leave them, if those
+// were made one at a time.
+pub spec fn has_made(
+  copier: Copier,
+  memory: [u8],
+  earlier: Copier,
+  earlier_memory: [u8],
+  count: Int,
+) -> Bool {
+  before = Contents { memory: earlier_memory, held: earlier.held }
+  identical(copier.blit, earlier.blit)
+    and copier.made() == earlier.made() + count
+    and Contents { memory, held: copier.held }
+      == before.after_all(moves_of(copier.blit), earlier.made(), copier.made())
+}
+
 // Returns the number of accesses that the blit still has to make.
 pub inline fn Copier.left(self) -> Size {
+  claim result == slots_of(@blit) - @made()
+
   (@blit.rows * @blit.width - @bytes_written()) * @blit.slots_per_byte() - Int(@held is not none)
 }
 
@@ -55,12 +82,22 @@ pub inline fn Copier.reach(self, count: Size) -> Reach {
 
 // Returns the address that the next access writes, or none if it's a read.
 pub inline fn Copier.next_write(self) -> Int? {
+  spec move = blit_move(@blit, @made())
+  claim if @made() < slots_of(@blit) {
+    result == if move.writes() { some(move.address()) } else { none }
+  }
+
+  proof if @blit.width > 0 { block.address_in_row(@target(), @row, @column) }
   if @blit.from is :memory(_) and @held is none { return none }
   @target().row_start(@row) + @column
 }
 
 // Makes the next access.
 pub inline fn Copier.step(edit self, edit memory: [u8]) {
+  require @left() > 0
+  claim has_made(self, memory, old self, old memory, 1)
+
+  proof next_move(self, memory)
   byte = match @blit.from {
     :fill(value) => value
     :memory(place) => @held.take() else {
@@ -76,38 +113,78 @@ pub inline fn Copier.step(edit self, edit memory: [u8]) {
 
 // Makes the next `count` accesses, with no other unit's in between.
 pub inline fn Copier.advance(edit self, edit memory: [u8], count: Size) {
+  require count <= @left()
+  claim has_made(self, memory, old self, old memory, count)
+
+  proof makes_none(self, memory)
   if count == 0 { return }
   left = count - Int(@held is not none)
   if @held is not none { @step(edit memory) }
-  if @blit.from is :fill(_) {
-    @move_bytes(edit memory, left)
-  } else {
-    @move_bytes(edit memory, left / 2)
-    if left % 2 == 1 { @step(edit memory) }
+  spec (first, first_memory) = (self, memory)
+  @move_bytes(edit memory, if @blit.from is :fill(_) { left } else { left / 2 })
+  proof made_in_turn(old self, old memory, first, first_memory, self, memory)
+  spec (second, second_memory) = (self, memory)
+  if @blit.from is :memory(_) and left % 2 == 1 {
+    @step(edit memory)
+    proof made_in_turn(old self, old memory, second, second_memory, self, memory)
   }
 }
 
 // Moves the rest of a row, then whole rows, and then the start of a row.
 inline fn Copier.move_bytes(edit self, edit memory: [u8], count: Size) {
+  proved require @held is none and @made() + count * @blit.slots_per_byte() <= slots_of(@blit)
+  claim has_made(self, memory, old self, old memory, count * @blit.slots_per_byte())
+    and @held is none
+
+  spec start = @row * @blit.width + @column
   width = @blit.width
   var left = count
   while left > 0 {
+    invariant identical(@blit, old @blit) and @held is none and @column < max(width, 1)
+    invariant 0 <= left <= count and @row * width + @column == start + count - left
+    invariant memory == moved(@blit, old memory, start, start + count - left)
+
     size = min(left, width - @column)
     rows = if size == width { left / width } else { 1 }
     @move_rows(edit memory, size, rows)
+    proof moved_in_turn(
+      @blit,
+      old memory,
+      start,
+      start + count - left,
+      start + count - left + size * rows,
+    )
     left -= size * rows
     @column += size
     if @column == width { (@row, @column) = (@row + rows, 0) }
   }
+
+  proof moved_by_accesses(@blit, old memory, start, start + count)
 }
 
 // Moves `size` bytes of each of some rows, from the current row and column.
 inline fn Copier.move_rows(self, edit memory: [u8], size: Size, rows: Size) {
+  spec start = @row * @blit.width + @column
+  proved require size > 0 and @column + size <= @blit.width and (rows == 1 or size == @blit.width)
+  claim memory == moved(@blit, old memory, start, start + size * rows)
+
   target = @target()
   to = target.row_start(@row) + @column
+  spec sweep = sweep_of(@blit, @row, @column, size)
+  proof rows_are_moved(@blit, memory, @row, @column, size, rows)
   match @blit.from {
-    :fill(value) if target.stride() == size => memory[to..to + rows * size].fill(value)
-    :fill(value) => for row in 0..rows { memory[to + row * target.stride()..][..size].fill(value) }
+    :fill(value) if target.stride() == size => {
+      memory[to..to + rows * size].fill(value)
+      proof rows_are_one_run(sweep, old memory, rows)
+      proof run_at_once(old memory, value, 0, to, rows * size)
+    }
+    :fill(value) => for row in 0..rows {
+      invariant memory == sweep.after(old memory, row)
+
+      spec earlier = memory
+      memory[to + row * target.stride()..][..size].fill(value)
+      proof run_at_once(earlier, value, 0, to + row * target.stride(), size)
+    }
     :memory(place) => {
       source = Block { place, width: @blit.width }
       from = source.row_start(@row) + @column
@@ -140,18 +217,41 @@ simd fn copy_rows(
   size: Size,
   rows: Size,
 ) {
-  var from: Int = first_from, to: Int = first_to
-  for _ in 0..rows {
-    if size < 8 or from < to < from + size {
-      for offset in 0..size { memory[to + offset] = memory[from + offset] }
-    } else if size <= 16 {
-      (head, tail) = (memory.load_le64(from), memory.load_le64(from + size - 8))
-      memory.store_le64(to, head)
-      memory.store_le64(to + size - 8, tail)
-    } else {
-      memory.copy_items(from, to, size)
-    }
+  spec sweep = Sweep { fill: none, from: first_from, from_stride, to: first_to, to_stride, size }
+  claim memory == sweep.after(old memory, rows)
 
+  var from: Int = first_from, to: Int = first_to
+  for row in 0..rows {
+    invariant memory == sweep.after(old memory, row)
+    invariant from == first_from + row * from_stride and to == first_to + row * to_stride
+
+    copy_row(edit memory, from, to, size)
     (from, to) = (from + from_stride, to + to_stride)
   }
+}
+
+inline fn copy_row(edit memory: [u8], from: Int, to: Int, size: Size) {
+  claim memory == after_run(old memory, none, from, to, size)
+
+  if size < 8 or from < to < from + size {
+    for offset in 0..size {
+      invariant memory == after_run(old memory, none, from, to, offset)
+
+      memory[to + offset] = memory[from + offset]
+    }
+
+    return
+  }
+
+  if size <= 16 {
+    (head, tail) = (memory.load_le64(from), memory.load_le64(from + size - 8))
+    memory.store_le64(to, head)
+    prove memory[to..to + 8] == (old memory)[from..from + 8]
+    memory.store_le64(to + size - 8, tail)
+    prove memory[to + size - 8..to + size] == (old memory)[from + size - 8..from + size]
+  } else {
+    memory.copy_items(from, to, size)
+  }
+
+  proof run_at_once(old memory, none, from, to, size)
 }
