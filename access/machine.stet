@@ -4,6 +4,7 @@ import parallel
 import ../core/bits
 import ../core/chart { free_slots }
 import ../core/plan { Blit, Place, Plan }
+import ../core/rules
 import ../core/schedule { Schedule }
 import ../core/threads
 import ./copier { Copier }
@@ -71,9 +72,21 @@ pub fn run(plan: Plan, take memory: List<u8>) -> Outcome {
     dealt,
     blits: plan.copier,
     memory,
-    streams: Streams.new(fetches, plan.line_slots, undisturbed, span => {
-      devices.conflicts(:reading, span) or steps.footprint.conflicts(:reading, span)
-    }),
+    streams: Streams.new(
+      fetches,
+      plan.line_slots,
+      undisturbed,
+      devices,
+      steps.footprint,
+      proof_only(
+        streams.Source {
+          fetches,
+          line_slots: plan.line_slots,
+          lines: plan.lines,
+          history: moves.History.of(rules.Run.of(plan), memory),
+        }
+      ),
+    ),
     program: Program.new(plan.processor, min(steps.bytes_read, dealt.chart.size())),
     copier: Copier.new(plan.copier.first() else no_blit),
   }
@@ -86,7 +99,7 @@ pub fn run(plan: Plan, take memory: List<u8>) -> Outcome {
     machine.perform(devices)
   }
 
-  var video = (take machine.streams).finish(machine.memory)
+  var video = (take machine.streams).finish(machine.memory, dealt.chart.size())
   sound = video.split_off(plan.video.size)
   processor = (take machine.program).into_stream()
   Outcome { memory: take machine.memory, video, sound, processor, schedule: dealt }

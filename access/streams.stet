@@ -1,8 +1,12 @@
 // Carries out the reads of video and sound. These change nothing, so each can be put off until just
 // before something writes its byte.
-import ../core/fetch { Fetch }
+part proofs/streams
+
+import ../core/fetch { Fetch, reads_in_run }
 import ../core/plan { LineSlots, Place }
 import ./block { Block, Span }
+import ./footprint { Footprint }
+import ./moves { History, Stint, byte_in }
 
 // A stream whose memory may be written during the run. Its first `settled` bytes are final.
 type Watched {
@@ -21,14 +25,93 @@ pub type Streams {
   // The last one in `waiting` is the next to start.
   waiting: List<Watched>,
   active: List<Watched> = [],
+  pub readonly source: ProofOnly<Source>,
+}
+
+// A run's fetches, and what its memory holds in each slot.
+pub spec data Source { fetches: [Fetch], line_slots: LineSlots, lines: Size, history: History }
+
+// What a fetch should get for one of its bytes, which is what's there in that byte's slot.
+pub spec fn Source.byte_of(self, fetch: Fetch, byte: Int) -> u8 {
+  @history.byte_at(fetch.slot_of(byte, @line_slots), address_of(fetch, byte))
+}
+
+pub spec fn address_of(fetch: Fetch, byte: Int) -> Int {
+  Block { place: Place { address: fetch.address, gap: fetch.gap }, width: fetch.width }.address_of(
+    byte
+  )
+}
+
+pub spec fn Source.has_streams(self, streams: [List<u8>]) -> Bool {
+  streams.size == @fetches.size and every index, fetch in @fetches {
+    streams[index].size == fetch.length(@lines)
+      and every byte, value in streams[index] { value == @byte_of(fetch, byte) }
+  }
+}
+
+// Whether this memory has what the fetches would find in the slot `now`.
+pub spec fn Source.is_like(self, memory: [u8], now: Int) -> Bool {
+  opaque
+
+  every fetch in @fetches {
+    every byte in 0..fetch.length(@lines) {
+      byte_in(memory, address_of(fetch, byte)) == @history.byte_at(now, address_of(fetch, byte))
+    }
+  }
+}
+
+pub spec fn is_undisturbed(bytes: [u8], fetch: Fetch, lines: Int, memory: [u8]) -> Bool {
+  bytes.size == fetch.length(lines)
+    and every byte, value in bytes { value == byte_in(memory, address_of(fetch, byte)) }
+}
+
+// Whether each byte is right, or is still to be read. If that's overdue by the slot `now`, it
+// hasn't changed since its own slot.
+pub spec fn Streams.is_at(self, now: Int) -> Bool {
+  opaque
+
+  @line_slots == @source.line_slots
+    and 0 <= now <= @source.lines * @line_slots
+    and (every fetch in @source.fetches { fetch.fits(@line_slots) })
+    and (every stream in @active { stream.is_at(@source, now) and stream.start <= now })
+    and (every stream in @waiting { stream.is_at(@source, now) })
+    and are_in_order(@waiting)
+    and are_owed(@bytes, @source, @active, @waiting)
+}
+
+pub spec fn Streams.starts_none_before(self, end: Int) -> Bool {
+  every stream in @waiting { stream.start >= end }
+}
+
+// Whether none of the reads before the slot `end` that are still to be made is in the span.
+pub spec fn Streams.avoids(self, span: Span, end: Int) -> Bool {
+  every stream in @active { stream.avoids(span, end, @line_slots) }
+}
+
+// Whether these are the same streams, and have settled at least as much.
+pub spec fn Streams.follows(self, earlier: Streams) -> Bool {
+  identical(@source, earlier.source)
+    and @line_slots == earlier.line_slots
+    and identical(@waiting, earlier.waiting)
+    and @active.size == earlier.active.size
+    and every at, stream in @active { stream.follows(earlier.active[at]) }
 }
 
 // Returns what a band or a sample would fetch if nothing wrote to the memory.
 pub fn undisturbed(fetch: Fetch, lines: Size, memory: [u8]) -> List<u8> {
-  size = min(i128(max(lines - fetch.first_line, 0)) * fetch.width, fetch.size)
+  claim is_undisturbed(result, fetch, lines, memory)
+
+  size = Size(min(i128(max(lines - fetch.first_line, 0)) * fetch.width, fetch.size))
   var bytes = List<u8>()
-  bytes.reserve_exact(Size(size))
-  each_run(fetch, 0, Size(size), (_, span) => bytes.extend(memory[span.start..span.end]))
+  bytes.reserve_exact(size)
+  while bytes.size < size {
+    invariant bytes.size <= size
+      and every byte, value in bytes { value == byte_in(memory, address_of(fetch, byte)) }
+
+    span = run_from(fetch, bytes.size, size)
+    bytes.extend(memory[span.start..span.end])
+  }
+
   bytes
 }
 
@@ -37,36 +120,76 @@ pub fn Streams.new(
   fetches: [Fetch],
   line_slots: LineSlots,
   take bytes: List<List<u8>>,
-  may_be_written: fn(Span) -> Bool,
+  devices: Footprint,
+  steps: Footprint,
+  source: ProofOnly<Source>,
 ) -> Streams {
+  proved require identical(source.fetches, fetches)
+    and source.line_slots == line_slots
+    and bytes.size == fetches.size
+  proved require every index, fetch in fetches {
+    fetch.fits(line_slots)
+      and is_undisturbed(bytes[index], fetch, source.lines, source.history.memory)
+  }
+
+  proved require every address: Int {
+    devices.has(:writing, address) or steps.has(:writing, address) or source.never_writes(address)
+  }
+
+  claim identical(result.source, source) and result.is_at(0)
+
   var waiting = List<Watched>()
   for index, fetch in fetches {
+    invariant every stream in waiting { stream.is_at(source, 0) }
+    invariant every at in 0..index { is_owed(bytes[at], source, at, [], waiting) }
+
     size = bytes[index].size
     span = block_of(fetch).span_of_bytes(0, size)
-    if size > 0 and may_be_written(span) {
-      waiting.push(Watched { index, fetch, size, start: fetch.first_line * line_slots, span })
+    proof reads_in_run(fetch, line_slots, source.lines)
+    if size > 0 and (devices.conflicts(:reading, span) or steps.conflicts(:reading, span)) {
+      stream = Watched { index, fetch, size, start: fetch.first_line * line_slots, span }
+      proof one_more_is_owed(bytes, source, waiting, stream)
+      waiting.push(stream)
+    } else {
+      proof stays_undisturbed(bytes[index], source, index, waiting)
     }
   }
 
   waiting.sort_by_int(stream => -stream.start)
-  Streams { line_slots, bytes, waiting }
+  Streams { line_slots, bytes, waiting, source }
 }
 
 // Starts the streams that are due by `now`, and returns when the next one is.
 pub inline fn Streams.start_due(edit self, memory: [u8], now: Size) -> Size? {
+  proved require @is_at(now) and @source.is_like(memory, now)
+  claim @is_at(now) and identical(@source, old @source)
+  claim if result is some(start) { start > now and @starts_none_before(start) }
+  claim if result is none {
+    every end: Size { @starts_none_before(end) }
+  }
+
   if (try @waiting.last()).start <= now { @replace_active(memory, now) }
+  proof unfold @is_at(now)
   @waiting.last()?.start
 }
 
 // Gets ready for writes to `span` in the slots from `now` up to `end`, in which no stream starts.
 // Returns false if a stream may read one of those bytes in that time, so that the order matters.
 pub inline fn Streams.make_way(edit self, memory: [u8], span: Span, now: Size, end: Size) -> Bool {
-  for edit stream in @active {
-    if not stream.span.overlaps(span) { continue }
-    due = stream.fetch.bytes_before(end, @line_slots)
-    if not stream.may_read(span, due) { continue }
-    stream.settle(edit @bytes[stream.index], memory, stream.fetch.bytes_before(now, @line_slots))
-    if stream.may_read(span, due) { return false }
+  proved require @is_at(now) and @source.is_like(memory, now) and now <= end
+  claim @is_at(now) and @follows(old self)
+  claim if result { @avoids(span, end) }
+
+  for at in 0..@active.size {
+    invariant @is_at(now) and @follows(old self)
+    invariant every earlier in 0..at { @active[earlier].avoids(span, end, @line_slots) }
+
+    proof is_active(self, at, now)
+    if not @active[at].span.overlaps(span) { continue }
+    due = @active[at].fetch.bytes_before(end, @line_slots)
+    if not @active[at].may_read(span, due) { continue }
+    @settle(at, memory, now)
+    if @active[at].may_read(span, due) { return false }
   }
 
   true
@@ -74,60 +197,121 @@ pub inline fn Streams.make_way(edit self, memory: [u8], span: Span, now: Size, e
 
 // Gets ready for a write to one byte in the slot `now`.
 pub inline fn Streams.make_way_for_byte(edit self, memory: [u8], address: Int, now: Size) {
-  for edit stream in @active {
-    if stream.span.start <= address < stream.span.end {
-      stream.settle(edit @bytes[stream.index], memory, stream.fetch.bytes_before(now, @line_slots))
-    }
+  proved require @is_at(now) and @source.is_like(memory, now)
+  claim @is_at(now) and @follows(old self) and @has_read(address, now)
+
+  for at in 0..@active.size {
+    invariant @is_at(now) and @follows(old self)
+    invariant every earlier in 0..at { @active[earlier].has_read(address, now, @line_slots) }
+
+    proof is_active(self, at, now)
+    if @active[at].span.start <= address < @active[at].span.end { @settle(at, memory, now) }
   }
 }
 
 // Makes the reads that are left, once every write has been made, and returns each fetch's stream.
-pub fn Streams.finish(take self, memory: [u8]) -> List<List<u8>> {
-  @active.append(take @waiting)
-  for edit stream in @active {
-    stream.settle(edit @bytes[stream.index], memory, stream.size)
-  }
+pub fn Streams.finish(take self, memory: [u8], end: Size) -> List<List<u8>> {
+  proved require @is_at(end)
+    and @source.is_like(memory, end)
+    and end == @source.lines * @source.line_slots
+  claim @source.has_streams(result)
 
+  @replace_active(memory, end)
+  proof all_are_read(self, end)
   take @bytes
 }
 
+// Starts the streams that are due, and drops those that have had all of their slots.
 fn Streams.replace_active(edit self, memory: [u8], now: Size) {
+  proved require @is_at(now) and @source.is_like(memory, now)
+  claim @is_at(now) and identical(@source, old @source) and @starts_none_before(now + 1)
+  claim every stream in @active { stream.is_under_way(now, @line_slots) }
+
   while @waiting.last() is some(stream) and stream.start <= now {
+    invariant @is_at(now) and identical(@source, old @source)
+
+    spec earlier = self
     @active.push(stream)
     @waiting.pop()
+    proof starts_one(earlier, self, now)
   }
 
-  for edit stream in @active {
-    if stream.fetch.bytes_before(now, @line_slots) == stream.size {
-      stream.settle(edit @bytes[stream.index], memory, stream.size)
+  proof unfold @is_at(now)
+  spec started = self
+  for at in 0..@active.size {
+    invariant @is_at(now) and @follows(started)
+    invariant every earlier in 0..at {
+      @active[earlier].settled == @active[earlier].size
+        or @active[earlier].is_under_way(now, @line_slots)
+    }
+
+    proof is_active(self, at, now)
+    if @active[at].fetch.bytes_before(now, @line_slots) >= @active[at].size {
+      @settle(at, memory, now)
     }
   }
 
+  spec settled = self
   @active.retain(stream => stream.settled < stream.size)
+  proof drops_settled(settled, self, now)
+}
+
+// Makes the reads that an active stream has before the slot `now`.
+inline fn Streams.settle(edit self, at: Size, memory: [u8], now: Size) {
+  proved require @is_at(now) and @source.is_like(memory, now) and at < @active.size
+  claim @is_at(now) and @follows(old self) and @active[at].is_settled(now, @line_slots)
+
+  proof is_active(self, at, now)
+  edit stream = @active[at]
+  end = stream.fetch.bytes_before(now, @line_slots)
+  prove end == stream.fetch.size or stream.fetch.slot_of(end, @line_slots) >= now
+  prove stream.settled <= end <= stream.size
+  read_into(edit @bytes[stream.index], stream.fetch, memory, stream.settled, end)
+  stream.settled = end
+  proof settles_one(old self, self, at, memory, now)
 }
 
 // Returns true if a byte before `end` that isn't settled may come from `span`.
 inline fn Watched.may_read(self, span: Span, end: Size) -> Bool {
+  claim if not result and @fetch.width > 0 {
+    every byte in @settled..end { not span.has(address_of(@fetch, byte)) }
+  }
+
   block_of(@fetch).span_of_bytes(@settled, end).overlaps(span)
 }
 
-inline fn Watched.settle(edit self, edit bytes: [u8], memory: [u8], end: Size) {
-  each_run(@fetch, @settled, end, (at, span) => {
-    bytes[at..at + span.end - span.start].copy_from(memory[span.start..span.end])
-  })
+// Reads a fetch's bytes from `start` up to `end` into their places in its stream.
+inline fn read_into(edit bytes: [u8], fetch: Fetch, memory: [u8], start: Size, end: Size) {
+  proved require fetch.width > 0
+  claim is_read(old bytes, bytes, fetch, memory, start, end)
 
-  @settled = end
-}
-
-// Calls `visit` for each run of the bytes from `start` up to `end` that has no gap, with its place
-// in the stream and its addresses.
-inline fn each_run(fetch: Fetch, start: Size, end: Size, visit: fn(Size, Span)) {
   var at = start
   while at < end {
-    run_end = if fetch.gap == 0 { end } else { min((at / fetch.width + 1) * fetch.width, end) }
-    visit(at, block_of(fetch).span_of_bytes(at, run_end))
-    at = run_end
+    invariant start <= at <= max(start, end) and is_read(old bytes, bytes, fetch, memory, start, at)
+
+    span = run_from(fetch, at, end)
+    bytes[at..at + span.end - span.start].copy_from(memory[span.start..span.end])
+    at += span.end - span.start
   }
+}
+
+// Returns the addresses of a fetch's bytes from `start`, as far as `end` or the next gap.
+inline fn run_from(fetch: Fetch, start: Size, end: Size) -> Span {
+  proved require start < end and fetch.width > 0
+  claim 0 < result.end - result.start <= end - start
+  claim every byte in start..start + result.end - result.start {
+    address_of(fetch, byte) == result.start + byte - start
+  }
+
+  if fetch.gap == 0 {
+    return Span { start: fetch.address + start, end: fetch.address + end }
+  }
+
+  row = start / fetch.width
+  row_end = min((row + 1) * fetch.width, end)
+  prove every byte in start..row_end { byte / fetch.width == row }
+  origin = fetch.address + row * fetch.gap
+  Span { start: origin + start, end: origin + row_end }
 }
 
 inline fn block_of(fetch: Fetch) -> Block {

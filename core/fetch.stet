@@ -22,10 +22,29 @@ pub spec fn Fetch.reserves(self, line: Int, position: Int) -> Bool {
     and (line - @first_line) * @width + @slots.rank_of(position) < @size
 }
 
-pub spec fn Fetch.fits(self, line_slots: Int) -> Bool {
-  @width == @slots.width() and @job.unit is :video | :sound and every position: Int {
-    if @slots.contains(position) { 0 <= position < line_slots }
+// The slot of the run in which it reads one of its bytes.
+pub spec fn Fetch.slot_of(self, byte: Int, line_slots: Int) -> Int {
+  opaque
+
+  if @width == 0 {
+    0
+  } else {
+    (@first_line + byte / @width) * line_slots + @slots.nth(byte % @width)
   }
+}
+
+// The number of bytes that it reads in a run.
+pub spec fn Fetch.length(self, lines: Int) -> Int {
+  min(max(lines - @first_line, 0) * @width, @size)
+}
+
+pub spec fn Fetch.fits(self, line_slots: Int) -> Bool {
+  @width == @slots.width()
+    and (@width > 0 or @size == 0)
+    and @job.unit is :video | :sound
+    and every position: Int {
+      if @slots.contains(position) { 0 <= position < line_slots }
+    }
 }
 
 // Whether these are the plan's bands and then its samples.
@@ -100,6 +119,52 @@ pub fn fetches_of(plan: Plan) -> List<Fetch> {
 
 // Returns how many bytes it fetches before a slot of the run that isn't before its first line.
 pub inline fn Fetch.bytes_before(self, slot: Size, line_slots: LineSlots) -> Size {
+  claim result <= @size
+  claim if @fits(line_slots) and slot >= @first_line * line_slots {
+    every byte in 0..@size { (byte < result) == (@slot_of(byte, line_slots) < slot) }
+  }
+
   (line, position) = (slot / line_slots, slot % line_slots)
+  prove every byte in 0..@size {
+    if @fits(line_slots) {
+      (byte < (line - @first_line) * @width + @slots.rank_of(position))
+        == (@slot_of(byte, line_slots) < slot)
+    }
+  } by {
+    is_read_before(self, line_slots, byte, line, position)
+  }
+
   min((line - @first_line) * @width + @slots.count_before(position), @size)
+}
+
+proof fn is_read_before(fetch: Fetch, line_slots: Int, byte: Int, line: Int, position: Int) {
+  require fetch.fits(line_slots), 0 <= byte < fetch.size, 0 <= position < line_slots
+  claim (byte < (line - fetch.first_line) * fetch.width + fetch.slots.rank_of(position))
+    == (fetch.slot_of(byte, line_slots) < line * line_slots + position)
+
+  (row, own) = (byte / fetch.width, fetch.slots.nth(byte % fetch.width))
+  unfold fetch.slot_of(byte, line_slots)
+  prove 0 <= own < line_slots
+  slots.rank_is_within_width(fetch.slots, position)
+  if own < position {
+    slots.ranks_rise(fetch.slots, own + 1, position)
+  } else {
+    slots.ranks_rise(fetch.slots, position, own)
+  }
+
+  prove (byte % fetch.width < fetch.slots.rank_of(position)) == (own < position)
+  cases row < line - fetch.first_line, row > line - fetch.first_line
+}
+
+// A fetch reads from its first line, and its length is the bytes whose slots are in the run.
+pub proof fn reads_in_run(fetch: Fetch, line_slots: Int, lines: Int) {
+  require fetch.fits(line_slots), line_slots >= 1
+  claim every byte in 0..fetch.size {
+    slot = fetch.slot_of(byte, line_slots)
+    slot >= fetch.first_line * line_slots
+      and (byte < fetch.length(lines)) == (slot < lines * line_slots)
+  } by {
+    is_read_before(fetch, line_slots, byte, fetch.first_line, 0)
+    is_read_before(fetch, line_slots, byte, lines, 0)
+  }
 }

@@ -21,6 +21,15 @@ pub spec fn Slots.rank_of(self, end: Int) -> Int {
 // The number of its slots.
 pub spec fn Slots.width(self) -> Int { @rank_of(@words.size * word_size) }
 
+// The slot that has `rank` others before it.
+pub spec fn Slots.nth(self, rank: Int) -> Int {
+  opaque
+
+  claim if 0 <= rank < @width() { @contains(result) and @rank_of(result) == rank }
+
+  nth_before(self, rank, @words.size * word_size)
+}
+
 pub fn Slots.of(slots: [Size]) -> Slots {
   claim every slot: Size { result.contains(slot) == slots.has(slot) }
 

@@ -56,3 +56,15 @@ pub proof fn ranks_rise(slots: Slots, slot: Int, later: Int) {
   require slot <= later
   claim slots.rank_of(slot) <= slots.rank_of(later)
 }
+
+spec fn nth_before(slots: Slots, rank: Int, end: Int) -> Int {
+  claim if 0 <= rank < slots.rank_of(end) {
+    slots.contains(result) and slots.rank_of(result) == rank
+  }
+
+  if end <= 0 or slots.rank_of(end - 1) <= rank {
+    end - 1
+  } else {
+    nth_before(slots, rank, end - 1)
+  }
+}
