@@ -54,7 +54,16 @@ pub fn deal(plan: Plan) -> Schedule fails Problem {
 }
 
 // Deals out the slots, and makes each read and write of `memory` in its slot.
-pub fn run(plan: Plan, take memory: List<u8>) -> Outcome fails Problem { machine.run(plan, memory) }
+pub fn run(plan: Plan, take memory: List<u8>) -> Outcome fails Problem {
+  claim if succeeds { promises.serves_each_slot_once(result.schedule.chart, plan) }
+  claim if succeeds { promises.keeps_reservations(result.schedule.chart, plan) }
+  claim if succeeds { promises.shares_by_the_rules(result.schedule.chart, plan) }
+  claim if succeeds { machine.reads_in_order(result, plan, memory) }
+
+  outcome = machine.run(plan, memory)
+  proof promises.are_kept(outcome.schedule.chart, plan)
+  outcome
+}
 
 // Deals the plan that `plan_for` makes for each number of colors, and measures what the game gets.
 pub fn color_costs(color_counts: [Colors], plan_for: fn(Colors) -> Plan fails Problem) -> List<Cost>

@@ -94,7 +94,7 @@ pub inline fn Copier.next_write(self) -> Int? {
 
 // Makes the next access.
 pub inline fn Copier.step(edit self, edit memory: [u8]) {
-  require @left() > 0
+  proved require @made() < slots_of(@blit)
   claim has_made(self, memory, old self, old memory, 1)
 
   proof next_move(self, memory)
@@ -113,7 +113,7 @@ pub inline fn Copier.step(edit self, edit memory: [u8]) {
 
 // Makes the next `count` accesses, with no other unit's in between.
 pub inline fn Copier.advance(edit self, edit memory: [u8], count: Size) {
-  require count <= @left()
+  proved require @made() + count <= slots_of(@blit)
   claim has_made(self, memory, old self, old memory, count)
 
   proof makes_none(self, memory)

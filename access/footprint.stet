@@ -31,6 +31,15 @@ pub spec fn Footprint.may_race(self, access: Access, address: Int) -> Bool {
   @has(:writing, address) or (access is :writing and @has(:reading, address))
 }
 
+// Whether neither writes a byte that the other touches.
+pub spec fn Footprint.is_apart_from(self, other: Footprint) -> Bool {
+  every access: Access {
+    every address: Int {
+      not (@has(access, address) and other.may_race(access, address))
+    }
+  }
+}
+
 // Whether the two have the same pages.
 pub spec fn Footprint.is_like(self, other: Footprint) -> Bool {
   @page_bits == other.page_bits and @flags.size == other.flags.size
@@ -72,11 +81,7 @@ pub inline fn Footprint.conflicts(self, access: Access, span: Span) -> Bool {
 // Returns true if one of the two writes a page that the other reads or writes.
 pub fn Footprint.conflicts_with(self, other: Footprint) -> Bool {
   require other.page_bits == @page_bits, other.flags.size == @flags.size
-  claim result or every access: Access {
-    every address: Int {
-      not (@has(access, address) and other.may_race(access, address))
-    }
-  }
+  claim result or @is_apart_from(other)
 
   for page, flags in @flags {
     invariant every earlier in 0..page { not flags_conflict(@flags[earlier], other.flags[earlier]) }

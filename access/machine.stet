@@ -1,17 +1,24 @@
 // Carries out the accesses of a dealt chart. The order of two accesses only matters if they touch
 // one byte and one of them writes it, so each unit makes as many at once as it safely can.
+part proofs/machine
+
 import parallel
 import ../core/bits
-import ../core/chart { free_slots }
-import ../core/plan { Blit, Place, Plan }
-import ../core/rules
+import ../core/chart { shared_slots }
+import ../core/fetch { Fetch, are_fetches_of, is_fetch_of, reads_in_own_slot, reads_in_run }
+import ../core/plan { Blit, Place, Plan, Step }
+import ../core/reservations { are_uses_by, use_by }
+import ../core/rules { Run, copied_before, served_before }
 import ../core/schedule { Schedule }
+import ../core/slots { Slots }
 import ../core/threads
-import ./copier { Copier }
-import ./footprint { Footprint }
-import ./moves
-import ./program { Program }
-import ./streams { Streams }
+import ../core/uses { Use }
+import ./block { Span }
+import ./copier { Copier, Reach }
+import ./footprint { Access, Footprint }
+import ./moves { Contents, History, Move, Stint, byte_in }
+import ./program { Program, has_made }
+import ./streams { Source, Streams }
 import ./survey
 
 // A race within this many slots is stepped through, as that's quicker than narrowing it down.
@@ -48,12 +55,73 @@ type Machine {
 
   // When the processor's current step starts. Any slots that it has before then are done.
   step_start: Size = 0,
+  scene: ProofOnly<Scene>,
 }
 
 // The slots from now up to `end`, and how many the current blit and the current step have there.
 data Window { end: Size, copier_slots: Size, processor_slots: Size }
 
+// Whether each read got what was there in its slot, and the memory is as the last slot left it.
+pub spec fn reads_in_order(outcome: Outcome, plan: Plan, memory: [u8]) -> Bool {
+  history = History.of(Run.of(plan), memory)
+  last = history.at(plan.lines * plan.line_slots)
+  outcome.memory == last.memory
+    and outcome.processor == last.seen
+    and outcome.video.size == plan.video.size
+    and outcome.sound.size == plan.sound.size
+    and (every index, band in plan.video {
+      is_stream(
+        outcome.video[index],
+        history,
+        plan,
+        band.first_line,
+        band.slots,
+        band.lines * band.slots.width(),
+        Place { address: band.address, gap: band.gap },
+      )
+    })
+    and every index, sample in plan.sound {
+      is_stream(
+        outcome.sound[index],
+        history,
+        plan,
+        sample.first_line,
+        sample.slots,
+        sample.size,
+        Place { address: sample.address },
+      )
+    }
+}
+
+// Whether these are the bytes that are there in some slots of each line, until there are `size` of
+// them or the run ends.
+pub spec fn is_stream(
+  bytes: [u8],
+  history: History,
+  plan: Plan,
+  first_line: Int,
+  slots: Slots,
+  size: Int,
+  place: Place,
+) -> Bool {
+  width = slots.width()
+  bytes.size == min(size, max(plan.lines - first_line, 0) * width) and every byte, value in bytes {
+    width > 0
+      and value == history.byte_at(
+        (first_line + byte / width) * plan.line_slots + slots.nth(byte % width),
+        place.address + byte + byte / width * place.gap,
+      )
+  }
+}
+
 pub fn run(plan: Plan, take memory: List<u8>) -> Outcome {
+  claim if succeeds { schedule.follows(result.schedule, Run.of(plan)) }
+  claim if succeeds {
+    every line in 0..plan.lines { plan.reserves_once(line) }
+  }
+
+  claim if succeeds { reads_in_order(result, plan, memory) }
+
   jobs = plan.video.size + plan.sound.size + plan.copier.size + plan.processor.size
   (devices, (script, steps)) = threads.both(
     jobs,
@@ -68,6 +136,12 @@ pub fn run(plan: Plan, take memory: List<u8>) -> Outcome {
     streams.undisturbed(fetches[index], plan.lines, memory)
   })
 
+  is_worth_a_copy = threads.are_worth_it(plan.processor.size)
+    and memory.size <= bytes_per_step * plan.processor.size
+  is_apart = is_worth_a_copy and not steps.footprint.conflicts_with(devices)
+  spec scene = scene_of(plan, fetches, memory, devices, steps.footprint, is_apart)
+  proof scene_is_sound(plan, fetches, memory, devices, steps.footprint, is_apart)
+  proof only_footprints_are_written(scene)
   var machine = Machine {
     dealt,
     blits: plan.copier,
@@ -78,28 +152,17 @@ pub fn run(plan: Plan, take memory: List<u8>) -> Outcome {
       undisturbed,
       devices,
       steps.footprint,
-      proof_only(
-        streams.Source {
-          fetches,
-          line_slots: plan.line_slots,
-          lines: plan.lines,
-          history: moves.History.of(rules.Run.of(plan), memory),
-        }
-      ),
+      proof_only(scene.source),
     ),
     program: Program.new(plan.processor, min(steps.bytes_read, dealt.chart.size())),
     copier: Copier.new(plan.copier.first() else no_blit),
+    scene: proof_only(scene),
   }
 
-  is_worth_a_copy = threads.are_worth_it(plan.processor.size)
-    and machine.memory.size <= bytes_per_step * plan.processor.size
-  if is_worth_a_copy and not steps.footprint.conflicts_with(devices) {
-    machine.perform_apart(steps.footprint)
-  } else {
-    machine.perform(devices)
-  }
+  if is_apart { machine.perform_apart(steps.footprint) } else { machine.perform(devices) }
 
   var video = (take machine.streams).finish(machine.memory, dealt.chart.size())
+  proof streams_are_the_plans(scene, plan, video)
   sound = video.split_off(plan.video.size)
   processor = (take machine.program).into_stream()
   Outcome { memory: take machine.memory, video, sound, processor, schedule: dealt }
@@ -108,65 +171,130 @@ pub fn run(plan: Plan, take memory: List<u8>) -> Outcome {
 // The processor runs ahead through the steps that the devices can't notice or affect. At any other
 // step it waits for them to catch up, as it does at a step that the end of the run cuts short.
 fn Machine.perform(edit self, devices: Footprint) {
+  proved require @is_fresh() and not @scene.is_apart and identical(devices, @scene.devices)
+  claim @has_finished() and identical(@scene, old @scene)
+
+  proof starts_in_step(self)
   steps_done = @dealt.steps_done[..]
   loop {
+    invariant @is_at(@now) and identical(@scene, old @scene) and identical(@dealt, old @dealt)
+    invariant @program.offset == 0 and @program.index <= steps_done.size
+
+    spec earlier = self
     @program.run_ahead(
       edit @memory,
       steps_done.size,
       (access, span) => devices.conflicts(access, span),
     )
     @step_start = steps_done[..@program.index].last() else 0
-    @perform_until(steps_done.get(@program.index) else break)
+    proof runs_ahead(earlier, self)
+    end = steps_done.get(@program.index) else break
+    spec waiting = self
+    @perform_until(end)
+    spec caught_up = self
     @program.start_next_step()
+    proof starts_next_step(waiting, caught_up, self)
   }
 
   @perform_until(@dealt.chart.size())
+  proof ends_in_step(self)
 }
 
 // If the processor shares no page with the devices, it can run beside them on a copy of the memory.
 fn Machine.perform_apart(edit self, steps: Footprint) {
+  proved require @is_fresh() and @scene.is_apart and identical(steps, @scene.steps)
+  claim @has_finished() and identical(@scene, old @scene)
+
   (steps_done, run_end) = (@dealt.steps_done[..], @dealt.chart.size())
-  cut_short = @dealt.chart.count(:processor, steps_done.last() else 0, run_end)
+  last_done = steps_done.last() else 0
+  proof last_step_is_cut_short(self, last_done)
+  cut_short = @dealt.chart.count(:processor, last_done, run_end)
   var program = replace(edit @program, Program.new([], 0)), memory = copy @memory
   @step_start = run_end
+  proof starts_apart(old self, self)
   _ = parallel.both_complete(
     () => @perform_until(run_end),
-    () => {
-      program.run_ahead(edit memory, steps_done.size, (_, _) => false)
-      program.advance(edit memory, cut_short)
-    },
+    () => run_alone(edit program, edit memory, steps_done.size, cut_short),
   )
 
+  spec devices_done = self
   steps.copy_written(from: memory, to: edit @memory)
+  proof halves_join(devices_done, Contents { memory, seen: program.seen() }, @memory)
   @program = program
+}
+
+// Makes the accesses of the first `steps` steps, and `more` of the next.
+inline fn run_alone(edit program: Program, edit memory: [u8], steps: Size, more: Size) {
+  proved require program.index == 0 and program.offset == 0
+  proved require more == 0
+    or (program.steps.get(steps) is some(step) and more <= rules.accesses_of(step))
+  claim has_made(program, memory, old program, old memory)
+  claim program.served() == served_before(program.steps, steps) + more
+
+  spec first = Contents { memory, seen: program.seen() }
+  program.run_ahead(edit memory, steps, (_, _) => false)
+  spec middle = program.served()
+  program.advance(edit memory, more)
+  proof moves.moves_join(
+    first,
+    moves.step_moves(program.steps, program.steps.size),
+    0,
+    middle,
+    middle + more,
+  )
 }
 
 // Cuts the time before `end` into windows in which no blit or stream starts.
 fn Machine.perform_until(edit self, end: Size) {
-  while @now < end {
-    while @blit_end() is some(blit_end) and blit_end <= @now {
-      @blit_index += 1
-      @copier = Copier.new(@blits.get(@blit_index) else no_blit)
-    }
+  proved require @is_at(@now) and @is_in_step(end)
+  claim @is_at(@now) and @now == max(old @now, end) and @is_like(old self)
 
+  while @now < end {
+    invariant @is_at(@now) and old @now <= @now <= max(old @now, end) and @is_like(old self)
+
+    @skip_finished_blits()
+    proof streams_may_read(self, @now)
+    spec earlier = self
     next_stream = @streams.start_due(@memory, @now) else end
+    proof streams_change(earlier, self, @now)
     next_blit = if @now < @copier.blit.not_before {
       @copier.blit.not_before
     } else {
       @blit_end() else end
     }
 
-    @perform_window(@window_until(min(end, min(next_stream, next_blit))))
+    window_end = min(end, min(next_stream, next_blit))
+    proof stays_in_blit(self, window_end, end)
+    @perform_window(@window_until(window_end))
+  }
+}
+
+inline fn Machine.skip_finished_blits(edit self) {
+  proved require @is_at(@now)
+  claim @is_at(@now) and @now == old @now and @is_like(old self)
+  claim if @dealt.blits_done.get(@blit_index) is some(end) { end > @now }
+
+  while @blit_end() is some(blit_end) and blit_end <= @now {
+    invariant @is_at(@now) and @now == old @now and @is_like(old self)
+
+    spec earlier = self
+    @blit_index += 1
+    @copier = Copier.new(@blits.get(@blit_index) else no_blit)
+    proof starts_next_blit(earlier, self)
   }
 }
 
 inline fn Machine.window_until(self, end: Size) -> Window {
-  chart = @dealt.chart
+  proved require @is_at(@now) and @may_reach(end) and @now <= end
+  claim result.end == end and @has_window(result)
+
+  proof counts_in_window(self, end)
+  dealt = @dealt.chart
   Window {
     end,
-    copier_slots: if @blit_end() == end { @copier.left() } else { chart.count(:copier, @now, end) },
+    copier_slots: if @blit_end() == end { @copier.left() } else { dealt.count(:copier, @now, end) },
     processor_slots: if @step_start < end {
-      chart.count(:processor, max(@now, @step_start), end)
+      dealt.count(:processor, max(@now, @step_start), end)
     } else {
       0
     },
@@ -176,12 +304,15 @@ inline fn Machine.window_until(self, end: Size) -> Window {
 // Makes a window's accesses a unit at a time if nothing in it races, and otherwise halves it.
 // allow(may-not-terminate): each call has half of the window, so they go at most 56 deep.
 fn Machine.perform_window(edit self, window: Window) {
+  proved require @is_at(@now) and @has_window(window)
+  claim @is_at(@now) and @now == window.end and @is_in_window(old self)
+
   if @make_way(window) {
-    @copier.advance(edit @memory, window.copier_slots)
-    @program.advance(edit @memory, window.processor_slots)
-    @now = window.end
+    @make_accesses(window)
   } else if window.end - @now > short_race {
-    early = @window_until((@now + window.end) / 2)
+    middle = (@now + window.end) / 2
+    proof reaches_earlier(self, middle, window.end)
+    early = @window_until(middle)
 
     @perform_window(early)
     @perform_window(Window {
@@ -191,46 +322,113 @@ fn Machine.perform_window(edit self, window: Window) {
     })
   } else {
     while @now < window.end {
-      @step_through(window.end, is_copier_busy: window.copier_slots > 0)
+      invariant @is_at(@now) and @now <= window.end and @is_in_window(old self)
+
+      @step_through(window.end)
     }
   }
 }
 
 // Gets the streams ready for the other units' accesses in a window. Returns false if they race.
 inline fn Machine.make_way(edit self, window: Window) -> Bool {
+  proved require @is_at(@now) and @has_window(window)
+  claim @is_at(@now) and @now == old @now and @is_in_window(old self)
+  claim if result { @is_clear(@now, window.end) }
+
   end = window.end
   blit = @copier.reach(window.copier_slots)
   (access, span) = @program.reach(window.processor_slots)
   if span.overlaps(blit.writes) { return false }
-  if access is :writing {
-    if span.overlaps(blit.reads) or not @streams.make_way(@memory, span, @now, end) { return false }
-  }
+  if access is :writing and span.overlaps(blit.reads) { return false }
+  proof streams_may_read(self, @now)
+  is_clear = (access is :reading or @streams.make_way(@memory, span, @now, end))
+    and @streams.make_way(@memory, blit.writes, @now, end)
+  proof streams_change(old self, self, @now)
+  proof if is_clear { spans_are_clear(self, window, blit, access, span) }
+  is_clear
+}
 
-  @streams.make_way(@memory, blit.writes, @now, end)
+// Makes all of the copier's accesses in a window, and then all of the processor's.
+inline fn Machine.make_accesses(edit self, window: Window) {
+  proved require @is_at(@now) and @has_window(window) and @is_clear(@now, window.end)
+  claim @is_at(@now) and @now == window.end and @is_in_window(old self)
+
+  proof has_accesses(self, @now, window.end)
+  @copier.advance(edit @memory, window.copier_slots)
+  spec between = @memory
+  @program.advance(edit @memory, window.processor_slots)
+  @now = window.end
+  proof passes_window(old self, self, between, old @now, window.end)
 }
 
 // Makes the accesses in one mask of slots, in their order.
-fn Machine.step_through(edit self, end: Size, is_copier_busy: Bool) {
-  (others, processor, mask_end) = free_slots(@dealt.chart, @now, end)
-  var slots = processor & ~bits.before(max(@step_start - @now, 0))
-  if is_copier_busy { slots |= others }
-  while slots != 0 {
-    offset = slots.trailing_zeros()
-    slots &= slots - 1
-    if (processor >> offset) & 1 == 1 {
-      (access, span) = @program.reach(1)
-      if access is :writing {
-        @streams.make_way_for_byte(@memory, span.start, @now + offset)
-      }
+fn Machine.step_through(edit self, end: Size) {
+  proved require @is_at(@now) and @may_reach(end) and @now < end
+  claim @is_at(@now) and old @now < @now <= end and @is_in_window(old self)
 
-      @program.advance(edit @memory, 1)
-    } else {
-      if @copier.next_write() is some(to) { @streams.make_way_for_byte(@memory, to, @now + offset) }
-      @copier.step(edit @memory)
+  proof unfold @is_at(@now)
+  (copier_slots, processor_slots, mask_end) = shared_slots(@dealt.chart, @now, end)
+  var slots = copier_slots | (processor_slots & ~bits.before(max(@step_start - @now, 0)))
+  proof masks_are_due(self, copier_slots, processor_slots, mask_end)
+  spec var reached = @now
+  while slots != 0 {
+    invariant @is_at(reached)
+      and @now == old @now
+      and @is_in_window(old self)
+      and @now <= reached <= mask_end
+    invariant every bit in 0..64 {
+      has_bit(slots, bit) == (reached <= @now + bit < mask_end and @is_due(@now + bit))
     }
+
+    offset = slots.trailing_zeros()
+    proof bits.drops_first_slot(slots)
+    prove every slot in reached..@now + offset { not @is_due(slot) } by {
+      prove not has_bit(slots, slot - @now)
+    }
+
+    slots &= slots - 1
+    proof idles(self, reached, @now + offset, end)
+    proof reaches_earlier(self, @now + offset + 1, end)
+    is_processor = (processor_slots >> offset) & 1 == 1
+    prove is_processor == has_bit(processor_slots, offset)
+    @make_access(@now + offset, is_processor)
+    spec reached = @now + offset + 1
   }
 
+  prove every slot in reached..mask_end { not @is_due(slot) } by {
+    prove not has_bit(slots, slot - @now)
+  }
+
+  proof idles(self, reached, mask_end, end)
+  spec earlier = self
   @now = mask_end
+  proof streams_change(earlier, self, mask_end)
+}
+
+// Makes the access in one slot.
+inline fn Machine.make_access(edit self, slot: Size, is_processor: Bool) {
+  proved require @is_at(slot)
+    and @may_reach(slot + 1)
+    and @is_due(slot)
+    and is_processor == @scene.run().serves(slot)
+  claim @is_at(slot + 1) and @now == old @now and @is_in_window(old self)
+
+  proof streams_may_read(self, slot)
+  proof has_one_access(self, slot)
+  written = if is_processor { @program.next_write() } else { @copier.next_write() }
+  if written is some(address) { @streams.make_way_for_byte(@memory, address, slot) }
+  proof streams_change(old self, self, slot)
+  proof slot_is_clear(self, slot, written)
+  spec ready = self
+  if is_processor { @program.advance(edit @memory, 1) } else { @copier.step(edit @memory) }
+  proof makes_none(ready)
+  proof passes_window(
+    ready,
+    self,
+    if is_processor { ready.memory } else { @memory },
+    slot,
+    slot + 1,
+  )
 }
 
 // Returns when the current blit finishes, if that's within the run.

@@ -58,7 +58,7 @@ pub inline fn Program.run_ahead(
   end: Size,
   must_wait: fn(Access, Span) -> Bool,
 ) {
-  require @offset == 0 and @index <= end
+  proved require @offset == 0 and @index <= end
   claim has_made(self, memory, old self, old memory)
     and @offset == 0
     and old @index <= @index <= end <= @steps.size
@@ -122,17 +122,23 @@ pub inline fn Program.reach(self, count: Size) -> (Access, Span) {
       and move is :read(_) | :write(_, _)
   }
 
-  claim if count == 1 { result.1.end == result.1.start + 1 }
-
   if count == 0 { return (:reading, Span {}) }
   (access, span) = access_of(@steps[@index]) else panic("a step that gets a slot uses memory")
   (access, Span { start: span.start + @offset, end: span.start + @offset + count })
 }
 
+// Returns the address that the next access writes, or none if it's a read.
+pub inline fn Program.next_write(self) -> Int? {
+  spec move = moves.step_move(@steps[@index], @offset)
+  claim result == if move.writes() { some(move.address()) } else { none }
+
+  if @steps[@index] is :write(run) { run.address + @offset } else { none }
+}
+
 // Makes the current step's next `count` accesses, with no other unit's in between.
 pub inline fn Program.advance(edit self, edit memory: [u8], count: Size) {
-  require count == 0
-    or (access_of(@steps[@index]) is some((_, span)) and span.start + @offset + count <= span.end)
+  proved require count == 0
+    or (@steps.get(@index) is some(step) and @offset + count <= accesses_of(step))
   claim has_made(self, memory, old self, old memory)
     and @index == old @index
     and @offset == old @offset + count

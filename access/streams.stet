@@ -88,6 +88,10 @@ pub spec fn Streams.avoids(self, span: Span, end: Int) -> Bool {
   every stream in @active { stream.avoids(span, end, @line_slots) }
 }
 
+pub spec fn Streams.has_waiting_of(self, other: Streams) -> Bool {
+  identical(@waiting, other.waiting)
+}
+
 // Whether these are the same streams, and have settled at least as much.
 pub spec fn Streams.follows(self, earlier: Streams) -> Bool {
   identical(@source, earlier.source)

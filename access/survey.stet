@@ -47,6 +47,19 @@ pub spec fn has_step(footprint: Footprint, step: Step) -> Bool {
   }
 }
 
+// Whether none of a step's accesses races with those in a footprint.
+pub spec fn is_clear_of(footprint: Footprint, step: Step) -> Bool {
+  match step {
+    :read(run) => every at in run.address..run.address + run.size {
+      not footprint.may_race(:reading, at)
+    }
+    :write(run) => every at in run.address..run.address + run.bytes.size {
+      not footprint.may_race(:writing, at)
+    }
+    :work(_) | :wait_until(_) => true
+  }
+}
+
 // Returns the footprint of video, sound and the copier, which together are the devices.
 pub fn of_devices(plan: Plan, memory_size: Size) -> Footprint fails Problem {
   claim if succeeds {

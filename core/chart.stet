@@ -153,13 +153,13 @@ pub fn Chart.next_busy(self, start: Size) -> Size? {
   if busy < @size() { busy } else { none }
 }
 
-// Returns the unreserved slots from `start`, as a mask of those that the processor left and a mask
-// of those that it took, and where the masks end. That's after `start`, and no later than `end`.
-pub inline fn free_slots(chart: Chart, start: Size, end: Size) -> (u64, u64, Size) {
-  require start < end <= chart.size()
+// Returns masks of the copier's slots and the processor's from `start`, and where the masks end.
+// That's after `start`, and no later than `end`.
+pub inline fn shared_slots(chart: Chart, start: Size, end: Size) -> (u64, u64, Size) {
+  proved require start < end <= chart.slots()
   claim start < result.2 <= min(end, start + 64)
   claim every bit in 0..64 {
-    has_bit(result.0, bit) == (start + bit < result.2 and chart.is_spare(start + bit))
+    has_bit(result.0, bit) == (start + bit < result.2 and chart.gives(:copier, start + bit))
   }
 
   claim every bit in 0..64 {
@@ -168,12 +168,17 @@ pub inline fn free_slots(chart: Chart, start: Size, end: Size) -> (u64, u64, Siz
 
   var cursor = Cursor.new(chart.reserved)
   cursor.move_to(start)
-  (free, mask_end) = cursor.mask_before(:free, end)
+  period = chart.copier.period_at(start)
+  (free, mask_end) = cursor.mask_before(:free, min(chart.copier.end(period), end))
   processor = chart.processor.mask_at(start)
+  prove every slot in start..mask_end {
+    is_in_busy_period(chart.copier.bounds, slot) == (period % 2 == 1)
+  }
+
   proof unfold are_apart(chart.processor, chart.reserved)
   proof bits.slots_of_both(free, processor)
   proof bits.slots_of_both(free, ~processor)
-  (free & ~processor, free & processor, mask_end)
+  (if is_busy(period) { free & ~processor } else { 0 }, free & processor, mask_end)
 }
 
 // Counts off the copier's slots from `start`, and adds when each of the blits from `first` up to

@@ -168,3 +168,16 @@ pub proof fn reads_in_run(fetch: Fetch, line_slots: Int, lines: Int) {
     is_read_before(fetch, line_slots, byte, lines, 0)
   }
 }
+
+// A fetch reads each byte in a slot that it reserves.
+pub proof fn reads_in_own_slot(fetch: Fetch, line_slots: Int, byte: Int) {
+  require fetch.fits(line_slots), line_slots >= 1, 0 <= byte < fetch.size
+
+  spec slot = fetch.slot_of(byte, line_slots)
+  claim fetch.reserves(slot / line_slots, slot % line_slots)
+
+  (line, position) = (fetch.first_line + byte / fetch.width, fetch.slots.nth(byte % fetch.width))
+  unfold fetch.slot_of(byte, line_slots)
+  prove 0 <= position < line_slots
+  prove slot / line_slots == line and slot % line_slots == position
+}

@@ -53,6 +53,11 @@ pub fn set_up(plan: Plan) -> Setup fails Problem {
       and result.reserved.line_slots == plan.line_slots
   }
 
+  claim if succeeds { fetch.are_fetches_of(result.fetches, plan) }
+  claim if succeeds {
+    reservations.are_uses_by(result.reserved.uses, result.fetches, plan.line_slots)
+  }
+
   claim if succeeds {
     chains.are_chains_of(result.chains, plan.copier, plan.copier.size)
   }

@@ -9,7 +9,7 @@ pub spec fn moves_of(blit: Blit) -> [Move] {
   range_list(0, slots_of(blit)).map(access => blit_move(blit, access))
 }
 
-proof fn makes_none(copier: Copier, memory: [u8]) {
+pub proof fn makes_none(copier: Copier, memory: [u8]) {
   claim has_made(copier, memory, copier, memory, 0)
 
   unfold Contents { memory, held: copier.held }.after_all(
@@ -216,4 +216,34 @@ proof fn rows_are_moved(blit: Blit, memory: [u8], row: Int, column: Int, size: I
     row_is_moved(blit, moved(blit, memory, start, middle), row + rows - 1, column, size)
     moved_in_turn(blit, memory, start, middle, middle + size)
   }
+}
+
+// A blit's moves do the same among all of the copier's, whatever the processor has read.
+pub proof fn moves_in_place(
+  contents: Contents,
+  blit: Blit,
+  all: [Move],
+  first: Int,
+  start: Int,
+  end: Int,
+) {
+  require moves.has_blit(all, first, blit), 0 <= start <= end <= slots_of(blit)
+  decreases end - start
+
+  spec alone = Contents { ..contents, seen: [] }
+  claim contents.after_all(all, first + start, first + end)
+    == Contents { ..alone.after_all(moves_of(blit), start, end), seen: contents.seen }
+
+  unfold contents.after_all(all, first + start, first + end)
+  unfold alone.after_all(moves_of(blit), start, end)
+  if end > start {
+    moves_in_place(contents, blit, all, first, start, end - 1)
+    prove all.get(first + end - 1) == blit_move(blit, end - 1)
+  }
+}
+
+// A copier holds no byte at the end of its blit.
+pub proof fn holds_nothing_at_end(copier: Copier) {
+  require copier.made() == slots_of(copier.blit)
+  claim copier.held is none
 }

@@ -205,3 +205,30 @@ pub proof fn step_is_in_moves(steps: [Step], index: Int, count: Int) {
   unfold step_moves(steps, count)
   if index + 1 < count { step_is_in_moves(steps, index, count - 1) }
 }
+
+pub spec fn are_processors(moves: [Move]) -> Bool {
+  every move in moves { move is :read(_) | :write(_, _) }
+}
+
+// The processor's moves do the same whatever the copier holds.
+pub proof fn held_is_ignored(contents: Contents, moves: [Move], start: Int, end: Int) {
+  require are_processors(moves)
+  decreases end - start
+
+  spec alone = Contents { ..contents, held: none }
+  claim contents.after_all(moves, start, end)
+    == Contents { ..alone.after_all(moves, start, end), held: contents.held }
+
+  unfold contents.after_all(moves, start, end)
+  unfold alone.after_all(moves, start, end)
+  if end > start { held_is_ignored(contents, moves, start, end - 1) }
+}
+
+pub proof fn no_moves(contents: Contents, moves: [Move], start: Int, end: Int) {
+  require end <= start or moves.is_empty()
+  decreases end - start
+  claim contents.after_all(moves, start, end) == contents
+
+  unfold contents.after_all(moves, start, end)
+  if end > start { no_moves(contents, moves, start, end - 1) }
+}

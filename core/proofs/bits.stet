@@ -198,3 +198,15 @@ pub proof fn after_last_slot(mask: u64, end: Int) {
       and rank_of(mask, later) == rank_of(mask, mask.bit_width())
   }
 }
+
+pub proof fn drops_first_slot(mask: u64) {
+  require mask != 0
+  claim has_bit(mask, mask.trailing_zeros())
+  claim every slot in 0..64 {
+    if has_bit(mask, slot) { slot >= mask.trailing_zeros() }
+  }
+
+  claim every slot in 0..64 {
+    has_bit(mask & (mask - 1), slot) == (has_bit(mask, slot) and slot != mask.trailing_zeros())
+  }
+}

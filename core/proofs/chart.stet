@@ -165,3 +165,15 @@ pub proof fn parts_show_run(
     cases unit
   }
 }
+
+pub proof fn counts_as_ruled(chart: Chart, run: Run, end: Int) {
+  require shows(chart, run), 0 <= end <= chart.slots()
+  claim chart.count_before(:copier, end) == run.copied_by(end) - run.copied_by(0)
+  claim chart.count_before(:processor, end) == run.served_by(end) - run.served_by(0)
+
+  if end > 0 {
+    counts_as_ruled(chart, run, end - 1)
+    shows_slot(chart, run, end - 1)
+    rules.counts_one_slot(run, end - 1)
+  }
+}

@@ -247,3 +247,18 @@ pub proof fn copier_rests(run: Run, index: Int, start: Int, end: Int) {
     unfold run.delay_in(end - 1)
   }
 }
+
+// The copier doesn't get past a blit before that may start.
+pub proof fn waits_for_blit(run: Run, index: Int, start: Int, end: Int) {
+  require run.start <= start <= end, 0 <= index < run.blits.size, end <= run.blits[index].not_before
+  require run.copied_by(start) >= copied_before(run.blits, index)
+  decreases end - start
+  claim run.copied_by(end) == run.copied_by(start)
+
+  if end > start {
+    waits_for_blit(run, index, start, end - 1)
+    passes_blits(run.blits, index, run.copied_by(start), end - 1)
+    unfold manner_at(run.blits, index, run.copied_by(start), end - 1)
+    counts_one_slot(run, end - 1)
+  }
+}
