@@ -107,13 +107,7 @@ pub fn Reservations.new(line_slots: LineSlots, lines: Size, fetches: [Fetch]) ->
     }
 
     proof reserved_line_fits(masks, fetches, line_slots, first_line)
-    stretch = known.get(masks) else {
-      added = add_pattern(edit words, masks, line_slots)
-      proof patterns_stay(earlier_words, words, line_slots)
-      known[masks] = added
-      added
-    }
-
+    stretch = known.get_or_insert_by(masks, () => add_pattern(edit words, masks, line_slots))
     proof patterns_stay(earlier_words, words, line_slots)
     proof lines_have_pattern(
       words, stretch, masks, all_uses, fetches, line_slots, first_line, sweep.line,
@@ -377,18 +371,21 @@ fn add_pattern(edit all_words: List<Word>, line: [Masks], line_slots: LineSlots)
 
   size = pattern_words(line_slots)
   pattern = all_words.size / size
-  words = repeated(line, line_slots)
-  all_words.extend(words)
+  start = all_words.size
+  all_words.grow_by(size, Word {})
+  repeat(edit all_words[start..], line, line_slots)
+  words = all_words[start..]
   proof last_pattern(all_words, words, line_slots, pattern)
   Stretch { pattern, per_line: tally_before(words, line_slots, line_slots), earlier: Tally {} }
 }
 
-// Returns the words of a line's pattern.
-inline fn repeated(line: [Masks], line_slots: LineSlots) -> List<Word> {
-  proved require is_line(line, line_slots)
-  claim is_pattern(result, line_slots) and shows(result, line_slots, line)
+// Fills empty words with a line's pattern.
+inline fn repeat(edit words: [Word], line: [Masks], line_slots: LineSlots) {
+  proved require is_line(line, line_slots) and words.size == pattern_words(line_slots)
+  proved require every word in words { word == Word {} }
+  claim is_pattern(words, line_slots) and shows(words, line_slots, line)
 
-  var words = List.filled(pattern_words(line_slots), Word {}), start = 0
+  var start = 0
   while start < words.size * word_size {
     invariant words.size == pattern_words(line_slots) and start >= 0 and start % line_slots == 0
     invariant repeats_before(words, line, line_slots, start) and words[0].earlier == Tally {}
@@ -420,7 +417,6 @@ inline fn repeated(line: [Masks], line_slots: LineSlots) -> List<Word> {
   prove repeats_before(words, line, line_slots, start)
   proof repeats_make_pattern(words, line, line_slots, start)
   prove uses_in(words) == uses_in(uncounted)
-  words
 }
 
 // Adds the masks of the 64 slots from `start`, as far as the words go.
