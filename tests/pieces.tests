@@ -1,0 +1,47 @@
+// A run with enough steps is cut at a `:wait_until`, a little before which its first piece ends.
+// The proofs cover the answers, but not that there's room to record them.
+import arbiter { Blit, Place, Plan, Read, Step, Write }
+import ./helpers { band, reads }
+import ./model
+
+// These take no time, and are enough for the next wait to be a cut.
+const filler: List<Step> = List.filled(1 << 13, Step.work(0))
+
+fn compare(plan: Plan, memory_size: Size = 300) {
+  memory = List.filled_by(memory_size, address => u8(address % 251))
+  expect model.run(plan, memory) == model.record_of(arbiter.run(plan, memory))
+}
+
+fn cut_at(slot: Size, before: [Step]) -> Plan {
+  Plan { line_slots: 4, lines: 200, processor: filler + before + [:wait_until(slot), reads(9)] }
+}
+
+test "the processor may finish anywhere around the end of a piece" {
+  accesses = each(383, 384, 385, 447, 448, 449, 511, 512, 513)
+  compare(cut_at(each(512, 575), List.filled(accesses, reads(1))))
+}
+
+test "a blit may start or finish anywhere around a cut" {
+  not_before = each(375, 376, 377, 384, 385, 511, 512, 513)
+  blit = Blit { from: :fill(7), to: Place { address: 0 }, width: each(0, 8), not_before }
+  compare(Plan { ..cut_at(512, [reads(9)]), copier: [blit] })
+}
+
+test "a wait may be too near the start or the end of the run for a cut" {
+  compare(cut_at(each(0, 64, 127, 128, 191, 192, 767, 768, 799, 800, 832, 896, 1024), [reads(9)]))
+}
+
+test "a plan may have a step fewer than a full batch, or a step more" {
+  steps = List.filled(each(16_381, 16_382, 16_383), Step.work(0))
+  compare(Plan { line_slots: 4, lines: 9, processor: steps + [reads(3), :work(256)] })
+}
+
+test "a processor that runs apart may write the last byte of a memory whose last page is short" {
+  last: List<Step> = [
+    :write(Write { address: 4095, bytes: [1, 2] }),
+    :read(Read { address: 4090, size: 7 }),
+  ]
+
+  video = [band(0, 9, [1])]
+  compare(Plan { line_slots: 4, lines: 9, video, processor: filler + filler + last }, 4097)
+}
