@@ -29,6 +29,7 @@ test "a mode has a slot for each of its bytes" (colors: Colors, width: u8, cell_
 
 test "a mode that's longer than any run is refused" {
   expect Mode { colors: 2, width: 1 << 56, cell_slots: 1 << 56 }.slots() fails :run_too_long
+  expect Mode { colors: 2, width: 8, first_slot: 1 << 56 }.slots() fails :run_too_long
 }
 
 test "more colors leave the game fewer slots, until it runs out of time" {

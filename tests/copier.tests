@@ -53,3 +53,8 @@ test "a blit that's longer than any run is refused" {
   plan = Plan { ..contest(:greedy), copier: [Blit { ..fill(1 << 56), rows: each(2, 1 << 56) }] }
   expect arbiter.deal(plan) fails :blit_too_large(Job { unit: :copier, index: 0 })
 }
+
+test "blits that each fit in a run are accepted, even if together they wouldn't" {
+  plan = Plan { ..contest(:greedy), copier: [fill(1), fill(1 << 56), fill(1 << 56)] }
+  expect drawn(plan) == ["cccccccccccccc"] and arbiter.deal(plan).blits_done == [1]
+}

@@ -70,6 +70,19 @@ test "a job may reach the last byte, and is refused if it goes one further" {
   expect refusal(plan, counting(7)) == :outside_memory(Job { unit, index: 0 })
 }
 
+test "a refusal names the job that's outside the memory, and not one before it" {
+  inside = Sample { slots: Slots.of([0]), address: 0, size: 1 }
+  (unit, plan) = each<(Unit, Plan)>(
+    (:video, Plan { ..empty, video: [band(0, 1, [0]), band(1, 1, [0], address: 8)] }),
+    (:sound, Plan { ..empty, sound: [inside, Sample { ..inside, first_line: 1, address: 8 }] }),
+    (:copier, Plan { ..empty, copier: [move(0, 1, 1), move(8, 0, 1)] }),
+    (:copier, Plan { ..empty, copier: [move(0, 1, 1), move(0, 8, 1)] }),
+    (:processor, Plan { ..empty, processor: [write(0, [1]), write(8, [1])] }),
+  )
+
+  expect refusal(plan, counting(8)) == :outside_memory(Job { unit, index: 1 })
+}
+
 test "rows that go below address 0 are refused" {
   plan = Plan { ..empty, video: [Band { ..band(0, 2, [0]), gap: -2 }] }
   expect arbiter.run(plan, counting(8)) fails :outside_memory(Job { unit: :video, index: 0 })

@@ -42,6 +42,19 @@ test "two reservations of one slot are refused" {
   expect "{problem}" == "sound job 0 reserves slot 66 of line 5, which video has"
 }
 
+test "a band that ends where another starts isn't named as its clash" {
+  video = [band(0, 2, [1]), band(2, 2, [5]), band(2, 1, [1, 5])]
+  expect refusal(Plan { line_slots: 6, lines: 4, video })
+    == :clash(Clash { job: Job { unit: :video, index: 2 }, holder: :video, line: 2, slot: 5 })
+}
+
+test "a run may have 2^56 slots, and no more" {
+  longest = Plan { line_slots: 4, lines: 1 << 54, video: [band(0, 1 << 54, [3])] }
+  chart = arbiter.deal(longest).chart
+  expect chart.total(:video) == 1 << 54 and chart.owner((1 << 56) - 1) == :video
+  expect refusal(Plan { ..longest, lines: longest.lines + 1 }) == :run_too_long
+}
+
 test "a reservation that doesn't fit the run is refused" {
   empty = Plan { line_slots: 4, lines: 2 }
   expect refusal(Plan { ..empty, video: [band(0, 1, [4])] }) == :outside_line(first_band)
