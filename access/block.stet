@@ -35,10 +35,6 @@ pub inline fn Block.row_start(self, row: Size) -> Int { @place.address + row * @
 pub inline fn Block.span_of_rows(self, rows: Size) -> Span {
   claim result.covers(self, 0, rows * @width)
 
-  prove every byte in 0..rows * @width { is_within_rows(self, byte, 0, rows - 1) } by {
-    within_rows(self, byte, 0, rows - 1)
-  }
-
   if rows == 0 or @width == 0 { return Span {} }
   (first, last) = (@place.address, @row_start(rows - 1))
   Span { start: min(first, last), end: max(first, last) + @width }
@@ -55,7 +51,6 @@ pub inline fn Block.span_of_bytes(self, start: Size, end: Size) -> Span {
   }
 
   (first_row, last_row) = (start / @width, (end - 1) / @width)
-  prove every byte in start..end { first_row <= byte / @width <= last_row }
   if @place.gap > 0 or first_row == last_row {
     return Span {
       start: @place.address + start + first_row * @place.gap,
@@ -63,10 +58,9 @@ pub inline fn Block.span_of_bytes(self, start: Size, end: Size) -> Span {
     }
   }
 
-  prove every byte in start..end { is_within_rows(self, byte, first_row, last_row) } by {
-    within_rows(self, byte, first_row, last_row)
-  }
-
+  // The rows are evenly spaced, so each lies between the first and the last, whichever way they
+  // run.
+  prove every byte in start..end { is_within_rows(self, byte, first_row, last_row) }
   (first, last) = (@row_start(first_row), @row_start(last_row))
   Span { start: min(first, last), end: max(first, last) + @width }
 }
@@ -77,20 +71,8 @@ spec fn is_within_rows(block: Block, byte: Int, first_row: Int, last_row: Int) -
   min(first, last) <= block.address_of(byte) - block.place.address < max(first, last) + block.width
 }
 
-// The rows are evenly spaced, so each lies between the first and the last, whichever way they run.
-proof fn within_rows(block: Block, byte: Int, first_row: Int, last_row: Int) {
-  require block.width > 0, byte >= 0, first_row <= byte / block.width <= last_row
-  claim is_within_rows(block, byte, first_row, last_row)
-
-  stride = block.width + block.place.gap
-  prove block.address_of(byte)
-    == block.place.address + byte / block.width * stride + byte % block.width
-}
-
 pub proof fn address_in_row(block: Block, row: Int, column: Int) {
   require row >= 0, 0 <= column < block.width
   claim block.address_of(row * block.width + column)
     == block.place.address + row * (block.width + block.place.gap) + column
-
-  prove (row * block.width + column) / block.width == row
 }

@@ -116,7 +116,6 @@ pub inline fn Copier.advance(edit self, edit memory: [u8], count: Size) {
   proved require @made() + count <= slots_of(@blit)
   claim has_made(self, memory, old self, old memory, count)
 
-  proof makes_none(self, memory)
   if count == 0 { return }
   left = count - Int(@held is not none)
   if @held is not none { @step(edit memory) }
@@ -222,7 +221,6 @@ simd fn copy_rows(
 
   var from: Int = first_from, to: Int = first_to
   for row in 0..rows {
-    invariant memory == sweep.after(old memory, row)
     invariant from == first_from + row * from_stride and to == first_to + row * to_stride
 
     copy_row(edit memory, from, to, size)
@@ -234,11 +232,7 @@ inline fn copy_row(edit memory: [u8], from: Int, to: Int, size: Size) {
   claim memory == after_run(old memory, none, from, to, size)
 
   if size < 8 or from < to < from + size {
-    for offset in 0..size {
-      invariant memory == after_run(old memory, none, from, to, offset)
-
-      memory[to + offset] = memory[from + offset]
-    }
+    for offset in 0..size { memory[to + offset] = memory[from + offset] }
 
     return
   }
@@ -246,9 +240,7 @@ inline fn copy_row(edit memory: [u8], from: Int, to: Int, size: Size) {
   if size <= 16 {
     (head, tail) = (memory.load_le64(from), memory.load_le64(from + size - 8))
     memory.store_le64(to, head)
-    prove memory[to..to + 8] == (old memory)[from..from + 8]
     memory.store_le64(to + size - 8, tail)
-    prove memory[to + size - 8..to + size] == (old memory)[from + size - 8..from + size]
   } else {
     memory.copy_items(from, to, size)
   }

@@ -84,8 +84,6 @@ pub fn Footprint.conflicts_with(self, other: Footprint) -> Bool {
   claim result or @is_apart_from(other)
 
   for page, flags in @flags {
-    invariant every earlier in 0..page { not flags_conflict(@flags[earlier], other.flags[earlier]) }
-
     if flags_conflict(flags, other.flags[page]) { return true }
   }
 

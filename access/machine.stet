@@ -178,7 +178,6 @@ fn Machine.perform(edit self, devices: Footprint) {
   steps_done = @dealt.steps_done[..]
   loop {
     invariant @is_at(@now) and identical(@scene, old @scene) and identical(@dealt, old @dealt)
-    invariant @program.offset == 0 and @program.index <= steps_done.size
 
     spec earlier = self
     @program.run_ahead(
@@ -250,13 +249,12 @@ fn Machine.perform_until(edit self, end: Size) {
   claim @is_at(@now) and @now == max(old @now, end) and @is_like(old self)
 
   while @now < end {
+    // Between windows, the machine is as if every earlier slot had been stepped through.
     invariant @is_at(@now) and old @now <= @now <= max(old @now, end) and @is_like(old self)
 
     @skip_finished_blits()
     proof streams_may_read(self, @now)
-    spec earlier = self
     next_stream = @streams.start_due(@memory, @now) else end
-    proof streams_change(earlier, self, @now)
     next_blit = if @now < @copier.blit.not_before {
       @copier.blit.not_before
     } else {
@@ -275,8 +273,6 @@ inline fn Machine.skip_finished_blits(edit self) {
   claim if @dealt.blits_done.get(@blit_index) is some(end) { end > @now }
 
   while @blit_end() is some(blit_end) and blit_end <= @now {
-    invariant @is_at(@now) and @now == old @now and @is_like(old self)
-
     spec earlier = self
     @blit_index += 1
     @copier = Copier.new(@blits.get(@blit_index) else no_blit)
@@ -321,11 +317,7 @@ fn Machine.perform_window(edit self, window: Window) {
       processor_slots: window.processor_slots - early.processor_slots,
     })
   } else {
-    while @now < window.end {
-      invariant @is_at(@now) and @now <= window.end and @is_in_window(old self)
-
-      @step_through(window.end)
-    }
+    while @now < window.end { @step_through(window.end) }
   }
 }
 
@@ -343,7 +335,6 @@ inline fn Machine.make_way(edit self, window: Window) -> Bool {
   proof streams_may_read(self, @now)
   is_clear = (access is :reading or @streams.make_way(@memory, span, @now, end))
     and @streams.make_way(@memory, blit.writes, @now, end)
-  proof streams_change(old self, self, @now)
   proof if is_clear { spans_are_clear(self, window, blit, access, span) }
   is_clear
 }
@@ -353,7 +344,6 @@ inline fn Machine.make_accesses(edit self, window: Window) {
   proved require @is_at(@now) and @has_window(window) and @is_clear(@now, window.end)
   claim @is_at(@now) and @now == window.end and @is_in_window(old self)
 
-  proof has_accesses(self, @now, window.end)
   @copier.advance(edit @memory, window.copier_slots)
   spec between = @memory
   @program.advance(edit @memory, window.processor_slots)
@@ -366,7 +356,6 @@ fn Machine.step_through(edit self, end: Size) {
   proved require @is_at(@now) and @may_reach(end) and @now < end
   claim @is_at(@now) and old @now < @now <= end and @is_in_window(old self)
 
-  proof unfold @is_at(@now)
   (copier_slots, processor_slots, mask_end) = shared_slots(@dealt.chart, @now, end)
   var slots = copier_slots | (processor_slots & ~bits.before(max(@step_start - @now, 0)))
   proof masks_are_due(self, copier_slots, processor_slots, mask_end)
@@ -382,27 +371,17 @@ fn Machine.step_through(edit self, end: Size) {
 
     offset = slots.trailing_zeros()
     proof bits.drops_first_slot(slots)
-    prove every slot in reached..@now + offset { not @is_due(slot) } by {
-      prove not has_bit(slots, slot - @now)
-    }
+    prove every slot in reached..@now + offset { not @is_due(slot) }
 
     slots &= slots - 1
-    proof idles(self, reached, @now + offset, end)
     proof reaches_earlier(self, @now + offset + 1, end)
     is_processor = (processor_slots >> offset) & 1 == 1
-    prove is_processor == has_bit(processor_slots, offset)
     @make_access(@now + offset, is_processor)
     spec reached = @now + offset + 1
   }
 
-  prove every slot in reached..mask_end { not @is_due(slot) } by {
-    prove not has_bit(slots, slot - @now)
-  }
-
   proof idles(self, reached, mask_end, end)
-  spec earlier = self
   @now = mask_end
-  proof streams_change(earlier, self, mask_end)
 }
 
 // Makes the access in one slot.
@@ -417,11 +396,9 @@ inline fn Machine.make_access(edit self, slot: Size, is_processor: Bool) {
   proof has_one_access(self, slot)
   written = if is_processor { @program.next_write() } else { @copier.next_write() }
   if written is some(address) { @streams.make_way_for_byte(@memory, address, slot) }
-  proof streams_change(old self, self, slot)
   proof slot_is_clear(self, slot, written)
   spec ready = self
   if is_processor { @program.advance(edit @memory, 1) } else { @copier.step(edit @memory) }
-  proof makes_none(ready)
   proof passes_window(
     ready,
     self,

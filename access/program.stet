@@ -144,7 +144,6 @@ pub inline fn Program.advance(edit self, edit memory: [u8], count: Size) {
     and @offset == old @offset + count
 
   spec before = Contents { memory, seen: @seen() }
-  proof unfold before.after_all(step_moves(@steps, @steps.size), @served(), @served())
   if count == 0 { return }
   match @steps[@index] {
     :read(run) => {

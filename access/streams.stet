@@ -109,9 +109,6 @@ pub fn undisturbed(fetch: Fetch, lines: Size, memory: [u8]) -> List<u8> {
   var bytes = List<u8>()
   bytes.reserve_exact(size)
   while bytes.size < size {
-    invariant bytes.size <= size
-      and every byte, value in bytes { value == byte_in(memory, address_of(fetch, byte)) }
-
     span = run_from(fetch, bytes.size, size)
     bytes.extend(memory[span.start..span.end])
   }
@@ -152,7 +149,6 @@ pub fn Streams.new(
     proof reads_in_run(fetch, line_slots, source.lines)
     if size > 0 and (devices.conflicts(:reading, span) or steps.conflicts(:reading, span)) {
       stream = Watched { index, fetch, size, start: fetch.first_line * line_slots, span }
-      proof one_more_is_owed(bytes, source, waiting, stream)
       waiting.push(stream)
     } else {
       proof stays_undisturbed(bytes[index], source, index, waiting)
@@ -173,7 +169,6 @@ pub inline fn Streams.start_due(edit self, memory: [u8], now: Size) -> Size? {
   }
 
   if (try @waiting.last()).start <= now { @replace_active(memory, now) }
-  proof unfold @is_at(now)
   @waiting.last()?.start
 }
 
@@ -185,10 +180,8 @@ pub inline fn Streams.make_way(edit self, memory: [u8], span: Span, now: Size, e
   claim if result { @avoids(span, end) }
 
   for at in 0..@active.size {
-    invariant @is_at(now) and @follows(old self)
     invariant every earlier in 0..at { @active[earlier].avoids(span, end, @line_slots) }
 
-    proof is_active(self, at, now)
     if not @active[at].span.overlaps(span) { continue }
     due = @active[at].fetch.bytes_before(end, @line_slots)
     if not @active[at].may_read(span, due) { continue }
@@ -205,10 +198,8 @@ pub inline fn Streams.make_way_for_byte(edit self, memory: [u8], address: Int, n
   claim @is_at(now) and @follows(old self) and @has_read(address, now)
 
   for at in 0..@active.size {
-    invariant @is_at(now) and @follows(old self)
     invariant every earlier in 0..at { @active[earlier].has_read(address, now, @line_slots) }
 
-    proof is_active(self, at, now)
     if @active[at].span.start <= address < @active[at].span.end { @settle(at, memory, now) }
   }
 }
@@ -232,24 +223,18 @@ fn Streams.replace_active(edit self, memory: [u8], now: Size) {
   claim every stream in @active { stream.is_under_way(now, @line_slots) }
 
   while @waiting.last() is some(stream) and stream.start <= now {
-    invariant @is_at(now) and identical(@source, old @source)
-
     spec earlier = self
     @active.push(stream)
     @waiting.pop()
     proof starts_one(earlier, self, now)
   }
 
-  proof unfold @is_at(now)
-  spec started = self
   for at in 0..@active.size {
-    invariant @is_at(now) and @follows(started)
     invariant every earlier in 0..at {
       @active[earlier].settled == @active[earlier].size
         or @active[earlier].is_under_way(now, @line_slots)
     }
 
-    proof is_active(self, at, now)
     if @active[at].fetch.bytes_before(now, @line_slots) >= @active[at].size {
       @settle(at, memory, now)
     }
@@ -268,11 +253,9 @@ inline fn Streams.settle(edit self, at: Size, memory: [u8], now: Size) {
   proof is_active(self, at, now)
   edit stream = @active[at]
   end = stream.fetch.bytes_before(now, @line_slots)
-  prove end == stream.fetch.size or stream.fetch.slot_of(end, @line_slots) >= now
   prove stream.settled <= end <= stream.size
   read_into(edit @bytes[stream.index], stream.fetch, memory, stream.settled, end)
   stream.settled = end
-  proof settles_one(old self, self, at, memory, now)
 }
 
 // Returns true if a byte before `end` that isn't settled may come from `span`.
@@ -313,7 +296,6 @@ inline fn run_from(fetch: Fetch, start: Size, end: Size) -> Span {
 
   row = start / fetch.width
   row_end = min((row + 1) * fetch.width, end)
-  prove every byte in start..row_end { byte / fetch.width == row }
   origin = fetch.address + row * fetch.gap
   Span { start: origin + start, end: origin + row_end }
 }

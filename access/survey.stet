@@ -76,8 +76,6 @@ pub fn of_devices(plan: Plan, memory_size: Size) -> Footprint fails Problem {
 
   var footprint = Footprint.new(memory_size)
   for index, band in plan.video {
-    invariant every earlier in plan.video[..index] { has_band(footprint, earlier) }
-
     place = Place { address: band.address, gap: band.gap }
     span = span_in_memory(place, band.slots.count(), band.lines, memory_size)
     footprint.add(:reading, span else fail outside(:video, index))
@@ -120,9 +118,6 @@ pub fn of_steps(steps: [Step], memory_size: Size) -> (Script, Survey) fails Prob
     Script.of_batches(steps, (first, batch) => of_batch(first, batch, memory_size))
   prove every index, step in steps {
     if findings[index / batch_size] is :fits(part) { has_step(part.footprint, step) }
-  } by {
-    start = index / batch_size * batch_size
-    prove step == steps[start..min(start + batch_size, steps.size)][index - start]
   }
 
   var whole = Survey { footprint: Footprint.new(memory_size), bytes_read: 0 }
@@ -138,10 +133,6 @@ pub fn of_steps(steps: [Step], memory_size: Size) -> (Script, Survey) fails Prob
 
     whole.footprint.add_all(part.footprint)
     whole.bytes_read = min(whole.bytes_read + part.bytes_read, Size.largest())
-  }
-
-  prove every index, step in steps { has_step(whole.footprint, step) } by {
-    prove findings[index / batch_size] is :fits(part) and whole.footprint.has_all(part.footprint)
   }
 
   (script, whole)

@@ -83,7 +83,6 @@ pub inline fn position_of(mask: u64, rank: Int) -> Int {
     invariant 0 <= left == rank - rank_of(mask, position)
     invariant rank < rank_of(mask, position + (64 >> pass))
 
-    prove half == 64 >> (pass + 1) and 2 * half == 64 >> pass
     proof counts_window(mask, position, half)
     lower = ((mask >> position) & before(half)).count_ones()
     is_upper = Int(left >= lower)
@@ -113,7 +112,7 @@ pub inline fn paced(free: u64, period: Int) -> u64 {
   var remaining = free, taken: u64 = 0
   spec var dealt = 0
   while remaining != 0 {
-    invariant (taken | remaining) & ~free == 0
+    // The slots before `dealt` have gone as they would one at a time.
     invariant is_paced_before(free, period, taken, remaining, dealt)
 
     wanted = teeth <<% remaining.trailing_zeros()

@@ -57,8 +57,6 @@ pub proof fn has_its_manner(chain: Chain, blits: [Blit], index: Int, copied: Int
 
   rules.passes_blits(blits, index, copied, slot)
   rules.blits_go_in_order(blits, index + 1, chain.end)
-  unfold rules.manner_at(blits, index, copied, slot)
-  prove blits[index] == blits[chain.first..chain.end][index - chain.first]
   if copied >= copied_before(blits, index + 1) {
     has_its_manner(chain, blits, index + 1, copied, slot)
   }

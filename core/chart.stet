@@ -88,8 +88,6 @@ pub inline fn Chart.owner(self, slot: Size) -> Unit? {
   require slot < @size()
   claim every unit: Unit { (result == unit) == @gives(unit, slot) }
 
-  proof unfold are_apart(@processor, @reserved)
-  prove (@processor.mask_at(slot) & 1 == 1) == has_bit(@processor.mask_at(slot), 0)
   if @processor.mask_at(slot) & 1 == 1 { return :processor }
   match @reserved.use_of(slot) {
     :video => :video
@@ -125,8 +123,6 @@ pub fn Chart.line_text(self, line: Size) -> Text {
   (start, end) = (line * @line_slots, (line + 1) * @line_slots)
   var now = start
   while now < end {
-    invariant identical(cursor.reserved, @reserved) and cursor.slot <= now
-
     cursor.move_to(now)
     period = @copier.period_at(now)
     (free, mask_end) = cursor.mask_before(:free, min(@copier.end(period), end))
@@ -171,13 +167,6 @@ pub inline fn shared_slots(chart: Chart, start: Size, end: Size) -> (u64, u64, S
   period = chart.copier.period_at(start)
   (free, mask_end) = cursor.mask_before(:free, min(chart.copier.end(period), end))
   processor = chart.processor.mask_at(start)
-  prove every slot in start..mask_end {
-    is_in_busy_period(chart.copier.bounds, slot) == (period % 2 == 1)
-  }
-
-  proof unfold are_apart(chart.processor, chart.reserved)
-  proof bits.slots_of_both(free, processor)
-  proof bits.slots_of_both(free, ~processor)
   (if is_busy(period) { free & ~processor } else { 0 }, free & processor, mask_end)
 }
 
@@ -202,7 +191,6 @@ internal inline fn Chart.add_blit_ends(
   var cursor = Cursor.new(@reserved), mask_start = start, mask_end = start, slots: u64 = 0
   var now = start, needed = 0
   for index in first..last {
-    invariant identical(cursor.reserved, @reserved) and cursor.slot <= mask_start
     invariant start <= mask_start and @are_spare(slots, mask_start, mask_end)
     invariant (old ends).is_prefix_of(ends) and ends.size == old ends.size + index - first
     invariant @are_blit_ends(start, blits, first, ends[old ends.size..])
@@ -214,7 +202,6 @@ internal inline fn Chart.add_blit_ends(
     // This counts from the start of the mask.
     needed += accesses
     while needed > slots.count_ones() {
-      invariant identical(cursor.reserved, @reserved) and cursor.slot <= mask_start
       invariant start <= mask_start and @are_spare(slots, mask_start, mask_end)
       invariant 0 <= needed == @spare_between(mask_start, now) + accesses
 
@@ -225,8 +212,6 @@ internal inline fn Chart.add_blit_ends(
       cursor.move_to(mask_start)
       (free, end) = cursor.mask_before(:free, @size())
       processor = @processor.mask_at(mask_start)
-      proof bits.slots_of_both(free, processor)
-      proof bits.slots_of_both(free, ~processor)
       (slots, mask_end) = (free & ~processor, end)
     }
 
@@ -246,9 +231,6 @@ inline fn Chart.count_copier(self, start: Size, end: Size) -> Size {
 
   var count = 0, now = start
   while now < end {
-    invariant start <= now <= end
-      and count == @count_before(:copier, now) - @count_before(:copier, start)
-
     period = @copier.period_at(now)
     until = min(@copier.end(period), end)
     proof counts_in_period(self, period, now, until)

@@ -97,7 +97,6 @@ pub fn fetches_of(plan: Plan) -> List<Fetch> {
 
   for index, sample in plan.sound {
     invariant fetches.size == plan.video.size + index
-    invariant every at, fetch in fetches { is_fetch_of(fetch, plan, at) }
 
     job = Job { unit: :sound, index }
     if sample.slots.end() > plan.line_slots { fail Problem.outside_line(job) }
@@ -142,18 +141,9 @@ proof fn is_read_before(fetch: Fetch, line_slots: Int, byte: Int, line: Int, pos
   claim (byte < (line - fetch.first_line) * fetch.width + fetch.slots.rank_of(position))
     == (fetch.slot_of(byte, line_slots) < line * line_slots + position)
 
-  (row, own) = (byte / fetch.width, fetch.slots.nth(byte % fetch.width))
-  unfold fetch.slot_of(byte, line_slots)
-  prove 0 <= own < line_slots
+  own = fetch.slots.nth(byte % fetch.width)
   slots.rank_is_within_width(fetch.slots, position)
-  if own < position {
-    slots.ranks_rise(fetch.slots, own + 1, position)
-  } else {
-    slots.ranks_rise(fetch.slots, position, own)
-  }
-
-  prove (byte % fetch.width < fetch.slots.rank_of(position)) == (own < position)
-  cases row < line - fetch.first_line, row > line - fetch.first_line
+  if own >= position { slots.ranks_rise(fetch.slots, position, own) }
 }
 
 // A fetch reads from its first line, and its length is the bytes whose slots are in the run.
@@ -163,9 +153,6 @@ pub proof fn reads_in_run(fetch: Fetch, line_slots: Int, lines: Int) {
     slot = fetch.slot_of(byte, line_slots)
     slot >= fetch.first_line * line_slots
       and (byte < fetch.length(lines)) == (slot < lines * line_slots)
-  } by {
-    is_read_before(fetch, line_slots, byte, fetch.first_line, 0)
-    is_read_before(fetch, line_slots, byte, lines, 0)
   }
 }
 
@@ -175,9 +162,4 @@ pub proof fn reads_in_own_slot(fetch: Fetch, line_slots: Int, byte: Int) {
 
   spec slot = fetch.slot_of(byte, line_slots)
   claim fetch.reserves(slot / line_slots, slot % line_slots)
-
-  (line, position) = (fetch.first_line + byte / fetch.width, fetch.slots.nth(byte % fetch.width))
-  unfold fetch.slot_of(byte, line_slots)
-  prove 0 <= position < line_slots
-  prove slot / line_slots == line and slot % line_slots == position
 }

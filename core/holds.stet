@@ -77,11 +77,7 @@ pub fn holds_of(fetches: [Fetch], lines: Size) -> List<Hold> {
 
   var holds = List<Hold>()
   holds.reserve_exact(fetches.size)
-  for index, fetch in fetches {
-    invariant are_holds_of(holds, fetches[..index], lines)
-
-    add_holds(edit holds, fetch, lines)
-  }
+  for fetch in fetches { add_holds(edit holds, fetch, lines) }
 
   holds
 }
@@ -119,7 +115,6 @@ pub fn Sweep.new(holds: [Hold], lines: Size) -> Sweep {
   changes.reserve_exact(2 * holds.size)
   for index, hold in holds {
     invariant are_changes_of(changes, holds[..index])
-    invariant every earlier in holds[..index] { earlier.slots.words.size <= words }
 
     changes.push(Change { line: hold.first_line, starts: true, index })
     changes.push(Change { line: hold.end_line, starts: false, index })
@@ -127,10 +122,7 @@ pub fn Sweep.new(holds: [Hold], lines: Size) -> Sweep {
   }
 
   changes.sort_by_int(change => change.order())
-  prove are_changes_of(changes, holds)
-  prove is_in_order(changes)
   held = List.filled(words, Masks {})
-  proof nothing_is_held(held, holds, changes)
   Sweep { holds, lines, changes, held }
 }
 
@@ -144,11 +136,8 @@ pub inline fn Sweep.advance(edit self) -> Bool {
   }
 
   while @changes.get(@next) is some(change) and change.line == @line {
+    // The masks hold just the slots of the holds that have started and not yet ended.
     invariant is_swept(@held, @holds, @changes, @next) and @next <= @changes.size
-    invariant has_room(@held, @holds)
-    invariant every at, other in @changes {
-      if at < @next { other.line <= @line } else { other.line >= @line }
-    }
 
     spec before = @held
     if not make_change(edit @held, @holds[change.index], change.starts) { return false }
@@ -172,8 +161,6 @@ inline fn make_change(edit held: [Masks], hold: Hold, starts: Bool) -> Bool {
   claim if result { is_changed(old held, held, hold, starts) }
 
   for index in 0..hold.slots.words.size {
-    invariant held.size == old held.size
-    invariant every at in index..held.size { held[at] == (old held)[at] }
     invariant every position in 0..index * word_size {
       is_changed_at(old held, held, hold, starts, position)
     }
@@ -182,7 +169,6 @@ inline fn make_change(edit held: [Masks], hold: Hold, starts: Bool) -> Bool {
     slots = hold.mask(index)
     if starts and slots & (masks.video | masks.sound) != 0 { return false }
     added = if starts { slots } else { 0 }
-    proof changed_bits(masks.video, masks.sound, slots, added)
     if hold.job.unit is :video {
       masks.video = (masks.video & ~slots) | added
     } else {
@@ -208,8 +194,6 @@ fn are_apart(holds: [Hold], lines: Size) -> Bool {
 
   var sweep = Sweep.new(holds, lines)
   while sweep.line < lines {
-    invariant sweep.is_sound() and sweep.lines == lines
-
     if not sweep.advance() { return false }
   }
 

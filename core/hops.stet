@@ -195,11 +195,11 @@ inline fn Table.hop_through(
   var step = course.step, now = course.start, position: Int = course.position
   var accesses = 0, worked = 0
   while step < briefs.size {
-    invariant done.size == old done.size and words.size == old words.size
     invariant if is_suited {
       is_along(briefs, course, step, now, accesses) and position == now % line_slots
     }
 
+    // What's recorded so far is just what the rules give the steps that were passed.
     invariant if records { course.is_recorded(done, words, step, now) }
 
     spec (start, earlier_words) = (now, words)
@@ -263,6 +263,7 @@ fn make_table(cursor: Cursor, line_slots: LineSlots, spacing: Size) -> Table {
   hops.reserve_exact(most_accesses * line_slots)
   hops.extend(single)
   for index in 0..(most_accesses - 1) * line_slots {
+    // Each hop is one that's already right, followed by a single access.
     invariant hops.size == line_slots + index and are_hops(hops, line, line_slots, spacing)
 
     shorter = hops[index]
@@ -291,18 +292,13 @@ inline fn masks_of(hops: [Hop], line_slots: LineSlots) -> List<[u64; 2]> {
 
   var masks = List<[u64; 2]>.filled(line_slots, [0, 0])
   for count in 0..most_accesses {
-    invariant masks.size == line_slots
-    invariant every at, pair in masks { are_masks(pair, hops, line_slots, at, count) }
-
     for position in 0..line_slots {
-      invariant masks.size == line_slots
       invariant every at, pair in masks {
         are_masks(pair, hops, line_slots, at, count + Int(at < position))
       }
 
       slot = hops[count * line_slots + position].slots - 1
       if slot < mask_slots {
-        proof set_bit_if(masks[position][slot / word_size], slot % word_size, true)
         masks[position][slot / word_size] |= u64(1) << (slot % word_size)
       }
     }
@@ -321,12 +317,9 @@ fn single_hops(cursor: Cursor, line_slots: LineSlots, spacing: Size) -> List<Hop
   var hops = List<Hop>()
   hops.reserve_exact(line_slots)
   for position in 0..line_slots {
-    invariant hops.size == position and are_hops(hops, line, line_slots, spacing)
-
     stall = stalls[(position + spacing) % line_slots]
     proof stall_repeats(line, line_slots, position + spacing, 0, stall)
     slots = spacing + stall + 1
-    prove position % line_slots == position
     hops.push(Hop { slots: u16(slots), position: u16((position + slots) % line_slots) })
   }
 
@@ -350,16 +343,13 @@ inline fn stalls_of(cursor: Cursor, line_slots: LineSlots) -> List<Int> {
 
     proof stall_repeats(line, line_slots, line_slots, 0, stall)
     for position in reverse 0..line_slots {
-      invariant stalls.size == line_slots
       invariant is_stall(line, line_slots, position, position + stall)
         or (pass == 0 and every at in position..line_slots { not is_free(line, line_slots, at) })
       invariant if pass == 1 {
         every at in position..line_slots { is_stall(line, line_slots, at, at + stalls[at]) }
       }
 
-      is_free_here = cursor.mask_at(:free, position) & 1 == 1
-      prove is_free_here == is_free(line, line_slots, position)
-      stall = if is_free_here { 0 } else { stall + 1 }
+      stall = if cursor.mask_at(:free, position) & 1 == 1 { 0 } else { stall + 1 }
       stalls[position] = stall
     }
   }

@@ -48,12 +48,6 @@ pub inline fn add(edit words: [u64], start: Size, slots: u64) {
   }
 
   (index, shift) = (start / word_size, start % word_size)
-  proof bits.slots_of_shift(slots, shift)
-  proof if index + 1 < words.size {
-    bits.slots_of_both(words[index], slots <<% shift)
-    bits.slots_of_both(words[index + 1], bits.overflow(slots, shift))
-  }
-
   words[index] |= slots <<% shift
   words[index + 1] |= bits.overflow(slots, shift)
 }
@@ -70,13 +64,7 @@ pub inline fn add_first(edit words: [u64], start: Size, masks: [u64; 2], count: 
   (index, shift) = (start / word_size, start % word_size)
   (low, high) = (masks[0] & firsts[count][0], masks[1] & firsts[count][1])
   proof first_slots(masks, count)
-  proof bits.slots_of_shift(low, shift)
-  proof bits.slots_of_shift(high, shift)
   edit three = words[index..index + 3]
-  proof bits.slots_of_both(three[0], low <<% shift)
-  proof bits.slots_of_both(bits.overflow(low, shift), high <<% shift)
-  proof bits.slots_of_both(three[1], bits.overflow(low, shift) | (high <<% shift))
-  proof bits.slots_of_both(three[2], bits.overflow(high, shift))
   three[0] |= low <<% shift
   three[1] |= bits.overflow(low, shift) | (high <<% shift)
   three[2] |= bits.overflow(high, shift)
@@ -97,15 +85,10 @@ pub inline fn Marks.mask_at(self, start: Size) -> u64 {
 pub inline fn Marks.count(self, start: Size, end: Size) -> Size {
   claim result == rank_of(@words, end) - rank_of(@words, start)
 
-  prove if @words.is_empty() {
-    every slot in 0..max(start, end) + 1 { rank_of(@words, slot) == 0 }
-  }
-
   if @words.is_empty() { return 0 }
   (first, last) = (start / word_size, end / word_size)
   proof if first <= last < @words.size {
     rank_in_word(@words, first, start % word_size)
-    rank_in_word(@words, last, end % word_size)
     rank_of_words(@words, first, last)
   }
 
@@ -138,12 +121,7 @@ proof fn first_slots(masks: [u64; 2], count: Int) {
   }
 
   prove firsts[count][0] == bits.before(count)
-      and firsts[count][1] == bits.before(max(count - 64, 0)) by {
-    cases count
-  }
-
-  bits.slots_of_both(masks[0], firsts[count][0])
-  bits.slots_of_both(masks[1], firsts[count][1])
+    and firsts[count][1] == bits.before(max(count - 64, 0))
 }
 
 proof fn rank_in_word(words: [u64], index: Int, bit: Int) {

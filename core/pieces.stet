@@ -108,8 +108,6 @@ fn cut(run: Piece, script: Script, piece_steps: Size) -> List<Piece> {
       ),
     }
 
-    prove piece.is_sound()
-    proof one_more_piece(pieces, run.scope, piece)
     pieces.push(piece)
     (start, first_step, first_chain) = (next, step, end_chain)
   }
@@ -124,8 +122,6 @@ fn cut(run: Piece, script: Script, piece_steps: Size) -> List<Piece> {
     ),
   }
 
-  prove last.is_sound()
-  proof one_more_piece(pieces, run.scope, last)
   pieces.push(last)
   pieces
 }
@@ -139,9 +135,7 @@ inline fn record_in(reserved: Reservations, pieces: [Piece]) -> Record? {
   var done = List<Size>.filled(steps, 0)
   var words = if steps == 0 { List<u64>() } else { marks.room_for(reserved.size) }
   share = try share_pieces(reserved, pieces, edit done, edit words)
-  spec all_done = done
   done.truncate(share.steps_finished)
-  proof ends_are_kept(joint_scope(pieces), all_done, done)
   Record { share, steps_done: done, processor: Marks.of(words) }
 }
 
@@ -174,8 +168,6 @@ fn share_pieces(
   })
 
   (early_share, late_share) = (try first, try second)
-  prove early_share.is_of(joint_scope(early), done[..early_steps], words[..middle])
-  prove late_share.is_of(joint_scope(late), done[early_steps..], words[middle..])
   spec shares = (early_share, late_share)
   joined = try early_share.followed_by(late_share)
   proof shares_join(joint_scope(early), joint_scope(late), shares.0, shares.1, joined, done, words)

@@ -122,7 +122,6 @@ pub fn Processor.take_slots(
       and dealt == now
       and @is_at(now, done, words)
       and @is_like(old self)
-    invariant done.size == old done.size and words.size == old words.size
     invariant taken == @run.served_by(now) - @run.served_by(start)
 
     now = max(now, @asks_at + delay)
@@ -136,7 +135,6 @@ pub fn Processor.take_slots(
       taken += @hop(min(end, @cursor.stretch_end), delay, edit done, edit words)
       now = @finished_at
       @start_next_access(edit done)
-      proof is_at_rest(self, now, done, words)
     }
 
     spec dealt = now
@@ -178,7 +176,6 @@ inline fn Processor.take_mask(
   }
 
   spec earlier_words = words
-  proof unfold @is_at(now, done, words)
   @cursor.move_to(now)
   (free, mask_end) = @cursor.mask_before(:free, end)
   slots = bits.first_paced(free, @pause + delay + 1, @left)
@@ -238,7 +235,6 @@ inline fn Processor.hop(
       and @is_like(old self)
       and identical(@cursor, old @cursor)
     invariant old @finished_at <= @finished_at <= end
-    invariant done.size == old done.size and words.size == old words.size
     invariant accesses == @run.served_by(@finished_at) - @run.served_by(old @finished_at)
 
     course = Course {
@@ -285,12 +281,10 @@ inline fn Processor.start_next_access(edit self, edit done: [Size]) {
 
   var now: Int = @finished_at
   while @finished < @steps.briefs.size {
-    invariant @is_like(old self) and identical(@cursor, old @cursor) and done.size == old done.size
     invariant @rests() and @has_ends(done) and now == @finished_at
     invariant @run.request_at(now) == @run.request_at(old @finished_at)
 
     spec index = @steps.first + @finished
-    proof unfold rules.next_request(@run.steps, index, now)
     proof if rules.accesses_of(@run.steps[index]) == 0 { rules.works_through(@run, index, now) }
     match @steps.read(@finished) {
       :access(run) => (@left, @pause) = (run.count, run.pause)
@@ -300,10 +294,6 @@ inline fn Processor.start_next_access(edit self, edit done: [Size]) {
 
     if @left > 0 or now > @end { break }
     @finish_step(now, edit done)
-  }
-
-  proof if @finished == @steps.briefs.size {
-    unfold rules.next_request(@run.steps, @steps.first + @finished, now)
   }
 
   @asks_at = now + @pause

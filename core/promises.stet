@@ -40,7 +40,6 @@ pub proof fn are_kept(dealt: Chart, plan: Plan) {
     and keeps_reservations(dealt, plan)
     and shares_by_the_rules(dealt, plan)
 
-  unfold chart.shows(dealt, Run.of(plan))
   prove every slot in 0..dealt.slots() {
     (line, position) = (slot / plan.line_slots, slot % plan.line_slots)
     every band in plan.video {

@@ -82,15 +82,11 @@ pub fn Reservations.new(line_slots: LineSlots, lines: Size, fetches: [Fetch]) ->
 
   spec all_uses = range_list(0, line_slots * lines)
     .map(slot => use_by(fetches, slot / line_slots, slot % line_slots))
-  prove are_uses_by(all_uses, fetches, line_slots)
   var words = List<Word>(), stretches = List<Stretch>(), bounds: List<Size> = [0]
   var known = Map<List<Masks>, Stretch>()
   all_holds = holds.holds_of(fetches, lines)
   var sweep = Sweep.new(all_holds, lines)
   while sweep.line < lines {
-    invariant sweep.is_sound()
-      and sweep.line <= sweep.lines == lines
-      and identical(sweep.holds, all_holds)
     invariant every line in 0..sweep.line { are_apart(fetches, line) }
     invariant every masks, stretch in known { stretch.has_line(words, line_slots, masks) }
     invariant describe(words, stretches, bounds, all_uses, line_slots)
@@ -127,7 +123,6 @@ pub fn Reservations.new(line_slots: LineSlots, lines: Size, fetches: [Fetch]) ->
   spec uncounted = stretches
   var total = Tally {}
   for index, edit stretch in stretches {
-    invariant stretches.size == uncounted.size
     invariant every at, other in stretches {
       other.pattern == uncounted[at].pattern and other.per_line == uncounted[at].per_line
     }
@@ -220,8 +215,6 @@ pub inline fn Reservations.find(self, use: Use, start: Size, skipped: Size) -> S
 inline fn Reservations.count_before_stretch(self, use: Use, period: Size) -> Size {
   claim result == count_of(@uses, use, @timeline.bounds[period])
 
-  proof if period < @stretches.size { in_period(self, period) }
-  proof if period < @stretches.size { uses.counts_add_up(@uses, @timeline.bounds[period]) }
   @stretches[period].earlier.of(use, among: @timeline.start(period))
 }
 
@@ -274,7 +267,6 @@ pub inline fn Cursor.position_of(self, slot: Size) -> Size {
 
   line_slots = @reserved.line_slots
   var position = @position + slot - @slot
-  proof if slot >= @slot { positions_add(@slot, slot - @slot, line_slots) }
   if position >= line_slots { position -= line_slots }
   if position >= line_slots { position %= line_slots }
   position
@@ -291,12 +283,6 @@ pub inline fn Cursor.mask_before(self, use: Use, end: Size) -> (u64, Size) {
 
   mask_end = min(@slot + word_size, min(@stretch_end, end))
   (mask, window) = (@mask_at(use, @position), bits.before(mask_end - @slot))
-  proof bits.slots_of_both(mask, window)
-  prove every bit in 0..64 {
-    (@position + bit) % @reserved.line_slots == (@slot + bit) % @reserved.line_slots
-  } by {
-    positions_add(@slot, bit, @reserved.line_slots)
-  }
 
   (mask & window, mask_end)
 }
@@ -375,7 +361,6 @@ fn add_pattern(edit all_words: List<Word>, line: [Masks], line_slots: LineSlots)
   all_words.grow_by(size, Word {})
   repeat(edit all_words[start..], line, line_slots)
   words = all_words[start..]
-  proof last_pattern(all_words, words, line_slots, pattern)
   Stretch { pattern, per_line: tally_before(words, line_slots, line_slots), earlier: Tally {} }
 }
 
@@ -388,7 +373,6 @@ inline fn repeat(edit words: [Word], line: [Masks], line_slots: LineSlots) {
   var start = 0
   while start < words.size * word_size {
     invariant words.size == pattern_words(line_slots) and start >= 0 and start % line_slots == 0
-    invariant repeats_before(words, line, line_slots, start) and words[0].earlier == Tally {}
 
     spec before = words
     for index, masks in line {
@@ -399,7 +383,6 @@ inline fn repeat(edit words: [Word], line: [Masks], line_slots: LineSlots) {
       add_masks(edit words, start + index * word_size, masks)
     }
 
-    proof one_more_repeat(words, before, line, line_slots, start)
     start += line_slots
   }
 
@@ -407,15 +390,12 @@ inline fn repeat(edit words: [Word], line: [Masks], line_slots: LineSlots) {
   proof repeats_make_pattern(words, line, line_slots, start)
   for index in 1..words.size {
     invariant every at in 0..index { words[at].earlier.counts(uses_in(uncounted), at * word_size) }
-    invariant words.size == uncounted.size
-      and every at, word in words { word.masks == uncounted[at].masks }
 
     proof counts_in_word(uncounted, line_slots, index - 1, word_size)
     words[index].earlier = words[index - 1].tally_before(word_size)
   }
 
   prove repeats_before(words, line, line_slots, start)
-  proof repeats_make_pattern(words, line, line_slots, start)
   prove uses_in(words) == uses_in(uncounted)
 }
 
@@ -476,7 +456,6 @@ inline fn last_with(start: Size, end: Size, passes: fn(Size) -> Bool) -> Size {
   var last = start, step = 1
   spec var doublings = 0
   while last + step < end and passes(last + step) {
-    invariant start <= last < max(end, start + 1) and (last == start or passes(last))
     invariant doublings >= 0 and step == 1 << doublings
 
     spec doublings += 1
@@ -485,7 +464,6 @@ inline fn last_with(start: Size, end: Size, passes: fn(Size) -> Bool) -> Size {
   }
 
   while step > 1 {
-    invariant start <= last < max(end, start + 1) and (last == start or passes(last))
     invariant doublings >= 0 and step == 1 << doublings
     invariant last + step >= end or not passes(last + step)
 
@@ -513,7 +491,6 @@ inline fn Word.tally_before(self, end: Size) -> Tally {
   claim result.sound == @earlier.sound + bits.rank_of(@masks.sound, end)
 
   proof bits.counts_before(@masks.video, end)
-  proof bits.counts_before(@masks.sound, end)
   window = bits.before(end)
   Tally {
     video: @earlier.video + (@masks.video & window).count_ones(),

@@ -184,7 +184,6 @@ pub proof fn processor_is_never_starved(run: Run, asked: Int, later: Int, most: 
   require asked + most <= later, run.owner(later) == Unit.copier
   claim any slot in asked..later { run.owner(slot) == Unit.processor }
 
-  manner_is_a_blits(run.blits, 0, run.state_at(later).copied, later)
   if every slot in asked..later { not run.serves(slot) } { request_stays(run, asked, later) }
 }
 

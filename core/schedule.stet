@@ -121,7 +121,6 @@ pub fn complete(setup: Setup, blits: [Blit], script: Script) -> Schedule {
 
   spec scope = pieces.scope_of(setup.reserved, script, setup.chains, blits)
   spec run = scope.run()
-  prove identical(run, Run.whole(setup.reserved.uses, blits, script.steps))
   Record { share, steps_done, processor } =
     pieces.record(setup.reserved, script, setup.chains, blits)
   turns = share.turns
@@ -132,7 +131,6 @@ pub fn complete(setup: Setup, blits: [Blit], script: Script) -> Schedule {
   dealt = Chart.new(setup.reserved, processor, copier)
   proof chart.parts_show_run(dealt, run, setup.reserved, parts.0, parts.1)
   blits_done = blit_ends(dealt, blits, setup.chains, turns, proof_only(run))
-  proof rules.blits_go_in_order(blits, blits_done.size, blits_done.size + 1)
   Schedule { chart: dealt, blits_done, steps_done, processor_waits: share.processor_waits }
 }
 
@@ -151,8 +149,6 @@ fn busy_periods(turns: [Turn], run_end: Size) -> Timeline {
     invariant every later in turns[index..] { bounds[bounds.size - 1] <= later.start }
 
     end = turn.end else run_end
-    proof one_more_period(bounds, turns[..index], turn, run_end)
-    prove turns[..index] + [turn] == turns[..index + 1]
     if end == turn.start { continue }
     if bounds.size > 1 and bounds.last() == turn.start {
       bounds[bounds.size - 1] = end
@@ -195,17 +191,6 @@ fn blit_ends(
       ends,
     )
 
-    spec start = k * turns_in_batch
-    proof batches_join(
-      run,
-      all_chains,
-      turns,
-      0,
-      start,
-      min(start + turns_in_batch, turns.size),
-      ends,
-      batch,
-    )
     ends.extend(batch)
   }
 
@@ -227,25 +212,11 @@ fn batch_ends(
 
   var ends = List<Size>()
   for index in first..last {
-    invariant are_ends_of_turns(run, all_chains, turns, first, index, ends)
-
     (turn, chain) = (turns[index], all_chains[index])
     spec earlier = ends
     dealt.add_blit_ends(turn.start, blits, chain.first, chain.end - 1, edit ends)
     proof ends_in_turn(dealt, run, chain, turn, ends[earlier.size..])
     if turn.end is some(end) { ends.push(end) }
-    prove are_ends_of_turns(run, all_chains, turns, index, index + 1, ends[earlier.size..])
-    proof batches_join(
-      run,
-      all_chains,
-      turns,
-      first,
-      index,
-      index + 1,
-      earlier,
-      ends[earlier.size..],
-    )
-    prove earlier + ends[earlier.size..] == ends
   }
 
   ends

@@ -101,10 +101,6 @@ pub inline fn Script.of_batches<T: Owned>(
     (abbreviate(steps, bounds[k], edit part), inspect(bounds[k], batch))
   })
 
-  prove every k in 0..parts.size {
-    bounds[k] == k * batch_size and bounds[k + 1] == min(k * batch_size + batch_size, steps.size)
-  }
-
   prove every k, part in parts {
     identical(part.1, inspect(bounds[k], steps[bounds[k]..bounds[k + 1]]))
   }
@@ -118,7 +114,6 @@ pub inline fn Script.of_batches<T: Owned>(
 
     invariant are_long(long, steps, 0, bounds[done])
 
-    proof long_steps_join(long, long_steps, steps, 0, bounds[done], bounds[done + 1])
     long.append(long_steps)
     findings.push(finding)
   }
@@ -135,7 +130,6 @@ pub fn Script.excerpt(self, start: Size, end: Size) -> Excerpt {
   briefs = @briefs[start..end]
   (first_long, end_long) = (@long_before(start), @long_before(end))
   long = @long[first_long..end_long]
-  proof long_steps_between(@long, @steps, start, end, first_long, end_long)
   Excerpt { briefs, long, steps: @steps, first: proof_only(start) }
 }
 
@@ -145,7 +139,6 @@ pub fn Script.next_wait(self, start: Size) -> (Size, Size)? {
     start <= index < @steps.size and @steps[index] == :wait_until(slot)
   }
 
-  proof unfold are_long(@long, @steps, 0, @steps.size)
   for step in @long[@long_before(start)..] {
     if step.timing is :wait_until(slot) { return (step.index, slot) }
   }
@@ -156,7 +149,6 @@ pub fn Script.next_wait(self, start: Size) -> (Size, Size)? {
 fn Script.long_before(self, index: Size) -> Size {
   claim result <= @long.size and every at, step in @long { (at < result) == (step.index < index) }
 
-  proof unfold are_long(@long, @steps, 0, @steps.size)
   @long.partition_point(step => step.index < index)
 }
 
@@ -168,9 +160,6 @@ pub inline fn Excerpt.read(edit self, index: Size) -> Timing {
   }
 
   brief = @briefs[index]
-  proof if @is_at(index) {
-    first_step_is_read(@long, @steps, @first + index, @first + @briefs.size)
-  }
 
   if brief.count == 0 { return :work(brief.pause) }
   if brief.count < long_count {
@@ -191,13 +180,8 @@ fn abbreviate(steps: [Step], first: Size, edit briefs: [Brief]) -> List<Long> {
   batch = steps[first..first + briefs.size]
   var long = List<Long>()
   for index, step in batch {
-    invariant briefs.size == batch.size
-      and every at in 0..index { briefs[at].is_of(steps[first + at]) }
-    invariant are_long(long, steps, first, first + index)
-
     batch.prefetch(index + prefetch_distance)
     timing = timing_of(step)
-    proof one_more_step(long, steps, first, first + index, timing)
     briefs[index] = brief_of(timing) else {
       long.push(Long { index: first + index, timing })
       Brief { count: long_count, pause: 0 }

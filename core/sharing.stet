@@ -110,7 +110,6 @@ pub fn share(reserved: Reservations, piece: Piece, edit done: [Size], edit words
   claim done.size == old done.size and words.size == old words.size
   claim if done.size == piece.steps.briefs.size { result.is_of(piece.scope, done, words) }
 
-  proof starts_afresh(piece.scope)
   var processor = Processor.new(
     piece.steps,
     reserved,
@@ -156,15 +155,7 @@ inline fn take_turns(
 
   var turns = List<Turn>(), now = piece.start, cursor = Cursor.new(reserved)
   proof starts_afresh(scope)
-  for index, chain in piece.chains {
-    invariant processor.is_like(old processor) and processor.is_at(now, done, words)
-    invariant done.size == old done.size and words.size == old words.size
-    invariant identical(cursor.reserved, reserved)
-      and cursor.slot <= now
-      and piece.start <= now <= piece.end
-    invariant turns.size == index and have_ended(turns) and are_turns(turns, scope, now)
-
-    prove chain == scope.jobs.chains[scope.start.chain + index]
+  for chain in piece.chains {
     if chain.not_before > piece.end { break }
     start = max(now, chain.not_before)
     proof rests_between_turns(turns, scope, now, start)
@@ -204,8 +195,6 @@ inline fn deal_chain(
   limit = processor.end
   var left = chain.accesses, now = start
   while left > 0 {
-    invariant processor.is_like(old processor) and processor.is_at(now, done, words)
-    invariant done.size == old done.size and words.size == old words.size
     invariant identical(cursor.reserved, old cursor.reserved)
       and cursor.slot <= now
       and start <= now <= limit

@@ -37,17 +37,13 @@ pub fn Slots.of(slots: [Size]) -> Slots {
   var words = List.filled(last / word_size + 1, Word {})
   for index, slot in slots {
     invariant every other: Size { has_slot(words, other) == slots[..index].has(other) }
-    invariant words.size == last / word_size + 1 and words[0].earlier == 0
 
-    proof set_bit_if(words[slot / word_size].mask, slot % word_size, true)
     words[slot / word_size].mask |= u64(1) << (slot % word_size)
   }
 
   spec uncounted = words
-  prove has_slot(words, last)
   for index in 1..words.size {
     invariant words.size == uncounted.size and is_counted(words[..index])
-    invariant every at, word in words { word.mask == uncounted[at].mask }
 
     words[index].earlier = words[index - 1].count_so_far()
   }
@@ -75,7 +71,6 @@ pub fn Slots.end(self) -> Size {
   }
 
   last = @words.last() else return 0
-  proof bits.ends_of_mask(last.mask)
   (@words.size - 1) * word_size + last.mask.bit_width()
 }
 

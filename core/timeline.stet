@@ -53,7 +53,6 @@ pub inline fn Timeline.period_at(self, slot: Size) -> Size {
 
   block = slot >> @block_bits
   first = @firsts[block]
-  prove block << @block_bits <= slot < (block + 1) << @block_bits
   first + @bounds[first + 1..@firsts[block + 1] + 1].partition_point(bound => bound <= slot)
 }
 

@@ -9,16 +9,6 @@ pub spec fn moves_of(blit: Blit) -> [Move] {
   range_list(0, slots_of(blit)).map(access => blit_move(blit, access))
 }
 
-pub proof fn makes_none(copier: Copier, memory: [u8]) {
-  claim has_made(copier, memory, copier, memory, 0)
-
-  unfold Contents { memory, held: copier.held }.after_all(
-    moves_of(copier.blit),
-    copier.made(),
-    copier.made(),
-  )
-}
-
 proof fn next_move(copier: Copier, memory: [u8]) {
   spec (blit, made, before) = (copier.blit, copier.made(), Contents { memory, held: copier.held })
 
@@ -33,11 +23,7 @@ proof fn next_move(copier: Copier, memory: [u8]) {
       :memory(_) => Move.store(to)
     })
 
-  unfold before.after_all(moves_of(blit), made, made + 1) 2
   block.address_in_row(copier.target(), copier.row, copier.column)
-  if blit.from is :memory(place) {
-    block.address_in_row(Block { place, width: blit.width }, copier.row, copier.column)
-  }
 }
 
 proof fn made_in_turn(
@@ -95,13 +81,7 @@ proof fn moved_by_accesses(blit: Blit, memory: [u8], start: Int, end: Int) {
   claim Contents { memory }.after_all(moves_of(blit), first, last)
     == Contents { memory: moved(blit, memory, start, end) }
 
-  unfold Contents { memory }.after_all(moves_of(blit), first, last)
-  if end > start {
-    moved_by_accesses(blit, memory, start, end - 1)
-    if blit.from is :memory(_) {
-      unfold Contents { memory }.after_all(moves_of(blit), first, last - 1)
-    }
-  }
+  if end > start { moved_by_accesses(blit, memory, start, end - 1) }
 }
 
 // The memory after `size` bytes in a row are filled, or are copied one at a time.
@@ -175,8 +155,6 @@ proof fn rows_are_one_run(sweep: Sweep, memory: [u8], rows: Int) {
     rows_are_one_run(sweep, memory, rows - 1)
     earlier = (rows - 1) * sweep.size
     run_at_once(memory, sweep.fill, 0, sweep.to, earlier)
-    run_at_once(sweep.after(memory, rows - 1), sweep.fill, 0, sweep.to + earlier, sweep.size)
-    run_at_once(memory, sweep.fill, 0, sweep.to, rows * sweep.size)
   }
 }
 
@@ -188,13 +166,7 @@ proof fn row_is_moved(blit: Blit, memory: [u8], row: Int, column: Int, size: Int
   claim after_run(memory, sweep.fill, sweep.from, sweep.to, size)
     == moved(blit, memory, start, start + size)
 
-  if size > 0 {
-    row_is_moved(blit, memory, row, column, size - 1)
-    block.address_in_row(Block { place: blit.to, width: blit.width }, row, column + size - 1)
-    if blit.from is :memory(place) {
-      block.address_in_row(Block { place, width: blit.width }, row, column + size - 1)
-    }
-  }
+  if size > 0 { row_is_moved(blit, memory, row, column, size - 1) }
 }
 
 proof fn rows_are_moved(blit: Blit, memory: [u8], row: Int, column: Int, size: Int, rows: Int) {
@@ -234,12 +206,7 @@ pub proof fn moves_in_place(
   claim contents.after_all(all, first + start, first + end)
     == Contents { ..alone.after_all(moves_of(blit), start, end), seen: contents.seen }
 
-  unfold contents.after_all(all, first + start, first + end)
-  unfold alone.after_all(moves_of(blit), start, end)
-  if end > start {
-    moves_in_place(contents, blit, all, first, start, end - 1)
-    prove all.get(first + end - 1) == blit_move(blit, end - 1)
-  }
+  if end > start { moves_in_place(contents, blit, all, first, start, end - 1) }
 }
 
 // A copier holds no byte at the end of its blit.

@@ -73,16 +73,7 @@ proof fn blits_are_in(devices: Footprint, blits: [Blit], count: Int) {
   claim are_in(devices, moves.blit_moves(blits, count))
     and every move in moves.blit_moves(blits, count) { move is not :read(_) }
 
-  unfold moves.blit_moves(blits, count)
-  if count > 0 {
-    blits_are_in(devices, blits, count - 1)
-    if blits.get(count - 1) is some(last) {
-      prove every access in 0..rules.slots_of(last) {
-        move = moves.blit_move(last, access)
-        devices.has(access_of(move), move.address()) and move is not :read(_)
-      }
-    }
-  }
+  if count > 0 { blits_are_in(devices, blits, count - 1) }
 }
 
 proof fn steps_are_in(footprint: Footprint, steps: [Step], count: Int) {
@@ -90,7 +81,6 @@ proof fn steps_are_in(footprint: Footprint, steps: [Step], count: Int) {
   claim are_in(footprint, moves.step_moves(steps, count))
     and moves.are_processors(moves.step_moves(steps, count))
 
-  unfold moves.step_moves(steps, count)
   if count > 0 { steps_are_in(footprint, steps, count - 1) }
 }
 
@@ -99,12 +89,6 @@ proof fn fetch_is_in(devices: Footprint, fetch: Fetch, plan: Plan, index: Int) {
   require every band in plan.video { survey.has_band(devices, band) }
   require every sample in plan.sound { survey.has_sample(devices, sample) }
   claim every byte in 0..fetch.size { devices.has(:reading, streams.address_of(fetch, byte)) }
-
-  if not (0 <= index < plan.video.size) {
-    sample = plan.sound[index - plan.video.size]
-    whole = block.Block { place: Place { address: sample.address }, width: sample.size }
-    prove every byte in 0..fetch.size { streams.address_of(fetch, byte) == whole.address_of(byte) }
-  }
 }
 
 proof fn scene_is_sound(
@@ -126,7 +110,6 @@ proof fn scene_is_sound(
 
   claim scene.is_sound()
 
-  unfold run.state_at(0)
   rules.served_at_rest(plan.processor, 0, 0)
   blits_are_in(devices, plan.copier, plan.copier.size)
   steps_are_in(steps, plan.processor, plan.processor.size)
@@ -155,8 +138,6 @@ proof fn only_footprints_are_written(scene: Scene) {
   } by {
     moves.byte_is_kept(scene.history(), address, 0, scene.end())
   }
-
-  unfold scene.is_sound()
 }
 
 // The number of the processor's accesses that the machine has made, if it has got to a slot.
@@ -288,8 +269,6 @@ proof fn private_moves_are_harmless(scene: Scene, copier: Stint, processor: Stin
     moves.are_processors(processor.moves)
   require are_private(scene.devices, processor.moves, processor.start, processor.end)
   claim copier.is_independent_of(processor) and scene.source.is_spared_by(processor)
-
-  unfold scene.is_sound()
 }
 
 proof fn streams_may_read(machine: Machine, now: Int) {
@@ -303,9 +282,6 @@ proof fn streams_may_read(machine: Machine, now: Int) {
     end: machine.served_by(now),
   }
 
-  unfold machine.is_at(now)
-  unfold scene.is_sound()
-  private_moves_are_harmless(scene, scene.copier_between(now, now), ahead)
   prove every fetch in scene.source.fetches {
     every byte in 0..fetch.length(scene.source.lines) {
       byte_in(machine.memory, streams.address_of(fetch, byte))
@@ -316,23 +292,9 @@ proof fn streams_may_read(machine: Machine, now: Int) {
   }
 }
 
-proof fn streams_change(earlier: Machine, machine: Machine, now: Int) {
-  require earlier.is_at(now),
-    identical(machine, Machine { ..earlier, streams: machine.streams, now: machine.now })
-  require identical(machine.streams, earlier.streams)
-    or (machine.streams.is_at(now) and identical(machine.streams.source, earlier.streams.source))
-  claim machine.is_at(now)
-
-  unfold earlier.is_at(now)
-}
-
 proof fn starts_in_step(machine: Machine) {
   require machine.is_fresh(), not machine.scene.is_apart
   claim machine.is_at(0)
-
-  unfold machine.scene.is_sound()
-  unfold machine.scene.history().at(0)
-  moves.no_moves(machine.contents(), machine.scene.history().processor, 0, 0)
 }
 
 proof fn starts_apart(fresh: Machine, machine: Machine) {
@@ -348,26 +310,12 @@ proof fn starts_apart(fresh: Machine, machine: Machine) {
 
   claim machine.is_at(0)
 
-  unfold machine.scene.is_sound()
-  unfold machine.scene.history().at(0)
   moves.no_moves(machine.contents(), machine.scene.history().processor, 0, machine.served_by(0))
 }
 
 proof fn ends_in_step(machine: Machine) {
   require machine.is_at(machine.now), machine.now >= machine.scene.end(), not machine.scene.is_apart
   claim machine.has_finished()
-
-  (scene, end) = (machine.scene, machine.scene.end())
-  unfold machine.is_at(machine.now)
-  unfold scene.is_sound()
-  streams_may_read(machine, end)
-  prove identical(scene.history(), scene.whole())
-  moves.no_moves(
-    scene.history().at(end),
-    scene.history().processor,
-    machine.served_by(end),
-    machine.served_by(end),
-  )
 }
 
 proof fn steps_are_private(devices: Footprint, steps: [Step], first: Int, last: Int) {
@@ -384,7 +332,6 @@ proof fn steps_are_private(devices: Footprint, steps: [Step], first: Int, last: 
   if last > first {
     steps_are_private(devices, steps, first, last - 1)
     moves.step_is_in_moves(steps, last - 1, steps.size)
-    prove identical(steps[last - 1], steps[first..last][last - 1 - first])
   }
 }
 
@@ -418,7 +365,6 @@ proof fn runs_ahead(earlier: Machine, machine: Machine) {
   unfold run.has_ends(done, 0, done.size, earlier.scene.end())
   moves.counts_rise(run, now, max(now, earlier.step_start))
   moves.counts_rise(run, machine.step_start, max(now, machine.step_start))
-  prove machine.served_by(now) == served_before(run.steps, index)
   steps_are_private(earlier.scene.devices, run.steps, earlier.program.index, index)
   moves.held_is_ignored(
     earlier.contents(),
@@ -452,9 +398,7 @@ proof fn starts_next_step(waiting: Machine, caught_up: Machine, machine: Machine
 
   claim machine.is_at(machine.now)
 
-  unfold waiting.is_at(waiting.now)
   unfold caught_up.is_at(caught_up.now)
-  unfold waiting.scene.is_sound()
   unfold run.has_ends(done, 0, done.size, waiting.scene.end())
   moves.counts_rise(run, done[index], max(caught_up.now, caught_up.step_start))
   prove machine.served_by(machine.now) == served_before(run.steps, index + 1)
@@ -493,8 +437,6 @@ proof fn stays_in_blit(machine: Machine, end: Int, limit: Int) {
 
   claim machine.may_reach(end)
 
-  unfold machine.is_at(now)
-  unfold machine.scene.is_sound()
   moves.counts_rise(run, end, limit)
   if end <= machine.copier.blit.not_before and index < run.blits.size {
     rules.waits_for_blit(run, index, now, end)
@@ -547,7 +489,6 @@ proof fn has_accesses(machine: Machine, now: Int, end: Int) {
       and program.offset + served <= rules.accesses_of(step)
       and moves.has_step(scene.history().processor, machine.served_by(now) - program.offset, step))
 
-  unfold machine.is_at(now)
   unfold scene.is_sound()
   moves.counts_rise(scene.run(), now, end)
   moves.counts_rise(scene.run(), max(now, machine.step_start), max(end, machine.step_start))
@@ -573,11 +514,8 @@ proof fn ahead_is_harmless(machine: Machine, now: Int, end: Int) {
     and ahead.start <= ahead.end
     and scene.run().served_by(end) <= machine.served_by(end)
 
-  unfold machine.is_at(now)
   unfold scene.is_sound()
-  moves.counts_rise(scene.run(), now, max(now, machine.step_start))
   moves.counts_rise(scene.run(), end, max(end, machine.step_start))
-  private_moves_are_harmless(scene, scene.copier_between(now, end), ahead)
 }
 
 proof fn spans_are_clear(
@@ -625,18 +563,6 @@ proof fn spans_are_clear(
     prove reach.has(blit, (index - copied.start + made) / blit.slots_per_byte())
   }
 
-  prove every index in machine.served_by(now)..machine.served_by(end) {
-    served.moves.get(index) is some(move)
-      and span.has(move.address())
-      and move.writes() == (access is :writing)
-      and move is :read(_) | :write(_, _)
-  } by {
-    prove served.moves.get(index) == moves.step_move(
-      program.steps[program.index],
-      index - machine.served_by(now) + program.offset,
-    )
-  }
-
   streams.way_is_made(machine.streams, now, end, copied, copied.start, reach.writes)
   streams.way_is_made(machine.streams, now, end, served, machine.served_by(now), span)
 }
@@ -668,7 +594,6 @@ proof fn passes_window(earlier: Machine, machine: Machine, between: [u8], now: I
 
   unfold earlier.is_at(now)
   unfold scene.is_sound()
-  unfold earlier.is_clear(now, end)
   has_accesses(earlier, now, end)
   moves.counts_rise(run, now, end)
   ahead_is_harmless(earlier, now, end)
@@ -709,21 +634,6 @@ proof fn passes_window(earlier: Machine, machine: Machine, between: [u8], now: I
   moves.order_is_free(history, now, end, ahead, served)
 }
 
-proof fn makes_none(machine: Machine) {
-  claim copier.has_made(machine.copier, machine.memory, machine.copier, machine.memory, 0)
-  claim every memory: List<u8> { has_made(machine.program, memory, machine.program, memory) } by {
-    steps = machine.program.steps
-    moves.no_moves(
-      Contents { memory, seen: machine.program.seen() },
-      moves.step_moves(steps, steps.size),
-      machine.program.served(),
-      machine.program.served(),
-    )
-  }
-
-  copier.makes_none(machine.copier, machine.memory)
-}
-
 proof fn none_is_due(machine: Machine, now: Int, end: Int) {
   spec run = machine.scene.run()
 
@@ -733,10 +643,7 @@ proof fn none_is_due(machine: Machine, now: Int, end: Int) {
   claim run.copied_by(end) == run.copied_by(now)
     and machine.served_by(end) == machine.served_by(now)
 
-  if end > now {
-    none_is_due(machine, now, end - 1)
-    rules.counts_one_slot(run, end - 1)
-  }
+  if end > now { none_is_due(machine, now, end - 1) }
 }
 
 proof fn idles(machine: Machine, now: Int, end: Int, limit: Int) {
@@ -746,17 +653,8 @@ proof fn idles(machine: Machine, now: Int, end: Int, limit: Int) {
 
   scene = machine.scene
   has_accesses(machine, now, limit)
-  reaches_earlier(machine, end, limit)
   none_is_due(machine, now, end)
   ahead_is_harmless(machine, now, end)
-  streams.way_is_made(
-    machine.streams,
-    now,
-    end,
-    scene.copier_between(now, end),
-    scene.run().copied_by(now),
-    Span {},
-  )
   streams.way_is_made(
     machine.streams,
     now,
@@ -765,8 +663,6 @@ proof fn idles(machine: Machine, now: Int, end: Int, limit: Int) {
     machine.served_by(now),
     Span {},
   )
-  prove machine.is_clear(now, end)
-  makes_none(machine)
   passes_window(machine, machine, machine.memory, now, end)
 }
 
@@ -788,13 +684,7 @@ proof fn masks_are_due(machine: Machine, copier_slots: u64, processor_slots: u64
         == (now + bit < end and machine.is_due(now + bit))
       and has_bit(processor_slots, bit)
         == (now + bit < end and machine.scene.run().serves(now + bit))
-  } by {
-    if now + bit < end { chart.shows_slot(dealt, machine.scene.run(), now + bit) }
   }
-
-  bits.slots_of_both(processor_slots, done)
-  bits.slots_of_both(processor_slots, ~done)
-  bits.slots_of_both(copier_slots, processor_slots & ~done)
 }
 
 proof fn has_one_access(machine: Machine, slot: Int) {
@@ -810,7 +700,6 @@ proof fn has_one_access(machine: Machine, slot: Int) {
     machine.copier.made() < rules.slots_of(machine.copier.blit)
   }
 
-  has_accesses(machine, slot, slot + 1)
   rules.counts_one_slot(run, slot)
 }
 
@@ -835,12 +724,6 @@ proof fn slot_is_clear(machine: Machine, slot: Int, written: Int?) {
   has_accesses(machine, slot, slot + 1)
   has_one_access(machine, slot)
   ahead_is_harmless(machine, slot, slot + 1)
-  rules.counts_one_slot(scene.run(), slot)
-  rules.one_slot(scene.run(), slot)
-  prove machine.streams.source.reads_none_in(slot) by {
-    unfold machine.is_at(slot)
-    unfold scene.is_sound()
-  }
 
   streams.way_is_made_for_byte(machine.streams, slot, scene.copier_between(slot, slot + 1))
   streams.way_is_made_for_byte(machine.streams, slot, scene.processor_between(slot, slot + 1))
@@ -855,8 +738,6 @@ proof fn last_step_is_cut_short(machine: Machine, last_done: Int) {
   claim dealt.count_before(:processor, end) - dealt.count_before(:processor, last_done)
     == run.served_by(end) - served_before(run.steps, done.size)
 
-  unfold machine.scene.is_sound()
-  unfold run.has_ends(done, 0, done.size, end)
   chart.counts_as_ruled(dealt, run, last_done)
   chart.counts_as_ruled(dealt, run, end)
 }
@@ -896,7 +777,6 @@ proof fn seen_is_kept(contents: Contents, all: [Move], end: Int) {
   require every move in all { move is not :read(_) }
   claim contents.after_all(all, 0, end).seen == contents.seen
 
-  unfold contents.after_all(all, 0, end)
   if end > 0 { seen_is_kept(contents, all, end - 1) }
 }
 
@@ -926,7 +806,6 @@ proof fn halves_join(machine: Machine, alone: Contents, memory: [u8]) {
 
   copied = scene.copier_between(0, end)
   served = Stint { moves: whole.processor, start: 0, end: scene.run().served_by(end) }
-  unfold machine.is_at(end)
   unfold scene.is_sound()
   whole_is_in_turn(scene, end)
   moves.no_moves(scene.history().at(end), scene.history().processor, served.end, served.end)
@@ -937,16 +816,6 @@ proof fn halves_join(machine: Machine, alone: Contents, memory: [u8]) {
     } else {
       moves.byte_is_spared(scene.history().at(end), served, address)
     }
-  }
-
-  prove memory == whole.at(end).memory
-  prove every fetch in scene.source.fetches {
-    every byte in 0..fetch.length(scene.source.lines) {
-      byte_in(memory, streams.address_of(fetch, byte))
-        == scene.history().byte_at(end, streams.address_of(fetch, byte))
-    }
-  } by {
-    moves.byte_is_spared(scene.history().at(end), served, streams.address_of(fetch, byte))
   }
 }
 
@@ -962,7 +831,6 @@ proof fn stream_is_the_wholes(scene: Scene, plan: Plan, fetch: Fetch, index: Int
     gap: fetch.gap,
   })
 
-  unfold scene.is_sound()
   reads_in_run(fetch, plan.line_slots, plan.lines)
   prove every byte, value in bytes {
     value == scene.whole()

@@ -17,18 +17,12 @@ pub proof fn moves_join(contents: Contents, moves: [Move], start: Int, middle: I
   claim contents.after_all(moves, start, middle).after_all(moves, middle, end)
     == contents.after_all(moves, start, end)
 
-  unfold contents.after_all(moves, start, middle).after_all(moves, middle, end)
-  if end > middle {
-    moves_join(contents, moves, start, middle, end - 1)
-    unfold contents.after_all(moves, start, end)
-  }
+  if end > middle { moves_join(contents, moves, start, middle, end - 1) }
 }
 
 proof fn moves_commute(contents: Contents, copier: Move?, processor: Move?) {
   require are_independent(copier, processor)
   claim contents.after(copier).after(processor) == contents.after(processor).after(copier)
-
-  if copier is some(first) and processor is some(second) { cases first, second }
 }
 
 proof fn move_passes_stint(contents: Contents, copier: Move?, processor: Stint) {
@@ -40,8 +34,6 @@ proof fn move_passes_stint(contents: Contents, copier: Move?, processor: Stint) 
   claim contents.after(copier).after_all(moves, start, end)
     == contents.after_all(moves, start, end).after(copier)
 
-  unfold contents.after(copier).after_all(moves, start, end)
-  unfold contents.after_all(moves, start, end)
   if end > start {
     move_passes_stint(contents, copier, Stint { ..processor, end: end - 1 })
     moves_commute(contents.after_all(moves, start, end - 1), copier, moves.get(end - 1))
@@ -58,8 +50,6 @@ pub proof fn stints_commute(contents: Contents, copier: Stint, processor: Stint)
       .after_all(processor.moves, processor.start, processor.end)
     == processor_first.after_all(copier.moves, copier.start, copier.end)
 
-  unfold contents.after_all(copier.moves, copier.start, copier.end)
-  unfold processor_first.after_all(copier.moves, copier.start, copier.end)
   if copier.end > copier.start {
     stints_commute(contents, Stint { ..copier, end: copier.end - 1 }, processor)
     earlier = contents.after_all(copier.moves, copier.start, copier.end - 1)
@@ -82,20 +72,13 @@ pub proof fn in_turn(history: History, now: Int, end: Int) {
   spec copied = history.at(now).after_all(copier.moves, copier.start, copier.end)
   claim history.at(end) == copied.after_all(processor.moves, processor.start, processor.end)
 
-  if end == now {
-    unfold history.at(now).after_all(copier.moves, copier.start, copier.end)
-    unfold copied.after_all(processor.moves, processor.start, processor.end)
-  } else {
+  if now < end {
     counts_rise(run, now, end - 1)
     rules.counts_one_slot(run, end - 1)
     in_turn(history, now, end - 1)
-    one_slot(history, end - 1)
     if run.copies(end - 1) {
-      unfold history.at(now).after_all(copier.moves, copier.start, copier.end)
       earlier = history.at(now).after_all(copier.moves, copier.start, copier.end - 1)
       move_passes_stint(earlier, copier.moves.get(copier.end - 1), processor)
-    } else if run.serves(end - 1) {
-      unfold copied.after_all(processor.moves, processor.start, processor.end)
     }
   }
 }
@@ -112,10 +95,6 @@ pub proof fn one_slot(history: History, slot: Int) {
     } else {
       before
     }
-
-  unfold history.at(slot + 1)
-  unfold run.copies(slot)
-  unfold run.serves(slot)
 }
 
 // Whether none of the moves writes to an address.
@@ -131,7 +110,6 @@ pub proof fn byte_is_spared(contents: Contents, stint: Stint, address: Int) {
   claim byte_in(contents.after_all(stint.moves, stint.start, stint.end).memory, address)
     == byte_in(contents.memory, address)
 
-  unfold contents.after_all(stint.moves, stint.start, stint.end)
   if stint.end > stint.start {
     byte_is_spared(contents, Stint { ..stint, end: stint.end - 1 }, address)
   }
@@ -166,8 +144,6 @@ pub proof fn byte_is_kept(history: History, address: Int, now: Int, end: Int) {
     counts_rise(run, now, end - 1)
     rules.counts_one_slot(run, end - 1)
     byte_is_kept(history, address, now, end - 1)
-    one_slot(history, end - 1)
-    prove history.byte_at(end, address) == history.byte_at(end - 1, address)
   }
 }
 
@@ -189,11 +165,7 @@ pub proof fn blit_is_in_moves(blits: [Blit], index: Int, count: Int) {
   decreases count
   claim has_blit(blit_moves(blits, count), copied_before(blits, index), blits[index])
 
-  unfold blit_moves(blits, count)
-  if index + 1 < count {
-    blit_is_in_moves(blits, index, count - 1)
-    rules.blits_go_in_order(blits, index + 1, count - 1)
-  }
+  if index + 1 < count { blit_is_in_moves(blits, index, count - 1) }
 }
 
 pub proof fn step_is_in_moves(steps: [Step], index: Int, count: Int) {
@@ -202,7 +174,6 @@ pub proof fn step_is_in_moves(steps: [Step], index: Int, count: Int) {
   claim has_step(step_moves(steps, count), served_before(steps, index), steps[index])
   claim served_before(steps, index + 1) <= served_before(steps, count)
 
-  unfold step_moves(steps, count)
   if index + 1 < count { step_is_in_moves(steps, index, count - 1) }
 }
 
@@ -219,8 +190,6 @@ pub proof fn held_is_ignored(contents: Contents, moves: [Move], start: Int, end:
   claim contents.after_all(moves, start, end)
     == Contents { ..alone.after_all(moves, start, end), held: contents.held }
 
-  unfold contents.after_all(moves, start, end)
-  unfold alone.after_all(moves, start, end)
   if end > start { held_is_ignored(contents, moves, start, end - 1) }
 }
 
@@ -229,6 +198,5 @@ pub proof fn no_moves(contents: Contents, moves: [Move], start: Int, end: Int) {
   decreases end - start
   claim contents.after_all(moves, start, end) == contents
 
-  unfold contents.after_all(moves, start, end)
   if end > start { no_moves(contents, moves, start, end - 1) }
 }

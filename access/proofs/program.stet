@@ -38,11 +38,8 @@ proof fn step_at_once(before: Contents, steps: [Step], index: Int, offset: Int, 
     }
   }
 
-  unfold before.after_all(step_moves(steps, steps.size), start, start + count)
   if count > 0 {
     step_at_once(before, steps, index, offset, count - 1)
     moves.step_is_in_moves(steps, index, steps.size)
-    prove step_moves(steps, steps.size).get(start + count - 1)
-      == moves.step_move(steps[index], offset + count - 1)
   }
 }

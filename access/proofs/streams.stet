@@ -98,21 +98,6 @@ spec fn is_read(
   }
 }
 
-proof fn one_more_is_owed(bytes: [List<u8>], source: Source, waiting: [Watched], stream: Watched) {
-  require stream.settled == 0,
-    stream.is_at(source, 0),
-    stream.index < bytes.size,
-    bytes[stream.index].size == stream.size
-  claim is_owed(bytes[stream.index], source, stream.index, [], waiting + [stream])
-  claim every at, other in bytes {
-    if is_owed(other, source, at, [], waiting) {
-      is_owed(other, source, at, [], waiting + [stream])
-    }
-  }
-
-  prove (waiting + [stream])[waiting.size].index == stream.index
-}
-
 proof fn stays_undisturbed(bytes: [u8], source: Source, index: Int, waiting: [Watched]) {
   require 0 <= index < source.fetches.size
 
@@ -124,11 +109,8 @@ proof fn stays_undisturbed(bytes: [u8], source: Source, index: Int, waiting: [Wa
 
   claim is_owed(bytes, source, index, [], waiting)
 
-  reads_in_run(fetch, source.line_slots, source.lines)
-  unfold source.history.at(0)
   prove every byte, value in bytes { value == source.byte_of(fetch, byte) } by {
     prove source.history.keeps(address_of(fetch, byte), 0, source.lines * source.line_slots)
-    prove 0 <= fetch.slot_of(byte, source.line_slots) < source.lines * source.line_slots
   }
 }
 
@@ -142,50 +124,7 @@ proof fn is_active(streams: Streams, at: Int, now: Int) {
     stream.fetch.slot_of(byte, line_slots) >= now
   }
 
-  unfold streams.is_at(now)
   reads_in_run(stream.fetch, line_slots, streams.source.lines)
-}
-
-proof fn settles_one(before: Streams, after: Streams, at: Int, memory: [u8], now: Int) {
-  require before.is_at(now),
-    before.source.is_like(memory, now),
-    0 <= at < before.active.size,
-    after.follows(before)
-
-  spec (stream, end) = (before.active[at], after.active[at].settled)
-
-  require every other, one in after.active { other == at or identical(one, before.active[other]) }
-  require end <= stream.size,
-    every byte in 0..end { stream.fetch.slot_of(byte, before.line_slots) < now }
-  require after.bytes.size == before.bytes.size and every index, bytes in after.bytes {
-    if index == stream.index {
-      is_read(before.bytes[index], bytes, stream.fetch, memory, stream.settled, end)
-    } else {
-      bytes == before.bytes[index]
-    }
-  }
-
-  claim after.is_at(now)
-
-  source = before.source
-  unfold before.is_at(now)
-  unfold source.is_like(memory, now)
-  prove after.active[at].is_at(source, now)
-  prove every byte in stream.settled..end {
-    byte_in(memory, address_of(stream.fetch, byte)) == source.byte_of(stream.fetch, byte)
-  }
-
-  prove every index, bytes in after.bytes {
-    is_owed(bytes, source, index, after.active, after.waiting)
-  } by {
-    prove is_owed(before.bytes[index], source, index, before.active, before.waiting)
-    prove every byte in 0..bytes.size {
-      if owes(before.active, index, byte)
-          and not (index == stream.index and stream.settled <= byte < end) {
-        owes(after.active, index, byte)
-      }
-    }
-  }
 }
 
 proof fn starts_one(before: Streams, after: Streams, now: Int) {
@@ -201,14 +140,6 @@ proof fn starts_one(before: Streams, after: Streams, now: Int) {
     identical(after.waiting, before.waiting[..before.waiting.size - 1])
 
   claim after.is_at(now)
-
-  unfold before.is_at(now)
-  prove identical(after.active[before.active.size], stream)
-  prove every index, bytes in after.bytes {
-    is_owed(bytes, after.source, index, after.active, after.waiting)
-  } by {
-    prove is_owed(bytes, before.source, index, before.active, before.waiting)
-  }
 }
 
 proof fn drops_settled(before: Streams, after: Streams, now: Int) {
@@ -222,11 +153,6 @@ proof fn drops_settled(before: Streams, after: Streams, now: Int) {
   unfold before.is_at(now)
   prove every index, bytes in after.bytes {
     is_owed(bytes, after.source, index, after.active, after.waiting)
-  } by {
-    prove is_owed(bytes, before.source, index, before.active, before.waiting)
-    prove every byte in 0..bytes.size {
-      if owes(before.active, index, byte) { owes(after.active, index, byte) }
-    }
   }
 }
 
@@ -248,9 +174,6 @@ proof fn all_are_read(streams: Streams, end: Int) {
   if streams.waiting.size > 0 {
     reads_in_run(streams.waiting[0].fetch, source.line_slots, source.lines)
   }
-
-  prove streams.active.size == 0
-  prove streams.waiting.size == 0
 }
 
 // Whether the moves write to no byte that a stream has yet to read for a slot before `end`.
@@ -288,13 +211,6 @@ pub proof fn move_on(streams: Streams, now: Int, end: Int, copier: Stint, proces
   require streams.are_spared_by(copier, end), streams.are_spared_by(processor, end)
 
   claim streams.is_at(end)
-
-  unfold streams.is_at(now)
-  unfold streams.are_spared_by(copier, end)
-  unfold streams.are_spared_by(processor, end)
-  prove every stream in streams.waiting { stream.is_at(source, end) } by {
-    reads_in_run(stream.fetch, source.line_slots, source.lines)
-  }
 
   prove every stream in streams.active { stream.is_at(source, end) } by {
     prove every byte in stream.settled..stream.size {
@@ -334,11 +250,6 @@ pub proof fn way_is_made(
   claim streams.are_spared_by(stint, end)
 
   unfold streams.is_at(now)
-  prove every stream in streams.active {
-    every byte in stream.settled..stream.size {
-      Stint { ..stint, end: middle }.spares(address_of(stream.fetch, byte))
-    }
-  }
 }
 
 // A stream reads nothing in a slot that the copier or the processor has, so a write there only has
@@ -352,8 +263,6 @@ pub proof fn way_is_made_for_byte(streams: Streams, now: Int, stint: Stint) {
   }
 
   claim streams.are_spared_by(stint, now + 1)
-
-  unfold streams.is_at(now)
 }
 
 pub spec fn Source.reads_none_in(self, slot: Int) -> Bool {

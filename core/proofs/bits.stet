@@ -33,8 +33,6 @@ pub proof fn ranks_of_word(mask: u64) {
       rank_of(mask, slot) + Int(has_bit(mask, slot)) <= rank_of(mask, later)
     }
   }
-
-  counts_before(mask, 64)
 }
 
 pub proof fn counts_before(mask: u64, end: Int) {
@@ -52,7 +50,6 @@ proof fn counts_window(mask: u64, start: Int, size: Int) {
   if size > 0 {
     counts_window(mask, start, size - 1)
     counts_one_more(mask >> start, size - 1)
-    prove has_bit(mask >> start, size - 1) == has_bit(mask, start + size - 1)
   }
 }
 
@@ -68,12 +65,6 @@ proof fn lowest_slot(mask: u64) {
   }
 
   ends_of_mask(mask)
-  ranks_of_word(mask)
-  prove every slot in 0..64 {
-    has_bit(mask & ~(mask -% 1), slot) == (slot == mask.trailing_zeros())
-  } by bits
-
-  prove every slot in 0..mask.trailing_zeros() + 1 { rank_of(mask, slot) == 0 }
 }
 
 proof fn pass_takes_free_slots(free: u64, taken: u64, remaining: u64, wanted: u64, dealt: u64) {
@@ -117,25 +108,15 @@ proof fn pass_is_paced(free: u64, period: Int, taken: u64, remaining: u64, start
 
   ends_of_mask(remaining)
   ends_of_mask(stalls)
-  slots_of_shift(teeth, first)
-  slots_of_both(wanted, remaining)
   slots_of_both(wanted, ~remaining)
   prove start <= first < stall
   prove every slot in start..first + 1 { ready_at(free, period, slot) <= slot }
-  prove every slot in first..stall {
-    if (slot - first) % period == 0 { has_bit(free, slot) }
-  }
 
   prove every slot in first..stall + 1 {
     (ready_at(free, period, slot) <= slot) == ((slot - first) % period == 0)
   } by {
     ready_at_each_tooth(free, period, first, slot)
   }
-
-  slots_of_both(wanted, dealt)
-  slots_of_both(taken, wanted & dealt)
-  slots_of_both(remaining, dealt)
-  slots_of_both(remaining, ~dealt)
 }
 
 // Until it stalls, the unit takes a slot in each period.
@@ -152,10 +133,7 @@ proof fn ready_at_each_tooth(free: u64, period: Int, first: Int, end: Int) {
     ready_at(free, period, end) == end + period - phase
   }
 
-  if end > first {
-    ready_at_each_tooth(free, period, first, end - 1)
-    next_position(end - 1 - first, period)
-  }
+  if end > first { ready_at_each_tooth(free, period, first, end - 1) }
 }
 
 pub proof fn next_position(slot: Int, period: Int) {

@@ -86,11 +86,7 @@ proof fn counts_in_period(chart: Chart, period: Int, start: Int, end: Int) {
   claim chart.count_before(:copier, end) - chart.count_before(:copier, start)
     == if period % 2 == 1 { free - taken } else { 0 }
 
-  if end > start {
-    counts_in_period(chart, period, start, end - 1)
-    unfold are_apart(chart.processor, chart.reserved)
-    prove is_in_busy_period(bounds, end - 1) == (period % 2 == 1)
-  }
+  if end > start { counts_in_period(chart, period, start, end - 1) }
 }
 
 pub proof fn shows_slot(chart: Chart, run: Run, slot: Int) {
@@ -100,8 +96,6 @@ pub proof fn shows_slot(chart: Chart, run: Run, slot: Int) {
   claim chart.gives(:processor, slot) == run.serves(slot)
     and chart.gives(:copier, slot) == run.copies(slot)
   claim chart.is_spare(slot) == (run.uses[slot] is :free and not run.serves(slot))
-
-  unfold shows(chart, run)
 }
 
 // While the copier is busy, it has the spare slots.
@@ -114,7 +108,6 @@ pub proof fn copier_has_spare(chart: Chart, run: Run, start: Int, end: Int) {
   if end > start {
     copier_has_spare(chart, run, start, end - 1)
     shows_slot(chart, run, end - 1)
-    rules.counts_one_slot(run, end - 1)
   }
 }
 
@@ -130,13 +123,6 @@ internal spec fn Chart.is_made_of(
 pub proof fn marks_are_free(run: Run, reserved: Reservations, processor: Marks) {
   require run.start == 0, run.uses == reserved.uses, run.has_marks(processor.words, reserved.size)
   claim are_apart(processor, reserved)
-
-  unfold run.has_marks(processor.words, reserved.size)
-  prove every slot in 0..reserved.size {
-    if run.serves(slot) { run.uses[slot] is :free }
-  } by {
-    rules.one_slot(run, slot)
-  }
 }
 
 pub proof fn parts_show_run(
@@ -153,17 +139,6 @@ pub proof fn parts_show_run(
   }
 
   claim shows(chart, run)
-
-  unfold run.has_marks(processor.words, reserved.size)
-  prove every unit: Unit {
-    every slot in 0..reserved.size { chart.gives(unit, slot) == (run.owner(slot) == unit) }
-  } by {
-    rules.counts_one_slot(run, slot)
-    unfold run.serves(slot)
-    unfold run.copies(slot)
-    prove marks.has(processor.words, slot) == run.serves(slot)
-    cases unit
-  }
 }
 
 pub proof fn counts_as_ruled(chart: Chart, run: Run, end: Int) {
@@ -173,7 +148,6 @@ pub proof fn counts_as_ruled(chart: Chart, run: Run, end: Int) {
 
   if end > 0 {
     counts_as_ruled(chart, run, end - 1)
-    shows_slot(chart, run, end - 1)
     rules.counts_one_slot(run, end - 1)
   }
 }

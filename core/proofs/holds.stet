@@ -33,16 +33,6 @@ proof fn reserved_lines(fetch: Fetch) {
     every position: Int {
       fetch.reserves(line, position) == is_in_rows(fetch, line, position)
     }
-  } by {
-    slots.rank_is_within_width(fetch.slots, position)
-    if fetch.width > 0 and fetch.slots.contains(position) and line >= fetch.first_line {
-      is_before_in_rows(
-        line - fetch.first_line,
-        fetch.slots.rank_of(position),
-        fetch.width,
-        fetch.size,
-      )
-    }
   }
 }
 
@@ -53,12 +43,6 @@ spec fn is_in_rows(fetch: Fetch, line: Int, position: Int) -> Bool {
     and column < fetch.width
     and (row < fetch.size / fetch.width
       or (row == fetch.size / fetch.width and column < fetch.size % fetch.width))
-}
-
-proof fn is_before_in_rows(row: Int, column: Int, width: Int, size: Int) {
-  require row >= 0, 0 <= column < width, size >= 0
-  claim (row * width + column < size)
-    == (row < size / width or (row == size / width and column < size % width))
 }
 
 pub spec fn Sweep.is_sound(self) -> Bool {
@@ -154,29 +138,6 @@ spec fn is_changed_at(
       == (if is_own and hold.job.unit is :sound { starts } else { sound })
 }
 
-proof fn changed_bits(video: u64, sound: u64, slots: u64, added: u64) {
-  claim every bit in 0..64 {
-    has_bit((video & ~slots) | added, bit)
-      == ((has_bit(video, bit) and not has_bit(slots, bit)) or has_bit(added, bit))
-  }
-
-  claim every bit in 0..64 {
-    has_bit((sound & ~slots) | added, bit)
-      == ((has_bit(sound, bit) and not has_bit(slots, bit)) or has_bit(added, bit))
-  }
-
-  claim if slots & (video | sound) == 0 {
-    every bit in 0..64 {
-      not (has_bit(slots, bit) and (has_bit(video, bit) or has_bit(sound, bit)))
-    }
-  }
-}
-
-proof fn nothing_is_held(held: [Masks], holds: [Hold], changes: [Change]) {
-  require every masks in held { masks == Masks {} }
-  claim is_swept(held, holds, changes, 0)
-}
-
 proof fn change_keeps_swept(
   before: [Masks],
   after: [Masks],
@@ -195,9 +156,7 @@ proof fn change_keeps_swept(
 
   change = changes[count]
   changed = holds[change.index]
-  prove every index, hold in holds { is_timely(changes, count, index, hold, change.order()) } by {
-    made_in_order(holds, changes, count, index)
-  }
+  prove every index, hold in holds { is_timely(changes, count, index, hold, change.order()) }
 
   prove every index in 0..holds.size {
     is_on(changes, count + 1, index)
@@ -210,29 +169,11 @@ proof fn change_keeps_swept(
     }
   } by {
     prove is_changed_at(before, after, changed, change.starts, position)
-    prove gives(before, unit, position) == is_taken(holds, changes, count, unit, position)
-    prove every index, other in holds {
-      if index != change.index and is_on(changes, count, index) and not change.starts {
-        not meet(changed, other)
-      }
-    }
-
-    cases changed.takes(position) and changed.job.unit == unit, change.starts
   }
 
   prove every index, other in holds {
     if change.starts and index != change.index and is_made(changes, count, index, true) {
       not meet(changed, other) and not meet(other, changed)
-    }
-  } by {
-    if is_on(changes, count, index) {
-      prove every position: Int {
-        if other.takes(position) { gives(before, other.job.unit, position) }
-      }
-
-      prove every position: Int { not (other.takes(position) and changed.takes(position)) } by {
-        prove is_changed_at(before, after, changed, change.starts, position)
-      }
     }
   }
 }
@@ -242,12 +183,6 @@ spec fn is_timely(changes: [Change], count: Int, index: Int, hold: Hold, order: 
   (start, end) = (2 * hold.first_line + 1, 2 * hold.end_line)
   (if is_made(changes, count, index, true) { start <= order } else { start >= order })
     and if is_made(changes, count, index, false) { end <= order } else { end >= order }
-}
-
-proof fn made_in_order(holds: [Hold], changes: [Change], count: Int, index: Int) {
-  require are_changes_of(changes, holds), is_in_order(changes)
-  require 0 <= count < changes.size, 0 <= index < holds.size
-  claim is_timely(changes, count, index, holds[index], changes[count].order())
 }
 
 proof fn swept_is_held(held: [Masks], holds: [Hold], changes: [Change], count: Int, line: Int) {

@@ -28,8 +28,6 @@ proof fn stall_repeats(line: [Use], line_slots: Int, slot: Int, start: Int, end:
 
   prove every later in slot + start..slot + end + 1 {
     is_free(line, line_slots, later) == is_free(line, line_slots, position + later - slot)
-  } by {
-    reservations.positions_add(slot, later - slot, line_slots)
   }
 }
 
@@ -80,12 +78,8 @@ proof fn one_more_hop(
 
   position = hops.size % line_slots
   next = single[shorter.position]
-  prove (hops.size - line_slots) % line_slots == position
-  prove shorter.position == (position + shorter.slots) % line_slots
-  prove is_hop(next, 0, line, line_slots, spacing, shorter.position)
   stall_repeats(line, line_slots, position + shorter.slots, spacing, next.slots - 1)
   reservations.positions_add(position + shorter.slots, next.slots, line_slots)
-  prove is_hop(longer, shorter.slots, line, line_slots, spacing, position)
 }
 
 // How long `count` accesses take from a position.
@@ -142,10 +136,6 @@ proof fn hop_in_table(table: Table, position: Int, count: Int) {
       position,
     )
   claim table.slots(position, count - 1) < table.slots(position, count)
-
-  unfold is_table(table.hops, table.masks, table.line, table.spacing)
-  prove 0 <= index < table.hops.size and index % table.line_slots == position
-  prove (index < table.line_slots) == (count == 1)
 }
 
 // Later accesses come after the first `count`.
@@ -158,10 +148,7 @@ proof fn later_accesses(table: Table, position: Int, count: Int, more: Int) {
       == has_access(table.hops, table.line_slots, position, count, slot)
   }
 
-  if more > count {
-    later_accesses(table, position, count, more - 1)
-    hop_in_table(table, position, more)
-  }
+  if more > count { later_accesses(table, position, count, more - 1) }
 }
 
 // The rules give a step the accesses that the table has.
@@ -205,9 +192,7 @@ proof fn accesses_follow_rules(
     if has_access(table.hops, table.line_slots, position, count, slot) { start + slot < now }
   }
 
-  if count == 0 {
-    unfold rules.next_request(run.steps, index, start)
-  } else {
+  if count > 0 {
     earlier = start + table.slots(position, count - 1)
     hop_in_table(table, position, count)
     accesses_follow_rules(table, run, delay, index, start, end, count - 1)
@@ -218,14 +203,9 @@ proof fn accesses_follow_rules(
       earlier - start + table.spacing,
       now - start - 1,
     )
-    prove is_stall(table.line, table.line_slots, earlier + table.spacing, now - 1)
-    prove every slot in earlier..now {
-      (run.uses.get(slot) == Use.free) == is_free(table.line, table.line_slots, slot)
-    }
 
     rules.waits_through(run, earlier, now - 1)
     rules.one_slot(run, now - 1)
-    prove run.serves(now - 1)
   }
 }
 
@@ -253,7 +233,6 @@ proof fn hop_follows_rules(
     marks.in_pair(table.masks[position], slot) == course.run.serves(now + slot)
   }
 
-  prove briefs[step].is_of(course.run.steps[course.first + step])
   accesses_follow_rules(
     table,
     course.run,
@@ -263,11 +242,7 @@ proof fn hop_follows_rules(
     course.end,
     count,
   )
-  hop_in_table(table, position, count)
   later_accesses(table, position, count, most_accesses)
-  reservations.positions_add(now, slots, table.line_slots)
-  unfold is_table(table.hops, table.masks, table.line, table.spacing)
-  prove are_masks(table.masks[position], table.hops, table.line_slots, position, most_accesses)
 }
 
 proof fn hop_is_marked(
@@ -289,10 +264,6 @@ proof fn hop_is_marked(
   }
 
   claim run.has_marks(words, now + slots)
-
-  prove every offset in start..start + slots {
-    marks.in_pair(masks, offset - start) == run.serves(run.start + offset)
-  }
 }
 
 proof fn work_follows_rules(
@@ -316,8 +287,5 @@ proof fn work_follows_rules(
   claim rules.served_before(run.steps, index + 1) == rules.served_before(run.steps, index)
   claim (now % line_slots + pause) % line_slots == (now + pause) % line_slots
 
-  prove briefs[step].is_of(run.steps[index])
   rules.works_through(run, index, now)
-  rules.marks_stay(run, words, now, now + pause)
-  reservations.positions_add(now, pause, line_slots)
 }

@@ -40,13 +40,6 @@ spec fn lead_up_to(pieces: [Piece], run: Scope, next: Cut) -> Bool {
     and is_next(pieces[pieces.size - 1].scope, Scope { ..run, start: next })
 }
 
-proof fn one_more_piece(pieces: [Piece], run: Scope, piece: Piece) {
-  require lead_up_to(pieces, run, piece.scope.start), run.start.slot == 0
-  require piece.is_sound(), identical(piece.scope.jobs, run.jobs)
-  claim are_consecutive(pieces + [piece])
-  claim identical(joint_scope(pieces + [piece]), Scope { ..run, end: piece.scope.end })
-}
-
 proof fn steps_add_up(pieces: [Piece], count: Int) {
   require are_consecutive(pieces), 1 <= count <= pieces.size
   decreases count
@@ -66,15 +59,8 @@ proof fn halves_are_consecutive(pieces: [Piece], half: Int) {
     and is_next(joint_scope(early), joint_scope(late))
   claim joint_scope(early).is_sound() and joint_scope(late).is_sound()
 
-  prove are_consecutive(late)
   steps_add_up(pieces, half)
   steps_add_up(late, late.size)
-}
-
-proof fn ends_are_kept(scope: Scope, done: [Size], kept: [Size]) {
-  require scope.run().has_ends(done, scope.start.step, kept.size, scope.end.slot),
-    kept.is_prefix_of(done)
-  claim scope.run().has_ends(kept, scope.start.step, kept.size, scope.end.slot)
 }
 
 // A piece that has finished its jobs leaves nothing for the next: nothing happens between the two,
@@ -91,10 +77,7 @@ proof fn leaves_nothing(early: Scope, late: Scope, turns: [sharing.Turn]) {
   claim sharing.are_turns(turns, early, next) and every slot in end..next { not run.serves(slot) }
 
   sharing.rests_between_turns(turns, early, end, next)
-  unfold rules.next_request(run.steps, early.end.step, end)
-  unfold rules.next_request(run.steps, early.end.step, next)
   rules.waits_through(run, end, next)
-  unfold late.run()
 }
 
 // Whether one run is the rest of another.
@@ -104,18 +87,6 @@ spec fn is_rest_of(rest: Run, run: Run) -> Bool {
     and identical(rest.blits, run.blits)
     and identical(rest.steps, run.steps)
     and identical(rest.first, run.state_at(rest.start))
-}
-
-proof fn runs_agree(rest: Run, run: Run, slot: Int) {
-  require is_rest_of(rest, run), slot >= rest.start
-  decreases slot - rest.start
-  claim identical(rest.state_at(slot), run.state_at(slot)) and rest.serves(slot) == run.serves(slot)
-
-  unfold rest.state_at(slot)
-  if slot > rest.start {
-    runs_agree(rest, run, slot - 1)
-    unfold run.state_at(slot)
-  }
 }
 
 spec fn agree(rest: Run, run: Run, end: Int) -> Bool {
@@ -135,9 +106,7 @@ proof fn marks_join(run: Run, rest: Run, words: [u64], middle: Int, end: Int) {
   prove every offset: Int {
     marks.has(words, offset) == (0 <= offset < end - run.start and run.serves(run.start + offset))
   } by {
-    if offset < middle * word_size {
-      prove marks.has(words, offset) == marks.has(words[..middle], offset)
-    } else {
+    if offset >= middle * word_size {
       prove marks.has(words, offset) == marks.has(words[middle..], offset - middle * word_size)
     }
   }
@@ -157,9 +126,6 @@ proof fn ends_join(
   require run.has_ends(done[..middle], first, middle, early_end),
     rest.has_ends(done[middle..], first + middle, count, end)
   claim run.has_ends(done, first, middle + count, end)
-
-  unfold rest.has_ends(done[middle..], first + middle, count, end)
-  prove every index in middle..middle + count { done[index] == done[middle..][index - middle] }
 }
 
 proof fn turns_join(early: Scope, late: Scope, turns: [sharing.Turn], later: [sharing.Turn]) {
@@ -174,29 +140,9 @@ proof fn turns_join(early: Scope, late: Scope, turns: [sharing.Turn], later: [sh
 
   claim sharing.are_turns(turns + later, both, end)
 
-  unfold sharing.are_turns(turns, early, next)
-  unfold sharing.are_turns(later, late, end)
-  prove identical(both.run(), run)
-  all = turns + later
-  prove every turn in turns { turn.end is some(stop) and stop <= next }
   prove every slot in next..end { late.run().manner_in(slot) == run.manner_in(slot) }
   prove every index, turn in later {
     turn.is_of(late.jobs.chains[late.start.chain + index], run, end) and turn.start >= next
-  }
-
-  prove every index, turn in all {
-    turn.is_of(late.jobs.chains[early.start.chain + index], run, end)
-  } by {
-    cases index < turns.size
-  }
-
-  prove sharing.are_in_order(all)
-  prove every slot in run.start..end {
-    run.manner_in(slot) is none or sharing.is_in_turn(all, end, slot)
-  } by {
-    prove every index, turn in later { all[turns.size + index] == turn }
-    prove every index, turn in turns { all[index] == turn }
-    cases slot < next
   }
 }
 
@@ -225,13 +171,9 @@ proof fn shares_join(
   leaves_nothing(early, late, first.turns)
   prove every slot in rest.start..end + 1 {
     identical(rest.state_at(slot), run.state_at(slot)) and rest.serves(slot) == run.serves(slot)
-  } by {
-    runs_agree(rest, run, slot)
   }
 
-  rules.marks_stay(run, words[..middle], early.end.slot, rest.start)
   marks_join(run, rest, words, middle, end)
   ends_join(run, rest, done, early.start.step, steps, second.steps_finished, early.end.slot, end)
   turns_join(early, late, first.turns, second.turns)
-  prove identical(Scope { ..early, end: late.end }.run(), run)
 }

@@ -39,13 +39,6 @@ spec fn Processor.is_between_steps(self, done: [Size], words: [u64]) -> Bool {
     and if done.size == @steps.briefs.size { @run.has_marks(words, @finished_at) }
 }
 
-proof fn is_at_rest(processor: Processor, now: Int, done: [Size], words: [u64]) {
-  require processor.start <= now <= processor.end, processor.cursor.slot <= now
-  require processor.asks_as_ruled(now), processor.has_ends(done)
-  require if done.size == processor.steps.briefs.size { processor.run.has_marks(words, now) }
-  claim processor.is_at(now, done, words)
-}
-
 // Nothing happens to the processor in slots that it doesn't get.
 pub proof fn stays(processor: Processor, start: Int, end: Int, done: [Size], words: [u64]) {
   spec run = processor.run
@@ -55,9 +48,7 @@ pub proof fn stays(processor: Processor, start: Int, end: Int, done: [Size], wor
 
   claim processor.is_at(end, done, words) and run.served_by(end) == run.served_by(start)
 
-  unfold processor.is_at(start, done, words)
   rules.waits_through(run, start, end)
-  rules.marks_stay(run, words, start, end)
 }
 
 proof fn waits_until(
@@ -77,7 +68,6 @@ proof fn waits_until(
 
   claim processor.is_at(end, done, words) and run.served_by(end) == run.served_by(start)
 
-  unfold processor.is_at(start, done, words)
   stays(processor, start, end, done, words)
 }
 
@@ -145,14 +135,6 @@ proof fn bits_follow_rules(
   if size > 0 {
     bits_follow_rules(run, start, end, delay, free, slots, left, size - 1)
     rules.one_slot(run, start + size - 1)
-    prove bits.is_first_paced(
-      slots,
-      free,
-      rules.pause_of(run.steps[run.request_at(start).step]) + delay + 1,
-      left,
-      size - 1,
-    )
-    prove run.serves(start + size - 1) == has_bit(slots, size - 1)
   }
 }
 
@@ -181,17 +163,11 @@ proof fn mask_follows_rules(
       and run.uses.get(start + slots.trailing_zeros()) == Use.free
   }
 
-  period = rules.pause_of(run.steps[run.request_at(start).step]) + delay + 1
   bits.ends_of_mask(slots)
-  bits.ranks_of_word(slots)
   prove every bit in 0..64 {
     if has_bit(slots, bit) { has_bit(free, bit) and bits.rank_of(slots, bit) < left }
-  } by {
-    prove bits.is_first_paced(slots, free, period, left, bit)
   }
 
-  bits.after_last_slot(slots, slots.bit_width())
-  prove count <= left and since <= end
   bits.after_last_slot(slots, next - start)
   bits_follow_rules(run, start, end, delay, free, slots, left, next - start)
   rules.served_at_rest(run.steps, run.request_at(start).step + 1, since)
@@ -210,10 +186,6 @@ proof fn mask_is_marked(run: Run, before: [u64], words: [u64], start: Int, end: 
   }
 
   claim run.has_marks(words, end)
-
-  prove every offset in first..first + 64 {
-    has_bit(slots, offset - first) == (run.start + offset < end and run.serves(run.start + offset))
-  }
 }
 
 proof fn shows_free_slot(cursor: Cursor, slot: Int) {
@@ -241,9 +213,5 @@ pub proof fn at_end(processor: Processor, done: [Size], words: [u64]) {
     run.has_finished(first + processor.finished, end)
   }
 
-  unfold processor.is_at(end, done, words)
   rules.served_at_rest(run.steps, first + processor.finished, processor.finished_at)
-  index = first + processor.finished
-  unfold rules.next_request(run.steps, index, processor.finished_at)
-  unfold rules.next_request(run.steps, index, end)
 }

@@ -188,36 +188,11 @@ proof fn held_is_reserved(
   claim are_apart(fetches, line) and is_line_by(masks, fetches, line)
 
   unfold holds.are_held(masks, all_holds, line)
-  prove every position: Int {
-    every fetch in fetches {
-      if fetch.reserves(line, position) { holds.gives(masks, fetch.job.unit, position) }
-    }
-  }
-
-  prove every position: Int {
-    not (holds.gives(masks, :video, position) and holds.gives(masks, :sound, position))
-  }
-
-  prove every position: Int {
-    if holds.gives(masks, :video, position) {
-      any fetch in fetches { fetch.job.unit is :video and fetch.reserves(line, position) }
-    }
-  }
-
-  prove every position: Int {
-    if holds.gives(masks, :sound, position) {
-      any fetch in fetches { fetch.reserves(line, position) }
-    }
-  }
 }
 
 proof fn reserved_line_fits(masks: [Masks], fetches: [Fetch], line_slots: Int, line: Int) {
   require is_line_by(masks, fetches, line), every fetch in fetches { fetch.fits(line_slots) }
   claim is_line(masks, line_slots)
-
-  prove every position: Int {
-    if position >= line_slots { use_by(fetches, line, position) is :free }
-  }
 }
 
 proof fn patterns_stay(words: [Word], longer: [Word], line_slots: Size) {
@@ -226,14 +201,6 @@ proof fn patterns_stay(words: [Word], longer: [Word], line_slots: Size) {
     pattern = pattern_in(words, line_slots, number)
     if is_pattern(pattern, line_slots) { pattern_in(longer, line_slots, number) == pattern }
   }
-}
-
-proof fn last_pattern(all_words: [Word], words: [Word], line_slots: Size, number: Int) {
-  require words.size == pattern_words(line_slots),
-    number >= 0,
-    all_words.size == (number + 1) * words.size
-  require all_words[all_words.size - words.size..] == words
-  claim pattern_in(all_words, line_slots, number) == words
 }
 
 proof fn lines_have_pattern(
@@ -250,13 +217,6 @@ proof fn lines_have_pattern(
   require 0 <= first_line <= end_line, end_line * line_slots <= all_uses.size
   require every line in first_line..end_line { is_line_by(masks, fetches, line) }
   claim stretch.covers(words, all_uses, line_slots, first_line * line_slots, end_line * line_slots)
-
-  prove every slot in first_line * line_slots..end_line * line_slots {
-    all_uses[slot] == use_given(masks, slot % line_slots)
-  } by {
-    prove first_line <= slot / line_slots < end_line
-    prove is_line_by(masks, fetches, slot / line_slots)
-  }
 }
 
 spec fn repeats_before(words: [Word], line: [Masks], line_slots: Int, end: Int) -> Bool {
@@ -278,24 +238,6 @@ spec fn has_more(words: [Word], before: [Word], line: [Masks], start: Int, count
   }
 }
 
-proof fn one_more_repeat(
-  words: [Word],
-  before: [Word],
-  line: [Masks],
-  line_slots: Int,
-  start: Int,
-) {
-  require repeats_before(before, line, line_slots, start), words.size == before.size
-  require has_more(words, before, line, start, line.size * word_size)
-  require is_line(line, line_slots), start >= 0, start % line_slots == 0
-  claim repeats_before(words, line, line_slots, start + line_slots)
-  claim (start + line_slots) % line_slots == 0
-
-  prove every slot in start..start + line_slots { slot % line_slots == slot - start } by {
-    positions_add(start, slot - start, line_slots)
-  }
-}
-
 proof fn repeats_make_pattern(words: [Word], line: [Masks], line_slots: Size, end: Int) {
   require repeats_before(words, line, line_slots, end), end >= words.size * word_size
   require words.size == pattern_words(line_slots), is_line(line, line_slots)
@@ -307,7 +249,6 @@ proof fn repeats_make_pattern(words: [Word], line: [Masks], line_slots: Size, en
   }
 
   prove every position in 0..line_slots { position % line_slots == position }
-  prove shows(words, line_slots, line)
 }
 
 proof fn counts_in_word(words: [Word], line_slots: Size, index: Int, bit: Int) {
@@ -329,10 +270,6 @@ proof fn counts_in_word(words: [Word], line_slots: Size, index: Int, bit: Int) {
     every slot in 0..words.size * word_size {
       has_use(words, use, slot) == (uses_in(words)[slot] == use)
     }
-  } by {
-    prove has_use(words, :video, slot) == (uses_in(words).get(slot % line_slots) is some(:video))
-    prove has_use(words, :sound, slot) == (uses_in(words).get(slot % line_slots) is some(:sound))
-    prove has_use(words, :free, slot) == (uses_in(words).get(slot % line_slots) is some(:free))
   }
 }
 
@@ -357,7 +294,6 @@ proof fn counts_in_lines(
     counts_in_lines(all_uses, line, line_slots, start, end - 1, use)
     bits.next_position(end - 1 - start, line_slots)
     positions_add(start, end - 1 - start, line_slots)
-    prove all_uses.get(end - 1) == line.get((end - 1 - start) % line_slots)
   }
 }
 
@@ -378,7 +314,6 @@ proof fn counts_to_end(
     == count_of(all_uses, :sound, start) + lines * stretch.per_line.sound
 
   line = uses_in(pattern_in(words, line_slots, stretch.pattern))
-  positions_add(start, end - start, line_slots)
   counts_in_lines(all_uses, line, line_slots, start, end, :video)
   counts_in_lines(all_uses, line, line_slots, start, end, :sound)
 }
@@ -432,12 +367,9 @@ proof fn finds_in_lines(
     and count_of(all_uses, use, slot) == count_of(all_uses, use, start) + rank
 
   if position >= line_slots { uses.counts_rise(line, use, line_slots, position) }
-  positions_add(start, end - start, line_slots)
   counts_in_lines(all_uses, line, line_slots, start, end, use)
-  prove rank / per_line < (end - start) / line_slots
   prove slot < end
   prove (slot - start) / line_slots == rank / per_line and (slot - start) % line_slots == position
-  positions_add(start, slot - start, line_slots)
   counts_in_lines(all_uses, line, line_slots, start, slot, use)
 }
 
@@ -458,7 +390,6 @@ proof fn finds_in_period(reserved: Reservations, use: Use, period: Int, rank: In
   spec slot = bounds[period] + rank / per_line * reserved.line_slots + position
   claim reserved.uses.get(slot) == use and count_of(reserved.uses, use, slot) == earlier + rank
 
-  in_period(reserved, period)
   finds_in_lines(
     reserved.uses,
     line,

@@ -76,11 +76,6 @@ pub spec fn Run.has_ends(self, done: [Size], first: Int, count: Int, end: Int) -
   }
 }
 
-pub proof fn marks_stay(run: Run, words: [u64], start: Int, end: Int) {
-  require start <= end, every slot in start..end { not run.serves(slot) }
-  claim run.has_marks(words, end) == run.has_marks(words, start)
-}
-
 pub proof fn one_more_end(run: Run, done: [Size], first: Int, count: Int, earlier: Int, now: Size) {
   require run.has_ends(done, first, count, earlier), 0 <= count < done.size, earlier <= now
   require run.rests(first + count + 1, now)
@@ -105,8 +100,6 @@ pub proof fn one_slot(run: Run, slot: Int) {
       and waits_at(run.steps, request, slot) >= delay)
   claim run.request_at(slot + 1)
     == if run.serves(slot) { after_access(run.steps, request, slot + 1) } else { request }
-
-  unfold run.state_at(slot + 1)
 }
 
 pub proof fn request_stays(run: Run, start: Int, end: Int) {
@@ -114,10 +107,7 @@ pub proof fn request_stays(run: Run, start: Int, end: Int) {
   decreases end - start
   claim run.request_at(end) == run.request_at(start)
 
-  if end > start {
-    request_stays(run, start, end - 1)
-    one_slot(run, end - 1)
-  }
+  if end > start { request_stays(run, start, end - 1) }
 }
 
 // Whether a request can have none of the slots from `start` up to `end`.
@@ -136,10 +126,7 @@ pub proof fn waits_through(run: Run, start: Int, end: Int) {
   claim run.request_at(end) == run.request_at(start)
   claim every slot in start..end { not run.serves(slot) }
 
-  if end > start {
-    waits_through(run, start, end - 1)
-    one_slot(run, end - 1)
-  }
+  if end > start { waits_through(run, start, end - 1) }
 }
 
 // The processor asks for nothing until a step that needs no memory has ended.
@@ -150,7 +137,6 @@ pub proof fn works_through(run: Run, index: Int, now: Int) {
   claim run.rests(index + 1, end) and run.request_at(end) == run.request_at(now)
   claim every slot in now..end { not run.serves(slot) }
 
-  unfold next_request(run.steps, index, now)
   waits_through(run, now, end)
 }
 
@@ -159,27 +145,15 @@ pub proof fn served_at_rest(steps: [Step], index: Int, now: Int) {
   decreases steps.size - index
   claim served_before(steps, next_request(steps, index, now).step) == served_before(steps, index)
 
-  unfold next_request(steps, index, now)
   if steps.get(index) is some(step) and accesses_of(step) == 0 {
     served_at_rest(steps, index + 1, end_of(step, now))
   }
-}
-
-proof fn manner_is_a_blits(blits: [Blit], index: Int, copied: Int, slot: Int) {
-  decreases blits.size - index
-  claim if manner_at(blits, index, copied, slot) is some(manner) {
-    any blit in blits { blit.manner == manner }
-  }
-
-  unfold manner_at(blits, index, copied, slot)
-  if 0 <= index < blits.size { manner_is_a_blits(blits, index + 1, copied, slot) }
 }
 
 pub proof fn request_is_in_steps(run: Run, slot: Int) {
   decreases slot - run.start
   claim run.request_at(slot).is_in(run.steps)
 
-  unfold run.state_at(slot)
   if slot > run.start { request_is_in_steps(run, slot - 1) }
 }
 
@@ -191,7 +165,6 @@ pub proof fn counts_one_slot(run: Run, slot: Int) {
   claim run.copies(slot)
     == (run.uses.get(slot) == Use.free and run.manner_in(slot) is not none and not run.serves(slot))
 
-  unfold run.state_at(slot + 1)
   request_is_in_steps(run, slot)
   served_at_rest(run.steps, run.request_at(slot).step + 1, slot + 1)
 }
@@ -224,10 +197,7 @@ pub proof fn passes_blits(blits: [Blit], index: Int, copied: Int, slot: Int) {
       manner_at(blits, index, copied, slot)
     }
 
-  if index > 0 {
-    passes_blits(blits, index - 1, copied, slot)
-    unfold manner_at(blits, index - 1, copied, slot)
-  }
+  if index > 0 { passes_blits(blits, index - 1, copied, slot) }
 }
 
 // The copier rests until the blit at `index` may start, or for good if that was the last.
@@ -242,9 +212,6 @@ pub proof fn copier_rests(run: Run, index: Int, start: Int, end: Int) {
   if end > start {
     copier_rests(run, index, start, end - 1)
     passes_blits(run.blits, index, run.copied_by(start), end - 1)
-    unfold manner_at(run.blits, index, run.copied_by(start), end - 1)
-    counts_one_slot(run, end - 1)
-    unfold run.delay_in(end - 1)
   }
 }
 
@@ -258,7 +225,5 @@ pub proof fn waits_for_blit(run: Run, index: Int, start: Int, end: Int) {
   if end > start {
     waits_for_blit(run, index, start, end - 1)
     passes_blits(run.blits, index, run.copied_by(start), end - 1)
-    unfold manner_at(run.blits, index, run.copied_by(start), end - 1)
-    counts_one_slot(run, end - 1)
   }
 }

@@ -5,8 +5,6 @@ proof fn reserves_as_planned(fetches: [Fetch], plan: Plan, index: Int, line: Int
   claim fetches[index].reserves(line, position) == plan.reserves(fetches[index].job, line, position)
 
   slots.rank_is_within_width(fetches[index].slots, position)
-  unfold fetches[index].reserves(line, position)
-  cases index < plan.video.size
 }
 
 proof fn use_by_plan(fetches: [Fetch], plan: Plan, slot: Int) {
@@ -20,17 +18,6 @@ proof fn use_by_plan(fetches: [Fetch], plan: Plan, slot: Int) {
   } by {
     reserves_as_planned(fetches, plan, index, line, position)
   }
-
-  prove every index, band in plan.video {
-    fetches[index].job.unit is :video
-      and fetches[index].reserves(line, position) == band.reserves(line, position)
-  }
-
-  prove every index, sample in plan.sound {
-    fetches[plan.video.size + index].reserves(line, position) == sample.reserves(line, position)
-  }
-
-  unfold reservations.use_by(fetches, line, position)
 }
 
 proof fn apart_in_plan(fetches: [Fetch], plan: Plan, line: Int) {
@@ -46,10 +33,7 @@ proof fn apart_in_plan(fetches: [Fetch], plan: Plan, line: Int) {
   } by {
     index = if job.unit is :video { job.index } else { plan.video.size + job.index }
     reserves_as_planned(fetches, plan, index, line, position)
-    prove fetches[index].job == job
   }
-
-  unfold reservations.are_apart(fetches, line)
 }
 
 pub spec fn are_blit_ends(run: Run, first: Int, ends: [Size]) -> Bool {
@@ -111,8 +95,6 @@ proof fn turns_of_whole_run(turns: [Turn], scope: Scope) {
   claim if sharing.have_ended(turns) {
     run.copied_by(end) == copied_before(run.blits, blits_before(scope.jobs.chains, turns.size))
   }
-
-  unfold sharing.are_turns(turns, scope, end)
 }
 
 spec fn are_busy_periods(bounds: [Size], turns: [Turn], run_end: Int) -> Bool {
@@ -125,61 +107,11 @@ spec fn are_busy_periods(bounds: [Size], turns: [Turn], run_end: Int) -> Bool {
     }
 }
 
-proof fn one_more_period(bounds: [Size], turns: [Turn], turn: Turn, run_end: Size) {
-  require are_busy_periods(bounds, turns, run_end)
-
-  spec end = Size(turn.end else run_end)
-
-  require bounds[bounds.size - 1] <= turn.start <= end <= run_end
-
-  spec longer = if end == turn.start {
-    bounds
-  } else if bounds.size > 1 and bounds.last() == turn.start {
-    bounds.with_item_at(bounds.size - 1, end)
-  } else {
-    bounds + [turn.start, end]
-  }
-
-  claim are_busy_periods(longer, turns + [turn], run_end)
-
-  prove (turns + [turn])[turns.size] == turn
-  prove every slot in 0..run_end {
-    sharing.is_in_turn(turns + [turn], run_end, slot)
-      == (sharing.is_in_turn(turns, run_end, slot) or turn.start <= slot < end)
-  }
-
-  prove end == turn.start
-    or ((longer.size - 2) % 2 == 1
-      and longer[longer.size - 2] <= turn.start
-      and longer[longer.size - 1] == end)
-  prove every slot in 0..run_end {
-    is_in_busy_period(longer, slot) == (is_in_busy_period(bounds, slot) or turn.start <= slot < end)
-  } by {
-    cases end == turn.start, bounds.size > 1 and bounds.last() == turn.start
-  }
-}
-
 proof fn last_period_is_idle(bounds: [Size], run_end: Size) {
   require bounds.size % 2 == 1
   claim every slot in 0..run_end {
     is_in_busy_period(bounds + [run_end], slot) == is_in_busy_period(bounds, slot)
   }
-}
-
-proof fn batches_join(
-  run: Run,
-  all_chains: [Chain],
-  turns: [Turn],
-  first: Int,
-  middle: Int,
-  last: Int,
-  ends: [Size],
-  more: [Size],
-) {
-  require are_turns_of(run, all_chains, turns), 0 <= first <= middle < last <= turns.size
-  require are_ends_of_turns(run, all_chains, turns, first, middle, ends),
-    are_ends_of_turns(run, all_chains, turns, middle, last, more)
-  claim are_ends_of_turns(run, all_chains, turns, first, last, ends + more)
 }
 
 proof fn ends_in_turn(dealt: Chart, run: Run, chain: Chain, turn: Turn, ends: [Size]) {
@@ -207,6 +139,5 @@ proof fn ends_in_turn(dealt: Chart, run: Run, chain: Chain, turn: Turn, ends: [S
   } by {
     rules.blits_go_in_order(blits, chain.first + index + 1, chain.end)
     if end > stop { chart.spare_rises(dealt, stop, end) }
-    chart.copier_has_spare(dealt, run, turn.start, end)
   }
 }

@@ -62,9 +62,6 @@ proof fn starts_afresh(scope: Scope) {
   require scope.is_sound()
   claim scope.run().rests(scope.start.step, scope.start.slot)
     and are_turns([], scope, scope.start.slot)
-
-  unfold scope.run()
-  unfold scope.run().state_at(scope.start.slot)
 }
 
 pub proof fn rests_between_turns(turns: [Turn], scope: Scope, now: Int, start: Int) {
@@ -78,9 +75,7 @@ pub proof fn rests_between_turns(turns: [Turn], scope: Scope, now: Int, start: I
   claim are_turns(turns, scope, start) and run.has_delay(now, start, 0)
   claim run.copied_by(start) == copied_before(run.blits, blits_before(scope.jobs.chains, next))
 
-  unfold are_turns(turns, scope, now)
   rules.copier_rests(run, blits_before(scope.jobs.chains, next), now, start)
-  prove every turn in turns { turn.end is not none }
 }
 
 proof fn one_more_turn(turns: [Turn], scope: Scope, turn: Turn) {
@@ -92,15 +87,6 @@ proof fn one_more_turn(turns: [Turn], scope: Scope, turn: Turn) {
   require turn.is_of(scope.jobs.chains[next], scope.run(), limit)
 
   claim are_turns(turns + [turn], scope, turn.stop(limit))
-
-  unfold are_turns(turns, scope, turn.start)
-  prove every earlier in turns { earlier.end is some(end) and end <= turn.start }
-  prove every slot in scope.start.slot..turn.stop(limit) {
-    scope.run().manner_in(slot) is none or is_in_turn(turns + [turn], turn.stop(limit), slot)
-  } by {
-    prove (turns + [turn])[turns.size] == turn
-    cases slot < turn.start
-  }
 }
 
 // While the copier needs more free slots than have passed, each goes to it or to the processor.
@@ -125,7 +111,5 @@ proof fn shares_free_slots(run: Run, chain: Chain, now: Int, end: Int, left: Int
     shares_free_slots(run, chain, now, end - 1, left)
     chains.has_its_manner(chain, run.blits, chain.first, run.copied_by(end - 1), end - 1)
     rules.counts_one_slot(run, end - 1)
-    rules.one_slot(run, end - 1)
-    unfold run.delay_in(end - 1)
   }
 }

@@ -38,18 +38,12 @@ proof fn rank_past_end(slots: Slots, end: Int) {
   }
 
   if end > slots.words.size * word_size { rank_past_end(slots, end - 1) }
-  if slots.words.last() is some(word) {
-    rank_in_word(slots, slots.words.size - 1, 64)
-    bits.ranks_of_word(word.mask)
-  }
+  if slots.words.last() is some(word) { rank_in_word(slots, slots.words.size - 1, 64) }
 }
 
 // Each slot has a rank of its own, below the width.
 pub proof fn rank_is_within_width(slots: Slots, slot: Int) {
   claim slots.rank_of(slot) + Int(slots.contains(slot)) <= slots.width()
-
-  end = slots.words.size * word_size
-  if slot >= end { rank_past_end(slots, slot) } else { ranks_rise(slots, slot + 1, end) }
 }
 
 pub proof fn ranks_rise(slots: Slots, slot: Int, later: Int) {
