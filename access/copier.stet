@@ -93,7 +93,7 @@ pub inline fn Copier.next_write(self) -> Int? {
 }
 
 // Makes the next access.
-pub inline fn Copier.step(edit self, edit memory: [u8]) {
+internal inline fn Copier.step(edit self, edit memory: [u8]) {
   proved require @made() < slots_of(@blit)
   claim has_made(self, memory, old self, old memory, 1)
 
@@ -112,7 +112,7 @@ pub inline fn Copier.step(edit self, edit memory: [u8]) {
 }
 
 // Makes the next `count` accesses, with no other unit's in between.
-pub inline fn Copier.advance(edit self, edit memory: [u8], count: Size) {
+internal inline fn Copier.advance(edit self, edit memory: [u8], count: Size) {
   proved require @made() + count <= slots_of(@blit)
   claim has_made(self, memory, old self, old memory, count)
 

@@ -131,7 +131,7 @@ pub fn run(plan: Plan, take memory: List<u8>) -> Outcome {
 
   setup = schedule.set_up(plan)
   fetches = setup.fetches[..]
-  dealt = schedule.complete(setup, plan.copier, script)
+  dealt = schedule.complete(setup, script)
   undisturbed = threads.filled_by(fetches.size, fetches.size, index => {
     streams.undisturbed(fetches[index], plan.lines, memory)
   })

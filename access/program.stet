@@ -52,7 +52,7 @@ pub fn Program.new(steps: [Step], most_bytes_read: Size) -> Program {
 }
 
 // Takes whole steps before the one at `end`, and stops at any for which `must_wait` is true.
-pub inline fn Program.run_ahead(
+internal inline fn Program.run_ahead(
   edit self,
   edit memory: [u8],
   end: Size,
@@ -136,7 +136,7 @@ pub inline fn Program.next_write(self) -> Int? {
 }
 
 // Makes the current step's next `count` accesses, with no other unit's in between.
-pub inline fn Program.advance(edit self, edit memory: [u8], count: Size) {
+internal inline fn Program.advance(edit self, edit memory: [u8], count: Size) {
   proved require count == 0
     or (@steps.get(@index) is some(step) and @offset + count <= accesses_of(step))
   claim has_made(self, memory, old self, old memory)

@@ -117,7 +117,7 @@ pub fn undisturbed(fetch: Fetch, lines: Size, memory: [u8]) -> List<u8> {
 }
 
 // `bytes` has each fetch's undisturbed stream. Those that may be written are read again in time.
-pub fn Streams.new(
+internal fn Streams.new(
   fetches: [Fetch],
   line_slots: LineSlots,
   take bytes: List<List<u8>>,
@@ -160,7 +160,7 @@ pub fn Streams.new(
 }
 
 // Starts the streams that are due by `now`, and returns when the next one is.
-pub inline fn Streams.start_due(edit self, memory: [u8], now: Size) -> Size? {
+internal inline fn Streams.start_due(edit self, memory: [u8], now: Size) -> Size? {
   proved require @is_at(now) and @source.is_like(memory, now)
   claim @is_at(now) and identical(@source, old @source)
   claim if result is some(start) { start > now and @starts_none_before(start) }
@@ -174,7 +174,13 @@ pub inline fn Streams.start_due(edit self, memory: [u8], now: Size) -> Size? {
 
 // Gets ready for writes to `span` in the slots from `now` up to `end`, in which no stream starts.
 // Returns false if a stream may read one of those bytes in that time, so that the order matters.
-pub inline fn Streams.make_way(edit self, memory: [u8], span: Span, now: Size, end: Size) -> Bool {
+internal inline fn Streams.make_way(
+  edit self,
+  memory: [u8],
+  span: Span,
+  now: Size,
+  end: Size,
+) -> Bool {
   proved require @is_at(now) and @source.is_like(memory, now) and now <= end
   claim @is_at(now) and @follows(old self)
   claim if result { @avoids(span, end) }
@@ -193,7 +199,7 @@ pub inline fn Streams.make_way(edit self, memory: [u8], span: Span, now: Size, e
 }
 
 // Gets ready for a write to one byte in the slot `now`.
-pub inline fn Streams.make_way_for_byte(edit self, memory: [u8], address: Int, now: Size) {
+internal inline fn Streams.make_way_for_byte(edit self, memory: [u8], address: Int, now: Size) {
   proved require @is_at(now) and @source.is_like(memory, now)
   claim @is_at(now) and @follows(old self) and @has_read(address, now)
 
@@ -205,7 +211,7 @@ pub inline fn Streams.make_way_for_byte(edit self, memory: [u8], address: Int, n
 }
 
 // Makes the reads that are left, once every write has been made, and returns each fetch's stream.
-pub fn Streams.finish(take self, memory: [u8], end: Size) -> List<List<u8>> {
+internal fn Streams.finish(take self, memory: [u8], end: Size) -> List<List<u8>> {
   proved require @is_at(end)
     and @source.is_like(memory, end)
     and end == @source.lines * @source.line_slots

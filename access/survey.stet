@@ -116,6 +116,17 @@ pub fn of_steps(steps: [Step], memory_size: Size) -> (Script, Survey) fails Prob
 
   (script, findings) =
     Script.of_batches(steps, (first, batch) => of_batch(first, batch, memory_size))
+
+  // The proof needs this step when it's run again in a program that imports the package.
+  prove every number, finding in findings {
+    start = number * batch_size
+    if finding is :fits(part) {
+      every step in steps[start..min(start + batch_size, steps.size)] {
+        has_step(part.footprint, step)
+      }
+    }
+  }
+
   prove every index, step in steps {
     if findings[index / batch_size] is :fits(part) { has_step(part.footprint, step) }
   }

@@ -152,7 +152,7 @@ pub fn Chart.next_busy(self, start: Size) -> Size? {
 // Returns masks of the copier's slots and the processor's from `start`, and where the masks end.
 // That's after `start`, and no later than `end`.
 pub inline fn shared_slots(chart: Chart, start: Size, end: Size) -> (u64, u64, Size) {
-  proved require start < end <= chart.slots()
+  require start < end <= chart.size()
   claim start < result.2 <= min(end, start + 64)
   claim every bit in 0..64 {
     has_bit(result.0, bit) == (start + bit < result.2 and chart.gives(:copier, start + bit))

@@ -68,7 +68,7 @@ pub spec fn are_holds_of(holds: [Hold], fetches: [Fetch], lines: Int) -> Bool {
 }
 
 // A sample that ends partway through a line has a second hold, for just that line.
-pub fn holds_of(fetches: [Fetch], lines: Size) -> List<Hold> {
+internal fn holds_of(fetches: [Fetch], lines: Size) -> List<Hold> {
   proved require every fetch in fetches {
     fetch.width == fetch.slots.width() and fetch.job.unit is :video | :sound
   }
@@ -106,7 +106,7 @@ inline fn add_holds(edit holds: List<Hold>, fetch: Fetch, lines: Size) {
   }
 }
 
-pub fn Sweep.new(holds: [Hold], lines: Size) -> Sweep {
+internal fn Sweep.new(holds: [Hold], lines: Size) -> Sweep {
   proved require every hold in holds { hold.fits(lines) }
   claim result.is_sound() and result.line == 0 and result.lines == lines
   claim identical(result.holds, holds)
@@ -127,7 +127,7 @@ pub fn Sweep.new(holds: [Hold], lines: Size) -> Sweep {
 }
 
 // Goes on to the next line on which a hold starts or ends. Returns false if two holds clash.
-pub inline fn Sweep.advance(edit self) -> Bool {
+internal inline fn Sweep.advance(edit self) -> Bool {
   proved require @is_sound() and @line < @lines
   claim identical(@holds, old @holds) and @lines == old @lines
   claim if result { @is_sound() and old @line < @line <= @lines }
@@ -180,7 +180,7 @@ inline fn make_change(edit held: [Masks], hold: Hold, starts: Bool) -> Bool {
 }
 
 // A sweep finds the clash that's first in time, but a refusal names the first job that has one.
-pub fn first_clash(holds: [Hold], lines: Size) -> Clash {
+internal fn first_clash(holds: [Hold], lines: Size) -> Clash {
   proved require every hold in holds { hold.fits(lines) }
 
   counts = List.filled_by(holds.size, index => index + 1)

@@ -135,7 +135,7 @@ pub inline fn Hops.table(self, pattern: Size, spacing: Int) -> read Table? {
 }
 
 // Notes that a step was dealt without a table, and had its last slot in the cursor's stretch.
-pub inline fn Hops.note_miss(edit self, cursor: Cursor, spacing: Int) {
+internal inline fn Hops.note_miss(edit self, cursor: Cursor, spacing: Int) {
   proved require @are_for(cursor.reserved) and has_free_slot(cursor)
   claim @are_for(cursor.reserved)
 

@@ -16,6 +16,10 @@ import ./sharing { Cut, Jobs, Piece, Scope, Share }
 
 // Each cut is a chance to guess wrong, so there are only enough to keep the cores busy.
 const most_pieces = 16
+
+// Enough for those pieces, and for one more that rounding may leave.
+const most_halvings = 5
+
 const fewest_steps = 1 << 13
 
 // A share, with when each step finished and which slots the processor had.
@@ -41,7 +45,7 @@ pub spec fn scope_of(
   }
 }
 
-pub fn whole(reserved: Reservations, script: Script, chains: [Chain], blits: [Blit]) -> Piece {
+internal fn whole(reserved: Reservations, script: Script, chains: [Chain], blits: [Blit]) -> Piece {
   from script, chains
   proved require are_chains_of(chains, blits, blits.size)
   claim result.is_sound() and identical(result.scope, scope_of(reserved, script, chains, blits))
@@ -50,9 +54,7 @@ pub fn whole(reserved: Reservations, script: Script, chains: [Chain], blits: [Bl
   Piece { start: 0, end: reserved.size, steps: script.excerpt(0, script.size()), chains, scope }
 }
 
-// The prover can't look into a short function that leads to the parallel recursion below, unless
-// it's inline. That's why this is, as are `record_in` and `schedule.deal`.
-pub inline fn record(
+internal fn record(
   reserved: Reservations,
   script: Script,
   chains: [Chain],
@@ -64,10 +66,10 @@ pub inline fn record(
   run = whole(reserved, script, chains, blits)
   if script.size() > fewest_steps {
     pieces = cut(run, script, max(script.size() / most_pieces, fewest_steps))
-    if record_in(reserved, pieces) is some(guessed) { return guessed }
+    if record_in(reserved, pieces, script.size()) is some(guessed) { return guessed }
   }
 
-  record_in(reserved, [run]) else panic("a whole run has no cut")
+  record_in(reserved, [run], script.size()) else panic("a whole run has no cut")
 }
 
 // Each piece gets whole words of the processor's slots, and ends early enough to leave their
@@ -127,20 +129,27 @@ fn cut(run: Piece, script: Script, piece_steps: Size) -> List<Piece> {
 }
 
 // Returns none if a cut was wrong.
-inline fn record_in(reserved: Reservations, pieces: [Piece]) -> Record? {
+fn record_in(reserved: Reservations, pieces: [Piece], steps: Size) -> Record? {
   proved require are_consecutive(pieces) and identical(joint_scope(pieces).jobs.uses, reserved.uses)
+  proved require steps == steps_in(pieces)
   claim if result is some(record) { record.is_of(joint_scope(pieces)) }
 
-  steps = count_steps(pieces)
   var done = List<Size>.filled(steps, 0)
   var words = if steps == 0 { List<u64>() } else { marks.room_for(reserved.size) }
-  share = try share_pieces(reserved, pieces, edit done, edit words)
+  share = try share_pieces<most_halvings>(reserved, pieces, edit done, edit words)
+
+  // These steps keep the proof quick.
+  proof steps_add_up(pieces, pieces.size)
+  prove joint_scope(pieces).end.slot <= reserved.size
+  spec all_done = done
   done.truncate(share.steps_finished)
+  proof ends_are_kept(joint_scope(pieces), all_done, done)
   Record { share, steps_done: done, processor: Marks.of(words) }
 }
 
-// allow(may-not-terminate): each call has half of the pieces.
-fn share_pieces(
+// The depth is fixed when this is built, because an importer's proofs can't follow a true recursion
+// through `parallel`.
+fn share_pieces<halvings>(
   reserved: Reservations,
   pieces: [Piece],
   edit done: [Size],
@@ -155,14 +164,15 @@ fn share_pieces(
     return sharing.share(reserved, pieces[0], edit done, edit words)
   }
 
+  if halvings == 0 { return none }
   (early, late) = (pieces[..pieces.size / 2], pieces[pieces.size / 2..])
   proof halves_are_consecutive(pieces, pieces.size / 2)
   (early_steps, middle) = (count_steps(early), (late[0].start - early[0].start) / word_size)
   (first, second) = done.edit_split(early_steps, (edit early_done, edit late_done) => {
     words.edit_split(middle, (edit early_words, edit late_words) => {
       parallel.both_complete(
-        () => share_pieces(reserved, early, edit early_done, edit early_words),
-        () => share_pieces(reserved, late, edit late_done, edit late_words),
+        () => share_pieces<halvings - 1>(reserved, early, edit early_done, edit early_words),
+        () => share_pieces<halvings - 1>(reserved, late, edit late_done, edit late_words),
       )
     })
   })

@@ -65,7 +65,7 @@ pub spec fn Processor.is_like(self, other: Processor) -> Bool {
 }
 
 // Returns a processor that takes its steps from the slot `start`, and stops at `end`.
-pub fn Processor.new(
+internal fn Processor.new(
   steps: Excerpt,
   reserved: read Reservations,
   start: Size,
@@ -100,7 +100,7 @@ pub fn Processor.new(
 // Gives the processor the free slots that it asks for, from `start` up to but not including `end`,
 // and returns how many. It passes up those that come before it has waited for `delay`, as they're
 // the copier's.
-pub fn Processor.take_slots(
+internal fn Processor.take_slots(
   edit self,
   start: Size,
   end: Size,

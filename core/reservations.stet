@@ -69,7 +69,7 @@ pub spec fn Reservations.line_of(self, pattern: Int) -> [Use] {
   uses_in(pattern_in(@words, @line_slots, pattern))
 }
 
-pub fn Reservations.new(line_slots: LineSlots, lines: Size, fetches: [Fetch]) -> Reservations {
+internal fn Reservations.new(line_slots: LineSlots, lines: Size, fetches: [Fetch]) -> Reservations {
   proved require every fetch in fetches { fetch.fits(line_slots) }
   claim if succeeds {
     result.line_slots == line_slots and result.size == line_slots * lines
@@ -247,7 +247,7 @@ pub inline fn Cursor.new(reserved: read Reservations) -> Cursor {
   Cursor { reserved, words: reserved.words[..0] }
 }
 
-pub inline fn Cursor.move_to(edit self, slot: Size) {
+internal inline fn Cursor.move_to(edit self, slot: Size) {
   proved require @slot <= slot < @reserved.size
   claim identical(@reserved, old @reserved) and @slot == slot < @stretch_end
 
@@ -274,7 +274,7 @@ pub inline fn Cursor.position_of(self, slot: Size) -> Size {
 
 // Returns the slots with this use among the next 64 that are in this stretch and before `end`, and
 // where that mask ends.
-pub inline fn Cursor.mask_before(self, use: Use, end: Size) -> (u64, Size) {
+internal inline fn Cursor.mask_before(self, use: Use, end: Size) -> (u64, Size) {
   proved require @slot < @stretch_end
   claim result.1 == min(@slot + word_size, min(@stretch_end, end))
   claim every bit in 0..64 {
@@ -288,7 +288,7 @@ pub inline fn Cursor.mask_before(self, use: Use, end: Size) -> (u64, Size) {
 }
 
 // Returns the mask of the 64 slots from a position in a line, as if this stretch never ended.
-pub inline fn Cursor.mask_at(self, use: Use, position: Size) -> u64 {
+internal inline fn Cursor.mask_at(self, use: Use, position: Size) -> u64 {
   proved require @slot < @stretch_end, position < @reserved.line_slots
   claim every bit in 0..64 {
     has_bit(result, bit)
@@ -306,7 +306,7 @@ pub inline fn Cursor.mask_at(self, use: Use, position: Size) -> u64 {
 
 // Returns the free slot that has `skipped` others between `start` and itself, and may move to
 // `start`. The slot is often within one mask, which saves a search.
-pub inline fn Cursor.find_free(edit self, start: Size, skipped: Size) -> Size? {
+internal inline fn Cursor.find_free(edit self, start: Size, skipped: Size) -> Size? {
   proved require @slot <= start
   claim identical(@reserved, old @reserved) and @slot <= start
   claim if start <= @reserved.size { is_found(@reserved.uses, :free, start, skipped, result) }

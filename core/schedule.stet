@@ -45,7 +45,13 @@ pub spec fn follows(dealt: Schedule, run: Run) -> Bool {
 pub data Totals { video_slots: Size, free_slots: Size, processor_waits: Size, done_at: Size? }
 
 // The parts of dealing that can refuse a plan, which are all but the processor's.
-pub data Setup { fetches: List<Fetch>, reserved: Reservations, chains: List<Chain> }
+pub type Setup {
+  pub readonly fetches: List<Fetch>,
+  pub readonly reserved: Reservations,
+  pub readonly blits: [Blit],
+  chains: List<Chain>,
+}
+  claim chains.are_chains_of(@chains, @blits, @blits.size)
 
 pub fn set_up(plan: Plan) -> Setup fails Problem {
   claim if succeeds {
@@ -58,10 +64,7 @@ pub fn set_up(plan: Plan) -> Setup fails Problem {
     reservations.are_uses_by(result.reserved.uses, result.fetches, plan.line_slots)
   }
 
-  claim if succeeds {
-    chains.are_chains_of(result.chains, plan.copier, plan.copier.size)
-  }
-
+  claim if succeeds { identical(result.blits, plan.copier[..]) }
   claim if succeeds {
     every line in 0..plan.lines { plan.reserves_once(line) }
   }
@@ -78,7 +81,7 @@ pub fn set_up(plan: Plan) -> Setup fails Problem {
     apart_in_plan(fetches, plan, line)
   }
 
-  Setup { fetches, reserved, chains: all_chains }
+  Setup { fetches, reserved, blits: plan.copier, chains: all_chains }
 }
 
 // Deals the run without recording who had each slot or when each job was done. The script stands in
@@ -89,7 +92,7 @@ pub fn totals(plan: Plan, script: Script) -> Totals fails Problem {
   var done = List<Size>(), words = List<u64>()
   share = sharing.share(
     reserved,
-    pieces.whole(reserved, script, setup.chains, plan.copier),
+    pieces.whole(reserved, script, setup.chains, setup.blits),
     edit done,
     edit words,
   )
@@ -101,7 +104,7 @@ pub fn totals(plan: Plan, script: Script) -> Totals fails Problem {
   }
 }
 
-pub inline fn deal(plan: Plan) -> Schedule fails Problem {
+pub fn deal(plan: Plan) -> Schedule fails Problem {
   claim if succeeds {
     follows(result, Run.of(plan)) and result.chart.line_slots == plan.line_slots
   }
@@ -110,15 +113,15 @@ pub inline fn deal(plan: Plan) -> Schedule fails Problem {
     every line in 0..plan.lines { plan.reserves_once(line) }
   }
 
-  complete(set_up(plan), plan.copier, Script.of(plan.processor))
+  complete(set_up(plan), Script.of(plan.processor))
 }
 
 // Deals the run that was set up.
-pub fn complete(setup: Setup, blits: [Blit], script: Script) -> Schedule {
-  proved require chains.are_chains_of(setup.chains, blits, blits.size)
-  claim follows(result, Run.whole(setup.reserved.uses, blits, script.steps))
+pub fn complete(setup: Setup, script: Script) -> Schedule {
+  claim follows(result, Run.whole(setup.reserved.uses, setup.blits, script.steps))
   claim result.chart.line_slots == setup.reserved.line_slots
 
+  blits = setup.blits
   spec scope = pieces.scope_of(setup.reserved, script, setup.chains, blits)
   spec run = scope.run()
   Record { share, steps_done, processor } =

@@ -103,7 +103,12 @@ pub spec fn Share.is_of(self, scope: Scope, done: [Size], words: [u64]) -> Bool 
 
 // Notes when each step finished in `done`, and adds the processor's slots to `words`, counting them
 // from the piece's start. If `done` is empty it records neither.
-pub fn share(reserved: Reservations, piece: Piece, edit done: [Size], edit words: [u64]) -> Share {
+internal fn share(
+  reserved: Reservations,
+  piece: Piece,
+  edit done: [Size],
+  edit words: [u64],
+) -> Share {
   proved require piece.is_sound() and identical(piece.scope.jobs.uses, reserved.uses)
   proved require marks.are_empty(words)
     and (done.is_empty() or done.size == piece.steps.briefs.size)

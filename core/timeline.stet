@@ -26,7 +26,7 @@ spec fn is_first(bounds: [Size], slot: Int, period: Int) -> Bool {
 }
 
 // `bounds` ends with the run's size.
-pub fn Timeline.new(take bounds: List<Size>) -> Timeline {
+internal fn Timeline.new(take bounds: List<Size>) -> Timeline {
   proved require bounds.first() == 0 and every at in 1..bounds.size { bounds[at - 1] <= bounds[at] }
   claim result.bounds == bounds
 
