@@ -22,3 +22,4 @@
 - A band has to end within the run, but a sample, a blit or a step may outlast it.
 - A mode changes only at the start of a line.
 - A mode's width is rounded up to whole cells of 8 pixels, and its colors up to a power of two.
+- A plan that's too large for the machine's own memory, such as one with a line of 2^56 slots, isn't refused. It stops the program.

@@ -87,7 +87,25 @@ Those times include freeing each plan, which takes about 30 ms, but not making i
 bench/main.stet and bench/unusual.stet time other loads. A tiny plan takes 1.5 µs. The slowest, at about 35 ns a slot, is a `:polite(0)` copier that's starved of its last byte.
 
 ## What's proved
-- The check of a block's addresses passes exactly when all of its rows are in the memory. That each job gets this check is only tested.
-- The two bit tricks that pick the processor's slots from a mask of free ones never pick a slot outside that mask. Making the mask, and the tables that deal most short steps, are only tested.
+These are claims on `deal` and `run` themselves, for every plan that they accept. So they cover the masks, the tables, the skipping and the pieces.
+- **No slot is dealt twice.** No two units have the same slot, and nor do two bands or samples.
+- **Video and sound get every slot that they asked for,** and no other. The processor never has one of theirs, whether its step came from a mask or from a table.
+- **The chart is the one that stepping through each slot gives,** by the rules in core/rules.stet. That includes a run that's dealt in pieces, since a finished piece leaves nothing for the next. `chart.owner` and `count` report that chart.
+- **A polite copier yields.** A blit never takes a slot from a processor that has waited as long as that blit promised.
+- **No slot is wasted.** None is idle while the copier or the processor wants one.
+- **Every read sees exactly the writes from earlier slots.** The memory and all the streams that `run` returns are those of making one access at a time, as in access/moves.stet. On the way, it's proved that a span covers every byte that its job touches, and that accesses whose footprints don't conflict can go in any order.
 
-The rest is tested: that no slot is dealt twice, that video and sound get just their reserved slots, that a polite copier yields on time, that no slot is wasted, that every read sees exactly the earlier writes, and that skipping ahead changes nothing. The tests compare every output with a plain model that steps through each slot, on random plans, on extreme numbers, on races over a single byte, on whole frames and on games that are long enough to be dealt in pieces. test/minute.sh checks the whole minute on real threads. Memory accesses are also bounds-checked as they run.
+### Where the proofs stop
+- They say nothing about a call that's refused, panics or never ends. Indexes and sums are checked at run time, so one that's out of range stops the program.
+- They take work on several threads to give what it would on one.
+- They can't show that core/rules.stet and access/moves.stet say what SPEC.md means. The tests' model is a second reading of it.
+- The check of a block's addresses is proved to pass exactly when all of its rows are in the memory. That each job gets this check is only tested.
+- A program's own claims can rely on these, and its first `stet prove` then takes about half a minute. A program with no claims proves nothing.
+
+### What's only tested
+- That a valid plan is accepted, and runs to its end without a panic. The limits of the tables and of the cuts are tested at their edges.
+- That a refusal has the right reason, and names the right job.
+- The exact `blits_done`, `steps_done` and `processor_waits`.
+- `Mode.slots`, `color_costs`, `cost_table`, and the chart's `total`, `line_text` and `next_busy`.
+
+The tests compare every output with a plain model that steps through each slot, on random plans, on extreme numbers, on races over a single byte, on whole frames and on games that are long enough to be dealt in pieces. test/minute.sh checks the whole minute on real threads. test/import.sh and slow/import-claims.sh use the package from another program.
