@@ -81,18 +81,14 @@ pub fn of_devices(plan: Plan, memory_size: Size) -> Footprint fails Problem {
     footprint.add(:reading, span else fail outside(:video, index))
   }
 
-  spec with_video = footprint
   for index, sample in plan.sound {
-    invariant footprint.has_all(with_video)
     invariant every earlier in plan.sound[..index] { has_sample(footprint, earlier) }
 
     span = span_in_memory(Place { address: sample.address }, sample.size, 1, memory_size)
     footprint.add(:reading, span else fail outside(:sound, index))
   }
 
-  spec with_sound = footprint
   for index, blit in plan.copier {
-    invariant footprint.has_all(with_sound)
     invariant every earlier in plan.copier[..index] { has_blit(footprint, earlier) }
 
     if blit.from is :memory(from) {

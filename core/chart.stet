@@ -202,7 +202,6 @@ internal inline fn Chart.add_blit_ends(
     // This counts from the start of the mask.
     needed += accesses
     while needed > slots.count_ones() {
-      invariant start <= mask_start and @are_spare(slots, mask_start, mask_end)
       invariant 0 <= needed == @spare_between(mask_start, now) + accesses
 
       proof spare_in_mask(self, slots, mask_start, mask_end, mask_end - mask_start)

@@ -140,7 +140,6 @@ fn record_in(reserved: Reservations, pieces: [Piece], steps: Size) -> Record? {
 
   // These steps keep the proof quick.
   proof steps_add_up(pieces, pieces.size)
-  prove joint_scope(pieces).end.slot <= reserved.size
   spec all_done = done
   done.truncate(share.steps_finished)
   proof ends_are_kept(joint_scope(pieces), all_done, done)

@@ -254,7 +254,6 @@ internal inline fn Cursor.move_to(edit self, slot: Size) {
   (@slot, @position) = (slot, @position_of(slot))
   if slot >= @stretch_end {
     period = @reserved.timeline.period_at(slot)
-    proof in_period(@reserved, period)
     @stretch_end = @reserved.timeline.end(period)
     @pattern = @reserved.stretches[period].pattern
     @words = @reserved.pattern(@pattern)
@@ -378,7 +377,6 @@ inline fn repeat(edit words: [Word], line: [Masks], line_slots: LineSlots) {
     for index, masks in line {
       invariant words.size == before.size
         and has_more(words, before, line, start, index * word_size)
-      invariant words[0].earlier == Tally {}
 
       add_masks(edit words, start + index * word_size, masks)
     }

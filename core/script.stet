@@ -94,9 +94,6 @@ pub inline fn Script.of_batches<T: Owned>(
 
   bounds = List.filled_by(steps.size.ceil_div(batch_size) + 1, k => min(k * batch_size, steps.size))
   parts = parallel.map_parts(edit briefs, bounds, (k, edit part) => {
-    invariant briefs.size == steps.size
-      and every index in 0..bounds[k] { briefs[index].is_of(steps[index]) }
-
     batch = steps[bounds[k]..bounds[k + 1]]
     (abbreviate(steps, bounds[k], edit part), inspect(bounds[k], batch))
   })

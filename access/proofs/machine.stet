@@ -399,7 +399,6 @@ proof fn starts_next_step(waiting: Machine, caught_up: Machine, machine: Machine
   claim machine.is_at(machine.now)
 
   unfold caught_up.is_at(caught_up.now)
-  unfold run.has_ends(done, 0, done.size, waiting.scene.end())
   moves.counts_rise(run, done[index], max(caught_up.now, caught_up.step_start))
   prove machine.served_by(machine.now) == served_before(run.steps, index + 1)
 }
@@ -563,7 +562,6 @@ proof fn spans_are_clear(
     prove reach.has(blit, (index - copied.start + made) / blit.slots_per_byte())
   }
 
-  streams.way_is_made(machine.streams, now, end, copied, copied.start, reach.writes)
   streams.way_is_made(machine.streams, now, end, served, machine.served_by(now), span)
 }
 
@@ -592,7 +590,6 @@ proof fn passes_window(earlier: Machine, machine: Machine, between: [u8], now: I
 
   claim machine.is_at(end)
 
-  unfold earlier.is_at(now)
   unfold scene.is_sound()
   has_accesses(earlier, now, end)
   moves.counts_rise(run, now, end)
@@ -618,15 +615,7 @@ proof fn passes_window(earlier: Machine, machine: Machine, between: [u8], now: I
   }
 
   prove machine.contents() == copied.after_all(history.processor, ahead, served) by {
-    if scene.is_apart {
-      moves.no_moves(copied, history.processor, ahead, served)
-      moves.no_moves(
-        Contents { ..copied, held: none },
-        moves.step_moves(earlier.program.steps, earlier.program.steps.size),
-        earlier.program.served(),
-        machine.program.served(),
-      )
-    } else {
+    if not scene.is_apart {
       moves.held_is_ignored(copied, history.processor, ahead, served)
     }
   }
@@ -808,7 +797,6 @@ proof fn halves_join(machine: Machine, alone: Contents, memory: [u8]) {
   served = Stint { moves: whole.processor, start: 0, end: scene.run().served_by(end) }
   unfold scene.is_sound()
   whole_is_in_turn(scene, end)
-  moves.no_moves(scene.history().at(end), scene.history().processor, served.end, served.end)
   seen_is_kept(alone, copied.moves, copied.end)
   prove every address, byte in memory { byte == byte_in(whole.at(end).memory, address) } by {
     if scene.steps.has(:writing, address) {

@@ -150,7 +150,6 @@ proof fn drops_settled(before: Streams, after: Streams, now: Int) {
   require identical(after.active, before.active.filter(stream => stream.settled < stream.size))
   claim after.is_at(now)
 
-  unfold before.is_at(now)
   prove every index, bytes in after.bytes {
     is_owed(bytes, after.source, index, after.active, after.waiting)
   }
@@ -166,7 +165,6 @@ proof fn all_are_read(streams: Streams, end: Int) {
 
   claim source.has_streams(streams.bytes)
 
-  unfold streams.is_at(end)
   if streams.active.size > 0 {
     reads_in_run(streams.active[0].fetch, source.line_slots, source.lines)
   }

@@ -1,18 +1,6 @@
 part of bits
 
-// What `&`, `|`, `~` and `<<%` do to each slot.
-pub proof fn slots_of_both(a: u64, b: u64) {
-  claim every slot in 0..64 {
-    has_bit(a & b, slot) == (has_bit(a, slot) and has_bit(b, slot))
-  }
-
-  claim every slot in 0..64 {
-    has_bit(a | b, slot) == (has_bit(a, slot) or has_bit(b, slot))
-  }
-
-  claim every slot in 0..64 { has_bit(~b, slot) != has_bit(b, slot) }
-}
-
+// What `<<%` does to each slot.
 pub proof fn slots_of_shift(mask: u64, shift: Int) {
   require 0 <= shift < 64
   claim every slot in 0..64 { has_bit(mask <<% shift, slot) == has_bit(mask, slot - shift) }
@@ -107,8 +95,6 @@ proof fn pass_is_paced(free: u64, period: Int, taken: u64, remaining: u64, start
   claim is_paced_before(free, period, taken | (wanted & dealt), remaining & ~dealt, stall)
 
   ends_of_mask(remaining)
-  ends_of_mask(stalls)
-  slots_of_both(wanted, ~remaining)
   prove start <= first < stall
   prove every slot in start..first + 1 { ready_at(free, period, slot) <= slot }
 

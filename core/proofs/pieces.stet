@@ -175,9 +175,6 @@ proof fn shares_join(
 
   (run, rest, end) = (early.run(), late.run(), late.end.slot)
   leaves_nothing(early, late, first.turns)
-  prove every slot in rest.start..end + 1 {
-    identical(rest.state_at(slot), run.state_at(slot)) and rest.serves(slot) == run.serves(slot)
-  }
 
   marks_join(run, rest, words, middle, end)
   ends_join(run, rest, done, early.start.step, steps, second.steps_finished, early.end.slot, end)

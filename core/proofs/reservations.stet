@@ -247,8 +247,6 @@ proof fn repeats_make_pattern(words: [Word], line: [Masks], line_slots: Size, en
     has_use(words, :free, slot)
       == not (has_use(words, :video, slot) or has_use(words, :sound, slot))
   }
-
-  prove every position in 0..line_slots { position % line_slots == position }
 }
 
 proof fn counts_in_word(words: [Word], line_slots: Size, index: Int, bit: Int) {
