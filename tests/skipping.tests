@@ -1,10 +1,85 @@
 // A stretch with no competition costs nothing, however long it is. The ones here are far too long
 // to step through, or to keep a bit for each slot.
-import arbiter { Plan }
-import ./helpers { reads }
+import arbiter { Band, Blit, Plan, Sample, Step, Unit }
+import ./generator
+import ./helpers { reads, refusal }
+import ./model
+
+// The ways in which the processor can leave the memory alone.
+type Rest = wait | work | pause
+
+// Returns a random plan, without its samples and bands if they clash.
+fn any_plan(seed: u64) -> (Plan, List<u8>) {
+  (plan, memory) = generator.plan_and_memory(seed)
+  (if refusal(plan, memory) is none { plan } else { Plan { ..plan, video: [], sound: [] } }, memory)
+}
+
+// Moves a plan's jobs down by some lines.
+fn delayed(plan: Plan, lines: Size) -> Plan {
+  slots = lines * plan.line_slots
+  Plan {
+    line_slots: plan.line_slots,
+    lines: plan.lines + lines,
+    video: plan.video.map(band => Band { ..band, first_line: band.first_line + lines }),
+    sound: plan.sound.map(sample => Sample { ..sample, first_line: sample.first_line + lines }),
+    copier: plan.copier.map(blit => Blit { ..blit, not_before: blit.not_before + slots }),
+    processor: plan.processor.map(step => match step {
+      :wait_until(slot) => Step.wait_until(slot + slots)
+      else => step
+    }),
+  }
+}
+
+// The processor reads a byte, and rests for some lines before the plan begins.
+fn after_rest(plan: Plan, lines: Size, rest: Rest) -> Plan {
+  (later, slots) = (delayed(plan, lines), lines * plan.line_slots)
+  step: Step = match rest {
+    :wait => :wait_until(slots)
+    :work => :work(slots - 1)
+    :pause => reads(1, pause: slots - 2)
+  }
+
+  Plan { ..later, processor: [reads(1), step] + later.processor }
+}
 
 test "a run may go on long after the processor's last step" {
   plan = Plan { line_slots: 228, lines: 1 << 40, processor: [reads(1)] }
   outcome = arbiter.run(plan, [7])
   expect outcome.processor == [7] and outcome.schedule.steps_done == [1]
+}
+
+test "a rest of any length only delays what comes after it" (seed: u64, rest: Rest, extra: u16) {
+  (plan, memory) = any_plan(seed)
+  more_lines = (1 << 47) + Int(extra)
+  delay = more_lines * plan.line_slots
+  short = model.run(after_rest(plan, 2, rest), memory) else panic("the plan has no clash")
+  long = arbiter.run(after_rest(plan, 2 + more_lines, rest), memory)
+
+  expect (long.memory, long.processor) == (short.memory, short.processor)
+  expect (long.video, long.sound) == (short.video, short.sound)
+  expect long.schedule.steps_done == [1] + short.steps_done[1..].map(slot => slot + delay)
+  expect long.schedule.blits_done == short.blits_done.map(slot => slot + delay)
+  expect long.schedule.processor_waits == short.processor_waits
+
+  chart = long.schedule.chart
+  expect List.filled_by(plan.lines, line => chart.line_text(2 + more_lines + line)).join("")
+    == short.chart[2 * plan.line_slots..]
+  for unit in Unit.all { expect chart.total(unit) == short.chart.count(unit.symbol) }
+  busy = short.chart.bytes[1..].find_where(letter => letter != '.')
+  expect chart.next_busy(1) == busy.map(offset => 1 + offset + delay)
+}
+
+test "lines after every job has finished change nothing" (seed: u64) {
+  (plan, memory) = any_plan(seed)
+  short = arbiter.run(Plan { ..plan, lines: (1 << 20) / plan.line_slots }, memory)
+  long = arbiter.run(Plan { ..plan, lines: (1 << 56) / plan.line_slots }, memory)
+  (early, late) = (short.schedule, long.schedule)
+
+  expect early.steps_done.size == plan.processor.size and early.blits_done.size == plan.copier.size
+  expect (long.memory, long.processor) == (short.memory, short.processor)
+  expect (long.video, long.sound) == (short.video, short.sound)
+  expect (late.steps_done, late.blits_done) == (early.steps_done, early.blits_done)
+  expect late.processor_waits == early.processor_waits
+  for unit in Unit.all { expect late.chart.total(unit) == early.chart.total(unit) }
+  expect late.chart.next_busy(early.chart.size()) is none
 }
