@@ -82,7 +82,7 @@ Those times include freeing each plan, which takes about 30 ms, but not making i
 - **Dealing.** Each different line's reserved slots are kept once, as bit masks. The processor's slots are dealt 64 at a time, or a whole short step at a time from a table of masks. Idle stretches cost nothing.
 - **Reads and writes.** Each unit makes its accesses in bulk. They're only put in order, and at worst stepped through, where one unit may write what another touches.
 - **Threads.** A plan with thousands of jobs uses every core, and gives the same answers. It's quickest if the game finishes each frame before a `:wait_until` for the next, and if the processor stays off the memory that the other units use. `STET_CORES=1` keeps it to one.
-- **The chart** takes a bit a slot if the processor has any steps, and otherwise doesn't grow with the run's length. `color_costs` makes none. `owner` takes about 10 ns, so use `count` or `line_text` for many slots.
+- **The chart** takes a bit a slot while the processor is using memory, in pages of 2 KB, and nothing for a long rest. `color_costs` makes none. `owner` takes about 10 ns, so use `count` or `line_text` for many slots.
 
 bench/main.stet and bench/unusual.stet time other loads. A tiny plan takes 1.5 µs. The slowest, at about 35 ns a slot, is a `:polite(0)` copier that's starved of its last byte.
 

@@ -27,7 +27,7 @@ pub type Chart {
   copier: Timeline,
 }
   claim @line_slots == @reserved.line_slots and @lines * @line_slots == @reserved.size
-  claim @processor.has_room(@reserved.size) and @copier.bounds.last() == @reserved.size
+  claim @processor.slots() == @reserved.size and @copier.bounds.last() == @reserved.size
 
   // The processor has no slot that's reserved for video or sound.
   claim are_apart(@processor, @reserved)
@@ -36,7 +36,7 @@ pub spec fn are_apart(processor: Marks, reserved: Reservations) -> Bool {
   opaque
 
   every slot: Int {
-    if marks.has(processor.words, slot) { reserved.uses.get(slot) == Use.free }
+    if marks.has(processor.pages, slot) { reserved.uses.get(slot) == Use.free }
   }
 }
 
@@ -45,7 +45,7 @@ pub spec fn Chart.gives(self, unit: Unit, slot: Int) -> Bool {
   match unit {
     :video => @reserved.uses.get(slot) == Use.video
     :sound => @reserved.uses.get(slot) == Use.sound
-    :processor => marks.has(@processor.words, slot)
+    :processor => marks.has(@processor.pages, slot)
     :copier => @is_spare(slot) and is_in_busy_period(@copier.bounds, slot)
   }
 }
@@ -71,7 +71,7 @@ internal fn Chart.new(
   take processor: Marks,
   take copier: Timeline,
 ) -> Chart {
-  proved require processor.has_room(reserved.size) and copier.bounds.last() == reserved.size
+  proved require processor.slots() == reserved.size and copier.bounds.last() == reserved.size
   proved require are_apart(processor, reserved)
   claim result.is_made_of(reserved, processor, copier) and result.slots() == reserved.size
   claim result.line_slots == reserved.line_slots
@@ -88,7 +88,7 @@ pub inline fn Chart.owner(self, slot: Size) -> Unit? {
   require slot < @size()
   claim every unit: Unit { (result == unit) == @gives(unit, slot) }
 
-  if @processor.mask_at(slot) & 1 == 1 { return :processor }
+  if @processor.mask_before(slot, @size()).0 & 1 == 1 { return :processor }
   match @reserved.use_of(slot) {
     :video => :video
     :sound => :sound
@@ -125,12 +125,13 @@ pub fn Chart.line_text(self, line: Size) -> Text {
   while now < end {
     cursor.move_to(now)
     period = @copier.period_at(now)
-    (free, mask_end) = cursor.mask_before(:free, min(@copier.end(period), end))
+    (processor, until) = @processor.mask_before(now, min(@copier.end(period), end))
+    (free, mask_end) = cursor.mask_before(:free, until)
     edit window = letters[now - start..]
     draw(edit window, :video, cursor.mask_before(:video, mask_end).0)
     draw(edit window, :sound, cursor.mask_before(:sound, mask_end).0)
-    draw(edit window, :processor, free & @processor.mask_at(now))
-    if is_busy(period) { draw(edit window, :copier, free & ~@processor.mask_at(now)) }
+    draw(edit window, :processor, free & processor)
+    if is_busy(period) { draw(edit window, :copier, free & ~processor) }
     now = mask_end
   }
 
@@ -165,8 +166,8 @@ pub inline fn shared_slots(chart: Chart, start: Size, end: Size) -> (u64, u64, S
   var cursor = Cursor.new(chart.reserved)
   cursor.move_to(start)
   period = chart.copier.period_at(start)
-  (free, mask_end) = cursor.mask_before(:free, min(chart.copier.end(period), end))
-  processor = chart.processor.mask_at(start)
+  (processor, until) = chart.processor.mask_before(start, min(chart.copier.end(period), end))
+  (free, mask_end) = cursor.mask_before(:free, until)
   (if is_busy(period) { free & ~processor } else { 0 }, free & processor, mask_end)
 }
 
@@ -209,8 +210,8 @@ internal inline fn Chart.add_blit_ends(
       needed -= slots.count_ones()
       mask_start = mask_end
       cursor.move_to(mask_start)
-      (free, end) = cursor.mask_before(:free, @size())
-      processor = @processor.mask_at(mask_start)
+      (processor, until) = @processor.mask_before(mask_start, @size())
+      (free, end) = cursor.mask_before(:free, until)
       (slots, mask_end) = (free & ~processor, end)
     }
 

@@ -1,4 +1,5 @@
 import ./fetch
+import ./page { Page }
 import ./plan { Band, Plan, Sample }
 import ./slots { Slots }
 
@@ -11,10 +12,10 @@ fn sample() -> Chart {
     sound: [Sample { first_line: 1, slots: Slots.of([0]), address: 0, size: 1 }],
   }
 
-  var processor = marks.room_for(80)
-  marks.add(edit processor, 64, 1 << 15)
+  var processor = Page.new(0, 80)
+  processor.add(64, 1 << 15)
   reserved = Reservations.new(40, 2, fetch.fetches_of(plan))
-  Chart.new(reserved, Marks.of(processor), Timeline.new([0, 63, 65, 80]))
+  Chart.new(reserved, Marks.new([processor], 80), Timeline.new([0, 63, 65, 80]))
 }
 
 test "a line is drawn with a letter for each slot" {

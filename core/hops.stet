@@ -4,7 +4,7 @@
 part proofs/hops
 
 import ./bits { word_size }
-import ./marks
+import ./page { Page, in_pair }
 import ./plan { LineSlots }
 import ./reservations { Cursor, Reservations }
 import ./rules { Run }
@@ -34,14 +34,13 @@ pub type Table {
   claim @masks.size == @line_slots and is_table(@hops, @masks, @line, @spacing)
 
 // Steps may hop from the one at `step`, which starts in the slot `start` at `position` in a line,
-// for as long as they have this pause and finish by `end`. `words` counts from `origin`.
+// for as long as they have this pause and finish by `end`.
 pub data Course {
   step: Size,
   start: Size,
   position: Size,
   end: Size,
   pause: Size,
-  origin: Size,
 
   // The briefs are of this run's steps from the one at `first`.
   run: ProofOnly<Run>,
@@ -84,7 +83,7 @@ pub spec fn Table.suits(self, briefs: [Brief], course: Course) -> Bool {
   run = course.run
   script.are_briefs(briefs, run.steps, course.first)
     and course.step <= briefs.size
-    and run.start == course.origin <= course.start <= course.end
+    and run.start <= course.start <= course.end
     and run.rests(course.first + course.step, course.start)
     and run.has_delay(course.start, course.end, course.delay)
     and @spacing == course.pause + course.delay
@@ -109,8 +108,8 @@ pub spec fn is_along(briefs: [Brief], course: Course, step: Int, now: Int, acces
         - rules.served_before(run.steps, first + course.step)
 }
 
-pub spec fn Course.is_recorded(self, done: [Size], words: [u64], step: Int, now: Int) -> Bool {
-  @run.has_marks(words, now) and @run.has_ends(done, @first, step, now)
+pub spec fn Course.is_recorded(self, done: [Size], page: Page, step: Int, now: Int) -> Bool {
+  @end <= page.end and @run.has_page(page, now) and @run.has_ends(done, @first, step, now)
 }
 
 pub fn Hops.new(line_slots: LineSlots, patterns: Size, steps: Size) -> Hops {
@@ -153,26 +152,26 @@ internal inline fn Hops.note_miss(edit self, cursor: Cursor, spacing: Int) {
 pub simd fn Table.hop(self, briefs: [Brief], course: Course) -> Progress {
   claim if @suits(briefs, course) { result.is_along(briefs, course) }
 
-  var done = List<Size>(), words = List<u64>()
-  @hop_through(briefs, course, edit done, edit words, keeps_record: false)
+  var done = List<Size>(), page = Page.new(0, 0)
+  @hop_through(briefs, course, edit done, edit page, keeps_record: false)
 }
 
-// Also notes when each step finished in `done`, and adds its slots to `words`.
+// Also notes when each step finished in `done`, and adds its slots to `page`.
 pub simd fn Table.hop_and_record(
   self,
   briefs: [Brief],
   course: Course,
   edit done: [Size],
-  edit words: [u64],
+  edit page: Page,
 ) -> Progress {
-  claim done.size == old done.size and words.size == old words.size
+  claim done.size == old done.size and page.is_like(old page)
   claim if @suits(briefs, course) { result.is_along(briefs, course) }
   claim if @suits(briefs, course)
-      and course.is_recorded(old done, old words, course.step, course.start) {
-    course.is_recorded(done, words, result.step, result.now)
+      and course.is_recorded(old done, old page, course.step, course.start) {
+    course.is_recorded(done, page, result.step, result.now)
   }
 
-  @hop_through(briefs, course, edit done, edit words, keeps_record: true)
+  @hop_through(briefs, course, edit done, edit page, keeps_record: true)
 }
 
 inline fn Table.hop_through(
@@ -180,16 +179,15 @@ inline fn Table.hop_through(
   briefs: [Brief],
   course: Course,
   edit done: [Size],
-  edit words: [u64],
+  edit page: Page,
   keeps_record: Bool,
 ) -> Progress {
   spec is_suited = @suits(briefs, course)
-  spec records = is_suited
-    and keeps_record
-    and course.is_recorded(old done, old words, course.step, course.start)
-  claim done.size == old done.size and words.size == old words.size
+  spec records =
+    is_suited and keeps_record and course.is_recorded(old done, old page, course.step, course.start)
+  claim done.size == old done.size and page.is_like(old page)
   claim if is_suited { result.is_along(briefs, course) }
-  claim if records { course.is_recorded(done, words, result.step, result.now) }
+  claim if records { course.is_recorded(done, page, result.step, result.now) }
 
   line_slots = @masks.size
   var step = course.step, now = course.start, position: Int = course.position
@@ -200,14 +198,14 @@ inline fn Table.hop_through(
     }
 
     // What's recorded so far is just what the rules give the steps that were passed.
-    invariant if records { course.is_recorded(done, words, step, now) }
+    invariant if records { course.is_recorded(done, page, step, now) }
 
-    spec (start, earlier_words) = (now, words)
+    spec (start, earlier_page) = (now, page)
     (count, pause) = (Int(briefs[step].count), Int(briefs[step].pause))
     if count == 0 {
       if now + pause > course.end { break }
       proof if is_suited {
-        work_follows_rules(briefs, course, words, step, now, line_slots)
+        work_follows_rules(briefs, course, page, step, now, line_slots)
       }
 
       now += pause
@@ -220,12 +218,12 @@ inline fn Table.hop_through(
       if now + hop.slots > course.end { break }
       if keeps_record {
         if hop.slots > mask_slots { break }
-        marks.add_first(edit words, now - course.origin, @masks[position], hop.slots)
+        page.add_first(now, @masks[position], hop.slots)
       }
 
       proof if is_suited { hop_follows_rules(self, briefs, course, step, now, accesses) }
       proof if records {
-        hop_is_marked(course.run, earlier_words, words, now, @masks[position], hop.slots)
+        hop_is_marked(course.run, earlier_page, page, now, @masks[position], hop.slots)
       }
 
       now += hop.slots

@@ -5,9 +5,8 @@
 part proofs/pieces
 
 import parallel
-import ./bits { word_size }
 import ./chains { Chain, are_chains_of }
-import ./marks { Marks }
+import ./page { Page }
 import ./plan { Blit }
 import ./reservations { Reservations }
 import ./rules { Run }
@@ -22,13 +21,11 @@ const most_halvings = 5
 
 const fewest_steps = 1 << 13
 
-// A share, with when each step finished and which slots the processor had.
-pub data Record { share: Share, steps_done: List<Size>, processor: Marks }
+// A share, with when each step finished.
+pub data Record { share: Share, steps_done: List<Size> }
 
 pub spec fn Record.is_of(self, scope: Scope) -> Bool {
-  @share.is_of(scope, @steps_done, @processor.words)
-    and @steps_done.size == @share.steps_finished
-    and @processor.has_room(scope.end.slot)
+  @share.is_of(scope, @steps_done) and @steps_done.size == @share.steps_finished
 }
 
 // The scope of a whole run.
@@ -72,8 +69,6 @@ internal fn record(
   record_in(reserved, [run], script.size()) else panic("a whole run has no cut")
 }
 
-// Each piece gets whole words of the processor's slots, and ends early enough to leave their
-// margin.
 fn cut(run: Piece, script: Script, piece_steps: Size) -> List<Piece> {
   proved require run.is_sound() and identical(run.steps.steps, script.steps)
   proved require run.scope.start == Cut { slot: 0, step: 0, chain: 0 }
@@ -83,7 +78,7 @@ fn cut(run: Piece, script: Script, piece_steps: Size) -> List<Piece> {
 
   chains = run.chains
   var pieces = List<Piece>(), start: Size = 0, first_step: Size = 0, first_chain: Size = 0
-  while script.next_wait(first_step + piece_steps) is some((step, until)) {
+  while script.next_wait(first_step + piece_steps) is some((step, end)) {
     invariant start <= run.end and first_step <= script.size() and first_chain <= chains.size
     invariant lead_up_to(pieces, run.scope, Cut {
       slot: start,
@@ -91,11 +86,8 @@ fn cut(run: Piece, script: Script, piece_steps: Size) -> List<Piece> {
       chain: first_chain,
     })
 
-    next = until - until % word_size
-    end = next - marks.margin * word_size
-    if end <= start or next >= run.end { break }
-    end_chain =
-      first_chain + chains[first_chain..].partition_point(chain => chain.not_before < next)
+    if end <= start or end >= run.end { break }
+    end_chain = first_chain + chains[first_chain..].partition_point(chain => chain.not_before < end)
     piece = Piece {
       start,
       end,
@@ -111,7 +103,7 @@ fn cut(run: Piece, script: Script, piece_steps: Size) -> List<Piece> {
     }
 
     pieces.push(piece)
-    (start, first_step, first_chain) = (next, step, end_chain)
+    (start, first_step, first_chain) = (end, step, end_chain)
   }
 
   last = Piece {
@@ -135,51 +127,40 @@ fn record_in(reserved: Reservations, pieces: [Piece], steps: Size) -> Record? {
   claim if result is some(record) { record.is_of(joint_scope(pieces)) }
 
   var done = List<Size>.filled(steps, 0)
-  var words = if steps == 0 { List<u64>() } else { marks.room_for(reserved.size) }
-  share = try share_pieces<most_halvings>(reserved, pieces, edit done, edit words)
+  share = try share_pieces<most_halvings>(reserved, pieces, edit done)
 
   // These steps keep the proof quick.
   proof steps_add_up(pieces, pieces.size)
   spec all_done = done
   done.truncate(share.steps_finished)
   proof ends_are_kept(joint_scope(pieces), all_done, done)
-  Record { share, steps_done: done, processor: Marks.of(words) }
+  Record { share, steps_done: done }
 }
 
 // The depth is fixed when this is built, because an importer's proofs can't follow a true recursion
 // through `parallel`.
-fn share_pieces<halvings>(
-  reserved: Reservations,
-  pieces: [Piece],
-  edit done: [Size],
-  edit words: [u64],
-) -> Share? {
+fn share_pieces<halvings>(reserved: Reservations, pieces: [Piece], edit done: [Size]) -> Share? {
   proved require are_consecutive(pieces) and identical(joint_scope(pieces).jobs.uses, reserved.uses)
-  proved require done.size == steps_in(pieces) and marks.are_empty(words)
-  claim done.size == old done.size and words.size == old words.size
-  claim if result is some(share) { share.is_of(joint_scope(pieces), done, words) }
+  proved require done.size == steps_in(pieces)
+  claim done.size == old done.size
+  claim if result is some(share) { share.is_of(joint_scope(pieces), done) }
 
-  if pieces.size == 1 {
-    return sharing.share(reserved, pieces[0], edit done, edit words)
-  }
+  if pieces.size == 1 { return sharing.share(reserved, pieces[0], edit done) }
 
   if halvings == 0 { return none }
   (early, late) = (pieces[..pieces.size / 2], pieces[pieces.size / 2..])
   proof halves_are_consecutive(pieces, pieces.size / 2)
-  (early_steps, middle) = (count_steps(early), (late[0].start - early[0].start) / word_size)
-  (first, second) = done.edit_split(early_steps, (edit early_done, edit late_done) => {
-    words.edit_split(middle, (edit early_words, edit late_words) => {
-      parallel.both_complete(
-        () => share_pieces<halvings - 1>(reserved, early, edit early_done, edit early_words),
-        () => share_pieces<halvings - 1>(reserved, late, edit late_done, edit late_words),
-      )
-    })
+  (first, second) = done.edit_split(count_steps(early), (edit early_done, edit late_done) => {
+    parallel.both_complete(
+      () => share_pieces<halvings - 1>(reserved, early, edit early_done),
+      () => share_pieces<halvings - 1>(reserved, late, edit late_done),
+    )
   })
 
   (early_share, late_share) = (try first, try second)
   spec shares = (early_share, late_share)
   joined = try early_share.followed_by(late_share)
-  proof shares_join(joint_scope(early), joint_scope(late), shares.0, shares.1, joined, done, words)
+  proof shares_join(joint_scope(early), joint_scope(late), shares.0, shares.1, joined, done)
   joined
 }
 

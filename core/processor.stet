@@ -1,16 +1,19 @@
 // Works out when the processor asks for memory, and which slots it gets.
 //
-// It notes when each step finished in `done`, and adds its slots to `words`, counting them from its
-// own start. If `done` is empty it records neither.
+// It notes when each step finished in `done`, and keeps its slots in pages. If `done` is empty it
+// records neither.
 part proofs/processor
 
 import ./bits
 import ./hops { Course, Hops }
-import ./marks
+import ./page { Page }
 import ./reservations { Cursor, Reservations }
 import ./rules { Run }
 import ./script { Excerpt }
 import ./uses { Use }
+
+// A page this long is seldom turned, and wastes little if it has only one access.
+const page_slots = 1 << 14
 
 pub type Processor {
   pub readonly steps: Excerpt,
@@ -31,6 +34,10 @@ pub type Processor {
   asks_at: Int = 0,
   past_waits: Size = 0,
 
+  // Its slots go on `page`, which comes after all of `pages`.
+  pages: List<Page> = [],
+  page: Page,
+
   // The run whose rules it follows.
   pub readonly run: ProofOnly<Run>,
 }
@@ -47,14 +54,14 @@ pub spec fn has_all_steps(run: Run, steps: Excerpt, end: Int) -> Bool {
 }
 
 // Whether it's where the rules have it in the slot `now`, and has recorded how it got there.
-pub spec fn Processor.is_at(self, now: Int, done: [Size], words: [u64]) -> Bool {
+pub spec fn Processor.is_at(self, now: Int, done: [Size]) -> Bool {
   opaque
 
   @start <= now <= @end
     and @cursor.slot <= now
     and @asks_as_ruled(now)
     and @has_ends(done)
-    and if done.size == @steps.briefs.size { @run.has_marks(words, now) }
+    and if done.size == @steps.briefs.size { @has_marks(now) }
 }
 
 pub spec fn Processor.is_like(self, other: Processor) -> Bool {
@@ -78,9 +85,7 @@ internal fn Processor.new(
   proved require done.is_empty() or done.size == steps.briefs.size
   claim identical(result.run, run) and result.end == end and done.size == old done.size
   claim result.steps.first == steps.first and result.steps.briefs.size == steps.briefs.size
-  claim every words: List<u64> {
-    if marks.are_empty(words) { result.is_at(start, done, words) }
-  }
+  claim result.is_at(start, done)
 
   hops = Hops.new(reserved.line_slots, reserved.patterns(), steps.briefs.size)
   var processor = Processor {
@@ -90,6 +95,7 @@ internal fn Processor.new(
     cursor: Cursor.new(reserved),
     hops,
     finished_at: start,
+    page: Page.new(start, start),
     run,
   }
 
@@ -106,33 +112,28 @@ internal fn Processor.take_slots(
   end: Size,
   delay: Size,
   edit done: [Size],
-  edit words: [u64],
 ) -> Size {
-  proved require @is_at(start, done, words)
-    and start <= end <= @end
-    and @run.has_delay(start, end, delay)
-  claim @is_at(end, done, words) and @is_like(old self)
-  claim done.size == old done.size and words.size == old words.size
+  proved require @is_at(start, done) and start <= end <= @end and @run.has_delay(start, end, delay)
+  claim @is_at(end, done) and @is_like(old self)
+  claim done.size == old done.size
   claim result == @run.served_by(end) - @run.served_by(start)
 
   var now: Int = start, taken = 0
   spec var dealt = start
   while @left > 0 {
-    invariant start <= now <= end
-      and dealt == now
-      and @is_at(now, done, words)
-      and @is_like(old self)
+    invariant start <= now <= end and dealt == now and @is_at(now, done) and @is_like(old self)
     invariant taken == @run.served_by(now) - @run.served_by(start)
 
     now = max(now, @asks_at + delay)
-    proof waits_until(self, dealt, min(now, end), delay, done, words)
+    proof waits_until(self, dealt, min(now, end), delay, done)
     spec dealt = min(now, end)
     if now >= end { break }
 
-    taken += @take_mask(edit now, end, delay, edit done, edit words)
+    until = if done.is_empty() { end } else { min(end, @turn_to(now)) }
+    taken += @take_mask(edit now, until, delay, edit done)
     if @left == 0 {
       @hops.note_miss(@cursor, @pause + delay)
-      taken += @hop(min(end, @cursor.stretch_end), delay, edit done, edit words)
+      taken += @hop(min(until, @cursor.stretch_end), delay, edit done)
       now = @finished_at
       @start_next_access(edit done)
     }
@@ -140,7 +141,7 @@ internal fn Processor.take_slots(
     spec dealt = now
   }
 
-  proof waits_until(self, dealt, end, delay, done, words)
+  proof waits_until(self, dealt, end, delay, done)
   taken
 }
 
@@ -154,6 +155,29 @@ pub fn Processor.done_at(self) -> Size? {
   if @finished == @steps.briefs.size { @finished_at } else { none }
 }
 
+// Returns the pages that have its slots, once those have been dealt.
+pub fn Processor.into_pages(take self) -> List<Page> {
+  claim if @has_marks(@end) { @run.has_marks(result, @end) }
+
+  proof if @has_marks(@end) { rules.one_more_page(@run, @pages, @page, @end) }
+  @pages.push(take @page)
+  take @pages
+}
+
+// Starts a new page at `now` if that's past the current one. Returns where the page ends.
+inline fn Processor.turn_to(edit self, now: Size) -> Size {
+  proved require @has_marks(now) and now < @end
+  claim @has_marks(now) and now < result == @page.end
+  claim identical(self, Processor { ..old self, pages: @pages, page: @page })
+
+  if now >= @page.end {
+    proof rules.one_more_page(@run, @pages, @page, now)
+    @pages.push(replace(edit @page, Page.new(now, min(now + page_slots, @end))))
+  }
+
+  @page.end
+}
+
 // Takes the current step's slots among the next 64, and moves `now` past those or to the step's
 // end. Returns how many it took.
 inline fn Processor.take_mask(
@@ -162,20 +186,19 @@ inline fn Processor.take_mask(
   end: Size,
   delay: Size,
   edit done: [Size],
-  edit words: [u64],
 ) -> Size {
-  proved require @is_at(now, done, words) and @left > 0 and @asks_at + delay <= now < end <= @end
-  proved require @run.has_delay(now, end, delay)
-  claim @is_like(old self) and done.size == old done.size and words.size == old words.size
+  proved require @is_at(now, done) and @left > 0 and @asks_at + delay <= now < end <= @end
+  proved require @run.has_delay(now, end, delay) and (done.is_empty() or end <= @page.end)
+  claim @page.is_like(old @page) and @is_like(old self) and done.size == old done.size
   claim old now <= now <= end and result == @run.served_by(now) - @run.served_by(old now)
-  claim if @left > 0 { @is_at(now, done, words) }
+  claim if @left > 0 { @is_at(now, done) }
   claim if @left == 0 {
-    @is_between_steps(done, words)
+    @is_between_steps(done)
       and @finished_at == now <= @cursor.stretch_end
       and hops.has_free_slot(@cursor)
   }
 
-  spec earlier_words = words
+  spec earlier_page = @page
   @cursor.move_to(now)
   (free, mask_end) = @cursor.mask_before(:free, end)
   slots = bits.first_paced(free, @pause + delay + 1, @left)
@@ -184,12 +207,12 @@ inline fn Processor.take_mask(
   proof if slots != 0 { shows_free_slot(@cursor, now + slots.trailing_zeros()) }
   var taken = 0
   if slots != 0 {
-    if not done.is_empty() { marks.add(edit words, now - @start, slots) }
+    if not done.is_empty() { @page.add(now, slots) }
     taken = @accept(now, slots)
   }
 
   proof if done.size == @steps.briefs.size {
-    mask_is_marked(@run, earlier_words, words, now, next, slots)
+    mask_is_marked(@run, earlier_page, @page, now, next, slots)
   }
 
   if @left > 0 {
@@ -213,28 +236,18 @@ inline fn Processor.accept(edit self, start: Size, slots: u64) -> Size {
 
 // Takes whole steps for as long as they have hops that finish by `end`, which is within the
 // cursor's stretch. Returns how many accesses they made.
-inline fn Processor.hop(
-  edit self,
-  end: Size,
-  delay: Size,
-  edit done: [Size],
-  edit words: [u64],
-) -> Size {
-  proved require @is_between_steps(done, words)
-    and @finished_at <= end <= min(@end, @cursor.stretch_end)
+inline fn Processor.hop(edit self, end: Size, delay: Size, edit done: [Size]) -> Size {
+  proved require @is_between_steps(done) and @finished_at <= end <= min(@end, @cursor.stretch_end)
   proved require @cursor.slot < @cursor.stretch_end and @run.has_delay(@finished_at, end, delay)
-  claim @is_between_steps(done, words)
-    and @is_like(old self)
-    and old @finished_at <= @finished_at <= end
-  claim done.size == old done.size and words.size == old words.size
+  proved require done.is_empty() or end <= @page.end
+  claim @is_between_steps(done) and @is_like(old self) and old @finished_at <= @finished_at <= end
+  claim done.size == old done.size
   claim result == @run.served_by(@finished_at) - @run.served_by(old @finished_at)
 
   var accesses = 0, pause = @pause
   while @hops.table(@cursor.pattern, pause + delay) is some(table) {
-    invariant @is_between_steps(done, words)
-      and @is_like(old self)
-      and identical(@cursor, old @cursor)
-    invariant old @finished_at <= @finished_at <= end
+    invariant @is_between_steps(done) and @is_like(old self) and identical(@cursor, old @cursor)
+    invariant old @finished_at <= @finished_at <= end and @page.is_like(old @page)
     invariant accesses == @run.served_by(@finished_at) - @run.served_by(old @finished_at)
 
     course = Course {
@@ -243,7 +256,6 @@ inline fn Processor.hop(
       position: @cursor.position_of(@finished_at),
       end,
       pause,
-      origin: @start,
       run: @run,
       first: @steps.first,
       delay: proof_only(delay),
@@ -254,7 +266,7 @@ inline fn Processor.hop(
     reached = if done.is_empty() {
       table.hop(briefs, course)
     } else {
-      table.hop_and_record(briefs, course, edit done, edit words)
+      table.hop_and_record(briefs, course, edit done, edit @page)
     }
 
     proof script.skips_briefs(@steps, @finished, reached.step)

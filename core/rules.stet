@@ -4,6 +4,7 @@ part proofs/rules
 
 import ./chart { Unit }
 import ./marks
+import ./page { Page }
 import ./plan { Blit, Manner, Plan, Step }
 import ./uses { Use }
 

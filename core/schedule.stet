@@ -4,6 +4,7 @@ part proofs/schedule
 import ./chains { Chain, blits_before }
 import ./chart { Chart, is_in_busy_period, shows }
 import ./fetch { Fetch }
+import ./marks { Marks }
 import ./pieces { Record }
 import ./plan { Blit, Job, Plan, Problem }
 import ./reservations { Reservations }
@@ -89,13 +90,9 @@ pub fn set_up(plan: Plan) -> Setup fails Problem {
 pub fn totals(plan: Plan, script: Script) -> Totals fails Problem {
   setup = set_up(plan)
   reserved = setup.reserved
-  var done = List<Size>(), words = List<u64>()
-  share = sharing.share(
-    reserved,
-    pieces.whole(reserved, script, setup.chains, setup.blits),
-    edit done,
-    edit words,
-  )
+  var done = List<Size>()
+  share =
+    sharing.share(reserved, pieces.whole(reserved, script, setup.chains, setup.blits), edit done)
   Totals {
     video_slots: reserved.count_before(:video, reserved.size),
     free_slots: reserved.count_before(:free, reserved.size),
@@ -124,8 +121,8 @@ pub fn complete(setup: Setup, script: Script) -> Schedule {
   blits = setup.blits
   spec scope = pieces.scope_of(setup.reserved, script, setup.chains, blits)
   spec run = scope.run()
-  Record { share, steps_done, processor } =
-    pieces.record(setup.reserved, script, setup.chains, blits)
+  Record { share, steps_done } = pieces.record(setup.reserved, script, setup.chains, blits)
+  processor = Marks.new(take share.pages, setup.reserved.size)
   turns = share.turns
   proof turns_of_whole_run(turns, scope)
   copier = busy_periods(turns, setup.reserved.size)

@@ -2,7 +2,7 @@
 part proofs/sharing
 
 import ./chains { Chain, blits_before }
-import ./marks
+import ./page { Page }
 import ./plan { Blit, Step }
 import ./processor { Processor, at_end, stays }
 import ./reservations { Cursor, Reservations }
@@ -28,6 +28,9 @@ pub data Turn { start: Size, end: Size? }
 pub data Share {
   // There's a turn for each chain that started.
   turns: List<Turn>,
+
+  // These have the processor's slots.
+  pages: List<Page>,
   steps_finished: Size,
   processor_waits: Size,
 
@@ -84,10 +87,10 @@ pub spec fn Piece.is_sound(self) -> Bool {
 }
 
 // Whether a share and its record are what the rules give for a scope.
-pub spec fn Share.is_of(self, scope: Scope, done: [Size], words: [u64]) -> Bool {
+pub spec fn Share.is_of(self, scope: Scope, done: [Size]) -> Bool {
   (run, end, next_step) = (scope.run(), scope.end.slot, scope.start.step + @steps_finished)
   next_step <= scope.end.step
-    and run.has_marks(words, end)
+    and run.has_marks(@pages, end)
     and run.has_ends(done, scope.start.step, @steps_finished, end)
     and served_before(run.steps, next_step)
       <= run.served_by(end)
@@ -101,19 +104,13 @@ pub spec fn Share.is_of(self, scope: Scope, done: [Size], words: [u64]) -> Bool 
     }
 }
 
-// Notes when each step finished in `done`, and adds the processor's slots to `words`, counting them
-// from the piece's start. If `done` is empty it records neither.
-internal fn share(
-  reserved: Reservations,
-  piece: Piece,
-  edit done: [Size],
-  edit words: [u64],
-) -> Share {
+// Notes when each step finished in `done`. If that's empty, it records neither those times nor the
+// processor's slots.
+internal fn share(reserved: Reservations, piece: Piece, edit done: [Size]) -> Share {
   proved require piece.is_sound() and identical(piece.scope.jobs.uses, reserved.uses)
-  proved require marks.are_empty(words)
-    and (done.is_empty() or done.size == piece.steps.briefs.size)
-  claim done.size == old done.size and words.size == old words.size
-  claim if done.size == piece.steps.briefs.size { result.is_of(piece.scope, done, words) }
+  proved require done.is_empty() or done.size == piece.steps.briefs.size
+  claim done.size == old done.size
+  claim if done.size == piece.steps.briefs.size { result.is_of(piece.scope, done) }
 
   var processor = Processor.new(
     piece.steps,
@@ -123,10 +120,11 @@ internal fn share(
     edit done,
     proof_only(piece.scope.run()),
   )
-  turns = take_turns(reserved, piece, edit processor, edit done, edit words)
-  proof at_end(processor, done, words)
+  turns = take_turns(reserved, piece, edit processor, edit done)
+  proof at_end(processor, done)
   done_at = done_at_of(piece, turns, processor)
-  Share { turns, steps_finished: processor.finished, processor_waits: processor.waits(), done_at }
+  (steps_finished, processor_waits) = (processor.finished, processor.waits())
+  Share { turns, pages: processor.into_pages(), steps_finished, processor_waits, done_at }
 }
 
 // Joins the shares of two pieces, or returns none if the first left work that the second should
@@ -137,6 +135,7 @@ pub fn Share.followed_by(take self, take later: Share) -> Share? {
   if @done_at is none { return none }
   Share {
     turns: @turns + later.turns,
+    pages: @pages + later.pages,
     steps_finished: @steps_finished + later.steps_finished,
     processor_waits: @processor_waits + later.processor_waits,
     done_at: later.done_at,
@@ -148,14 +147,13 @@ inline fn take_turns(
   piece: Piece,
   edit processor: Processor,
   edit done: [Size],
-  edit words: [u64],
 ) -> List<Turn> {
   spec scope = piece.scope
   proved require piece.is_sound() and identical(scope.jobs.uses, reserved.uses)
   proved require identical(processor.run, scope.run()) and processor.end == piece.end
-  proved require processor.is_at(piece.start, done, words)
-  claim processor.is_like(old processor) and processor.is_at(piece.end, done, words)
-  claim done.size == old done.size and words.size == old words.size
+  proved require processor.is_at(piece.start, done)
+  claim processor.is_like(old processor) and processor.is_at(piece.end, done)
+  claim done.size == old done.size
   claim are_turns(result, scope, piece.end)
 
   var turns = List<Turn>(), now = piece.start, cursor = Cursor.new(reserved)
@@ -164,15 +162,15 @@ inline fn take_turns(
     if chain.not_before > piece.end { break }
     start = max(now, chain.not_before)
     proof rests_between_turns(turns, scope, now, start)
-    _ = processor.take_slots(now, start, 0, edit done, edit words)
-    end = deal_chain(edit cursor, chain, start, edit processor, edit done, edit words)
+    _ = processor.take_slots(now, start, 0, edit done)
+    end = deal_chain(edit cursor, chain, start, edit processor, edit done)
     proof one_more_turn(turns, scope, Turn { start, end })
     turns.push(Turn { start, end })
     now = end else return turns
   }
 
   proof rests_between_turns(turns, scope, now, piece.end)
-  _ = processor.take_slots(now, piece.end, 0, edit done, edit words)
+  _ = processor.take_slots(now, piece.end, 0, edit done)
   turns
 }
 
@@ -183,16 +181,15 @@ inline fn deal_chain(
   start: Size,
   edit processor: Processor,
   edit done: [Size],
-  edit words: [u64],
 ) -> Size? {
   from constants
   spec run = old processor.run
-  proved require processor.is_at(start, done, words) and run.start <= start <= processor.end
+  proved require processor.is_at(start, done) and run.start <= start <= processor.end
   proved require identical(cursor.reserved.uses, run.uses) and cursor.slot <= start
   proved require chain.is_of(run.blits) and start >= chain.not_before
   proved require run.copied_by(start) == copied_before(run.blits, chain.first)
-  claim processor.is_like(old processor) and processor.is_at(result else processor.end, done, words)
-  claim done.size == old done.size and words.size == old words.size
+  claim processor.is_like(old processor) and processor.is_at(result else processor.end, done)
+  claim done.size == old done.size
   claim identical(cursor.reserved, old cursor.reserved)
     and cursor.slot <= (result else processor.end)
   claim Turn { start, end: result }.is_of(chain, run, processor.end)
@@ -214,10 +211,10 @@ inline fn deal_chain(
     proof uses.counts_rise(run.uses, :free, max(end - 1, 0), min(last, run.uses.size))
     proof uses.counts_rise(run.uses, :free, max(end - 1, 0), run.uses.size)
     proof shares_free_slots(run, chain, now, end, left)
-    proof if chain.manner is :greedy { stays(processor, now, end, done, words) }
+    proof if chain.manner is :greedy { stays(processor, now, end, done) }
     left = match chain.manner {
       :greedy => 0
-      :polite(waits) => processor.take_slots(now, end, waits, edit done, edit words)
+      :polite(waits) => processor.take_slots(now, end, waits, edit done)
     }
 
     if last >= limit { return none }

@@ -1,5 +1,5 @@
-// Random plans seldom reach the limits of the tables in core/hops.stet. Each plan here has enough
-// steps for a table to be made, and then takes it up to one of those limits, or just past it.
+// Random plans seldom reach the limits of the tables in core/hops.stet, or a page's end. Each plan
+// here has enough steps for a table to be made, and then takes it up to a limit, or just past it.
 import arbiter { Band, Blit, Place, Plan, Slots, Step }
 import ./helpers { reads }
 import ./model
@@ -72,4 +72,11 @@ test "a step from a table may end just before, at or just after a change of mode
   below = Band { first_line: 16, lines: 2, slots: Slots.of([0, 1]), address: 0 }
   compare(Plan { ..top, processor: steps })
   compare(Plan { ..top, lines: 18, video: [below], processor: steps })
+}
+
+// The first access starts a page of 2^14 slots, and the steps after the wait are from a table.
+test "a step may end just before, at or just after the end of a page of the processor's slots" {
+  (size, stall) = each((1, 0), (3, 2), (16, 5))
+  steps = List.filled(30, reads(1)) + [:wait_until((1 << 14) - each(0..70))]
+  compare(Plan { ..screen(7, 2400, stall), processor: steps + List.filled(80, reads(size)) })
 }

@@ -1,5 +1,5 @@
-// A run with enough steps is cut at a `:wait_until`, a little before which its first piece ends.
-// The proofs cover the answers, but not that there's room to record them.
+// A run with enough steps is cut at a `:wait_until`, where its first piece ends. The proofs cover
+// the answers, but not that there's room to record them.
 import arbiter { Blit, Place, Plan, Read, Step, Write }
 import ./helpers { band, reads }
 import ./model
@@ -17,7 +17,7 @@ fn cut_at(slot: Size, before: [Step]) -> Plan {
 }
 
 test "the processor may finish anywhere around the end of a piece" {
-  accesses = each(383, 384, 385, 447, 448, 449, 511, 512, 513)
+  accesses = each(383, 384, 385, 447, 448, 449, 511, 512, 513, 574, 575, 576)
   compare(cut_at(each(512, 575), List.filled(accesses, reads(1))))
 }
 
@@ -28,7 +28,9 @@ test "a blit may start or finish anywhere around a cut" {
 }
 
 test "a wait may be too near the start or the end of the run for a cut" {
-  compare(cut_at(each(0, 64, 127, 128, 191, 192, 767, 768, 799, 800, 832, 896, 1024), [reads(9)]))
+  compare(cut_at(each(0, 1, 64, 127, 128, 191, 192, 767, 768, 799, 800, 832, 896, 1024), [
+    reads(9),
+  ]))
 }
 
 test "a plan may have a step fewer than a full batch, or a step more" {

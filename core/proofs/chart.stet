@@ -2,7 +2,7 @@ part of chart
 
 // Whether a slot is left over for the copier, if it wants it.
 pub spec fn Chart.is_spare(self, slot: Int) -> Bool {
-  @reserved.uses.get(slot) == Use.free and not marks.has(@processor.words, slot)
+  @reserved.uses.get(slot) == Use.free and not marks.has(@processor.pages, slot)
 }
 
 pub spec fn is_in_busy_period(bounds: [Size], slot: Int) -> Bool {
@@ -68,7 +68,7 @@ pub proof fn spare_rises(chart: Chart, start: Int, end: Int) {
 proof fn counts_of_units(chart: Chart, end: Int) {
   claim chart.count_before(:video, end) == count_of(chart.reserved.uses, :video, end)
   claim chart.count_before(:sound, end) == count_of(chart.reserved.uses, :sound, end)
-  claim chart.count_before(:processor, end) == marks.rank_of(chart.processor.words, end)
+  claim chart.count_before(:processor, end) == chart.processor.rank_of(end)
 
   if end > 0 { counts_of_units(chart, end - 1) }
 }
@@ -81,8 +81,7 @@ proof fn counts_in_period(chart: Chart, period: Int, start: Int, end: Int) {
 
   spec free =
     count_of(chart.reserved.uses, :free, end) - count_of(chart.reserved.uses, :free, start)
-  spec taken =
-    marks.rank_of(chart.processor.words, end) - marks.rank_of(chart.processor.words, start)
+  spec taken = chart.processor.rank_of(end) - chart.processor.rank_of(start)
   claim chart.count_before(:copier, end) - chart.count_before(:copier, start)
     == if period % 2 == 1 { free - taken } else { 0 }
 
@@ -121,7 +120,7 @@ internal spec fn Chart.is_made_of(
 }
 
 pub proof fn marks_are_free(run: Run, reserved: Reservations, processor: Marks) {
-  require run.start == 0, run.uses == reserved.uses, run.has_marks(processor.words, reserved.size)
+  require run.start == 0, run.uses == reserved.uses, run.has_marks(processor.pages, reserved.size)
   claim are_apart(processor, reserved)
 }
 
@@ -133,7 +132,7 @@ pub proof fn parts_show_run(
   copier: Timeline,
 ) {
   require chart.is_made_of(reserved, processor, copier)
-  require run.start == 0, run.uses == reserved.uses, run.has_marks(processor.words, reserved.size)
+  require run.start == 0, run.uses == reserved.uses, run.has_marks(processor.pages, reserved.size)
   require every slot in 0..reserved.size {
     is_in_busy_period(copier.bounds, slot) == (run.manner_in(slot) is not none)
   }

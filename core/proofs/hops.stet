@@ -106,7 +106,7 @@ spec fn are_masks(
   count: Int,
 ) -> Bool {
   every slot in 0..mask_slots {
-    marks.in_pair(masks, slot) == has_access(hops, line_slots, position, count, slot)
+    in_pair(masks, slot) == has_access(hops, line_slots, position, count, slot)
   }
 }
 
@@ -230,7 +230,7 @@ proof fn hop_follows_rules(
   claim table.hops.get((count - 1) * table.line_slots + position) is some(hop)
     and hop.position == (now + slots) % table.line_slots
   claim every slot in 0..min(slots, mask_slots) {
-    marks.in_pair(table.masks[position], slot) == course.run.serves(now + slot)
+    in_pair(table.masks[position], slot) == course.run.serves(now + slot)
   }
 
   accesses_follow_rules(
@@ -245,31 +245,21 @@ proof fn hop_follows_rules(
   later_accesses(table, position, count, most_accesses)
 }
 
-proof fn hop_is_marked(
-  run: Run,
-  before: [u64],
-  words: [u64],
-  now: Int,
-  masks: [u64; 2],
-  slots: Int,
-) {
-  require run.has_marks(before, now), now >= run.start, 0 <= slots <= mask_slots
-  require every slot in 0..slots { marks.in_pair(masks, slot) == run.serves(now + slot) }
-
-  spec start = now - run.start
-
+proof fn hop_is_marked(run: Run, before: Page, page: Page, now: Int, masks: [u64; 2], slots: Int) {
+  require run.has_page(before, now), page.is_like(before), 0 <= slots <= mask_slots
+  require now + slots <= page.end
+  require every slot in 0..slots { in_pair(masks, slot) == run.serves(now + slot) }
   require every slot: Int {
-    marks.has(words, slot)
-      == (marks.has(before, slot) or (slot - start < slots and marks.in_pair(masks, slot - start)))
+    page.has(slot) == (before.has(slot) or (slot - now < slots and in_pair(masks, slot - now)))
   }
 
-  claim run.has_marks(words, now + slots)
+  claim run.has_page(page, now + slots)
 }
 
 proof fn work_follows_rules(
   briefs: [Brief],
   course: Course,
-  words: [u64],
+  page: Page,
   step: Int,
   now: Int,
   line_slots: Int,
@@ -283,7 +273,7 @@ proof fn work_follows_rules(
 
   spec (pause, index) = (Int(briefs[step].pause), course.first + step)
   claim run.rests(index + 1, now + pause)
-    and run.has_marks(words, now + pause) == run.has_marks(words, now)
+    and if run.has_page(page, now) { run.has_page(page, now + pause) }
   claim rules.served_before(run.steps, index + 1) == rules.served_before(run.steps, index)
   claim (now % line_slots + pause) % line_slots == (now + pause) % line_slots
 

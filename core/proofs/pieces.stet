@@ -1,10 +1,9 @@
 part of pieces
 
-// Whether a scope starts with the jobs that another leaves, a whole number of words into the run,
-// and none of those can start between the two.
+// Whether a scope starts with the jobs that another leaves, and none of those can start before it.
 spec fn is_next(early: Scope, late: Scope) -> Bool {
   identical(early.jobs, late.jobs)
-    and early.end.slot <= late.start.slot
+    and early.end.slot == late.start.slot
     and early.end.step == late.start.step < late.jobs.steps.size
     and early.end.chain == late.start.chain
     and late.jobs.wait_for(late.start)
@@ -12,9 +11,7 @@ spec fn is_next(early: Scope, late: Scope) -> Bool {
 
 spec fn are_consecutive(pieces: [Piece]) -> Bool {
   pieces.size > 0 and every index, piece in pieces {
-    piece.is_sound()
-      and piece.start % word_size == 0
-      and (index == 0 or is_next(pieces[index - 1].scope, piece.scope))
+    piece.is_sound() and (index == 0 or is_next(pieces[index - 1].scope, piece.scope))
   }
 }
 
@@ -36,7 +33,6 @@ spec fn lead_up_to(pieces: [Piece], run: Scope, next: Cut) -> Bool {
   are_consecutive(pieces)
     and identical(pieces[0].scope.jobs, run.jobs)
     and pieces[0].scope.start == run.start
-    and next.slot % word_size == 0
     and is_next(pieces[pieces.size - 1].scope, Scope { ..run, start: next })
 }
 
@@ -69,21 +65,19 @@ proof fn ends_are_kept(scope: Scope, done: [Size], kept: [Size]) {
   claim scope.run().has_ends(kept, scope.start.step, kept.size, scope.end.slot)
 }
 
-// A piece that has finished its jobs leaves nothing for the next: nothing happens between the two,
-// and the rules then have the state that the next one starts with.
+// A piece that has finished its jobs leaves nothing for the next: the rules then have the state
+// that the next one starts with.
 proof fn leaves_nothing(early: Scope, late: Scope, turns: [sharing.Turn]) {
-  spec (run, end, next) = (early.run(), early.end.slot, late.start.slot)
+  spec (run, end) = (early.run(), early.end.slot)
 
   require early.is_sound(), is_next(early, late), run.has_finished(early.end.step, end)
   require sharing.are_turns(turns, early, end),
     sharing.have_ended(turns),
     early.start.chain + turns.size == early.end.chain
 
-  claim identical(run.state_at(next), late.run().first)
-  claim sharing.are_turns(turns, early, next) and every slot in end..next { not run.serves(slot) }
+  claim identical(run.state_at(end), late.run().first)
 
-  sharing.rests_between_turns(turns, early, end, next)
-  rules.waits_through(run, end, next)
+  sharing.rests_between_turns(turns, early, end, end)
 }
 
 // Whether one run is the rest of another.
@@ -101,21 +95,10 @@ spec fn agree(rest: Run, run: Run, end: Int) -> Bool {
   }
 }
 
-proof fn marks_join(run: Run, rest: Run, words: [u64], middle: Int, end: Int) {
-  require agree(rest, run, end),
-    0 <= middle <= words.size,
-    middle * word_size == rest.start - run.start,
-    rest.start <= end
-  require run.has_marks(words[..middle], rest.start), rest.has_marks(words[middle..], end)
-  claim run.has_marks(words, end)
-
-  prove every offset: Int {
-    marks.has(words, offset) == (0 <= offset < end - run.start and run.serves(run.start + offset))
-  } by {
-    if offset >= middle * word_size {
-      prove marks.has(words, offset) == marks.has(words[middle..], offset - middle * word_size)
-    }
-  }
+proof fn marks_join(run: Run, rest: Run, pages: [Page], later: [Page], end: Int) {
+  require agree(rest, run, end), rest.start <= end
+  require run.has_marks(pages, rest.start), rest.has_marks(later, end)
+  claim run.has_marks(pages + later, end)
 }
 
 proof fn ends_join(
@@ -159,24 +142,19 @@ proof fn shares_join(
   second: Share,
   joined: Share,
   done: [Size],
-  words: [u64],
 ) {
-  spec (steps, middle) =
-    (early.end.step - early.start.step, (late.start.slot - early.start.slot) / word_size)
+  spec steps = early.end.step - early.start.step
 
   require early.is_sound(), late.is_sound(), is_next(early, late), joined.joins(first, second)
-  require (late.start.slot - early.start.slot) % word_size == 0,
-    steps <= done.size,
-    middle <= words.size
-  require first.is_of(early, done[..steps], words[..middle]),
-    second.is_of(late, done[steps..], words[middle..])
+  require steps <= done.size
+  require first.is_of(early, done[..steps]), second.is_of(late, done[steps..])
 
-  claim joined.is_of(Scope { ..early, end: late.end }, done, words)
+  claim joined.is_of(Scope { ..early, end: late.end }, done)
 
   (run, rest, end) = (early.run(), late.run(), late.end.slot)
   leaves_nothing(early, late, first.turns)
 
-  marks_join(run, rest, words, middle, end)
+  marks_join(run, rest, first.pages, second.pages, end)
   ends_join(run, rest, done, early.start.step, steps, second.steps_finished, early.end.slot, end)
   turns_join(early, late, first.turns, second.turns)
 }

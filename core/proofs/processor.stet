@@ -27,48 +27,45 @@ spec fn Processor.has_ends(self, done: [Size]) -> Bool {
   }
 }
 
+pub spec fn Processor.has_marks(self, now: Int) -> Bool {
+  @run.has_marks(@pages, @page.start) and @run.has_page(@page, now)
+}
+
 // Whether it has just finished a step, and hasn't looked at the next.
 spec fn Processor.rests(self) -> Bool {
   @left == 0 and @steps.is_at(@finished) and @run.rests(@steps.first + @finished, @finished_at)
 }
 
-spec fn Processor.is_between_steps(self, done: [Size], words: [u64]) -> Bool {
+spec fn Processor.is_between_steps(self, done: [Size]) -> Bool {
   @rests()
     and @cursor.slot <= @finished_at
     and @has_ends(done)
-    and if done.size == @steps.briefs.size { @run.has_marks(words, @finished_at) }
+    and if done.size == @steps.briefs.size { @has_marks(@finished_at) }
 }
 
 // Nothing happens to the processor in slots that it doesn't get.
-pub proof fn stays(processor: Processor, start: Int, end: Int, done: [Size], words: [u64]) {
+pub proof fn stays(processor: Processor, start: Int, end: Int, done: [Size]) {
   spec run = processor.run
 
-  require processor.is_at(start, done, words), start <= end <= processor.end
+  require processor.is_at(start, done), start <= end <= processor.end
   require run.passes_over(run.request_at(start), start, end)
 
-  claim processor.is_at(end, done, words) and run.served_by(end) == run.served_by(start)
+  claim processor.is_at(end, done) and run.served_by(end) == run.served_by(start)
 
   rules.waits_through(run, start, end)
 }
 
-proof fn waits_until(
-  processor: Processor,
-  start: Int,
-  end: Int,
-  delay: Size,
-  done: [Size],
-  words: [u64],
-) {
+proof fn waits_until(processor: Processor, start: Int, end: Int, delay: Size, done: [Size]) {
   spec run = processor.run
 
-  require processor.is_at(start, done, words),
+  require processor.is_at(start, done),
     start <= end <= processor.end,
     run.has_delay(start, end, delay)
   require processor.left == 0 or end == start or end <= processor.asks_at + delay
 
-  claim processor.is_at(end, done, words) and run.served_by(end) == run.served_by(start)
+  claim processor.is_at(end, done) and run.served_by(end) == run.served_by(start)
 
-  stays(processor, start, end, done, words)
+  stays(processor, start, end, done)
 }
 
 // Whether a mask has the free slots from `start` up to `end`, in which the processor has `left`
@@ -173,19 +170,18 @@ proof fn mask_follows_rules(
   rules.served_at_rest(run.steps, run.request_at(start).step + 1, since)
 }
 
-proof fn mask_is_marked(run: Run, before: [u64], words: [u64], start: Int, end: Int, slots: u64) {
-  require run.has_marks(before, start), run.start <= start <= end <= start + 64
+proof fn mask_is_marked(run: Run, before: Page, page: Page, start: Int, end: Int, slots: u64) {
+  require run.has_page(before, start), page.is_like(before)
+  require start <= end <= min(start + 64, page.end)
   require every bit in 0..64 {
     has_bit(slots, bit) == (start + bit < end and run.serves(start + bit))
   }
 
-  spec first = start - run.start
-
-  require every offset: Int {
-    marks.has(words, offset) == (marks.has(before, offset) or has_bit(slots, offset - first))
+  require every slot: Int {
+    page.has(slot) == (before.has(slot) or has_bit(slots, slot - start))
   }
 
-  claim run.has_marks(words, end)
+  claim run.has_page(page, end)
 }
 
 proof fn shows_free_slot(cursor: Cursor, slot: Int) {
@@ -197,13 +193,13 @@ proof fn shows_free_slot(cursor: Cursor, slot: Int) {
 }
 
 // What a processor has done by its end.
-pub proof fn at_end(processor: Processor, done: [Size], words: [u64]) {
+pub proof fn at_end(processor: Processor, done: [Size]) {
   spec (run, first, end) = (processor.run, processor.steps.first, processor.end)
 
-  require processor.is_at(end, done, words)
+  require processor.is_at(end, done)
 
   claim if done.size == processor.steps.briefs.size {
-    run.has_marks(words, end) and run.has_ends(done, first, processor.finished, end)
+    processor.has_marks(end) and run.has_ends(done, first, processor.finished, end)
   }
 
   claim rules.served_before(run.steps, first + processor.finished)

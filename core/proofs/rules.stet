@@ -56,13 +56,27 @@ pub spec fn Run.rests(self, index: Int, now: Int) -> Bool {
   now >= @start and index >= 0 and @request_at(now) == next_request(@steps, index, now)
 }
 
-// Whether `words` has just the processor's slots before `end`, counting them from the start.
-pub spec fn Run.has_marks(self, words: [u64], end: Int) -> Bool {
+// Whether some pages have just the processor's slots before `end`.
+pub spec fn Run.has_marks(self, pages: [Page], end: Int) -> Bool {
   opaque
 
-  every offset: Int {
-    marks.has(words, offset) == (0 <= offset < end - @start and @serves(@start + offset))
+  every slot: Int {
+    marks.has(pages, slot) == (@start <= slot < end and @serves(slot))
   }
+}
+
+// Whether a page has just the processor's slots from its own start up to `end`.
+pub spec fn Run.has_page(self, page: Page, end: Int) -> Bool {
+  opaque
+
+  @start <= page.start <= end and every slot: Int {
+    page.has(slot) == (page.start <= slot < end and @serves(slot))
+  }
+}
+
+pub proof fn one_more_page(run: Run, pages: [Page], page: Page, end: Int) {
+  require run.has_marks(pages, page.start), run.has_page(page, end)
+  claim run.has_marks(pages + [page], end)
 }
 
 // Whether `done` says when `count` steps from the one at `first` finished, which was by `end`. It's

@@ -54,6 +54,7 @@ pub spec fn are_turns(turns: [Turn], scope: Scope, limit: Int) -> Bool {
 pub spec fn Share.joins(self, earlier: Share, later: Share) -> Bool {
   earlier.done_at is not none
     and @turns == earlier.turns + later.turns
+    and identical(@pages, earlier.pages + later.pages)
     and @steps_finished == earlier.steps_finished + later.steps_finished
     and @done_at == later.done_at
 }
