@@ -1,6 +1,6 @@
 // A stretch with no competition costs nothing, however long it is. The ones here are far too long
 // to step through, or to keep a bit for each slot.
-import arbiter { Band, Blit, Plan, Sample, Step, Unit }
+import arbiter { Band, Blit, Place, Plan, Sample, Step, Unit }
 import ./generator
 import ./helpers { reads, refusal }
 import ./model
@@ -82,4 +82,10 @@ test "lines after every job has finished change nothing" (seed: u64) {
   expect late.processor_waits == early.processor_waits
   for unit in Unit.all { expect late.chart.total(unit) == early.chart.total(unit) }
   expect late.chart.next_busy(early.chart.size()) is none
+}
+
+test "a long blit with the memory to itself may have another after it" {
+  long = Blit { from: :fill(0), to: Place { address: 0 }, width: 1 << 55 }
+  plan = Plan { line_slots: 256, lines: 1 << 48, copier: [long, Blit { ..long, width: 1 }] }
+  expect arbiter.deal(plan).blits_done == [1 << 55, (1 << 55) + 1]
 }
