@@ -1,12 +1,15 @@
 // A stretch with no competition costs nothing, however long it is. The ones here are far too long
 // to step through, or to keep a bit for each slot.
-import arbiter { Band, Blit, Place, Plan, Sample, Step, Unit }
+import arbiter { Band, Blit, Place, Plan, Sample, Slots, Step, Unit }
 import ./generator
 import ./helpers { reads, refusal }
 import ./model
 
 // The ways in which the processor can leave the memory alone.
 type Rest = wait | work | pause
+
+// The units that can have every slot for a while.
+type Holder = copier | video
 
 // Returns a random plan, without its samples and bands if they clash.
 fn any_plan(seed: u64) -> (Plan, List<u8>) {
@@ -40,6 +43,33 @@ fn after_rest(plan: Plan, lines: Size, rest: Rest) -> Plan {
   }
 
   Plan { ..later, processor: [reads(1), step] + later.processor }
+}
+
+// One unit has every slot of some lines before the plan begins. The blits that may start at once
+// are queued behind it, and behind video the processor is too.
+fn after_hold(plan: Plan, lines: Size, holder: Holder) -> Plan {
+  (later, slots) = (delayed(plan, lines), lines * plan.line_slots)
+  queued = later.copier.map(blit => {
+    if blit.not_before == slots { Blit { ..blit, not_before: 0 } } else { blit }
+  })
+
+  manner = plan.copier.first()?.manner else :greedy
+  long = Blit { from: :fill(0), to: Place { address: 0 }, width: slots, manner }
+  match holder {
+    :copier => {
+      Plan { ..later, copier: [long] + queued, processor: [:wait_until(slots)] + later.processor }
+    }
+    :video => {
+      all = Slots.of(List.filled_by(plan.line_slots, slot => slot))
+      video = later.video + [Band { first_line: 0, lines, slots: all, address: 0 }]
+      Plan {
+        ..later,
+        video,
+        copier: [Blit { ..long, width: 1 }] + queued,
+        processor: [reads(1)] + later.processor,
+      }
+    }
+  }
 }
 
 test "a run may go on long after the processor's last step" {
@@ -88,4 +118,24 @@ test "a long blit with the memory to itself may have another after it" {
   long = Blit { from: :fill(0), to: Place { address: 0 }, width: 1 << 55 }
   plan = Plan { line_slots: 256, lines: 1 << 48, copier: [long, Blit { ..long, width: 1 }] }
   expect arbiter.deal(plan).blits_done == [1 << 55, (1 << 55) + 1]
+}
+
+// After 100 lines, the processor has waited as long as any of the generator's blits promises.
+test "a unit that has every slot only delays what comes after it" (
+  seed: u64,
+  holder: Holder,
+  extra: u16,
+) {
+  (plan, _) = any_plan(seed)
+  more_lines = (1 << 47) + Int(extra)
+  delay = more_lines * plan.line_slots
+  short = arbiter.deal(after_hold(plan, 100, holder))
+  long = arbiter.deal(after_hold(plan, 100 + more_lines, holder))
+
+  expect long.steps_done == short.steps_done.map(slot => slot + delay)
+  expect long.blits_done == short.blits_done.map(slot => slot + delay)
+  expect long.processor_waits == short.processor_waits + if holder is :video { delay } else { 0 }
+  for line in 99..short.chart.lines {
+    expect long.chart.line_text(line + more_lines) == short.chart.line_text(line)
+  }
 }
