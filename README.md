@@ -79,7 +79,7 @@ bench/minute.stet runs a minute of a game: 215 million slots, 148,000 blits and 
 
 Those times include freeing each plan, which takes about 30 ms, but not making it, which takes about 90 ms. The peak is 460 MB, of which the plan is 300 MB and the outcome 150 MB.
 
-- **Dealing.** Each different line's reserved slots are kept once, as bit masks. The processor's slots are dealt 64 at a time, or a whole short step at a time from a table of masks. Idle stretches cost nothing.
+- **Dealing.** Each different line's reserved slots are kept once, as bit masks. The processor's slots are dealt 64 at a time, or a whole short step at a time from a table of masks. A stretch that's idle, or that the copier or the reserved slots have all of, is skipped.
 - **Reads and writes.** Each unit makes its accesses in bulk. They're only put in order, and at worst stepped through, where one unit may write what another touches.
 - **Threads.** A plan with thousands of jobs uses every core, and gives the same answers. It's quickest if the game finishes each frame before a `:wait_until` for the next, and if the processor stays off the memory that the other units use. `STET_CORES=1` keeps it to one.
 - **The chart** takes a bit a slot while the processor is using memory, in pages of 2 KB, and nothing for a long rest. `color_costs` makes none. `owner` takes about 10 ns, so use `count` or `line_text` for many slots.

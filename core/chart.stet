@@ -9,6 +9,9 @@ import ./rules { Run, copied_before }
 import ./timeline { Timeline }
 import ./uses { Use, count_of }
 
+// A search for this many free slots is quicker than counting them off a mask at a time.
+const many_slots = 8 * bits.word_size
+
 pub table Unit | symbol: Str {
   video        | "V"
   sound        | "S"
@@ -190,7 +193,7 @@ internal inline fn Chart.add_blit_ends(
   }
 
   var cursor = Cursor.new(@reserved), mask_start = start, mask_end = start, slots: u64 = 0
-  var now = start, needed = 0
+  var now = start, needed = 0, was_reserved = false
   for index in first..last {
     invariant start <= mask_start and @are_spare(slots, mask_start, mask_end)
     invariant (old ends).is_prefix_of(ends) and ends.size == old ends.size + index - first
@@ -209,10 +212,14 @@ internal inline fn Chart.add_blit_ends(
       if mask_end == @size() { return }
       needed -= slots.count_ones()
       mask_start = mask_end
+      if needed >= many_slots or was_reserved {
+        (mask_start, needed) = @skip_toward(mask_start, needed) else return
+      }
+
       cursor.move_to(mask_start)
       (processor, until) = @processor.mask_before(mask_start, @size())
       (free, end) = cursor.mask_before(:free, until)
-      (slots, mask_end) = (free & ~processor, end)
+      (slots, mask_end, was_reserved) = (free & ~processor, end, free == 0)
     }
 
     if accesses > 0 {
@@ -223,6 +230,22 @@ internal inline fn Chart.add_blit_ends(
 
     ends.push(now)
   }
+}
+
+// A blit that needs some slots from `start` can't end before there have been that many free ones.
+// Returns the last of those and how many it needs from there, or none if the run has too few.
+fn Chart.skip_toward(self, start: Size, needed: Int) -> (Size, Int)? {
+  proved require start <= @slots() and needed > 0
+  claim match result {
+    some((slot, left)) =>
+      start <= slot < @slots() and 0 < left == needed - @spare_between(start, slot)
+    none => @spare_between(start, @slots()) < needed
+  }
+
+  proof spare_is_left_over(self, start, @slots())
+  last = try @reserved.find(:free, start, skipped: needed - 1)
+  proof spare_is_left_over(self, start, last)
+  (last, 1 + @processor.count(start, last))
 }
 
 inline fn Chart.count_copier(self, start: Size, end: Size) -> Size {

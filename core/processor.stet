@@ -105,8 +105,8 @@ internal fn Processor.new(
 
 // Gives the processor the free slots that it asks for, from `start` up to but not including `end`,
 // and returns how many. It passes up those that come before it has waited for `delay`, as they're
-// the copier's.
-internal fn Processor.take_slots(
+// the copier's. As a `simd fn`, it may use the machine's own instruction for counting bits.
+internal simd fn Processor.take_slots(
   edit self,
   start: Size,
   end: Size,
@@ -130,12 +130,18 @@ internal fn Processor.take_slots(
     if now >= end { break }
 
     until = if done.is_empty() { end } else { min(end, @turn_to(now)) }
-    taken += @take_mask(edit now, until, delay, edit done)
+    count = @take_mask(edit now, until, delay, edit done)
+    taken += count
     if @left == 0 {
       @hops.note_miss(@cursor, @pause + delay)
       taken += @hop(min(until, @cursor.stretch_end), delay, edit done)
       now = @finished_at
       @start_next_access(edit done)
+    } else if count == 0 and now < end {
+      // Video and sound had the whole mask, and may have many more.
+      free = @cursor.reserved.find(:free, now, skipped: 0)
+      proof waits_for_free(self, now, end, free, done)
+      now = min(free else end, end)
     }
 
     spec dealt = now

@@ -68,6 +68,22 @@ proof fn waits_until(processor: Processor, start: Int, end: Int, delay: Size, do
   stays(processor, start, end, done)
 }
 
+proof fn waits_for_free(processor: Processor, start: Int, end: Int, free: Size?, done: [Size]) {
+  spec (run, next) = (processor.run, min(free else end, end))
+
+  require processor.is_at(start, done), start <= end <= processor.end
+  require uses.is_found(run.uses, :free, start, 0, free)
+
+  claim processor.is_at(next, done) and run.served_by(next) == run.served_by(start)
+
+  prove every slot in start..next { run.uses.get(slot) != Use.free } by {
+    uses.counts_rise(run.uses, :free, start, slot)
+    uses.counts_rise(run.uses, :free, slot + 1, free else run.uses.size)
+  }
+
+  stays(processor, start, next, done)
+}
+
 // Whether a mask has the free slots from `start` up to `end`, in which the processor has `left`
 // accesses to make and has waited long enough for the first.
 spec fn is_offered(
