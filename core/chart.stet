@@ -197,7 +197,6 @@ internal inline fn Chart.add_blit_ends(
   for index in first..last {
     invariant start <= mask_start and @are_spare(slots, mask_start, mask_end)
     invariant (old ends).is_prefix_of(ends) and ends.size == old ends.size + index - first
-    invariant @are_blit_ends(start, blits, first, ends[old ends.size..])
     invariant @is_end_of(start, copied_before(blits, index) - copied_before(blits, first), now)
     invariant 0 <= needed == @spare_between(mask_start, now)
 
@@ -242,9 +241,7 @@ fn Chart.skip_toward(self, start: Size, needed: Int) -> (Size, Int)? {
     none => @spare_between(start, @slots()) < needed
   }
 
-  proof spare_is_left_over(self, start, @slots())
   last = try @reserved.find(:free, start, skipped: needed - 1)
-  proof spare_is_left_over(self, start, last)
   (last, 1 + @processor.count(start, last))
 }
 

@@ -79,7 +79,6 @@ fn cut(run: Piece, script: Script, piece_steps: Size) -> List<Piece> {
   chains = run.chains
   var pieces = List<Piece>(), start: Size = 0, first_step: Size = 0, first_chain: Size = 0
   while script.next_wait(first_step + piece_steps) is some((step, end)) {
-    invariant start <= run.end and first_step <= script.size() and first_chain <= chains.size
     invariant lead_up_to(pieces, run.scope, Cut {
       slot: start,
       step: first_step,

@@ -165,7 +165,6 @@ pub fn Processor.done_at(self) -> Size? {
 pub fn Processor.into_pages(take self) -> List<Page> {
   claim if @has_marks(@end) { @run.has_marks(result, @end) }
 
-  proof if @has_marks(@end) { rules.one_more_page(@run, @pages, @page, @end) }
   @pages.push(take @page)
   take @pages
 }
@@ -177,7 +176,6 @@ inline fn Processor.turn_to(edit self, now: Size) -> Size {
   claim identical(self, Processor { ..old self, pages: @pages, page: @page })
 
   if now >= @page.end {
-    proof rules.one_more_page(@run, @pages, @page, now)
     @pages.push(replace(edit @page, Page.new(now, min(now + page_slots, @end))))
   }
 
@@ -253,7 +251,6 @@ inline fn Processor.hop(edit self, end: Size, delay: Size, edit done: [Size]) ->
   var accesses = 0, pause = @pause
   while @hops.table(@cursor.pattern, pause + delay) is some(table) {
     invariant @is_between_steps(done) and @is_like(old self) and identical(@cursor, old @cursor)
-    invariant old @finished_at <= @finished_at <= end and @page.is_like(old @page)
     invariant accesses == @run.served_by(@finished_at) - @run.served_by(old @finished_at)
 
     course = Course {

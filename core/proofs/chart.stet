@@ -65,18 +65,6 @@ pub proof fn spare_rises(chart: Chart, start: Int, end: Int) {
   if end > start { spare_rises(chart, start, end - 1) }
 }
 
-proof fn spare_is_left_over(chart: Chart, start: Int, end: Int) {
-  require 0 <= start <= end
-  decreases end - start
-
-  spec free =
-    count_of(chart.reserved.uses, :free, end) - count_of(chart.reserved.uses, :free, start)
-  spec taken = chart.processor.rank_of(end) - chart.processor.rank_of(start)
-  claim chart.spare_between(start, end) == free - taken and taken >= 0
-
-  if end > start { spare_is_left_over(chart, start, end - 1) }
-}
-
 proof fn counts_of_units(chart: Chart, end: Int) {
   claim chart.count_before(:video, end) == count_of(chart.reserved.uses, :video, end)
   claim chart.count_before(:sound, end) == count_of(chart.reserved.uses, :sound, end)

@@ -152,6 +152,8 @@ proof fn shares_join(
   claim joined.is_of(Scope { ..early, end: late.end }, done)
 
   (run, rest, end) = (early.run(), late.run(), late.end.slot)
+
+  // The prover can find this step, but it's why a run may be cut at all.
   leaves_nothing(early, late, first.turns)
 
   marks_join(run, rest, first.pages, second.pages, end)

@@ -76,11 +76,6 @@ proof fn waits_for_free(processor: Processor, start: Int, end: Int, free: Size?,
 
   claim processor.is_at(next, done) and run.served_by(next) == run.served_by(start)
 
-  prove every slot in start..next { run.uses.get(slot) != Use.free } by {
-    uses.counts_rise(run.uses, :free, start, slot)
-    uses.counts_rise(run.uses, :free, slot + 1, free else run.uses.size)
-  }
-
   stays(processor, start, next, done)
 }
 

@@ -74,11 +74,6 @@ pub spec fn Run.has_page(self, page: Page, end: Int) -> Bool {
   }
 }
 
-pub proof fn one_more_page(run: Run, pages: [Page], page: Page, end: Int) {
-  require run.has_marks(pages, page.start), run.has_page(page, end)
-  claim run.has_marks(pages + [page], end)
-}
-
 // Whether `done` says when `count` steps from the one at `first` finished, which was by `end`. It's
 // enough that the processor had then made their accesses, and no others.
 pub spec fn Run.has_ends(self, done: [Size], first: Int, count: Int, end: Int) -> Bool {
