@@ -4,6 +4,9 @@
 - **Which slots count as processor waits?** Here, every slot in which the processor wants memory and doesn't get it, whoever has the slot. Counting only the copier's slots would let the processor wait longer, so this reading keeps the promise of both.
 - **What if video and sound reserve the same slot?** They can't both have it, so the plan is refused before anything runs, and the refusal names the slot.
 - **How wide is an access?** One byte.
+- **Should there be a longest line?** The spec gives none, so a plan that's too large for the machine's own memory isn't refused, and stops the program. An empty line of 2^30 slots takes 1 GB and a second. `Slots.of` and `Mode` stop the same way on slots or widths that no real line has. A limit would make that a refusal, but would be a made-up number.
+- **Does a processor that's working alone count as "no competition"?** Here it doesn't: its slots are dealt 64 at a time, at about 0.2 ns a slot, and the chart keeps a bit for each. Skipping them would need a chart that stores repeating patterns.
+- **Is a starved copier worth speeding up?** If a `:polite(0)` blit has only a few bytes left and the processor never pauses, a minute of a game takes about 6 s, and not 0.1 s. The answer is right, and that stretch does have competition, so it's left as it is.
 
 ## What must always hold
 1. No slot serves two accesses.
@@ -13,6 +16,7 @@
 5. No slot goes unused while the copier or the processor wants one.
 6. Skipping ahead changes nothing: the answer is the one that stepping through each slot gives.
 7. A plan that can't be carried out is refused with its reason, and never half run.
+8. A stretch that's idle, or that the copier or the reserved slots have all of, adds nothing to the time or the memory that dealing takes.
 
 ## Other rules
 - The processor's waits carry over from one blit to the next, and the manner of the blit that wants the slot decides.
@@ -22,4 +26,3 @@
 - A band has to end within the run, but a sample, a blit or a step may outlast it.
 - A mode changes only at the start of a line.
 - A mode's width is rounded up to whole cells of 8 pixels, and its colors up to a power of two.
-- A plan that's too large for the machine's own memory, such as one with a line of 2^56 slots, isn't refused. It stops the program.

@@ -65,7 +65,7 @@ Video and sound come first. A `:greedy` blit takes all the other slots, and a `:
 | `color_costs(counts, plan_for)` | A `Cost` for each number of colors, which `cost_table` lays out. |
 | `chart.owner(slot)`, `count`, `total`, `line_text` | Who had a slot, how many a unit had, or a drawing of a line. |
 
-The run stops after its last line. A blit or a step that isn't finished by then is missing from `blits_done` or `steps_done`, and an unfinished sample has a short stream. A plan that can't be run, such as one that reserves a slot twice or reaches outside the memory, fails with a `Problem` before any access is made.
+The run stops after its last line. A blit or a step that isn't finished by then is missing from `blits_done` or `steps_done`, and an unfinished sample has a short stream. A plan that can't be run, such as one that reserves a slot twice or reaches outside the memory, fails with a `Problem` before any access is made. `deal` and `color_costs` have no memory, so they don't check addresses, and may price a mode that wouldn't fit.
 
 ## Speed
 bench/minute.stet runs a minute of a game: 215 million slots, 148,000 blits and 5.4 million steps. Build it with `stet build bench/minute.stet -o tmp/minute`.
@@ -80,6 +80,7 @@ bench/minute.stet runs a minute of a game: 215 million slots, 148,000 blits and 
 Those times include freeing each plan, which takes about 30 ms, but not making it, which takes about 90 ms. The peak is 460 MB, of which the plan is 300 MB and the outcome 150 MB.
 
 - **Dealing.** Each different line's reserved slots are kept once, as bit masks. The processor's slots are dealt 64 at a time, or a whole short step at a time from a table of masks. A stretch that's idle, or that the copier or the reserved slots have all of, is skipped.
+- **Long lines.** A line's masks take half a byte a slot, even if it's idle. So make a long run from many lines, and not from one long one.
 - **Reads and writes.** Each unit makes its accesses in bulk. They're only put in order, and at worst stepped through, where one unit may write what another touches.
 - **Threads.** A plan with thousands of jobs uses every core, and gives the same answers. It's quickest if the game finishes each frame before a `:wait_until` for the next, and if the processor stays off the memory that the other units use. `STET_CORES=1` keeps it to one.
 - **The chart** takes a bit a slot while the processor is using memory, in pages of 2 KB, and nothing for a long rest. `color_costs` makes none. `owner` takes about 10 ns, so use `count` or `line_text` for many slots.
@@ -87,11 +88,11 @@ Those times include freeing each plan, which takes about 30 ms, but not making i
 bench/main.stet and bench/unusual.stet time other loads. A tiny plan takes 1.5 µs. The slowest, at about 35 ns a slot, is a `:polite(0)` copier that's starved of its last byte.
 
 ## What's proved
-These are claims on `deal` and `run` themselves, for every plan that they accept. So they cover the masks, the tables, the skipping and the pieces.
+These hold for every plan that `deal` and `run` accept, so they cover the masks, the tables, the skipping and the pieces. They don't cover `color_costs`, which makes no chart.
 - **No slot is dealt twice.** No two units have the same slot, and nor do two bands or samples.
 - **Video and sound get every slot that they asked for,** and no other. The processor never has one of theirs, whether its step came from a mask or from a table.
 - **The chart is the one that stepping through each slot gives,** by the rules in core/rules.stet. That includes a run that's dealt in pieces, since a finished piece leaves nothing for the next. `chart.owner` and `count` report that chart.
-- **A polite copier yields.** A blit never takes a slot from a processor that has waited as long as that blit promised.
+- **A polite copier yields.** A blit never takes a slot from a processor that has waited as long as that blit promised. Video and sound may still keep the processor waiting.
 - **No slot is wasted.** None is idle while the copier or the processor wants one.
 - **Every read sees exactly the writes from earlier slots.** The memory and all the streams that `run` returns are those of making one access at a time, as in access/moves.stet. On the way, it's proved that a span covers every byte that its job touches, and that accesses whose footprints don't conflict can go in any order.
 
@@ -103,7 +104,8 @@ These are claims on `deal` and `run` themselves, for every plan that they accept
 - A program's own claims can rely on these, and its first `stet prove` then takes about half a minute. A program with no claims proves nothing.
 
 ### What's only tested
-- That a valid plan is accepted, and runs to its end without a panic. The limits of the tables and of the cuts are tested at their edges.
+- That a valid plan is accepted, and runs to its end without a panic. The limits of the tables, the pages and the cuts are tested at their edges.
+- That skipping is quick. Random plans are given stretches of 2^47 lines that are idle, or that the copier or video has all of.
 - That a refusal has the right reason, and names the right job.
 - The exact `blits_done`, `steps_done` and `processor_waits`.
 - `Mode.slots`, `color_costs`, `cost_table`, and the chart's `total`, `line_text` and `next_busy`.
