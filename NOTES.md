@@ -1,12 +1,7 @@
 # Notes
 
 ## Open questions about the spec
-- **Which slots count as processor waits?** Here, every slot in which the processor wants memory and doesn't get it, whoever has the slot. Counting only the copier's slots would let the processor wait longer, so this reading keeps the promise of both.
-- **What if video and sound reserve the same slot?** They can't both have it, so the plan is refused before anything runs, and the refusal names the slot.
-- **How wide is an access?** One byte.
 - **Should there be a longest line?** The spec gives none, so a plan that's too large for the machine's own memory isn't refused, and stops the program. An empty line of 2^30 slots takes 1 GB and a second. `Slots.of` and `Mode` stop the same way on slots or widths that no real line has. A limit would make that a refusal, but would be a made-up number.
-- **Does a processor that's working alone count as "no competition"?** Here it doesn't: its slots are dealt 64 at a time, at about 0.2 ns a slot, and the chart keeps a bit for each. Skipping them would need a chart that stores repeating patterns.
-- **Is a starved copier worth speeding up?** If a `:polite(0)` blit has only a few bytes left and the processor never pauses, a minute of a game takes about 6 s, and not 0.1 s. The answer is right, and that stretch does have competition, so it's left as it is.
 
 ## What must always hold
 1. No slot serves two accesses.
@@ -19,9 +14,13 @@
 8. A stretch that's idle, or that the copier or the reserved slots have all of, adds nothing to the time or the memory that dealing takes.
 
 ## Other rules
+- A slot moves one byte.
+- A plan that reserves a slot twice is refused, and the refusal names the slot.
+- Every slot that the processor wants and doesn't get is a wait, whoever has that slot.
 - The processor's waits carry over from one blit to the next, and the manner of the blit that wants the slot decides.
 - The copier can lose the memory between reading a byte and writing it. It then writes the byte that it read.
-- With `:polite(0)` the processor always wins, so one that never pauses starves the copier.
+- With `:polite(0)` the processor always wins, so one that never pauses starves the copier. Such a stretch needn't be quick.
+- A processor that's working alone needn't be skipped, so its slots may cost time and memory.
 - Addresses don't wrap. A job that would leave the memory is refused, even if the run would end before it got there. A job with no bytes may have any address.
 - A band has to end within the run, but a sample, a blit or a step may outlast it.
 - A mode changes only at the start of a line.
