@@ -19,7 +19,7 @@ fn main() {
   })
 
   plans = [
-    ("one long line", one_long_line()),
+    ("the longest lines", longest_lines()),
     ("lines of one slot", lines_of_one_slot()),
     ("a new mode on every line", new_mode_on_every_line()),
     ("a starved copier", starved_copier()),
@@ -73,12 +73,14 @@ fn tiny_plan() -> Plan {
   }
 }
 
-fn one_long_line() -> Plan {
-  every_ninth = Slots.of(List.filled_by(slots / 9, byte => 9 * byte))
+fn longest_lines() -> Plan {
+  line_slots = 65_536
+  lines = slots / line_slots
+  every_ninth = Slots.of(List.filled_by(line_slots / 9, byte => 9 * byte))
   Plan {
-    line_slots: slots,
-    lines: 1,
-    video: [Band { first_line: 0, lines: 1, slots: every_ninth, address: 0 }],
+    line_slots,
+    lines,
+    video: [Band { first_line: 0, lines, slots: every_ninth, address: 0 }],
     copier: List.filled(8, fill(0, 400_000, 2)),
     processor: reads(100_000, 5, 1),
   }
