@@ -75,6 +75,7 @@ pub type Problem =
   | blit_too_large(Job)
   | outside_memory(Job)
   | too_many_colors
+  | line_too_long
 
 // Whether it asks for the slot at `position` in a line.
 pub spec fn Band.reserves(self, line: Int, position: Int) -> Bool {
@@ -126,6 +127,7 @@ Problem is Shown {
   fn text(self) -> Text {
     match self {
       :run_too_long => "the run has more than 2^56 slots"
+      :line_too_long => "a line can't have more than 65536 slots"
       :below_last_line(job) => "{job} goes past the run's last line"
       :outside_line(job) => "{job} reserves a slot past the end of the line"
       :no_slots(job) => "{job} has bytes to fetch, but reserves no slots"

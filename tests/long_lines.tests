@@ -1,0 +1,65 @@
+// A line has at most 65,536 slots, and whatever needs a longer one is refused.
+import arbiter { Mode, Plan, Problem, Slots }
+import ./helpers { band, reads }
+
+fn problem_of<T>(call: fn() -> T fails Problem) -> Problem? {
+  _ = call() catch problem { return problem }
+  none
+}
+
+fn expect_refusal(plan: Plan, problem: Problem) {
+  expect problem_of(() => arbiter.deal(plan)) == problem
+  expect problem_of(() => arbiter.run(plan, [])) == problem
+  expect problem_of(() => arbiter.color_costs([2], _ => plan)) == problem
+}
+
+test "the last slot of the longest line can be reserved" {
+  plan = Plan {
+    line_slots: 65_536,
+    lines: 2,
+    video: [band(0, 2, [65_535])],
+    processor: [:wait_until(65_535), reads(1)],
+  }
+
+  for schedule in [arbiter.deal(plan), arbiter.run(plan, [7, 8]).schedule] {
+    expect schedule.steps_done == [65_535, 65_537] and schedule.processor_waits == 1
+  }
+
+  expect arbiter.color_costs([2], _ => plan)[0].done_at == 65_537
+}
+
+test "a longer line is refused, even in a run of no lines" {
+  (line_slots, lines) = each((1 << 50, 1), (65_537, 1), (65_537, 0))
+  expect_refusal(Plan { line_slots, lines }, :line_too_long)
+  expect "{Problem.line_too_long}" == "a line can't have more than 65536 slots"
+}
+
+test "a run that's too long is refused before its line is" {
+  expect_refusal(Plan { line_slots: 1 << 40, lines: 1 << 40 }, :run_too_long)
+}
+
+test "a set may have slot 65,535, and no later one" {
+  last = Slots.of([65_535])
+  expect last.count() == 1 and last.end() == 65_536
+  expect problem_of(() => Slots.of([1 << 50])) == :line_too_long
+  expect problem_of(() => Slots.of([65_536, 0])) == :line_too_long
+}
+
+test "a mode may have slot 65,535, and no later one" {
+  full = Mode { colors: 256, width: 65_536 }
+  expect full.slots().count() == 65_536
+  expect Mode { ..full, width: 65_537 }.slots() fails :line_too_long
+
+  late = Mode { colors: 2, width: 8, first_slot: 65_535 }
+  expect late.slots().count() == 1 and late.slots().has(65_535)
+  expect Mode { ..late, colors: 4 }.slots() fails :line_too_long
+}
+
+test "a mode with a huge number is refused, unless it has no slots" {
+  wide = Mode { colors: 16, width: 1 << 50 }
+  expect wide.slots() fails :line_too_long
+  expect Mode { ..wide, colors: 512 }.slots() fails :too_many_colors
+  expect Mode { ..wide, colors: 1 }.slots().count() == 0
+  expect Mode { colors: 16, width: 8, first_slot: 1 << 50 }.slots() fails :line_too_long
+  expect Mode { colors: 16, width: 8, cell_slots: 1 << 50 }.slots() fails :line_too_long
+}
