@@ -47,6 +47,7 @@ pub fn deal(plan: Plan) -> Schedule fails Problem {
   claim if succeeds { promises.serves_each_slot_once(result.chart, plan) }
   claim if succeeds { promises.keeps_reservations(result.chart, plan) }
   claim if succeeds { promises.shares_by_the_rules(result.chart, plan) }
+  claim if plan.line_slots > 65_536 { fails :line_too_long | :run_too_long }
 
   dealt = schedule.deal(plan)
   proof promises.are_kept(dealt.chart, plan)
@@ -59,6 +60,7 @@ pub fn run(plan: Plan, take memory: List<u8>) -> Outcome fails Problem {
   claim if succeeds { promises.keeps_reservations(result.schedule.chart, plan) }
   claim if succeeds { promises.shares_by_the_rules(result.schedule.chart, plan) }
   claim if succeeds { machine.reads_in_order(result, plan, memory) }
+  claim if plan.line_slots > 65_536 { fails :line_too_long | :run_too_long }
 
   outcome = machine.run(plan, memory)
   proof promises.are_kept(outcome.schedule.chart, plan)

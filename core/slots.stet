@@ -5,6 +5,7 @@ import ./bits { word_size }
 // A set of slots within a line, which are numbered from 0. Its last word isn't empty.
 pub type Slots { internal readonly words: List<Word> }
   claim is_counted(@words) and (@words.is_empty() or @words[@words.size - 1].mask != 0)
+  claim @words.size * word_size <= 65_536
 
 // `earlier` is the number of slots in the words before this one.
 internal data Word { mask: u64 = 0, earlier: Size = 0 }

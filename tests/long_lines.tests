@@ -1,6 +1,10 @@
 // A line has at most 65,536 slots, and whatever needs a longer one is refused.
-import arbiter { Mode, Plan, Problem, Slots }
+import arbiter { Blit, Colors, Mode, Plan, Problem, Slots, Step }
+import ./generator
 import ./helpers { band, reads }
+import ./model
+
+type TooManySlots = Size where it > 65_536
 
 fn problem_of<T>(call: fn() -> T fails Problem) -> Problem? {
   _ = call() catch problem { return problem }
@@ -62,4 +66,44 @@ test "a mode with a huge number is refused, unless it has no slots" {
   expect Mode { ..wide, colors: 1 }.slots().count() == 0
   expect Mode { colors: 16, width: 8, first_slot: 1 << 50 }.slots() fails :line_too_long
   expect Mode { colors: 16, width: 8, cell_slots: 1 << 50 }.slots() fails :line_too_long
+}
+
+// The jobs may clash, go past the last line, be too large or reach outside the memory.
+test "any longer line is refused, whatever else is wrong with the plan" (
+  line_slots: TooManySlots,
+  lines: Size,
+  seed: u64,
+  copier: List<Blit>,
+  processor: List<Step>,
+) {
+  plan = Plan { ..generator.crowded_plan(seed), line_slots, copier, processor }
+  most_lines = (1 << 56) / line_slots
+  expect_refusal(Plan { ..plan, lines: min(lines, most_lines) }, :line_too_long)
+  expect_refusal(Plan { ..plan, lines: max(lines, most_lines + 1) }, :run_too_long)
+}
+
+test "a set is refused exactly when one of its slots is past the longest line" (slots: List<Size>) {
+  if slots.all(slot => slot <= 65_535) {
+    expect Slots.of(slots).count() == Set.of(slots).size
+  } else {
+    expect problem_of(() => Slots.of(slots)) == :line_too_long
+  }
+}
+
+fn compare(mode: Mode) {
+  problem = problem_of(() => model.slots_of(mode))
+  expect problem_of(() => mode.slots()) == problem
+  if problem is none { expect mode.slots() == Slots.of(model.slots_of(mode)) }
+}
+
+test "a mode with any numbers has the model's slots, or its refusal" (mode: Mode) { compare(mode) }
+
+test "any mode may end just before, at or just after the end of the longest line" (
+  colors: Colors,
+  width: u8,
+  spare_slots: u8,
+) {
+  mode = Mode { colors, width, cell_slots: (colors - 1).bit_width() + spare_slots }
+  last = model.slots_of(mode).last() else 0
+  for slot in 65_534..=65_536 { compare(Mode { ..mode, first_slot: slot - last }) }
 }

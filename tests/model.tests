@@ -1,6 +1,6 @@
 // A slow and obvious arbiter, which steps through every slot with no masks. It's written from the
 // rules, and of the package's code it calls only `Slots.has`, to read the plan.
-import arbiter { Blit, Clash, Job, Outcome, Plan, Slots, Step, Unit }
+import arbiter { Blit, Clash, Job, Mode, Outcome, Plan, Problem, Slots, Step, Unit }
 
 pub data Record {
   memory: List<u8>,
@@ -80,6 +80,27 @@ pub fn first_clash(plan: Plan) -> Clash? {
   }
 
   none
+}
+
+// Goes through a mode's slots in order, and stops at the first that no line has.
+pub fn slots_of(mode: Mode) -> List<Size> fails Problem {
+  var planes = 0
+  while i128(1) << planes < mode.colors { planes += 1 }
+  cells = mode.width.ceil_div(8)
+  if planes > mode.cell_slots { fail :too_many_colors }
+  if i128(cells) * mode.cell_slots + mode.first_slot > 1 << 56 { fail :run_too_long }
+  if planes == 0 { return [] }
+
+  var slots = List<Size>()
+  for cell in 0..cells {
+    for plane in 0..planes {
+      slot = mode.first_slot + cell * mode.cell_slots + plane * mode.cell_slots / planes
+      if slot > 65_535 { fail :line_too_long }
+      slots.push(slot)
+    }
+  }
+
+  slots
 }
 
 fn places(plan: Plan, slots: Slots, first_line: Size, end_line: Size) -> List<(Size, Size)> {
