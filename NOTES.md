@@ -1,7 +1,7 @@
 # Notes
 
 ## Open questions about the spec
-- **Should there be a longest line?** The spec gives none, so a plan that's too large for the machine's own memory isn't refused, and stops the program. An empty line of 2^30 slots takes 1 GB and a second. `Slots.of` and `Mode` stop the same way on slots or widths that no real line has. A limit would make that a refusal, but would be a made-up number.
+None.
 
 ## What must always hold
 1. No slot serves two accesses.
@@ -12,6 +12,7 @@
 6. Skipping ahead changes nothing: the answer is the one that stepping through each slot gives.
 7. A plan that can't be carried out is refused with its reason, and never half run.
 8. A stretch that's idle, or that the copier or the reserved slots have all of, adds nothing to the time or the memory that dealing takes.
+9. A line has at most 65,536 slots. Whatever is over that limit, by however much, is refused before any access is made, and never stops the caller.
 
 ## Other rules
 - A slot moves one byte.
@@ -25,3 +26,5 @@
 - A band has to end within the run, but a sample, a blit or a step may outlast it.
 - A mode changes only at the start of a line.
 - A mode's width is rounded up to whole cells of 8 pixels, and its colors up to a power of two.
+- `:line_too_long` is given even in a run of no lines, and only `:run_too_long` comes before it. If the line isn't too long, `run` gives `:outside_memory` before `:run_too_long`.
+- A mode is refused for `:too_many_colors` or `:run_too_long` before `:line_too_long`, which goes by just the slots that it has. So its last cell may outlast the longest line.

@@ -67,6 +67,9 @@ Video and sound come first. A `:greedy` blit takes all the other slots, and a `:
 
 The run stops after its last line. A blit or a step that isn't finished by then is missing from `blits_done` or `steps_done`, and an unfinished sample has a short stream. A plan that can't be run, such as one that reserves a slot twice or reaches outside the memory, fails with a `Problem` before any access is made. `deal` and `color_costs` have no memory, so they don't check addresses, and may price a mode that wouldn't fit.
 
+### Limits
+- **A line has at most 65,536 slots,** numbered up to 65,535. `deal`, `run` and `color_costs` refuse a longer one with `:line_too_long`, and so do `Slots.of` and `Mode.slots` if they'd return a later slot.
+
 ## Speed
 bench/minute.stet runs a minute of a game: 215 million slots, 148,000 blits and 5.4 million steps. Build it with `stet build bench/minute.stet -o tmp/minute`.
 
@@ -80,7 +83,7 @@ bench/minute.stet runs a minute of a game: 215 million slots, 148,000 blits and 
 Those times include freeing each plan, which takes about 30 ms, but not making it, which takes about 90 ms. The peak is 460 MB, of which the plan is 300 MB and the outcome 150 MB.
 
 - **Dealing.** Each different line's reserved slots are kept once, as bit masks. The processor's slots are dealt 64 at a time, or a whole short step at a time from a table of masks. A stretch that's idle, or that the copier or the reserved slots have all of, is skipped.
-- **Long lines.** A line's masks take half a byte a slot, even if it's idle. So make a long run from many lines, and not from one long one.
+- **Long lines.** A line's masks take half a byte a slot, even if it's idle. That's 32 KB for each different line of the longest length.
 - **Reads and writes.** Each unit makes its accesses in bulk. They're only put in order, and at worst stepped through, where one unit may write what another touches.
 - **Threads.** A plan with thousands of jobs uses every core, and gives the same answers. It's quickest if the game finishes each frame before a `:wait_until` for the next, and if the processor stays off the memory that the other units use. `STET_CORES=1` keeps it to one.
 - **The chart** takes a bit a slot while the processor is using memory, in pages of 2 KB, and nothing for a long rest. `color_costs` makes none. `owner` takes about 10 ns, so use `count` or `line_text` for many slots.

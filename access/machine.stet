@@ -6,7 +6,7 @@ import parallel
 import ../core/bits
 import ../core/chart { shared_slots }
 import ../core/fetch { Fetch, are_fetches_of, is_fetch_of, reads_in_own_slot, reads_in_run }
-import ../core/plan { Blit, Place, Plan, Step }
+import ../core/plan { Blit, Place, Plan, Step, longest_line }
 import ../core/reservations { are_uses_by, use_by }
 import ../core/rules { Run, copied_before, served_before }
 import ../core/schedule { Schedule }
@@ -121,6 +121,9 @@ pub fn run(plan: Plan, take memory: List<u8>) -> Outcome {
   }
 
   claim if succeeds { reads_in_order(result, plan, memory) }
+
+  // A line that's too long is refused ahead of a bad address, but a long run of shorter ones isn't.
+  if plan.line_slots > longest_line { schedule.check_lengths(plan) }
 
   jobs = plan.video.size + plan.sound.size + plan.copier.size + plan.processor.size
   (devices, (script, steps)) = threads.both(

@@ -1,4 +1,4 @@
-import ./plan { Problem }
+import ./plan { Problem, longest_line }
 import ./slots { Slots }
 
 pub type Colors = Int where it >= 1
@@ -19,6 +19,9 @@ pub fn Mode.slots(self) -> Slots fails Problem {
   planes = @planes()
   if planes > @cell_slots { fail :too_many_colors }
   if i128(@width.ceil_div(8)) * @cell_slots + @first_slot > Size.largest() { fail :run_too_long }
+
+  // Each byte has a slot of its own, so this many can't fit, and may be too many even to list.
+  if @line_bytes() > longest_line { fail :line_too_long }
 
   Slots.of(List.filled_by(@line_bytes(), byte => {
     @first_slot + byte / planes * @cell_slots + byte % planes * @cell_slots / planes

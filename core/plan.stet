@@ -8,6 +8,9 @@ pub type Gap = Int where -(1 << 56) <= it <= 1 << 56
 
 pub type LineSlots = Size where it >= 1
 
+// The most slots that a line may have.
+pub const longest_line = 65_536
+
 // A long plan is far larger than the cache, so a pass over its steps asks for them this far ahead.
 pub const prefetch_distance = 80
 
@@ -127,7 +130,7 @@ Problem is Shown {
   fn text(self) -> Text {
     match self {
       :run_too_long => "the run has more than 2^56 slots"
-      :line_too_long => "a line can't have more than 65536 slots"
+      :line_too_long => "a line can't have more than {longest_line} slots"
       :below_last_line(job) => "{job} goes past the run's last line"
       :outside_line(job) => "{job} reserves a slot past the end of the line"
       :no_slots(job) => "{job} has bytes to fetch, but reserves no slots"

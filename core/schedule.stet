@@ -6,7 +6,7 @@ import ./chart { Chart, is_in_busy_period, shows }
 import ./fetch { Fetch }
 import ./marks { Marks }
 import ./pieces { Record }
-import ./plan { Blit, Job, Plan, Problem }
+import ./plan { Blit, Job, Plan, Problem, longest_line }
 import ./reservations { Reservations }
 import ./rules { Run, copied_before, served_before }
 import ./script { Script }
@@ -54,6 +54,12 @@ pub type Setup {
 }
   claim chains.are_chains_of(@chains, @blits, @blits.size)
 
+// Refuses a run or a line that has too many slots.
+pub fn check_lengths(plan: Plan) fails Problem {
+  if i128(plan.line_slots) * plan.lines > Size.largest() { fail :run_too_long }
+  if plan.line_slots > longest_line { fail :line_too_long }
+}
+
 pub fn set_up(plan: Plan) -> Setup fails Problem {
   claim if succeeds {
     identical(result.reserved.uses, Run.of(plan).uses)
@@ -70,7 +76,7 @@ pub fn set_up(plan: Plan) -> Setup fails Problem {
     every line in 0..plan.lines { plan.reserves_once(line) }
   }
 
-  if i128(plan.line_slots) * plan.lines > Size.largest() { fail :run_too_long }
+  check_lengths(plan)
   all_chains = chains.chains_of(plan.copier)
   fetches = fetch.fetches_of(plan)
   reserved = Reservations.new(plan.line_slots, plan.lines, fetches)

@@ -1,6 +1,7 @@
 part proofs/slots
 
 import ./bits { word_size }
+import ./plan { Problem, longest_line }
 
 // A set of slots within a line, which are numbered from 0. Its last word isn't empty.
 pub type Slots { internal readonly words: List<Word> }
@@ -31,12 +32,17 @@ pub spec fn Slots.nth(self, rank: Int) -> Int {
   nth_before(self, rank, @words.size * word_size)
 }
 
-pub fn Slots.of(slots: [Size]) -> Slots {
-  claim every slot: Size { result.contains(slot) == slots.has(slot) }
+pub fn Slots.of(slots: [Size]) -> Slots fails Problem {
+  claim if slots.any(slot => slot > 65_535) { fails :line_too_long } else { succeeds }
+  claim if succeeds {
+    every slot: Size { result.contains(slot) == slots.has(slot) }
+  }
 
   last = slots.max() else return Slots { words: [] }
+  if last >= longest_line { fail :line_too_long }
   var words = List.filled(last / word_size + 1, Word {})
   for index, slot in slots {
+    invariant words.size == last / word_size + 1
     invariant every other: Size { has_slot(words, other) == slots[..index].has(other) }
 
     words[slot / word_size].mask |= u64(1) << (slot % word_size)
