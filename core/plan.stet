@@ -79,6 +79,7 @@ pub type Problem =
   | outside_memory(Job)
   | too_many_colors
   | line_too_long
+  | streams_too_large
 
 // Whether it asks for the slot at `position` in a line.
 pub spec fn Band.reserves(self, line: Int, position: Int) -> Bool {
@@ -137,6 +138,7 @@ Problem is Shown {
       :blit_too_large(job) => "{job} needs more than 2^56 slots"
       :outside_memory(job) => "{job} reaches outside the memory"
       :too_many_colors => "the mode has more planes than a cell has slots"
+      :streams_too_large => "the streams ask for more than 2^32 bytes"
       :clash(clash) =>
         "{clash.job} reserves slot {clash.slot} of line {clash.line}, which {clash.holder.name} has"
     }
