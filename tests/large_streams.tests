@@ -1,14 +1,17 @@
 // `run` refuses a plan whose jobs ask to fetch more than 2^32 bytes.
-import arbiter { Band, Job, Plan, Problem, Read, Slots }
-import ./helpers { refusal }
+import arbiter { Band, Blit, Job, Place, Plan, Problem, Read, Sample, Slots, Step }
+import ./generator
+import ./helpers { band, reads, refusal }
+import ./model
 
 const small_memory = [u8(0); 64]
+const large_memory_size = 1 << 22
 
 // One band shows the same 64 bytes on every line.
 fn repeated_row(lines: Size) -> Plan {
   slots = Slots.of(List.filled_by(64, slot => slot))
-  band = Band { first_line: 0, lines, slots, address: 0, gap: -64 }
-  Plan { line_slots: 228, lines, video: [band] }
+  row = Band { first_line: 0, lines, slots, address: 0, gap: -64 }
+  Plan { line_slots: 228, lines, video: [row] }
 }
 
 test "a stream that's too large to return is refused, but can be dealt and priced" {
@@ -31,4 +34,89 @@ test "one byte too many is refused, even if the run would end first" {
   }
 
   expect refusal(plan, small_memory) == problem
+}
+
+// Makes a plan ask for `total` bytes, by adding samples and reads that the run ends before.
+fn padded(take plan: Plan, total: Size, samples: Size) -> Plan {
+  plan.processor.push(:wait_until(1 << 56))
+  missing = total - model.bytes_asked(plan)
+  for index in 0..missing.ceil_div(large_memory_size) {
+    size = min(missing - index * large_memory_size, large_memory_size)
+    if index < samples {
+      plan.sound.push(Sample { first_line: plan.lines, slots: Slots.of([0]), address: 0, size })
+    } else {
+      plan.processor.push(reads(size))
+    }
+  }
+
+  plan
+}
+
+test "any plan may ask for 2^32 bytes in all, and no more" (seed: u64, samples: u8) {
+  var (plan, memory) = generator.plan_and_memory(seed)
+  memory.grow_to(large_memory_size, 0)
+  (full, over) = (padded(plan, 1 << 32, samples), padded(plan, (1 << 32) + 1, samples))
+  if model.first_clash(plan) is some(clash) {
+    expect refusal(over, memory) == :clash(clash)
+  } else {
+    expect model.run(full, memory) == model.record_of(arbiter.run(full, memory))
+    expect refusal(over, memory) == :streams_too_large
+  }
+}
+
+test "a band is refused however far over the limit it is" (lines: Size) {
+  plan = repeated_row(min((1 << 26) + 1 + lines, (1 << 56) / 228))
+  expect refusal(plan, small_memory) == :streams_too_large
+}
+
+test "samples or reads of 2^38 bytes are refused in a run that has time for them all" {
+  (jobs, size) = (1 << 16, large_memory_size)
+  empty = Plan { line_slots: 1, lines: 1 << 56 }
+  sound = List.filled_by(jobs, index => {
+    Sample { first_line: index * size, slots: Slots.of([0]), address: 0, size }
+  })
+
+  // Even the chart of these reads would be too large to make.
+  processor = List.filled(jobs, reads(size, pause: 99))
+  plan = each(Plan { ..empty, sound }, Plan { ..empty, processor })
+  expect refusal(plan, List.filled(size, 0)) == :streams_too_large
+}
+
+test "a plan is refused without making its lines' masks, which here would take 32 GB" {
+  video = List.filled_by(1 << 20, index => {
+    slots = List<Size>.filled_by(4, digit => 32 * digit + (index >> (5 * digit)) % 32)
+    Band { ..band(index * 2000, 2000, slots), gap: -4 }
+  })
+
+  expect refusal(Plan { line_slots: 65_536, lines: 1 << 40, video }, small_memory)
+    == :streams_too_large
+}
+
+test "every other reason comes first, in the order that it has for a smaller plan" {
+  var plan = Plan {
+    ..repeated_row(1),
+    lines: each(1 << 30, 1 << 56),
+    line_slots: each(228, 65_537),
+  }
+
+  if each(false, true) { plan.video.push(band(0, 1, [300])) }
+  if each(false, true) { plan.video.push(band(1 << 56, 1, [100])) }
+  if each(false, true) { plan.video.push(band(0, 1, [5])) }
+  if each(false, true) {
+    plan.sound.push(Sample { slots: Slots.of([]), address: 0, size: 1 })
+  }
+
+  if each(false, true) { plan.processor.push(reads(65)) }
+  if each(false, true) {
+    plan.copier.push(Blit {
+      from: :fill(0),
+      to: Place { address: 0, gap: -2 },
+      width: 2,
+      rows: 1 << 56,
+    })
+  }
+
+  expected = refusal(plan, small_memory) else Problem.streams_too_large
+  plan.video[0].lines = 1 << 30
+  expect refusal(plan, small_memory) == expected
 }

@@ -82,6 +82,18 @@ pub fn first_clash(plan: Plan) -> Clash? {
   none
 }
 
+// Returns how many bytes the jobs ask to fetch, even if the run would end first.
+pub fn bytes_asked(plan: Plan) -> Int {
+  var bytes = 0
+  for band in plan.video { bytes += band.lines * places(plan, band.slots, 0, 1).size }
+  for sample in plan.sound { bytes += sample.size }
+  for step in plan.processor {
+    if step is :read(access) { bytes += access.size }
+  }
+
+  bytes
+}
+
 // Goes through a mode's slots in order, and stops at the first that no line has.
 pub fn slots_of(mode: Mode) -> List<Size> fails Problem {
   var planes = 0
