@@ -12,7 +12,7 @@ None.
 6. Skipping ahead changes nothing: the answer is the one that stepping through each slot gives.
 7. A plan that can't be carried out is refused with its reason, and never half run.
 8. A stretch that's idle, or that the copier or the reserved slots have all of, adds nothing to the time or the memory that dealing takes.
-9. A line has at most 65,536 slots. Whatever is over that limit, by however much, is refused before any access is made, and never stops the caller.
+9. A line has at most 65,536 slots, and the jobs of a `run` ask to fetch at most 2^32 bytes. Whatever is over either limit, by however much, is refused before any access is made, and never stops the caller.
 
 ## Other rules
 - A slot moves one byte.
@@ -28,3 +28,4 @@ None.
 - A mode's width is rounded up to whole cells of 8 pixels, and its colors up to a power of two.
 - `:line_too_long` is given even in a run of no lines, and only `:run_too_long` comes before it. If the line isn't too long, `run` gives `:outside_memory` before `:run_too_long`.
 - A mode is refused for `:too_many_colors` or `:run_too_long` before `:line_too_long`, which goes by just the slots that it has. So its last cell may outlast the longest line.
+- Every other reason comes before `:streams_too_large`.

@@ -69,6 +69,9 @@ The run stops after its last line. A blit or a step that isn't finished by then 
 
 ### Limits
 - **A line has at most 65,536 slots,** numbered up to 65,535. `deal`, `run` and `color_costs` refuse a longer one with `:line_too_long`, and so do `Slots.of` and `Mode.slots` if they'd return a later slot.
+- **The jobs of a `run` may ask to fetch at most 2^32 bytes,** or it refuses with `:streams_too_large`. That's the sum of each band's lines times its slots, each sample's size and each processor read's size, even if the run would end first. Blits and writes don't count. `deal` and `color_costs` return no streams, and accept such a plan.
+
+A plan within both limits still needs room for its answer, which is the chart and up to 4 GB of streams. Without that room, the program stops.
 
 ## Speed
 bench/minute.stet runs a minute of a game: 215 million slots, 148,000 blits and 5.4 million steps. Build it with `stet build bench/minute.stet -o tmp/minute`.

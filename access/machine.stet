@@ -6,7 +6,7 @@ import parallel
 import ../core/bits
 import ../core/chart { shared_slots }
 import ../core/fetch { Fetch, are_fetches_of, is_fetch_of, reads_in_own_slot, reads_in_run }
-import ../core/plan { Blit, Place, Plan, Step, longest_line }
+import ../core/plan { Blit, Place, Plan, Problem, Step, longest_line }
 import ../core/reservations { are_uses_by, use_by }
 import ../core/rules { Run, copied_before, served_before }
 import ../core/schedule { Schedule }
@@ -26,6 +26,9 @@ const short_race = 32
 
 // Copying this much memory takes no longer than one of the processor's steps.
 const bytes_per_step = 8
+
+// The most bytes that a plan's jobs may ask to fetch.
+const most_stream_bytes = 1 << 32
 
 // The copier has this once its blits are done.
 const no_blit = Blit { from: :fill(0), to: Place { address: 0 }, width: 0 }
@@ -131,6 +134,14 @@ pub fn run(plan: Plan, take memory: List<u8>) -> Outcome {
     () => survey.of_devices(plan, memory.size),
     () => survey.of_steps(plan.processor, memory.size),
   )
+
+  stream_bytes = plan.video.sum(band => i128(band.lines) * band.slots.count())
+    + plan.sound.sum(sample => i128(sample.size))
+    + steps.bytes_read
+  if stream_bytes > most_stream_bytes {
+    schedule.check(plan)  // Every other reason comes first.
+    fail Problem.streams_too_large
+  }
 
   setup = schedule.set_up(plan)
   fetches = setup.fetches[..]

@@ -179,6 +179,12 @@ inline fn make_change(edit held: [Masks], hold: Hold, starts: Bool) -> Bool {
   true
 }
 
+internal fn check_apart(holds: [Hold], lines: Size) fails Problem {
+  proved require every hold in holds { hold.fits(lines) }
+
+  if not are_apart(holds, lines) { fail :clash(first_clash(holds, lines)) }
+}
+
 // A sweep finds the clash that's first in time, but a refusal names the first job that has one.
 internal fn first_clash(holds: [Hold], lines: Size) -> Clash {
   proved require every hold in holds { hold.fits(lines) }

@@ -4,6 +4,7 @@ part proofs/schedule
 import ./chains { Chain, blits_before }
 import ./chart { Chart, is_in_busy_period, shows }
 import ./fetch { Fetch }
+import ./holds
 import ./marks { Marks }
 import ./pieces { Record }
 import ./plan { Blit, Job, Plan, Problem, longest_line }
@@ -89,6 +90,14 @@ pub fn set_up(plan: Plan) -> Setup fails Problem {
   }
 
   Setup { fetches, reserved, blits: plan.copier, chains: all_chains }
+}
+
+// Refuses a plan just as `set_up` would, but needs no room for its lines' masks.
+pub fn check(plan: Plan) fails Problem {
+  check_lengths(plan)
+  _ = chains.chains_of(plan.copier)
+  fetches = fetch.fetches_of(plan)
+  holds.check_apart(holds.holds_of(fetches, plan.lines), plan.lines)
 }
 
 // Deals the run without recording who had each slot or when each job was done. The script stands in
