@@ -102,8 +102,10 @@ These hold for every plan that `deal` and `run` accept, so they cover the masks,
 - **No slot is wasted.** None is idle while the copier or the processor wants one.
 - **Every read sees exactly the writes from earlier slots.** The memory and all the streams that `run` returns are those of making one access at a time, as in access/moves.stet. On the way, it's proved that a span covers every byte that its job touches, and that accesses whose footprints don't conflict can go in any order.
 
+It's also proved that `deal` and `run` never accept a line of more than 65,536 slots, that no `Slots` has a slot past 65,535, and that `Slots.of` refuses just the lists that have one.
+
 ### Where the proofs stop
-- They say nothing about a call that's refused, panics or never ends. Indexes and sums are checked at run time, so one that's out of range stops the program.
+- They say nothing about any other refusal, or about a call that panics, runs out of memory or never ends. Indexes and sums are checked at run time, so one that's out of range stops the program.
 - They take work on several threads to give what it would on one.
 - They can't show that core/rules.stet and access/moves.stet say what SPEC.md means. The tests' model is a second reading of it.
 - The check of a block's addresses is proved to pass exactly when all of its rows are in the memory. That each job gets this check is only tested.
@@ -113,6 +115,7 @@ These hold for every plan that `deal` and `run` accept, so they cover the masks,
 - That a valid plan is accepted, and runs to its end without a panic. The limits of the tables, the pages and the cuts are tested at their edges.
 - That skipping is quick. Random plans are given stretches of 2^47 lines that are idle, or that the copier or video has all of.
 - That a refusal has the right reason, and names the right job.
+- The limit of 2^32 bytes, to the byte, and that whatever is over either limit is refused without running out of memory.
 - The exact `blits_done`, `steps_done` and `processor_waits`.
 - `Mode.slots`, `color_costs`, `cost_table`, and the chart's `total`, `line_text` and `next_busy`.
 

@@ -61,6 +61,7 @@ pub fn check_lengths(plan: Plan) fails Problem {
   if plan.line_slots > longest_line { fail :line_too_long }
 }
 
+// A new reason to refuse a plan here belongs in `check` too.
 pub fn set_up(plan: Plan) -> Setup fails Problem {
   claim if succeeds {
     identical(result.reserved.uses, Run.of(plan).uses)
