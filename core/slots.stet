@@ -42,7 +42,6 @@ pub fn Slots.of(slots: [Size]) -> Slots fails Problem {
   if last >= longest_line { fail :line_too_long }
   var words = List.filled(last / word_size + 1, Word {})
   for index, slot in slots {
-    invariant words.size == last / word_size + 1
     invariant every other: Size { has_slot(words, other) == slots[..index].has(other) }
 
     words[slot / word_size].mask |= u64(1) << (slot % word_size)

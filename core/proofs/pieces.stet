@@ -77,6 +77,7 @@ proof fn leaves_nothing(early: Scope, late: Scope, turns: [sharing.Turn]) {
 
   claim identical(run.state_at(end), late.run().first)
 
+  // The piece's turns are over, so the copier is at rest where it ends.
   sharing.rests_between_turns(turns, early, end, end)
 }
 
