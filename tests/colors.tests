@@ -57,3 +57,7 @@ test "a game isn't done until its copier is" {
 
   expect costs.map(cost => cost.done_at) == [some(15), none]
 }
+
+test "a mode that's far too wide can still count its bytes" {
+  expect Mode { colors: 512, width: 1 << 56 }.line_bytes() == 9 << 53
+}
