@@ -11,7 +11,11 @@ pub data Mode { colors: Colors, width: Size, first_slot: Size = 0, cell_slots: S
 pub fn Mode.planes(self) -> Size { (@colors - 1).bit_width() }
 
 // Returns how many bytes video fetches on each line.
-pub fn Mode.line_bytes(self) -> Size { @width.ceil_div(8) * @planes() }
+pub fn Mode.line_bytes(self) -> Size {
+  claim never panics
+
+  @width.ceil_div(8) * @planes()
+}
 
 // Returns the slots that the mode reserves. They're spread evenly over each cell, which leaves the
 // other units short waits.
