@@ -10,8 +10,9 @@ pub data Mode { colors: Colors, width: Size, first_slot: Size = 0, cell_slots: S
 // Returns the number of bits in a pixel.
 pub fn Mode.planes(self) -> Size { (@colors - 1).bit_width() }
 
-// Returns how many bytes video fetches on each line.
-pub fn Mode.line_bytes(self) -> Size {
+// Returns how many bytes video fetches on each line. That may not fit a Size if `slots` refuses the
+// mode.
+pub fn Mode.line_bytes(self) -> Int {
   claim never panics
 
   @width.ceil_div(8) * @planes()
