@@ -13,6 +13,9 @@ None.
 7. A plan that can't be carried out is refused with its reason, and never half run.
 8. A stretch that's idle, or that the copier or the reserved slots have all of, adds nothing to the time or the memory that dealing takes.
 9. A line has at most 65,536 slots, and the jobs of a `run` ask to fetch at most 2^32 bytes. Whatever is over either limit, by however much, is refused before any access is made, and never stops the caller.
+10. No job goes ahead before what it waits for is done.
+11. No accepted plan has a deadlock.
+12. Resting at a `:wait_blit` or a `:flip` is no wait, and adds nothing to the time or the memory that dealing takes.
 
 ## Other rules
 - A slot moves one byte.
@@ -28,4 +31,10 @@ None.
 - A mode's width is rounded up to whole cells of 8 pixels, and its colors up to a power of two.
 - `:line_too_long` is given even in a run of no lines, and only `:run_too_long` comes before it. If the line isn't too long, `run` gives `:outside_memory` before `:run_too_long`.
 - A mode is refused for `:too_many_colors` or `:run_too_long` before `:line_too_long`, which goes by just the slots that it has. So its last cell may outlast the longest line.
+- Handing over takes no slot. Any number of jobs that need no slots may hand over at one moment, even at the run's very end.
+- An empty blit waits for its `after_step` like any other, and holds up the blits behind it.
+- The start of the run counts as a flip done at 0, and no two flips are done at one moment.
+- A flip doesn't wait for the copier, and changes nothing that video or sound fetches.
+- A frame may outlast the run. A flip that's done at the run's very end is a picture.
+- `:no_such_job`, `:no_frames` and `:deadlock` come in that order, after every other reason but `:streams_too_large`, even if the run would end first. Each names the first job at fault, blits before steps. For `:deadlock`, that's the first step that could never be done.
 - Every other reason comes before `:streams_too_large`.
