@@ -26,7 +26,7 @@ pub type Processor {
   pub readonly finished: Size = 0,
   finished_at: Size,
 
-  // The current step's remaining accesses, which is 0 only if no step will ask for more.
+  // The current step's remaining accesses, which is 0 unless it has begun one that needs memory.
   left: Size = 0,
   pause: Size = 0,
 
@@ -77,18 +77,18 @@ internal fn Processor.new(
   reserved: read Reservations,
   start: Size,
   end: Size,
-  edit done: [Size],
   run: ProofOnly<Run>,
 ) -> Processor {
   proved require run.start == start <= end <= reserved.size and identical(run.uses, reserved.uses)
   proved require has_all_steps(run, steps, end) and steps.is_at(0) and run.rests(steps.first, start)
-  proved require done.is_empty() or done.size == steps.briefs.size
-  claim identical(result.run, run) and result.end == end and done.size == old done.size
+  claim identical(result.run, run) and result.end == end
   claim result.steps.first == steps.first and result.steps.briefs.size == steps.briefs.size
-  claim result.is_at(start, done)
+  claim every done: List<Size> {
+    if done.is_empty() or done.size == steps.briefs.size { result.is_at(start, done) }
+  }
 
   hops = Hops.new(reserved.line_slots, reserved.patterns(), steps.briefs.size)
-  var processor = Processor {
+  Processor {
     steps,
     start,
     end,
@@ -98,9 +98,6 @@ internal fn Processor.new(
     page: Page.new(start, start),
     run,
   }
-
-  processor.start_next_access(edit done)
-  processor
 }
 
 // Gives the processor the free slots that it asks for, from `start` up to but not including `end`,
@@ -119,7 +116,8 @@ internal simd fn Processor.take_slots(
   claim result == @run.served_by(end) - @run.served_by(start)
 
   var now: Int = start, taken = 0
-  spec var dealt = start
+  if @left == 0 { @start_next_access(edit now, end, edit done) }
+  spec var dealt = now
   while @left > 0 {
     invariant start <= now <= end and dealt == now and @is_at(now, done) and @is_like(old self)
     invariant taken == @run.served_by(now) - @run.served_by(start)
@@ -136,7 +134,7 @@ internal simd fn Processor.take_slots(
       @hops.note_miss(@cursor, @pause + delay)
       taken += @hop(min(until, @cursor.stretch_end), delay, edit done)
       now = @finished_at
-      @start_next_access(edit done)
+      @start_next_access(edit now, end, edit done)
     } else if count == 0 and now < end {
       // Video and sound had the whole mask, and may have many more.
       free = @cursor.reserved.find(:free, now, skipped: 0)
@@ -149,6 +147,12 @@ internal simd fn Processor.take_slots(
 
   proof waits_until(self, dealt, end, delay, done)
   taken
+}
+
+// Lets the slots from `start` up to `end` go by. It gets on with any steps that need no memory.
+internal inline fn Processor.go_without(edit self, start: Size, end: Size, edit done: [Size]) {
+  var now: Int = start
+  if @left == 0 { @start_next_access(edit now, end, edit done) }
 }
 
 // Returns all of the processor's waits, once its slots have been dealt.
@@ -288,30 +292,34 @@ inline fn Processor.hop(edit self, end: Size, delay: Size, edit done: [Size]) ->
   accesses
 }
 
-// Finishes the steps that need no memory, and stops at one that does or that lasts beyond the end.
-inline fn Processor.start_next_access(edit self, edit done: [Size]) {
+// Finishes the steps that need no memory, and moves `now` past them. It stops at one that does, or
+// that lasts beyond `end`.
+inline fn Processor.start_next_access(edit self, edit now: Int, end: Size, edit done: [Size]) {
   proved require @rests() and @has_ends(done)
   claim @is_like(old self) and identical(@cursor, old @cursor) and done.size == old done.size
   claim @asks_as_ruled(old @finished_at) and @has_ends(done)
 
-  var now: Int = @finished_at
   while @finished < @steps.briefs.size {
     invariant @rests() and @has_ends(done) and now == @finished_at
     invariant @run.request_at(now) == @run.request_at(old @finished_at)
 
     spec index = @steps.first + @finished
     proof if rules.accesses_of(@run.steps[index]) == 0 { rules.works_through(@run, index, now) }
-    match @steps.read(@finished) {
-      :access(run) => (@left, @pause) = (run.count, run.pause)
-      :work(slots) => now += slots
-      :wait_until(slot) => now = max(now, slot)
+    step_end = match @steps.read(@finished) {
+      :access(run) => {
+        (@left, @pause, @asks_at) = (run.count, run.pause, @finished_at + run.pause)
+        @steps.pass(@finished)
+        return
+      }
+      :work(slots) => @finished_at + slots
+      :wait_until(slot) => max(now, slot)
     }
 
-    if @left > 0 or now > @end { break }
+    if step_end > end { return }
+    now = step_end
+    @steps.pass(@finished)
     @finish_step(now, edit done)
   }
-
-  @asks_at = now + @pause
 }
 
 inline fn Processor.finish_step(edit self, end: Size, edit done: [Size]) {

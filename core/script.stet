@@ -149,12 +149,9 @@ fn Script.long_before(self, index: Size) -> Size {
   @long.partition_point(step => step.index < index)
 }
 
-// Returns a step's timing. Each long step has to be read once, and in order.
-pub inline fn Excerpt.read(edit self, index: Size) -> Timing {
-  claim identical(@steps, old @steps) and @first == old @first and @briefs == old @briefs
-  claim if (old self).is_at(index) {
-    @is_at(index + 1) and is_timing(result, @steps[@first + index])
-  }
+// Returns a step's timing, if just the long steps before it have been passed.
+pub inline fn Excerpt.read(self, index: Size) -> Timing {
+  claim if @is_at(index) { is_timing(result, @steps[@first + index]) }
 
   brief = @briefs[index]
 
@@ -163,9 +160,15 @@ pub inline fn Excerpt.read(edit self, index: Size) -> Timing {
     return :access(Accesses { count: brief.count, pause: brief.pause })
   }
 
-  timing = @long[0].timing
-  @long = @long[1..]
-  timing
+  @long[0].timing
+}
+
+// Moves on from the step at `index` to the next.
+pub inline fn Excerpt.pass(edit self, index: Size) {
+  claim identical(@steps, old @steps) and @first == old @first and @briefs == old @briefs
+  claim if (old self).is_at(index) { @is_at(index + 1) }
+
+  if @briefs[index].count == long_count { @long = @long[1..] }
 }
 
 // Fills in the briefs of the steps from the one at `first`, and returns those that have no brief

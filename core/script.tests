@@ -12,6 +12,9 @@ test "a script gives back every step's timing, on both sides of the brief form's
   script = Script.of(steps)
   for start in 0..=steps.size {
     var excerpt = script.excerpt(start, steps.size)
-    for index, step in steps[start..] { expect excerpt.read(index) == timing_of(step) }
+    for index, step in steps[start..] {
+      expect excerpt.read(index) == timing_of(step)
+      excerpt.pass(index)
+    }
   }
 }

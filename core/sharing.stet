@@ -4,7 +4,7 @@ part proofs/sharing
 import ./chains { Chain, blits_before }
 import ./page { Page }
 import ./plan { Blit, Step }
-import ./processor { Processor, at_end, stays }
+import ./processor { Processor, at_end }
 import ./reservations { Cursor, Reservations }
 import ./rules { Run, State, copied_before, served_before }
 import ./script { Excerpt }
@@ -112,14 +112,8 @@ internal fn share(reserved: Reservations, piece: Piece, edit done: [Size]) -> Sh
   claim done.size == old done.size
   claim if done.size == piece.steps.briefs.size { result.is_of(piece.scope, done) }
 
-  var processor = Processor.new(
-    piece.steps,
-    reserved,
-    piece.start,
-    piece.end,
-    edit done,
-    proof_only(piece.scope.run()),
-  )
+  var processor =
+    Processor.new(piece.steps, reserved, piece.start, piece.end, proof_only(piece.scope.run()))
   turns = take_turns(reserved, piece, edit processor, edit done)
   proof at_end(processor, done)
   done_at = done_at_of(piece, turns, processor)
@@ -211,9 +205,11 @@ inline fn deal_chain(
     proof uses.counts_rise(run.uses, :free, max(end - 1, 0), min(last, run.uses.size))
     proof uses.counts_rise(run.uses, :free, max(end - 1, 0), run.uses.size)
     proof shares_free_slots(run, chain, now, end, left)
-    proof if chain.manner is :greedy { stays(processor, now, end, done) }
     left = match chain.manner {
-      :greedy => 0
+      :greedy => {
+        processor.go_without(now, end, edit done)
+        0
+      }
       :polite(waits) => processor.take_slots(now, end, waits, edit done)
     }
 

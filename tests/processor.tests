@@ -1,4 +1,4 @@
-import arbiter { Plan, Write }
+import arbiter { Blit, Place, Plan, Step, Write }
 import ./helpers { band, drawn, reads }
 
 test "the processor pauses before each access" {
@@ -36,4 +36,11 @@ test "a step that outlasts the run isn't done, and nor are those after it" {
 test "a processor that never gets a slot waits to the end of the run" {
   plan = Plan { line_slots: 2, lines: 99, video: [band(0, 99, [0, 1])], processor: [reads(1, 8)] }
   expect arbiter.deal(plan).processor_waits == 190
+}
+
+test "work goes on while a greedy blit has the memory, even to the end of the run" {
+  blit = Blit { from: :fill(0), to: Place { address: 0 }, width: each(7, 8, 9) }
+  processor: List<Step> = [:work(2), :wait_until(5), :work(3), :work(1)]
+  plan = Plan { line_slots: 8, lines: 1, copier: [blit], processor }
+  expect arbiter.deal(plan).steps_done == [2, 5, 8]
 }
