@@ -139,11 +139,11 @@ pub fn run(plan: Plan, take memory: List<u8>) -> Outcome {
     + plan.sound.sum(sample => i128(sample.size))
     + steps.bytes_read
   if stream_bytes > most_stream_bytes {
-    schedule.check(plan)  // Every other reason comes first.
+    schedule.check(plan, script)  // Every other reason comes first.
     fail Problem.streams_too_large
   }
 
-  setup = schedule.set_up(plan)
+  setup = schedule.set_up(plan, script)
   fetches = setup.fetches[..]
   dealt = schedule.complete(setup, script)
   undisturbed = threads.filled_by(fetches.size, fetches.size, index => {

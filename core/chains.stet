@@ -3,8 +3,16 @@
 import ./plan { Blit, Job, Manner, Problem }
 import ./rules { copied_before, earliest_start }
 
-// The blits from `first` up to but not including `end`.
-pub data Chain { first: Size, end: Size, accesses: Size, not_before: Size, manner: Manner }
+// The blits from `first` up to but not including `end`. They may start from the slot `not_before`,
+// once the processor has done `steps_needed` steps.
+pub data Chain {
+  first: Size,
+  end: Size,
+  accesses: Size,
+  not_before: Size,
+  steps_needed: Int,
+  manner: Manner,
+}
 
 pub spec fn Chain.is_of(self, blits: [Blit]) -> Bool {
   @first < @end <= blits.size
@@ -28,20 +36,29 @@ pub spec fn are_chains_of(chains: [Chain], blits: [Blit], count: Int) -> Bool {
 pub fn chains_of(blits: [Blit]) -> List<Chain> fails Problem {
   claim if succeeds { are_chains_of(result, blits, blits.size) }
 
-  var chains = List<Chain>(), not_before: Size = 0
+  var chains = List<Chain>(), not_before: Size = 0, steps_needed: Int = 0
   for index, blit in blits {
     invariant are_chains_of(chains, blits, index) and not_before == earliest_start(blits, index)
 
     accesses = blit.accesses() else fail :blit_too_large(Job { unit: :copier, index })
     not_before = max(not_before, blit.not_before)
+    if blit.after_step is some(step) { steps_needed = max(steps_needed, step + 1) }
     if edit chains.last() is some(chain)
         and chain.not_before == not_before
+        and chain.steps_needed == steps_needed
         and chain.manner == blit.manner
         and chain.accesses + accesses <= Size.largest() {
       chain.end += 1
       chain.accesses += accesses
     } else {
-      chains.push(Chain { first: index, end: index + 1, accesses, not_before, manner: blit.manner })
+      chains.push(Chain {
+        first: index,
+        end: index + 1,
+        accesses,
+        not_before,
+        steps_needed,
+        manner: blit.manner,
+      })
     }
   }
 

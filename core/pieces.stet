@@ -86,7 +86,9 @@ fn cut(run: Piece, script: Script, piece_steps: Size) -> List<Piece> {
     })
 
     if end <= start or end >= run.end { break }
-    end_chain = first_chain + chains[first_chain..].partition_point(chain => chain.not_before < end)
+    end_chain = first_chain + chains[first_chain..].partition_point(
+      chain => chain.not_before < end and chain.steps_needed <= step
+    )
     piece = Piece {
       start,
       end,

@@ -35,13 +35,15 @@ pub data Sample { first_line: Size = 0, slots: Slots, address: Size, size: Size 
 
 // Copies or fills `rows` rows of `width` bytes, each from its lowest address up. A copied byte
 // takes a slot to read and another to write, and a filled byte takes one. The copier does its blits
-// in order, and starts each as soon as it can from the slot `not_before`.
+// in order, and starts each as soon as it can from the slot `not_before`, once the processor's step
+// with the number `after_step` is done.
 pub data Blit {
   from: Source,
   to: Place,
   width: Size,
   rows: Size = 1,
   not_before: Size = 0,
+  after_step: Size? = none,
   manner: Manner = :greedy,
 }
 
@@ -80,6 +82,7 @@ pub type Problem =
   | too_many_colors
   | line_too_long
   | streams_too_large
+  | no_such_job(Job)
 
 // Whether it asks for the slot at `position` in a line.
 pub spec fn Band.reserves(self, line: Int, position: Int) -> Bool {
@@ -139,6 +142,7 @@ Problem is Shown {
       :outside_memory(job) => "{job} reaches outside the memory"
       :too_many_colors => "the mode has more planes than a cell has slots"
       :streams_too_large => "the streams ask for more than 2^32 bytes"
+      :no_such_job(job) => "{job} waits for a job that isn't in the plan"
       :clash(clash) =>
         "{clash.job} reserves slot {clash.slot} of line {clash.line}, which {clash.holder.name} has"
     }

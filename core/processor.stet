@@ -102,8 +102,8 @@ internal fn Processor.new(
 
 // Gives the processor the free slots that it asks for, from `start` up to but not including `end`,
 // and returns how many. It passes up those that come before it has waited for `delay`, as they're
-// the copier's. As a `simd fn`, it may use the machine's own instruction for counting bits.
-internal simd fn Processor.take_slots(
+// the copier's.
+internal inline fn Processor.take_slots(
   edit self,
   start: Size,
   end: Size,
@@ -115,44 +115,29 @@ internal simd fn Processor.take_slots(
   claim done.size == old done.size
   claim result == @run.served_by(end) - @run.served_by(start)
 
-  var now: Int = start, taken = 0
-  if @left == 0 { @start_next_access(edit now, end, edit done) }
-  spec var dealt = now
-  while @left > 0 {
-    invariant start <= now <= end and dealt == now and @is_at(now, done) and @is_like(old self)
-    invariant taken == @run.served_by(now) - @run.served_by(start)
+  @take_steps(start, end, delay, @steps.briefs.size, edit done)
+}
 
-    now = max(now, @asks_at + delay)
-    proof waits_until(self, dealt, min(now, end), delay, done)
-    spec dealt = min(now, end)
-    if now >= end { break }
-
-    until = if done.is_empty() { end } else { min(end, @turn_to(now)) }
-    count = @take_mask(edit now, until, delay, edit done)
-    taken += count
-    if @left == 0 {
-      @hops.note_miss(@cursor, @pause + delay)
-      taken += @hop(min(until, @cursor.stretch_end), delay, edit done)
-      now = @finished_at
-      @start_next_access(edit now, end, edit done)
-    } else if count == 0 and now < end {
-      // Video and sound had the whole mask, and may have many more.
-      free = @cursor.reserved.find(:free, now, skipped: 0)
-      proof waits_for_free(self, now, end, free, done)
-      now = min(free else end, end)
-    }
-
-    spec dealt = now
-  }
-
-  proof waits_until(self, dealt, end, delay, done)
-  taken
+// Gives the processor the free slots that it asks for from `start`, until it has done `count` of
+// the run's steps. Returns the slot that it has then reached, or none if it came to its end first.
+internal inline fn Processor.finish_steps(
+  edit self,
+  start: Size,
+  count: Int,
+  edit done: [Size],
+) -> Size? {
+  stop = count - @steps.first
+  if @finished >= stop { return start }
+  _ = @take_steps(start, @end, 0, min(stop, @steps.briefs.size), edit done)
+  if @finished == stop { @finished_at } else { none }
 }
 
 // Lets the slots from `start` up to `end` go by. It gets on with any steps that need no memory.
 internal inline fn Processor.go_without(edit self, start: Size, end: Size, edit done: [Size]) {
   var now: Int = start
-  if @left == 0 { @start_next_access(edit now, end, edit done) }
+  if @left == 0 {
+    @start_next_access(edit now, end, @steps.briefs.size, edit done)
+  }
 }
 
 // Returns all of the processor's waits, once its slots have been dealt.
@@ -171,6 +156,50 @@ pub fn Processor.into_pages(take self) -> List<Page> {
 
   @pages.push(take @page)
   take @pages
+}
+
+// Takes slots as `take_slots` does, but doesn't begin the step at `stop`. As a `simd fn`, it may
+// use the machine's own instruction for counting bits.
+simd fn Processor.take_steps(
+  edit self,
+  start: Size,
+  end: Size,
+  delay: Size,
+  stop: Size,
+  edit done: [Size],
+) -> Size {
+  var now: Int = start, taken = 0
+  if @left == 0 { @start_next_access(edit now, end, stop, edit done) }
+  spec var dealt = now
+  while @left > 0 {
+    invariant start <= now <= end and dealt == now and @is_at(now, done) and @is_like(old self)
+    invariant taken == @run.served_by(now) - @run.served_by(start)
+
+    now = max(now, @asks_at + delay)
+    proof waits_until(self, dealt, min(now, end), delay, done)
+    spec dealt = min(now, end)
+    if now >= end { break }
+
+    until = if done.is_empty() { end } else { min(end, @turn_to(now)) }
+    count = @take_mask(edit now, until, delay, edit done)
+    taken += count
+    if @left == 0 {
+      @hops.note_miss(@cursor, @pause + delay)
+      taken += @hop(min(until, @cursor.stretch_end), delay, stop, edit done)
+      now = @finished_at
+      @start_next_access(edit now, end, stop, edit done)
+    } else if count == 0 and now < end {
+      // Video and sound had the whole mask, and may have many more.
+      free = @cursor.reserved.find(:free, now, skipped: 0)
+      proof waits_for_free(self, now, end, free, done)
+      now = min(free else end, end)
+    }
+
+    spec dealt = now
+  }
+
+  proof waits_until(self, dealt, end, delay, done)
+  taken
 }
 
 // Starts a new page at `now` if that's past the current one. Returns where the page ends.
@@ -242,9 +271,9 @@ inline fn Processor.accept(edit self, start: Size, slots: u64) -> Size {
   count
 }
 
-// Takes whole steps for as long as they have hops that finish by `end`, which is within the
-// cursor's stretch. Returns how many accesses they made.
-inline fn Processor.hop(edit self, end: Size, delay: Size, edit done: [Size]) -> Size {
+// Takes whole steps before the one at `stop`, for as long as they have hops that finish by `end`,
+// which is within the cursor's stretch. Returns how many accesses they made.
+inline fn Processor.hop(edit self, end: Size, delay: Size, stop: Size, edit done: [Size]) -> Size {
   proved require @is_between_steps(done) and @finished_at <= end <= min(@end, @cursor.stretch_end)
   proved require @cursor.slot < @cursor.stretch_end and @run.has_delay(@finished_at, end, delay)
   proved require done.is_empty() or end <= @page.end
@@ -264,11 +293,11 @@ inline fn Processor.hop(edit self, end: Size, delay: Size, edit done: [Size]) ->
       end,
       pause,
       run: @run,
-      first: @steps.first,
+      first: proof_only(@steps.first),
       delay: proof_only(delay),
     }
 
-    briefs = @steps.briefs
+    briefs = @steps.briefs[..stop]
     prove table.suits(briefs, course)
     reached = if done.is_empty() {
       table.hop(briefs, course)
@@ -292,14 +321,20 @@ inline fn Processor.hop(edit self, end: Size, delay: Size, edit done: [Size]) ->
   accesses
 }
 
-// Finishes the steps that need no memory, and moves `now` past them. It stops at one that does, or
-// that lasts beyond `end`.
-inline fn Processor.start_next_access(edit self, edit now: Int, end: Size, edit done: [Size]) {
+// Finishes the steps that need no memory, and moves `now` past them. It stops at one that does, one
+// that lasts beyond `end`, or the one at `stop`.
+inline fn Processor.start_next_access(
+  edit self,
+  edit now: Int,
+  end: Size,
+  stop: Size,
+  edit done: [Size],
+) {
   proved require @rests() and @has_ends(done)
   claim @is_like(old self) and identical(@cursor, old @cursor) and done.size == old done.size
   claim @asks_as_ruled(old @finished_at) and @has_ends(done)
 
-  while @finished < @steps.briefs.size {
+  while @finished < stop {
     invariant @rests() and @has_ends(done) and now == @finished_at
     invariant @run.request_at(now) == @run.request_at(old @finished_at)
 

@@ -15,6 +15,7 @@ import ./sharing { Scope, Turn }
 import ./slots
 import ./threads
 import ./timeline { Timeline }
+import ./waits
 
 const turns_in_batch = 64
 
@@ -46,7 +47,7 @@ pub spec fn follows(dealt: Schedule, run: Run) -> Bool {
 // were both done, or none if the run ended first.
 pub data Totals { video_slots: Size, free_slots: Size, processor_waits: Size, done_at: Size? }
 
-// The parts of dealing that can refuse a plan, which are all but the processor's.
+// The parts of dealing that can refuse a plan.
 pub type Setup {
   pub readonly fetches: List<Fetch>,
   pub readonly reserved: Reservations,
@@ -61,8 +62,9 @@ pub fn check_lengths(plan: Plan) fails Problem {
   if plan.line_slots > longest_line { fail :line_too_long }
 }
 
-// A new reason to refuse a plan here belongs in `check` too.
-pub fn set_up(plan: Plan) -> Setup fails Problem {
+// The script stands in for the plan's steps. A new reason to refuse a plan here belongs in `check`
+// too.
+pub fn set_up(plan: Plan, script: Script) -> Setup fails Problem {
   claim if succeeds {
     identical(result.reserved.uses, Run.of(plan).uses)
       and result.reserved.line_slots == plan.line_slots
@@ -90,21 +92,23 @@ pub fn set_up(plan: Plan) -> Setup fails Problem {
     apart_in_plan(fetches, plan, line)
   }
 
+  waits.check(all_chains, script.size())
   Setup { fetches, reserved, blits: plan.copier, chains: all_chains }
 }
 
 // Refuses a plan just as `set_up` would, but needs no room for its lines' masks.
-pub fn check(plan: Plan) fails Problem {
+pub fn check(plan: Plan, script: Script) fails Problem {
   check_lengths(plan)
-  _ = chains.chains_of(plan.copier)
+  all_chains = chains.chains_of(plan.copier)
   fetches = fetch.fetches_of(plan)
   holds.check_apart(holds.holds_of(fetches, plan.lines), plan.lines)
+  waits.check(all_chains, script.size())
 }
 
 // Deals the run without recording who had each slot or when each job was done. The script stands in
 // for the plan's steps.
 pub fn totals(plan: Plan, script: Script) -> Totals fails Problem {
-  setup = set_up(plan)
+  setup = set_up(plan, script)
   reserved = setup.reserved
   var done = List<Size>()
   share =
@@ -126,7 +130,8 @@ pub fn deal(plan: Plan) -> Schedule fails Problem {
     every line in 0..plan.lines { plan.reserves_once(line) }
   }
 
-  complete(set_up(plan), Script.of(plan.processor))
+  script = Script.of(plan.processor)
+  complete(set_up(plan, script), script)
 }
 
 // Deals the run that was set up.

@@ -32,7 +32,7 @@ pub type Excerpt {
 
   // The briefs are of these steps from the one at `first`.
   pub readonly steps: ProofOnly<List<Step>>,
-  pub readonly first: ProofOnly<Size>,
+  pub readonly first: Size,
 }
   claim are_briefs(@briefs, @steps, @first)
 
@@ -127,7 +127,7 @@ pub fn Script.excerpt(self, start: Size, end: Size) -> Excerpt {
   briefs = @briefs[start..end]
   (first_long, end_long) = (@long_before(start), @long_before(end))
   long = @long[first_long..end_long]
-  Excerpt { briefs, long, steps: @steps, first: proof_only(start) }
+  Excerpt { briefs, long, steps: @steps, first: start }
 }
 
 // Returns the index of the first `:wait_until` from `start`, and the slot that it waits for.

@@ -154,6 +154,7 @@ inline fn take_turns(
   proof starts_afresh(scope)
   for chain in piece.chains {
     if chain.not_before > piece.end { break }
+    now = processor.finish_steps(now, chain.steps_needed, edit done) else return turns
     start = max(now, chain.not_before)
     proof rests_between_turns(turns, scope, now, start)
     _ = processor.take_slots(now, start, 0, edit done)

@@ -59,6 +59,30 @@ test "it agrees on a game that's long enough to be shared among threads" {
   compare_game(plan, memory)
 }
 
+fn compare_waits(seed: u64) {
+  (plan, memory) = generator.plan_and_memory(seed)
+  if model.first_clash(plan) is none { compare_game(generator.with_waits(plan, seed), memory) }
+}
+
+test "it agrees on a plan whose jobs wait" (seed: u64) { compare_waits(seed) }
+
+test "it agrees on the same 2000 plans whose jobs wait in every run" {
+  batch = each(0..40)
+  for seed in 50 * batch..50 * (batch + 1) { compare_waits(u64(seed)) }
+}
+
+test "it agrees on 120 games whose jobs wait" {
+  seed = u64(each(0..120))
+  (plan, memory) = generator.game_and_memory(seed)
+  compare_game(generator.with_waits(plan, seed), memory)
+}
+
+test "it agrees on a long game whose jobs wait" {
+  seed = u64(each(0..4))
+  (plan, memory) = generator.long_game_and_memory(seed, each(generator.Twist.all))
+  compare_game(generator.with_waits(plan, seed), memory)
+}
+
 test "a step far into a long plan is refused by its own number" {
   outside = Step.read(Read { address: 8 })
   var steps = List.filled(50_000, Step.work(1))
@@ -126,16 +150,20 @@ test "one access races with two blits, at every address and in every slot" {
 test "a job with any numbers is either refused or run exactly" (
   blits: List<Blit>,
   steps: List<Step>,
+  seed: u64,
 ) {
   empty = Plan { line_slots: 50, lines: 4 }
   memory = List.filled_by(300, address => u8(address % 251))
   plan = Plan {
     ..empty,
-    copier: blits.filter(blit => refusal(Plan { ..empty, copier: [blit] }, memory) is none),
+    copier: blits
+      .map(blit => Blit { ..blit, after_step: none })
+      .filter(blit => refusal(Plan { ..empty, copier: [blit] }, memory) is none),
     processor: steps.filter(step => refusal(Plan { ..empty, processor: [step] }, memory) is none),
   }
 
   expect model.run(plan, memory) == model.record_of(arbiter.run(plan, memory))
+  compare_game(generator.with_waits(plan, seed), memory)
 }
 
 test "a band or a sample with any numbers is either refused or run exactly" (

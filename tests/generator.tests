@@ -129,6 +129,19 @@ pub fn crowded_plan(seed: u64) -> Plan {
   Plan { line_slots: g.line_slots, lines: g.lines, video, sound }
 }
 
+// Makes some of a plan's blits wait for a step, which is seldom far ahead of its place in the list.
+pub fn with_waits(take plan: Plan, seed: u64) -> Plan {
+  var g = Generator { rng: random.new(~seed), line_slots: 1, lines: 0, memory_size: 0 }
+  (blits, steps) = (plan.copier.size, plan.processor.size)
+  rarity = g.pick([1, 3, 10])
+  for index, edit blit in plan.copier {
+    if steps == 0 or g.rng.below(rarity) > 0 { continue }
+    blit.after_step = g.rng.below(min(steps * index / blits + g.pick([1, 3, 30]), steps))
+  }
+
+  plan
+}
+
 fn Generator.pick(edit self, choices: [Int]) -> Int { choices[@rng.below(choices.size)] }
 
 fn Generator.bytes(edit self, size: Size) -> List<u8> {

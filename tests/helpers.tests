@@ -1,4 +1,4 @@
-import arbiter { Band, Plan, Problem, Read, Slots, Step }
+import arbiter { Band, Blit, Place, Plan, Problem, Read, Slots, Step }
 
 // Returns the plan's chart, with a text for each line.
 pub fn drawn(plan: Plan) -> List<Text> {
@@ -12,7 +12,19 @@ pub fn band(first_line: Size, lines: Size, slots: [Size], address: Size = 0) -> 
 
 pub fn reads(size: Size, pause: Size = 0) -> Step { :read(Read { address: 0, size, pause }) }
 
+pub fn fill(width: Size, after_step: Size? = none) -> Blit {
+  Blit { from: :fill(7), to: Place { address: 0 }, width, after_step }
+}
+
 pub fn refusal(plan: Plan, memory: [u8]) -> Problem? {
   _ = arbiter.run(plan, copy memory) catch problem { return problem }
   none
+}
+
+// Returns why a plan can't be dealt, run in 64 bytes, and priced.
+pub fn refusals(plan: Plan) -> [Problem?; 3] {
+  var problems = [none, refusal(plan, [0; 64]), none]
+  _ = arbiter.deal(plan) catch problem { problems[0] = problem }
+  _ = arbiter.color_costs([2], _ => plan) catch problem { problems[2] = problem }
+  problems
 }

@@ -155,7 +155,7 @@ fn Model.compete(edit self, plan: Plan, now: Size) {
 
   if @record.chart.size == now and plan.copier.get(@record.blits_done.size) is some(blit) {
     yields = asks and blit.manner is :polite(waits) and @waited >= waits
-    if now >= blit.not_before and not yields { @serve_copier(blit) }
+    if @may_start(blit, now) and not yields { @serve_copier(blit) }
   }
 
   if not asks {
@@ -204,24 +204,36 @@ fn Model.serve_processor(edit self, step: Step) {
   @record.chart.add("p")
 }
 
+fn Model.may_start(self, blit: Blit, now: Size) -> Bool {
+  is_waiting = blit.after_step is some(step) and @record.steps_done.get(step) is none
+  now >= blit.not_before and not is_waiting
+}
+
+// Each job that's done may be what another was waiting for.
 fn Model.finish_jobs(edit self, plan: Plan, now: Size) {
-  while plan.copier.get(@record.blits_done.size) is some(blit) {
-    needed = blit.width * blit.rows * if blit.from is :memory(_) { 2 } else { 1 }
-    if now < blit.not_before or @blit_accesses < needed { break }
-    @record.blits_done.push(now)
-    @blit_accesses = 0
+  while @finish_blit(plan, now) or @finish_step(plan, now) {}
+}
+
+fn Model.finish_blit(edit self, plan: Plan, now: Size) -> Bool {
+  blit = plan.copier.get(@record.blits_done.size) else return false
+  needed = blit.width * blit.rows * if blit.from is :memory(_) { 2 } else { 1 }
+  if not @may_start(blit, now) or @blit_accesses < needed { return false }
+  @record.blits_done.push(now)
+  @blit_accesses = 0
+  true
+}
+
+fn Model.finish_step(edit self, plan: Plan, now: Size) -> Bool {
+  step = plan.processor.get(@record.steps_done.size) else return false
+  is_done = match step {
+    :read(access) => @step_accesses == access.size
+    :write(access) => @step_accesses == access.bytes.size
+    :work(slots) => @worked == slots
+    :wait_until(slot) => now >= slot
   }
 
-  while plan.processor.get(@record.steps_done.size) is some(step) {
-    is_done = match step {
-      :read(access) => @step_accesses == access.size
-      :write(access) => @step_accesses == access.bytes.size
-      :work(slots) => @worked == slots
-      :wait_until(slot) => now >= slot
-    }
-
-    if not is_done { break }
-    @record.steps_done.push(now)
-    (@step_accesses, @worked) = (0, 0)
-  }
+  if not is_done { return false }
+  @record.steps_done.push(now)
+  (@step_accesses, @worked) = (0, 0)
+  true
 }
