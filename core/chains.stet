@@ -1,7 +1,9 @@
-// Joins blits that follow each other with no rest and no change of manner. The other units can't
-// tell such a chain from one long blit, so its slots are dealt as if it were one.
+// Joins blits that follow each other with no rest and no change of manner, where no step waits for
+// any but the last. The other units can't tell such a chain from one long blit, so its slots are
+// dealt as if it were one.
 import ./plan { Blit, Job, Manner, Problem }
 import ./rules { copied_before, earliest_start }
+import ./script { BlitWait }
 
 // The blits from `first` up to but not including `end`. They may start from the slot `not_before`,
 // once the processor has done `steps_needed` steps.
@@ -33,8 +35,14 @@ pub spec fn are_chains_of(chains: [Chain], blits: [Blit], count: Int) -> Bool {
   }
 }
 
-pub fn chains_of(blits: [Blit]) -> List<Chain> fails Problem {
+pub fn chains_of(blits: [Blit], waits: [BlitWait]) -> List<Chain> fails Problem {
   claim if succeeds { are_chains_of(result, blits, blits.size) }
+
+  // A wait for a blit that isn't there is refused later.
+  var is_awaited = List.filled(blits.size, false)
+  for wait in waits {
+    if wait.blit < blits.size { is_awaited[wait.blit] = true }
+  }
 
   var chains = List<Chain>(), not_before: Size = 0, steps_needed: Int = 0
   for index, blit in blits {
@@ -44,6 +52,7 @@ pub fn chains_of(blits: [Blit]) -> List<Chain> fails Problem {
     not_before = max(not_before, blit.not_before)
     if blit.after_step is some(step) { steps_needed = max(steps_needed, step + 1) }
     if edit chains.last() is some(chain)
+        and not is_awaited[index - 1]
         and chain.not_before == not_before
         and chain.steps_needed == steps_needed
         and chain.manner == blit.manner

@@ -48,7 +48,14 @@ internal fn whole(reserved: Reservations, script: Script, chains: [Chain], blits
   claim result.is_sound() and identical(result.scope, scope_of(reserved, script, chains, blits))
 
   scope: ProofOnly<Scope> = proof_only(scope_of(reserved, script, chains, blits))
-  Piece { start: 0, end: reserved.size, steps: script.excerpt(0, script.size()), chains, scope }
+  Piece {
+    start: 0,
+    end: reserved.size,
+    steps: script.excerpt(0, script.size()),
+    first_blit: 0,
+    chains,
+    scope,
+  }
 }
 
 internal fn record(
@@ -93,6 +100,7 @@ fn cut(run: Piece, script: Script, piece_steps: Size) -> List<Piece> {
       start,
       end,
       steps: script.excerpt(first_step, step),
+      first_blit: chains[..first_chain].last()?.end else 0,
       chains: chains[first_chain..end_chain],
       scope: proof_only(
         Scope {
@@ -111,6 +119,7 @@ fn cut(run: Piece, script: Script, piece_steps: Size) -> List<Piece> {
     start,
     end: run.end,
     steps: script.excerpt(first_step, script.size()),
+    first_blit: chains[..first_chain].last()?.end else 0,
     chains: chains[first_chain..],
     scope: proof_only(
       Scope { ..run.scope, start: Cut { slot: start, step: first_step, chain: first_chain } }

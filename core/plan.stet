@@ -60,6 +60,7 @@ pub type Step =
   | write(Write)
   | work(Size)        // Spends this many slots without using memory.
   | wait_until(Size)  // Rests until this slot of the run, unless that has passed.
+  | wait_blit(Size)   // Rests until the blit with this number is done, unless it already is.
 
 // Accesses to consecutive addresses. The processor works for `pause` slots before each one.
 pub data Read { address: Size, size: Size = 1, pause: Size = 0 }
@@ -83,6 +84,7 @@ pub type Problem =
   | line_too_long
   | streams_too_large
   | no_such_job(Job)
+  | deadlock(Job)
 
 // Whether it asks for the slot at `position` in a line.
 pub spec fn Band.reserves(self, line: Int, position: Int) -> Bool {
@@ -143,6 +145,7 @@ Problem is Shown {
       :too_many_colors => "the mode has more planes than a cell has slots"
       :streams_too_large => "the streams ask for more than 2^32 bytes"
       :no_such_job(job) => "{job} waits for a job that isn't in the plan"
+      :deadlock(job) => "{job} and the copier wait for each other"
       :clash(clash) =>
         "{clash.job} reserves slot {clash.slot} of line {clash.line}, which {clash.holder.name} has"
     }

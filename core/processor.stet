@@ -34,6 +34,9 @@ pub type Processor {
   asks_at: Int = 0,
   past_waits: Size = 0,
 
+  // How many blits it knows to be done.
+  blits_done: Size = 0,
+
   // Its slots go on `page`, which comes after all of `pages`.
   pages: List<Page> = [],
   page: Page,
@@ -139,6 +142,9 @@ internal inline fn Processor.go_without(edit self, start: Size, end: Size, edit 
     @start_next_access(edit now, end, @steps.briefs.size, edit done)
   }
 }
+
+// Tells it that `count` blits are done, as of the slot that it has reached.
+internal inline fn Processor.note_blits_done(edit self, count: Size) { @blits_done = count }
 
 // Returns all of the processor's waits, once its slots have been dealt.
 pub fn Processor.waits(self) -> Size {
@@ -348,6 +354,7 @@ inline fn Processor.start_next_access(
       }
       :work(slots) => @finished_at + slots
       :wait_until(slot) => max(now, slot)
+      :wait_blit(blit) => if blit < @blits_done { now } else { return }
     }
 
     if step_end > end { return }

@@ -81,7 +81,8 @@ pub fn set_up(plan: Plan, script: Script) -> Setup fails Problem {
   }
 
   check_lengths(plan)
-  all_chains = chains.chains_of(plan.copier)
+  step_waits = script.waits()
+  all_chains = chains.chains_of(plan.copier, step_waits.for_blits)
   fetches = fetch.fetches_of(plan)
   reserved = Reservations.new(plan.line_slots, plan.lines, fetches)
   prove every slot, use in reserved.uses { use == rules.use_of(plan, slot) } by {
@@ -92,17 +93,18 @@ pub fn set_up(plan: Plan, script: Script) -> Setup fails Problem {
     apart_in_plan(fetches, plan, line)
   }
 
-  waits.check(all_chains, script.size())
+  waits.check(all_chains, script.size(), step_waits)
   Setup { fetches, reserved, blits: plan.copier, chains: all_chains }
 }
 
 // Refuses a plan just as `set_up` would, but needs no room for its lines' masks.
 pub fn check(plan: Plan, script: Script) fails Problem {
   check_lengths(plan)
-  all_chains = chains.chains_of(plan.copier)
+  step_waits = script.waits()
+  all_chains = chains.chains_of(plan.copier, step_waits.for_blits)
   fetches = fetch.fetches_of(plan)
   holds.check_apart(holds.holds_of(fetches, plan.lines), plan.lines)
-  waits.check(all_chains, script.size())
+  waits.check(all_chains, script.size(), step_waits)
 }
 
 // Deals the run without recording who had each slot or when each job was done. The script stands in

@@ -6,7 +6,7 @@ import parallel
 import ./plan { Step, prefetch_distance }
 import ./rules { accesses_of, pause_of }
 
-pub type Timing = access(Accesses) | work(Size) | wait_until(Size)
+pub type Timing = access(Accesses) | work(Size) | wait_until(Size) | wait_blit(Size)
 pub data Accesses { count: Size, pause: Size }
 
 // A step with small numbers. It makes `count` accesses, or if that's 0, works for `pause` slots.
@@ -24,6 +24,10 @@ type Long { index: Size, timing: Timing }
 pub type Script { briefs: List<Brief>, long: List<Long>, pub readonly steps: ProofOnly<List<Step>> }
   claim @briefs.size == @steps.size and are_briefs(@briefs, @steps, 0)
   claim are_long(@long, @steps, 0, @steps.size)
+
+// The steps that wait for something other than a slot, in order.
+pub data Waits { for_blits: List<BlitWait> = [] }
+pub data BlitWait { step: Size, blit: Size }
 
 // Some of a script's steps, which are read in order.
 pub type Excerpt {
@@ -47,6 +51,7 @@ pub spec fn is_timing(timing: Timing, step: Step) -> Bool {
     :work(slots) => step == :work(slots)
       or (slots == 0 and step is :read(_) | :write(_) and accesses_of(step) == 0)
     :wait_until(slot) => step == :wait_until(slot)
+    :wait_blit(blit) => step == :wait_blit(blit)
   }
 }
 
@@ -143,6 +148,15 @@ pub fn Script.next_wait(self, start: Size) -> (Size, Size)? {
   none
 }
 
+pub fn Script.waits(self) -> Waits {
+  var waits = Waits {}
+  for step in @long {
+    if step.timing is :wait_blit(blit) { waits.for_blits.push(BlitWait { step: step.index, blit }) }
+  }
+
+  waits
+}
+
 fn Script.long_before(self, index: Size) -> Size {
   claim result <= @long.size and every at, step in @long { (at < result) == (step.index < index) }
 
@@ -199,6 +213,7 @@ inline fn timing_of(step: Step) -> Timing {
     :write(run) => timing_of_accesses(run.bytes.size, run.pause)
     :work(slots) => :work(slots)
     :wait_until(slot) => :wait_until(slot)
+    :wait_blit(blit) => :wait_blit(blit)
   }
 }
 
@@ -213,6 +228,6 @@ inline fn brief_of(timing: Timing) -> Brief? {
       pause: try u8.of(run.pause),
     }
     :work(slots) => Brief { count: 0, pause: try u8.of(slots) }
-    :access(_) | :wait_until(_) => none
+    :access(_) | :wait_until(_) | :wait_blit(_) => none
   }
 }

@@ -10,8 +10,15 @@ import ./rules { Run, State, copied_before, served_before }
 import ./script { Excerpt }
 import ./uses { Use, count_of }
 
-// Some slots of a run, and the jobs for them.
-pub data Piece { start: Size, end: Size, steps: Excerpt, chains: [Chain], scope: ProofOnly<Scope> }
+// Some slots of a run, and the jobs for them. The blits before `first_blit` are done.
+pub data Piece {
+  start: Size,
+  end: Size,
+  steps: Excerpt,
+  first_blit: Size,
+  chains: [Chain],
+  scope: ProofOnly<Scope>,
+}
 
 // All of a run's jobs.
 pub spec data Jobs { uses: [Use], blits: [Blit], chains: [Chain], steps: [Step] }
@@ -152,6 +159,7 @@ inline fn take_turns(
 
   var turns = List<Turn>(), now = piece.start, cursor = Cursor.new(reserved)
   proof starts_afresh(scope)
+  processor.note_blits_done(piece.first_blit)
   for chain in piece.chains {
     if chain.not_before > piece.end { break }
     now = processor.finish_steps(now, chain.steps_needed, edit done) else return turns
@@ -162,6 +170,7 @@ inline fn take_turns(
     proof one_more_turn(turns, scope, Turn { start, end })
     turns.push(Turn { start, end })
     now = end else return turns
+    processor.note_blits_done(chain.end)
   }
 
   proof rests_between_turns(turns, scope, now, piece.end)

@@ -1,10 +1,22 @@
 // Refuses a plan in which a job would wait forever.
 import ./chains { Chain }
 import ./plan { Job, Problem }
+import ./script { Waits }
 
-pub fn check(all_chains: [Chain], steps: Size) fails Problem {
+pub fn check(all_chains: [Chain], steps: Size, waits: Waits) fails Problem {
   sound_chains = all_chains.partition_point(chain => chain.steps_needed <= steps)
   if all_chains.get(sound_chains) is some(chain) {
     fail :no_such_job(Job { unit: :copier, index: chain.first })
+  }
+
+  blits = all_chains.last()?.end else 0
+  if waits.for_blits.first_where(wait => wait.blit >= blits) is some(wait) {
+    fail :no_such_job(Job { unit: :processor, index: wait.step })
+  }
+
+  // Each unit goes in order, so a step is stuck if its blit needs that step or a later one.
+  for wait in waits.for_blits {
+    chain = all_chains[all_chains.partition_point(earlier => earlier.end <= wait.blit)]
+    if chain.steps_needed > wait.step { fail :deadlock(Job { unit: :processor, index: wait.step }) }
   }
 }

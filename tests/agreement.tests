@@ -3,7 +3,7 @@ import arbiter {
 }
 import ../bench/game { Scene }
 import ./generator
-import ./helpers { drawn, refusal }
+import ./helpers { drawn, refusal, refusals }
 import ./model
 
 fn compare(seed: u64) {
@@ -81,6 +81,16 @@ test "it agrees on a long game whose jobs wait" {
   seed = u64(each(0..4))
   (plan, memory) = generator.long_game_and_memory(seed, each(generator.Twist.all))
   compare_game(generator.with_waits(plan, seed), memory)
+}
+
+test "a plan is refused just if a job would wait forever, and the first such job is named" {
+  batch = each(0..20)
+  for seed in 200 * batch..200 * (batch + 1) {
+    plan = generator.tangled_plan(u64(seed))
+    problem = model.endless_wait(plan)
+    expect refusals(plan) == [problem; 3]
+    if problem is none { compare_game(plan, [1, 2, 3, 4]) }
+  }
 }
 
 test "a step far into a long plan is refused by its own number" {

@@ -1,5 +1,5 @@
 // Makes random plans whose jobs all fit their memory.
-import arbiter { Band, Blit, Manner, Place, Plan, Read, Sample, Slots, Source, Step, Write }
+import arbiter { Band, Blit, Manner, Place, Plan, Read, Sample, Slots, Source, Step, Unit, Write }
 import random
 
 type Generator { rng: random.Rng, line_slots: Size, lines: Size, memory_size: Size }
@@ -129,17 +129,56 @@ pub fn crowded_plan(seed: u64) -> Plan {
   Plan { line_slots: g.line_slots, lines: g.lines, video, sound }
 }
 
-// Makes some of a plan's blits wait for a step, which is seldom far ahead of its place in the list.
-pub fn with_waits(take plan: Plan, seed: u64) -> Plan {
+// Makes some of a plan's jobs wait. It merges the two lists at random, and each job waits only for
+// one that came before it, so there's no deadlock.
+pub fn with_waits(plan: Plan, seed: u64) -> Plan {
   var g = Generator { rng: random.new(~seed), line_slots: 1, lines: 0, memory_size: 0 }
-  (blits, steps) = (plan.copier.size, plan.processor.size)
-  rarity = g.pick([1, 3, 10])
-  for index, edit blit in plan.copier {
-    if steps == 0 or g.rng.below(rarity) > 0 { continue }
-    blit.after_step = g.rng.below(min(steps * index / blits + g.pick([1, 3, 30]), steps))
+  var blits = List<Blit>(), steps = List<Step>(), next_step = 0
+  (blit_rarity, step_rarity) = (g.pick([1, 3, 10]), g.pick([1, 3, 10, 300]))
+  var units =
+    List.filled(plan.copier.size, Unit.copier) + List.filled(plan.processor.size, Unit.processor)
+  g.rng.shuffle(edit units)
+  for unit in units {
+    if unit is :copier {
+      after_step = g.recent(steps.size, blit_rarity)
+      blits.push(Blit { ..plan.copier[blits.size], after_step })
+    } else {
+      steps.push(plan.processor[next_step])
+      next_step += 1
+    }
+
+    if g.recent(blits.size, step_rarity) is some(blit) { steps.push(:wait_blit(blit)) }
   }
 
-  plan
+  Plan { ..plan, copier: blits, processor: steps }
+}
+
+// Makes a small plan whose jobs wait for each other freely, so that many such plans are refused.
+pub fn tangled_plan(seed: u64) -> Plan {
+  var g = Generator { rng: random.new(seed), line_slots: 8, lines: 0, memory_size: 4 }
+  g.lines = g.rng.below(6)
+  (blits, steps) = (g.rng.below(6), g.rng.below(9))
+  copier = List.filled_by(blits, _ => {
+    Blit { ..g.blit(), after_step: if g.rng.below(2) == 0 { g.job_number(steps) } else { none } }
+  })
+
+  processor = List.filled_by(steps, _ => match g.rng.below(12) {
+    0..=3 => Step.wait_blit(g.job_number(blits))
+    else => g.step()
+  })
+
+  Plan { line_slots: g.line_slots, lines: g.lines, copier, processor }
+}
+
+// One time in `rarity`, picks one of `count` jobs. That's most often the last.
+fn Generator.recent(edit self, count: Size, rarity: Size) -> Size? {
+  if count == 0 or @rng.below(rarity) > 0 { return none }
+  count - 1 - @rng.below(min(@pick([1, 1, 3, 30]), count))
+}
+
+// Once in a while this is past the end of the list.
+fn Generator.job_number(edit self, count: Size) -> Size {
+  if count == 0 or @rng.below(20) == 0 { @pick([count, 1 << 56]) } else { @rng.below(count) }
 }
 
 fn Generator.pick(edit self, choices: [Int]) -> Int { choices[@rng.below(choices.size)] }

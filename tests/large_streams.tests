@@ -107,6 +107,7 @@ test "every other reason comes first, in the order that it has for a smaller pla
   }
 
   if each(false, true) { plan.processor.push(reads(65)) }
+  if each(false, true) { plan.processor.push(:wait_blit(1)) }
   if each(false, true) {
     plan.copier.push(Blit {
       from: :fill(0),

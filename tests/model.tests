@@ -82,6 +82,35 @@ pub fn first_clash(plan: Plan) -> Clash? {
   none
 }
 
+// Returns why a job would wait forever. To find a deadlock, it does each job that it can, in no
+// time.
+pub fn endless_wait(plan: Plan) -> Problem? {
+  for index, blit in plan.copier {
+    if blit.after_step is some(step) and plan.processor.get(step) is none {
+      return :no_such_job(Job { unit: :copier, index })
+    }
+  }
+
+  for index, step in plan.processor {
+    if step is :wait_blit(blit) and plan.copier.get(blit) is none {
+      return :no_such_job(Job { unit: :processor, index })
+    }
+  }
+
+  var blits = 0, steps = 0
+  while steps < plan.processor.size {
+    if not (plan.processor[steps] is :wait_blit(blit) and blit >= blits) {
+      steps += 1
+    } else if not (plan.copier[blits].after_step is some(step) and step >= steps) {
+      blits += 1
+    } else {
+      return :deadlock(Job { unit: :processor, index: steps })
+    }
+  }
+
+  none
+}
+
 // Returns how many bytes the jobs ask to fetch, even if the run would end first.
 pub fn bytes_asked(plan: Plan) -> Int {
   var bytes = 0
@@ -230,6 +259,7 @@ fn Model.finish_step(edit self, plan: Plan, now: Size) -> Bool {
     :write(access) => @step_accesses == access.bytes.size
     :work(slots) => @worked == slots
     :wait_until(slot) => now >= slot
+    :wait_blit(blit) => @record.blits_done.get(blit) is not none
   }
 
   if not is_done { return false }

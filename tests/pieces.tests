@@ -1,7 +1,7 @@
 // A run with enough steps is cut at a `:wait_until`, where its first piece ends. The proofs cover
 // the answers, but not that there's room to record them.
 import arbiter { Blit, Place, Plan, Read, Step, Write }
-import ./helpers { band, reads }
+import ./helpers { band, fill, reads }
 import ./model
 
 // These take no time, and are enough for the next wait to be a cut.
@@ -25,6 +25,16 @@ test "a blit may start or finish anywhere around a cut" {
   not_before = each(375, 376, 377, 384, 385, 511, 512, 513)
   blit = Blit { from: :fill(7), to: Place { address: 0 }, width: each(0, 8), not_before }
   compare(Plan { ..cut_at(512, [reads(9)]), copier: [blit] })
+}
+
+test "a blit and a step may wait for each other from either side of a cut" {
+  var plan = cut_at(512, [reads(9), :work(each(0, 495, 503)), :work(0)])
+  plan.processor.extend([:work(0), reads(1)])
+  after_step = filler.size + each(0..5)
+  plan.copier = [fill(3), fill(each(0, 8), after_step)]
+  waiter = filler.size + each(2, 5)
+  plan.processor[waiter] = :wait_blit(if after_step < waiter { 1 } else { 0 })
+  compare(plan)
 }
 
 test "a wait may be too near the start or the end of the run for a cut" {
