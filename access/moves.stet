@@ -80,7 +80,7 @@ pub spec fn step_move(step: Step, access: Int) -> Move {
   match step {
     :read(run) => :read(run.address + access)
     :write(run) => :write(run.address + access, byte_in(run.bytes, access))
-    :work(_) | :wait_until(_) | :wait_blit(_) => :read(-1)
+    :work(_) | :wait_until(_) | :wait_blit(_) | :flip => :read(-1)
   }
 }
 

@@ -95,7 +95,7 @@ internal inline fn Program.run_ahead(
         filled += run.size
       }
       :write(run) => write(edit memory, run.address, run.bytes)
-      :work(_) | :wait_until(_) | :wait_blit(_) => {}
+      :work(_) | :wait_until(_) | :wait_blit(_) | :flip => {}
     }
 
     proof step_at_once(earlier, old @steps, index, 0, accesses_of(step))
@@ -151,7 +151,8 @@ internal inline fn Program.advance(edit self, edit memory: [u8], count: Size) {
       @filled += count
     }
     :write(run) => write(edit memory, run.address + @offset, run.bytes[@offset..@offset + count])
-    :work(_) | :wait_until(_) | :wait_blit(_) => panic("a step that gets a slot uses memory")
+    :work(_) | :wait_until(_) | :wait_blit(_) | :flip =>
+      panic("a step that gets a slot uses memory")
   }
 
   proof step_at_once(before, @steps, @index, @offset, count)

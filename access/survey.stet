@@ -43,7 +43,7 @@ pub spec fn has_step(footprint: Footprint, step: Step) -> Bool {
     :write(run) => every at in run.address..run.address + run.bytes.size {
       footprint.has(:writing, at)
     }
-    :work(_) | :wait_until(_) | :wait_blit(_) => true
+    :work(_) | :wait_until(_) | :wait_blit(_) | :flip => true
   }
 }
 
@@ -56,7 +56,7 @@ pub spec fn is_clear_of(footprint: Footprint, step: Step) -> Bool {
     :write(run) => every at in run.address..run.address + run.bytes.size {
       not footprint.may_race(:writing, at)
     }
-    :work(_) | :wait_until(_) | :wait_blit(_) => true
+    :work(_) | :wait_until(_) | :wait_blit(_) | :flip => true
   }
 }
 
@@ -170,7 +170,7 @@ pub inline fn access_of(step: Step) -> (Access, Span)? {
   match step {
     :read(run) => (Access.reading, Span { start: run.address, end: run.address + run.size })
     :write(run) => (Access.writing, Span { start: run.address, end: run.address + run.bytes.size })
-    :work(_) | :wait_until(_) | :wait_blit(_) => none
+    :work(_) | :wait_until(_) | :wait_blit(_) | :flip => none
   }
 }
 

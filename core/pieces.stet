@@ -42,7 +42,13 @@ pub spec fn scope_of(
   }
 }
 
-internal fn whole(reserved: Reservations, script: Script, chains: [Chain], blits: [Blit]) -> Piece {
+internal fn whole(
+  reserved: Reservations,
+  script: Script,
+  chains: [Chain],
+  blits: [Blit],
+  frame_slots: i128,
+) -> Piece {
   from script, chains
   proved require are_chains_of(chains, blits, blits.size)
   claim result.is_sound() and identical(result.scope, scope_of(reserved, script, chains, blits))
@@ -51,6 +57,7 @@ internal fn whole(reserved: Reservations, script: Script, chains: [Chain], blits
   Piece {
     start: 0,
     end: reserved.size,
+    frame_slots,
     steps: script.excerpt(0, script.size()),
     first_blit: 0,
     chains,
@@ -58,17 +65,11 @@ internal fn whole(reserved: Reservations, script: Script, chains: [Chain], blits
   }
 }
 
-internal fn record(
-  reserved: Reservations,
-  script: Script,
-  chains: [Chain],
-  blits: [Blit],
-) -> Record {
-  proved require are_chains_of(chains, blits, blits.size)
-  claim result.is_of(scope_of(reserved, script, chains, blits))
+// A run with flips isn't cut, as a picture's slack depends on when the one before it was done.
+internal fn record(reserved: Reservations, run: Piece, script: Script, has_flips: Bool) -> Record {
+  claim result.is_of(run.scope)
 
-  run = whole(reserved, script, chains, blits)
-  if script.size() > fewest_steps {
+  if script.size() > fewest_steps and not has_flips {
     pieces = cut(run, script, max(script.size() / most_pieces, fewest_steps))
     if record_in(reserved, pieces, script.size()) is some(guessed) { return guessed }
   }
@@ -99,6 +100,7 @@ fn cut(run: Piece, script: Script, piece_steps: Size) -> List<Piece> {
     piece = Piece {
       start,
       end,
+      frame_slots: run.frame_slots,
       steps: script.excerpt(first_step, step),
       first_blit: chains[..first_chain].last()?.end else 0,
       chains: chains[first_chain..end_chain],
@@ -118,6 +120,7 @@ fn cut(run: Piece, script: Script, piece_steps: Size) -> List<Piece> {
   last = Piece {
     start,
     end: run.end,
+    frame_slots: run.frame_slots,
     steps: script.excerpt(first_step, script.size()),
     first_blit: chains[..first_chain].last()?.end else 0,
     chains: chains[first_chain..],

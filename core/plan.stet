@@ -14,10 +14,12 @@ pub const longest_line = 65_536
 // A long plan is far larger than the cache, so a pass over its steps asks for them this far ahead.
 pub const prefetch_distance = 80
 
-// A run of `lines` lines, each of which has `line_slots` slots. A slot can move one byte.
+// A run of `lines` lines, each of which has `line_slots` slots. A slot can move one byte. A frame
+// ends after every `frame_lines` lines, and if that's 0 there are no frames.
 pub data Plan {
   line_slots: LineSlots,
   lines: Size,
+  frame_lines: Size = 0,
   video: List<Band> = [],
   sound: List<Sample> = [],
   copier: List<Blit> = [],
@@ -61,6 +63,7 @@ pub type Step =
   | work(Size)        // Spends this many slots without using memory.
   | wait_until(Size)  // Rests until this slot of the run, unless that has passed.
   | wait_blit(Size)   // Rests until the blit with this number is done, unless it already is.
+  | flip              // Rests until a frame ends, later than the previous flip was done.
 
 // Accesses to consecutive addresses. The processor works for `pause` slots before each one.
 pub data Read { address: Size, size: Size = 1, pause: Size = 0 }
@@ -84,6 +87,7 @@ pub type Problem =
   | line_too_long
   | streams_too_large
   | no_such_job(Job)
+  | no_frames(Job)
   | deadlock(Job)
 
 // Whether it asks for the slot at `position` in a line.
@@ -115,6 +119,8 @@ pub spec fn Plan.reserves_once(self, line: Int) -> Bool {
   }
 }
 
+internal fn Plan.frame_slots(self) -> i128 { i128(@frame_lines) * @line_slots }
+
 // Returns the number of slots that it takes to move one byte.
 pub inline fn Blit.slots_per_byte(self) -> Size {
   if @from is :fill(_) { 1 } else { 2 }
@@ -145,6 +151,7 @@ Problem is Shown {
       :too_many_colors => "the mode has more planes than a cell has slots"
       :streams_too_large => "the streams ask for more than 2^32 bytes"
       :no_such_job(job) => "{job} waits for a job that isn't in the plan"
+      :no_frames(job) => "{job} flips, but the plan has no frames"
       :deadlock(job) => "{job} and the copier wait for each other"
       :clash(clash) =>
         "{clash.job} reserves slot {clash.slot} of line {clash.line}, which {clash.holder.name} has"

@@ -5,6 +5,7 @@
 part proofs/processor
 
 import ./bits
+import ./flips { Flips }
 import ./hops { Course, Hops }
 import ./page { Page }
 import ./reservations { Cursor, Reservations }
@@ -36,6 +37,7 @@ pub type Processor {
 
   // How many blits it knows to be done.
   blits_done: Size = 0,
+  pub readonly flips: Flips,
 
   // Its slots go on `page`, which comes after all of `pages`.
   pages: List<Page> = [],
@@ -80,6 +82,7 @@ internal fn Processor.new(
   reserved: read Reservations,
   start: Size,
   end: Size,
+  frame_slots: i128,
   run: ProofOnly<Run>,
 ) -> Processor {
   proved require run.start == start <= end <= reserved.size and identical(run.uses, reserved.uses)
@@ -98,6 +101,7 @@ internal fn Processor.new(
     cursor: Cursor.new(reserved),
     hops,
     finished_at: start,
+    flips: Flips.new(frame_slots),
     page: Page.new(start, start),
     run,
   }
@@ -355,6 +359,7 @@ inline fn Processor.start_next_access(
       :work(slots) => @finished_at + slots
       :wait_until(slot) => max(now, slot)
       :wait_blit(blit) => if blit < @blits_done { now } else { return }
+      :flip => @flips.flip(@finished_at, end) else return
     }
 
     if step_end > end { return }

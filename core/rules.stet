@@ -131,7 +131,7 @@ pub spec fn end_of(step: Step, now: Int) -> Int {
   match step {
     :work(slots) => now + slots
     :wait_until(slot) => max(now, slot)
-    :read(_) | :write(_) | :wait_blit(_) => now
+    :read(_) | :write(_) | :wait_blit(_) | :flip => now
   }
 }
 
@@ -139,7 +139,7 @@ pub spec fn accesses_of(step: Step) -> Int {
   match step {
     :read(run) => run.size
     :write(run) => run.bytes.size
-    :work(_) | :wait_until(_) | :wait_blit(_) => 0
+    :work(_) | :wait_until(_) | :wait_blit(_) | :flip => 0
   }
 }
 
@@ -147,7 +147,7 @@ pub spec fn pause_of(step: Step) -> Int {
   match step {
     :read(run) => run.pause
     :write(run) => run.pause
-    :work(_) | :wait_until(_) | :wait_blit(_) => 0
+    :work(_) | :wait_until(_) | :wait_blit(_) | :flip => 0
   }
 }
 

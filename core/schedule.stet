@@ -28,6 +28,10 @@ pub data Schedule {
 
   // The slots in which the processor wanted memory, and another unit had it.
   processor_waits: Size,
+
+  // Each flip that's done is a picture, which was due a frame after the flip before it. This is how
+  // many slots before that each was reached, which is negative for one that's late.
+  slack: List<Int>,
 }
 
 // Whether the chart is the one that the rules give, and each job that's done had just made its last
@@ -52,7 +56,9 @@ pub type Setup {
   pub readonly fetches: List<Fetch>,
   pub readonly reserved: Reservations,
   pub readonly blits: [Blit],
+  pub readonly frame_slots: i128,
   chains: List<Chain>,
+  has_flips: Bool,
 }
   claim chains.are_chains_of(@chains, @blits, @blits.size)
 
@@ -93,8 +99,15 @@ pub fn set_up(plan: Plan, script: Script) -> Setup fails Problem {
     apart_in_plan(fetches, plan, line)
   }
 
-  waits.check(all_chains, script.size(), step_waits)
-  Setup { fetches, reserved, blits: plan.copier, chains: all_chains }
+  waits.check(all_chains, script.size(), step_waits, plan.frame_lines)
+  Setup {
+    fetches,
+    reserved,
+    blits: plan.copier,
+    frame_slots: plan.frame_slots(),
+    chains: all_chains,
+    has_flips: step_waits.first_flip is not none,
+  }
 }
 
 // Refuses a plan just as `set_up` would, but needs no room for its lines' masks.
@@ -104,7 +117,7 @@ pub fn check(plan: Plan, script: Script) fails Problem {
   all_chains = chains.chains_of(plan.copier, step_waits.for_blits)
   fetches = fetch.fetches_of(plan)
   holds.check_apart(holds.holds_of(fetches, plan.lines), plan.lines)
-  waits.check(all_chains, script.size(), step_waits)
+  waits.check(all_chains, script.size(), step_waits, plan.frame_lines)
 }
 
 // Deals the run without recording who had each slot or when each job was done. The script stands in
@@ -113,8 +126,8 @@ pub fn totals(plan: Plan, script: Script) -> Totals fails Problem {
   setup = set_up(plan, script)
   reserved = setup.reserved
   var done = List<Size>()
-  share =
-    sharing.share(reserved, pieces.whole(reserved, script, setup.chains, setup.blits), edit done)
+  whole = pieces.whole(reserved, script, setup.chains, setup.blits, setup.frame_slots)
+  share = sharing.share(reserved, whole, edit done)
   Totals {
     video_slots: reserved.count_before(:video, reserved.size),
     free_slots: reserved.count_before(:free, reserved.size),
@@ -142,9 +155,10 @@ pub fn complete(setup: Setup, script: Script) -> Schedule {
   claim result.chart.line_slots == setup.reserved.line_slots
 
   blits = setup.blits
-  spec scope = pieces.scope_of(setup.reserved, script, setup.chains, blits)
+  whole = pieces.whole(setup.reserved, script, setup.chains, blits, setup.frame_slots)
+  spec scope = whole.scope
   spec run = scope.run()
-  Record { share, steps_done } = pieces.record(setup.reserved, script, setup.chains, blits)
+  Record { share, steps_done } = pieces.record(setup.reserved, whole, script, setup.has_flips)
   processor = Marks.new(take share.pages, setup.reserved.size)
   turns = share.turns
   proof turns_of_whole_run(turns, scope)
@@ -154,7 +168,13 @@ pub fn complete(setup: Setup, script: Script) -> Schedule {
   dealt = Chart.new(setup.reserved, processor, copier)
   proof chart.parts_show_run(dealt, run, setup.reserved, parts.0, parts.1)
   blits_done = blit_ends(dealt, blits, setup.chains, turns, proof_only(run))
-  Schedule { chart: dealt, blits_done, steps_done, processor_waits: share.processor_waits }
+  Schedule {
+    chart: dealt,
+    blits_done,
+    steps_done,
+    processor_waits: share.processor_waits,
+    slack: share.flips.slack,
+  }
 }
 
 // Returns a timeline whose odd periods are the ones in which the copier is busy.

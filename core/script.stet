@@ -6,7 +6,7 @@ import parallel
 import ./plan { Step, prefetch_distance }
 import ./rules { accesses_of, pause_of }
 
-pub type Timing = access(Accesses) | work(Size) | wait_until(Size) | wait_blit(Size)
+pub type Timing = access(Accesses) | work(Size) | wait_until(Size) | wait_blit(Size) | flip
 pub data Accesses { count: Size, pause: Size }
 
 // A step with small numbers. It makes `count` accesses, or if that's 0, works for `pause` slots.
@@ -25,8 +25,8 @@ pub type Script { briefs: List<Brief>, long: List<Long>, pub readonly steps: Pro
   claim @briefs.size == @steps.size and are_briefs(@briefs, @steps, 0)
   claim are_long(@long, @steps, 0, @steps.size)
 
-// The steps that wait for something other than a slot, in order.
-pub data Waits { for_blits: List<BlitWait> = [] }
+// The steps that wait for a blit, in order, and the first that waits for a frame.
+pub data Waits { for_blits: List<BlitWait> = [], first_flip: Size? = none }
 pub data BlitWait { step: Size, blit: Size }
 
 // Some of a script's steps, which are read in order.
@@ -52,6 +52,7 @@ pub spec fn is_timing(timing: Timing, step: Step) -> Bool {
       or (slots == 0 and step is :read(_) | :write(_) and accesses_of(step) == 0)
     :wait_until(slot) => step == :wait_until(slot)
     :wait_blit(blit) => step == :wait_blit(blit)
+    :flip => step is :flip
   }
 }
 
@@ -152,6 +153,7 @@ pub fn Script.waits(self) -> Waits {
   var waits = Waits {}
   for step in @long {
     if step.timing is :wait_blit(blit) { waits.for_blits.push(BlitWait { step: step.index, blit }) }
+    if step.timing is :flip and waits.first_flip is none { waits.first_flip = step.index }
   }
 
   waits
@@ -214,6 +216,7 @@ inline fn timing_of(step: Step) -> Timing {
     :work(slots) => :work(slots)
     :wait_until(slot) => :wait_until(slot)
     :wait_blit(blit) => :wait_blit(blit)
+    :flip => :flip
   }
 }
 
@@ -228,6 +231,6 @@ inline fn brief_of(timing: Timing) -> Brief? {
       pause: try u8.of(run.pause),
     }
     :work(slots) => Brief { count: 0, pause: try u8.of(slots) }
-    :access(_) | :wait_until(_) | :wait_blit(_) => none
+    :access(_) | :wait_until(_) | :wait_blit(_) | :flip => none
   }
 }

@@ -2,6 +2,7 @@
 part proofs/sharing
 
 import ./chains { Chain, blits_before }
+import ./flips { Flips }
 import ./page { Page }
 import ./plan { Blit, Step }
 import ./processor { Processor, at_end }
@@ -14,6 +15,7 @@ import ./uses { Use, count_of }
 pub data Piece {
   start: Size,
   end: Size,
+  frame_slots: i128,
   steps: Excerpt,
   first_blit: Size,
   chains: [Chain],
@@ -40,6 +42,7 @@ pub data Share {
   pages: List<Page>,
   steps_finished: Size,
   processor_waits: Size,
+  flips: Flips,
 
   // When the last blit and the last step were both done, or none if the piece ended first.
   done_at: Size?,
@@ -119,17 +122,24 @@ internal fn share(reserved: Reservations, piece: Piece, edit done: [Size]) -> Sh
   claim done.size == old done.size
   claim if done.size == piece.steps.briefs.size { result.is_of(piece.scope, done) }
 
-  var processor =
-    Processor.new(piece.steps, reserved, piece.start, piece.end, proof_only(piece.scope.run()))
+  var processor = Processor.new(
+    piece.steps,
+    reserved,
+    piece.start,
+    piece.end,
+    piece.frame_slots,
+    proof_only(piece.scope.run()),
+  )
   turns = take_turns(reserved, piece, edit processor, edit done)
   proof at_end(processor, done)
   done_at = done_at_of(piece, turns, processor)
   (steps_finished, processor_waits) = (processor.finished, processor.waits())
-  Share { turns, pages: processor.into_pages(), steps_finished, processor_waits, done_at }
+  flips = processor.flips
+  Share { turns, pages: processor.into_pages(), steps_finished, processor_waits, flips, done_at }
 }
 
 // Joins the shares of two pieces, or returns none if the first left work that the second should
-// have begun with.
+// have begun with. The first has no flips.
 pub fn Share.followed_by(take self, take later: Share) -> Share? {
   claim if result is some(joined) { joined.joins(self, later) }
 
@@ -139,6 +149,7 @@ pub fn Share.followed_by(take self, take later: Share) -> Share? {
     pages: @pages + later.pages,
     steps_finished: @steps_finished + later.steps_finished,
     processor_waits: @processor_waits + later.processor_waits,
+    flips: later.flips,
     done_at: later.done_at,
   }
 }

@@ -3,7 +3,7 @@ import ./chains { Chain }
 import ./plan { Job, Problem }
 import ./script { Waits }
 
-pub fn check(all_chains: [Chain], steps: Size, waits: Waits) fails Problem {
+pub fn check(all_chains: [Chain], steps: Size, waits: Waits, frame_lines: Size) fails Problem {
   sound_chains = all_chains.partition_point(chain => chain.steps_needed <= steps)
   if all_chains.get(sound_chains) is some(chain) {
     fail :no_such_job(Job { unit: :copier, index: chain.first })
@@ -12,6 +12,10 @@ pub fn check(all_chains: [Chain], steps: Size, waits: Waits) fails Problem {
   blits = all_chains.last()?.end else 0
   if waits.for_blits.first_where(wait => wait.blit >= blits) is some(wait) {
     fail :no_such_job(Job { unit: :processor, index: wait.step })
+  }
+
+  if frame_lines == 0 and waits.first_flip is some(index) {
+    fail :no_frames(Job { unit: :processor, index })
   }
 
   // Each unit goes in order, so a step is stuck if its blit needs that step or a later one.

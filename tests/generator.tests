@@ -129,8 +129,8 @@ pub fn crowded_plan(seed: u64) -> Plan {
   Plan { line_slots: g.line_slots, lines: g.lines, video, sound }
 }
 
-// Makes some of a plan's jobs wait. It merges the two lists at random, and each job waits only for
-// one that came before it, so there's no deadlock.
+// Makes some of a plan's jobs wait, and may add flips. It merges the two lists at random, and each
+// job waits only for one that came before it, so there's no deadlock.
 pub fn with_waits(plan: Plan, seed: u64) -> Plan {
   var g = Generator { rng: random.new(~seed), line_slots: 1, lines: 0, memory_size: 0 }
   var blits = List<Blit>(), steps = List<Step>(), next_step = 0
@@ -138,6 +138,8 @@ pub fn with_waits(plan: Plan, seed: u64) -> Plan {
   var units =
     List.filled(plan.copier.size, Unit.copier) + List.filled(plan.processor.size, Unit.processor)
   g.rng.shuffle(edit units)
+  frame_lines = g.pick([0, 0, 1, 2, 5])
+  flip_rarity = 1 + units.size / g.pick([3, 10, 30])
   for unit in units {
     if unit is :copier {
       after_step = g.recent(steps.size, blit_rarity)
@@ -148,9 +150,10 @@ pub fn with_waits(plan: Plan, seed: u64) -> Plan {
     }
 
     if g.recent(blits.size, step_rarity) is some(blit) { steps.push(:wait_blit(blit)) }
+    if frame_lines > 0 and g.rng.below(flip_rarity) == 0 { steps.push(:flip) }
   }
 
-  Plan { ..plan, copier: blits, processor: steps }
+  Plan { ..plan, frame_lines, copier: blits, processor: steps }
 }
 
 // Makes a small plan whose jobs wait for each other freely, so that many such plans are refused.
@@ -164,10 +167,11 @@ pub fn tangled_plan(seed: u64) -> Plan {
 
   processor = List.filled_by(steps, _ => match g.rng.below(12) {
     0..=3 => Step.wait_blit(g.job_number(blits))
+    4 => :flip
     else => g.step()
   })
 
-  Plan { line_slots: g.line_slots, lines: g.lines, copier, processor }
+  Plan { line_slots: g.line_slots, lines: g.lines, frame_lines: g.rng.below(3), copier, processor }
 }
 
 // One time in `rarity`, picks one of `count` jobs. That's most often the last.

@@ -11,6 +11,7 @@ pub data Record {
   blits_done: List<Size> = [],
   steps_done: List<Size> = [],
   processor_waits: Size = 0,
+  slack: List<Int> = [],
 }
 
 // The counters are for the current blit and the current step.
@@ -21,6 +22,7 @@ type Model {
   step_accesses: Size = 0,
   worked: Size = 0,
   waited: Size = 0,
+  last_flip: Size = 0,
 }
 
 // Puts the package's answer in the same form as the model's.
@@ -35,6 +37,7 @@ pub fn record_of(outcome: Outcome) -> Record {
     blits_done: outcome.schedule.blits_done,
     steps_done: outcome.schedule.steps_done,
     processor_waits: outcome.schedule.processor_waits,
+    slack: outcome.schedule.slack,
   }
 }
 
@@ -94,6 +97,12 @@ pub fn endless_wait(plan: Plan) -> Problem? {
   for index, step in plan.processor {
     if step is :wait_blit(blit) and plan.copier.get(blit) is none {
       return :no_such_job(Job { unit: :processor, index })
+    }
+  }
+
+  for index, step in plan.processor {
+    if step is :flip and plan.frame_lines == 0 {
+      return :no_frames(Job { unit: :processor, index })
     }
   }
 
@@ -260,9 +269,18 @@ fn Model.finish_step(edit self, plan: Plan, now: Size) -> Bool {
     :work(slots) => @worked == slots
     :wait_until(slot) => now >= slot
     :wait_blit(blit) => @record.blits_done.get(blit) is not none
+    :flip => now > @last_flip
+      and now % plan.line_slots == 0
+      and now / plan.line_slots % plan.frame_lines == 0
   }
 
   if not is_done { return false }
+  if step is :flip {
+    due = @last_flip + plan.frame_lines * plan.line_slots
+    @record.slack.push(due - (@record.steps_done.last() else 0))
+    @last_flip = now
+  }
+
   @record.steps_done.push(now)
   (@step_accesses, @worked) = (0, 0)
   true

@@ -44,7 +44,7 @@ test "the processor writes, has the copier copy that, and reads the copy" {
   schedule = outcome.schedule
   expect drawn(plan) == ["ppVccccp", "p.V....."] and outcome.processor == [5, 6]
   expect schedule.blits_done == [7] and schedule.steps_done == [2, 7, 9]
-  expect schedule.processor_waits == 0
+  expect schedule.processor_waits == 0 and schedule.slack == []
 }
 
 test "resting for a blit is no wait, for the count or for a polite copier" {

@@ -34,7 +34,7 @@ proof fn step_at_once(before: Contents, steps: [Step], index: Int, offset: Int, 
           run.address + offset,
           run.bytes[offset..offset + count],
         )
-      :work(_) | :wait_until(_) | :wait_blit(_) => false
+      :work(_) | :wait_until(_) | :wait_blit(_) | :flip => false
     }
   }
 

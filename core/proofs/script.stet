@@ -5,7 +5,7 @@ pub spec fn is_long(step: Step) -> Bool {
     :read(_) | :write(_) =>
       accesses_of(step) >= long_count or (accesses_of(step) > 0 and pause_of(step) > 255)
     :work(slots) => slots > 255
-    :wait_until(_) | :wait_blit(_) => true
+    :wait_until(_) | :wait_blit(_) | :flip => true
   }
 }
 
