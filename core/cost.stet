@@ -16,6 +16,14 @@ pub data Cost {
 
   // When the last blit and the last step were both done, or none if the run ended first.
   done_at: Size?,
+
+  // How many flips were done, how many of those were late, and the least slack that any had.
+  pictures: Size = 0,
+  late: Size = 0,
+  least_slack: Int? = none,
+
+  // The pictures for every 100 frames that had ended by the last one, rounded down.
+  speed: Size? = none,
 }
 
 pub fn measure(colors: Colors, take plan: Plan) -> Cost fails Problem {
@@ -24,12 +32,17 @@ pub fn measure(colors: Colors, take plan: Plan) -> Cost fails Problem {
   var steps = plan.processor.take()
   (_, totals) =
     threads.both(steps.size, () => discard(edit steps), () => schedule.totals(plan, script))
+  slack = totals.flips.slack
   Cost {
     colors,
     video_slots: totals.video_slots,
     slots_left: totals.free_slots,
     processor_waits: totals.processor_waits,
     done_at: totals.done_at,
+    pictures: slack.size,
+    late: slack.count(slots => slots < 0),
+    least_slack: slack.min(),
+    speed: totals.flips.speed(),
   }
 }
 
@@ -56,7 +69,21 @@ pub fn as_table(costs: [Cost]) -> Text {
     ])
   }
 
-  unicode.format_table(rows, [unicode.Align.right; 6])
+  if costs.any(cost => cost.pictures > 0) {
+    rows[0].append(["pictures", "late", "least slack", "speed"])
+    for index, cost in costs { rows[index + 1].append(picture_cells(cost)) }
+  }
+
+  unicode.format_table(rows, List.filled(rows[0].size, unicode.Align.right))
+}
+
+fn picture_cells(cost: Cost) -> List<Text> {
+  [
+    "{cost.pictures}",
+    "{cost.late}",
+    if cost.least_slack is some(slots) { "{slots}" } else { "-" },
+    if cost.speed is some(percent) { "{percent}%" } else { "-" },
+  ]
 }
 
 fn delay_text(before: Cost, after: Cost) -> Text {

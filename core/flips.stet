@@ -22,3 +22,10 @@ pub fn Flips.flip(edit self, reached: Size, end: Size) -> Size? {
   @last = done
   @last
 }
+
+// Returns the pictures for every 100 frames that had ended by the last one, if there was one.
+pub fn Flips.speed(self) -> Size? {
+  if @slack.is_empty() { return none }
+  frames = @last / Size(@frame_slots)
+  100 * @slack.size / frames
+}

@@ -4,6 +4,7 @@ part proofs/schedule
 import ./chains { Chain, blits_before }
 import ./chart { Chart, is_in_busy_period, shows }
 import ./fetch { Fetch }
+import ./flips { Flips }
 import ./holds
 import ./marks { Marks }
 import ./pieces { Record }
@@ -49,7 +50,13 @@ pub spec fn follows(dealt: Schedule, run: Run) -> Bool {
 
 // What's left of a schedule without its details. `done_at` is when the last blit and the last step
 // were both done, or none if the run ended first.
-pub data Totals { video_slots: Size, free_slots: Size, processor_waits: Size, done_at: Size? }
+pub data Totals {
+  video_slots: Size,
+  free_slots: Size,
+  processor_waits: Size,
+  done_at: Size?,
+  flips: Flips,
+}
 
 // The parts of dealing that can refuse a plan.
 pub type Setup {
@@ -133,6 +140,7 @@ pub fn totals(plan: Plan, script: Script) -> Totals fails Problem {
     free_slots: reserved.count_before(:free, reserved.size),
     processor_waits: share.processor_waits,
     done_at: share.done_at,
+    flips: share.flips,
   }
 }
 

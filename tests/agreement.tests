@@ -28,6 +28,9 @@ fn compare_game(plan: Plan, memory: [u8]) {
 
   is_done =
     expected.blits_done.size == plan.copier.size and expected.steps_done.size == plan.processor.size
+  pictures = expected.slack.size
+  last_flip = plan.processor[..expected.steps_done.size].find_last_where(step => step is :flip)
+  frames = last_flip.map(step => expected.steps_done[step] / plan.line_slots / plan.frame_lines)
   video_slots = expected.chart.count("V")
   expect arbiter.color_costs([2], _ => plan) == [
     Cost {
@@ -40,6 +43,10 @@ fn compare_game(plan: Plan, memory: [u8]) {
       } else {
         none
       },
+      pictures,
+      late: expected.slack.count(slack => slack < 0),
+      least_slack: expected.slack.min(),
+      speed: frames.map(count => 100 * pictures / count),
     },
   ]
 }

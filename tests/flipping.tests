@@ -1,4 +1,4 @@
-import arbiter { Job, Place, Plan, Problem, Step }
+import arbiter { Band, Job, Mode, Place, Plan, Problem, Step }
 import ./helpers { band, drawn, fill, reads, refusal, refusals }
 
 // A frame has 8 slots. The pictures are early, just in time, late, and ready at once.
@@ -14,6 +14,37 @@ test "a flip rests until a frame ends, and each picture has its slack" {
   expect schedule.steps_done == [5, 8, 16, 16, 25, 32, 40]
   expect schedule.slack == [3, 0, -1, 8] and schedule.processor_waits == 0
   expect arbiter.deal(Plan { ..four_pictures, lines: 9 }).slack == [3, 0, -1]
+}
+
+fn picture_costs(plan: Plan) -> (Size, Size, Int?, Size?) {
+  cost = arbiter.color_costs([2], _ => plan)[0]
+  (cost.pictures, cost.late, cost.least_slack, cost.speed)
+}
+
+test "a cost counts the pictures and the late ones, and has the least slack and the speed" {
+  expect picture_costs(four_pictures) == (4, 1, -1, 80)
+  expect picture_costs(Plan { ..four_pictures, lines: 9 }) == (3, 1, -1, 75)
+  expect picture_costs(Plan { ..four_pictures, lines: 99 }) == (4, 1, -1, 80)
+  expect picture_costs(Plan { ..four_pictures, frame_lines: 1 << 56 }) == (0, 0, none, none)
+}
+
+test "more colors make a game drop frames" {
+  costs = arbiter.color_costs([2, 8, 16, 256], colors => Plan {
+    line_slots: 8,
+    lines: 6,
+    frame_lines: 1,
+    video: [Band { first_line: 0, lines: 6, slots: Mode { colors, width: 8 }.slots(), address: 0 }],
+    copier: [fill(4, after_step: 0), fill(5, after_step: 3)],
+    processor: [reads(1), :wait_blit(0), :flip, reads(1), :wait_blit(1), :flip],
+  })
+
+  expect arbiter.cost_table(costs).lines() == [
+    "colors  video slots  slots left  waits   done at  delay  pictures  late  least slack  speed",
+    "     2            6          42      2        16      -         2     0            1   100%",
+    "     8           18          30      2        24     +8         2     1           -2    66%",
+    "    16           24          24      2        32     +8         2     2           -4    50%",
+    "   256           48           0     48  too late      -         0     0            -      -",
+  ]
 }
 
 test "a frame may outlast the run" {

@@ -2,11 +2,11 @@
 // to step through, or to keep a bit for each slot.
 import arbiter { Band, Blit, Place, Plan, Sample, Slots, Step, Unit }
 import ./generator
-import ./helpers { reads, refusal }
+import ./helpers { fill, reads, refusal }
 import ./model
 
 // The ways in which the processor can leave the memory alone.
-type Rest = wait | work | pause
+type Rest = wait | work | pause | blit | flip
 
 // The units that can have every slot for a while.
 type Holder = copier | video
@@ -40,9 +40,17 @@ fn after_rest(plan: Plan, lines: Size, rest: Rest) -> Plan {
     :wait => :wait_until(slots)
     :work => :work(slots - 1)
     :pause => reads(1, pause: slots - 2)
+    :blit => :wait_blit(0)
+    :flip => :flip
   }
 
-  Plan { ..later, processor: [reads(1), step] + later.processor }
+  awaited: List<Blit> = if rest is :blit { [Blit { ..fill(0), not_before: slots }] } else { [] }
+  Plan {
+    ..later,
+    frame_lines: if rest is :flip { lines } else { 0 },
+    copier: awaited + later.copier,
+    processor: [reads(1), step] + later.processor,
+  }
 }
 
 // One unit has every slot of some lines before the plan begins. The blits that may start at once
@@ -118,6 +126,22 @@ test "a long blit with the memory to itself may have another after it" {
   long = Blit { from: :fill(0), to: Place { address: 0 }, width: 1 << 55 }
   plan = Plan { line_slots: 256, lines: 1 << 48, copier: [long, Blit { ..long, width: 1 }] }
   expect arbiter.deal(plan).blits_done == [1 << 55, (1 << 55) + 1]
+}
+
+test "a game may rest for a long blit, and then for a long frame" {
+  plan = Plan {
+    line_slots: 256,
+    lines: 1 << 40,
+    frame_lines: 1 << 38,
+    copier: [
+      Blit { ..fill(1 << 46, after_step: 0), manner: each(:greedy, :polite(0), :polite(3)) },
+    ],
+    processor: [:work(1), :wait_blit(0), :flip],
+  }
+
+  schedule = arbiter.deal(plan)
+  expect schedule.steps_done == [1, (1 << 46) + 1, 1 << 47] and schedule.slack == [-1]
+  expect arbiter.color_costs([2], _ => plan)[0].speed == 50
 }
 
 // After 100 lines, the processor has waited as long as any of the generator's blits promises.
