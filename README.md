@@ -46,6 +46,20 @@ colors  video slots  slots left  waits   done at   delay
    256        31296       27916  47991  too late       -
 ```
 
+That's too hopeful, since a real game has to move its sprites before the copier can draw them. It then waits for the copier, and flips to the new picture when the frame ends. So the demo also prices four pictures that are made that way, in a run of eight frames.
+```
+colors  video slots  slots left  waits  done at    delay  pictures  late  least slack  speed
+     2        35328      438368     12   238944        -         4     0        40266   100%
+     4        66048      407648     12   238944        0         4     0        35860   100%
+     8        96768      376928   3948   238944        0         4     0        29110   100%
+    16       127488      346208     12   238944        0         4     0        22166   100%
+    32       158208      315488   3956   238944        0         4     0        10367   100%
+    64       188928      284768  10764   238944        0         4     0         3275   100%
+   128       219648      254048  25356   477888  +238944         4     4        -3957    50%
+   256       250368      223328  79104   477888        0         4     4       -13233    50%
+```
+A picture is due one frame after the one before it, and its *slack* is the slots that it had to spare. If that's negative it's *late*, and the old picture stays up for at least another frame. *Speed* is the new pictures in 100 frames. By the first table, 128 colors fit a frame of 59,736 slots with 2,269 to spare. With its real waits the game is 3,957 slots late, and runs at half speed.
+
 ## Plans
 A run is any number of lines, so it can span many frames. A slot moves one byte. Times are counted in slots from the start of the run.
 
@@ -53,19 +67,26 @@ A run is any number of lines, so it can span many frames. A slot moves one byte.
 |-|-|-|
 | `video` | `Band` | Reads a row of bytes on each of its lines, in reserved slots. Start a new band to change mode. The slots come from `Mode.slots()`, or from `Slots.of` for any other pattern. |
 | `sound` | `Sample` | Reads in reserved slots on each line until it has all its bytes. Several can play at once. |
-| `copier` | `Blit` | Copies or fills a block, in order. A copied byte takes two slots, and a filled one takes one. |
-| `processor` | `Step` | Does a `:read`, `:write`, `:work` or `:wait_until`, in order, and stalls until it gets each slot. |
+| `copier` | `Blit` | Copies or fills a block, in order. A copied byte takes two slots, and a filled one takes one. It may wait for the slot `not_before`, and for the step `after_step`. |
+| `processor` | `Step` | Does a `:read`, `:write`, `:work`, `:wait_until`, `:wait_blit` or `:flip`, in order, and stalls until it gets each slot. |
 
 Video and sound come first. A `:greedy` blit takes all the other slots, and a `:polite(n)` one yields once the processor has waited for n. core/plan.stet describes every field, and NOTES.md has the finer rules.
 
 | Call | What it returns |
 |-|-|
 | `run(plan, memory)` | The `memory`, the `video`, `sound` and `processor` streams, and the `schedule`. |
-| `deal(plan)` | Just the schedule, which needs no memory: its `chart`, `blits_done`, `steps_done` and `processor_waits`. |
+| `deal(plan)` | Just the schedule, which needs no memory: its `chart`, `blits_done`, `steps_done`, `processor_waits` and `slack`. |
 | `color_costs(counts, plan_for)` | A `Cost` for each number of colors, which `cost_table` lays out. |
 | `chart.owner(slot)`, `count`, `total`, `line_text` | Who had a slot, how many a unit had, or a drawing of a line. |
 
 The run stops after its last line. A blit or a step that isn't finished by then is missing from `blits_done` or `steps_done`, and an unfinished sample has a short stream. A plan that can't be run, such as one that reserves a slot twice or reaches outside the memory, fails with a `Problem` before any access is made. `deal` and `color_costs` have no memory, so they don't check addresses, and may price a mode that wouldn't fit.
+
+### Waiting and flipping
+Jobs are numbered from 0 in each list. A blit with `after_step: n` starts once step n is done, and `:wait_blit(n)` rests until blit n is. Handing over takes no slot, and resting isn't counted as a wait.
+
+A frame ends after every `frame_lines` lines. A `:flip` rests until the first end of a frame that's at or after the moment when it's reached, and later than the previous flip was done. It doesn't wait for the copier, or change what video shows. Each flip that's done within the run is a picture, which was due a frame after the previous flip was done, or after the run's start. `slack` lists that time less the moment when each was reached, and a `Cost` has `pictures`, `late`, `least_slack` and `speed`. The table shows those if any row has a picture.
+
+`deal`, `run` and `color_costs` refuse a job that would wait forever, even if the run would end first: `:no_such_job` for a number past the end of its list, `:no_frames` for a flip when `frame_lines` is 0, and `:deadlock` if the copier and the processor would wait for each other.
 
 ### Limits
 - **A line has at most 65,536 slots,** numbered up to 65,535. `deal`, `run` and `color_costs` refuse a longer one with `:line_too_long`, and so do `Slots.of` and `Mode.slots` if they'd return a later slot.
@@ -88,7 +109,7 @@ Those times include freeing each plan, which takes about 30 ms, but not making i
 - **Dealing.** Each different line's reserved slots are kept once, as bit masks. The processor's slots are dealt 64 at a time, or a whole short step at a time from a table of masks. A stretch that's idle, or that the copier or the reserved slots have all of, is skipped.
 - **Long lines.** A line's masks take half a byte a slot, even if it's idle. That's 32 KB for each different line of the longest length.
 - **Reads and writes.** Each unit makes its accesses in bulk. They're only put in order, and at worst stepped through, where one unit may write what another touches.
-- **Threads.** A plan with thousands of jobs uses every core, and gives the same answers. It's quickest if the game finishes each frame before a `:wait_until` for the next, and if the processor stays off the memory that the other units use. `STET_CORES=1` keeps it to one.
+- **Threads.** A plan with thousands of jobs uses every core, and gives the same answers. It's quickest if the game finishes each frame before a `:wait_until` for the next, and if the processor stays off the memory that the other units use. A plan with a `:flip` is dealt on one core. `STET_CORES=1` keeps any plan to one.
 - **The chart** takes a bit a slot while the processor is using memory, in pages of 2 KB, and nothing for a long rest. `color_costs` makes none. `owner` takes about 10 ns, so use `count` or `line_text` for many slots.
 
 bench/main.stet and bench/unusual.stet time other loads. A tiny plan takes 1.5 µs. The slowest, at about 35 ns a slot, is a `:polite(0)` copier that's starved of its last byte.
