@@ -66,10 +66,10 @@ internal fn whole(
 }
 
 // A run with flips isn't cut, as a picture's slack depends on when the one before it was done.
-internal fn record(reserved: Reservations, run: Piece, script: Script, has_flips: Bool) -> Record {
+internal fn record(reserved: Reservations, run: Piece, script: Script) -> Record {
   claim result.is_of(run.scope)
 
-  if script.size() > fewest_steps and not has_flips {
+  if script.size() > fewest_steps and script.waits.first_flip is none {
     pieces = cut(run, script, max(script.size() / most_pieces, fewest_steps))
     if record_in(reserved, pieces, script.size()) is some(guessed) { return guessed }
   }

@@ -65,7 +65,6 @@ pub type Setup {
   pub readonly blits: [Blit],
   pub readonly frame_slots: i128,
   chains: List<Chain>,
-  has_flips: Bool,
 }
   claim chains.are_chains_of(@chains, @blits, @blits.size)
 
@@ -94,8 +93,7 @@ pub fn set_up(plan: Plan, script: Script) -> Setup fails Problem {
   }
 
   check_lengths(plan)
-  step_waits = script.waits()
-  all_chains = chains.chains_of(plan.copier, step_waits.for_blits)
+  all_chains = chains.chains_of(plan.copier, script.waits.for_blits)
   fetches = fetch.fetches_of(plan)
   reserved = Reservations.new(plan.line_slots, plan.lines, fetches)
   prove every slot, use in reserved.uses { use == rules.use_of(plan, slot) } by {
@@ -106,25 +104,23 @@ pub fn set_up(plan: Plan, script: Script) -> Setup fails Problem {
     apart_in_plan(fetches, plan, line)
   }
 
-  waits.check(all_chains, script.size(), step_waits, plan.frame_lines)
+  waits.check(all_chains, script, plan.frame_lines)
   Setup {
     fetches,
     reserved,
     blits: plan.copier,
     frame_slots: plan.frame_slots(),
     chains: all_chains,
-    has_flips: step_waits.first_flip is not none,
   }
 }
 
 // Refuses a plan just as `set_up` would, but needs no room for its lines' masks.
 pub fn check(plan: Plan, script: Script) fails Problem {
   check_lengths(plan)
-  step_waits = script.waits()
-  all_chains = chains.chains_of(plan.copier, step_waits.for_blits)
+  all_chains = chains.chains_of(plan.copier, script.waits.for_blits)
   fetches = fetch.fetches_of(plan)
   holds.check_apart(holds.holds_of(fetches, plan.lines), plan.lines)
-  waits.check(all_chains, script.size(), step_waits, plan.frame_lines)
+  waits.check(all_chains, script, plan.frame_lines)
 }
 
 // Deals the run without recording who had each slot or when each job was done. The script stands in
@@ -166,7 +162,7 @@ pub fn complete(setup: Setup, script: Script) -> Schedule {
   whole = pieces.whole(setup.reserved, script, setup.chains, blits, setup.frame_slots)
   spec scope = whole.scope
   spec run = scope.run()
-  Record { share, steps_done } = pieces.record(setup.reserved, whole, script, setup.has_flips)
+  Record { share, steps_done } = pieces.record(setup.reserved, whole, script)
   processor = Marks.new(take share.pages, setup.reserved.size)
   turns = share.turns
   proof turns_of_whole_run(turns, scope)

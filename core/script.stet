@@ -21,7 +21,12 @@ pub const batch_size = 1 << 14
 // The step at `index`, which has no brief form.
 type Long { index: Size, timing: Timing }
 
-pub type Script { briefs: List<Brief>, long: List<Long>, pub readonly steps: ProofOnly<List<Step>> }
+pub type Script {
+  briefs: List<Brief>,
+  long: List<Long>,
+  pub readonly waits: Waits,
+  pub readonly steps: ProofOnly<List<Step>>,
+}
   claim @briefs.size == @steps.size and are_briefs(@briefs, @steps, 0)
   claim are_long(@long, @steps, 0, @steps.size)
 
@@ -92,10 +97,12 @@ pub inline fn Script.of_batches<T: Owned>(
   }
 
   var briefs = List.filled(steps.size, Brief { count: 0, pause: 0 })
+  var waits = Waits {}
   if steps.size <= batch_size {
     long = abbreviate(steps, 0, edit briefs)
     prove identical(steps[0..min(batch_size, steps.size)], steps)
-    return (Script { briefs, long, steps: proof_only(steps) }, [inspect(0, steps)])
+    waits.add(long)
+    return (Script { briefs, long, waits, steps: proof_only(steps) }, [inspect(0, steps)])
   }
 
   bounds = List.filled_by(steps.size.ceil_div(batch_size) + 1, k => min(k * batch_size, steps.size))
@@ -117,11 +124,12 @@ pub inline fn Script.of_batches<T: Owned>(
 
     invariant are_long(long, steps, 0, bounds[done])
 
+    waits.add(long_steps)
     long.append(long_steps)
     findings.push(finding)
   }
 
-  (Script { briefs, long, steps: proof_only(steps) }, findings)
+  (Script { briefs, long, waits, steps: proof_only(steps) }, findings)
 }
 
 pub inline fn Script.size(self) -> Size { @briefs.size }
@@ -147,16 +155,6 @@ pub fn Script.next_wait(self, start: Size) -> (Size, Size)? {
   }
 
   none
-}
-
-pub fn Script.waits(self) -> Waits {
-  var waits = Waits {}
-  for step in @long {
-    if step.timing is :wait_blit(blit) { waits.for_blits.push(BlitWait { step: step.index, blit }) }
-    if step.timing is :flip and waits.first_flip is none { waits.first_flip = step.index }
-  }
-
-  waits
 }
 
 fn Script.long_before(self, index: Size) -> Size {
@@ -185,6 +183,13 @@ pub inline fn Excerpt.pass(edit self, index: Size) {
   claim if (old self).is_at(index) { @is_at(index + 1) }
 
   if @briefs[index].count == long_count { @long = @long[1..] }
+}
+
+fn Waits.add(edit self, long: [Long]) {
+  for step in long {
+    if step.timing is :wait_blit(blit) { @for_blits.push(BlitWait { step: step.index, blit }) }
+    if step.timing is :flip and @first_flip is none { @first_flip = step.index }
+  }
 }
 
 // Fills in the briefs of the steps from the one at `first`, and returns those that have no brief

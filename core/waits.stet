@@ -1,11 +1,12 @@
 // Refuses a plan in which a job would wait forever.
 import ./chains { Chain }
 import ./plan { Job, Problem }
-import ./script { Waits }
+import ./script { Script }
 
-pub fn check(all_chains: [Chain], steps: Size, waits: Waits, frame_lines: Size) fails Problem {
-  sound_chains = all_chains.partition_point(chain => chain.steps_needed <= steps)
-  if all_chains.get(sound_chains) is some(chain) {
+pub fn check(all_chains: [Chain], script: Script, frame_lines: Size) fails Problem {
+  waits = script.waits
+  valid = all_chains.partition_point(chain => chain.steps_needed <= script.size())
+  if all_chains.get(valid) is some(chain) {
     fail :no_such_job(Job { unit: :copier, index: chain.first })
   }
 
