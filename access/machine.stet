@@ -145,7 +145,7 @@ pub fn run(plan: Plan, take memory: List<u8>) -> Outcome {
 
   setup = schedule.set_up(plan, script)
   fetches = setup.fetches[..]
-  dealt = schedule.complete(setup, script)
+  dealt = schedule.complete(setup)
   undisturbed = threads.filled_by(fetches.size, fetches.size, index => {
     streams.undisturbed(fetches[index], plan.lines, memory)
   })

@@ -1,9 +1,9 @@
 // Joins blits that follow each other with no rest and no change of manner, where no step waits for
 // any but the last. The other units can't tell such a chain from one long blit, so its slots are
 // dealt as if it were one.
-import ./plan { Blit, Job, Manner, Problem }
-import ./rules { copied_before, earliest_start }
-import ./script { BlitWait }
+import ./plan { Blit, Job, Manner, Problem, Step }
+import ./rules { Run, copied_before, earliest_start }
+import ./script { Script }
 
 // The blits from `first` up to but not including `end`. They may start from the slot `not_before`,
 // once the processor has done `steps_needed` steps.
@@ -20,6 +20,7 @@ pub spec fn Chain.is_of(self, blits: [Blit]) -> Bool {
   @first < @end <= blits.size
     and @accesses == copied_before(blits, @end) - copied_before(blits, @first)
     and @not_before == earliest_start(blits, @first + 1) == earliest_start(blits, @end)
+    and @steps_needed == rules.steps_needed(blits, @first + 1) == rules.steps_needed(blits, @end)
     and every blit in blits[@first..@end] { blit.manner == @manner }
 }
 
@@ -35,18 +36,30 @@ pub spec fn are_chains_of(chains: [Chain], blits: [Blit], count: Int) -> Bool {
   }
 }
 
-pub fn chains_of(blits: [Blit], waits: [BlitWait]) -> List<Chain> fails Problem {
-  claim if succeeds { are_chains_of(result, blits, blits.size) }
+// Whether no step waits for a blit that's before the last of its chain.
+pub spec fn are_unbroken(chains: [Chain], steps: [Step]) -> Bool {
+  opaque
 
-  // A wait for a blit that isn't there is refused later.
-  var is_awaited = List.filled(blits.size, false)
-  for wait in waits {
-    if wait.blit < blits.size { is_awaited[wait.blit] = true }
+  every chain in chains { chain.is_unbroken(steps) }
+}
+
+pub spec fn Chain.is_unbroken(self, steps: [Step]) -> Bool {
+  every step in steps { not (step is :wait_blit(blit) and @first <= blit < @end - 1) }
+}
+
+pub fn chains_of(blits: [Blit], script: Script) -> List<Chain> fails Problem {
+  claim if succeeds {
+    are_chains_of(result, blits, blits.size) and are_unbroken(result, script.steps)
   }
 
+  is_awaited = awaited_blits(blits.size, script)
   var chains = List<Chain>(), not_before: Size = 0, steps_needed: Int = 0
   for index, blit in blits {
     invariant are_chains_of(chains, blits, index) and not_before == earliest_start(blits, index)
+    invariant steps_needed == rules.steps_needed(blits, index)
+    invariant every earlier in chains {
+      every inner in earlier.first..earlier.end - 1 { is_awaited.get(inner) == false }
+    }
 
     accesses = blit.accesses() else fail :blit_too_large(Job { unit: :copier, index })
     not_before = max(not_before, blit.not_before)
@@ -74,16 +87,37 @@ pub fn chains_of(blits: [Blit], waits: [BlitWait]) -> List<Chain> fails Problem 
   chains
 }
 
+// A wait for a blit that isn't there is refused later, as other reasons come first.
+fn awaited_blits(blits: Size, script: Script) -> List<Bool> {
+  claim result.size == blits
+  claim every step in script.steps {
+    if step is :wait_blit(blit) and blit < blits { result[blit] }
+  }
+
+  var is_awaited = List.filled(blits, false)
+  for index, wait in script.waits.for_blits {
+    invariant every earlier in script.waits.for_blits[..index] {
+      if earlier.blit < blits { is_awaited[earlier.blit] }
+    }
+
+    if wait.blit < blits { is_awaited[wait.blit] = true }
+  }
+
+  is_awaited
+}
+
 // While the copier has accesses left in a chain, it has that chain's manner.
-pub proof fn has_its_manner(chain: Chain, blits: [Blit], index: Int, copied: Int, slot: Int) {
-  require chain.is_of(blits), slot >= chain.not_before, chain.first <= index <= chain.end
+pub proof fn has_its_manner(chain: Chain, run: Run, index: Int, slot: Int) {
+  spec (blits, copied) = (run.blits, run.copied_by(slot))
+
+  require chain.is_of(blits), chain.first <= index <= chain.end, slot >= run.start
+  require slot >= chain.not_before, run.steps_by(slot) >= chain.steps_needed
   require copied_before(blits, index) <= copied < copied_before(blits, chain.end)
   decreases chain.end - index
-  claim rules.manner_at(blits, 0, copied, slot) == chain.manner
 
-  rules.passes_blits(blits, index, copied, slot)
+  claim run.manner_in(slot) == chain.manner
+
+  rules.passes_blits(run, index, slot)
   rules.blits_go_in_order(blits, index + 1, chain.end)
-  if copied >= copied_before(blits, index + 1) {
-    has_its_manner(chain, blits, index + 1, copied, slot)
-  }
+  if copied >= copied_before(blits, index + 1) { has_its_manner(chain, run, index + 1, slot) }
 }

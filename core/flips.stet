@@ -1,4 +1,5 @@
 // Works out when the processor's flips are done, and how much time each picture had to spare.
+import ./rules { ends_frame }
 
 pub type Flips {
   // A frame may have more slots than any run.
@@ -9,18 +10,29 @@ pub type Flips {
   pub readonly slack: List<Int> = [],
 }
 
+// Whether `done` is the first end of a frame that a flip can have, or is none as no run has one.
+pub spec fn Flips.is_next(self, reached: Int, done: Int?) -> Bool {
+  earliest = max(reached, @last + 1)
+  (if done is some(slot) { slot >= earliest and ends_frame(@frame_slots, slot) })
+    and every slot in earliest..(done else (Size.largest() + 1)) {
+      not ends_frame(@frame_slots, slot)
+    }
+}
+
 pub fn Flips.new(frame_slots: i128) -> Flips { Flips { frame_slots } }
 
-// Does a flip that was reached in the slot `reached` and returns when, unless that's after `end`.
-pub fn Flips.flip(edit self, reached: Size, end: Size) -> Size? {
-  if @frame_slots > end - @last { return none }
-  frame = Size(@frame_slots)
-  due = @last + frame
-  done = max(due, reached.round_up(frame))
-  if done > end { return none }
-  @slack.push(due - reached)
+// Returns when a flip that's reached in this slot would be done, or none if no run is that long.
+pub fn Flips.next(self, reached: Size) -> Int? {
+  claim @is_next(reached, result)
+
+  frame = try Size.of(@frame_slots)
+  max(reached, @last + 1).round_up(frame)
+}
+
+// Notes a picture, which was due a frame after the last.
+pub fn Flips.add(edit self, reached: Size, done: Size) {
+  @slack.push(@last + Size(@frame_slots) - reached)
   @last = done
-  @last
 }
 
 // Returns the pictures for every 100 frames that had ended by the last one, if there was one.

@@ -46,6 +46,7 @@ pub data Course {
   run: ProofOnly<Run>,
   first: ProofOnly<Size>,
   delay: ProofOnly<Size>,
+  flipped: ProofOnly<Size>,
 }
 
 // The hops stopped at `step`, in the slot `now`.
@@ -84,8 +85,8 @@ pub spec fn Table.suits(self, briefs: [Brief], course: Course) -> Bool {
   script.are_briefs(briefs, run.steps, course.first)
     and course.step <= briefs.size
     and run.start <= course.start <= course.end
-    and run.rests(course.first + course.step, course.start)
-    and run.has_delay(course.start, course.end, course.delay)
+    and run.rests(course.first + course.step, course.start, course.flipped)
+    and run.has_delay(course.start, course.end, course.delay, course.first + briefs.size)
     and @spacing == course.pause + course.delay
     and reservations.follow(run.uses, @line, @line_slots, course.start, course.end)
     and course.position == course.start % @line_slots
@@ -102,7 +103,7 @@ pub spec fn is_along(briefs: [Brief], course: Course, step: Int, now: Int, acces
     and course.start <= now <= course.end
     and (step > course.step or now == course.start)
     and (every index in course.step..step { briefs[index].count != script.long_count })
-    and run.rests(first + step, now)
+    and run.rests(first + step, now, course.flipped)
     and accesses
       == rules.served_before(run.steps, first + step)
         - rules.served_before(run.steps, first + course.step)
@@ -232,7 +233,7 @@ inline fn Table.hop_through(
     }
 
     proof if records and step < done.size {
-      rules.one_more_end(course.run, done, course.first, step, start, now)
+      rules.one_more_end(course.run, done, course.first, step, start, now, course.flipped)
     }
 
     if keeps_record { done[step] = now }

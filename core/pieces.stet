@@ -5,7 +5,7 @@
 part proofs/pieces
 
 import parallel
-import ./chains { Chain, are_chains_of }
+import ./chains { Chain, are_chains_of, are_unbroken }
 import ./page { Page }
 import ./plan { Blit }
 import ./reservations { Reservations }
@@ -34,9 +34,10 @@ pub spec fn scope_of(
   script: Script,
   chains: [Chain],
   blits: [Blit],
+  frame_slots: Int,
 ) -> Scope {
   Scope {
-    jobs: Jobs { uses: reserved.uses, blits, chains, steps: script.steps },
+    jobs: Jobs { uses: reserved.uses, blits, chains, steps: script.steps, frame_slots },
     start: Cut { slot: 0, step: 0, chain: 0 },
     end: Cut { slot: reserved.size, step: script.steps.size, chain: chains.size },
   }
@@ -50,10 +51,11 @@ internal fn whole(
   frame_slots: i128,
 ) -> Piece {
   from script, chains
-  proved require are_chains_of(chains, blits, blits.size)
-  claim result.is_sound() and identical(result.scope, scope_of(reserved, script, chains, blits))
+  proved require are_chains_of(chains, blits, blits.size) and are_unbroken(chains, script.steps)
+  claim result.is_sound()
+    and identical(result.scope, scope_of(reserved, script, chains, blits, frame_slots))
 
-  scope: ProofOnly<Scope> = proof_only(scope_of(reserved, script, chains, blits))
+  scope: ProofOnly<Scope> = proof_only(scope_of(reserved, script, chains, blits, frame_slots))
   Piece {
     start: 0,
     end: reserved.size,
@@ -67,6 +69,7 @@ internal fn whole(
 
 // A run with flips isn't cut, as a picture's slack depends on when the one before it was done.
 internal fn record(reserved: Reservations, run: Piece, script: Script) -> Record {
+  proved require is_whole(run, script) and identical(run.scope.jobs.uses, reserved.uses)
   claim result.is_of(run.scope)
 
   if script.size() > fewest_steps and script.waits.first_flip is none {
@@ -78,10 +81,7 @@ internal fn record(reserved: Reservations, run: Piece, script: Script) -> Record
 }
 
 fn cut(run: Piece, script: Script, piece_steps: Size) -> List<Piece> {
-  proved require run.is_sound() and identical(run.steps.steps, script.steps)
-  proved require run.scope.start == Cut { slot: 0, step: 0, chain: 0 }
-  proved require run.scope.end.step == script.steps.size
-    and run.scope.end.chain == run.scope.jobs.chains.size
+  proved require is_whole(run, script) and rules.has_no_flips(script.steps)
   claim are_consecutive(result) and identical(joint_scope(result), run.scope)
 
   chains = run.chains

@@ -10,7 +10,7 @@ import ./hops { Course, Hops }
 import ./page { Page }
 import ./reservations { Cursor, Reservations }
 import ./rules { Run }
-import ./script { Excerpt }
+import ./script { Excerpt, Timing }
 import ./uses { Use }
 
 // A page this long is seldom turned, and wastes little if it has only one access.
@@ -36,7 +36,7 @@ pub type Processor {
   past_waits: Size = 0,
 
   // How many blits it knows to be done.
-  blits_done: Size = 0,
+  pub readonly blits_done: Size = 0,
   pub readonly flips: Flips,
 
   // Its slots go on `page`, which comes after all of `pages`.
@@ -49,12 +49,13 @@ pub type Processor {
   claim @run.start == @start <= @finished_at <= @end <= @run.uses.size
   claim @cursor.reserved.uses == @run.uses and @hops.are_for(@cursor.reserved)
   claim @finished <= @steps.briefs.size and has_all_steps(@run, @steps, @end)
+  claim @flips.frame_slots == @run.frame_slots
 
 // Whether these are steps of the run, and none after them could start before `end`.
 pub spec fn has_all_steps(run: Run, steps: Excerpt, end: Int) -> Bool {
   identical(steps.steps, run.steps)
     and if run.steps.get(steps.first + steps.briefs.size) is some(next) {
-      next is :wait_until(slot) and slot >= end
+      next is :wait_until(slot) and slot == end
     }
 }
 
@@ -76,6 +77,20 @@ pub spec fn Processor.is_like(self, other: Processor) -> Bool {
     and @steps.briefs.size == other.steps.briefs.size
 }
 
+// Whether it has only gone on with its steps since it was `earlier`.
+pub spec fn Processor.follows(self, earlier: Processor) -> Bool {
+  @is_like(earlier) and @finished >= earlier.finished and @blits_done == earlier.blits_done
+}
+
+// How many of the run's steps it has done.
+pub spec fn Processor.steps_done(self) -> Int { @steps.first + @finished }
+
+// Whether its steps before the one at `stop` find just the blits done that it knows of, from the
+// slot `start` up to `end`.
+pub spec fn Processor.knows_blits(self, start: Int, end: Int, stop: Int) -> Bool {
+  @run.has_blits_done(@blits_done, start, end, @steps_done(), @steps.first + stop)
+}
+
 // Returns a processor that takes its steps from the slot `start`, and stops at `end`.
 internal fn Processor.new(
   steps: Excerpt,
@@ -86,8 +101,11 @@ internal fn Processor.new(
   run: ProofOnly<Run>,
 ) -> Processor {
   proved require run.start == start <= end <= reserved.size and identical(run.uses, reserved.uses)
-  proved require has_all_steps(run, steps, end) and steps.is_at(0) and run.rests(steps.first, start)
-  claim identical(result.run, run) and result.end == end
+  proved require has_all_steps(run, steps, end)
+    and steps.is_at(0)
+    and run.rests(steps.first, start, 0)
+  proved require frame_slots == run.frame_slots
+  claim identical(result.run, run) and result.end == end and result.finished == 0
   claim result.steps.first == steps.first and result.steps.briefs.size == steps.briefs.size
   claim every done: List<Size> {
     if done.is_empty() or done.size == steps.briefs.size { result.is_at(start, done) }
@@ -117,12 +135,16 @@ internal inline fn Processor.take_slots(
   delay: Size,
   edit done: [Size],
 ) -> Size {
-  proved require @is_at(start, done) and start <= end <= @end and @run.has_delay(start, end, delay)
-  claim @is_at(end, done) and @is_like(old self)
+  proved require @is_at(start, done) and start <= end <= @end
+  proved require @run.has_delay(start, end, delay, @steps.first + @steps.briefs.size)
+  proved require @knows_blits(start, end, @steps.briefs.size)
+  claim @is_at(end, done) and @follows(old self)
   claim done.size == old done.size
   claim result == @run.served_by(end) - @run.served_by(start)
 
-  @take_steps(start, end, delay, @steps.briefs.size, edit done)
+  taken = @take_steps(start, end, delay, @steps.briefs.size, edit done)
+  proof if @finished == @steps.briefs.size { stays(self, max(start, @finished_at), end, done) }
+  taken
 }
 
 // Gives the processor the free slots that it asks for from `start`, until it has done `count` of
@@ -133,18 +155,36 @@ internal inline fn Processor.finish_steps(
   count: Int,
   edit done: [Size],
 ) -> Size? {
+  proved require @is_at(start, done) and @run.has_delay(start, @end, 0, count)
+  proved require @knows_blits(start, @end, count - @steps.first)
+  claim @is_at(result else @end, done) and @follows(old self) and done.size == old done.size
+  claim start <= (result else @end) <= @end and (result is none or @steps_done() >= count)
+  claim (result else @end) == start or @run.steps_by((result else @end) - 1) < count
+
   stop = count - @steps.first
   if @finished >= stop { return start }
   _ = @take_steps(start, @end, 0, min(stop, @steps.briefs.size), edit done)
+  proof if @finished == @steps.briefs.size < stop {
+    stays(self, max(start, @finished_at), @end, done)
+  }
+
   if @finished == stop { @finished_at } else { none }
 }
 
 // Lets the slots from `start` up to `end` go by. It gets on with any steps that need no memory.
 internal inline fn Processor.go_without(edit self, start: Size, end: Size, edit done: [Size]) {
+  proved require @is_at(start, done) and start <= end <= @end
+  proved require every slot in start..end { @run.delay_in(slot) is none }
+  proved require @knows_blits(start, end, @steps.briefs.size)
+  claim @is_at(end, done) and @follows(old self) and done.size == old done.size
+  claim @run.served_by(end) == @run.served_by(start)
+
   var now: Int = start
   if @left == 0 {
     @start_next_access(edit now, end, @steps.briefs.size, edit done)
   }
+
+  proof stays(self, @reached(now, end, @steps.briefs.size), end, done)
 }
 
 // Tells it that `count` blits are done, as of the slot that it has reached.
@@ -178,12 +218,24 @@ simd fn Processor.take_steps(
   stop: Size,
   edit done: [Size],
 ) -> Size {
+  proved require @is_at(start, done) and start <= end <= @end
+  proved require @finished <= stop <= @steps.briefs.size and (@finished < stop or @left == 0)
+  proved require @run.has_delay(start, end, delay, @steps.first + stop)
+    and @knows_blits(start, end, stop)
+  claim @follows(old self) and @finished <= stop and done.size == old done.size
+  claim @finished == old @finished or @finished_at >= start
+  claim @is_at(@stopped(start, end, stop), done) and @stopped(start, end, stop) <= end
+  claim result == @run.served_by(@stopped(start, end, stop)) - @run.served_by(start)
+
   var now: Int = start, taken = 0
   if @left == 0 { @start_next_access(edit now, end, stop, edit done) }
-  spec var dealt = now
+  spec var dealt = @reached(now, end, stop)
   while @left > 0 {
-    invariant start <= now <= end and dealt == now and @is_at(now, done) and @is_like(old self)
-    invariant taken == @run.served_by(now) - @run.served_by(start)
+    invariant start <= now <= end and dealt == @reached(now, end, stop) and @is_at(dealt, done)
+    invariant taken == @run.served_by(dealt) - @run.served_by(start) and @follows(old self)
+    invariant @finished < stop
+      or (@finished == stop and @left == 0 and now == max(start, @finished_at))
+    invariant @finished == old @finished or @finished_at >= start
 
     now = max(now, @asks_at + delay)
     proof waits_until(self, dealt, min(now, end), delay, done)
@@ -205,10 +257,9 @@ simd fn Processor.take_steps(
       now = min(free else end, end)
     }
 
-    spec dealt = now
+    spec dealt = @reached(now, end, stop)
   }
 
-  proof waits_until(self, dealt, end, delay, done)
   taken
 }
 
@@ -235,17 +286,23 @@ inline fn Processor.take_mask(
   edit done: [Size],
 ) -> Size {
   proved require @is_at(now, done) and @left > 0 and @asks_at + delay <= now < end <= @end
-  proved require @run.has_delay(now, end, delay) and (done.is_empty() or end <= @page.end)
-  claim @page.is_like(old @page) and @is_like(old self) and done.size == old done.size
+  proved require @run.has_delay(now, end, delay, @steps_done() + 1)
+    and (done.is_empty() or end <= @page.end)
+  claim @page.is_like(old @page) and @follows(old self) and done.size == old done.size
   claim old now <= now <= end and result == @run.served_by(now) - @run.served_by(old now)
-  claim if @left > 0 { @is_at(now, done) }
+  claim if @left > 0 {
+    @is_at(now, done) and (@finished, @finished_at) == (old @finished, old @finished_at)
+  }
+
   claim if @left == 0 {
     @is_between_steps(done)
+      and @finished == old @finished + 1
       and @finished_at == now <= @cursor.stretch_end
       and hops.has_free_slot(@cursor)
   }
 
   spec earlier_page = @page
+  proof asks_now(self, now, done)
   @cursor.move_to(now)
   (free, mask_end) = @cursor.mask_before(:free, end)
   slots = bits.first_paced(free, @pause + delay + 1, @left)
@@ -285,15 +342,18 @@ inline fn Processor.accept(edit self, start: Size, slots: u64) -> Size {
 // which is within the cursor's stretch. Returns how many accesses they made.
 inline fn Processor.hop(edit self, end: Size, delay: Size, stop: Size, edit done: [Size]) -> Size {
   proved require @is_between_steps(done) and @finished_at <= end <= min(@end, @cursor.stretch_end)
-  proved require @cursor.slot < @cursor.stretch_end and @run.has_delay(@finished_at, end, delay)
+  proved require @cursor.slot < @cursor.stretch_end
+    and @run.has_delay(@finished_at, end, delay, @steps.first + stop)
+  proved require @finished <= stop <= @steps.briefs.size
   proved require done.is_empty() or end <= @page.end
-  claim @is_between_steps(done) and @is_like(old self) and old @finished_at <= @finished_at <= end
-  claim done.size == old done.size
+  claim @is_between_steps(done) and @follows(old self) and old @finished_at <= @finished_at <= end
+  claim done.size == old done.size and @finished <= stop
   claim result == @run.served_by(@finished_at) - @run.served_by(old @finished_at)
 
   var accesses = 0, pause = @pause
   while @hops.table(@cursor.pattern, pause + delay) is some(table) {
-    invariant @is_between_steps(done) and @is_like(old self) and identical(@cursor, old @cursor)
+    invariant @is_between_steps(done) and @follows(old self) and identical(@cursor, old @cursor)
+    invariant @finished <= stop
     invariant accesses == @run.served_by(@finished_at) - @run.served_by(old @finished_at)
 
     course = Course {
@@ -305,6 +365,7 @@ inline fn Processor.hop(edit self, end: Size, delay: Size, stop: Size, edit done
       run: @run,
       first: proof_only(@steps.first),
       delay: proof_only(delay),
+      flipped: proof_only(@flips.last),
     }
 
     briefs = @steps.briefs[..stop]
@@ -316,8 +377,8 @@ inline fn Processor.hop(edit self, end: Size, delay: Size, stop: Size, edit done
     }
 
     proof script.skips_briefs(@steps, @finished, reached.step)
-    proof rules.served_at_rest(@run.steps, @steps.first + @finished, @finished_at)
-    proof rules.served_at_rest(@run.steps, @steps.first + reached.step, reached.now)
+    proof rules.served_at_rest(@run, @steps_done(), @finished_at, @flips.last)
+    proof rules.served_at_rest(@run, @steps.first + reached.step, reached.now, @flips.last)
     (@finished, @finished_at) = (reached.step, reached.now)
     @past_waits += reached.waits
     accesses += reached.accesses
@@ -340,43 +401,60 @@ inline fn Processor.start_next_access(
   stop: Size,
   edit done: [Size],
 ) {
-  proved require @rests() and @has_ends(done)
-  claim @is_like(old self) and identical(@cursor, old @cursor) and done.size == old done.size
-  claim @asks_as_ruled(old @finished_at) and @has_ends(done)
+  proved require @is_at(now, done) and @left == 0 and now <= end <= @end
+  proved require @finished <= stop <= @steps.briefs.size and @knows_blits(now, end, stop)
+  claim @follows(old self) and identical(@cursor, old @cursor) and done.size == old done.size
+  claim old now <= now <= end and @is_at(@reached(now, end, stop), done)
+  claim @run.served_by(@reached(now, end, stop)) == @run.served_by(old now)
+  claim @finished < stop or (@finished == stop and @left == 0)
+  claim @finished_at == now
+    or (@finished, @finished_at, now) == (old @finished, old @finished_at, old now)
 
   while @finished < stop {
-    invariant @rests() and @has_ends(done) and now == @finished_at
-    invariant @run.request_at(now) == @run.request_at(old @finished_at)
+    invariant @is_at(now, done) and @left == 0 and old now <= now <= end and @finished <= stop
+    invariant @run.served_by(now) == @run.served_by(old now) and @follows(old self)
+    invariant @finished_at == now
+      or (@finished, @finished_at, now) == (old @finished, old @finished_at, old now)
 
-    spec index = @steps.first + @finished
-    proof if rules.accesses_of(@run.steps[index]) == 0 { rules.works_through(@run, index, now) }
-    step_end = match @steps.read(@finished) {
-      :access(run) => {
-        (@left, @pause, @asks_at) = (run.count, run.pause, @finished_at + run.pause)
-        @steps.pass(@finished)
-        return
-      }
-      :work(slots) => @finished_at + slots
-      :wait_until(slot) => max(now, slot)
-      :wait_blit(blit) => if blit < @blits_done { now } else { return }
-      :flip => @flips.flip(@finished_at, end) else return
+    timing = @steps.read(@finished)
+    if timing is :access(run) {
+      (@left, @pause, @asks_at) = (run.count, run.pause, @finished_at + run.pause)
+      @steps.pass(@finished)
+      return
     }
 
+    rest_end = @end_of_rest(timing, now)
+    proof rests_until(self, timing, now, rest_end, end, done)
+    step_end = rest_end else return
     if step_end > end { return }
     now = step_end
+    if timing is :flip { @flips.add(@finished_at, now) }
     @steps.pass(@finished)
     @finish_step(now, edit done)
   }
 }
 
+// Returns when the current step ends, or none if that can't be told in the slot `now`.
+inline fn Processor.end_of_rest(self, timing: Timing, now: Size) -> Int? {
+  claim @is_end_of_rest(timing, now, result)
+
+  match timing {
+    :work(slots) => @finished_at + slots
+    :wait_until(slot) => max(now, slot)
+    :wait_blit(blit) if blit < @blits_done => now
+    :flip => @flips.next(now)
+    :wait_blit(_) | :access(_) => none
+  }
+}
+
 inline fn Processor.finish_step(edit self, end: Size, edit done: [Size]) {
   proved require @has_ends(done) and @finished < @steps.briefs.size and @finished_at <= end <= @end
-  proved require @run.rests(@steps.first + @finished + 1, end)
+  proved require @run.rests(@steps_done() + 1, end, @flips.last)
   claim @has_ends(done) and done.size == old done.size
   claim identical(self, Processor { ..old self, finished: old @finished + 1, finished_at: end })
 
   proof if not done.is_empty() {
-    rules.one_more_end(@run, done, @steps.first, @finished, @finished_at, end)
+    rules.one_more_end(@run, done, @steps.first, @finished, @finished_at, end, @flips.last)
   }
 
   if not done.is_empty() { done[@finished] = end }

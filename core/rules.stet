@@ -8,36 +8,41 @@ import ./page { Page }
 import ./plan { Blit, Manner, Plan, Step }
 import ./uses { Use }
 
-// The processor has made `made` accesses of the step at `step`, and has had no slot from `since`.
-pub spec data Request { step: Int, made: Int, since: Int }
-
-pub spec fn Request.is_in(self, steps: [Step]) -> Bool {
-  @step >= 0
-    and if steps.get(@step) is some(step) { 0 <= @made < accesses_of(step) } else { @made == 0 }
-}
+// The processor has done the steps before the one at `step`, and made `made` accesses of that. It
+// began it or had its last slot at `since`, and its last flip was done at `flipped`.
+pub spec data Request { step: Int, made: Int = 0, since: Int, flipped: Int }
 
 // The copier has made `copied` accesses.
 pub spec data State { copied: Int, request: Request }
 
-// Some jobs, and their state in the slot `start`. That's 0 unless this is a piece of a longer run.
-pub spec data Run { uses: [Use], blits: [Blit], steps: [Step], start: Size, first: State }
-  where first.request.is_in(steps)
+// Some jobs, and their state as they come to the slot `start`. That's 0 unless this is a piece of a
+// longer run.
+pub spec data Run {
+  uses: [Use],
+  blits: [Blit],
+  steps: [Step],
+  frame_slots: Int,
+  start: Size,
+  first: State,
+} where first.request.step >= 0 and first.request.made == 0
 
 pub spec fn Run.of(plan: Plan) -> Run {
   Run.whole(
     range_list(0, plan.lines * plan.line_slots).map(slot => use_of(plan, slot)),
     plan.copier,
     plan.processor,
+    plan.frame_lines * plan.line_slots,
   )
 }
 
-pub spec fn Run.whole(uses: [Use], blits: [Blit], steps: [Step]) -> Run {
+pub spec fn Run.whole(uses: [Use], blits: [Blit], steps: [Step], frame_slots: Int) -> Run {
   Run {
     uses,
     blits,
     steps,
+    frame_slots,
     start: 0,
-    first: State { copied: 0, request: next_request(steps, 0, 0) },
+    first: State { copied: 0, request: Request { step: 0, since: 0, flipped: 0 } },
   }
 }
 
@@ -59,13 +64,19 @@ pub spec fn Run.state_at(self, slot: Int) -> State {
 
   decreases slot - @start
 
-  if slot <= @start { return @first }
+  if slot <= @start { return @settled(@first, @start) }
   state = @state_at(slot - 1)
-  match @winner(state, slot - 1) {
+  next = match @winner(state, slot - 1) {
     some(:copier) => State { ..state, copied: state.copied + 1 }
     some(:processor) => State { ..state, request: after_access(@steps, state.request, slot) }
     else => state
   }
+
+  @settled(next, slot)
+}
+
+pub spec fn Run.settled(self, state: State, now: Int) -> State {
+  State { ..state, request: @next_request(state.request, state.copied, now) }
 }
 
 pub spec fn Run.winner(self, state: State, slot: Int) -> Unit? {
@@ -73,7 +84,7 @@ pub spec fn Run.winner(self, state: State, slot: Int) -> Unit? {
   match try @uses.get(slot) {
     :video => Unit.video
     :sound => Unit.sound
-    :free => match manner_at(@blits, 0, state.copied, slot) {
+    :free => match manner_at(@blits, 0, state.copied, state.request.step, slot) {
       some(:greedy) => Unit.copier
       some(:polite(promised)) => if waits >= promised { Unit.processor } else { Unit.copier }
       none => if waits >= 0 { some(Unit.processor) } else { none }
@@ -84,54 +95,89 @@ pub spec fn Run.winner(self, state: State, slot: Int) -> Unit? {
 // How long the processor has waited by a slot. It's negative if the processor doesn't want it.
 pub spec fn waits_at(steps: [Step], request: Request, slot: Int) -> Int {
   step = steps.get(request.step) else return -1
-  slot - request.since - pause_of(step)
+  if accesses_of(step) == 0 { -1 } else { slot - request.since - pause_of(step) }
 }
 
 // The manner of the blit that wants a slot, if the copier has made `copied` accesses in all, and is
 // past the blits before `index`.
-pub spec fn manner_at(blits: [Blit], index: Int, copied: Int, slot: Int) -> Manner? {
+pub spec fn manner_at(
+  blits: [Blit],
+  index: Int,
+  copied: Int,
+  steps_done: Int,
+  slot: Int,
+) -> Manner? {
   opaque
 
   decreases blits.size - index
 
   blit = try blits.get(index)
-  if slot < blit.not_before { return none }
+  if not may_start(blit, steps_done, slot) { return none }
   if copied < copied_before(blits, index + 1) {
     blit.manner
   } else {
-    manner_at(blits, index + 1, copied, slot)
+    manner_at(blits, index + 1, copied, steps_done, slot)
   }
 }
 
-// The next request, if the steps before the one at `index` were done by the slot `now`.
-pub spec fn next_request(steps: [Step], index: Int, now: Int) -> Request {
+pub spec fn may_start(blit: Blit, steps_done: Int, now: Int) -> Bool {
+  now >= blit.not_before and if blit.after_step is some(step) { step < steps_done }
+}
+
+// A blit is done once it and those before it have started, and have made all their accesses.
+pub spec fn is_blit_done(
+  blits: [Blit],
+  index: Int,
+  copied: Int,
+  steps_done: Int,
+  now: Int,
+) -> Bool {
   opaque
 
-  decreases steps.size - index
-  claim result.since >= now and result.step >= index and result.made == 0
-  claim if steps.get(result.step) is some(step) { accesses_of(step) > 0 }
+  index < blits.size
+    and copied >= copied_before(blits, index + 1)
+    and every earlier in 0..index + 1 { may_start(blits[earlier], steps_done, now) }
+}
 
-  if steps.get(index) is some(step) and accesses_of(step) == 0 {
-    return next_request(steps, index + 1, end_of(step, now))
+// Passes all the steps that are over in the slot `now`, which takes no time.
+pub spec fn Run.next_request(self, request: Request, copied: Int, now: Int) -> Request {
+  opaque
+
+  decreases @steps.size - request.step
+  claim result.step >= request.step
+
+  if not @is_over(request, copied, now) { return request }
+  @next_request(after_rest(@steps, request, now), copied, now)
+}
+
+// Whether the current step needs no memory, and has nothing left to wait for.
+pub spec fn Run.is_over(self, request: Request, copied: Int, now: Int) -> Bool {
+  step = @steps.get(request.step) else return false
+  match step {
+    :read(_) | :write(_) => accesses_of(step) == 0
+    :work(slots) => now >= request.since + slots
+    :wait_until(slot) => now >= slot
+    :wait_blit(blit) => is_blit_done(@blits, blit, copied, request.step, now)
+    :flip => now > request.flipped and ends_frame(@frame_slots, now)
   }
+}
 
-  Request { step: index, made: 0, since: now }
+pub spec fn ends_frame(frame_slots: Int, now: Int) -> Bool {
+  opaque
+
+  frame_slots > 0 and now % frame_slots == 0
+}
+
+pub spec fn after_rest(steps: [Step], request: Request, now: Int) -> Request {
+  flipped = if steps.get(request.step) is some(:flip) { now } else { request.flipped }
+  Request { step: request.step + 1, since: now, flipped }
 }
 
 pub spec fn after_access(steps: [Step], request: Request, now: Int) -> Request {
   if steps.get(request.step) is some(step) and request.made + 1 < accesses_of(step) {
-    Request { step: request.step, made: request.made + 1, since: now }
+    Request { ..request, made: request.made + 1, since: now }
   } else {
-    next_request(steps, request.step + 1, now)
-  }
-}
-
-// When a step that needs no memory ends, if it starts in the slot `now`.
-pub spec fn end_of(step: Step, now: Int) -> Int {
-  match step {
-    :work(slots) => now + slots
-    :wait_until(slot) => max(now, slot)
-    :read(_) | :write(_) | :wait_blit(_) | :flip => now
+    Request { step: request.step + 1, since: now, flipped: request.flipped }
   }
 }
 
@@ -170,7 +216,7 @@ pub spec fn slots_of(blit: Blit) -> Int {
 pub proof fn polite_copier_yields(run: Run, slot: Int, promised: Size) {
   spec state = run.state_at(slot)
 
-  require manner_at(run.blits, 0, state.copied, slot) == Manner.polite(promised)
+  require manner_at(run.blits, 0, state.copied, state.request.step, slot) == Manner.polite(promised)
   require waits_at(run.steps, state.request, slot) >= promised
 
   claim run.owner(slot) != Unit.copier
@@ -194,6 +240,6 @@ pub proof fn no_slot_is_wasted(run: Run, slot: Int) {
 
   require 0 <= slot < run.uses.size, run.owner(slot) is none
 
-  claim manner_at(run.blits, 0, state.copied, slot) is none
+  claim manner_at(run.blits, 0, state.copied, state.request.step, slot) is none
   claim waits_at(run.steps, state.request, slot) < 0
 }

@@ -63,10 +63,12 @@ pub type Setup {
   pub readonly fetches: List<Fetch>,
   pub readonly reserved: Reservations,
   pub readonly blits: [Blit],
+  pub readonly script: read Script,
   pub readonly frame_slots: i128,
   chains: List<Chain>,
 }
   claim chains.are_chains_of(@chains, @blits, @blits.size)
+    and chains.are_unbroken(@chains, @script.steps)
 
 // Refuses a run or a line that has too many slots.
 pub fn check_lengths(plan: Plan) fails Problem {
@@ -87,13 +89,17 @@ pub fn set_up(plan: Plan, script: Script) -> Setup fails Problem {
     reservations.are_uses_by(result.reserved.uses, result.fetches, plan.line_slots)
   }
 
-  claim if succeeds { identical(result.blits, plan.copier[..]) }
+  claim if succeeds {
+    identical(result.blits, plan.copier[..]) and identical(result.script, script)
+  }
+
+  claim if succeeds { result.frame_slots == plan.frame_lines * plan.line_slots }
   claim if succeeds {
     every line in 0..plan.lines { plan.reserves_once(line) }
   }
 
   check_lengths(plan)
-  all_chains = chains.chains_of(plan.copier, script.waits.for_blits)
+  all_chains = chains.chains_of(plan.copier, script)
   fetches = fetch.fetches_of(plan)
   reserved = Reservations.new(plan.line_slots, plan.lines, fetches)
   prove every slot, use in reserved.uses { use == rules.use_of(plan, slot) } by {
@@ -109,6 +115,7 @@ pub fn set_up(plan: Plan, script: Script) -> Setup fails Problem {
     fetches,
     reserved,
     blits: plan.copier,
+    script,
     frame_slots: plan.frame_slots(),
     chains: all_chains,
   }
@@ -117,7 +124,7 @@ pub fn set_up(plan: Plan, script: Script) -> Setup fails Problem {
 // Refuses a plan just as `set_up` would, but needs no room for its lines' masks.
 pub fn check(plan: Plan, script: Script) fails Problem {
   check_lengths(plan)
-  all_chains = chains.chains_of(plan.copier, script.waits.for_blits)
+  all_chains = chains.chains_of(plan.copier, script)
   fetches = fetch.fetches_of(plan)
   holds.check_apart(holds.holds_of(fetches, plan.lines), plan.lines)
   waits.check(all_chains, script, plan.frame_lines)
@@ -150,15 +157,18 @@ pub fn deal(plan: Plan) -> Schedule fails Problem {
   }
 
   script = Script.of(plan.processor)
-  complete(set_up(plan, script), script)
+  complete(set_up(plan, script))
 }
 
 // Deals the run that was set up.
-pub fn complete(setup: Setup, script: Script) -> Schedule {
-  claim follows(result, Run.whole(setup.reserved.uses, setup.blits, script.steps))
+pub fn complete(setup: Setup) -> Schedule {
+  claim follows(
+    result,
+    Run.whole(setup.reserved.uses, setup.blits, setup.script.steps, setup.frame_slots),
+  )
   claim result.chart.line_slots == setup.reserved.line_slots
 
-  blits = setup.blits
+  (blits, script) = (setup.blits, setup.script)
   whole = pieces.whole(setup.reserved, script, setup.chains, blits, setup.frame_slots)
   spec scope = whole.scope
   spec run = scope.run()

@@ -28,7 +28,7 @@ pub type Script {
   pub readonly steps: ProofOnly<List<Step>>,
 }
   claim @briefs.size == @steps.size and are_briefs(@briefs, @steps, 0)
-  claim are_long(@long, @steps, 0, @steps.size)
+  claim are_long(@long, @steps, 0, @steps.size) and @waits.cover(@steps)
 
 // The steps that wait for a blit, in order, and the first that waits for a frame.
 pub data Waits { for_blits: List<BlitWait> = [], first_flip: Size? = none }
@@ -123,6 +123,7 @@ pub inline fn Script.of_batches<T: Owned>(
       and every k in 0..done { identical(findings[k], all_parts[k].1) }
 
     invariant are_long(long, steps, 0, bounds[done])
+    invariant waits.have_all(long)
 
     waits.add(long_steps)
     long.append(long_steps)
@@ -186,7 +187,11 @@ pub inline fn Excerpt.pass(edit self, index: Size) {
 }
 
 fn Waits.add(edit self, long: [Long]) {
-  for step in long {
+  claim @have_all(long) and @extend(old self)
+
+  for index, step in long {
+    invariant @have_all(long[..index]) and @extend(old self)
+
     if step.timing is :wait_blit(blit) { @for_blits.push(BlitWait { step: step.index, blit }) }
     if step.timing is :flip and @first_flip is none { @first_flip = step.index }
   }

@@ -5,7 +5,7 @@ import ./chains { Chain, blits_before }
 import ./flips { Flips }
 import ./page { Page }
 import ./plan { Blit, Step }
-import ./processor { Processor, at_end }
+import ./processor { Processor, at_end, steps_so_far }
 import ./reservations { Cursor, Reservations }
 import ./rules { Run, State, copied_before, served_before }
 import ./script { Excerpt }
@@ -23,7 +23,7 @@ pub data Piece {
 }
 
 // All of a run's jobs.
-pub spec data Jobs { uses: [Use], blits: [Blit], chains: [Chain], steps: [Step] }
+pub spec data Jobs { uses: [Use], blits: [Blit], chains: [Chain], steps: [Step], frame_slots: Int }
 
 // A slot of a run, and the first step and the first chain that come after it.
 pub spec data Cut { slot: Size, step: Size, chain: Size }
@@ -51,11 +51,12 @@ pub data Share {
 // The run from a cut, if nothing is left over from before it.
 pub spec fn Jobs.from(self, cut: Cut) -> Run {
   copied = copied_before(@blits, blits_before(@chains, cut.chain))
-  request = rules.next_request(@steps, cut.step, cut.slot)
+  request = rules.Request { step: cut.step, since: cut.slot, flipped: 0 }
   Run {
     uses: @uses,
     blits: @blits,
     steps: @steps,
+    frame_slots: @frame_slots,
     start: cut.slot,
     first: State { copied, request },
   }
@@ -66,21 +67,33 @@ pub spec fn Scope.run(self) -> Run {
 
   claim result.start == @start.slot and identical(result.uses, @jobs.uses)
   claim identical(result.blits, @jobs.blits) and identical(result.steps, @jobs.steps)
+  claim result.frame_slots == @jobs.frame_slots and result.first.request.flipped == 0
 
   @jobs.from(@start)
 }
 
 // Whether no job after a cut can start before its slot.
 pub spec fn Jobs.wait_for(self, cut: Cut) -> Bool {
-  (if @steps.get(cut.step) is some(step) { step is :wait_until(slot) and slot >= cut.slot })
-    and if @chains.get(cut.chain) is some(chain) { chain.not_before >= cut.slot }
+  (if @steps.get(cut.step) is some(step) { step is :wait_until(slot) and slot == cut.slot })
+    and if @chains.get(cut.chain) is some(chain) {
+      chain.not_before >= cut.slot or chain.steps_needed > cut.step
+    }
+}
+
+// Whether all the chains before a cut may start by then.
+pub spec fn Jobs.are_ready_by(self, cut: Cut) -> Bool {
+  if @chains.get(cut.chain - 1) is some(chain) {
+    chain.not_before <= cut.slot and chain.steps_needed <= cut.step
+  }
 }
 
 pub spec fn Scope.is_sound(self) -> Bool {
   chains.are_chains_of(@jobs.chains, @jobs.blits, @jobs.blits.size)
+    and chains.are_unbroken(@jobs.chains, @jobs.steps)
     and @start.slot <= @end.slot <= @jobs.uses.size
     and @start.step <= @end.step <= @jobs.steps.size
     and @start.chain <= @end.chain <= @jobs.chains.size
+    and @jobs.are_ready_by(@start)
     and @jobs.wait_for(@end)
 }
 
@@ -89,6 +102,8 @@ pub spec fn Piece.is_sound(self) -> Bool {
   (jobs, start, end) = (@scope.jobs, @scope.start, @scope.end)
   @scope.is_sound()
     and (@start, @end) == (start.slot, end.slot)
+    and @frame_slots == jobs.frame_slots
+    and @first_blit == blits_before(jobs.chains, start.chain)
     and @chains == jobs.chains[start.chain..end.chain]
     and identical(@steps.steps, jobs.steps)
     and @steps.first == start.step
@@ -163,7 +178,8 @@ inline fn take_turns(
   spec scope = piece.scope
   proved require piece.is_sound() and identical(scope.jobs.uses, reserved.uses)
   proved require identical(processor.run, scope.run()) and processor.end == piece.end
-  proved require processor.is_at(piece.start, done)
+  proved require processor.is_at(piece.start, done) and processor.steps.first == scope.start.step
+  proved require processor.steps.briefs.size == piece.steps.briefs.size
   claim processor.is_like(old processor) and processor.is_at(piece.end, done)
   claim done.size == old done.size
   claim are_turns(result, scope, piece.end)
@@ -171,12 +187,23 @@ inline fn take_turns(
   var turns = List<Turn>(), now = piece.start, cursor = Cursor.new(reserved)
   proof starts_afresh(scope)
   processor.note_blits_done(piece.first_blit)
-  for chain in piece.chains {
+  for index, chain in piece.chains {
+    invariant turns.size == index
+      and processor.is_like(old processor)
+      and processor.is_at(now, done)
+    invariant is_between_turns(turns, scope, processor, now) and cursor.slot <= now
+
     if chain.not_before > piece.end { break }
-    now = processor.finish_steps(now, chain.steps_needed, edit done) else return turns
+    proof copier_is_held(turns, scope, processor, now, piece.end, chain.steps_needed)
+    ready = processor.finish_steps(now, chain.steps_needed, edit done)
+    proof rests_between_turns(turns, scope, now, ready else piece.end)
+    now = ready else return turns
+
     start = max(now, chain.not_before)
+    proof copier_is_held(turns, scope, processor, now, start, scope.end.step)
     proof rests_between_turns(turns, scope, now, start)
     _ = processor.take_slots(now, start, 0, edit done)
+
     end = deal_chain(edit cursor, chain, start, edit processor, edit done)
     proof one_more_turn(turns, scope, Turn { start, end })
     turns.push(Turn { start, end })
@@ -184,8 +211,10 @@ inline fn take_turns(
     processor.note_blits_done(chain.end)
   }
 
-  proof rests_between_turns(turns, scope, now, piece.end)
+  proof copier_is_held(turns, scope, processor, now, piece.end, scope.end.step)
   _ = processor.take_slots(now, piece.end, 0, edit done)
+  proof steps_so_far(processor, piece.end, done)
+  proof rests_between_turns(turns, scope, now, piece.end)
   turns
 }
 
@@ -201,9 +230,11 @@ inline fn deal_chain(
   spec run = old processor.run
   proved require processor.is_at(start, done) and run.start <= start <= processor.end
   proved require identical(cursor.reserved.uses, run.uses) and cursor.slot <= start
-  proved require chain.is_of(run.blits) and start >= chain.not_before
+  proved require chain.is_of(run.blits) and chain.is_unbroken(run.steps)
+  proved require start >= chain.not_before and processor.steps_done() >= chain.steps_needed
+  proved require processor.blits_done == chain.first
   proved require run.copied_by(start) == copied_before(run.blits, chain.first)
-  claim processor.is_like(old processor) and processor.is_at(result else processor.end, done)
+  claim processor.follows(old processor) and processor.is_at(result else processor.end, done)
   claim done.size == old done.size
   claim identical(cursor.reserved, old cursor.reserved)
     and cursor.slot <= (result else processor.end)
@@ -218,6 +249,8 @@ inline fn deal_chain(
     invariant left <= chain.accesses
       and run.copied_by(now) + left == copied_before(run.blits, chain.end)
     invariant is_busy(run, start, now)
+      and processor.follows(old processor)
+      and processor.is_at(now, done)
 
     // The copier wants every one of the next `left` free slots, whatever the processor does. So the
     // processor's share of them can be dealt first, and the copier still needs that many more.
@@ -225,7 +258,9 @@ inline fn deal_chain(
     end = min(last + 1, limit)
     proof uses.counts_rise(run.uses, :free, max(end - 1, 0), min(last, run.uses.size))
     proof uses.counts_rise(run.uses, :free, max(end - 1, 0), run.uses.size)
+    proof steps_so_far(processor, now, done)
     proof shares_free_slots(run, chain, now, end, left)
+    proof chain_is_unfinished(processor, chain, now, end)
     left = match chain.manner {
       :greedy => {
         processor.go_without(now, end, edit done)

@@ -110,7 +110,7 @@ proof fn scene_is_sound(
 
   claim scene.is_sound()
 
-  rules.served_at_rest(plan.processor, 0, 0)
+  rules.served_at_rest(run, 0, 0, 0)
   blits_are_in(devices, plan.copier, plan.copier.size)
   steps_are_in(steps, plan.processor, plan.processor.size)
   prove every index, fetch in fetches {
@@ -438,7 +438,7 @@ proof fn stays_in_blit(machine: Machine, end: Int, limit: Int) {
 
   moves.counts_rise(run, end, limit)
   if end <= machine.copier.blit.not_before and index < run.blits.size {
-    rules.waits_for_blit(run, index, now, end)
+    rules.copier_rests(run, index, now, end)
   } else if end > now {
     moves.counts_rise(run, end, machine.dealt.blits_done.get(index) else machine.scene.end())
   }
@@ -632,7 +632,10 @@ proof fn none_is_due(machine: Machine, now: Int, end: Int) {
   claim run.copied_by(end) == run.copied_by(now)
     and machine.served_by(end) == machine.served_by(now)
 
-  if end > now { none_is_due(machine, now, end - 1) }
+  if end > now {
+    none_is_due(machine, now, end - 1)
+    rules.counts_one_slot(run, end - 1)
+  }
 }
 
 proof fn idles(machine: Machine, now: Int, end: Int, limit: Int) {

@@ -160,8 +160,9 @@ proof fn accesses_follow_rules(
   start: Int,
   end: Int,
   count: Int,
+  flipped: Int,
 ) {
-  require run.rests(index, start), index < run.steps.size, start >= 0
+  require run.rests(index, start, flipped), index < run.steps.size, start >= 0
 
   spec (step, position) = (run.steps[index], start % table.line_slots)
 
@@ -169,7 +170,7 @@ proof fn accesses_follow_rules(
     0 <= count <= most_accesses,
     count <= rules.accesses_of(step),
     rules.accesses_of(step) > 0
-  require table.spacing == rules.pause_of(step) + delay, run.has_delay(start, end, delay)
+  require table.spacing == rules.pause_of(step) + delay, run.has_delay(start, end, delay, index + 1)
   require reservations.follow(run.uses, table.line, table.line_slots, start, end)
 
   spec now = start + table.slots(position, count)
@@ -177,12 +178,11 @@ proof fn accesses_follow_rules(
   require now <= end
   decreases count
 
-  claim run.request_at(now)
-    == if count < rules.accesses_of(step) {
-      rules.Request { step: index, made: count, since: now }
-    } else {
-      rules.next_request(run.steps, index + 1, now)
-    }
+  claim if count < rules.accesses_of(step) {
+    run.reaches(rules.Request { step: index, made: count, since: now, flipped }, now)
+  } else {
+    run.rests(index + 1, now, flipped)
+  }
 
   claim every slot in start..now {
     run.serves(slot) == has_access(table.hops, table.line_slots, position, count, slot - start)
@@ -195,7 +195,7 @@ proof fn accesses_follow_rules(
   if count > 0 {
     earlier = start + table.slots(position, count - 1)
     hop_in_table(table, position, count)
-    accesses_follow_rules(table, run, delay, index, start, end, count - 1)
+    accesses_follow_rules(table, run, delay, index, start, end, count - 1, flipped)
     stall_repeats(
       table.line,
       table.line_slots,
@@ -204,7 +204,9 @@ proof fn accesses_follow_rules(
       now - start - 1,
     )
 
-    rules.waits_through(run, earlier, now - 1)
+    request = rules.Request { step: index, made: count - 1, since: earlier, flipped }
+    rules.waits_through(run, request, earlier, now - 1)
+    prove run.request_at(now - 1) == request
     rules.one_slot(run, now - 1)
   }
 }
@@ -241,6 +243,7 @@ proof fn hop_follows_rules(
     now,
     course.end,
     count,
+    course.flipped,
   )
   later_accesses(table, position, count, most_accesses)
 }
@@ -269,13 +272,18 @@ proof fn work_follows_rules(
   require script.are_briefs(briefs, run.steps, course.first),
     0 <= step < briefs.size,
     briefs[step].count == 0
-  require run.rests(course.first + step, now), now >= 0, line_slots >= 1
+  require run.rests(course.first + step, now, course.flipped), now >= 0, line_slots >= 1
 
   spec (pause, index) = (Int(briefs[step].pause), course.first + step)
-  claim run.rests(index + 1, now + pause)
+  claim run.rests(index + 1, now + pause, course.flipped)
     and if run.has_page(page, now) { run.has_page(page, now + pause) }
   claim rules.served_before(run.steps, index + 1) == rules.served_before(run.steps, index)
   claim (now % line_slots + pause) % line_slots == (now + pause) % line_slots
 
-  rules.works_through(run, index, now)
+  rules.works_through(
+    run,
+    rules.Request { step: index, since: now, flipped: course.flipped },
+    now,
+    now + pause,
+  )
 }

@@ -1,5 +1,13 @@
 part of pieces
 
+internal spec fn is_whole(run: Piece, script: Script) -> Bool {
+  run.is_sound()
+    and identical(run.steps.steps, script.steps)
+    and run.scope.start == Cut { slot: 0, step: 0, chain: 0 }
+    and run.scope.end.step == script.steps.size
+    and run.scope.end.chain == run.scope.jobs.chains.size
+}
+
 // Whether a scope starts with the jobs that another leaves, and none of those can start before it.
 spec fn is_next(early: Scope, late: Scope) -> Bool {
   identical(early.jobs, late.jobs)
@@ -7,6 +15,8 @@ spec fn is_next(early: Scope, late: Scope) -> Bool {
     and early.end.step == late.start.step < late.jobs.steps.size
     and early.end.chain == late.start.chain
     and late.jobs.wait_for(late.start)
+    and late.jobs.are_ready_by(late.start)
+    and rules.has_no_flips(late.jobs.steps)
 }
 
 spec fn are_consecutive(pieces: [Piece]) -> Bool {
@@ -75,10 +85,23 @@ proof fn leaves_nothing(early: Scope, late: Scope, turns: [sharing.Turn]) {
     sharing.have_ended(turns),
     early.start.chain + turns.size == early.end.chain
 
-  claim identical(run.state_at(end), late.run().first)
+  claim identical(run.state_at(end), late.run().state_at(end))
 
   // The piece's turns are over, so the copier is at rest where it ends.
   sharing.rests_between_turns(turns, early, end, end)
+  rests_alike(run, late.run(), late.run().first.request, run.copied_by(end), end)
+}
+
+// Which steps are over doesn't depend on where a run starts.
+proof fn rests_alike(run: Run, other: Run, request: rules.Request, copied: Int, now: Int) {
+  require identical(run.blits, other.blits), identical(run.steps, other.steps)
+  require run.frame_slots == other.frame_slots
+  decreases run.steps.size - request.step
+  claim run.next_request(request, copied, now) == other.next_request(request, copied, now)
+
+  if run.is_over(request, copied, now) {
+    rests_alike(run, other, rules.after_rest(run.steps, request, now), copied, now)
+  }
 }
 
 // Whether one run is the rest of another.
@@ -87,12 +110,27 @@ spec fn is_rest_of(rest: Run, run: Run) -> Bool {
     and identical(rest.uses, run.uses)
     and identical(rest.blits, run.blits)
     and identical(rest.steps, run.steps)
-    and identical(rest.first, run.state_at(rest.start))
+    and rest.frame_slots == run.frame_slots
+    and identical(rest.state_at(rest.start), run.state_at(rest.start))
 }
 
 spec fn agree(rest: Run, run: Run, end: Int) -> Bool {
   is_rest_of(rest, run) and every slot in rest.start..end + 1 {
     identical(rest.state_at(slot), run.state_at(slot)) and rest.serves(slot) == run.serves(slot)
+  }
+}
+
+proof fn rest_agrees(rest: Run, run: Run, end: Int) {
+  require is_rest_of(rest, run), rest.start <= end
+  decreases end - rest.start
+  claim agree(rest, run, end)
+
+  if end > rest.start {
+    rest_agrees(rest, run, end - 1)
+    request = run.request_at(end - 1)
+    rests_alike(run, rest, request, run.copied_by(end), end)
+    rests_alike(run, rest, rules.after_access(run.steps, request, end), run.copied_by(end), end)
+    prove identical(rest.state_at(end), run.state_at(end))
   }
 }
 
@@ -157,6 +195,14 @@ proof fn shares_join(
   // The prover can find this step, but it's why a run may be cut at all.
   leaves_nothing(early, late, first.turns)
 
+  rest_agrees(rest, run, end)
+  rests_alike(
+    run,
+    rest,
+    rules.Request { step: late.end.step, since: end, flipped: 0 },
+    run.copied_by(end),
+    end,
+  )
   marks_join(run, rest, first.pages, second.pages, end)
   ends_join(run, rest, done, early.start.step, steps, second.steps_finished, early.end.slot, end)
   turns_join(early, late, first.turns, second.turns)

@@ -1,22 +1,57 @@
 part of processor
 
-// Whether its request is the one that the rules have in the slot `now`. If it has none, the rules
-// have none before its end.
-spec fn Processor.asks_as_ruled(self, now: Int) -> Bool {
-  (request, index) = (@run.request_at(now), @steps.first + @finished)
-  if @left == 0 {
-    return request == rules.next_request(@run.steps, index, @finished_at)
-      and (request.step >= @run.steps.size or request.since >= @end)
-      and if @finished == @steps.briefs.size { @run.rests(index, @finished_at) }
+spec fn Processor.request(self) -> rules.Request {
+  (step, flipped) = (@steps_done(), @flips.last)
+  if @left > 0 and @run.steps.get(step) is some(current) {
+    rules.Request {
+      step,
+      made: rules.accesses_of(current) - @left,
+      since: @asks_at - @pause,
+      flipped,
+    }
+  } else {
+    rules.Request { step, since: @finished_at, flipped }
   }
+}
 
-  @finished < @steps.briefs.size
-    and @steps.is_at(@finished + 1)
-    and @run.steps.get(index) is some(step)
-    and @pause == rules.pause_of(step)
-    and request.step == index
-    and request.made == rules.accesses_of(step) - @left >= 0
-    and request.since == @asks_at - @pause >= @finished_at
+// Whether the rules come to its request in the slot `now`, and began its step when it did.
+spec fn Processor.asks_as_ruled(self, now: Int) -> Bool {
+  @run.reaches(@request(), now)
+    and @finished_at <= now
+    and (@finished_at == @start or @run.steps_by(@finished_at - 1) < @steps_done())
+    and if @left == 0 {
+      @steps.is_at(@finished) and (now == @finished_at or not @run.is_over_in(@request(), now - 1))
+    } else {
+      @finished < @steps.briefs.size
+        and @steps.is_at(@finished + 1)
+        and @run.steps.get(@steps_done()) is some(step)
+        and @pause == rules.pause_of(step)
+        and @left <= rules.accesses_of(step)
+    }
+}
+
+// How far it has come, once it has looked for its next access from `now`.
+spec fn Processor.reached(self, now: Int, end: Int, stop: Int) -> Int {
+  if @left == 0 and @finished < stop { end } else { now }
+}
+
+// Where it stopped, once it has been given the slots from `start` up to `end`.
+spec fn Processor.stopped(self, start: Int, end: Int, stop: Int) -> Int {
+  if @finished == stop { max(start, @finished_at) } else { end }
+}
+
+spec fn Processor.is_end_of_rest(self, timing: Timing, now: Int, end: Int?) -> Bool {
+  match timing {
+    :access(_) => end is none
+    :work(slots) => end is some(slot) and slot == @finished_at + slots
+    :wait_until(until) => end is some(slot) and slot == max(now, until)
+    :wait_blit(blit) => if blit < @blits_done {
+      end is some(slot) and slot == now
+    } else {
+      end is none
+    }
+    :flip => @flips.is_next(now, end)
+  }
 }
 
 spec fn Processor.has_ends(self, done: [Size]) -> Bool {
@@ -33,7 +68,7 @@ pub spec fn Processor.has_marks(self, now: Int) -> Bool {
 
 // Whether it has just finished a step, and hasn't looked at the next.
 spec fn Processor.rests(self) -> Bool {
-  @left == 0 and @steps.is_at(@finished) and @run.rests(@steps.first + @finished, @finished_at)
+  @left == 0 and @steps.is_at(@finished) and @run.rests(@steps_done(), @finished_at, @flips.last)
 }
 
 spec fn Processor.is_between_steps(self, done: [Size]) -> Bool {
@@ -44,15 +79,66 @@ spec fn Processor.is_between_steps(self, done: [Size]) -> Bool {
 }
 
 // Nothing happens to the processor in slots that it doesn't get.
-pub proof fn stays(processor: Processor, start: Int, end: Int, done: [Size]) {
+proof fn stays(processor: Processor, start: Int, end: Int, done: [Size]) {
   spec run = processor.run
 
   require processor.is_at(start, done), start <= end <= processor.end
-  require run.passes_over(run.request_at(start), start, end)
+  require run.passes_over(processor.request(), start, end)
 
   claim processor.is_at(end, done) and run.served_by(end) == run.served_by(start)
 
-  rules.waits_through(run, start, end)
+  request = processor.request()
+  rules.waits_through(run, request, start, end)
+  rules.resting_serves_nothing(run, request, run.copied_by(start), start)
+  rules.resting_serves_nothing(run, request, run.copied_by(end), end)
+}
+
+proof fn asks_now(processor: Processor, now: Int, done: [Size]) {
+  require processor.is_at(now, done), processor.left > 0
+  claim processor.run.request_at(now) == processor.request()
+}
+
+// A rest ends just when the rules say, or outlasts the slots before `end`.
+proof fn rests_until(
+  processor: Processor,
+  timing: Timing,
+  now: Int,
+  rest_end: Int?,
+  end: Int,
+  done: [Size],
+) {
+  spec (run, index, until) = (processor.run, processor.steps_done(), min(rest_end else end, end))
+
+  require processor.is_at(now, done), processor.left == 0, now <= end <= processor.end
+  require run.steps.get(index) is some(step) and script.is_timing(timing, step),
+    timing is not :access(_)
+  require processor.is_end_of_rest(timing, now, rest_end),
+    processor.knows_blits(now, end, processor.finished + 1)
+
+  claim now <= until and processor.is_at(until, done) and run.served_by(until) == run.served_by(now)
+  claim if rest_end is some(slot) and slot <= end {
+    run.rests(index + 1, slot, if timing is :flip { slot } else { processor.flips.last })
+  }
+
+  request = processor.request()
+  prove now <= until
+  prove every slot in now..until { not run.is_over_in(request, slot) } by {
+    prove run.finds_blits_done(processor.blits_done, index, slot, slot < end)
+  }
+
+  prove run.finds_blits_done(processor.blits_done, index, now, now < end)
+  stays(processor, now, until, done)
+  rules.works_through(run, request, now, until)
+}
+
+// The rules have done just its steps before a slot, and may pass on to more in that slot.
+pub proof fn steps_so_far(processor: Processor, now: Int, done: [Size]) {
+  spec run = processor.run
+
+  require processor.is_at(now, done)
+
+  claim run.start <= now <= processor.end and processor.steps_done() <= run.steps_by(now)
+  claim now == run.start or run.steps_by(now - 1) <= processor.steps_done()
 }
 
 proof fn waits_until(processor: Processor, start: Int, end: Int, delay: Size, done: [Size]) {
@@ -60,8 +146,8 @@ proof fn waits_until(processor: Processor, start: Int, end: Int, delay: Size, do
 
   require processor.is_at(start, done),
     start <= end <= processor.end,
-    run.has_delay(start, end, delay)
-  require processor.left == 0 or end == start or end <= processor.asks_at + delay
+    run.has_delay(start, end, delay, processor.steps_done() + 1)
+  require processor.left > 0, end == start or end <= processor.asks_at + delay
 
   claim processor.is_at(end, done) and run.served_by(end) == run.served_by(start)
 
@@ -72,7 +158,7 @@ proof fn waits_for_free(processor: Processor, start: Int, end: Int, free: Size?,
   spec (run, next) = (processor.run, min(free else end, end))
 
   require processor.is_at(start, done), start <= end <= processor.end
-  require uses.is_found(run.uses, :free, start, 0, free)
+  require processor.left > 0, uses.is_found(run.uses, :free, start, 0, free)
 
   claim processor.is_at(next, done) and run.served_by(next) == run.served_by(start)
 
@@ -92,7 +178,7 @@ spec fn is_offered(
 ) -> Bool {
   request = run.request_at(start)
   run.start <= start <= end <= start + 64
-    and run.has_delay(start, end, delay)
+    and run.has_delay(start, end, delay, request.step + 1)
     and (every bit in 0..64 {
       has_bit(free, bit) == (start + bit < end and run.uses.get(start + bit) == Use.free)
     })
@@ -102,20 +188,22 @@ spec fn is_offered(
     and bits.are_first_paced(slots, free, rules.pause_of(step) + delay + 1, left)
 }
 
-// The request after `count` of a step's `left` accesses, the last of which ended in `since`.
-spec fn request_after(
+// Whether a request has made `count` of its `left` accesses by `now`, and the last ended in
+// `since`.
+spec fn has_made(
   run: Run,
   request: rules.Request,
   left: Int,
   count: Int,
   since: Int,
-) -> rules.Request {
-  if count == 0 { return request }
+  now: Int,
+) -> Bool {
+  if count == 0 { return run.request_at(now) == request }
   if count == left {
-    return rules.next_request(run.steps, request.step + 1, since)
+    return since == now and run.rests(request.step + 1, now, request.flipped)
   }
 
-  rules.Request { step: request.step, made: request.made + count, since }
+  run.request_at(now) == rules.Request { ..request, made: request.made + count, since }
 }
 
 proof fn bits_follow_rules(
@@ -131,13 +219,9 @@ proof fn bits_follow_rules(
   require is_offered(run, start, end, delay, free, slots, left), 0 <= size <= end - start
   require size == 0 or bits.rank_of(slots, size - 1) < left
   decreases size
-  claim run.request_at(start + size) == request_after(
-    run,
-    run.request_at(start),
-    left,
-    bits.rank_of(slots, size),
-    start + bits.end_before(slots, size),
-  )
+
+  spec (count, since) = (bits.rank_of(slots, size), start + bits.end_before(slots, size))
+  claim has_made(run, run.request_at(start), left, count, since, start + size)
   claim every slot in start..start + size { run.serves(slot) == has_bit(slots, slot - start) }
 
   if size > 0 {
@@ -160,8 +244,9 @@ proof fn mask_follows_rules(
   spec (count, since) = (slots.count_ones(), start + slots.bit_width())
   spec next = if count < left { end } else { since }
   claim count <= left and since <= end and (count == 0) == (slots == 0)
-  claim run.request_at(next) == request_after(run, run.request_at(start), left, count, since)
+  claim has_made(run, run.request_at(start), left, count, since, next)
   claim run.served_by(next) == run.served_by(start) + count
+  claim if count < left { run.reaches(run.request_at(next), next) }
   claim every bit in 0..64 {
     has_bit(slots, bit) == (start + bit < next and run.serves(start + bit))
   }
@@ -178,7 +263,12 @@ proof fn mask_follows_rules(
 
   bits.after_last_slot(slots, next - start)
   bits_follow_rules(run, start, end, delay, free, slots, left, next - start)
-  rules.served_at_rest(run.steps, run.request_at(start).step + 1, since)
+  request = run.request_at(start)
+  if count == left {
+    rules.served_at_rest(run, request.step + 1, since, request.flipped)
+  }
+
+  if next > run.start { rules.jobs_go_forward(run, next - 1, next) }
 }
 
 proof fn mask_is_marked(run: Run, before: Page, page: Page, start: Int, end: Int, slots: u64) {
@@ -207,7 +297,7 @@ proof fn shows_free_slot(cursor: Cursor, slot: Int) {
 pub proof fn at_end(processor: Processor, done: [Size]) {
   spec (run, first, end) = (processor.run, processor.steps.first, processor.end)
 
-  require processor.is_at(end, done)
+  require processor.is_at(end, done), run.first.request.flipped == 0
 
   claim if done.size == processor.steps.briefs.size {
     processor.has_marks(end) and run.has_ends(done, first, processor.finished, end)
@@ -220,5 +310,9 @@ pub proof fn at_end(processor: Processor, done: [Size]) {
     run.has_finished(first + processor.finished, end)
   }
 
-  rules.served_at_rest(run.steps, first + processor.finished, processor.finished_at)
+  rules.resting_serves_nothing(run, processor.request(), run.copied_by(end), end)
+  if rules.has_no_flips(run.steps) {
+    rules.never_flips(run, end)
+    rules.passes_no_flip(run, processor.request(), run.copied_by(end), end)
+  }
 }

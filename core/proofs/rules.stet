@@ -4,6 +4,12 @@ pub spec fn Run.request_at(self, slot: Int) -> Request { @state_at(slot).request
 
 pub spec fn Run.copied_by(self, slot: Int) -> Int { @state_at(slot).copied }
 
+pub spec fn Run.steps_by(self, slot: Int) -> Int { @request_at(slot).step }
+
+pub spec fn Request.is_in(self, steps: [Step]) -> Bool {
+  @step >= 0 and (@made == 0 or (steps.get(@step) is some(step) and 0 < @made < accesses_of(step)))
+}
+
 // Whether the processor gets a slot.
 pub spec fn Run.serves(self, slot: Int) -> Bool {
   opaque
@@ -18,7 +24,7 @@ pub spec fn Run.copies(self, slot: Int) -> Bool {
 }
 
 pub spec fn Run.manner_in(self, slot: Int) -> Manner? {
-  manner_at(@blits, 0, @copied_by(slot), slot)
+  manner_at(@blits, 0, @copied_by(slot), @steps_by(slot), slot)
 }
 
 // The number of accesses that the steps before `index` make.
@@ -36,9 +42,9 @@ pub spec fn Run.served_by(self, slot: Int) -> Int {
 }
 
 // Whether the processor may have each free slot from `start` up to `end` once it has waited for
-// `delay`.
-pub spec fn Run.has_delay(self, start: Int, end: Int, delay: Size) -> Bool {
-  every slot in start..end { @delay_in(slot) == delay }
+// `delay`, for as long as it's before the step at `stop`.
+pub spec fn Run.has_delay(self, start: Int, end: Int, delay: Size, stop: Int) -> Bool {
+  every slot in start..end { @steps_by(slot) >= stop or @delay_in(slot) == delay }
 }
 
 pub spec fn Run.delay_in(self, slot: Int) -> Size? {
@@ -51,9 +57,47 @@ pub spec fn Run.delay_in(self, slot: Int) -> Size? {
   }
 }
 
-// Whether the steps before the one at `index` are done by the slot `now`, and it starts then.
-pub spec fn Run.rests(self, index: Int, now: Int) -> Bool {
-  now >= @start and index >= 0 and @request_at(now) == next_request(@steps, index, now)
+// Whether the processor has a request as the slot `now` begins, though it may pass on at once.
+pub spec fn Run.reaches(self, request: Request, now: Int) -> Bool {
+  now >= @start
+    and @request_at(now) == @next_request(request, @copied_by(now), now)
+    and (now == @start or @steps_by(now - 1) <= request.step)
+}
+
+// Whether the step at `index` starts in the slot `now`.
+pub spec fn Run.rests(self, index: Int, now: Int, flipped: Int) -> Bool {
+  index >= 0
+    and @reaches(Request { step: index, since: now, flipped }, now)
+    and (now == @start or @steps_by(now - 1) < index)
+}
+
+pub spec fn Run.is_over_in(self, request: Request, slot: Int) -> Bool {
+  opaque
+
+  @is_over(request, @copied_by(slot), slot)
+}
+
+// Whether the steps from `first` up to `stop` find just `count` blits done, in the slots from
+// `start` up to `end`. In the slot `end` they may find more.
+pub spec fn Run.has_blits_done(
+  self,
+  count: Int,
+  start: Int,
+  end: Int,
+  first: Int,
+  stop: Int,
+) -> Bool {
+  every index in first..stop {
+    every slot in start..end + 1 { @finds_blits_done(count, index, slot, slot < end) }
+  }
+}
+
+pub spec fn Run.finds_blits_done(self, count: Int, index: Int, slot: Int, is_exact: Bool) -> Bool {
+  opaque
+
+  some(:wait_blit(blit)) = @steps.get(index) else return true
+  is_done = is_blit_done(@blits, blit, @copied_by(slot), index, slot)
+  if blit < count { is_done } else { not (is_done and is_exact) }
 }
 
 // Whether some pages have just the processor's slots before `end`.
@@ -85,17 +129,60 @@ pub spec fn Run.has_ends(self, done: [Size], first: Int, count: Int, end: Int) -
   }
 }
 
-pub proof fn one_more_end(run: Run, done: [Size], first: Int, count: Int, earlier: Int, now: Size) {
+pub proof fn one_more_end(
+  run: Run,
+  done: [Size],
+  first: Int,
+  count: Int,
+  earlier: Int,
+  now: Size,
+  flipped: Int,
+) {
   require run.has_ends(done, first, count, earlier), 0 <= count < done.size, earlier <= now
-  require run.rests(first + count + 1, now)
+  require run.rests(first + count + 1, now, flipped)
   claim run.has_ends(done.with_item_at(count, now), first, count + 1, now)
 
-  served_at_rest(run.steps, first + count + 1, now)
+  served_at_rest(run, first + count + 1, now, flipped)
 }
 
-// Whether the steps before the one at `index` are done by the slot `now`.
+pub spec fn has_no_flips(steps: [Step]) -> Bool {
+  opaque
+
+  every step in steps { step is not :flip }
+}
+
+// Whether a run without flips goes on from the slot `now` as if the step at `index` started then.
 pub spec fn Run.has_finished(self, index: Int, now: Int) -> Bool {
-  if index < @steps.size { @rests(index, now) } else { @request_at(now).step >= @steps.size }
+  if index < @steps.size and has_no_flips(@steps) {
+    @request_at(now)
+      == @next_request(Request { step: index, since: now, flipped: 0 }, @copied_by(now), now)
+  }
+}
+
+pub proof fn passes_no_flip(run: Run, request: Request, copied: Int, now: Int) {
+  require has_no_flips(run.steps)
+  decreases run.steps.size - request.step
+  claim run.next_request(request, copied, now).flipped == request.flipped
+
+  if run.is_over(request, copied, now) {
+    passes_no_flip(run, after_rest(run.steps, request, now), copied, now)
+  }
+}
+
+pub proof fn never_flips(run: Run, slot: Int) {
+  require has_no_flips(run.steps), slot >= run.start
+  decreases slot - run.start
+  claim run.request_at(slot).flipped == run.first.request.flipped
+
+  if slot == run.start {
+    passes_no_flip(run, run.first.request, run.first.copied, slot)
+  } else {
+    never_flips(run, slot - 1)
+    one_slot(run, slot - 1)
+    request = run.request_at(slot - 1)
+    passes_no_flip(run, request, run.copied_by(slot), slot)
+    passes_no_flip(run, after_access(run.steps, request, slot), run.copied_by(slot), slot)
+  }
 }
 
 // What one slot does for the processor.
@@ -107,63 +194,110 @@ pub proof fn one_slot(run: Run, slot: Int) {
     == (run.uses.get(slot) == Use.free
       and run.delay_in(slot) is some(delay)
       and waits_at(run.steps, request, slot) >= delay)
-  claim run.request_at(slot + 1)
-    == if run.serves(slot) { after_access(run.steps, request, slot + 1) } else { request }
+  claim run.reaches(
+    if run.serves(slot) { after_access(run.steps, request, slot + 1) } else { request },
+    slot + 1,
+  )
 }
 
 pub proof fn request_stays(run: Run, start: Int, end: Int) {
   require run.start <= start <= end, every slot in start..end { not run.serves(slot) }
+  require waits_at(run.steps, run.request_at(start), start) >= 0
   decreases end - start
   claim run.request_at(end) == run.request_at(start)
 
   if end > start { request_stays(run, start, end - 1) }
 }
 
-// Whether a request can have none of the slots from `start` up to `end`.
+// Whether a request can have none of the slots from `start` up to `end`, and outlasts them.
 pub spec fn Run.passes_over(self, request: Request, start: Int, end: Int) -> Bool {
   every slot in start..end {
     waits = waits_at(@steps, request, slot)
-    waits < 0
-      or @uses.get(slot) != Use.free
-      or not (@delay_in(slot) is some(delay) and waits >= delay)
+    not @is_over_in(request, slot)
+      and (waits < 0
+        or @uses.get(slot) != Use.free
+        or @steps_by(slot) != request.step
+        or not (@delay_in(slot) is some(delay) and waits >= delay))
   }
 }
 
-pub proof fn waits_through(run: Run, start: Int, end: Int) {
-  require run.start <= start <= end, run.passes_over(run.request_at(start), start, end)
+pub proof fn waits_through(run: Run, request: Request, start: Int, end: Int) {
+  require run.reaches(request, start), start <= end, run.passes_over(request, start, end)
   decreases end - start
-  claim run.request_at(end) == run.request_at(start)
+  claim run.reaches(request, end)
   claim every slot in start..end { not run.serves(slot) }
 
-  if end > start { waits_through(run, start, end - 1) }
+  if end > start {
+    waits_through(run, request, start, end - 1)
+    prove not run.is_over_in(request, end - 1)
+    prove run.request_at(end - 1) == request
+    one_slot(run, end - 1)
+  }
 }
 
 // The processor asks for nothing until a step that needs no memory has ended.
-pub proof fn works_through(run: Run, index: Int, now: Int) {
-  require run.rests(index, now), index < run.steps.size, accesses_of(run.steps[index]) == 0
+pub proof fn works_through(run: Run, request: Request, start: Int, end: Int) {
+  require run.reaches(request, start), start <= end
+  require run.steps.get(request.step) is some(step) and accesses_of(step) == 0
+  require every slot in start..end { not run.is_over_in(request, slot) }
 
-  spec end = end_of(run.steps[index], now)
-  claim run.rests(index + 1, end) and run.request_at(end) == run.request_at(now)
-  claim every slot in now..end { not run.serves(slot) }
+  claim run.reaches(request, end)
+  claim if run.is_over_in(request, end) {
+    run.rests(request.step + 1, end, after_rest(run.steps, request, end).flipped)
+  }
 
-  waits_through(run, now, end)
+  claim every slot in start..end { not run.serves(slot) }
+
+  waits_through(run, request, start, end)
 }
 
-pub proof fn served_at_rest(steps: [Step], index: Int, now: Int) {
-  require index >= 0
-  decreases steps.size - index
-  claim served_before(steps, next_request(steps, index, now).step) == served_before(steps, index)
+pub proof fn resting_serves_nothing(run: Run, request: Request, copied: Int, now: Int) {
+  require request.is_in(run.steps)
+  decreases run.steps.size - request.step
 
-  if steps.get(index) is some(step) and accesses_of(step) == 0 {
-    served_at_rest(steps, index + 1, end_of(step, now))
+  spec next = run.next_request(request, copied, now)
+  claim next.is_in(run.steps)
+  claim served_before(run.steps, next.step) + next.made
+    == served_before(run.steps, request.step) + request.made
+
+  if run.is_over(request, copied, now) {
+    resting_serves_nothing(run, after_rest(run.steps, request, now), copied, now)
   }
 }
 
+pub proof fn served_at_rest(run: Run, index: Int, now: Int, flipped: Int) {
+  require run.rests(index, now, flipped)
+  claim run.served_by(now) == served_before(run.steps, index)
+
+  resting_serves_nothing(run, Request { step: index, since: now, flipped }, run.copied_by(now), now)
+}
+
 pub proof fn request_is_in_steps(run: Run, slot: Int) {
+  require slot >= run.start
   decreases slot - run.start
   claim run.request_at(slot).is_in(run.steps)
 
-  if slot > run.start { request_is_in_steps(run, slot - 1) }
+  if slot == run.start {
+    resting_serves_nothing(run, run.first.request, run.first.copied, slot)
+  } else {
+    request_is_in_steps(run, slot - 1)
+    one_slot(run, slot - 1)
+    request = run.request_at(slot - 1)
+    next = if run.serves(slot - 1) { after_access(run.steps, request, slot) } else { request }
+    resting_serves_nothing(run, next, run.copied_by(slot), slot)
+  }
+}
+
+pub proof fn jobs_go_forward(run: Run, start: Int, end: Int) {
+  require run.start <= start <= end
+  decreases end - start
+  claim run.copied_by(start) <= run.copied_by(end) and run.steps_by(start) <= run.steps_by(end)
+
+  if end > start {
+    jobs_go_forward(run, start, end - 1)
+    one_slot(run, end - 1)
+    counts_one_slot(run, end - 1)
+  }
 }
 
 // Each slot adds one to the count of the unit that has it.
@@ -175,7 +309,10 @@ pub proof fn counts_one_slot(run: Run, slot: Int) {
     == (run.uses.get(slot) == Use.free and run.manner_in(slot) is not none and not run.serves(slot))
 
   request_is_in_steps(run, slot)
-  served_at_rest(run.steps, run.request_at(slot).step + 1, slot + 1)
+  one_slot(run, slot)
+  request = run.request_at(slot)
+  next = if run.serves(slot) { after_access(run.steps, request, slot + 1) } else { request }
+  resting_serves_nothing(run, next, run.copied_by(slot + 1), slot + 1)
 }
 
 // The slot from which the copier may work on the blit before `index`.
@@ -189,50 +326,103 @@ pub spec fn earliest_start(blits: [Blit], index: Int) -> Int {
   )
 }
 
+// How many steps have to be done before the copier may work on the blit before `index`.
+pub spec fn steps_needed(blits: [Blit], index: Int) -> Int {
+  claim result >= 0
+
+  if index <= 0 { return 0 }
+  max(
+    steps_needed(blits, index - 1),
+    if blits.get(index - 1) is some(blit) and blit.after_step is some(step) { step + 1 } else { 0 },
+  )
+}
+
+// Whether all the blits before `index` may start.
+pub spec fn are_ready(blits: [Blit], index: Int, steps_done: Int, now: Int) -> Bool {
+  now >= earliest_start(blits, index) and steps_done >= steps_needed(blits, index)
+}
+
+pub proof fn ready_blits_may_start(blits: [Blit], index: Int, steps_done: Int, now: Int) {
+  require 0 <= index <= blits.size, steps_done >= 0, now >= 0
+  decreases index
+  claim are_ready(blits, index, steps_done, now)
+    == every earlier in 0..index { may_start(blits[earlier], steps_done, now) }
+
+  if index > 0 { ready_blits_may_start(blits, index - 1, steps_done, now) }
+}
+
 pub proof fn blits_go_in_order(blits: [Blit], index: Int, later: Int) {
   require index <= later
   claim copied_before(blits, index) <= copied_before(blits, later)
   claim earliest_start(blits, index) <= earliest_start(blits, later)
+  claim steps_needed(blits, index) <= steps_needed(blits, later)
 }
 
-// The copier is past the blits whose accesses it has made, once their times have come.
-pub proof fn passes_blits(blits: [Blit], index: Int, copied: Int, slot: Int) {
-  require 0 <= index <= blits.size, copied >= copied_before(blits, index), slot >= 0
+// The copier is past the blits whose accesses it has made, once they may all start.
+pub proof fn passes_blits(run: Run, index: Int, slot: Int) {
+  spec (blits, copied, steps_done) = (run.blits, run.copied_by(slot), run.steps_by(slot))
+
+  require 0 <= index <= blits.size, copied >= copied_before(blits, index), slot >= run.start
   decreases index
-  claim manner_at(blits, 0, copied, slot)
-    == if slot < earliest_start(blits, index) {
-      none
+
+  claim run.manner_in(slot)
+    == if are_ready(blits, index, steps_done, slot) {
+      manner_at(blits, index, copied, steps_done, slot)
     } else {
-      manner_at(blits, index, copied, slot)
+      none
     }
 
-  if index > 0 { passes_blits(blits, index - 1, copied, slot) }
+  request_is_in_steps(run, slot)
+  if index > 0 { passes_blits(run, index - 1, slot) }
 }
 
-// The copier rests until the blit at `index` may start, or for good if that was the last.
+// The copier wants no slot until the blit at `index` may start, or for good if that was the last.
+pub proof fn copier_waits(run: Run, index: Int, slot: Int) {
+  require slot >= run.start, 0 <= index <= run.blits.size
+  require run.copied_by(slot) >= copied_before(run.blits, index)
+  claim run.manner_in(slot) is none
+    or (index < run.blits.size and are_ready(run.blits, index + 1, run.steps_by(slot), slot))
+
+  passes_blits(run, index, slot)
+}
+
 pub proof fn copier_rests(run: Run, index: Int, start: Int, end: Int) {
   require run.start <= start <= end, 0 <= index <= run.blits.size
-  require run.copied_by(start) == copied_before(run.blits, index)
-  require end == start or index == run.blits.size or end <= earliest_start(run.blits, index + 1)
+  require run.copied_by(start) >= copied_before(run.blits, index)
+  require end == start
+    or index == run.blits.size
+    or not are_ready(run.blits, index + 1, run.steps_by(end - 1), end - 1)
   decreases end - start
-  claim run.copied_by(end) == run.copied_by(start) and run.has_delay(start, end, 0)
+  claim run.copied_by(end) == run.copied_by(start)
   claim every slot in start..end { run.manner_in(slot) is none }
 
   if end > start {
+    jobs_go_forward(run, max(end - 2, start), end - 1)
     copier_rests(run, index, start, end - 1)
-    passes_blits(run.blits, index, run.copied_by(start), end - 1)
+    copier_waits(run, index, end - 1)
+    counts_one_slot(run, end - 1)
   }
 }
 
-// The copier doesn't get past a blit before that may start.
-pub proof fn waits_for_blit(run: Run, index: Int, start: Int, end: Int) {
-  require run.start <= start <= end, 0 <= index < run.blits.size, end <= run.blits[index].not_before
-  require run.copied_by(start) >= copied_before(run.blits, index)
-  decreases end - start
-  claim run.copied_by(end) == run.copied_by(start)
+// A step finds the blits before `count` done, and no later one that can't start or has accesses
+// left.
+pub proof fn step_finds_blits(run: Run, count: Int, index: Int, slot: Int, is_exact: Bool) {
+  spec (blits, copied) = (run.blits, run.copied_by(slot))
 
-  if end > start {
-    waits_for_blit(run, index, start, end - 1)
-    passes_blits(run.blits, index, run.copied_by(start), end - 1)
+  require 0 <= count <= blits.size,
+    copied >= copied_before(blits, count),
+    are_ready(blits, count, index, slot)
+  require if is_exact
+      and run.steps.get(index) is some(:wait_blit(blit))
+      and count <= blit < blits.size {
+    copied < copied_before(blits, blit + 1) or not are_ready(blits, count + 1, index, slot)
+  }
+
+  claim run.finds_blits_done(count, index, slot, is_exact)
+
+  ready_blits_may_start(blits, count, index, slot)
+  if count < blits.size { ready_blits_may_start(blits, count + 1, index, slot) }
+  if run.steps.get(index) is some(:wait_blit(blit)) and blit < count {
+    blits_go_in_order(blits, blit + 1, count)
   }
 }

@@ -29,6 +29,32 @@ spec fn are_long(long: [Long], steps: [Step], start: Int, end: Int) -> Bool {
     }
 }
 
+// Whether they have each step that waits for a blit, and a flip if there is one.
+pub spec fn Waits.cover(self, steps: [Step]) -> Bool {
+  every index, step in steps {
+    match step {
+      :wait_blit(blit) => any wait in @for_blits { wait.step == index and wait.blit == blit }
+      :flip => @first_flip is not none
+      else => true
+    }
+  }
+}
+
+spec fn Waits.have_all(self, long: [Long]) -> Bool {
+  every one in long {
+    match one.timing {
+      :wait_blit(blit) => any wait in @for_blits { wait.step == one.index and wait.blit == blit }
+      :flip => @first_flip is not none
+      else => true
+    }
+  }
+}
+
+spec fn Waits.extend(self, earlier: Waits) -> Bool {
+  earlier.for_blits.is_prefix_of(@for_blits)
+    and (earlier.first_flip is none or @first_flip is not none)
+}
+
 // Steps that have a brief form needn't be read.
 pub proof fn skips_briefs(excerpt: Excerpt, start: Int, end: Int) {
   require excerpt.is_at(start), 0 <= start <= end <= excerpt.briefs.size

@@ -61,8 +61,82 @@ pub spec fn Share.joins(self, earlier: Share, later: Share) -> Bool {
 
 proof fn starts_afresh(scope: Scope) {
   require scope.is_sound()
-  claim scope.run().rests(scope.start.step, scope.start.slot)
+  claim scope.run().rests(scope.start.step, scope.start.slot, 0)
     and are_turns([], scope, scope.start.slot)
+}
+
+// Whether the copier has had these turns by the slot `now`, and the processor knows that.
+spec fn is_between_turns(turns: [Turn], scope: Scope, processor: Processor, now: Int) -> Bool {
+  are_turns(turns, scope, now)
+    and have_ended(turns)
+    and scope.start.slot <= now <= scope.end.slot
+    and processor.blits_done == blits_before(scope.jobs.chains, scope.start.chain + turns.size)
+    and rules.are_ready(scope.jobs.blits, processor.blits_done, processor.steps_done(), now)
+}
+
+// Until the next chain may start, the processor has the free slots to itself, and no blit gets
+// done.
+proof fn copier_is_held(
+  turns: [Turn],
+  scope: Scope,
+  processor: Processor,
+  now: Int,
+  end: Int,
+  stop: Int,
+) {
+  spec (run, count) = (scope.run(), processor.blits_done)
+
+  require chains.are_chains_of(scope.jobs.chains, scope.jobs.blits, scope.jobs.blits.size)
+  require is_between_turns(turns, scope, processor, now), now <= end
+  require end == now
+    or if scope.jobs.chains.get(scope.start.chain + turns.size) is some(chain) {
+      end <= chain.not_before or stop <= chain.steps_needed
+    }
+
+  claim run.has_delay(now, end, 0, stop)
+  claim run.has_blits_done(count, now, end, processor.steps_done(), stop)
+
+  prove run.copied_by(now) == copied_before(run.blits, count) and count <= run.blits.size
+  prove end == now
+    or count == run.blits.size
+    or not rules.are_ready(run.blits, count + 1, stop - 1, end - 1)
+  prove every slot in now..end { run.steps_by(slot) >= stop or run.delay_in(slot) == 0 } by {
+    rules.jobs_go_forward(run, now, slot)
+    rules.copier_waits(run, count, slot)
+  }
+
+  prove every index in processor.steps_done()..stop {
+    every slot in now..end + 1 { run.finds_blits_done(count, index, slot, slot < end) }
+  } by {
+    rules.jobs_go_forward(run, now, slot)
+    rules.step_finds_blits(run, count, index, slot, slot < end)
+  }
+}
+
+// While a chain has accesses left, none of its blits that a step waits for is done.
+proof fn chain_is_unfinished(processor: Processor, chain: Chain, now: Int, end: Int) {
+  spec (run, steps) = (processor.run, processor.steps)
+
+  require chain.is_of(run.blits), chain.is_unbroken(run.steps), run.start <= now <= end
+  require now >= chain.not_before, processor.steps_done() >= chain.steps_needed
+  require processor.blits_done == chain.first,
+    run.copied_by(now) >= copied_before(run.blits, chain.first)
+  require end == now or run.copied_by(end - 1) < copied_before(run.blits, chain.end)
+
+  claim processor.knows_blits(now, end, steps.briefs.size)
+
+  rules.blits_go_in_order(run.blits, chain.first, chain.end)
+  prove every index in processor.steps_done()..steps.first + steps.briefs.size {
+    every slot in now..end + 1 { run.finds_blits_done(chain.first, index, slot, slot < end) }
+  } by {
+    rules.jobs_go_forward(run, now, slot)
+    if slot < end { rules.jobs_go_forward(run, slot, end - 1) }
+    if run.steps.get(index) is some(:wait_blit(blit)) and blit + 1 >= chain.end {
+      rules.blits_go_in_order(run.blits, chain.end, blit + 1)
+    }
+
+    rules.step_finds_blits(run, chain.first, index, slot, slot < end)
+  }
 }
 
 pub proof fn rests_between_turns(turns: [Turn], scope: Scope, now: Int, start: Int) {
@@ -71,9 +145,11 @@ pub proof fn rests_between_turns(turns: [Turn], scope: Scope, now: Int, start: I
   require chains.are_chains_of(scope.jobs.chains, scope.jobs.blits, scope.jobs.blits.size)
   require are_turns(turns, scope, now), have_ended(turns), run.start <= now <= start
   require start == now
-    or if scope.jobs.chains.get(next) is some(chain) { start <= chain.not_before }
+    or if scope.jobs.chains.get(next) is some(chain) {
+      start <= chain.not_before or run.steps_by(start - 1) < chain.steps_needed
+    }
 
-  claim are_turns(turns, scope, start) and run.has_delay(now, start, 0)
+  claim are_turns(turns, scope, start)
   claim run.copied_by(start) == copied_before(run.blits, blits_before(scope.jobs.chains, next))
 
   rules.copier_rests(run, blits_before(scope.jobs.chains, next), now, start)
@@ -93,6 +169,7 @@ proof fn one_more_turn(turns: [Turn], scope: Scope, turn: Turn) {
 // While the copier needs more free slots than have passed, each goes to it or to the processor.
 proof fn shares_free_slots(run: Run, chain: Chain, now: Int, end: Int, left: Int) {
   require chain.is_of(run.blits), run.start <= now <= end, chain.not_before <= now
+  require chain.steps_needed <= run.steps_by(now)
   require 0 < left <= chain.accesses,
     run.copied_by(now) + left == copied_before(run.blits, chain.end)
   require end == now or count_of(run.uses, :free, end - 1) - count_of(run.uses, :free, now) < left
@@ -103,14 +180,16 @@ proof fn shares_free_slots(run: Run, chain: Chain, now: Int, end: Int, left: Int
   claim copied >= 0 and served >= 0 and copied + served <= left
   claim copied + served == count_of(run.uses, :free, end) - count_of(run.uses, :free, now)
   claim is_busy(run, now, end)
+  claim end == now or run.copied_by(end - 1) < copied_before(run.blits, chain.end)
   claim match chain.manner {
     :greedy => every slot in now..end { run.delay_in(slot) is none }
-    :polite(waits) => run.has_delay(now, end, waits)
+    :polite(waits) => every slot in now..end { run.delay_in(slot) == waits }
   }
 
   if end > now {
     shares_free_slots(run, chain, now, end - 1, left)
-    chains.has_its_manner(chain, run.blits, chain.first, run.copied_by(end - 1), end - 1)
+    rules.jobs_go_forward(run, now, end - 1)
+    chains.has_its_manner(chain, run, chain.first, end - 1)
     rules.counts_one_slot(run, end - 1)
   }
 }
