@@ -121,6 +121,8 @@ These hold for every plan that `deal` and `run` accept, so they cover the masks,
 - **The chart is the one that stepping through each slot gives,** by the rules in core/rules.stet. That includes a run that's dealt in pieces, since a finished piece leaves nothing for the next. `chart.owner` and `count` report that chart.
 - **A polite copier yields.** A blit never takes a slot from a processor that has waited as long as that blit promised. Video and sound may still keep the processor waiting.
 - **No slot is wasted.** None is idle while the copier or the processor wants one.
+- **No job goes ahead before what it waits for is done.** By the rules that give the chart, a blit has no slot until its `after_step` is done, and the processor doesn't pass a `:wait_blit` until that blit is. That the schedule's lists have those exact times is only tested.
+- **There's no deadlock.** However many jobs each unit has done, one of them can go on in time, unless both have finished.
 - **Every read sees exactly the writes from earlier slots.** The memory and all the streams that `run` returns are those of making one access at a time, as in access/moves.stet. On the way, it's proved that a span covers every byte that its job touches, and that accesses whose footprints don't conflict can go in any order.
 
 It's also proved that `deal` and `run` never accept a line of more than 65,536 slots, that no `Slots` has a slot past 65,535, and that `Slots.of` refuses just the lists that have one.
@@ -134,10 +136,10 @@ It's also proved that `deal` and `run` never accept a line of more than 65,536 s
 
 ### What's only tested
 - That a valid plan is accepted, and runs to its end without a panic. The limits of the tables, the pages and the cuts are tested at their edges.
-- That skipping is quick. Random plans are given stretches of 2^47 lines that are idle, or that the copier or video has all of.
+- That skipping is quick. Random plans are given stretches of 2^47 lines that are idle, as in a rest for a blit or a frame, or that the copier or video has all of.
 - That a refusal has the right reason, and names the right job.
 - The limit of 2^32 bytes, to the byte, and that whatever is over either limit is refused without running out of memory.
-- The exact `blits_done`, `steps_done` and `processor_waits`.
+- The exact `blits_done`, `steps_done`, `processor_waits` and `slack`.
 - `Mode.slots`, `color_costs`, `cost_table`, and the chart's `total`, `line_text` and `next_busy`.
 
-The tests compare every output with a plain model that steps through each slot, on random plans, on extreme numbers, on races over a single byte, on whole frames and on games that are long enough to be dealt in pieces. test/minute.sh checks the whole minute on real threads. test/import.sh and slow/import-claims.sh use the package from another program.
+The tests compare every output with a plain model that steps through each slot, on random plans with and without waits and flips, on extreme numbers, on races over a single byte, on whole frames and on games that are long enough to be dealt in pieces. test/minute.sh checks the whole minute on real threads. test/import.sh and slow/import-claims.sh use the package from another program.

@@ -8,6 +8,7 @@ import ./core/cost
 import ./core/mode
 import ./core/plan
 import ./core/promises
+import ./core/rules
 import ./core/schedule
 import ./core/slots
 
@@ -47,6 +48,10 @@ pub fn deal(plan: Plan) -> Schedule fails Problem {
   claim if succeeds { promises.serves_each_slot_once(result.chart, plan) }
   claim if succeeds { promises.keeps_reservations(result.chart, plan) }
   claim if succeeds { promises.shares_by_the_rules(result.chart, plan) }
+  claim if succeeds {
+    rules.has_no_deadlock(plan.copier, plan.processor, plan.frame_lines)
+  }
+
   claim if plan.line_slots > 65_536 { fails :line_too_long | :run_too_long }
 
   dealt = schedule.deal(plan)
@@ -60,6 +65,10 @@ pub fn run(plan: Plan, take memory: List<u8>) -> Outcome fails Problem {
   claim if succeeds { promises.keeps_reservations(result.schedule.chart, plan) }
   claim if succeeds { promises.shares_by_the_rules(result.schedule.chart, plan) }
   claim if succeeds { machine.reads_in_order(result, plan, memory) }
+  claim if succeeds {
+    rules.has_no_deadlock(plan.copier, plan.processor, plan.frame_lines)
+  }
+
   claim if plan.line_slots > 65_536 { fails :line_too_long | :run_too_long }
 
   outcome = machine.run(plan, memory)

@@ -123,6 +123,10 @@ pub fn run(plan: Plan, take memory: List<u8>) -> Outcome {
     every line in 0..plan.lines { plan.reserves_once(line) }
   }
 
+  claim if succeeds {
+    rules.has_no_deadlock(plan.copier, plan.processor, plan.frame_lines)
+  }
+
   claim if succeeds { reads_in_order(result, plan, memory) }
 
   // A line that's too long is refused ahead of a bad address, but a long run of shorter ones isn't.

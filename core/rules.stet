@@ -243,3 +243,58 @@ pub proof fn no_slot_is_wasted(run: Run, slot: Int) {
   claim manner_at(run.blits, 0, state.copied, state.request.step, slot) is none
   claim waits_at(run.steps, state.request, slot) < 0
 }
+
+// The copier makes no access of a blit, or of one behind it, until the blit's step is done.
+pub proof fn blit_waits_for_step(run: Run, index: Int, step: Size, slot: Int) {
+  require run.blits.get(index) is some(blit) and blit.after_step == step, slot >= run.start
+  require run.first.copied <= copied_before(run.blits, index) < run.copied_by(slot + 1)
+  decreases slot - run.start
+  claim run.steps_by(slot) > step
+
+  if run.copied_by(slot) > copied_before(run.blits, index) {
+    blit_waits_for_step(run, index, step, slot - 1)
+    jobs_go_forward(run, slot - 1, slot)
+  } else {
+    counts_one_slot(run, slot)
+    copier_waits(run, index, slot)
+  }
+}
+
+// The processor isn't past a `:wait_blit` until that blit and those before it have made all their
+// accesses, and any of them that's empty has had what it waits for.
+pub proof fn step_waits_for_blit(run: Run, index: Int, blit: Size, slot: Int) {
+  require run.steps.get(index) == Step.wait_blit(blit), slot >= run.start
+  require run.first.request.step <= index < run.steps_by(slot)
+  decreases slot - run.start
+  claim is_blit_done(run.blits, blit, run.copied_by(slot), index, slot)
+
+  if slot == run.start {
+    passes_wait(run, run.first.request, index, blit, slot)
+  } else if run.steps_by(slot - 1) > index {
+    step_waits_for_blit(run, index, blit, slot - 1)
+    jobs_go_forward(run, slot - 1, slot)
+  } else {
+    one_slot(run, slot - 1)
+    passes_wait(run, run.request_after(slot - 1), index, blit, slot)
+  }
+}
+
+// Whether one unit or the other can always go on in time, however many jobs each has done.
+pub spec fn has_no_deadlock(blits: [Blit], steps: [Step], frame_lines: Int) -> Bool {
+  opaque
+
+  every blits_done in 0..blits.size + 1 {
+    every steps_done in 0..steps.size + 1 {
+      copier_may_go = blits.get(blits_done) is some(blit)
+        and if blit.after_step is some(step) { step < steps_done }
+      processor_may_go = match steps.get(steps_done) {
+        some(:wait_blit(awaited)) => awaited < blits_done
+        some(:flip) => frame_lines > 0
+        some(_) => true
+        none => false
+      }
+
+      copier_may_go or processor_may_go or (blits_done == blits.size and steps_done == steps.size)
+    }
+  }
+}

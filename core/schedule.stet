@@ -95,6 +95,10 @@ pub fn set_up(plan: Plan, script: Script) -> Setup fails Problem {
 
   claim if succeeds { result.frame_slots == plan.frame_lines * plan.line_slots }
   claim if succeeds {
+    rules.has_no_deadlock(plan.copier, script.steps, plan.frame_lines)
+  }
+
+  claim if succeeds {
     every line in 0..plan.lines { plan.reserves_once(line) }
   }
 
@@ -110,7 +114,7 @@ pub fn set_up(plan: Plan, script: Script) -> Setup fails Problem {
     apart_in_plan(fetches, plan, line)
   }
 
-  waits.check(all_chains, script, plan.frame_lines)
+  waits.check(plan, all_chains, script)
   Setup {
     fetches,
     reserved,
@@ -127,7 +131,7 @@ pub fn check(plan: Plan, script: Script) fails Problem {
   all_chains = chains.chains_of(plan.copier, script)
   fetches = fetch.fetches_of(plan)
   holds.check_apart(holds.holds_of(fetches, plan.lines), plan.lines)
-  waits.check(all_chains, script, plan.frame_lines)
+  waits.check(plan, all_chains, script)
 }
 
 // Deals the run without recording who had each slot or when each job was done. The script stands in
@@ -148,6 +152,10 @@ pub fn totals(plan: Plan, script: Script) -> Totals fails Problem {
 }
 
 pub fn deal(plan: Plan) -> Schedule fails Problem {
+  claim if succeeds {
+    rules.has_no_deadlock(plan.copier, plan.processor, plan.frame_lines)
+  }
+
   claim if succeeds {
     follows(result, Run.of(plan)) and result.chart.line_slots == plan.line_slots
   }

@@ -35,3 +35,31 @@ test "no slot is idle while the copier has work" (seed: u64, waits: u8) {
 
   expect not chart_of(Plan { ..any_plan(seed), copier: [endless] }).has('.')
 }
+
+test "no job is done before what it waits for" (seed: u64) {
+  plan = generator.with_waits(any_plan(seed), seed)
+  schedule = arbiter.deal(plan)
+  for index, done in schedule.blits_done {
+    blit = plan.copier[index]
+    if blit.after_step is some(step) {
+      expect schedule.steps_done[step] + blit.width * blit.rows <= done
+    }
+  }
+
+  var last_flip = 0
+  for index, done in schedule.steps_done {
+    if plan.processor[index] is :wait_blit(blit) { expect schedule.blits_done[blit] <= done }
+    if plan.processor[index] is :flip {
+      expect done > last_flip and done % (plan.frame_lines * plan.line_slots) == 0
+      last_flip = done
+    }
+  }
+}
+
+test "given time, every job of an accepted plan is done" (seed: u64) {
+  var plan = each(generator.tangled_plan(seed), generator.with_waits(any_plan(seed), seed))
+  plan.lines = 1 << 47
+  schedule = arbiter.deal(plan) catch _ { return }
+  expect schedule.blits_done.size == plan.copier.size
+  expect schedule.steps_done.size == plan.processor.size
+}

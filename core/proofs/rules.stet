@@ -179,10 +179,14 @@ pub proof fn never_flips(run: Run, slot: Int) {
   } else {
     never_flips(run, slot - 1)
     one_slot(run, slot - 1)
-    request = run.request_at(slot - 1)
-    passes_no_flip(run, request, run.copied_by(slot), slot)
-    passes_no_flip(run, after_access(run.steps, request, slot), run.copied_by(slot), slot)
+    passes_no_flip(run, run.request_after(slot - 1), run.copied_by(slot), slot)
   }
+}
+
+// The request as a slot ends, before any step that's then over has been passed.
+pub spec fn Run.request_after(self, slot: Int) -> Request {
+  request = @request_at(slot)
+  if @serves(slot) { after_access(@steps, request, slot + 1) } else { request }
 }
 
 // What one slot does for the processor.
@@ -194,10 +198,7 @@ pub proof fn one_slot(run: Run, slot: Int) {
     == (run.uses.get(slot) == Use.free
       and run.delay_in(slot) is some(delay)
       and waits_at(run.steps, request, slot) >= delay)
-  claim run.reaches(
-    if run.serves(slot) { after_access(run.steps, request, slot + 1) } else { request },
-    slot + 1,
-  )
+  claim run.reaches(run.request_after(slot), slot + 1)
 }
 
 pub proof fn request_stays(run: Run, start: Int, end: Int) {
@@ -282,9 +283,7 @@ pub proof fn request_is_in_steps(run: Run, slot: Int) {
   } else {
     request_is_in_steps(run, slot - 1)
     one_slot(run, slot - 1)
-    request = run.request_at(slot - 1)
-    next = if run.serves(slot - 1) { after_access(run.steps, request, slot) } else { request }
-    resting_serves_nothing(run, next, run.copied_by(slot), slot)
+    resting_serves_nothing(run, run.request_after(slot - 1), run.copied_by(slot), slot)
   }
 }
 
@@ -310,9 +309,7 @@ pub proof fn counts_one_slot(run: Run, slot: Int) {
 
   request_is_in_steps(run, slot)
   one_slot(run, slot)
-  request = run.request_at(slot)
-  next = if run.serves(slot) { after_access(run.steps, request, slot + 1) } else { request }
-  resting_serves_nothing(run, next, run.copied_by(slot + 1), slot + 1)
+  resting_serves_nothing(run, run.request_after(slot), run.copied_by(slot + 1), slot + 1)
 }
 
 // The slot from which the copier may work on the blit before `index`.
@@ -424,5 +421,37 @@ pub proof fn step_finds_blits(run: Run, count: Int, index: Int, slot: Int, is_ex
   if count < blits.size { ready_blits_may_start(blits, count + 1, index, slot) }
   if run.steps.get(index) is some(:wait_blit(blit)) and blit < count {
     blits_go_in_order(blits, blit + 1, count)
+  }
+}
+
+proof fn passes_wait(run: Run, request: Request, index: Int, blit: Size, now: Int) {
+  spec copied = run.copied_by(now)
+
+  require run.steps.get(index) == Step.wait_blit(blit)
+  require request.step <= index < run.next_request(request, copied, now).step
+  decreases index - request.step
+
+  claim is_blit_done(run.blits, blit, copied, index, now)
+
+  if request.step < index {
+    passes_wait(run, after_rest(run.steps, request, now), index, blit, now)
+  }
+}
+
+// There's no deadlock if each step waits only for a blit that needs just the steps before it.
+pub proof fn waits_all_end(blits: [Blit], steps: [Step], frame_lines: Int) {
+  require steps_needed(blits, blits.size) <= steps.size, frame_lines > 0 or has_no_flips(steps)
+  require every index, step in steps {
+    if step is :wait_blit(blit) { blit < blits.size and steps_needed(blits, blit + 1) <= index }
+  }
+
+  claim has_no_deadlock(blits, steps, frame_lines)
+
+  prove every index, blit in blits {
+    every later in index + 1..blits.size + 1 {
+      if blit.after_step is some(step) { step < steps_needed(blits, later) }
+    }
+  } by {
+    blits_go_in_order(blits, index + 1, later)
   }
 }
