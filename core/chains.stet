@@ -57,6 +57,8 @@ pub fn chains_of(blits: [Blit], script: Script) -> List<Chain> fails Problem {
   for index, blit in blits {
     invariant are_chains_of(chains, blits, index) and not_before == earliest_start(blits, index)
     invariant steps_needed == rules.steps_needed(blits, index)
+
+    // A chain never grows past a blit that a step waits for.
     invariant every earlier in chains {
       every inner in earlier.first..earlier.end - 1 { is_awaited.get(inner) == false }
     }
@@ -95,11 +97,7 @@ fn awaited_blits(blits: Size, script: Script) -> List<Bool> {
   }
 
   var is_awaited = List.filled(blits, false)
-  for index, wait in script.waits.for_blits {
-    invariant every earlier in script.waits.for_blits[..index] {
-      if earlier.blit < blits { is_awaited[earlier.blit] }
-    }
-
+  for wait in script.waits.for_blits {
     if wait.blit < blits { is_awaited[wait.blit] = true }
   }
 

@@ -235,7 +235,6 @@ simd fn Processor.take_steps(
     invariant taken == @run.served_by(dealt) - @run.served_by(start) and @follows(old self)
     invariant @finished < stop
       or (@finished == stop and @left == 0 and now == max(start, @finished_at))
-    invariant @finished == old @finished or @finished_at >= start
 
     now = max(now, @asks_at + delay)
     proof waits_until(self, dealt, min(now, end), delay, done)
@@ -352,8 +351,6 @@ inline fn Processor.hop(edit self, end: Size, delay: Size, stop: Size, edit done
 
   var accesses = 0, pause = @pause
   while @hops.table(@cursor.pattern, pause + delay) is some(table) {
-    invariant @is_between_steps(done) and @follows(old self) and identical(@cursor, old @cursor)
-    invariant @finished <= stop
     invariant accesses == @run.served_by(@finished_at) - @run.served_by(old @finished_at)
 
     course = Course {
@@ -377,7 +374,6 @@ inline fn Processor.hop(edit self, end: Size, delay: Size, stop: Size, edit done
     }
 
     proof script.skips_briefs(@steps, @finished, reached.step)
-    proof rules.served_at_rest(@run, @steps_done(), @finished_at, @flips.last)
     proof rules.served_at_rest(@run, @steps.first + reached.step, reached.now, @flips.last)
     (@finished, @finished_at) = (reached.step, reached.now)
     @past_waits += reached.waits
@@ -413,8 +409,6 @@ inline fn Processor.start_next_access(
   while @finished < stop {
     invariant @is_at(now, done) and @left == 0 and old now <= now <= end and @finished <= stop
     invariant @run.served_by(now) == @run.served_by(old now) and @follows(old self)
-    invariant @finished_at == now
-      or (@finished, @finished_at, now) == (old @finished, old @finished_at, old now)
 
     timing = @steps.read(@finished)
     if timing is :access(run) {

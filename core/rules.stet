@@ -253,9 +253,7 @@ pub proof fn blit_waits_for_step(run: Run, index: Int, step: Size, slot: Int) {
 
   if run.copied_by(slot) > copied_before(run.blits, index) {
     blit_waits_for_step(run, index, step, slot - 1)
-    jobs_go_forward(run, slot - 1, slot)
   } else {
-    counts_one_slot(run, slot)
     copier_waits(run, index, slot)
   }
 }
@@ -272,9 +270,7 @@ pub proof fn step_waits_for_blit(run: Run, index: Int, blit: Size, slot: Int) {
     passes_wait(run, run.first.request, index, blit, slot)
   } else if run.steps_by(slot - 1) > index {
     step_waits_for_blit(run, index, blit, slot - 1)
-    jobs_go_forward(run, slot - 1, slot)
   } else {
-    one_slot(run, slot - 1)
     passes_wait(run, run.request_after(slot - 1), index, blit, slot)
   }
 }

@@ -189,9 +189,7 @@ pub inline fn Excerpt.pass(edit self, index: Size) {
 fn Waits.add(edit self, long: [Long]) {
   claim @have_all(long) and @extend(old self)
 
-  for index, step in long {
-    invariant @have_all(long[..index]) and @extend(old self)
-
+  for step in long {
     if step.timing is :wait_blit(blit) { @for_blits.push(BlitWait { step: step.index, blit }) }
     if step.timing is :flip and @first_flip is none { @first_flip = step.index }
   }

@@ -258,7 +258,6 @@ inline fn deal_chain(
     end = min(last + 1, limit)
     proof uses.counts_rise(run.uses, :free, max(end - 1, 0), min(last, run.uses.size))
     proof uses.counts_rise(run.uses, :free, max(end - 1, 0), run.uses.size)
-    proof steps_so_far(processor, now, done)
     proof shares_free_slots(run, chain, now, end, left)
     proof chain_is_unfinished(processor, chain, now, end)
     left = match chain.manner {

@@ -419,7 +419,6 @@ proof fn starts_next_blit(earlier: Machine, machine: Machine) {
   claim machine.is_at(machine.now)
 
   unfold earlier.is_at(earlier.now)
-  unfold earlier.scene.is_sound()
   moves.counts_rise(earlier.scene.run(), earlier.dealt.blits_done[earlier.blit_index], earlier.now)
   copier.holds_nothing_at_end(earlier.copier)
 }
@@ -832,8 +831,6 @@ proof fn stream_is_the_wholes(scene: Scene, plan: Plan, fetch: Fetch, index: Int
       whole_is_in_turn(scene, slot)
       served = Stint { moves: scene.whole().processor, start: 0, end: scene.run().served_by(slot) }
       moves.byte_is_spared(scene.history().at(slot), served, streams.address_of(fetch, byte))
-    } else {
-      prove identical(scene.history(), scene.whole())
     }
   }
 }

@@ -206,7 +206,6 @@ proof fn accesses_follow_rules(
 
     request = rules.Request { step: index, made: count - 1, since: earlier, flipped }
     rules.waits_through(run, request, earlier, now - 1)
-    prove run.request_at(now - 1) == request
     rules.one_slot(run, now - 1)
   }
 }

@@ -89,19 +89,6 @@ proof fn leaves_nothing(early: Scope, late: Scope, turns: [sharing.Turn]) {
 
   // The piece's turns are over, so the copier is at rest where it ends.
   sharing.rests_between_turns(turns, early, end, end)
-  rests_alike(run, late.run(), late.run().first.request, run.copied_by(end), end)
-}
-
-// Which steps are over doesn't depend on where a run starts.
-proof fn rests_alike(run: Run, other: Run, request: rules.Request, copied: Int, now: Int) {
-  require identical(run.blits, other.blits), identical(run.steps, other.steps)
-  require run.frame_slots == other.frame_slots
-  decreases run.steps.size - request.step
-  claim run.next_request(request, copied, now) == other.next_request(request, copied, now)
-
-  if run.is_over(request, copied, now) {
-    rests_alike(run, other, rules.after_rest(run.steps, request, now), copied, now)
-  }
 }
 
 // Whether one run is the rest of another.
@@ -117,20 +104,6 @@ spec fn is_rest_of(rest: Run, run: Run) -> Bool {
 spec fn agree(rest: Run, run: Run, end: Int) -> Bool {
   is_rest_of(rest, run) and every slot in rest.start..end + 1 {
     identical(rest.state_at(slot), run.state_at(slot)) and rest.serves(slot) == run.serves(slot)
-  }
-}
-
-proof fn rest_agrees(rest: Run, run: Run, end: Int) {
-  require is_rest_of(rest, run), rest.start <= end
-  decreases end - rest.start
-  claim agree(rest, run, end)
-
-  if end > rest.start {
-    rest_agrees(rest, run, end - 1)
-    request = run.request_at(end - 1)
-    rests_alike(run, rest, request, run.copied_by(end), end)
-    rests_alike(run, rest, rules.after_access(run.steps, request, end), run.copied_by(end), end)
-    prove identical(rest.state_at(end), run.state_at(end))
   }
 }
 
@@ -168,7 +141,6 @@ proof fn turns_join(early: Scope, late: Scope, turns: [sharing.Turn], later: [sh
 
   claim sharing.are_turns(turns + later, both, end)
 
-  prove every slot in next..end { late.run().manner_in(slot) == run.manner_in(slot) }
   prove every index, turn in later {
     turn.is_of(late.jobs.chains[late.start.chain + index], run, end) and turn.start >= next
   }
@@ -195,14 +167,6 @@ proof fn shares_join(
   // The prover can find this step, but it's why a run may be cut at all.
   leaves_nothing(early, late, first.turns)
 
-  rest_agrees(rest, run, end)
-  rests_alike(
-    run,
-    rest,
-    rules.Request { step: late.end.step, since: end, flipped: 0 },
-    run.copied_by(end),
-    end,
-  )
   marks_join(run, rest, first.pages, second.pages, end)
   ends_join(run, rest, done, early.start.step, steps, second.steps_finished, early.end.slot, end)
   turns_join(early, late, first.turns, second.turns)

@@ -89,7 +89,6 @@ proof fn stays(processor: Processor, start: Int, end: Int, done: [Size]) {
 
   request = processor.request()
   rules.waits_through(run, request, start, end)
-  rules.resting_serves_nothing(run, request, run.copied_by(start), start)
   rules.resting_serves_nothing(run, request, run.copied_by(end), end)
 }
 
@@ -120,15 +119,8 @@ proof fn rests_until(
     run.rests(index + 1, slot, if timing is :flip { slot } else { processor.flips.last })
   }
 
-  request = processor.request()
-  prove now <= until
-  prove every slot in now..until { not run.is_over_in(request, slot) } by {
-    prove run.finds_blits_done(processor.blits_done, index, slot, slot < end)
-  }
-
   prove run.finds_blits_done(processor.blits_done, index, now, now < end)
   stays(processor, now, until, done)
-  rules.works_through(run, request, now, until)
 }
 
 // The rules have done just its steps before a slot, and may pass on to more in that slot.

@@ -178,8 +178,6 @@ pub proof fn never_flips(run: Run, slot: Int) {
     passes_no_flip(run, run.first.request, run.first.copied, slot)
   } else {
     never_flips(run, slot - 1)
-    one_slot(run, slot - 1)
-    passes_no_flip(run, run.request_after(slot - 1), run.copied_by(slot), slot)
   }
 }
 
@@ -228,12 +226,7 @@ pub proof fn waits_through(run: Run, request: Request, start: Int, end: Int) {
   claim run.reaches(request, end)
   claim every slot in start..end { not run.serves(slot) }
 
-  if end > start {
-    waits_through(run, request, start, end - 1)
-    prove not run.is_over_in(request, end - 1)
-    prove run.request_at(end - 1) == request
-    one_slot(run, end - 1)
-  }
+  if end > start { waits_through(run, request, start, end - 1) }
 }
 
 // The processor asks for nothing until a step that needs no memory has ended.
@@ -248,8 +241,6 @@ pub proof fn works_through(run: Run, request: Request, start: Int, end: Int) {
   }
 
   claim every slot in start..end { not run.serves(slot) }
-
-  waits_through(run, request, start, end)
 }
 
 pub proof fn resting_serves_nothing(run: Run, request: Request, copied: Int, now: Int) {
@@ -282,7 +273,6 @@ pub proof fn request_is_in_steps(run: Run, slot: Int) {
     resting_serves_nothing(run, run.first.request, run.first.copied, slot)
   } else {
     request_is_in_steps(run, slot - 1)
-    one_slot(run, slot - 1)
     resting_serves_nothing(run, run.request_after(slot - 1), run.copied_by(slot), slot)
   }
 }
@@ -292,11 +282,7 @@ pub proof fn jobs_go_forward(run: Run, start: Int, end: Int) {
   decreases end - start
   claim run.copied_by(start) <= run.copied_by(end) and run.steps_by(start) <= run.steps_by(end)
 
-  if end > start {
-    jobs_go_forward(run, start, end - 1)
-    one_slot(run, end - 1)
-    counts_one_slot(run, end - 1)
-  }
+  if end > start { jobs_go_forward(run, start, end - 1) }
 }
 
 // Each slot adds one to the count of the unit that has it.
@@ -308,7 +294,6 @@ pub proof fn counts_one_slot(run: Run, slot: Int) {
     == (run.uses.get(slot) == Use.free and run.manner_in(slot) is not none and not run.serves(slot))
 
   request_is_in_steps(run, slot)
-  one_slot(run, slot)
   resting_serves_nothing(run, run.request_after(slot), run.copied_by(slot + 1), slot + 1)
 }
 
@@ -337,15 +322,6 @@ pub spec fn steps_needed(blits: [Blit], index: Int) -> Int {
 // Whether all the blits before `index` may start.
 pub spec fn are_ready(blits: [Blit], index: Int, steps_done: Int, now: Int) -> Bool {
   now >= earliest_start(blits, index) and steps_done >= steps_needed(blits, index)
-}
-
-pub proof fn ready_blits_may_start(blits: [Blit], index: Int, steps_done: Int, now: Int) {
-  require 0 <= index <= blits.size, steps_done >= 0, now >= 0
-  decreases index
-  claim are_ready(blits, index, steps_done, now)
-    == every earlier in 0..index { may_start(blits[earlier], steps_done, now) }
-
-  if index > 0 { ready_blits_may_start(blits, index - 1, steps_done, now) }
 }
 
 pub proof fn blits_go_in_order(blits: [Blit], index: Int, later: Int) {
@@ -394,10 +370,8 @@ pub proof fn copier_rests(run: Run, index: Int, start: Int, end: Int) {
   claim every slot in start..end { run.manner_in(slot) is none }
 
   if end > start {
-    jobs_go_forward(run, max(end - 2, start), end - 1)
     copier_rests(run, index, start, end - 1)
     copier_waits(run, index, end - 1)
-    counts_one_slot(run, end - 1)
   }
 }
 
@@ -416,12 +390,6 @@ pub proof fn step_finds_blits(run: Run, count: Int, index: Int, slot: Int, is_ex
   }
 
   claim run.finds_blits_done(count, index, slot, is_exact)
-
-  ready_blits_may_start(blits, count, index, slot)
-  if count < blits.size { ready_blits_may_start(blits, count + 1, index, slot) }
-  if run.steps.get(index) is some(:wait_blit(blit)) and blit < count {
-    blits_go_in_order(blits, blit + 1, count)
-  }
 }
 
 proof fn passes_wait(run: Run, request: Request, index: Int, blit: Size, now: Int) {
@@ -446,12 +414,4 @@ pub proof fn waits_all_end(blits: [Blit], steps: [Step], frame_lines: Int) {
   }
 
   claim has_no_deadlock(blits, steps, frame_lines)
-
-  prove every index, blit in blits {
-    every later in index + 1..blits.size + 1 {
-      if blit.after_step is some(step) { step < steps_needed(blits, later) }
-    }
-  } by {
-    blits_go_in_order(blits, index + 1, later)
-  }
 }

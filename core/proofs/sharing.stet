@@ -96,10 +96,6 @@ proof fn copier_is_held(
   claim run.has_delay(now, end, 0, stop)
   claim run.has_blits_done(count, now, end, processor.steps_done(), stop)
 
-  prove run.copied_by(now) == copied_before(run.blits, count) and count <= run.blits.size
-  prove end == now
-    or count == run.blits.size
-    or not rules.are_ready(run.blits, count + 1, stop - 1, end - 1)
   prove every slot in now..end { run.steps_by(slot) >= stop or run.delay_in(slot) == 0 } by {
     rules.jobs_go_forward(run, now, slot)
     rules.copier_waits(run, count, slot)
@@ -125,15 +121,11 @@ proof fn chain_is_unfinished(processor: Processor, chain: Chain, now: Int, end: 
 
   claim processor.knows_blits(now, end, steps.briefs.size)
 
-  rules.blits_go_in_order(run.blits, chain.first, chain.end)
   prove every index in processor.steps_done()..steps.first + steps.briefs.size {
     every slot in now..end + 1 { run.finds_blits_done(chain.first, index, slot, slot < end) }
   } by {
     rules.jobs_go_forward(run, now, slot)
     if slot < end { rules.jobs_go_forward(run, slot, end - 1) }
-    if run.steps.get(index) is some(:wait_blit(blit)) and blit + 1 >= chain.end {
-      rules.blits_go_in_order(run.blits, chain.end, blit + 1)
-    }
 
     rules.step_finds_blits(run, chain.first, index, slot, slot < end)
   }
