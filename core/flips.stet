@@ -2,13 +2,15 @@
 import ./rules { ends_frame }
 
 pub type Flips {
-  // A frame may have more slots than any run.
-  pub readonly frame_slots: i128,
+  // The slots in a frame, or none if that's more than any run has.
+  frame: Size?,
+  pub readonly frame_slots: ProofOnly<i128>,
 
   // When the last flip was done. The start of the run counts as one.
   pub readonly last: Size = 0,
   pub readonly slack: List<Int> = [],
 }
+  claim @frame == Size.of(@frame_slots)
 
 // Whether `done` is the first end of a frame that a flip can have, or is none as no run has one.
 pub spec fn Flips.is_next(self, reached: Int, done: Int?) -> Bool {
@@ -19,25 +21,30 @@ pub spec fn Flips.is_next(self, reached: Int, done: Int?) -> Bool {
     }
 }
 
-pub fn Flips.new(frame_slots: i128) -> Flips { Flips { frame_slots } }
+pub fn Flips.new(frame_slots: i128) -> Flips {
+  Flips { frame: Size.of(frame_slots), frame_slots: proof_only(frame_slots) }
+}
 
 // Returns when a flip that's reached in this slot would be done, or none if no run is that long.
 pub fn Flips.next(self, reached: Size) -> Int? {
   claim @is_next(reached, result)
 
-  frame = try Size.of(@frame_slots)
-  max(reached, @last + 1).round_up(frame)
+  max(reached, @last + 1).round_up(try @frame)
 }
 
 // Notes a picture, which was due a frame after the last.
 pub fn Flips.add(edit self, reached: Size, done: Size) {
-  @slack.push(@last + Size(@frame_slots) - reached)
+  @slack.push(@last + @frame_that_ended() - reached)
   @last = done
 }
 
 // Returns the pictures for every 100 frames that had ended by the last one, if there was one.
 pub fn Flips.speed(self) -> Size? {
   if @slack.is_empty() { return none }
-  frames = @last / Size(@frame_slots)
+  frames = @last / @frame_that_ended()
   100 * @slack.size / frames
+}
+
+inline fn Flips.frame_that_ended(self) -> Size {
+  @frame else panic("a flip was done, so a frame ended")
 }

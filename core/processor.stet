@@ -35,6 +35,9 @@ pub type Processor {
   asks_at: Int = 0,
   past_waits: Size = 0,
 
+  // If the current step needs no memory, it's known to last until this slot at least.
+  rests_until: Int = 0,
+
   // How many blits it knows to be done.
   pub readonly blits_done: Size = 0,
   pub readonly flips: Flips,
@@ -142,6 +145,11 @@ internal inline fn Processor.take_slots(
   claim done.size == old done.size
   claim result == @run.served_by(end) - @run.served_by(start)
 
+  if @rests_until > end {
+    proof stays(self, start, end, done)
+    return 0
+  }
+
   taken = @take_steps(start, end, delay, @steps.briefs.size, edit done)
   proof if @finished == @steps.briefs.size { stays(self, max(start, @finished_at), end, done) }
   taken
@@ -180,7 +188,8 @@ internal inline fn Processor.go_without(edit self, start: Size, end: Size, edit 
   claim @run.served_by(end) == @run.served_by(start)
 
   var now: Int = start
-  if @left == 0 {
+  proof if @rests_until > end { stays(self, start, end, done) }
+  if @left == 0 and @rests_until <= end {
     @start_next_access(edit now, end, @steps.briefs.size, edit done)
   }
 
@@ -418,9 +427,13 @@ inline fn Processor.start_next_access(
     }
 
     rest_end = @end_of_rest(timing, now)
-    proof rests_until(self, timing, now, rest_end, end, done)
+    proof rest_is_as_ruled(self, timing, now, rest_end, end, done)
     step_end = rest_end else return
-    if step_end > end { return }
+    if step_end > end {
+      @rests_until = step_end
+      return
+    }
+
     now = step_end
     if timing is :flip { @flips.add(@finished_at, now) }
     @steps.pass(@finished)

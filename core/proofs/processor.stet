@@ -18,6 +18,7 @@ spec fn Processor.request(self) -> rules.Request {
 spec fn Processor.asks_as_ruled(self, now: Int) -> Bool {
   @run.reaches(@request(), now)
     and @finished_at <= now
+    and (@rests_until <= @finished_at or @outlasts(now, @rests_until))
     and (@finished_at == @start or @run.steps_by(@finished_at - 1) < @steps_done())
     and if @left == 0 {
       @steps.is_at(@finished) and (now == @finished_at or not @run.is_over_in(@request(), now - 1))
@@ -28,6 +29,14 @@ spec fn Processor.asks_as_ruled(self, now: Int) -> Bool {
         and @pause == rules.pause_of(step)
         and @left <= rules.accesses_of(step)
     }
+}
+
+// Whether its step needs no memory, and isn't over in any slot from `now` up to `end`.
+spec fn Processor.outlasts(self, now: Int, end: Int) -> Bool {
+  @left == 0
+    and @run.steps.get(@steps_done()) is some(step)
+    and rules.accesses_of(step) == 0
+    and every slot in now..end { not @run.is_over_in(@request(), slot) }
 }
 
 // How far it has come, once it has looked for its next access from `now`.
@@ -68,7 +77,10 @@ pub spec fn Processor.has_marks(self, now: Int) -> Bool {
 
 // Whether it has just finished a step, and hasn't looked at the next.
 spec fn Processor.rests(self) -> Bool {
-  @left == 0 and @steps.is_at(@finished) and @run.rests(@steps_done(), @finished_at, @flips.last)
+  @left == 0
+    and @rests_until <= @finished_at
+    and @steps.is_at(@finished)
+    and @run.rests(@steps_done(), @finished_at, @flips.last)
 }
 
 spec fn Processor.is_between_steps(self, done: [Size]) -> Bool {
@@ -98,7 +110,7 @@ proof fn asks_now(processor: Processor, now: Int, done: [Size]) {
 }
 
 // A rest ends just when the rules say, or outlasts the slots before `end`.
-proof fn rests_until(
+proof fn rest_is_as_ruled(
   processor: Processor,
   timing: Timing,
   now: Int,
@@ -115,8 +127,10 @@ proof fn rests_until(
     processor.knows_blits(now, end, processor.finished + 1)
 
   claim now <= until and processor.is_at(until, done) and run.served_by(until) == run.served_by(now)
+  claim if rest_end is some(slot) { processor.outlasts(now, slot) }
   claim if rest_end is some(slot) and slot <= end {
-    run.rests(index + 1, slot, if timing is :flip { slot } else { processor.flips.last })
+    processor.rests_until <= slot
+      and run.rests(index + 1, slot, if timing is :flip { slot } else { processor.flips.last })
   }
 
   prove run.finds_blits_done(processor.blits_done, index, now, now < end)
