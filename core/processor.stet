@@ -145,10 +145,7 @@ internal inline fn Processor.take_slots(
   claim done.size == old done.size
   claim result == @run.served_by(end) - @run.served_by(start)
 
-  if @rests_until > end {
-    proof stays(self, start, end, done)
-    return 0
-  }
+  if @rests_until > end { return 0 }
 
   taken = @take_steps(start, end, delay, @steps.briefs.size, edit done)
   proof if @finished == @steps.briefs.size { stays(self, max(start, @finished_at), end, done) }
