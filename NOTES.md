@@ -1,7 +1,7 @@
 # Notes
 
 ## Open questions about the spec
-None.
+- A looping sample "plays until the run ends, however long that is", but rule 9 lets a `run` fetch at most 2^32 bytes, and its stream lists them all. Rule 9 wins, so `run` refuses a longer one with `:streams_too_large`. `deal` and `color_costs` accept any length. Is that what's wanted?
 
 ## What must always hold
 1. No slot serves two accesses.
@@ -16,6 +16,7 @@ None.
 10. No job goes ahead before what it waits for is done.
 11. No accepted plan has a deadlock.
 12. Resting at a `:wait_blit` or a `:flip` is no wait, and adds nothing to the time or the memory that dealing takes.
+13. A looping sample never skips or repeats a byte at the join. Counting from 0, its fetch k is of the byte at `address` plus the remainder of k divided by `size`.
 
 ## Other rules
 - A slot moves one byte.
@@ -27,6 +28,9 @@ None.
 - A processor that's working alone needn't be skipped, so its slots may cost time and memory.
 - Addresses don't wrap. A job that would leave the memory is refused, even if the run would end before it got there. A job with no bytes may have any address.
 - A band has to end within the run, but a sample, a blit or a step may outlast it.
+- A looping sample asks to fetch a byte for each slot that it has in the run, even if that's less than one pass.
+- A looping sample that has bytes keeps its slots to the run's end, so any later band or sample that wants one of them clashes with it.
+- A looping sample that would fetch nothing is still checked for `:outside_memory`, `:outside_line` and `:no_slots`, like any other.
 - A mode changes only at the start of a line.
 - A mode's width is rounded up to whole cells of 8 pixels, and its colors up to a power of two.
 - `:line_too_long` is given even in a run of no lines, and only `:run_too_long` comes before it. If the line isn't too long, `run` gives `:outside_memory` before `:run_too_long`.
