@@ -300,12 +300,12 @@ inline fn run_from(fetch: Fetch, start: Size, end: Size) -> Span {
     return Span { start: fetch.address + start, end: fetch.address + end }
   }
 
-  row = start / fetch.width
-  row_end = min((row + 1) * fetch.width, end)
+  row = start / fetch.row_size
+  row_end = min((row + 1) * fetch.row_size, end)
   origin = fetch.address + row * fetch.gap
   Span { start: origin + start, end: origin + row_end }
 }
 
 inline fn block_of(fetch: Fetch) -> Block {
-  Block { place: Place { address: fetch.address, gap: fetch.gap }, width: fetch.width }
+  Block { place: Place { address: fetch.address, gap: fetch.gap }, width: fetch.row_size }
 }

@@ -2,7 +2,9 @@
 import ./plan { Gap, Job, LineSlots, Plan, Problem }
 import ./slots { Slots }
 
-// A band or a sample. Each reads a row of `width` bytes on every line, until it has `size` in all.
+// A band or a sample. Each reads `width` bytes on every line, until it has `size` in all. In memory
+// they're in rows of `row_size`, which are a band's lines or a sample's passes. A looping sample's
+// `gap` leads back to its first byte.
 pub data Fetch {
   job: Job,
   first_line: Size,
@@ -10,6 +12,7 @@ pub data Fetch {
   width: Size,
   size: Size,
   address: Size,
+  row_size: Size,
   gap: Gap,
 }
 
@@ -91,6 +94,7 @@ pub fn fetches_of(plan: Plan) -> List<Fetch> {
       width,
       size: width * band.lines,
       address: band.address,
+      row_size: width,
       gap: band.gap,
     })
   }
@@ -107,9 +111,10 @@ pub fn fetches_of(plan: Plan) -> List<Fetch> {
       first_line: sample.first_line,
       slots: sample.slots,
       width,
-      size: sample.size,
+      size: Size(sample.bytes_asked(plan.lines)),
       address: sample.address,
-      gap: 0,
+      row_size: sample.size,
+      gap: if sample.loops { -sample.size } else { 0 },
     })
   }
 

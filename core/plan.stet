@@ -32,8 +32,15 @@ pub data Plan {
 pub data Band { first_line: Size, lines: Size, slots: Slots, address: Size, gap: Gap = 0 }
 
 // Reads a byte in each of `slots` on every line from `first_line`, until it has `size` bytes.
-// Several samples can play at once if their slots differ.
-pub data Sample { first_line: Size = 0, slots: Slots, address: Size, size: Size }
+// If it `loops`, it then goes back to its first byte in its very next slot, and plays until the run
+// ends. Several samples can play at once if their slots differ.
+pub data Sample {
+  first_line: Size = 0,
+  slots: Slots,
+  address: Size,
+  size: Size,
+  loops: Bool = false,
+}
 
 // Copies or fills `rows` rows of `width` bytes, each from its lowest address up. A copied byte
 // takes a slot to read and another to write, and a filled byte takes one. The copier does its blits
@@ -97,7 +104,8 @@ pub spec fn Band.reserves(self, line: Int, position: Int) -> Bool {
 
 pub spec fn Sample.reserves(self, line: Int, position: Int) -> Bool {
   played = (line - @first_line) * @slots.width() + @slots.rank_of(position)
-  line >= @first_line and @slots.contains(position) and played < @size
+  has_more = if @loops { @size > 0 } else { played < @size }
+  line >= @first_line and @slots.contains(position) and has_more
 }
 
 pub spec fn Plan.reserves(self, job: Job, line: Int, position: Int) -> Bool {
@@ -120,6 +128,11 @@ pub spec fn Plan.reserves_once(self, line: Int) -> Bool {
 }
 
 internal fn Plan.frame_slots(self) -> i128 { i128(@frame_lines) * @line_slots }
+
+// Returns how many bytes it asks to fetch in a run of this many lines.
+internal inline fn Sample.bytes_asked(self, lines: Size) -> i128 {
+  if @loops and @size > 0 { i128(max(lines - @first_line, 0)) * @slots.count() } else { @size }
+}
 
 // Returns the number of slots that it takes to move one byte.
 pub inline fn Blit.slots_per_byte(self) -> Size {
