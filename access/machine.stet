@@ -5,7 +5,9 @@ part proofs/machine
 import parallel
 import ../core/bits
 import ../core/chart { shared_slots }
-import ../core/fetch { Fetch, are_fetches_of, is_fetch_of, reads_in_own_slot, reads_in_run }
+import ../core/fetch {
+  Fetch, are_fetches_of, bytes_asked, is_fetch_of, reads_in_own_slot, reads_in_run,
+}
 import ../core/plan { Blit, Place, Plan, Problem, Step, longest_line }
 import ../core/reservations { are_uses_by, use_by }
 import ../core/rules { Run, copied_before, served_before }
@@ -140,7 +142,7 @@ pub fn run(plan: Plan, take memory: List<u8>) -> Outcome {
   )
 
   stream_bytes = plan.video.sum(band => i128(band.lines) * band.slots.count())
-    + plan.sound.sum(sample => i128(sample.size))
+    + plan.sound.sum(sample => bytes_asked(sample, plan.lines))
     + steps.bytes_read
   if stream_bytes > most_stream_bytes {
     schedule.check(plan, script)  // Every other reason comes first.

@@ -1,5 +1,5 @@
 // Video and sound, which fetch in slots that they reserve ahead of the other units.
-import ./plan { Gap, Job, LineSlots, Plan, Problem }
+import ./plan { Gap, Job, LineSlots, Plan, Problem, Sample }
 import ./slots { Slots }
 
 // A band or a sample. Each reads `width` bytes on every line, until it has `size` in all. In memory
@@ -111,7 +111,7 @@ pub fn fetches_of(plan: Plan) -> List<Fetch> {
       first_line: sample.first_line,
       slots: sample.slots,
       width,
-      size: Size(sample.bytes_asked(plan.lines)),
+      size: Size(bytes_asked(sample, plan.lines)),
       address: sample.address,
       row_size: sample.size,
       gap: if sample.loops { -sample.size } else { 0 },
@@ -119,6 +119,12 @@ pub fn fetches_of(plan: Plan) -> List<Fetch> {
   }
 
   fetches
+}
+
+// Returns how many bytes a sample asks to fetch in a run of this many lines.
+pub inline fn bytes_asked(sample: Sample, lines: Size) -> i128 {
+  if not sample.loops or sample.size == 0 { return sample.size }
+  i128(max(lines - sample.first_line, 0)) * sample.slots.count()
 }
 
 // Returns how many bytes it fetches before a slot of the run that isn't before its first line.

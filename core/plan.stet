@@ -129,11 +129,6 @@ pub spec fn Plan.reserves_once(self, line: Int) -> Bool {
 
 internal fn Plan.frame_slots(self) -> i128 { i128(@frame_lines) * @line_slots }
 
-// Returns how many bytes it asks to fetch in a run of this many lines.
-internal inline fn Sample.bytes_asked(self, lines: Size) -> i128 {
-  if @loops and @size > 0 { i128(max(lines - @first_line, 0)) * @slots.count() } else { @size }
-}
-
 // Returns the number of slots that it takes to move one byte.
 pub inline fn Blit.slots_per_byte(self) -> Size {
   if @from is :fill(_) { 1 } else { 2 }

@@ -69,6 +69,32 @@ test "a band is refused however far over the limit it is" (lines: Size) {
   expect refusal(plan, small_memory) == :streams_too_large
 }
 
+fn held_note(lines: Size, line_slots: Size = 2) -> Plan {
+  note = Sample { slots: Slots.of([0, 1]), address: 0, size: 3, loops: true }
+  Plan { line_slots, lines, sound: [note] }
+}
+
+test "a looping sample that fetches too much is refused, but can be dealt and priced" {
+  lines = each((1 << 31) + 1, 1 << 40, 1 << 54)
+  plan = held_note(lines, line_slots: 4)
+  expect refusal(plan, small_memory) == :streams_too_large
+  expect arbiter.deal(plan).chart.total(:sound) == 2 * lines
+  expect arbiter.color_costs([2], _ => plan)[0].slots_left == 2 * lines
+}
+
+test "a looping sample asks only for the bytes that it has slots for" {
+  var plan = held_note(1 << 55)
+  plan.sound[0].first_line = (1 << 55) - 2
+  expect arbiter.run(plan, [1, 2, 3]).sound == [[1, 2, 3, 1]]
+
+  plan.sound[0] = Sample { ..plan.sound[0], first_line: 0, size: 0 }
+  expect arbiter.run(plan, [1, 2, 3]).sound[0].is_empty()
+}
+
+test "a looping sample in a run that's too long is refused for that" {
+  expect refusal(held_note(1 << 56), small_memory) == :run_too_long
+}
+
 test "samples or reads of 2^38 bytes are refused in a run that has time for them all" {
   (jobs, size) = (1 << 16, large_memory_size)
   empty = Plan { line_slots: 1, lines: 1 << 56 }
