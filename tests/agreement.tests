@@ -90,6 +90,55 @@ test "it agrees on a long game whose jobs wait" {
   compare_game(generator.with_waits(plan, seed), memory)
 }
 
+fn compare_loops(seed: u64) {
+  (plain, memory) = generator.plan_and_memory(seed)
+  plan = generator.with_loops(plain, seed)
+  match model.first_clash(plan) {
+    some(clash) => expect refusal(plan, memory) == :clash(clash)
+    none => compare_game(generator.with_waits(plan, seed), memory)
+  }
+}
+
+test "it agrees on a plan whose samples loop" (seed: u64) { compare_loops(seed) }
+
+test "it agrees on the same 2000 plans whose samples loop in every run" {
+  batch = each(0..40)
+  for seed in 50 * batch..50 * (batch + 1) { compare_loops(u64(seed)) }
+}
+
+test "it agrees on 120 games whose samples loop" {
+  seed = u64(each(0..120))
+  (plan, memory) = generator.game_and_memory(seed)
+  compare_game(generator.with_loops(plan, seed), memory)
+}
+
+// The copier writes below address 300, and the processor from there on.
+test "it agrees on a long game that changes its waveforms" {
+  var (plan, memory) = generator.long_game_and_memory(0, each(generator.Twist.all))
+  plan.sound = [
+    Sample { slots: Slots.of([0, 20]), address: 100, size: 7, loops: true },
+    Sample { slots: Slots.of([1]), address: 290, size: each(10, 33), loops: true },
+  ]
+  compare_game(plan, memory)
+}
+
+test "a write races with a looping sample, at every address and in every slot" {
+  (size, line_slots) = (each(1..6), each(3, 40))
+  memory = List.filled_by(8, address => u8(address))
+  sample = Sample { slots: Slots.of([0, 2]), address: 1, size, loops: true }
+  playing = Plan { line_slots, lines: 5, sound: [sample] }
+  for slot in 0..5 * line_slots {
+    for address in 0..memory.size {
+      plan = Plan {
+        ..playing,
+        processor: [:wait_until(slot), :write(Write { address, bytes: [99] })],
+      }
+
+      expect model.run(plan, memory) == model.record_of(arbiter.run(plan, memory))
+    }
+  }
+}
+
 test "a plan is refused just if a job would wait forever, and the first such job is named" {
   batch = each(0..20)
   for seed in 200 * batch..200 * (batch + 1) {
@@ -115,7 +164,8 @@ test "it agrees on three frames of the benchmark's game" {
 }
 
 test "a refusal names the first job that clashes, and its first slot that was taken" (seed: u64) {
-  plan = generator.crowded_plan(seed)
+  crowded = generator.crowded_plan(seed)
+  plan = each(crowded, generator.with_loops(crowded, seed))
   expect refusal(plan, List.filled(64, 0))
     == model.first_clash(plan).map(clash => Problem.clash(clash))
 }
@@ -194,7 +244,8 @@ test "a band or a sample with any numbers is either refused or run exactly" (
   slots = Slots.of([1, 4])
   with_band = Plan { ..empty, video: [Band { first_line, lines: size, slots, address, gap }] }
   with_sample = Plan { ..empty, sound: [Sample { first_line, slots, address, size }] }
-  for plan in [with_band, with_sample] {
+  with_loop = Plan { ..empty, sound: [Sample { first_line, slots, address, size, loops: true }] }
+  for plan in [with_band, with_sample, with_loop] {
     if refusal(plan, memory) is none {
       expect model.run(plan, memory) == model.record_of(arbiter.run(plan, memory))
     }

@@ -156,6 +156,12 @@ pub fn with_waits(plan: Plan, seed: u64) -> Plan {
   Plan { ..plan, frame_lines, copier: blits, processor: steps }
 }
 
+// Makes most of a plan's samples loop.
+pub fn with_loops(plan: Plan, seed: u64) -> Plan {
+  var rng = random.new(~seed)
+  Plan { ..plan, sound: plan.sound.map(sample => Sample { ..sample, loops: rng.below(4) > 0 }) }
+}
+
 // Makes a small plan whose jobs wait for each other freely, so that many such plans are refused.
 pub fn tangled_plan(seed: u64) -> Plan {
   var g = Generator { rng: random.new(seed), line_slots: 8, lines: 0, memory_size: 4 }

@@ -54,6 +54,7 @@ fn padded(take plan: Plan, total: Size, samples: Size) -> Plan {
 
 test "any plan may ask for 2^32 bytes in all, and no more" (seed: u64, samples: u8) {
   var (plan, memory) = generator.plan_and_memory(seed)
+  if each(false, true) { plan = generator.with_loops(plan, seed) }
   memory.grow_to(large_memory_size, 0)
   (full, over) = (padded(plan, 1 << 32, samples), padded(plan, (1 << 32) + 1, samples))
   if model.first_clash(plan) is some(clash) {

@@ -1,6 +1,6 @@
 // A slow and obvious arbiter, which steps through every slot with no masks. It's written from the
 // rules, and of the package's code it calls only `Slots.has`, to read the plan.
-import arbiter { Blit, Clash, Job, Mode, Outcome, Plan, Problem, Slots, Step, Unit }
+import arbiter { Blit, Clash, Job, Mode, Outcome, Plan, Problem, Sample, Slots, Step, Unit }
 
 pub data Record {
   memory: List<u8>,
@@ -14,9 +14,10 @@ pub data Record {
   slack: List<Int> = [],
 }
 
-// The counters are for the current blit and the current step.
+// The counters are for each sample's current pass, the current blit and the current step.
 type Model {
   record: Record,
+  played: List<Size>,
   blit_accesses: Size = 0,
   held: u8 = 0,
   step_accesses: Size = 0,
@@ -45,7 +46,7 @@ pub fn record_of(outcome: Outcome) -> Record {
 pub fn run(plan: Plan, take memory: List<u8>) -> Record? {
   video = plan.video.map(_ => List<u8>())
   sound = plan.sound.map(_ => List<u8>())
-  var model = Model { record: Record { memory, video, sound } }
+  var model = Model { record: Record { memory, video, sound }, played: List.filled(sound.size, 0) }
   for line in 0..plan.lines {
     for slot in 0..plan.line_slots {
       now = line * plan.line_slots + slot
@@ -70,8 +71,7 @@ pub fn first_clash(plan: Plan) -> Clash? {
   }
 
   for index, sample in plan.sound {
-    wanted = places(plan, sample.slots, sample.first_line, plan.lines)
-    for (line, slot) in wanted.first_items(sample.size) {
+    for (line, slot) in places_of(plan, sample) {
       wishes.push((Job { unit: :sound, index }, line, slot))
     }
   }
@@ -124,7 +124,10 @@ pub fn endless_wait(plan: Plan) -> Problem? {
 pub fn bytes_asked(plan: Plan) -> Int {
   var bytes = 0
   for band in plan.video { bytes += band.lines * places(plan, band.slots, 0, 1).size }
-  for sample in plan.sound { bytes += sample.size }
+  for sample in plan.sound {
+    bytes += if sample.loops { places_of(plan, sample).size } else { sample.size }
+  }
+
   for step in plan.processor {
     if step is :read(access) { bytes += access.size }
   }
@@ -153,6 +156,11 @@ pub fn slots_of(mode: Mode) -> List<Size> fails Problem {
   slots
 }
 
+fn places_of(plan: Plan, sample: Sample) -> List<(Size, Size)> {
+  wanted = places(plan, sample.slots, sample.first_line, plan.lines)
+  if sample.loops and sample.size > 0 { wanted } else { wanted.first_items(sample.size) }
+}
+
 fn places(plan: Plan, slots: Slots, first_line: Size, end_line: Size) -> List<(Size, Size)> {
   var found = List<(Size, Size)>()
   for line in first_line..end_line {
@@ -175,10 +183,12 @@ fn Model.fetch(edit self, plan: Plan, line: Size, slot: Size) {
   }
 
   for index, sample in plan.sound {
-    played = @record.sound[index].size
+    edit played = @played[index]
     if line >= sample.first_line and played < sample.size and sample.slots.has(slot) {
       @record.sound[index].push(@record.memory[sample.address + played])
       @record.chart.add("S")
+      played += 1
+      if sample.loops and played == sample.size { played = 0 }
     }
   }
 }
