@@ -8,14 +8,14 @@ import ../core/chart { shared_slots }
 import ../core/fetch {
   Fetch, are_fetches_of, bytes_asked, is_fetch_of, reads_in_own_slot, reads_in_run,
 }
-import ../core/plan { Blit, Place, Plan, Problem, Step, longest_line }
+import ../core/plan { Blit, Place, Plan, Problem, Sample, Step, longest_line }
 import ../core/reservations { are_uses_by, use_by }
 import ../core/rules { Run, copied_before, served_before }
 import ../core/schedule { Schedule }
 import ../core/slots { Slots }
 import ../core/threads
 import ../core/uses { Use }
-import ./block { Span }
+import ./block { Block, Span }
 import ./copier { Copier, Reach }
 import ./footprint { Access, Footprint }
 import ./moves { Contents, History, Move, Stint, byte_in }
@@ -86,16 +86,26 @@ pub spec fn reads_in_order(outcome: Outcome, plan: Plan, memory: [u8]) -> Bool {
       )
     })
     and every index, sample in plan.sound {
-      is_stream(
-        outcome.sound[index],
-        history,
-        plan,
-        sample.first_line,
-        sample.slots,
-        sample.size,
-        Place { address: sample.address },
-      )
+      is_sound_stream(outcome.sound[index], history, plan, sample)
     }
+}
+
+// A looping sample that has any bytes fetches one in each of its slots until the run ends, and
+// never skips or repeats one at the join.
+pub spec fn is_sound_stream(bytes: [u8], history: History, plan: Plan, sample: Sample) -> Bool {
+  Sample { first_line, slots, address, size, loops } = sample
+  if not loops or size == 0 {
+    return is_stream(bytes, history, plan, first_line, slots, size, Place { address })
+  }
+
+  width = slots.width()
+  bytes.size == max(plan.lines - first_line, 0) * width and every byte, value in bytes {
+    width > 0
+      and value == history.byte_at(
+        (first_line + byte / width) * plan.line_slots + slots.nth(byte % width),
+        address + byte % size,
+      )
+  }
 }
 
 // Whether these are the bytes that are there in some slots of each line, until there are `size` of

@@ -37,9 +37,10 @@ pub spec fn Source.byte_of(self, fetch: Fetch, byte: Int) -> u8 {
 }
 
 pub spec fn address_of(fetch: Fetch, byte: Int) -> Int {
-  Block { place: Place { address: fetch.address, gap: fetch.gap }, width: fetch.width }.address_of(
-    byte
-  )
+  Block {
+    place: Place { address: fetch.address, gap: fetch.gap },
+    width: fetch.row_size,
+  }.address_of(byte)
 }
 
 pub spec fn Source.has_streams(self, streams: [List<u8>]) -> Bool {
@@ -102,7 +103,8 @@ pub spec fn Streams.follows(self, earlier: Streams) -> Bool {
 }
 
 // Returns what a band or a sample would fetch if nothing wrote to the memory.
-pub fn undisturbed(fetch: Fetch, lines: Size, memory: [u8]) -> List<u8> {
+internal fn undisturbed(fetch: Fetch, lines: Size, memory: [u8]) -> List<u8> {
+  proved require fetch.row_size > 0 or fetch.size == 0
   claim is_undisturbed(result, fetch, lines, memory)
 
   size = Size(min(i128(max(lines - fetch.first_line, 0)) * fetch.width, fetch.size))
@@ -266,7 +268,7 @@ inline fn Streams.settle(edit self, at: Size, memory: [u8], now: Size) {
 
 // Returns true if a byte before `end` that isn't settled may come from `span`.
 inline fn Watched.may_read(self, span: Span, end: Size) -> Bool {
-  claim if not result and @fetch.width > 0 {
+  claim if not result and @fetch.row_size > 0 {
     every byte in @settled..end { not span.has(address_of(@fetch, byte)) }
   }
 
@@ -275,7 +277,7 @@ inline fn Watched.may_read(self, span: Span, end: Size) -> Bool {
 
 // Reads a fetch's bytes from `start` up to `end` into their places in its stream.
 inline fn read_into(edit bytes: [u8], fetch: Fetch, memory: [u8], start: Size, end: Size) {
-  proved require fetch.width > 0
+  proved require fetch.row_size > 0
   claim is_read(old bytes, bytes, fetch, memory, start, end)
 
   var at = start
@@ -290,7 +292,7 @@ inline fn read_into(edit bytes: [u8], fetch: Fetch, memory: [u8], start: Size, e
 
 // Returns the addresses of a fetch's bytes from `start`, as far as `end` or the next gap.
 inline fn run_from(fetch: Fetch, start: Size, end: Size) -> Span {
-  proved require start < end and fetch.width > 0
+  proved require start < end and fetch.row_size > 0
   claim 0 < result.end - result.start <= end - start
   claim every byte in start..start + result.end - result.start {
     address_of(fetch, byte) == result.start + byte - start

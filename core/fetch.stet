@@ -43,7 +43,7 @@ pub spec fn Fetch.length(self, lines: Int) -> Int {
 
 pub spec fn Fetch.fits(self, line_slots: Int) -> Bool {
   @width == @slots.width()
-    and (@width > 0 or @size == 0)
+    and ((@width > 0 and @row_size > 0) or @size == 0)
     and @job.unit is :video | :sound
     and every position: Int {
       if @slots.contains(position) { 0 <= position < line_slots }
@@ -64,13 +64,19 @@ pub spec fn is_fetch_of(fetch: Fetch, plan: Plan, index: Int) -> Bool {
         and (fetch.first_line, fetch.address, fetch.gap)
           == (band.first_line, band.address, band.gap)
         and identical(fetch.slots, band.slots)
-        and fetch.size == fetch.width * band.lines
+        and (fetch.size, fetch.row_size) == (fetch.width * band.lines, fetch.width)
     } else {
       plan.sound.get(index - plan.video.size) is some(sample)
         and fetch.job == Job { unit: :sound, index: index - plan.video.size }
-        and (fetch.first_line, fetch.address, fetch.gap) == (sample.first_line, sample.address, 0)
+        and (fetch.first_line, fetch.address, fetch.row_size)
+          == (sample.first_line, sample.address, sample.size)
         and identical(fetch.slots, sample.slots)
-        and fetch.size == sample.size
+        and if sample.loops and sample.size > 0 {
+          fetch.size == max(plan.lines - sample.first_line, 0) * fetch.width
+            and fetch.gap == -sample.size
+        } else {
+          fetch.size == sample.size and fetch.gap == 0
+        }
     }
 }
 

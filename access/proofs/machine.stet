@@ -88,7 +88,13 @@ proof fn fetch_is_in(devices: Footprint, fetch: Fetch, plan: Plan, index: Int) {
   require is_fetch_of(fetch, plan, index)
   require every band in plan.video { survey.has_band(devices, band) }
   require every sample in plan.sound { survey.has_sample(devices, sample) }
-  claim every byte in 0..fetch.size { devices.has(:reading, streams.address_of(fetch, byte)) }
+  claim every byte in 0..fetch.size { devices.has(:reading, streams.address_of(fetch, byte)) } by {
+    if index >= plan.video.size and plan.sound[index - plan.video.size].loops {
+      streams.goes_around(fetch, byte)
+      pass = Block { place: Place { address: fetch.address }, width: fetch.row_size }
+      prove pass.address_of(byte % fetch.row_size) == streams.address_of(fetch, byte)
+    }
+  }
 }
 
 proof fn scene_is_sound(
@@ -816,16 +822,11 @@ proof fn stream_is_the_wholes(scene: Scene, plan: Plan, fetch: Fetch, index: Int
   require scene.source.fetches.get(index) is some(own) and identical(own, fetch)
   require bytes.size == fetch.length(plan.lines),
     every byte, value in bytes { value == scene.source.byte_of(fetch, byte) }
-  claim is_stream(bytes, scene.whole(), plan, fetch.first_line, fetch.slots, fetch.size, Place {
-    address: fetch.address,
-    gap: fetch.gap,
-  })
-
-  reads_in_run(fetch, plan.line_slots, plan.lines)
-  prove every byte, value in bytes {
+  claim every byte, value in bytes {
     value == scene.whole()
       .byte_at(fetch.slot_of(byte, plan.line_slots), streams.address_of(fetch, byte))
   } by {
+    reads_in_run(fetch, plan.line_slots, plan.lines)
     slot = fetch.slot_of(byte, plan.line_slots)
     if scene.is_apart {
       whole_is_in_turn(scene, slot)
@@ -858,15 +859,7 @@ proof fn streams_are_the_plans(scene: Scene, plan: Plan, all: [List<u8>]) {
   }
 
   claim every index, sample in plan.sound {
-    is_stream(
-      all[plan.video.size + index],
-      whole,
-      plan,
-      sample.first_line,
-      sample.slots,
-      sample.size,
-      Place { address: sample.address },
-    )
+    is_sound_stream(all[plan.video.size + index], whole, plan, sample)
   } by {
     at = plan.video.size + index
     stream_is_the_wholes(scene, plan, fetches[at], at, all[at])

@@ -1,14 +1,14 @@
 part of schedule
 
 proof fn reserves_as_planned(fetches: [Fetch], plan: Plan, index: Int, line: Int, position: Int) {
-  require fetch.are_fetches_of(fetches, plan), 0 <= index < fetches.size
+  require fetch.are_fetches_of(fetches, plan), 0 <= index < fetches.size, line < plan.lines
   claim fetches[index].reserves(line, position) == plan.reserves(fetches[index].job, line, position)
 
   slots.rank_is_within_width(fetches[index].slots, position)
 }
 
 proof fn use_by_plan(fetches: [Fetch], plan: Plan, slot: Int) {
-  require fetch.are_fetches_of(fetches, plan)
+  require fetch.are_fetches_of(fetches, plan), 0 <= slot < plan.lines * plan.line_slots
 
   spec (line, position) = (slot / plan.line_slots, slot % plan.line_slots)
   claim reservations.use_by(fetches, line, position) == rules.use_of(plan, slot)
@@ -21,7 +21,9 @@ proof fn use_by_plan(fetches: [Fetch], plan: Plan, slot: Int) {
 }
 
 proof fn apart_in_plan(fetches: [Fetch], plan: Plan, line: Int) {
-  require fetch.are_fetches_of(fetches, plan), reservations.are_apart(fetches, line)
+  require fetch.are_fetches_of(fetches, plan),
+    reservations.are_apart(fetches, line),
+    line < plan.lines
   claim plan.reserves_once(line)
 
   prove every position: Int {
