@@ -106,8 +106,6 @@ pub fn fetches_of(plan: Plan) -> List<Fetch> {
   }
 
   for index, sample in plan.sound {
-    invariant fetches.size == plan.video.size + index
-
     job = Job { unit: :sound, index }
     if sample.slots.end() > plan.line_slots { fail Problem.outside_line(job) }
     width = sample.slots.count()
@@ -159,7 +157,6 @@ proof fn is_read_before(fetch: Fetch, line_slots: Int, byte: Int, line: Int, pos
     == (fetch.slot_of(byte, line_slots) < line * line_slots + position)
 
   own = fetch.slots.nth(byte % fetch.width)
-  slots.rank_is_within_width(fetch.slots, position)
   if own >= position { slots.ranks_rise(fetch.slots, position, own) }
 }
 

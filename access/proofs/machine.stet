@@ -90,8 +90,9 @@ proof fn fetch_is_in(devices: Footprint, fetch: Fetch, plan: Plan, index: Int) {
   require every sample in plan.sound { survey.has_sample(devices, sample) }
   claim every byte in 0..fetch.size { devices.has(:reading, streams.address_of(fetch, byte)) } by {
     if index >= plan.video.size and plan.sound[index - plan.video.size].loops {
-      streams.goes_around(fetch, byte)
       pass = Block { place: Place { address: fetch.address }, width: fetch.row_size }
+
+      // Every pass of a loop reads the bytes of the first, which the footprint has.
       prove pass.address_of(byte % fetch.row_size) == streams.address_of(fetch, byte)
     }
   }
@@ -826,7 +827,6 @@ proof fn stream_is_the_wholes(scene: Scene, plan: Plan, fetch: Fetch, index: Int
     value == scene.whole()
       .byte_at(fetch.slot_of(byte, plan.line_slots), streams.address_of(fetch, byte))
   } by {
-    reads_in_run(fetch, plan.line_slots, plan.lines)
     slot = fetch.slot_of(byte, plan.line_slots)
     if scene.is_apart {
       whole_is_in_turn(scene, slot)

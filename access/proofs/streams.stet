@@ -98,12 +98,6 @@ spec fn is_read(
   }
 }
 
-// A gap that leads back to the start of the row makes a loop.
-pub proof fn goes_around(fetch: Fetch, byte: Int) {
-  require byte >= 0, fetch.row_size > 0, fetch.gap == -fetch.row_size
-  claim address_of(fetch, byte) == fetch.address + byte % fetch.row_size
-}
-
 proof fn stays_undisturbed(bytes: [u8], source: Source, index: Int, waiting: [Watched]) {
   require 0 <= index < source.fetches.size
 
@@ -252,8 +246,6 @@ pub proof fn way_is_made(
   }
 
   claim streams.are_spared_by(stint, end)
-
-  unfold streams.is_at(now)
 }
 
 // A stream reads nothing in a slot that the copier or the processor has, so a write there only has
