@@ -66,11 +66,13 @@ A run is any number of lines, so it can span many frames. A slot moves one byte.
 | List | Item | What it does |
 |-|-|-|
 | `video` | `Band` | Reads a row of bytes on each of its lines, in reserved slots. Start a new band to change mode. The slots come from `Mode.slots()`, or from `Slots.of` for any other pattern. |
-| `sound` | `Sample` | Reads in reserved slots on each line until it has all its bytes. Several can play at once. |
+| `sound` | `Sample` | Reads in reserved slots on each line until it has all its bytes, or over and over if it `loops`. Several can play at once. |
 | `copier` | `Blit` | Copies or fills a block, in order. A copied byte takes two slots, and a filled one takes one. It may wait for the slot `not_before`, and for the step `after_step`. |
 | `processor` | `Step` | Does a `:read`, `:write`, `:work`, `:wait_until`, `:wait_blit` or `:flip`, in order, and stalls until it gets each slot. |
 
 Video and sound come first. A `:greedy` blit takes all the other slots, and a `:polite(n)` one yields once the processor has waited for n. core/plan.stet describes every field, and NOTES.md has the finer rules.
+
+To hold a note, give a sample `loops: true`: after its last byte it goes back to its first in its very next slot, and it plays until the run ends. Its stream lists every pass, each read afresh from the memory, so a game can change a waveform while it plays.
 
 | Call | What it returns |
 |-|-|
@@ -90,7 +92,7 @@ A frame ends after every `frame_lines` lines. A `:flip` rests until the first en
 
 ### Limits
 - **A line has at most 65,536 slots,** numbered up to 65,535. `deal`, `run` and `color_costs` refuse a longer one with `:line_too_long`, and so do `Slots.of` and `Mode.slots` if they'd return a later slot.
-- **The jobs of a `run` may ask to fetch at most 2^32 bytes,** or it refuses with `:streams_too_large`. That's the sum of each band's lines times its slots, each sample's size and each processor read's size, even if the run would end first. Blits and writes don't count. `deal` and `color_costs` return no streams, and accept such a plan.
+- **The jobs of a `run` may ask to fetch at most 2^32 bytes,** or it refuses with `:streams_too_large`. That's the sum of each band's lines times its slots, each sample's size and each processor read's size, even if the run would end first. A looping sample counts every byte that it fetches in the run, in place of its size. Blits and writes don't count. `deal` and `color_costs` return no streams, and accept such a plan.
 
 A plan within both limits still needs room for its answer, which is the chart and up to 4 GB of streams. Without that room, the program stops.
 
@@ -109,6 +111,7 @@ Those times include freeing each plan, which takes about 30 ms, but not making i
 - **Dealing.** Each different line's reserved slots are kept once, as bit masks. The processor's slots are dealt 64 at a time, or a whole short step at a time from a table of masks. A stretch that's idle, or that the copier or the reserved slots have all of, is skipped.
 - **Long lines.** A line's masks take half a byte a slot, even if it's idle. That's 32 KB for each different line of the longest length.
 - **Reads and writes.** Each unit makes its accesses in bulk. They're only put in order, and at worst stepped through, where one unit may write what another touches.
+- **Loops.** A looping sample is copied a pass at a time. A minute of four voices takes 1 ms with 32-byte waveforms, and 25 ms with one-byte ones.
 - **Threads.** A plan with thousands of jobs uses every core, and gives the same answers. It's quickest if the game finishes each frame before a `:wait_until` for the next, and if the processor stays off the memory that the other units use. A plan with a `:flip` is dealt on one core. `STET_CORES=1` keeps any plan to one.
 - **The chart** takes a bit a slot while the processor is using memory, in pages of 2 KB, and nothing for a long rest. `color_costs` makes none. `owner` takes about 10 ns, so use `count` or `line_text` for many slots.
 
@@ -124,6 +127,7 @@ These hold for every plan that `deal` and `run` accept, so they cover the masks,
 - **No job goes ahead before what it waits for is done.** By the rules that give the chart, a blit has no slot until its `after_step` is done, and the processor doesn't pass a `:wait_blit` until that blit is. That the schedule's lists have those exact times is only tested.
 - **There's no deadlock.** However many jobs each unit has done, one of them can go on in time, unless both have finished.
 - **Every read sees exactly the writes from earlier slots.** The memory and all the streams that `run` returns are those of making one access at a time, as in access/moves.stet. On the way, it's proved that a span covers every byte that its job touches, and that accesses whose footprints don't conflict can go in any order.
+- **A looping sample never skips or repeats a byte at the join.** If it has any bytes, its stream has one for each of its slots up to the run's end. Fetch k is what was at `address + k % size` in that fetch's slot.
 
 It's also proved that `deal` and `run` never accept a line of more than 65,536 slots, that no `Slots` has a slot past 65,535, and that `Slots.of` refuses just the lists that have one.
 
@@ -142,4 +146,4 @@ It's also proved that `deal` and `run` never accept a line of more than 65,536 s
 - The exact `blits_done`, `steps_done`, `processor_waits` and `slack`.
 - `Mode.slots`, `color_costs`, `cost_table`, and the chart's `total`, `line_text` and `next_busy`.
 
-The tests compare every output with a plain model that steps through each slot, on random plans with and without waits and flips, on extreme numbers, on races over a single byte, on whole frames and on games that are long enough to be dealt in pieces. test/minute.sh checks the whole minute on real threads. test/import.sh and slow/import-claims.sh use the package from another program.
+The tests compare every output with a plain model that steps through each slot, on random plans with and without waits, flips and loops, on extreme numbers, on races over a single byte, on whole frames and on games that are long enough to be dealt in pieces. test/minute.sh checks the whole minute on real threads. test/import.sh and slow/import-claims.sh use the package from another program.
