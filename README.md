@@ -118,28 +118,28 @@ Those times include freeing each plan, which takes about 30 ms, but not making i
 bench/main.stet and bench/unusual.stet time other loads. A tiny plan takes 1.5 µs. The slowest, at about 35 ns a slot, is a `:polite(0)` copier that's starved of its last byte.
 
 ## What's proved
-These hold for every plan that `deal` and `run` accept, so they cover the masks, the tables, the skipping and the pieces. They don't cover `color_costs`, which makes no chart.
+These hold for every plan that `deal` and `run` accept. They're about who has each slot, the memory and the streams. The schedule's exact times, waits and slack are only tested, and so is every number from `color_costs`.
 - **No slot is dealt twice.** No two units have the same slot, and nor do two bands or samples.
-- **Video and sound get every slot that they asked for,** and no other. The processor never has one of theirs, whether its step came from a mask or from a table.
-- **The chart is the one that stepping through each slot gives,** by the rules in core/rules.stet. That includes a run that's dealt in pieces, since a finished piece leaves nothing for the next. `chart.owner` and `count` report that chart.
+- **Video and sound get every slot of the run that they asked for,** and no other. Which slots a `Mode` asks for is only tested.
+- **Skipping ahead changes nothing in the chart.** It's the one that stepping through each slot gives, by the rules in core/rules.stet, and `chart.owner` and `count` report it correctly.
 - **A polite copier yields.** A blit never takes a slot from a processor that has waited as long as that blit promised. Video and sound may still keep the processor waiting.
 - **No slot is wasted.** None is idle while the copier or the processor wants one.
-- **No job goes ahead before what it waits for is done.** By the rules that give the chart, a blit has no slot until its `after_step` is done, and the processor doesn't pass a `:wait_blit` until that blit is. That the schedule's lists have those exact times is only tested.
-- **There's no deadlock.** However many jobs each unit has done, one of them can go on in time, unless both have finished.
-- **Every read sees exactly the writes from earlier slots.** The memory and all the streams that `run` returns are those of making one access at a time, as in access/moves.stet. On the way, it's proved that a span covers every byte that its job touches, and that accesses whose footprints don't conflict can go in any order.
-- **A looping sample never skips or repeats a byte at the join.** If it has any bytes, its stream has one for each of its slots up to the run's end. Fetch k is what was at `address + k % size` in that fetch's slot.
+- **No job gets a slot before what it waits for is done.** A blit has none until its `after_step` is done, and the steps after a `:wait_blit` have none until that blit is.
+- **There's no deadlock.** The copier and the processor are never both waiting for each other, and neither waits for a job or a frame that the plan doesn't have. The run may still end before they finish.
+- **Every read sees exactly the writes from earlier slots.** The memory and all the streams that `run` returns are those of making one access at a time, as in access/moves.stet.
+- **A looping sample never skips or repeats a byte at the join.** If it has any bytes, its stream has one for each of its slots up to the run's end. Counting from 0, fetch k is what was at `address + k % size` in that fetch's slot.
 
 It's also proved that `deal` and `run` never accept a line of more than 65,536 slots, that no `Slots` has a slot past 65,535, and that `Slots.of` refuses just the lists that have one.
 
 ### Where the proofs stop
 - They say nothing about any other refusal, or about a call that panics, runs out of memory or never ends. Indexes and sums are checked at run time, so one that's out of range stops the program.
-- They take work on several threads to give what it would on one.
+- They assume that several threads give the same answer as one.
 - They can't show that core/rules.stet and access/moves.stet say what SPEC.md means. The tests' model is a second reading of it.
 - The check of a block's addresses is proved to pass exactly when all of its rows are in the memory. That each job gets this check is only tested.
 - A program's own claims can rely on these, and its first `stet prove` then takes about half a minute. A program with no claims proves nothing.
 
 ### What's only tested
-- That a valid plan is accepted, and runs to its end without a panic. The limits of the tables, the pages and the cuts are tested at their edges.
+- That a valid plan is accepted, and runs to its end without a panic. Each shortcut that dealing takes is tested at its edges.
 - That skipping is quick. Random plans are given stretches of 2^47 lines that are idle, as in a rest for a blit or a frame, or that the copier or video has all of.
 - That a refusal has the right reason, and names the right job.
 - The limit of 2^32 bytes, to the byte, and that whatever is over either limit is refused without running out of memory.
