@@ -1,4 +1,4 @@
-import arbiter { Band, Job, Mode, Place, Plan, Problem, Step }
+import arbiter { Band, Colors, Job, Mode, Place, Plan, Problem, Step }
 import ./helpers { band, drawn, fill, reads, refusal, refusals }
 
 // A frame has 8 slots. The pictures are early, just in time, late, and ready at once.
@@ -43,8 +43,58 @@ test "more colors make a game drop frames" {
     "     2            6          42      2        16      -         2     0            1   100%",
     "     8           18          30      2        24     +8         2     1           -2    66%",
     "    16           24          24      2        32     +8         2     2           -4    50%",
-    "   256           48           0     48  too late      -         0     0            -      -",
+    "   256           48           0     48  too late      -         0     1            -     0%",
   ]
+}
+
+fn freezing_game(colors: Colors) -> Plan {
+  Plan {
+    line_slots: 8,
+    lines: 3,
+    frame_lines: 1,
+    video: [Band { first_line: 0, lines: 3, slots: Mode { colors, width: 8 }.slots(), address: 0 }],
+    processor: [reads(1), :flip, reads(7), :flip],
+  }
+}
+
+test "a game that freezes is priced below one that drops a frame" {
+  expect arbiter.cost_table(arbiter.color_costs([2, 16, 32, 256], freezing_game)).lines() == [
+    "colors  video slots  slots left  waits   done at  delay  pictures  late  least slack  speed",
+    "     2            3          21      2        16      -         2     0            0   100%",
+    "    16           12          12      8        24     +8         2     1           -6    66%",
+    "    32           15           9     12  too late      -         1     1            -    33%",
+    "   256           24           0     24  too late      -         0     1            -     0%",
+  ]
+  expect arbiter.deal(freezing_game(32)).slack == [5]
+}
+
+test "an overdue flip is enough for the table to have all ten columns" {
+  expect arbiter.cost_table(arbiter.color_costs([256], freezing_game)).lines() == [
+    "colors  video slots  slots left  waits   done at  delay  pictures  late  least slack  speed",
+    "   256           24           0     24  too late      -         0     1            -     0%",
+  ]
+}
+
+fn slow_second_picture(lines: Size, work: Size) -> (Size, Size, Int?, Size?) {
+  processor: List<Step> = [:work(5), :flip, :work(work), :flip, :flip]
+  picture_costs(Plan { ..four_pictures, lines, processor })
+}
+
+test slow_second_picture {
+  1, 10 => (0, 0, none, none)
+  3, 10 => (1, 0, 3, 100)
+  4, 10 => (1, 1, none, 50)
+  5, 10 => (1, 1, -2, 50)
+  6, 10 => (2, 1, -2, 66)
+  5, 12 => (1, 1, -4, 50)
+  5, 13 => (1, 1, none, 50)
+}
+
+test "work that outlasts the run is late only if a flip is left, and then just once" {
+  var plan = Plan { ..four_pictures, processor: [:work(5), :flip, :work(100)] }
+  expect picture_costs(plan) == (1, 0, 3, 100)
+  plan.processor.append([:flip, :flip])
+  expect picture_costs(plan) == (1, 1, none, 20)
 }
 
 test "a frame may outlast the run" {
