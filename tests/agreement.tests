@@ -1,5 +1,5 @@
 import arbiter {
-  Band, Blit, Colors, Cost, Gap, Job, Place, Plan, Problem, Read, Sample, Slots, Step, Unit, Write,
+  Band, Blit, Colors, Gap, Job, Place, Plan, Problem, Read, Sample, Slots, Step, Unit, Write,
 }
 import ../bench/game { Scene }
 import ./generator
@@ -21,34 +21,10 @@ test "it agrees on the same 600 plans in every run" {
   for seed in 30 * batch..30 * (batch + 1) { compare(u64(seed)) }
 }
 
-// The price is worked out from the model's chart, since pricing needn't make one.
 fn compare_game(plan: Plan, memory: [u8]) {
   expected = model.run(plan, copy memory) else panic("a game has no clash")
   expect model.record_of(arbiter.run(plan, copy memory)) == expected
-
-  is_done =
-    expected.blits_done.size == plan.copier.size and expected.steps_done.size == plan.processor.size
-  pictures = expected.slack.size
-  last_flip = plan.processor[..expected.steps_done.size].find_last_where(step => step is :flip)
-  frames = last_flip.map(step => expected.steps_done[step] / plan.line_slots / plan.frame_lines)
-  video_slots = expected.chart.count("V")
-  expect arbiter.color_costs([2], _ => plan) == [
-    Cost {
-      colors: 2,
-      video_slots,
-      slots_left: expected.chart.size - video_slots - expected.chart.count("S"),
-      processor_waits: expected.processor_waits,
-      done_at: if is_done {
-        (expected.blits_done + expected.steps_done).max() else 0
-      } else {
-        none
-      },
-      pictures,
-      late: expected.slack.count(slack => slack < 0),
-      least_slack: expected.slack.min(),
-      speed: frames.map(count => 100 * pictures / count),
-    },
-  ]
+  expect arbiter.color_costs([2], _ => plan) == [model.cost_of(2, plan, expected)]
 }
 
 test "it agrees on a longer plan that's like a game's" (seed: u64) {

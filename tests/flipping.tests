@@ -97,6 +97,39 @@ test "work that outlasts the run is late only if a flip is left, and then just o
   expect picture_costs(plan) == (1, 1, none, 20)
 }
 
+// Whether the run came to a time when a flip was due, and that flip wasn't done.
+fn misses_a_due_time(plan: Plan) -> Bool {
+  steps_done = arbiter.deal(plan).steps_done
+  var due = 0
+  for index, step in plan.processor {
+    if step is not :flip { continue }
+    due += plan.frame_lines * plan.line_slots
+    if due <= plan.lines * plan.line_slots and steps_done.get(index) != due { return true }
+  }
+
+  false
+}
+
+test "wherever a run ends, a game looks on time just if it missed no due time" (
+  work: List<u8>,
+  uses_memory: Bool,
+) {
+  var plan = Plan { line_slots: 4, lines: 0, frame_lines: each(1, 3) }
+  for slots in work {
+    step: Step = if uses_memory { reads(slots % 20) } else { :work(slots % 20) }
+    plan.processor.append([step, :flip])
+  }
+
+  for lines in 0..20 {
+    plan.lines = lines
+    cost = arbiter.color_costs([2], _ => plan)[0]
+    has_missed = misses_a_due_time(plan)
+    expect (cost.late > 0) == has_missed
+    expect (cost.speed is some(percent) and percent < 100) == has_missed
+    if cost.least_slack is some(slots) { expect (slots < 0) == has_missed }
+  }
+}
+
 test "a frame may outlast the run" {
   schedule =
     arbiter.deal(Plan { ..four_pictures, line_slots: each(4, 65_536), frame_lines: 1 << 56 })

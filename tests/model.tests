@@ -1,6 +1,8 @@
 // A slow and obvious arbiter, which steps through every slot with no masks. It's written from the
 // rules, and of the package's code it calls only `Slots.has`, to read the plan.
-import arbiter { Blit, Clash, Job, Mode, Outcome, Plan, Problem, Sample, Slots, Step, Unit }
+import arbiter {
+  Blit, Clash, Colors, Cost, Job, Mode, Outcome, Plan, Problem, Sample, Slots, Step, Unit,
+}
 
 pub data Record {
   memory: List<u8>,
@@ -59,6 +61,37 @@ pub fn run(plan: Plan, take memory: List<u8>) -> Record? {
 
   model.finish_jobs(plan, plan.lines * plan.line_slots)
   model.record
+}
+
+// Works out the price from the model's record, since pricing needn't make one.
+pub fn cost_of(colors: Colors, plan: Plan, record: Record) -> Cost {
+  Record { chart, blits_done, steps_done, slack, .. } = record
+  is_done = blits_done.size == plan.copier.size and steps_done.size == plan.processor.size
+  frame = i128(plan.frame_lines) * plan.line_slots
+  last_flip = plan.processor[..steps_done.size].find_last_where(step => step is :flip)
+  flipped_at = last_flip.map(step => steps_done[step])
+  cost = Cost {
+    colors,
+    video_slots: chart.count("V"),
+    slots_left: chart.size - chart.count("V") - chart.count("S"),
+    processor_waits: record.processor_waits,
+    done_at: if is_done { (blits_done + steps_done).max() else 0 } else { none },
+    pictures: slack.size,
+    late: slack.count(slots => slots < 0),
+    least_slack: slack.min(),
+    speed: flipped_at.map(slot => 100 * slack.size / Int(slot / frame)),
+  }
+
+  steps_to_go = plan.processor[steps_done.size..].find_where(step => step is :flip)
+  due = (flipped_at else 0) + frame
+  if steps_to_go is none or due > chart.size { return cost }
+  overdue_slack = Int(due) - (steps_done.last() else 0)
+  Cost {
+    ..cost,
+    late: cost.late + 1,
+    least_slack: if steps_to_go == 0 { (slack + [overdue_slack]).min() } else { none },
+    speed: 100 * slack.size / Int(chart.size / frame),
+  }
 }
 
 // Gives each band and then each sample its slots, and returns the first that was already taken.
