@@ -17,6 +17,7 @@
 11. No accepted plan has a deadlock.
 12. Resting at a `:wait_blit` or a `:flip` is no wait, and adds nothing to the time or the memory that dealing takes.
 13. A looping sample never skips or repeats a byte at the join. Counting from 0, its fetch k is of the byte at `address` plus the remainder of k divided by `size`.
+14. A cost never shows 0 late or a speed of 100% if a flip missed a due time within the run.
 
 ## Other rules
 - A slot moves one byte.

@@ -86,7 +86,12 @@ The run stops after its last line. A blit or a step that isn't finished by then 
 ### Waiting and flipping
 Jobs are numbered from 0 in each list. A blit with `after_step: n` starts once step n is done, and `:wait_blit(n)` rests until blit n is. Handing over takes no slot, and resting isn't counted as a wait.
 
-A frame ends after every `frame_lines` lines. A `:flip` rests until the first end of a frame that's at or after the moment when it's reached, and later than the previous flip was done. It doesn't wait for the copier, or change what video shows. Each flip that's done within the run is a picture, which was due a frame after the previous flip was done, or after the run's start. `slack` lists that time less the moment when each was reached, and a `Cost` has `pictures`, `late`, `least_slack` and `speed`. The table shows those if any row has a picture.
+A frame ends after every `frame_lines` lines. A `:flip` rests until the first end of a frame that's at or after the moment when it's reached, and later than the previous flip was done. It doesn't wait for the copier, or change what video shows. Each flip that's done within the run is a picture, which was due a frame after the previous flip was done, or after the run's start. `slack` lists that time less the moment when each was reached, and a `Cost` has `pictures`, `late`, `least_slack` and `speed`. The table shows those if any row has a picture or an overdue flip.
+
+The first flip that isn't done within the run is *overdue* if it was due at or before the run's end, whether or not the processor reached it. It's no picture, so it isn't in `pictures` or the schedule's `slack`, but it keeps a frozen game from looking fast:
+- `late` counts it too, once.
+- `speed` is 100 times the pictures, divided by all the frames that ended within the run, and rounded down. It may be 0. With no overdue flip, only the frames up to the last picture count.
+- `least_slack` takes in its slack if it was reached, even at the run's very end. Otherwise that can't be known, so `least_slack` is none and the table shows `-`. A longer run may give the missing slack.
 
 `deal`, `run` and `color_costs` refuse a job that would wait forever, even if the run would end first: `:no_such_job` for a number past the end of its list, `:no_frames` for a flip when `frame_lines` is 0, and `:deadlock` if the copier and the processor would wait for each other.
 

@@ -5,6 +5,7 @@ import ./plan { Plan, Problem, Step, prefetch_distance }
 import ./schedule
 import ./script { Script }
 import ./threads
+import ./flips { Overdue }
 
 pub data Cost {
   colors: Colors,
@@ -17,12 +18,16 @@ pub data Cost {
   // When the last blit and the last step were both done, or none if the run ended first.
   done_at: Size?,
 
-  // How many flips were done, how many of those were late, and the least slack that any had.
+  // How many flips were done. The first that wasn't is overdue if it was due by the run's end.
   pictures: Size = 0,
+
+  // These two are of the pictures and any overdue flip. If that flip wasn't reached, the least
+  // slack can't be known, and is none.
   late: Size = 0,
   least_slack: Int? = none,
 
-  // The pictures for every 100 frames that had ended by the last one, rounded down.
+  // The pictures for every 100 frames that had ended by the last one, or by the run's end if a flip
+  // is overdue. It's rounded down.
   speed: Size? = none,
 }
 
@@ -32,7 +37,7 @@ pub fn measure(colors: Colors, take plan: Plan) -> Cost fails Problem {
   var steps = plan.processor.take()
   (_, totals) =
     threads.both(steps.size, () => discard(edit steps), () => schedule.totals(plan, script))
-  slack = totals.flips.slack
+  (slack, overdue) = (totals.flips.slack[..], totals.overdue)
   Cost {
     colors,
     video_slots: totals.video_slots,
@@ -40,10 +45,16 @@ pub fn measure(colors: Colors, take plan: Plan) -> Cost fails Problem {
     processor_waits: totals.processor_waits,
     done_at: totals.done_at,
     pictures: slack.size,
-    late: slack.count(slots => slots < 0),
-    least_slack: slack.min(),
-    speed: totals.flips.speed(),
+    late: slack.count(slots => slots < 0) + Int(overdue is not none),
+    least_slack: least_slack(slack, overdue),
+    speed: totals.flips.speed(overdue),
   }
+}
+
+fn least_slack(slack: [Int], overdue: Overdue?) -> Int? {
+  flip = overdue else return slack.min()
+  slots = try flip.slack
+  min(slots, slack.min() else slots)
 }
 
 // Frees the steps. Dropping the list would do that too, but would wait for memory at each one.
@@ -69,7 +80,7 @@ pub fn as_table(costs: [Cost]) -> Text {
     ])
   }
 
-  if costs.any(cost => cost.pictures > 0) {
+  if costs.any(cost => cost.pictures > 0 or cost.late > 0) {
     rows[0].append(["pictures", "late", "least slack", "speed"])
     for index, cost in costs { rows[index + 1].append(picture_cells(cost)) }
   }

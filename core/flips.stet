@@ -12,6 +12,10 @@ pub type Flips {
 }
   claim @frame == Size.of(@frame_slots)
 
+// The first flip that isn't done within a run, if it was due by the run's end. Its slack is none if
+// it wasn't reached.
+pub data Overdue { run_end: Size, slack: Int? }
+
 // Whether `done` is the first end of a frame that a flip can have, or is none as no run has one.
 pub spec fn Flips.is_next(self, reached: Int, done: Int?) -> Bool {
   earliest = max(reached, @last + 1)
@@ -38,13 +42,21 @@ pub fn Flips.add(edit self, reached: Size, done: Size) {
   @last = done
 }
 
-// Returns the pictures for every 100 frames that had ended by the last one, if there was one.
-pub fn Flips.speed(self) -> Size? {
-  if @slack.is_empty() { return none }
-  frames = @last / @frame_that_ended()
+// Returns the next flip if it's overdue. The run ended without it, and may not have reached it.
+pub fn Flips.overdue(self, reached: Size?, run_end: Size) -> Overdue? {
+  due = @last + try @frame
+  if due > run_end { return none }
+  Overdue { run_end, slack: reached.map(slot => due - slot) }
+}
+
+// Returns the pictures for every 100 frames that had ended by the last one, or by the run's end if
+// a flip is overdue.
+pub fn Flips.speed(self, overdue: Overdue?) -> Size? {
+  if @slack.is_empty() and overdue is none { return none }
+  frames = (overdue?.run_end else @last) / @frame_that_ended()
   100 * @slack.size / frames
 }
 
 inline fn Flips.frame_that_ended(self) -> Size {
-  @frame else panic("a flip was done, so a frame ended")
+  @frame else panic("a flip was due, so a frame ended")
 }

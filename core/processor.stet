@@ -25,7 +25,7 @@ pub type Processor {
 
   // How many steps have finished, and when the last of them did. The current step is the next one.
   pub readonly finished: Size = 0,
-  finished_at: Size,
+  pub readonly finished_at: Size,
 
   // The current step's remaining accesses, which is 0 unless it has begun one that needs memory.
   left: Size = 0,

@@ -4,7 +4,7 @@ part proofs/schedule
 import ./chains { Chain, blits_before }
 import ./chart { Chart, is_in_busy_period, shows }
 import ./fetch { Fetch }
-import ./flips { Flips }
+import ./flips { Flips, Overdue }
 import ./holds
 import ./marks { Marks }
 import ./pieces { Record }
@@ -12,7 +12,7 @@ import ./plan { Blit, Job, Plan, Problem, longest_line }
 import ./reservations { Reservations }
 import ./rules { Run, copied_before, served_before }
 import ./script { Script }
-import ./sharing { Scope, Turn }
+import ./sharing { Scope, Share, Turn }
 import ./slots
 import ./threads
 import ./timeline { Timeline }
@@ -56,6 +56,7 @@ pub data Totals {
   processor_waits: Size,
   done_at: Size?,
   flips: Flips,
+  overdue: Overdue?,
 }
 
 // The parts of dealing that can refuse a plan.
@@ -142,13 +143,21 @@ pub fn totals(plan: Plan, script: Script) -> Totals fails Problem {
   var done = List<Size>()
   whole = pieces.whole(reserved, script, setup.chains, setup.blits, setup.frame_slots)
   share = sharing.share(reserved, whole, edit done)
+  overdue = overdue_flip(share, script, reserved.size)
   Totals {
     video_slots: reserved.count_before(:video, reserved.size),
     free_slots: reserved.count_before(:free, reserved.size),
     processor_waits: share.processor_waits,
     done_at: share.done_at,
     flips: share.flips,
+    overdue,
   }
+}
+
+fn overdue_flip(share: Share, script: Script, run_end: Size) -> Overdue? {
+  step = try script.next_flip(share.steps_finished)
+  reached: Size? = if step == share.steps_finished { share.steps_finished_at } else { none }
+  share.flips.overdue(reached, run_end)
 }
 
 pub fn deal(plan: Plan) -> Schedule fails Problem {

@@ -158,6 +158,11 @@ pub fn Script.next_wait(self, start: Size) -> (Size, Size)? {
   none
 }
 
+// Returns the index of the first `:flip` from `start`.
+pub fn Script.next_flip(self, start: Size) -> Size? {
+  @long[@long_before(start)..].first_where(step => step.timing is :flip)?.index
+}
+
 fn Script.long_before(self, index: Size) -> Size {
   claim result <= @long.size and every at, step in @long { (at < result) == (step.index < index) }
 

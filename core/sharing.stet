@@ -41,6 +41,7 @@ pub data Share {
   // These have the processor's slots.
   pages: List<Page>,
   steps_finished: Size,
+  steps_finished_at: Size,
   processor_waits: Size,
   flips: Flips,
 
@@ -149,8 +150,9 @@ internal fn share(reserved: Reservations, piece: Piece, edit done: [Size]) -> Sh
   proof at_end(processor, done)
   done_at = done_at_of(piece, turns, processor)
   (steps_finished, processor_waits) = (processor.finished, processor.waits())
-  flips = processor.flips
-  Share { turns, pages: processor.into_pages(), steps_finished, processor_waits, flips, done_at }
+  (steps_finished_at, flips) = (processor.finished_at, processor.flips)
+  pages = processor.into_pages()
+  Share { turns, pages, steps_finished, steps_finished_at, processor_waits, flips, done_at }
 }
 
 // Joins the shares of two pieces, or returns none if the first left work that the second should
@@ -163,6 +165,7 @@ pub fn Share.followed_by(take self, take later: Share) -> Share? {
     turns: @turns + later.turns,
     pages: @pages + later.pages,
     steps_finished: @steps_finished + later.steps_finished,
+    steps_finished_at: later.steps_finished_at,
     processor_waits: @processor_waits + later.processor_waits,
     flips: later.flips,
     done_at: later.done_at,
