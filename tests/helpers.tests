@@ -1,4 +1,8 @@
-import arbiter { Band, Blit, Place, Plan, Problem, Read, Slots, Step }
+import arbiter { Band, Blit, Outcome, Place, Plan, Problem, Read, Schedule, Slots, Step }
+import tasks
+
+// A test measures CPU time in steps, so these limits are the same on every machine.
+const small_cost = tasks.Limits { cpu: :total(100ms), memory: 8 << 20 }
 
 // Returns the plan's chart, with a text for each line.
 pub fn drawn(plan: Plan) -> List<Text> {
@@ -14,6 +18,15 @@ pub fn reads(size: Size, pause: Size = 0) -> Step { :read(Read { address: 0, siz
 
 pub fn fill(width: Size, after_step: Size? = none) -> Blit {
   Blit { from: :fill(7), to: Place { address: 0 }, width, after_step }
+}
+
+// These two stop the test if the call takes much time or memory.
+pub fn deal_cheaply(plan: Plan) -> Schedule {
+  tasks.isolated(limits: small_cost, () => arbiter.deal(plan))
+}
+
+pub fn run_cheaply(plan: Plan, memory: [u8]) -> Outcome {
+  tasks.isolated(limits: small_cost, () => arbiter.run(plan, copy memory))
 }
 
 pub fn refusal(plan: Plan, memory: [u8]) -> Problem? {

@@ -1,8 +1,8 @@
 // A stretch with no competition costs nothing, however long it is. The ones here are far too long
 // to step through, or to keep a bit for each slot.
-import arbiter { Band, Blit, Place, Plan, Sample, Slots, Step, Unit }
+import arbiter { Band, Blit, Place, Plan, Sample, Schedule, Slots, Step, Unit }
 import ./generator
-import ./helpers { fill, reads, refusal }
+import ./helpers { deal_cheaply, fill, reads, refusal, run_cheaply }
 import ./model
 
 // The ways in which the processor can leave the memory alone.
@@ -142,6 +142,41 @@ test "a game may rest for a long blit, and then for a long frame" {
   schedule = arbiter.deal(plan)
   expect schedule.steps_done == [1, (1 << 46) + 1, 1 << 47] and schedule.slack == [-1]
   expect arbiter.color_costs([2], _ => plan)[0].speed == 50
+}
+
+const long_rest = 1 << 40
+
+// There are so many steps that the run is cut at the wait, though its slot has long passed by then.
+fn late_for_a_cut(first: Step, copier: [Blit], last: Step = reads(1 << 40)) -> Plan {
+  processor = [first] + List.filled(8191, Step.work(0)) + [:wait_until(256), last]
+  Plan { line_slots: 256, lines: long_rest / 256 + 1, copier, processor }
+}
+
+// Returns the copier's slots, the processor's slots and its waits.
+fn counts(schedule: Schedule) -> (Size, Size, Size) {
+  (schedule.chart.total(:copier), schedule.chart.total(:processor), schedule.processor_waits)
+}
+
+test "a plan with many steps may rest for a blit that starts late" {
+  schedule =
+    deal_cheaply(late_for_a_cut(:wait_blit(0), [Blit { ..fill(1), not_before: long_rest }]))
+  expect counts(schedule) == (1, 255, 0)
+  expect schedule.blits_done == [long_rest + 1] and schedule.steps_done.size == 8193
+}
+
+test "a plan with many steps may begin with long work" {
+  expect counts(deal_cheaply(late_for_a_cut(:work(long_rest), []))) == (0, 256, 0)
+}
+
+test "a plan with many steps may stall for a long blit" {
+  expect counts(deal_cheaply(late_for_a_cut(:work(0), [fill(long_rest)])))
+    == (long_rest, 256, long_rest - 256)
+}
+
+test "a plan with many steps may rest until it's too late for a slow read" {
+  blit = Blit { ..fill(1), not_before: long_rest }
+  plan = late_for_a_cut(:wait_blit(0), [blit], last: reads(1 << 20, pause: 59_735))
+  expect counts(run_cheaply(plan, List.filled(1 << 20, 0)).schedule) == (1, 0, 0)
 }
 
 // After 100 lines, the processor has waited as long as any of the generator's blits promises.
