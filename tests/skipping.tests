@@ -198,3 +198,51 @@ test "a unit that has every slot only delays what comes after it" (
     expect long.chart.line_text(line + more_lines) == short.chart.line_text(line)
   }
 }
+
+type Stretch = rest(Rest) | hold(Holder)
+
+// Jobs that would be dear if they had a long stretch to themselves.
+type Load = long_read | slow_read | brief_reads | lone_reads | starved_copier
+
+// The jobs that the processor comes to after a stretch. Each load has enough steps to be a piece.
+type Loads = List<Load> where 2 <= it.size <= 5
+
+// Each load is behind a wait for a slot within the stretch.
+fn with_loads(stretch: Stretch, lines: Size, loads: Loads) -> Plan {
+  empty = Plan { line_slots: 64, lines: 10 }
+  var plan = match stretch {
+    :rest(rest) => after_rest(empty, lines, rest)
+    :hold(holder) => after_hold(empty, lines, holder)
+  }
+
+  for index, load in loads {
+    plan.processor.push(:wait_until((index + 1) * lines))
+    if load is :starved_copier {
+      plan.copier.push(Blit { ..fill(1, plan.processor.size - 1), manner: :polite(0) })
+    }
+
+    plan.processor.append(List.filled_by(1 << 13, step => match load {
+      :long_read | :starved_copier => reads(1 << 56)
+      :slow_read => reads(1 << 20, pause: 59_735)
+      :brief_reads => reads(254, pause: 255)
+      :lone_reads => if step % 2 == 0 { reads(1) } else { :work(1 << 20) }
+    }))
+  }
+
+  plan
+}
+
+test "a stretch of any length is cheap, whatever steps are held up behind it" (
+  stretch: Stretch,
+  loads: Loads,
+) {
+  more_lines = 1 << 47
+  short = deal_cheaply(with_loads(stretch, 100, loads))
+  long = deal_cheaply(with_loads(stretch, 100 + more_lines, loads))
+
+  expect long.steps_done.size == short.steps_done.size
+  expect long.chart.total(:processor) == short.chart.total(:processor)
+  for line in 99..short.chart.lines {
+    expect long.chart.line_text(line + more_lines) == short.chart.line_text(line)
+  }
+}
