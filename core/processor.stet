@@ -45,6 +45,7 @@ pub type Processor {
   // Its slots go on `page`, which comes after all of `pages`.
   pages: List<Page> = [],
   page: Page,
+  most_pages: Size = Size.largest(),
 
   // The run whose rules it follows.
   pub readonly run: ProofOnly<Run>,
@@ -53,6 +54,10 @@ pub type Processor {
   claim @cursor.reserved.uses == @run.uses and @hops.are_for(@cursor.reserved)
   claim @finished <= @steps.briefs.size and has_all_steps(@run, @steps, @end)
   claim @flips.frame_slots == @run.frame_slots
+
+// The processor had `count` of the slots that it was offered before `end`. That's short of the
+// offer's end if it ran out of pages.
+pub data Taken { count: Size, end: Size }
 
 // Whether these are steps of the run, and none after them could start before `end`.
 pub spec fn has_all_steps(run: Run, steps: Excerpt, end: Int) -> Bool {
@@ -128,24 +133,23 @@ internal fn Processor.new(
   }
 }
 
-// Gives the processor the free slots that it asks for, from `start` up to but not including `end`,
-// and returns how many. It passes up those that come before it has waited for `delay`, as they're
-// the copier's.
+// Gives the processor the free slots that it asks for, from `start` up to but not including `end`.
+// It passes up those that come before it has waited for `delay`, as they're the copier's.
 internal inline fn Processor.take_slots(
   edit self,
   start: Size,
   end: Size,
   delay: Size,
   edit done: [Size],
-) -> Size {
+) -> Taken {
   proved require @is_at(start, done) and start <= end <= @end
   proved require @run.has_delay(start, end, delay, @steps.first + @steps.briefs.size)
   proved require @knows_blits(start, end, @steps.briefs.size)
-  claim @is_at(end, done) and @follows(old self)
+  claim start <= result.end <= end and @is_at(result.end, done) and @follows(old self)
   claim done.size == old done.size
-  claim result == @run.served_by(end) - @run.served_by(start)
+  claim result.count == @run.served_by(result.end) - @run.served_by(start)
 
-  if @rests_until > end { return 0 }
+  if @rests_until > end { return Taken { count: 0, end } }
 
   taken = @take_steps(start, end, delay, @steps.briefs.size, edit done)
   proof if @finished == @steps.briefs.size { stays(self, max(start, @finished_at), end, done) }
@@ -153,27 +157,27 @@ internal inline fn Processor.take_slots(
 }
 
 // Gives the processor the free slots that it asks for from `start`, until it has done `count` of
-// the run's steps. Returns the slot that it has then reached, or none if it came to its end first.
+// the run's steps, or has no more slots or pages. Returns the slot that it has then reached.
 internal inline fn Processor.finish_steps(
   edit self,
   start: Size,
   count: Int,
   edit done: [Size],
-) -> Size? {
+) -> Size {
   proved require @is_at(start, done) and @run.has_delay(start, @end, 0, count)
   proved require @knows_blits(start, @end, count - @steps.first)
-  claim @is_at(result else @end, done) and @follows(old self) and done.size == old done.size
-  claim start <= (result else @end) <= @end and (result is none or @steps_done() >= count)
-  claim (result else @end) == start or @run.steps_by((result else @end) - 1) < count
+  claim @is_at(result, done) and @follows(old self) and done.size == old done.size
+  claim start <= result <= @end
+  claim result == start or @run.steps_by(result - 1) < count
 
   stop = count - @steps.first
   if @finished >= stop { return start }
-  _ = @take_steps(start, @end, 0, min(stop, @steps.briefs.size), edit done)
+  taken = @take_steps(start, @end, 0, min(stop, @steps.briefs.size), edit done)
   proof if @finished == @steps.briefs.size < stop {
     stays(self, max(start, @finished_at), @end, done)
   }
 
-  if @finished == stop { @finished_at } else { none }
+  if @finished == stop { @finished_at } else { taken.end }
 }
 
 // Lets the slots from `start` up to `end` go by. It gets on with any steps that need no memory.
@@ -195,6 +199,12 @@ internal inline fn Processor.go_without(edit self, start: Size, end: Size, edit 
 
 // Tells it that `count` blits are done, as of the slot that it has reached.
 internal inline fn Processor.note_blits_done(edit self, count: Size) { @blits_done = count }
+
+// Has it stop wherever it would need more than `count` pages in all.
+internal inline fn Processor.limit_pages(edit self, count: Size) { @most_pages = count }
+
+// Returns true if it has done `count` of the run's steps.
+pub inline fn Processor.has_done(self, count: Int) -> Bool { @steps.first + @finished >= count }
 
 // Returns all of the processor's waits, once its slots have been dealt.
 pub fn Processor.waits(self) -> Size {
@@ -223,15 +233,16 @@ simd fn Processor.take_steps(
   delay: Size,
   stop: Size,
   edit done: [Size],
-) -> Size {
+) -> Taken {
   proved require @is_at(start, done) and start <= end <= @end
   proved require @finished <= stop <= @steps.briefs.size and (@finished < stop or @left == 0)
   proved require @run.has_delay(start, end, delay, @steps.first + stop)
     and @knows_blits(start, end, stop)
   claim @follows(old self) and @finished <= stop and done.size == old done.size
   claim @finished == old @finished or @finished_at >= start
-  claim @is_at(@stopped(start, end, stop), done) and @stopped(start, end, stop) <= end
-  claim result == @run.served_by(@stopped(start, end, stop)) - @run.served_by(start)
+  claim result.end == end or (start <= result.end < end and @finished < stop)
+  claim @is_at(@stopped(start, result.end, stop), done) and @stopped(start, result.end, stop) <= end
+  claim result.count == @run.served_by(@stopped(start, result.end, stop)) - @run.served_by(start)
 
   var now: Int = start, taken = 0
   if @left == 0 { @start_next_access(edit now, end, stop, edit done) }
@@ -246,6 +257,7 @@ simd fn Processor.take_steps(
     proof waits_until(self, dealt, min(now, end), delay, done)
     spec dealt = min(now, end)
     if now >= end { break }
+    if now >= @page.end and @pages.size >= @most_pages { return Taken { count: taken, end: now } }
 
     until = if done.is_empty() { end } else { min(end, @turn_to(now)) }
     count = @take_mask(edit now, until, delay, edit done)
@@ -265,7 +277,7 @@ simd fn Processor.take_steps(
     spec dealt = @reached(now, end, stop)
   }
 
-  taken
+  Taken { count: taken, end }
 }
 
 // Starts a new page at `now` if that's past the current one. Returns where the page ends.

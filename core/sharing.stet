@@ -5,7 +5,7 @@ import ./chains { Chain, blits_before }
 import ./flips { Flips }
 import ./page { Page }
 import ./plan { Blit, Step }
-import ./processor { Processor, at_end, steps_so_far }
+import ./processor { Processor, Taken, at_end, steps_so_far }
 import ./reservations { Cursor, Reservations }
 import ./rules { Run, State, copied_before, served_before }
 import ./script { Excerpt }
@@ -48,6 +48,20 @@ pub data Share {
   // When the last blit and the last step were both done, or none if the piece ended first.
   done_at: Size?,
 }
+
+// Deals a piece, and can stop partway and go on later. It has dealt the slots before `now`.
+pub type Dealer {
+  now: Size,
+  processor: Processor,
+  cursor: Cursor,
+
+  // The copier's turns that have ended, and the one that it's in.
+  turns: List<Turn> = [],
+  current: OpenTurn? = none,
+}
+
+// The copier began a chain in the slot `start`, and has `left` of its accesses to make.
+data OpenTurn { start: Size, left: Size }
 
 // The run from a cut, if nothing is left over from before it.
 pub spec fn Jobs.from(self, cut: Cut) -> Run {
@@ -130,13 +144,23 @@ pub spec fn Share.is_of(self, scope: Scope, done: [Size]) -> Bool {
     }
 }
 
-// Notes when each step finished in `done`. If that's empty, it records neither those times nor the
-// processor's slots.
+// Deals all of a piece at once.
 internal fn share(reserved: Reservations, piece: Piece, edit done: [Size]) -> Share {
   proved require piece.is_sound() and identical(piece.scope.jobs.uses, reserved.uses)
   proved require done.is_empty() or done.size == piece.steps.briefs.size
   claim done.size == old done.size
   claim if done.size == piece.steps.briefs.size { result.is_of(piece.scope, done) }
+
+  var dealer = Dealer.new(reserved, piece)
+  dealer.advance(piece, Size.largest(), edit done)
+  dealer.into_share(piece, done)
+}
+
+internal fn Dealer.new(reserved: read Reservations, piece: Piece) -> Dealer {
+  proved require piece.is_sound() and identical(piece.scope.jobs.uses, reserved.uses)
+  claim every done: List<Size> {
+    if done.is_empty() or done.size == piece.steps.briefs.size { result.is_of(piece, done) }
+  }
 
   var processor = Processor.new(
     piece.steps,
@@ -146,9 +170,67 @@ internal fn share(reserved: Reservations, piece: Piece, edit done: [Size]) -> Sh
     piece.frame_slots,
     proof_only(piece.scope.run()),
   )
-  turns = take_turns(reserved, piece, edit processor, edit done)
-  proof at_end(processor, done)
-  done_at = done_at_of(piece, turns, processor)
+  proof starts_afresh(piece.scope)
+  processor.note_blits_done(piece.first_blit)
+  Dealer { now: piece.start, processor, cursor: Cursor.new(reserved) }
+}
+
+// Goes on to the piece's end, or until the processor would need more than `most_pages` in all. It
+// notes when each step finished in `done`. If that's empty, it records neither those times nor the
+// processor's slots.
+internal fn Dealer.advance(edit self, piece: Piece, most_pages: Size, edit done: [Size]) {
+  spec scope = piece.scope
+  proved require piece.is_sound() and @is_of(piece, done)
+  claim @is_of(piece, done) and done.size == old done.size
+
+  @processor.limit_pages(most_pages)
+  for index in @turns.size..piece.chains.size {
+    invariant @turns.size == index and @is_of(piece, done)
+
+    chain = piece.chains[index]
+    if chain.not_before > piece.end { break }
+    var turn = @current else @start_turn(piece, chain, edit done) else return
+    deal_chain(edit @cursor, chain, edit turn, edit @now, edit @processor, edit done)
+    if turn.left > 0 {
+      @current = turn
+      return
+    }
+
+    proof one_more_turn(@turns, scope, Turn { start: turn.start, end: @now })
+    @turns.push(Turn { start: turn.start, end: @now })
+    @current = none
+    @processor.note_blits_done(chain.end)
+  }
+
+  spec earlier = @now
+  proof copier_is_held(@turns, scope, @processor, @now, piece.end, scope.end.step)
+  @now = @processor.take_slots(@now, piece.end, 0, edit done).end
+  proof steps_so_far(@processor, @now, done)
+  proof rests_between_turns(@turns, scope, earlier, @now)
+}
+
+// Returns true if it has dealt all of its piece's slots.
+pub inline fn Dealer.has_ended(self) -> Bool { @now == @processor.end }
+
+// Returns when the piece's last blit and last step were both done, or none if they aren't.
+pub fn Dealer.done_at(self, piece: Piece) -> Size? {
+  if @turns.size < piece.chains.size { return none }
+  max(@turns.last()?.end else 0, try @processor.done_at())
+}
+
+internal fn Dealer.into_share(take self, piece: Piece, done: [Size]) -> Share {
+  require @has_ended()
+  proved require piece.is_sound() and @is_of(piece, done)
+  claim if done.size == piece.steps.briefs.size { result.is_of(piece.scope, done) }
+
+  proof at_end(@processor, done)
+  done_at = @done_at(piece)
+  if @current is some(turn) {
+    proof one_more_turn(@turns, piece.scope, Turn { start: turn.start, end: none })
+    @turns.push(Turn { start: turn.start, end: none })
+  }
+
+  Dealer { turns, processor, .. } = take self
   (steps_finished, processor_waits) = (processor.finished, processor.waits())
   (steps_finished_at, flips) = (processor.finished_at, processor.flips)
   pages = processor.into_pages()
@@ -172,114 +254,80 @@ pub fn Share.followed_by(take self, take later: Share) -> Share? {
   }
 }
 
-inline fn take_turns(
-  reserved: Reservations,
-  piece: Piece,
-  edit processor: Processor,
-  edit done: [Size],
-) -> List<Turn> {
+// Gives the processor the free slots until the next chain may start. Returns none if it has no more
+// slots or pages before then.
+inline fn Dealer.start_turn(edit self, piece: Piece, chain: Chain, edit done: [Size]) -> OpenTurn? {
   spec scope = piece.scope
-  proved require piece.is_sound() and identical(scope.jobs.uses, reserved.uses)
-  proved require identical(processor.run, scope.run()) and processor.end == piece.end
-  proved require processor.is_at(piece.start, done) and processor.steps.first == scope.start.step
-  proved require processor.steps.briefs.size == piece.steps.briefs.size
-  claim processor.is_like(old processor) and processor.is_at(piece.end, done)
-  claim done.size == old done.size
-  claim are_turns(result, scope, piece.end)
+  proved require piece.is_sound() and @is_of(piece, done) and @current is none
+  proved require piece.chains.get(@turns.size) == chain and chain.not_before <= piece.end
+  claim @is_of(piece, done) and done.size == old done.size
+  claim @turns == old @turns and @current is none
+  claim if result is some(turn) { turn.start == @now and turn.is_at(chain, @processor, @now) }
 
-  var turns = List<Turn>(), now = piece.start, cursor = Cursor.new(reserved)
-  proof starts_afresh(scope)
-  processor.note_blits_done(piece.first_blit)
-  for index, chain in piece.chains {
-    invariant turns.size == index
-      and processor.is_like(old processor)
-      and processor.is_at(now, done)
-    invariant is_between_turns(turns, scope, processor, now) and cursor.slot <= now
+  proof copier_is_held(@turns, scope, @processor, @now, piece.end, chain.steps_needed)
+  ready = @processor.finish_steps(@now, chain.steps_needed, edit done)
+  proof rests_between_turns(@turns, scope, @now, ready)
+  @now = ready
+  if not @processor.has_done(chain.steps_needed) { return none }
 
-    if chain.not_before > piece.end { break }
-    proof copier_is_held(turns, scope, processor, now, piece.end, chain.steps_needed)
-    ready = processor.finish_steps(now, chain.steps_needed, edit done)
-    proof rests_between_turns(turns, scope, now, ready else piece.end)
-    now = ready else return turns
-
-    start = max(now, chain.not_before)
-    proof copier_is_held(turns, scope, processor, now, start, scope.end.step)
-    proof rests_between_turns(turns, scope, now, start)
-    _ = processor.take_slots(now, start, 0, edit done)
-
-    end = deal_chain(edit cursor, chain, start, edit processor, edit done)
-    proof one_more_turn(turns, scope, Turn { start, end })
-    turns.push(Turn { start, end })
-    now = end else return turns
-    processor.note_blits_done(chain.end)
-  }
-
-  proof copier_is_held(turns, scope, processor, now, piece.end, scope.end.step)
-  _ = processor.take_slots(now, piece.end, 0, edit done)
-  proof steps_so_far(processor, piece.end, done)
-  proof rests_between_turns(turns, scope, now, piece.end)
-  turns
+  start = max(ready, chain.not_before)
+  proof copier_is_held(@turns, scope, @processor, ready, start, scope.end.step)
+  @now = @processor.take_slots(ready, start, 0, edit done).end
+  proof rests_between_turns(@turns, scope, ready, @now)
+  if @now < start { none } else { OpenTurn { start, left: chain.accesses } }
 }
 
-// Returns when the chain finished, or none if it was still going at the processor's end.
+// Moves `now` to the end of a turn, or as far as the processor has slots and pages.
 inline fn deal_chain(
   edit cursor: Cursor,
   chain: Chain,
-  start: Size,
+  edit turn: OpenTurn,
+  edit now: Size,
   edit processor: Processor,
   edit done: [Size],
-) -> Size? {
+) {
   from constants
   spec run = old processor.run
-  proved require processor.is_at(start, done) and run.start <= start <= processor.end
-  proved require identical(cursor.reserved.uses, run.uses) and cursor.slot <= start
+  proved require processor.is_at(now, done) and turn.is_at(chain, processor, now)
+  proved require identical(cursor.reserved.uses, run.uses) and cursor.slot <= now
   proved require chain.is_of(run.blits) and chain.is_unbroken(run.steps)
-  proved require start >= chain.not_before and processor.steps_done() >= chain.steps_needed
-  proved require processor.blits_done == chain.first
-  proved require run.copied_by(start) == copied_before(run.blits, chain.first)
-  claim processor.follows(old processor) and processor.is_at(result else processor.end, done)
+  claim processor.follows(old processor) and processor.is_at(now, done)
   claim done.size == old done.size
-  claim identical(cursor.reserved, old cursor.reserved)
-    and cursor.slot <= (result else processor.end)
-  claim Turn { start, end: result }.is_of(chain, run, processor.end)
+  claim identical(cursor.reserved, old cursor.reserved) and cursor.slot <= now
+  claim turn.start == old turn.start and turn.is_at(chain, processor, now)
 
   limit = processor.end
-  var left = chain.accesses, now = start
-  while left > 0 {
-    invariant identical(cursor.reserved, old cursor.reserved)
-      and cursor.slot <= now
-      and start <= now <= limit
-    invariant left <= chain.accesses
-      and run.copied_by(now) + left == copied_before(run.blits, chain.end)
-    invariant is_busy(run, start, now)
-      and processor.follows(old processor)
-      and processor.is_at(now, done)
+  while turn.left > 0 {
+    invariant identical(cursor.reserved, old cursor.reserved) and cursor.slot <= now
+    invariant turn.start == old turn.start and turn.is_at(chain, processor, now)
+    invariant processor.follows(old processor) and processor.is_at(now, done)
 
     // The copier wants every one of the next `left` free slots, whatever the processor does. So the
     // processor's share of them can be dealt first, and the copier still needs that many more.
-    last = cursor.find_free(now, skipped: left - 1) else limit
+    last = cursor.find_free(now, skipped: turn.left - 1) else limit
     end = min(last + 1, limit)
     proof uses.counts_rise(run.uses, :free, max(end - 1, 0), min(last, run.uses.size))
     proof uses.counts_rise(run.uses, :free, max(end - 1, 0), run.uses.size)
-    proof shares_free_slots(run, chain, now, end, left)
+    proof shares_free_slots(run, chain, now, end, turn.left)
     proof chain_is_unfinished(processor, chain, now, end)
-    left = match chain.manner {
+    taken = match chain.manner {
       :greedy => {
         processor.go_without(now, end, edit done)
-        0
+        Taken { count: 0, end }
       }
       :polite(waits) => processor.take_slots(now, end, waits, edit done)
     }
 
-    if last >= limit { return none }
-    now = end
+    if taken.end <= last {
+      proof uses.counts_rise(run.uses, :free, taken.end, min(last, run.uses.size))
+      proof uses.counts_rise(run.uses, :free, taken.end, run.uses.size)
+      proof shares_free_slots(run, chain, now, taken.end, turn.left)
+      reserved = cursor.reserved
+      free = reserved.count_before(:free, taken.end) - reserved.count_before(:free, now)
+      (now, turn.left) = (taken.end, turn.left - free + taken.count)
+      return
+    }
+
+    (now, turn.left) = (end, taken.count)
   }
-
-  now
-}
-
-fn done_at_of(piece: Piece, turns: [Turn], processor: Processor) -> Size? {
-  if turns.size < piece.chains.size { return none }
-  copier_done_at = if turns.last() is some(turn) { try turn.end } else { 0 }
-  max(copier_done_at, try processor.done_at())
 }

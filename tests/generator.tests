@@ -162,6 +162,36 @@ pub fn with_loops(plan: Plan, seed: u64) -> Plan {
   Plan { ..plan, sound: plan.sound.map(sample => Sample { ..sample, loops: rng.below(4) > 0 }) }
 }
 
+// Makes a plan and its jobs about `times` as long, on the same memory. It has no samples.
+pub fn slowed(plan: Plan, times: Size) -> Plan {
+  Plan {
+    ..plan,
+    lines: plan.lines * times,
+    frame_lines: plan.frame_lines * times,
+    video: plan.video.map(band => Band {
+      ..band,
+      first_line: band.first_line * times,
+      lines: band.lines * times,
+      gap: -band.slots.count(),
+    }),
+    sound: [],
+    copier: plan.copier.map(blit => Blit {
+      ..blit,
+      from: :fill(7),
+      to: Place { ..blit.to, gap: -blit.width },
+      rows: blit.rows * times,
+      not_before: blit.not_before * times,
+    }),
+    processor: plan.processor.map(step => match step {
+      :read(run) => Step.read(Read { ..run, pause: run.pause * times })
+      :write(run) => :write(Write { ..run, pause: run.pause * times })
+      :work(slots) => :work(slots * times)
+      :wait_until(slot) => :wait_until(slot * times)
+      :wait_blit(_) | :flip => step
+    }),
+  }
+}
+
 // Makes a small plan whose jobs wait for each other freely, so that many such plans are refused.
 pub fn tangled_plan(seed: u64) -> Plan {
   var g = Generator { rng: random.new(seed), line_slots: 8, lines: 0, memory_size: 4 }

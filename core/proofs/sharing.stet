@@ -74,6 +74,39 @@ spec fn is_between_turns(turns: [Turn], scope: Scope, processor: Processor, now:
     and rules.are_ready(scope.jobs.blits, processor.blits_done, processor.steps_done(), now)
 }
 
+// Whether the copier has worked on a chain from its start up to the slot `now`.
+spec fn OpenTurn.is_at(self, chain: Chain, processor: Processor, now: Int) -> Bool {
+  run = processor.run
+  max(run.start, chain.not_before) <= @start <= now <= processor.end
+    and processor.steps_done() >= chain.steps_needed
+    and processor.blits_done == chain.first
+    and is_busy(run, @start, now)
+    and run.copied_by(@start) == copied_before(run.blits, chain.first)
+    and @left <= chain.accesses
+    and run.copied_by(now) + @left == copied_before(run.blits, chain.end)
+}
+
+// Whether it has dealt a piece by the rules, as far as it has come.
+pub spec fn Dealer.is_of(self, piece: Piece, done: [Size]) -> Bool {
+  opaque
+
+  scope = piece.scope
+  identical(@processor.run, scope.run())
+    and @processor.end == piece.end
+    and @processor.steps.first == scope.start.step
+    and @processor.steps.briefs.size == piece.steps.briefs.size
+    and @processor.is_at(@now, done)
+    and identical(@cursor.reserved.uses, scope.jobs.uses)
+    and @cursor.slot <= @now
+    and @turns.size <= piece.chains.size
+    and match @current {
+      none => is_between_turns(@turns, scope, @processor, @now)
+      some(turn) => is_between_turns(@turns, scope, @processor, turn.start)
+        and piece.chains.get(@turns.size) is some(chain)
+        and turn.is_at(chain, @processor, @now)
+    }
+}
+
 // Until the next chain may start, the processor has the free slots to itself, and no blit gets
 // done.
 proof fn copier_is_held(
