@@ -11,11 +11,11 @@
 5. No slot goes unused while the copier or the processor wants one.
 6. Skipping ahead changes nothing: the answer is the one that stepping through each slot gives.
 7. A plan that can't be carried out is refused with its reason, and never half run.
-8. A stretch that's idle, or that the copier or the reserved slots have all of, adds nothing to the time or the memory that dealing takes.
+8. The time and the memory that dealing takes don't keep growing with the length of a stretch that's idle, or that the copier or the reserved slots have all of, however many steps the plan has and whatever they are. The access after it may start a new page of the chart.
 9. A line has at most 65,536 slots, and the jobs of a `run` ask to fetch at most 2^32 bytes. Whatever is over either limit, by however much, is refused before any access is made, and never stops the caller.
 10. No job goes ahead before what it waits for is done.
 11. No accepted plan has a deadlock.
-12. Resting at a `:wait_blit` or a `:flip` is no wait, and adds nothing to the time or the memory that dealing takes.
+12. Resting at a `:wait_blit` or a `:flip` is no wait, and the time and the memory that dealing takes don't keep growing with the rest's length. The access after it may start a new page of the chart.
 13. A looping sample never skips or repeats a byte at the join. Counting from 0, its fetch k is of the byte at `address` plus the remainder of k divided by `size`.
 14. A cost never shows 0 late or a speed of 100% if a flip missed a due time within the run.
 

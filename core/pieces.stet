@@ -2,6 +2,10 @@
 // time that it waits for the next frame, and then what came before makes no difference. So the run
 // is cut at some of those waits, and each piece is dealt by itself. If a piece turns out not to
 // have finished, the guess was wrong, and the run is dealt whole.
+//
+// After a wrong guess, a piece may be busy through a stretch of any length that the real run skips.
+// So the pieces go in rounds, and none gets many more pages than the first that hasn't ended, whose
+// work is real.
 part proofs/pieces
 
 import parallel
@@ -11,7 +15,7 @@ import ./plan { Blit }
 import ./reservations { Reservations }
 import ./rules { Run }
 import ./script { Script }
-import ./sharing { Cut, Jobs, Piece, Scope, Share }
+import ./sharing { Cut, Dealer, Jobs, Piece, Scope, Share }
 
 // Each cut is a chance to guess wrong, so there are only enough to keep the cores busy.
 const most_pieces = 16
@@ -20,6 +24,9 @@ const most_pieces = 16
 const most_halvings = 5
 
 const fewest_steps = 1 << 13
+
+// Each round raises the limit on a piece's pages by a quarter, and by this many more.
+const round_pages = 16
 
 // A share, with when each step finished.
 pub data Record { share: Share, steps_done: List<Size> }
@@ -139,8 +146,22 @@ fn record_in(reserved: Reservations, pieces: [Piece], steps: Size) -> Record? {
   proved require steps == steps_in(pieces)
   claim if result is some(record) { record.is_of(joint_scope(pieces)) }
 
+  proof pieces_are_within(pieces)
   var done = List<Size>.filled(steps, 0)
-  share = try share_pieces<most_halvings>(reserved, pieces, edit done)
+  var dealers = pieces.map(piece => Dealer.new(reserved, piece)), most_pages: Size = 0
+  loop {
+    invariant are_dealing(dealers, pieces, done)
+
+    most_pages += round_pages + most_pages / 4
+    advance_all<most_halvings>(edit dealers, pieces, most_pages, edit done)
+    for index, dealer in dealers[..dealers.size - 1] {
+      if dealer.has_ended() and dealer.done_at(pieces[index]) is none { return none }
+    }
+
+    if dealers.all(dealer => dealer.has_ended()) { break }
+  }
+
+  share = join(dealers, pieces, done)
 
   // These steps keep the proof quick.
   proof steps_add_up(pieces, pieces.size)
@@ -152,27 +173,47 @@ fn record_in(reserved: Reservations, pieces: [Piece], steps: Size) -> Record? {
 
 // The depth is fixed when this is built, because an importer's proofs can't follow a true recursion
 // through `parallel`.
-fn share_pieces<halvings>(reserved: Reservations, pieces: [Piece], edit done: [Size]) -> Share? {
-  proved require are_consecutive(pieces) and identical(joint_scope(pieces).jobs.uses, reserved.uses)
-  proved require done.size == steps_in(pieces)
-  claim done.size == old done.size
-  claim if result is some(share) { share.is_of(joint_scope(pieces), done) }
+fn advance_all<halvings>(
+  edit dealers: [Dealer],
+  pieces: [Piece],
+  most_pages: Size,
+  edit done: [Size],
+) {
+  proved require are_consecutive(pieces) and are_dealing(dealers, pieces, done)
+  claim are_dealing(dealers, pieces, done)
 
-  if pieces.size == 1 { return sharing.share(reserved, pieces[0], edit done) }
+  if pieces.size == 1 { return dealers[0].advance(pieces[0], most_pages, edit done) }
 
-  if halvings == 0 { return none }
-  (early, late) = (pieces[..pieces.size / 2], pieces[pieces.size / 2..])
-  proof halves_are_consecutive(pieces, pieces.size / 2)
-  (first, second) = done.edit_split(count_steps(early), (edit early_done, edit late_done) => {
-    parallel.both_complete(
-      () => share_pieces<halvings - 1>(reserved, early, edit early_done),
-      () => share_pieces<halvings - 1>(reserved, late, edit late_done),
-    )
+  if halvings == 0 { panic("there are enough halvings for the pieces") }
+  half = pieces.size / 2
+  (early, late) = (pieces[..half], pieces[half..])
+  proof halves_are_consecutive(pieces, half)
+  dealers.edit_split(half, (edit early_dealers, edit late_dealers) => {
+    done.edit_split(count_steps(early), (edit early_done, edit late_done) => {
+      _ = parallel.both_complete(
+        () => advance_all<halvings - 1>(edit early_dealers, early, most_pages, edit early_done),
+        () => advance_all<halvings - 1>(edit late_dealers, late, most_pages, edit late_done),
+      )
+    })
   })
+}
 
-  (early_share, late_share) = (try first, try second)
+// Every piece has ended, and all but the last have finished their jobs.
+fn join(take dealers: List<Dealer>, pieces: [Piece], done: [Size]) -> Share {
+  proved require are_consecutive(pieces) and are_dealing(dealers, pieces, done)
+  decreases pieces.size
+  claim result.is_of(joint_scope(pieces), done)
+
+  if pieces.size < 2 { return dealers.remove(0).into_share(pieces[0], done) }
+
+  half = pieces.size / 2
+  (early, late) = (pieces[..half], pieces[half..])
+  proof halves_are_consecutive(pieces, half)
+  steps = count_steps(early)
+  late_share = join(dealers.split_off(half), late, done[steps..])
+  early_share = join(dealers, early, done[..steps])
   spec shares = (early_share, late_share)
-  joined = try early_share.followed_by(late_share)
+  joined = early_share.followed_by(late_share)
   proof shares_join(joint_scope(early), joint_scope(late), shares.0, shares.1, joined, done)
   joined
 }

@@ -12,7 +12,7 @@ import ./plan { Blit, Job, Plan, Problem, longest_line }
 import ./reservations { Reservations }
 import ./rules { Run, copied_before, served_before }
 import ./script { Script }
-import ./sharing { Scope, Share, Turn }
+import ./sharing { Dealer, Scope, Share, Turn }
 import ./slots
 import ./threads
 import ./timeline { Timeline }
@@ -142,7 +142,9 @@ pub fn totals(plan: Plan, script: Script) -> Totals fails Problem {
   reserved = setup.reserved
   var done = List<Size>()
   whole = pieces.whole(reserved, script, setup.chains, setup.blits, setup.frame_slots)
-  share = sharing.share(reserved, whole, edit done)
+  var dealer = Dealer.new(reserved, whole)
+  dealer.advance(whole, Size.largest(), edit done)
+  share = dealer.into_share(whole, done)
   overdue = overdue_flip(share, script, reserved.size)
   Totals {
     video_slots: reserved.count_before(:video, reserved.size),

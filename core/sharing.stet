@@ -144,18 +144,6 @@ pub spec fn Share.is_of(self, scope: Scope, done: [Size]) -> Bool {
     }
 }
 
-// Deals all of a piece at once.
-internal fn share(reserved: Reservations, piece: Piece, edit done: [Size]) -> Share {
-  proved require piece.is_sound() and identical(piece.scope.jobs.uses, reserved.uses)
-  proved require done.is_empty() or done.size == piece.steps.briefs.size
-  claim done.size == old done.size
-  claim if done.size == piece.steps.briefs.size { result.is_of(piece.scope, done) }
-
-  var dealer = Dealer.new(reserved, piece)
-  dealer.advance(piece, Size.largest(), edit done)
-  dealer.into_share(piece, done)
-}
-
 internal fn Dealer.new(reserved: read Reservations, piece: Piece) -> Dealer {
   proved require piece.is_sound() and identical(piece.scope.jobs.uses, reserved.uses)
   claim every done: List<Size> {
@@ -237,12 +225,11 @@ internal fn Dealer.into_share(take self, piece: Piece, done: [Size]) -> Share {
   Share { turns, pages, steps_finished, steps_finished_at, processor_waits, flips, done_at }
 }
 
-// Joins the shares of two pieces, or returns none if the first left work that the second should
-// have begun with. The first has no flips.
-pub fn Share.followed_by(take self, take later: Share) -> Share? {
-  claim if result is some(joined) { joined.joins(self, later) }
+// Joins the shares of two pieces. The first has finished its jobs, and has no flips.
+pub fn Share.followed_by(take self, take later: Share) -> Share {
+  require @done_at is not none
+  claim result.joins(self, later)
 
-  if @done_at is none { return none }
   Share {
     turns: @turns + later.turns,
     pages: @pages + later.pages,

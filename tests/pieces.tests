@@ -1,6 +1,7 @@
 // A run with enough steps is cut at a `:wait_until`, where its first piece ends. The proofs cover
 // the answers, but not that there's room to record them.
 import arbiter { Blit, Place, Plan, Read, Step, Write }
+import ./generator
 import ./helpers { band, fill, reads }
 import ./model
 
@@ -41,6 +42,20 @@ test "a wait may be too near the start or the end of the run for a cut" {
   compare(cut_at(each(0, 1, 64, 127, 128, 191, 192, 767, 768, 799, 800, 832, 896, 1024), [
     reads(9),
   ]))
+}
+
+// These are too long for the model. A flip that's never done keeps a run from being cut.
+test "pieces that take several rounds give what the whole run does" {
+  (game, _) = generator.long_game_and_memory(0, each(generator.Twist.all))
+  plan = generator.slowed(game, 100)
+  cut = arbiter.deal(plan)
+  whole = arbiter.deal(Plan { ..plan, frame_lines: 1 << 56, processor: plan.processor + [:flip] })
+
+  expect (cut.steps_done, cut.blits_done) == (whole.steps_done, whole.blits_done)
+  expect cut.processor_waits == whole.processor_waits
+  for line in 0..plan.lines by 97 {
+    expect cut.chart.line_text(line) == whole.chart.line_text(line)
+  }
 }
 
 test "a plan may have a step fewer than a full batch, or a step more" {

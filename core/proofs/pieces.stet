@@ -37,6 +37,17 @@ spec fn steps_in(pieces: [Piece]) -> Int {
   joint_scope(pieces).end.step - joint_scope(pieces).start.step
 }
 
+// Whether each piece has a dealer, whose record is that piece's part of `done`.
+spec fn are_dealing(dealers: [Dealer], pieces: [Piece], done: [Size]) -> Bool {
+  dealers.size == pieces.size > 0
+    and done.size == steps_in(pieces)
+    and every index, piece in pieces {
+      first = pieces[0].scope.start.step
+      (start, end) = (piece.scope.start.step - first, piece.scope.end.step - first)
+      0 <= start <= end <= done.size and dealers[index].is_of(piece, done[start..end])
+    }
+}
+
 // Whether these are the pieces of a whole run that come before a cut.
 spec fn lead_up_to(pieces: [Piece], run: Scope, next: Cut) -> Bool {
   if pieces.is_empty() { return next == run.start }
@@ -54,6 +65,21 @@ proof fn steps_add_up(pieces: [Piece], count: Int) {
     and identical(pieces[count - 1].scope.jobs, pieces[0].scope.jobs)
 
   if count > 1 { steps_add_up(pieces, count - 1) }
+}
+
+proof fn pieces_are_within(pieces: [Piece]) {
+  require are_consecutive(pieces)
+
+  spec all = joint_scope(pieces)
+  claim every index in 0..pieces.size {
+    scope = pieces[index].scope
+    identical(scope.jobs, all.jobs)
+      and all.start.step <= scope.start.step <= scope.end.step <= all.end.step
+  } by {
+    steps_add_up(pieces, index + 1)
+    if index > 0 { halves_are_consecutive(pieces, index) }
+    if index + 1 < pieces.size { halves_are_consecutive(pieces, index + 1) }
+  }
 }
 
 proof fn halves_are_consecutive(pieces: [Piece], half: Int) {
