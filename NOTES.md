@@ -27,6 +27,7 @@
 - The copier can lose the memory between reading a byte and writing it. It then writes the byte that it read.
 - With `:polite(0)` the processor always wins, so one that never pauses starves the copier. Such a stretch needn't be quick.
 - A processor that's working alone needn't be skipped, so its slots may cost time and memory.
+- Bands and samples that have ended don't slow the writes that come after them.
 - Addresses don't wrap. A job that would leave the memory is refused, even if the run would end before it got there. A job with no bytes may have any address.
 - A band has to end within the run, but a sample, a blit or a step may outlast it.
 - A looping sample asks to fetch a byte for each slot that it has in the run, even if that's less than one pass.

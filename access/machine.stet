@@ -273,7 +273,8 @@ inline fn run_alone(edit program: Program, edit memory: [u8], steps: Size, more:
   )
 }
 
-// Cuts the time before `end` into windows in which no blit or stream starts.
+// Cuts the time before `end` into windows in which no blit or stream starts, and no stream is
+// dropped.
 fn Machine.perform_until(edit self, end: Size) {
   proved require @is_at(@now) and @is_in_step(end)
   claim @is_at(@now) and @now == max(old @now, end) and @is_like(old self)
@@ -284,7 +285,7 @@ fn Machine.perform_until(edit self, end: Size) {
 
     @skip_finished_blits()
     proof streams_may_read(self, @now)
-    next_stream = @streams.start_due(@memory, @now) else end
+    next_stream = @streams.catch_up(@memory, @now) else end
     next_blit = if @now < @copier.blit.not_before {
       @copier.blit.not_before
     } else {

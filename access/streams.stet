@@ -8,6 +8,10 @@ import ./block { Block, Span }
 import ./footprint { Footprint }
 import ./moves { History, Stint, byte_in }
 
+// Every write looks at each active stream, but so does dropping those that have ended. So that
+// waits until an eighth of them have, and this many more.
+const few_streams = 4
+
 // A stream whose memory may be written during the run. Its first `settled` bytes are final.
 type Watched {
   index: Size,
@@ -25,6 +29,9 @@ pub type Streams {
   // The last one in `waiting` is the next to start.
   waiting: List<Watched>,
   active: List<Watched> = [],
+
+  // When each watched stream has had all of its slots, in rising order.
+  ends: List<Size>,
   pub readonly source: ProofOnly<Source>,
 }
 
@@ -157,12 +164,14 @@ internal fn Streams.new(
     }
   }
 
+  var ends = waiting.map(stream => stream.fetch.end_of_first(stream.size, line_slots))
+  ends.sort_by_int(end => end)
   waiting.sort_by_int(stream => -stream.start)
-  Streams { line_slots, bytes, waiting, source }
+  Streams { line_slots, bytes, waiting, ends, source }
 }
 
-// Starts the streams that are due by `now`, and returns when the next one is.
-internal inline fn Streams.start_due(edit self, memory: [u8], now: Size) -> Size? {
+// Starts or drops any streams that are due for it by `now`, and returns when the next ones are.
+internal inline fn Streams.catch_up(edit self, memory: [u8], now: Size) -> Size? {
   proved require @is_at(now) and @source.is_like(memory, now)
   claim @is_at(now) and identical(@source, old @source)
   claim if result is some(start) { start > now and @starts_none_before(start) }
@@ -170,8 +179,19 @@ internal inline fn Streams.start_due(edit self, memory: [u8], now: Size) -> Size
     every end: Size { @starts_none_before(end) }
   }
 
-  if (try @waiting.last()).start <= now { @replace_active(memory, now) }
-  @waiting.last()?.start
+  loop {
+    change = try @next_change()
+    if change > now { return change }
+    @replace_active(memory, now)
+  }
+}
+
+// Returns when a stream next starts, or enough have ended to be worth dropping.
+inline fn Streams.next_change(self) -> Size? {
+  start = @waiting.last()?.start
+  dropped = @ends.size - @waiting.size - @active.size
+  end = @ends.get(dropped + @active.size / 8 + few_streams) else return start
+  min(end, start else end)
 }
 
 // Gets ready for writes to `span` in the slots from `now` up to `end`, in which no stream starts.

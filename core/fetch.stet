@@ -151,6 +151,12 @@ pub inline fn Fetch.bytes_before(self, slot: Size, line_slots: LineSlots) -> Siz
   min((line - @first_line) * @width + @slots.count_before(position), @size)
 }
 
+// Returns the slots of the run that have passed once it has fetched `count` bytes, which isn't 0.
+pub fn Fetch.end_of_first(self, count: Size, line_slots: LineSlots) -> Size {
+  (line, rank) = ((count - 1) / @width, (count - 1) % @width)
+  (@first_line + line) * line_slots + @slots.position_of(rank) + 1
+}
+
 proof fn is_read_before(fetch: Fetch, line_slots: Int, byte: Int, line: Int, position: Int) {
   require fetch.fits(line_slots), 0 <= byte < fetch.size, 0 <= position < line_slots
   claim (byte < (line - fetch.first_line) * fetch.width + fetch.slots.rank_of(position))

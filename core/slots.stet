@@ -91,6 +91,12 @@ internal inline fn Slots.count_before(self, end: Size) -> Size {
   word.earlier + (word.mask & bits.before(end % word_size)).count_ones()
 }
 
+// Returns the slot that has `rank` of the others before it.
+internal inline fn Slots.position_of(self, rank: Size) -> Size {
+  index = @words.partition_point(word => word.count_so_far() <= rank)
+  index * word_size + bits.position_of(@words[index].mask, rank - @words[index].earlier)
+}
+
 // Returns one word's share of the first `count` slots.
 internal inline fn Slots.mask_of_first(self, count: Size, index: Size) -> u64 {
   claim every bit in 0..64 {

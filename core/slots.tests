@@ -7,3 +7,10 @@ test "a set has just the slots that it was given, in any order" (numbers: List<u
   expect slots.count() == Set.of(numbers).size
   expect slots.end() == (numbers.max().map(last => Int(last) + 1) else 0)
 }
+
+test "each slot is found by its rank" (numbers: List<u16>) {
+  slots = Slots.of(numbers.map(number => Size(number)))
+  for number in numbers {
+    expect slots.position_of(slots.count_before(number)) == number
+  }
+}

@@ -1,8 +1,9 @@
 // A band or a sample that has had all of its slots doesn't slow the writes that come after it.
-import arbiter { Band, Blit, Place, Plan, Sample, Slots, Write }
+import arbiter { Band, Blit, Place, Plan, Sample, Slots, Step, Write }
 import random
 import tasks
 import ./helpers { fill, run_cheaply }
+import ./model
 
 test "a million writes are quick once 10,000 samples have ended" {
   set_time_limit(120s)
@@ -66,4 +67,23 @@ test "writes are cheap after any streams have ended, even if a few play on" (
   outcome = run_cheaply(plan, [1; 40])
   expect outcome.memory[0] == 7 and outcome.video.all(bytes => not bytes.has(7))
   expect outcome.schedule.chart.total(:copier) + outcome.schedule.chart.total(:processor) == writes
+}
+
+test "samples that are dropped amid writes still agree with the model" (seed: u64) {
+  var rng = random.new(seed)
+  sound = List.filled_by(30, voice => Sample {
+    first_line: rng.below(3) * rng.below(5),
+    slots: Slots.of([voice, 40 + voice, 80 + voice]),
+    address: rng.below(4),
+    size: rng.below(16),
+    loops: rng.below(10) == 0,
+  })
+
+  processor = List.filled_by(300, step => {
+    Step.write(Write { address: rng.below(20), bytes: [u8.wrap(step)], pause: rng.below(7) })
+  })
+
+  plan = Plan { line_slots: 120, lines: 10, sound, processor }
+  memory = List.filled(20, u8(0))
+  expect model.run(plan, memory) == model.record_of(arbiter.run(plan, memory))
 }
