@@ -114,13 +114,13 @@ bench/minute.stet runs a minute of a game: 215 million slots, 148,000 blits and 
 Those times include freeing each plan, which takes about 30 ms, but not making it, which takes about 90 ms. The peak is 460 MB, of which the plan is 300 MB and the outcome 150 MB.
 
 - **Dealing.** Each different line's reserved slots are kept once, as bit masks. The processor's slots are dealt 64 at a time, or a whole short step at a time from a table of masks. A stretch that's idle, or that the copier or the reserved slots have all of, is skipped.
-- **Long lines.** A line's masks take half a byte a slot, even if it's idle. That's 32 KB for each different line of the longest length.
+- **Long lines.** A line's masks take half a byte a slot, even if it's idle. Dealing holds two copies at its peak, which is about 64 KB for each different line of the longest length, or 1.3 GB for 20,000 of them. The chart keeps half of that.
 - **Reads and writes.** Each unit makes its accesses in bulk. They're only put in order, and at worst stepped through, where one unit may write what another touches.
 - **Loops.** A looping sample is copied a pass at a time. A minute of four voices takes 1 ms with 32-byte waveforms, and 25 ms with one-byte ones.
 - **Threads.** A plan with thousands of jobs uses every core, and gives the same answers. It's quickest if the game finishes each frame before a `:wait_until` for the next, and if the processor stays off the memory that the other units use. A plan with a `:flip` is dealt on one core. `STET_CORES=1` keeps any plan to one.
-- **The chart** takes a bit a slot while the processor is using memory, in pages of 2 KB, and nothing for a long rest. `color_costs` makes none. `owner` takes about 10 ns, so use `count` or `line_text` for many slots.
+- **The chart** takes a bit a slot while the processor is using memory, in pages of 2 KB, and nothing for a long rest. `color_costs` makes none. `owner` takes about 10 ns, so use `count` or `line_text` for many slots. But `count` may take time in step with its range, so for a running total, add up each line's count and don't start from slot 0 every time.
 
-bench/main.stet and bench/unusual.stet time other loads. A tiny plan takes 1.5 µs. The slowest, at about 35 ns a slot, is a `:polite(0)` copier that's starved of its last byte.
+bench/main.stet and bench/unusual.stet time other loads. A tiny plan takes 1.5 µs. A `:polite(0)` copier that's starved of its last byte takes about 35 ns a slot. The slowest of them, at over 90 ns a slot, is 32 voices that loop over the same 32 bytes while a greedy fill keeps rewriting those. A minute of that takes 20 s or more, and more voices take longer still.
 
 ## What's proved
 These hold for every plan that `deal` and `run` accept. They're about who has each slot, the memory and the streams. The schedule's exact times, waits and slack are only tested, and so is every number from `color_costs`.

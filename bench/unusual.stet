@@ -23,6 +23,7 @@ fn main() {
     ("lines of one slot", lines_of_one_slot()),
     ("a new mode on every line", new_mode_on_every_line()),
     ("a starved copier", starved_copier()),
+    ("rewritten waveforms", rewritten_waveforms()),
     ("blits of one byte", blits_of_one_byte()),
     ("steps all over the screen", steps_all_over_the_screen()),
   ]
@@ -116,6 +117,17 @@ fn starved_copier() -> Plan {
     lines: slots / 256,
     copier: [fill(0, 1, 0)],
     processor: reads(64, 65_536, 0),
+  }
+}
+
+fn rewritten_waveforms() -> Plan {
+  Plan {
+    line_slots: 228,
+    lines: slots / 228,
+    sound: List.filled_by(32, voice => {
+      Sample { slots: Slots.of([7 * voice]), address: 0, size: 32, loops: true }
+    }),
+    copier: [Blit { from: :fill(7), to: Place { address: 0, gap: -32 }, width: 32, rows: 1 << 30 }],
   }
 }
 
