@@ -1,7 +1,7 @@
 # Notes
 
 ## Open questions about the spec
-- A looping sample "plays until the run ends, however long that is", but rule 9 lets a `run` fetch at most 2^32 bytes, and its stream lists them all. Rule 9 wins, so `run` refuses a longer one with `:streams_too_large`. `deal` and `color_costs` accept any length. Is that what's wanted?
+- A plan with over 8,192 steps is dealt in pieces, on the guess that the game keeps up with its `:wait_until`s. A rest that's long enough to make that guess wrong wastes some work, though no more as it gets longer: at worst a few dozen pages for each piece, and about 20 times the pages that the run really needs. Wasting none would keep such plans to one core, which is nearly four times as slow on four. Is that within rules 8 and 12?
 
 ## What must always hold
 1. No slot serves two accesses.
@@ -30,7 +30,7 @@
 - Bands and samples that have ended don't slow the writes that come after them.
 - Addresses don't wrap. A job that would leave the memory is refused, even if the run would end before it got there. A job with no bytes may have any address.
 - A band has to end within the run, but a sample, a blit or a step may outlast it.
-- A looping sample asks to fetch a byte for each slot that it has in the run, even if that's less than one pass.
+- A looping sample asks to fetch a byte for each slot that it has in the run, even if that's less than one pass. So rule 9 limits how long a `run` can hold a note.
 - A looping sample that has bytes keeps its slots to the run's end, so any later band or sample that wants one of them clashes with it.
 - A looping sample that would fetch nothing is still checked for `:outside_memory`, `:outside_line` and `:no_slots`, like any other.
 - A mode changes only at the start of a line.
@@ -44,3 +44,4 @@
 - A frame may outlast the run. A flip that's done at the run's very end is a picture.
 - `:no_such_job`, `:no_frames` and `:deadlock` come in that order, after every other reason but `:streams_too_large`, even if the run would end first. Each names the first job at fault, blits before steps. For `:deadlock`, that's the first step that could never be done.
 - Every other reason comes before `:streams_too_large`.
+- Plans and answers needn't work with `==`.

@@ -117,8 +117,8 @@ Those times include freeing each plan, which takes about 30 ms, but not making i
 - **Long lines.** A line's masks take half a byte a slot, even if it's idle. Dealing holds two copies at its peak, which is about 64 KB for each different line of the longest length, or 1.3 GB for 20,000 of them. The chart keeps half of that.
 - **Reads and writes.** Each unit makes its accesses in bulk. They're only put in order, and at worst stepped through, where one unit may write what another touches.
 - **Loops.** A looping sample is copied a pass at a time. A minute of four voices takes 1 ms with 32-byte waveforms, and 25 ms with one-byte ones.
-- **Threads.** A plan with thousands of jobs uses every core, and gives the same answers. It's quickest if the game finishes each frame before a `:wait_until` for the next, and if the processor stays off the memory that the other units use. A plan with a `:flip` is dealt on one core. `STET_CORES=1` keeps any plan to one.
-- **The chart** takes a bit a slot while the processor is using memory, in pages of 2 KB, and nothing for a long rest. `color_costs` makes none. `owner` takes about 10 ns, so use `count` or `line_text` for many slots. But `count` may take time in step with its range, so for a running total, add up each line's count and don't start from slot 0 every time.
+- **Threads.** A plan with thousands of jobs uses every core, and gives the same answers. It's quickest if the game finishes each frame before a `:wait_until` for the next, and if the processor stays off the memory that the other units use. A game that falls behind may be dealt again on one core, and a plan with a `:flip` is always dealt on one. `STET_CORES=1` keeps any plan to one.
+- **The chart** takes a bit a slot while the processor is using memory, in pages of 2 KB, and nothing for a long rest, though the access after it may start a new page. `color_costs` makes none. `owner` takes about 10 ns, so use `count` or `line_text` for many slots. But `count` may take time in step with its range, so for a running total, add up each line's count and don't start from slot 0 every time.
 
 bench/main.stet and bench/unusual.stet time other loads. A tiny plan takes 1.5 µs. A `:polite(0)` copier that's starved of its last byte takes about 35 ns a slot. The slowest of them, at over 90 ns a slot, is 32 voices that loop over the same 32 bytes while a greedy fill keeps rewriting those. A minute of that takes 20 s or more, and more voices take longer still.
 
@@ -145,7 +145,9 @@ It's also proved that `deal` and `run` never accept a line of more than 65,536 s
 
 ### What's only tested
 - That a valid plan is accepted, and runs to its end without a panic. Each shortcut that dealing takes is tested at its edges.
-- That skipping is quick. Random plans are given stretches of 2^47 lines that are idle, as in a rest for a blit or a frame, or that the copier or video has all of.
+- That skipping is quick. Random plans are given stretches of 2^47 lines that are idle, as in a rest for a blit or a frame, or that the copier or video has all of. So are plans of tens of thousands of steps, under a limit on time and memory.
+- That bands and samples that have ended don't slow later writes.
+- That a cost never shows 0 late or a speed of 100% if a flip missed a due time.
 - That a refusal has the right reason, and names the right job.
 - The limit of 2^32 bytes, to the byte, and that whatever is over either limit is refused without running out of memory.
 - The exact `blits_done`, `steps_done`, `processor_waits` and `slack`.
