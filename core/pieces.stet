@@ -150,6 +150,7 @@ fn record_in(reserved: Reservations, pieces: [Piece], steps: Size) -> Record? {
   var done = List<Size>.filled(steps, 0)
   var dealers = pieces.map(piece => Dealer.new(reserved, piece)), most_pages: Size = 0
   loop {
+    // Between rounds, each dealer has followed the rules as far as it has come.
     invariant are_dealing(dealers, pieces, done)
 
     most_pages += round_pages + most_pages / 4
@@ -187,7 +188,6 @@ fn advance_all<halvings>(
   if halvings == 0 { panic("there are enough halvings for the pieces") }
   half = pieces.size / 2
   (early, late) = (pieces[..half], pieces[half..])
-  proof halves_are_consecutive(pieces, half)
   dealers.edit_split(half, (edit early_dealers, edit late_dealers) => {
     done.edit_split(count_steps(early), (edit early_done, edit late_done) => {
       _ = parallel.both_complete(

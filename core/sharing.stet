@@ -287,7 +287,6 @@ inline fn deal_chain(
   while turn.left > 0 {
     invariant identical(cursor.reserved, old cursor.reserved) and cursor.slot <= now
     invariant turn.start == old turn.start and turn.is_at(chain, processor, now)
-    invariant processor.follows(old processor) and processor.is_at(now, done)
 
     // The copier wants every one of the next `left` free slots, whatever the processor does. So the
     // processor's share of them can be dealt first, and the copier still needs that many more.

@@ -76,8 +76,6 @@ proof fn pieces_are_within(pieces: [Piece]) {
     identical(scope.jobs, all.jobs)
       and all.start.step <= scope.start.step <= scope.end.step <= all.end.step
   } by {
-    steps_add_up(pieces, index + 1)
-    if index > 0 { halves_are_consecutive(pieces, index) }
     if index + 1 < pieces.size { halves_are_consecutive(pieces, index + 1) }
   }
 }
