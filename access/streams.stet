@@ -8,8 +8,8 @@ import ./block { Block, Span }
 import ./footprint { Footprint }
 import ./moves { History, Stint, byte_in }
 
-// Every write looks at each active stream, but so does dropping those that have ended. So that
-// waits until an eighth of them have, and this many more.
+// Every write looks at each active stream, but so does dropping those that have ended. So they're
+// left until there are more than this many, plus an eighth of the active ones.
 const few_streams = 4
 
 // A stream whose memory may be written during the run. Its first `settled` bytes are final.

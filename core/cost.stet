@@ -1,11 +1,11 @@
 // Shows what each extra color costs a game.
 import unicode
+import ./flips { Overdue }
 import ./mode { Colors }
 import ./plan { Plan, Problem, Step, prefetch_distance }
 import ./schedule
 import ./script { Script }
 import ./threads
-import ./flips { Overdue }
 
 pub data Cost {
   colors: Colors,
