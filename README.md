@@ -86,7 +86,7 @@ The run stops after its last line. A blit or a step that isn't finished by then 
 ### Waiting and flipping
 Jobs are numbered from 0 in each list. A blit with `after_step: n` starts once step n is done, and `:wait_blit(n)` rests until blit n is. Handing over takes no slot, and resting isn't counted as a wait.
 
-A frame ends after every `frame_lines` lines. A `:flip` rests until the first end of a frame that's at or after the moment when it's reached, and later than the previous flip was done. It doesn't wait for the copier, or change what video shows. Each flip that's done within the run is a picture, which was due a frame after the previous flip was done, or after the run's start. `slack` lists that time less the moment when each was reached, and a `Cost` has `pictures`, `late`, `least_slack` and `speed`. The table shows those if any row has a picture or an overdue flip.
+A frame ends after every `frame_lines` lines. A `:flip` rests until the first end of a frame that's at or after the moment when it's reached, and later than the previous flip was done. It doesn't wait for the copier, or change what video or sound fetches. Each flip that's done within the run is a picture, which was due a frame after the previous flip was done, or after the run's start. `slack` lists that time less the moment when each was reached, and a `Cost` has `pictures`, `late`, `least_slack` and `speed`. The table shows those if any row has a picture or an overdue flip.
 
 The first flip that isn't done within the run is *overdue* if it was due at or before the run's end, whether or not the processor reached it. It's no picture, so it isn't in `pictures` or the schedule's `slack`, but it keeps a frozen game from looking fast:
 - `late` counts it too, once.
@@ -97,7 +97,7 @@ The first flip that isn't done within the run is *overdue* if it was due at or b
 
 ### Limits
 - **A line has at most 65,536 slots,** numbered up to 65,535. `deal`, `run` and `color_costs` refuse a longer one with `:line_too_long`, and so do `Slots.of` and `Mode.slots` if they'd return a later slot.
-- **The jobs of a `run` may ask to fetch at most 2^32 bytes,** or it refuses with `:streams_too_large`. That's the sum of each band's lines times its slots, each sample's size and each processor read's size, even if the run would end first. A looping sample counts every byte that it fetches in the run, in place of its size. Blits and writes don't count. `deal` and `color_costs` return no streams, and accept such a plan.
+- **The jobs of a `run` may ask to fetch at most 2^32 bytes,** or it refuses with `:streams_too_large`. That's the sum of each band's lines times its slots, each sample's size and each processor read's size, even if the run would end first. A looping sample counts every byte that it fetches in the run, in place of its size, so this limits how long a `run` can hold a note. Blits and writes don't count. `deal` and `color_costs` return no streams, and accept such a plan.
 
 A plan within both limits still needs room for its answer, which is the chart and up to 4 GB of streams. Without that room, the program stops.
 
@@ -117,7 +117,8 @@ Those times include freeing each plan, which takes about 30 ms, but not making i
 - **Long lines.** A line's masks take half a byte a slot, even if it's idle. Dealing holds two copies at its peak, which is about 64 KB for each different line of the longest length, or 1.3 GB for 20,000 of them. The chart keeps half of that.
 - **Reads and writes.** Each unit makes its accesses in bulk. They're only put in order, and at worst stepped through, where one unit may write what another touches.
 - **Loops.** A looping sample is copied a pass at a time. A minute of four voices takes 1 ms with 32-byte waveforms, and 25 ms with one-byte ones.
-- **Threads.** A plan with thousands of jobs uses every core, and gives the same answers. It's quickest if the game finishes each frame before a `:wait_until` for the next, and if the processor stays off the memory that the other units use. A game that falls behind may be dealt again on one core, and a plan with a `:flip` is always dealt on one. `STET_CORES=1` keeps any plan to one.
+- **Threads.** A plan with thousands of jobs uses every core, and gives the same answers. It's quickest if the game finishes each frame before a `:wait_until` for the next, and if the processor stays off the memory that the other units use. A plan with a `:flip` is always dealt on one core, and `STET_CORES=1` keeps any plan to one.
+- **A wrong guess wastes work.** `deal` and `run` cut a plan with over 8,192 steps and no `:flip` into pieces, at some of its `:wait_until`s, on the guess that the game has caught up by each. If it hasn't, the pieces are thrown away, and the plan is dealt again on one core. The waste stops growing however far behind the game is, but it can reach about 20 times the pages that the chart really needs, and a few dozen more for each piece. One plan peaks at 735 MB when it's cut, and at 46 MB without the empty steps that get it cut. `STET_CORES=1` doesn't prevent that. `color_costs` never cuts a plan.
 - **The chart** takes a bit a slot while the processor is using memory, in pages of 2 KB, and nothing for a long rest, though the access after it may start a new page. `color_costs` makes none. `owner` takes about 10 ns, so use `count` or `line_text` for many slots. But `count` may take time in step with its range, so for a running total, add up each line's count and don't start from slot 0 every time.
 
 bench/main.stet and bench/unusual.stet time other loads. A tiny plan takes 1.5 µs. A `:polite(0)` copier that's starved of its last byte takes about 35 ns a slot. The slowest of them, at over 90 ns a slot, is 32 voices that loop over the same 32 bytes while a greedy fill keeps rewriting those. A minute of that takes 20 s or more, and more voices take longer still.
