@@ -1,5 +1,5 @@
 import system { FakeLog, FakeStdout }
-import ../tests/model
+import ../tests/helpers { expect_agreement, numbered_memory }
 
 test "the demo shows the cost of color, the frames that a game drops, and a race with the beam" {
   var stdout = FakeStdout.new()
@@ -14,13 +14,9 @@ test "the demo shows the cost of color, the frames that a game drops, and a race
 }
 
 test "a whole frame agrees with stepping through every slot" {
-  plan = frame(each(2, 16, 64, 256))
-  memory = List.filled_by(memory_size, address => u8(address % 251))
-  expect model.run(plan, memory) == model.record_of(arbiter.run(plan, memory))
+  expect_agreement(frame(each(2, 16, 64, 256)), numbered_memory(memory_size))
 }
 
 test "the game loop agrees with stepping through every slot" {
-  plan = game_loop(each(64, 128))
-  memory = List.filled_by(memory_size, address => u8(address % 251))
-  expect model.run(plan, memory) == model.record_of(arbiter.run(plan, memory))
+  expect_agreement(game_loop(each(64, 128)), numbered_memory(memory_size))
 }

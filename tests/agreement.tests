@@ -3,14 +3,15 @@ import arbiter {
 }
 import ../bench/game { Scene }
 import ./generator
-import ./helpers { drawn, refusal, refusals }
+import ./helpers { drawn, expect_agreement, numbered_memory, refusal, refusals }
 import ./model
 
 fn compare(seed: u64) {
   (plan, memory) = generator.plan_and_memory(seed)
-  match model.run(plan, memory) {
-    some(expected) => expect model.record_of(arbiter.run(plan, memory)) == expected
-    none => expect refusal(plan, memory) is some(:clash(_))
+  if refusal(plan, memory) is some(problem) {
+    expect problem is :clash(_) and model.run(plan, memory) is none
+  } else {
+    expect_agreement(plan, memory)
   }
 }
 
@@ -21,30 +22,24 @@ test "it agrees on the same 600 plans in every run" {
   for seed in 30 * batch..30 * (batch + 1) { compare(u64(seed)) }
 }
 
-fn compare_game(plan: Plan, memory: [u8]) {
-  expected = model.run(plan, copy memory) else panic("a game has no clash")
-  expect model.record_of(arbiter.run(plan, copy memory)) == expected
-  expect arbiter.color_costs([2], _ => plan) == [model.cost_of(2, plan, expected)]
-}
-
 test "it agrees on a longer plan that's like a game's" (seed: u64) {
   (plan, memory) = generator.game_and_memory(seed)
-  compare_game(plan, memory)
+  expect_agreement(plan, memory)
 }
 
 test "it agrees on the same 120 games in every run" {
   (plan, memory) = generator.game_and_memory(u64(each(0..120)))
-  compare_game(plan, memory)
+  expect_agreement(plan, memory)
 }
 
 test "it agrees on a game that's long enough to be shared among threads" {
   (plan, memory) = generator.long_game_and_memory(u64(each(0..3)), each(generator.Twist.all))
-  compare_game(plan, memory)
+  expect_agreement(plan, memory)
 }
 
 fn compare_waits(seed: u64) {
   (plan, memory) = generator.plan_and_memory(seed)
-  if model.first_clash(plan) is none { compare_game(generator.with_waits(plan, seed), memory) }
+  if model.first_clash(plan) is none { expect_agreement(generator.with_waits(plan, seed), memory) }
 }
 
 test "it agrees on a plan whose jobs wait" (seed: u64) { compare_waits(seed) }
@@ -57,13 +52,13 @@ test "it agrees on the same 2000 plans whose jobs wait in every run" {
 test "it agrees on 120 games whose jobs wait" {
   seed = u64(each(0..120))
   (plan, memory) = generator.game_and_memory(seed)
-  compare_game(generator.with_waits(plan, seed), memory)
+  expect_agreement(generator.with_waits(plan, seed), memory)
 }
 
 test "it agrees on a long game whose jobs wait" {
   seed = u64(each(0..4))
   (plan, memory) = generator.long_game_and_memory(seed, each(generator.Twist.all))
-  compare_game(generator.with_waits(plan, seed), memory)
+  expect_agreement(generator.with_waits(plan, seed), memory)
 }
 
 fn compare_loops(seed: u64) {
@@ -71,7 +66,7 @@ fn compare_loops(seed: u64) {
   plan = generator.with_loops(plain, seed)
   match model.first_clash(plan) {
     some(clash) => expect refusal(plan, memory) == :clash(clash)
-    none => compare_game(generator.with_waits(plan, seed), memory)
+    none => expect_agreement(generator.with_waits(plan, seed), memory)
   }
 }
 
@@ -85,7 +80,7 @@ test "it agrees on the same 2000 plans whose samples loop in every run" {
 test "it agrees on 120 games whose samples loop" {
   seed = u64(each(0..120))
   (plan, memory) = generator.game_and_memory(seed)
-  compare_game(generator.with_loops(plan, seed), memory)
+  expect_agreement(generator.with_loops(plan, seed), memory)
 }
 
 // The copier writes below address 300, and the processor from there on.
@@ -95,12 +90,12 @@ test "it agrees on a long game that changes its waveforms" {
     Sample { slots: Slots.of([0, 20]), address: 100, size: 7, loops: true },
     Sample { slots: Slots.of([1]), address: 290, size: each(10, 33), loops: true },
   ]
-  compare_game(plan, memory)
+  expect_agreement(plan, memory)
 }
 
 test "a write races with a looping sample, at every address and in every slot" {
   (size, line_slots) = (each(1..6), each(3, 40))
-  memory = List.filled_by(8, address => u8(address))
+  memory = numbered_memory(8)
   sample = Sample { slots: Slots.of([0, 2]), address: 1, size, loops: true }
   playing = Plan { line_slots, lines: 5, sound: [sample] }
   for slot in 0..5 * line_slots {
@@ -110,7 +105,7 @@ test "a write races with a looping sample, at every address and in every slot" {
         processor: [:wait_until(slot), :write(Write { address, bytes: [99] })],
       }
 
-      expect model.run(plan, memory) == model.record_of(arbiter.run(plan, memory))
+      expect_agreement(plan, memory)
     }
   }
 }
@@ -121,7 +116,7 @@ test "a plan is refused just if a job would wait forever, and the first such job
     plan = generator.tangled_plan(u64(seed))
     problem = model.endless_wait(plan)
     expect refusals(plan) == [problem; 3]
-    if problem is none { compare_game(plan, [1, 2, 3, 4]) }
+    if problem is none { expect_agreement(plan, [1, 2, 3, 4]) }
   }
 }
 
@@ -136,7 +131,7 @@ test "a step far into a long plan is refused by its own number" {
 test "it agrees on three frames of the benchmark's game" {
   (scene, colors) =
     each<(Scene, Colors)>((:hidden, 16), (:shown, 16), (:title, 16), (:shown, 2), (:shown, 256))
-  compare_game(game.plan(scene, colors, 3), game.memory())
+  expect_agreement(game.plan(scene, colors, 3), game.memory())
 }
 
 test "a refusal names the first job that clashes, and its first slot that was taken" (seed: u64) {
@@ -168,7 +163,7 @@ test "the chart's counts and searches agree with its drawing" (seed: u64) {
 test "one access races with two blits, at every address and in every slot" {
   line_slots = each(1..10)
   gap = each(1, -7)
-  memory = List.filled_by(24, address => u8(address))
+  memory = numbered_memory(24)
   blit = Blit {
     from: :memory(Place { address: 4, gap }),
     to: Place { address: 16, gap },
@@ -183,7 +178,7 @@ test "one access races with two blits, at every address and in every slot" {
       accesses: [Step; 2] = [:read(Read { address }), :write(Write { address, bytes: [99] })]
       for access in accesses {
         plan = Plan { ..empty, copier: [blit, blit], processor: [:wait_until(slot), access] }
-        expect model.run(plan, memory) == model.record_of(arbiter.run(plan, memory))
+        expect_agreement(plan, memory)
       }
     }
   }
@@ -196,7 +191,7 @@ test "a job with any numbers is either refused or run exactly" (
   seed: u64,
 ) {
   empty = Plan { line_slots: 50, lines: 4 }
-  memory = List.filled_by(300, address => u8(address % 251))
+  memory = numbered_memory(300)
   plan = Plan {
     ..empty,
     copier: blits
@@ -205,8 +200,8 @@ test "a job with any numbers is either refused or run exactly" (
     processor: steps.filter(step => refusal(Plan { ..empty, processor: [step] }, memory) is none),
   }
 
-  expect model.run(plan, memory) == model.record_of(arbiter.run(plan, memory))
-  compare_game(generator.with_waits(plan, seed), memory)
+  expect_agreement(plan, memory)
+  expect_agreement(generator.with_waits(plan, seed), memory)
 }
 
 test "a band or a sample with any numbers is either refused or run exactly" (
@@ -216,14 +211,12 @@ test "a band or a sample with any numbers is either refused or run exactly" (
   gap: Gap,
 ) {
   empty = Plan { line_slots: 5, lines: 20 }
-  memory = List.filled_by(300, at => u8(at % 251))
+  memory = numbered_memory(300)
   slots = Slots.of([1, 4])
   with_band = Plan { ..empty, video: [Band { first_line, lines: size, slots, address, gap }] }
   with_sample = Plan { ..empty, sound: [Sample { first_line, slots, address, size }] }
   with_loop = Plan { ..empty, sound: [Sample { first_line, slots, address, size, loops: true }] }
   for plan in [with_band, with_sample, with_loop] {
-    if refusal(plan, memory) is none {
-      expect model.run(plan, memory) == model.record_of(arbiter.run(plan, memory))
-    }
+    if refusal(plan, memory) is none { expect_agreement(plan, memory) }
   }
 }

@@ -2,8 +2,7 @@
 import arbiter { Band, Blit, Place, Plan, Sample, Slots, Step, Write }
 import random
 import tasks
-import ./helpers { fill, run_cheaply }
-import ./model
+import ./helpers { expect_agreement, fill, run_cheaply }
 
 test "a million writes are quick once 10,000 samples have ended" {
   set_time_limit(120s)
@@ -84,6 +83,5 @@ test "samples that are dropped amid writes still agree with the model" (seed: u6
   })
 
   plan = Plan { line_slots: 120, lines: 10, sound, processor }
-  memory = List.filled(20, u8(0))
-  expect model.run(plan, memory) == model.record_of(arbiter.run(plan, memory))
+  expect_agreement(plan, [0; 20])
 }

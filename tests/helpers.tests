@@ -1,5 +1,7 @@
 import arbiter { Band, Blit, Outcome, Place, Plan, Problem, Read, Schedule, Slots, Step }
 import tasks
+import ./generator
+import ./model
 
 // A test measures CPU time in steps, so these limits are the same on every machine.
 const small_cost = tasks.Limits { cpu: :total(100ms), memory: 8 << 20 }
@@ -18,6 +20,24 @@ pub fn reads(size: Size, pause: Size = 0) -> Step { :read(Read { address: 0, siz
 
 pub fn fill(width: Size, after_step: Size? = none) -> Blit {
   Blit { from: :fill(7), to: Place { address: 0 }, width, after_step }
+}
+
+// Each byte holds its own address, as far as 250. The period is a prime, so rows seldom look alike.
+pub fn numbered_memory(size: Size) -> List<u8> {
+  List.filled_by(size, address => u8(address % 251))
+}
+
+// Returns a random plan, without its samples and bands if they clash, and a memory that it fits.
+pub fn any_plan(seed: u64) -> (Plan, List<u8>) {
+  (plan, memory) = generator.plan_and_memory(seed)
+  (if refusal(plan, memory) is none { plan } else { Plan { ..plan, video: [], sound: [] } }, memory)
+}
+
+// Expects the plan's outcome and its cost to be the model's.
+pub fn expect_agreement(plan: Plan, memory: [u8]) {
+  expected = model.run(plan, copy memory) else panic("the plan has no clash")
+  expect model.record_of(arbiter.run(plan, copy memory)) == expected
+  expect arbiter.color_costs([2], _ => plan) == [model.cost_of(2, plan, expected)]
 }
 
 // These two stop the test if the call takes much time or memory.

@@ -1,7 +1,7 @@
 // `run` refuses a plan whose jobs ask to fetch more than 2^32 bytes.
 import arbiter { Band, Blit, Job, Place, Plan, Problem, Read, Sample, Slots, Step }
 import ./generator
-import ./helpers { band, reads, refusal }
+import ./helpers { band, expect_agreement, reads, refusal }
 import ./model
 
 const small_memory = [u8(0); 64]
@@ -60,7 +60,7 @@ test "any plan may ask for 2^32 bytes in all, and no more" (seed: u64, samples: 
   if model.first_clash(plan) is some(clash) {
     expect refusal(over, memory) == :clash(clash)
   } else {
-    expect model.run(full, memory) == model.record_of(arbiter.run(full, memory))
+    expect_agreement(full, memory)
     expect refusal(over, memory) == :streams_too_large
   }
 }

@@ -1,8 +1,7 @@
 // Random plans seldom reach the limits of the tables in core/hops.stet, or a page's end. Each plan
 // here has enough steps for a table to be made, and then takes it up to a limit, or just past it.
 import arbiter { Band, Blit, Place, Plan, Slots, Step }
-import ./helpers { reads }
-import ./model
+import ./helpers { expect_agreement, numbered_memory, reads }
 
 // Video has the last `taken` slots of each line.
 fn screen(line_slots: Size, lines: Size, taken: Size) -> Plan {
@@ -12,10 +11,7 @@ fn screen(line_slots: Size, lines: Size, taken: Size) -> Plan {
 }
 
 fn compare(plan: Plan) {
-  memory = List.filled_by(plan.line_slots + 300, address => u8(address % 251))
-  expected = model.run(plan, memory) else panic("one band can't clash")
-  expect model.record_of(arbiter.run(plan, memory)) == expected
-  expect arbiter.color_costs([2], _ => plan)[0].processor_waits == expected.processor_waits
+  expect_agreement(plan, numbered_memory(plan.line_slots + 300))
 }
 
 test "a step's slot may be on either side of the end of each of a table's masks" {

@@ -1,5 +1,5 @@
 import arbiter { Blit, Cost, Job, Place, Plan, Sample, Slots, Write }
-import ./helpers { band, drawn, refusal, refusals }
+import ./helpers { band, drawn, numbered_memory, refusal, refusals }
 
 const memory: List<u8> = [1, 2, 3, 4, 5, 6, 7, 8]
 const first_sample = Job { unit: :sound, index: 0 }
@@ -82,7 +82,7 @@ test "a looping sample shares a run with a band, a plain sample and a blit" {
 }
 
 test "four samples hold four notes for a minute" {
-  waveforms = List.filled_by(128, address => u8(address))
+  waveforms = numbered_memory(128)
   sound = List.filled_by(4, voice => looping(32, [2 + 2 * voice], address: 32 * voice))
   plan = Plan { line_slots: 228, lines: 943_200, sound }
   streams = arbiter.run(plan, waveforms).sound

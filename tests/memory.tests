@@ -1,9 +1,7 @@
 import arbiter { Band, Blit, Job, Place, Plan, Read, Sample, Slots, Step, Unit, Write }
-import ./helpers { band, drawn, refusal }
+import ./helpers { band, drawn, numbered_memory, refusal }
 
 const empty = Plan { line_slots: 8, lines: 4 }
-
-fn counting(size: Size) -> List<u8> { List.filled_by(size, address => u8(address)) }
 
 fn write(address: Size, take bytes: List<u8>) -> Step { :write(Write { address, bytes }) }
 
@@ -16,15 +14,15 @@ test "each band and each sample gets a stream of its own" {
   left = Sample { slots: Slots.of([4, 6]), address: 10, size: 3 }
   right = Sample { first_line: 1, slots: Slots.of([5, 6]), address: 13, size: 0 }
   plan = Plan { ..empty, video: [upside_down, band(0, 2, [0], address: 1)], sound: [left, right] }
-  outcome = arbiter.run(plan, counting(16))
+  outcome = arbiter.run(plan, numbered_memory(16))
   expect outcome.video == [[8, 9, 6, 7], [1, 2]]
   expect outcome.sound == [[10, 11, 12], []]
-  expect outcome.memory == counting(16)
+  expect outcome.memory == numbered_memory(16)
 }
 
 test "video sees a write that's one slot ahead of it, and misses one that's a slot behind" {
   plan = Plan { ..empty, video: [band(0, 1, [1, 2])], processor: [write(0, [70, 71])] }
-  outcome = arbiter.run(plan, counting(2))
+  outcome = arbiter.run(plan, numbered_memory(2))
   expect drawn(plan)[0] == "pVVp...."
   expect outcome.video == [[70, 1]] and outcome.memory == [70, 71]
 }
@@ -38,21 +36,22 @@ test "the copier writes the byte that it read, even if its source has changed si
 }
 
 test "an overlapping copy reads its own earlier writes" {
-  expect arbiter.run(Plan { ..empty, copier: [move(0, 2, 4)] }, counting(6)).memory
+  expect arbiter.run(Plan { ..empty, copier: [move(0, 2, 4)] }, numbered_memory(6)).memory
     == [0, 1, 0, 1, 0, 1]
-  expect arbiter.run(Plan { ..empty, copier: [move(2, 0, 4)] }, counting(6)).memory
+  expect arbiter.run(Plan { ..empty, copier: [move(2, 0, 4)] }, numbered_memory(6)).memory
     == [2, 3, 4, 5, 4, 5]
 }
 
 test "a block's rows are spaced by its gaps" {
   block = Blit { ..move(8, 0, 2), to: Place { address: 0, gap: 1 }, rows: 2 }
   bar = Blit { from: :fill(99), to: Place { address: 9, gap: -3 }, width: 1, rows: 2 }
-  outcome = arbiter.run(Plan { ..empty, copier: [block, bar] }, counting(12))
+  outcome = arbiter.run(Plan { ..empty, copier: [block, bar] }, numbered_memory(12))
   expect outcome.memory == [8, 9, 2, 10, 11, 5, 6, 99, 8, 99, 10, 11]
 }
 
 test "the end of the run leaves a blit partly done" {
-  outcome = arbiter.run(Plan { line_slots: 5, lines: 1, copier: [move(3, 0, 3)] }, counting(6))
+  outcome =
+    arbiter.run(Plan { line_slots: 5, lines: 1, copier: [move(3, 0, 3)] }, numbered_memory(6))
   expect outcome.memory == [3, 4, 2, 3, 4, 5] and outcome.schedule.blits_done.is_empty()
 }
 
@@ -66,8 +65,8 @@ test "a job may reach the last byte, and is refused if it goes one further" {
     (:processor, Plan { ..empty, processor: [:read(Read { address: 5, size: 3 })] }),
   )
 
-  expect arbiter.run(plan, counting(8)).memory.size == 8
-  expect refusal(plan, counting(7)) == :outside_memory(Job { unit, index: 0 })
+  expect arbiter.run(plan, numbered_memory(8)).memory.size == 8
+  expect refusal(plan, numbered_memory(7)) == :outside_memory(Job { unit, index: 0 })
 }
 
 test "a refusal names the job that's outside the memory, and not one before it" {
@@ -80,12 +79,12 @@ test "a refusal names the job that's outside the memory, and not one before it" 
     (:processor, Plan { ..empty, processor: [write(0, [1]), write(8, [1])] }),
   )
 
-  expect refusal(plan, counting(8)) == :outside_memory(Job { unit, index: 1 })
+  expect refusal(plan, numbered_memory(8)) == :outside_memory(Job { unit, index: 1 })
 }
 
 test "rows that go below address 0 are refused" {
   plan = Plan { ..empty, video: [Band { ..band(0, 2, [0]), gap: -2 }] }
-  expect arbiter.run(plan, counting(8)) fails :outside_memory(Job { unit: :video, index: 0 })
+  expect arbiter.run(plan, numbered_memory(8)) fails :outside_memory(Job { unit: :video, index: 0 })
 }
 
 test "a job with no bytes can have any address" {
@@ -95,5 +94,5 @@ test "a job with no bytes can have any address" {
     processor: [write(99, []), write(1, [7])],
   }
 
-  expect arbiter.run(plan, counting(2)).memory == [1, 7]
+  expect arbiter.run(plan, numbered_memory(2)).memory == [1, 7]
 }

@@ -2,15 +2,13 @@
 // the answers, but not that there's room to record them.
 import arbiter { Blit, Place, Plan, Read, Step, Write }
 import ./generator
-import ./helpers { band, fill, reads }
-import ./model
+import ./helpers { band, expect_agreement, fill, numbered_memory, reads }
 
 // These take no time, and are enough for the next wait to be a cut.
 const filler: List<Step> = List.filled(1 << 13, Step.work(0))
 
 fn compare(plan: Plan, memory_size: Size = 300) {
-  memory = List.filled_by(memory_size, address => u8(address % 251))
-  expect model.run(plan, memory) == model.record_of(arbiter.run(plan, memory))
+  expect_agreement(plan, numbered_memory(memory_size))
 }
 
 fn cut_at(slot: Size, before: [Step]) -> Plan {

@@ -1,8 +1,7 @@
 // A stretch with no competition costs nothing, however long it is. The ones here are far too long
 // to step through, or to keep a bit for each slot.
 import arbiter { Band, Blit, Place, Plan, Sample, Schedule, Slots, Step, Unit }
-import ./generator
-import ./helpers { deal_cheaply, fill, reads, refusal, run_cheaply }
+import ./helpers { any_plan, deal_cheaply, fill, reads, run_cheaply }
 import ./model
 
 // The ways in which the processor can leave the memory alone.
@@ -10,12 +9,6 @@ type Rest = wait | work | pause | blit | flip
 
 // The units that can have every slot for a while.
 type Holder = copier | video
-
-// Returns a random plan, without its samples and bands if they clash.
-fn any_plan(seed: u64) -> (Plan, List<u8>) {
-  (plan, memory) = generator.plan_and_memory(seed)
-  (if refusal(plan, memory) is none { plan } else { Plan { ..plan, video: [], sound: [] } }, memory)
-}
 
 // Moves a plan's jobs down by some lines.
 fn delayed(plan: Plan, lines: Size) -> Plan {
