@@ -3,7 +3,7 @@ import arbiter {
 }
 import ../bench/game { Scene }
 import ./generator
-import ./helpers { drawn, expect_agreement, numbered_memory, refusal, refusals }
+import ./helpers { drawn, expect_agreement, expect_refusal, numbered_memory, refusal }
 import ./model
 
 fn compare(seed: u64) {
@@ -115,7 +115,7 @@ test "a plan is refused just if a job would wait forever, and the first such job
   for seed in 200 * batch..200 * (batch + 1) {
     plan = generator.tangled_plan(u64(seed))
     problem = model.endless_wait(plan)
-    expect refusals(plan) == [problem; 3]
+    expect_refusal(plan, problem)
     if problem is none { expect_agreement(plan, [1, 2, 3, 4]) }
   }
 }

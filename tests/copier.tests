@@ -1,12 +1,8 @@
 import arbiter { Blit, Job, Manner, Place, Plan }
-import ./helpers { band, drawn, reads }
-
-fn fill(width: Size, manner: Manner = :greedy, not_before: Size = 0) -> Blit {
-  Blit { from: :fill(0), to: Place { address: 0 }, width, manner, not_before }
-}
+import ./helpers { band, drawn, fill, reads }
 
 fn contest(manner: Manner) -> Plan {
-  Plan { line_slots: 14, lines: 1, copier: [fill(8, manner)], processor: [reads(4)] }
+  Plan { line_slots: 14, lines: 1, copier: [Blit { ..fill(8), manner }], processor: [reads(4)] }
 }
 
 test "a greedy copier keeps the memory until it's done" {
@@ -27,7 +23,7 @@ test "waits for video count toward the promise, and video still comes first" {
 }
 
 test "waits carry over from one blit to the next, whose own manner applies" {
-  plan = Plan { ..contest(:greedy), copier: [fill(2), fill(5, :polite(3))] }
+  plan = Plan { ..contest(:greedy), copier: [fill(2), Blit { ..fill(5), manner: :polite(3) }] }
   expect drawn(plan) == ["cccpcccpcpp..."]
 }
 
@@ -37,14 +33,23 @@ test "a copied byte takes two slots" {
 }
 
 test "blits go in order, and none starts early" {
-  blits = [fill(2, not_before: 3), fill(1), fill(0, not_before: 9), fill(2, not_before: 12)]
+  blits = [
+    Blit { ..fill(2), not_before: 3 },
+    fill(1),
+    Blit { ..fill(0), not_before: 9 },
+    Blit { ..fill(2), not_before: 12 },
+  ]
   plan = Plan { ..contest(:greedy), copier: blits }
   expect drawn(plan) == ["pppcccp.....cc"]
   expect arbiter.deal(plan).blits_done == [5, 6, 9, 14]
 }
 
 test "a blit that outlasts the run isn't done, and nor are those after it" {
-  long_blit = each(fill(14), fill(1 << 56, :polite(1 << 56)), fill(0, not_before: 15))
+  long_blit = each(
+    fill(14),
+    Blit { ..fill(1 << 56), manner: :polite(1 << 56) },
+    Blit { ..fill(0), not_before: 15 },
+  )
   plan = Plan { ..contest(:greedy), copier: [fill(1), long_blit, fill(0)] }
   expect arbiter.deal(plan).blits_done == [1]
 }

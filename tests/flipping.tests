@@ -1,5 +1,5 @@
 import arbiter { Band, Colors, Job, Mode, Place, Plan, Problem, Step }
-import ./helpers { band, drawn, fill, reads, refusal, refusals }
+import ./helpers { band, cost_of, drawn, expect_refusal, fill, reads, refusal }
 
 // A frame has 8 slots. The pictures are early, just in time, late, and ready at once.
 const four_pictures = Plan {
@@ -17,7 +17,7 @@ test "a flip rests until a frame ends, and each picture has its slack" {
 }
 
 fn picture_costs(plan: Plan) -> (Size, Size, Int?, Size?) {
-  cost = arbiter.color_costs([2], _ => plan)[0]
+  cost = cost_of(plan)
   (cost.pictures, cost.late, cost.least_slack, cost.speed)
 }
 
@@ -122,7 +122,7 @@ test "wherever a run ends, a game looks on time just if it missed no due time" (
 
   for lines in 0..20 {
     plan.lines = lines
-    cost = arbiter.color_costs([2], _ => plan)[0]
+    cost = cost_of(plan)
     has_missed = misses_a_due_time(plan)
     expect (cost.late > 0) == has_missed
     expect (cost.speed is some(percent) and percent < 100) == has_missed
@@ -158,11 +158,11 @@ test "a flip waits for neither the copier nor video, and its rest is no wait" {
 
 test "a missing job comes before a lack of frames, and that before a deadlock" {
   var plan = Plan { line_slots: 8, lines: 2, processor: [:flip, :wait_blit(0)] }
-  expect refusals(plan) == [some(Problem.no_such_job(Job { unit: :processor, index: 1 })); 3]
+  expect_refusal(plan, :no_such_job(Job { unit: :processor, index: 1 }))
 
   plan.copier = [fill(1, after_step: 1)]
   no_frames = Problem.no_frames(Job { unit: :processor, index: 0 })
-  expect refusals(plan) == [some(no_frames); 3]
+  expect_refusal(plan, no_frames)
   expect "{no_frames}" == "processor job 0 flips, but the plan has no frames"
 
   plan.copier[0].to = Place { address: 64 }

@@ -1,4 +1,5 @@
-import arbiter { Band, Blit, Outcome, Place, Plan, Problem, Read, Schedule, Slots, Step }
+// The helpers that several files of tests share.
+import arbiter { Band, Blit, Cost, Outcome, Place, Plan, Problem, Read, Schedule, Slots, Step }
 import tasks
 import ./generator
 import ./model
@@ -11,6 +12,8 @@ pub fn drawn(plan: Plan) -> List<Text> {
   chart = arbiter.deal(plan).chart
   List.filled_by(chart.lines, line => chart.line_text(line))
 }
+
+pub fn cost_of(plan: Plan) -> Cost { arbiter.color_costs([2], _ => plan)[0] }
 
 pub fn band(first_line: Size, lines: Size, slots: [Size], address: Size = 0) -> Band {
   Band { first_line, lines, slots: Slots.of(slots), address }
@@ -49,15 +52,19 @@ pub fn run_cheaply(plan: Plan, memory: [u8]) -> Outcome {
   tasks.isolated(limits: small_cost, () => arbiter.run(plan, copy memory))
 }
 
-pub fn refusal(plan: Plan, memory: [u8]) -> Problem? {
-  _ = arbiter.run(plan, copy memory) catch problem { return problem }
+pub fn problem_of<T>(call: fn() -> T fails Problem) -> Problem? {
+  _ = call() catch problem { return problem }
   none
 }
 
-// Returns why a plan can't be dealt, run in 64 bytes, and priced.
-pub fn refusals(plan: Plan) -> [Problem?; 3] {
-  var problems = [none, refusal(plan, [0; 64]), none]
-  _ = arbiter.deal(plan) catch problem { problems[0] = problem }
-  _ = arbiter.color_costs([2], _ => plan) catch problem { problems[2] = problem }
-  problems
+// Returns why `run` refuses the plan, if it does.
+pub fn refusal(plan: Plan, memory: [u8]) -> Problem? {
+  problem_of(() => arbiter.run(plan, copy memory))
+}
+
+// Expects all three calls to refuse the plan for this reason, or to accept it if that's none.
+pub fn expect_refusal(plan: Plan, problem: Problem?, memory_size: Size = 64) {
+  expect problem_of(() => arbiter.deal(plan)) == problem
+  expect refusal(plan, numbered_memory(memory_size)) == problem
+  expect problem_of(() => cost_of(plan)) == problem
 }

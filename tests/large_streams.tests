@@ -1,7 +1,7 @@
 // `run` refuses a plan whose jobs ask to fetch more than 2^32 bytes.
 import arbiter { Band, Blit, Job, Place, Plan, Problem, Read, Sample, Slots, Step }
 import ./generator
-import ./helpers { band, expect_agreement, reads, refusal }
+import ./helpers { band, cost_of, expect_agreement, reads, refusal }
 import ./model
 
 const small_memory = [u8(0); 64]
@@ -19,7 +19,7 @@ test "a stream that's too large to return is refused, but can be dealt and price
   expect refusal(plan, small_memory) == :streams_too_large
   expect "{Problem.streams_too_large}" == "the streams ask for more than 2^32 bytes"
   expect arbiter.deal(plan).chart.total(:video) == 1 << 46
-  expect arbiter.color_costs([2], _ => plan)[0].video_slots == 1 << 46
+  expect cost_of(plan).video_slots == 1 << 46
 }
 
 test "one byte too many is refused, even if the run would end first" {
@@ -80,7 +80,7 @@ test "a looping sample that fetches too much is refused, but can be dealt and pr
   plan = held_note(lines, line_slots: 4)
   expect refusal(plan, small_memory) == :streams_too_large
   expect arbiter.deal(plan).chart.total(:sound) == 2 * lines
-  expect arbiter.color_costs([2], _ => plan)[0].slots_left == 2 * lines
+  expect cost_of(plan).slots_left == 2 * lines
 }
 
 test "a looping sample asks only for the bytes that it has slots for" {

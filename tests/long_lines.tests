@@ -1,21 +1,10 @@
 // A line has at most 65,536 slots, and whatever needs a longer one is refused.
 import arbiter { Blit, Colors, Mode, Plan, Problem, Slots, Step }
 import ./generator
-import ./helpers { band, reads }
+import ./helpers { band, cost_of, expect_refusal, problem_of, reads }
 import ./model
 
 type TooManySlots = Size where it > 65_536
-
-fn problem_of<T>(call: fn() -> T fails Problem) -> Problem? {
-  _ = call() catch problem { return problem }
-  none
-}
-
-fn expect_refusal(plan: Plan, problem: Problem) {
-  expect problem_of(() => arbiter.deal(plan)) == problem
-  expect problem_of(() => arbiter.run(plan, [])) == problem
-  expect problem_of(() => arbiter.color_costs([2], _ => plan)) == problem
-}
 
 test "the last slot of the longest line can be reserved" {
   plan = Plan {
@@ -29,7 +18,7 @@ test "the last slot of the longest line can be reserved" {
     expect schedule.steps_done == [65_535, 65_537] and schedule.processor_waits == 1
   }
 
-  expect arbiter.color_costs([2], _ => plan)[0].done_at == 65_537
+  expect cost_of(plan).done_at == 65_537
 }
 
 test "a longer line is refused, even in a run of no lines" {
@@ -78,8 +67,8 @@ test "any longer line is refused, whatever else is wrong with the plan" (
 ) {
   plan = Plan { ..generator.crowded_plan(seed), line_slots, copier, processor }
   most_lines = (1 << 56) / line_slots
-  expect_refusal(Plan { ..plan, lines: min(lines, most_lines) }, :line_too_long)
-  expect_refusal(Plan { ..plan, lines: max(lines, most_lines + 1) }, :run_too_long)
+  expect_refusal(Plan { ..plan, lines: min(lines, most_lines) }, :line_too_long, memory_size: 0)
+  expect_refusal(Plan { ..plan, lines: max(lines, most_lines + 1) }, :run_too_long, memory_size: 0)
 }
 
 test "a set is refused exactly when one of its slots is past the longest line" (slots: List<Size>) {

@@ -1,5 +1,5 @@
-import arbiter { Blit, Cost, Job, Place, Plan, Sample, Slots, Write }
-import ./helpers { band, drawn, numbered_memory, refusal, refusals }
+import arbiter { Blit, Job, Place, Plan, Sample, Slots, Write }
+import ./helpers { band, cost_of, drawn, expect_refusal, numbered_memory, refusal }
 
 const memory: List<u8> = [1, 2, 3, 4, 5, 6, 7, 8]
 const first_sample = Job { unit: :sound, index: 0 }
@@ -11,8 +11,6 @@ fn looping(size: Size, slots: [Size], address: Size = 0) -> Sample {
 fn playing(sample: Sample) -> Plan { Plan { line_slots: 4, lines: 4, sound: [sample] } }
 
 fn stream_of(plan: Plan) -> List<u8> { arbiter.run(plan, memory).sound[0] }
-
-fn cost_of(plan: Plan) -> Cost { arbiter.color_costs([2], _ => plan)[0] }
 
 test "a looping sample goes back to its first byte, even in the middle of a line" {
   plan = playing(looping(3, [0, 2]))
@@ -49,7 +47,7 @@ test "just one pass has to lie within the memory" {
 
 test "a looping sample that has bytes needs slots" {
   silent = Sample { ..looping(1, [], address: 7), first_line: each(0, 4) }
-  expect refusals(playing(silent)).all(problem => problem == :no_slots(first_sample))
+  expect_refusal(playing(silent), :no_slots(first_sample))
 }
 
 test "a game can change a waveform while it plays" {

@@ -1,5 +1,5 @@
 import arbiter { Clash, Job, Plan, Problem, Sample, Slots }
-import ./helpers { band, drawn }
+import ./helpers { band, drawn, expect_refusal }
 
 const first_band = Job { unit: :video, index: 0 }
 const first_sample = Job { unit: :sound, index: 0 }
@@ -44,27 +44,22 @@ test "two reservations of one slot are refused" {
 
 test "a band that ends where another starts isn't named as its clash" {
   video = [band(0, 2, [1]), band(2, 2, [5]), band(2, 1, [1, 5])]
-  expect refusal(Plan { line_slots: 6, lines: 4, video })
-    == :clash(Clash { job: Job { unit: :video, index: 2 }, holder: :video, line: 2, slot: 5 })
+  clash = Clash { job: Job { unit: :video, index: 2 }, holder: :video, line: 2, slot: 5 }
+  expect_refusal(Plan { line_slots: 6, lines: 4, video }, :clash(clash))
 }
 
 test "a run may have 2^56 slots, and no more" {
   longest = Plan { line_slots: 4, lines: 1 << 54, video: [band(0, 1 << 54, [3])] }
   chart = arbiter.deal(longest).chart
   expect chart.total(:video) == 1 << 54 and chart.owner((1 << 56) - 1) == :video
-  expect refusal(Plan { ..longest, lines: longest.lines + 1 }) == :run_too_long
+  expect arbiter.deal(Plan { ..longest, lines: longest.lines + 1 }) fails :run_too_long
 }
 
 test "a reservation that doesn't fit the run is refused" {
   empty = Plan { line_slots: 4, lines: 2 }
-  expect refusal(Plan { ..empty, video: [band(0, 1, [4])] }) == :outside_line(first_band)
-  expect refusal(Plan { ..empty, video: [band(1, 2, [0])] }) == :below_last_line(first_band)
-  expect refusal(Plan { ..empty, sound: [sample(0, [4], 1)] }) == :outside_line(first_sample)
-  expect refusal(Plan { ..empty, sound: [sample(0, [], 1)] }) == :no_slots(first_sample)
-  expect refusal(Plan { line_slots: 1 << 40, lines: 1 << 40 }) == :run_too_long
-}
-
-fn refusal(plan: Plan) -> Problem? {
-  _ = arbiter.deal(plan) catch problem { return problem }
-  none
+  expect_refusal(Plan { ..empty, video: [band(0, 1, [4])] }, :outside_line(first_band))
+  expect_refusal(Plan { ..empty, video: [band(1, 2, [0])] }, :below_last_line(first_band))
+  expect_refusal(Plan { ..empty, sound: [sample(0, [4], 1)] }, :outside_line(first_sample))
+  expect_refusal(Plan { ..empty, sound: [sample(0, [], 1)] }, :no_slots(first_sample))
+  expect_refusal(Plan { line_slots: 1 << 40, lines: 1 << 40 }, :run_too_long)
 }

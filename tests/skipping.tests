@@ -1,7 +1,7 @@
 // A stretch with no competition costs nothing, however long it is. The ones here are far too long
 // to step through, or to keep a bit for each slot.
 import arbiter { Band, Blit, Place, Plan, Sample, Schedule, Slots, Step, Unit }
-import ./helpers { any_plan, deal_cheaply, fill, reads, run_cheaply }
+import ./helpers { any_plan, cost_of, deal_cheaply, fill, reads, run_cheaply }
 import ./model
 
 // The ways in which the processor can leave the memory alone.
@@ -134,7 +134,7 @@ test "a game may rest for a long blit, and then for a long frame" {
 
   schedule = arbiter.deal(plan)
   expect schedule.steps_done == [1, (1 << 46) + 1, 1 << 47] and schedule.slack == [-1]
-  expect arbiter.color_costs([2], _ => plan)[0].speed == 50
+  expect cost_of(plan).speed == 50
 }
 
 const long_rest = 1 << 40

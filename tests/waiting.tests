@@ -1,6 +1,6 @@
 // The copier and the processor wait for each other.
 import arbiter { Blit, Job, Place, Plan, Problem, Read, Step, Write }
-import ./helpers { band, drawn, fill, reads, refusals }
+import ./helpers { band, drawn, expect_refusal, fill, reads }
 
 test "a blit starts once its step is done, its time has come and the blit before it is done" {
   plan = Plan {
@@ -106,7 +106,7 @@ test "a deadlock is refused, even if the run would end first" {
     (3, :no_such_job(Job { unit: :copier, index: 0 })),
   )
 
-  expect refusals(queued_behind(after_step)) == [some(problem); 3]
+  expect_refusal(queued_behind(after_step), problem)
 }
 
 test "waiting until after the run is no deadlock" {
@@ -117,7 +117,7 @@ test "waiting until after the run is no deadlock" {
 test "the first blit that waits for a step past the end of the list is refused" {
   copier = [fill(1, 0), fill(1), fill(1, each(1, 1 << 56)), fill(1, 2)]
   plan = Plan { line_slots: 8, lines: each(0, 2), copier, processor: [:work(1)] }
-  expect refusals(plan) == [some(Problem.no_such_job(Job { unit: :copier, index: 2 })); 3]
+  expect_refusal(plan, :no_such_job(Job { unit: :copier, index: 2 }))
 }
 
 test "a refusal says which job would wait forever" {
