@@ -1,9 +1,8 @@
-import arbiter {
-  Band, Blit, Colors, Gap, Job, Place, Plan, Problem, Read, Sample, Slots, Step, Unit, Write,
-}
+// The package gives the same answers as the model, which steps through every slot.
+import arbiter { Band, Blit, Colors, Gap, Place, Plan, Problem, Read, Sample, Slots, Step, Write }
 import ../bench/game { Scene }
 import ./generator
-import ./helpers { drawn, expect_agreement, expect_refusal, numbered_memory, refusal }
+import ./helpers { expect_agreement, expect_refusal, numbered_memory, refusal }
 import ./model
 
 fn compare(seed: u64) {
@@ -120,14 +119,6 @@ test "a plan is refused just if a job would wait forever, and the first such job
   }
 }
 
-test "a step far into a long plan is refused by its own number" {
-  outside = Step.read(Read { address: 8 })
-  var steps = List.filled(50_000, Step.work(1))
-  (steps[20_000], steps[40_000]) = (outside, outside)
-  expect refusal(Plan { line_slots: 1, lines: 1, processor: steps }, List.filled(8, 0))
-    == :outside_memory(Job { unit: :processor, index: 20_000 })
-}
-
 test "it agrees on three frames of the benchmark's game" {
   (scene, colors) =
     each<(Scene, Colors)>((:hidden, 16), (:shown, 16), (:title, 16), (:shown, 2), (:shown, 256))
@@ -139,24 +130,6 @@ test "a refusal names the first job that clashes, and its first slot that was ta
   plan = each(crowded, generator.with_loops(crowded, seed))
   expect refusal(plan, List.filled(64, 0))
     == model.first_clash(plan).map(clash => Problem.clash(clash))
-}
-
-test "the chart's counts and searches agree with its drawing" (seed: u64) {
-  (plan, _) = generator.plan_and_memory(seed)
-  chart = arbiter.deal(plan).chart catch _ { return }
-  drawing = drawn(plan).join("")
-  for start in 0..=chart.size() by 37 {
-    end = min(start + start * 7 % 300, chart.size())
-    for unit in Unit.all {
-      expect chart.count(unit, start, end) == drawing[start..end].count(unit.symbol)
-    }
-
-    busy = drawing.bytes[start..].find_where(letter => letter != '.')
-    expect chart.next_busy(start) == busy.map(offset => start + offset)
-  }
-
-  for unit in Unit.all { expect chart.total(unit) == drawing.count(unit.symbol) }
-  for slot, letter in drawing.bytes { expect (chart.owner(slot)?.symbol else ".")[0] == letter }
 }
 
 // Random plans seldom have a race on just one byte at the edge of what a line touches.

@@ -96,3 +96,11 @@ test "a job with no bytes can have any address" {
 
   expect arbiter.run(plan, numbered_memory(2)).memory == [1, 7]
 }
+
+test "a step far into a long plan is refused by its own number" {
+  outside = Step.read(Read { address: 8 })
+  var steps = List.filled(50_000, Step.work(1))
+  (steps[20_000], steps[40_000]) = (outside, outside)
+  expect refusal(Plan { line_slots: 1, lines: 1, processor: steps }, List.filled(8, 0))
+    == :outside_memory(Job { unit: :processor, index: 20_000 })
+}
