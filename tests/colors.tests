@@ -48,6 +48,25 @@ test "more colors leave the game fewer slots, until it runs out of time" {
   ]
 }
 
+fn short_read(colors: Colors) -> Plan {
+  Plan { ..screen(Mode { colors, width: 8 }), line_slots: 8, processor: [reads(4)] }
+}
+
+test "a table of no costs has just its headings" {
+  expect arbiter.cost_table(arbiter.color_costs([], short_read)).lines()
+    == ["colors  video slots  slots left  waits  done at  delay"]
+}
+
+test "the rows keep their order, and each delay is from the row above" {
+  expect arbiter.cost_table(arbiter.color_costs([256, 16, 2, 2], short_read)).lines() == [
+    "colors  video slots  slots left  waits   done at  delay",
+    "   256            8           0      8  too late      -",
+    "    16            4           4      4         8      -",
+    "     2            1           7      1         5     -3",
+    "     2            1           7      1         5      0",
+  ]
+}
+
 test "a game isn't done until its copier is" {
   costs = arbiter.color_costs([2, 16], colors => Plan {
     ..screen(Mode { colors, width: 16 }),

@@ -97,6 +97,40 @@ test "work that outlasts the run is late only if a flip is left, and then just o
   expect picture_costs(plan) == (1, 1, none, 20)
 }
 
+test "a run of no lines finishes the jobs that need no slots, and has no flip due" {
+  has_flip = each(false, true)
+  var plan = Plan {
+    line_slots: 4,
+    lines: 0,
+    frame_lines: 1,
+    copier: [fill(0, after_step: 0)],
+    processor: [:work(0), :wait_blit(0)],
+  }
+
+  if has_flip { plan.processor.push(:flip) }
+  (schedule, cost) = (arbiter.deal(plan), cost_of(plan))
+  expect schedule.blits_done == [0] and schedule.steps_done == [0, 0]
+  expect schedule.chart.next_busy(0) is none
+  expect cost.done_at == if has_flip { none } else { some(0) }
+  expect arbiter.cost_table([cost]).lines()[0].ends_with("delay")
+}
+
+test "an overdue flip has a slack if it's reached at the run's very end" {
+  var plan = Plan {
+    line_slots: 4,
+    lines: 3,
+    frame_lines: 2,
+    copier: [fill(12)],
+    processor: [:wait_blit(0), :work(0), :flip],
+  }
+
+  expect arbiter.deal(plan).blits_done == [12] and arbiter.deal(plan).steps_done == [12, 12]
+  expect picture_costs(plan) == (0, 1, -4, 0)
+  plan.copier = [fill(13)]
+  expect arbiter.deal(plan).blits_done == [] and arbiter.deal(plan).steps_done == []
+  expect picture_costs(plan) == (0, 1, none, 0)
+}
+
 // Whether the run came to a time when a flip was due, and that flip wasn't done.
 fn misses_a_due_time(plan: Plan) -> Bool {
   steps_done = arbiter.deal(plan).steps_done

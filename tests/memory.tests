@@ -1,5 +1,5 @@
 import arbiter { Band, Blit, Job, Place, Plan, Read, Sample, Slots, Step, Unit, Write }
-import ./helpers { band, drawn, numbered_memory, refusal }
+import ./helpers { band, cost_of, drawn, numbered_memory, refusal }
 
 const empty = Plan { line_slots: 8, lines: 4 }
 
@@ -18,6 +18,20 @@ test "each band and each sample gets a stream of its own" {
   expect outcome.video == [[8, 9, 6, 7], [1, 2]]
   expect outcome.sound == [[10, 11, 12], []]
   expect outcome.memory == numbered_memory(16)
+}
+
+test "two bands may share lines, and each sees the fill as far as it has come" {
+  plan = Plan {
+    line_slots: 4,
+    lines: 3,
+    video: [band(0, 3, [0]), Band { ..band(1, 2, [2], address: 4), gap: -2 }],
+    copier: [Blit { from: :fill(9), to: Place { address: 0 }, width: 4 }],
+  }
+
+  outcome = arbiter.run(plan, numbered_memory(64))
+  expect drawn(plan) == ["Vccc", "VcV.", "V.V."]
+  expect outcome.video == [[0, 9, 9], [4, 9]] and outcome.schedule.blits_done == [6]
+  expect cost_of(plan).video_slots == 5 and cost_of(plan).slots_left == 7
 }
 
 test "video sees a write that's one slot ahead of it, and misses one that's a slot behind" {
