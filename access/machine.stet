@@ -8,10 +8,11 @@ import ../core/chart { shared_slots }
 import ../core/fetch {
   Fetch, are_fetches_of, bytes_asked, is_fetch_of, reads_in_own_slot, reads_in_run,
 }
-import ../core/plan { Blit, Place, Plan, Problem, Sample, Step, longest_line }
+import ../core/plan { Blit, Place, Plan, Sample, Step }
 import ../core/reservations { are_uses_by, use_by }
 import ../core/rules { Run, copied_before, served_before }
 import ../core/schedule { Schedule }
+import ../core/setup { Setup, with_lengths_checked }
 import ../core/slots { Slots }
 import ../core/threads
 import ../core/uses { Use }
@@ -28,9 +29,6 @@ const short_race = 32
 
 // Copying this much memory takes no longer than one of the processor's steps.
 const bytes_per_step = 8
-
-// The most bytes that a plan's jobs may ask to fetch.
-const most_stream_bytes = 1 << 32
 
 // The copier has this once its blits are done.
 const no_blit = Blit { from: :fill(0), to: Place { address: 0 }, width: 0 }
@@ -141,25 +139,20 @@ pub fn run(plan: Plan, take memory: List<u8>) -> Outcome {
 
   claim if succeeds { reads_in_order(result, plan, memory) }
 
-  // A line that's too long is refused ahead of a bad address, but a long run of shorter ones isn't.
-  if plan.line_slots > longest_line { schedule.check_lengths(plan) }
-
   jobs = plan.video.size + plan.sound.size + plan.copier.size + plan.processor.size
-  (devices, (script, steps)) = threads.both(
-    jobs,
-    () => survey.of_devices(plan, memory.size),
-    () => survey.of_steps(plan.processor, memory.size),
+  (devices, (script, steps)) = with_lengths_checked(
+    plan,
+    () => threads.both(
+      jobs,
+      () => survey.of_devices(plan, memory.size),
+      () => survey.of_steps(plan.processor, memory.size),
+    ),
   )
 
   stream_bytes = plan.video.sum(band => i128(band.lines) * band.slots.count())
     + plan.sound.sum(sample => bytes_asked(sample, plan.lines))
     + steps.bytes_read
-  if stream_bytes > most_stream_bytes {
-    schedule.check(plan, script)  // Every other reason comes first.
-    fail Problem.streams_too_large
-  }
-
-  setup = schedule.set_up(plan, script)
+  setup = Setup.new(plan, script, stream_bytes)
   fetches = setup.fetches[..]
   dealt = schedule.complete(setup)
   undisturbed = threads.filled_by(fetches.size, fetches.size, index => {

@@ -5,6 +5,7 @@ import ./mode { Colors }
 import ./plan { Plan, Problem, Step, prefetch_distance }
 import ./schedule
 import ./script { Script }
+import ./setup { with_lengths_checked }
 import ./threads
 
 pub data Cost {
@@ -33,7 +34,7 @@ pub data Cost {
 
 pub fn measure(colors: Colors, take plan: Plan) -> Cost fails Problem {
   // Freeing the steps takes as long as dealing them, so the two are done side by side.
-  script = Script.of(plan.processor)
+  script = with_lengths_checked(plan, () => Script.of(plan.processor))
   var steps = plan.processor.take()
   (_, totals) =
     threads.both(steps.size, () => discard(edit steps), () => schedule.totals(plan, script))

@@ -11,6 +11,9 @@ pub type LineSlots = Size where it >= 1
 // The most slots that a line may have.
 pub const longest_line = 65_536
 
+// The most bytes that the jobs of a `run` may ask to fetch.
+pub const most_stream_bytes = 1 << 32
+
 // A long plan is far larger than the cache, so a pass over its steps asks for them this far ahead.
 pub const prefetch_distance = 80
 

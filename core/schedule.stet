@@ -3,20 +3,16 @@ part proofs/schedule
 
 import ./chains { Chain, blits_before }
 import ./chart { Chart, is_in_busy_period, shows }
-import ./fetch { Fetch }
 import ./flips { Flips, Overdue }
-import ./holds
 import ./marks { Marks }
 import ./pieces { Record }
-import ./plan { Blit, Job, Plan, Problem, longest_line }
-import ./reservations { Reservations }
+import ./plan { Blit, Plan, Problem }
 import ./rules { Run, copied_before, served_before }
 import ./script { Script }
+import ./setup { Setup, with_lengths_checked }
 import ./sharing { Dealer, Scope, Share, Turn }
-import ./slots
 import ./threads
 import ./timeline { Timeline }
-import ./waits
 
 const turns_in_batch = 64
 
@@ -59,86 +55,10 @@ pub data Totals {
   overdue: Overdue?,
 }
 
-// The parts of dealing that can refuse a plan.
-pub type Setup {
-  pub readonly fetches: List<Fetch>,
-  pub readonly reserved: Reservations,
-  pub readonly blits: [Blit],
-  pub readonly script: read Script,
-  pub readonly frame_slots: i128,
-  chains: List<Chain>,
-}
-  claim chains.are_chains_of(@chains, @blits, @blits.size)
-    and chains.are_unbroken(@chains, @script.steps)
-
-// Refuses a run or a line that has too many slots.
-pub fn check_lengths(plan: Plan) fails Problem {
-  if i128(plan.line_slots) * plan.lines > Size.largest() { fail :run_too_long }
-  if plan.line_slots > longest_line { fail :line_too_long }
-}
-
-// The script stands in for the plan's steps. A new reason to refuse a plan here belongs in `check`
-// too.
-pub fn set_up(plan: Plan, script: Script) -> Setup fails Problem {
-  claim if succeeds {
-    identical(result.reserved.uses, Run.of(plan).uses)
-      and result.reserved.line_slots == plan.line_slots
-  }
-
-  claim if succeeds { fetch.are_fetches_of(result.fetches, plan) }
-  claim if succeeds {
-    reservations.are_uses_by(result.reserved.uses, result.fetches, plan.line_slots)
-  }
-
-  claim if succeeds {
-    identical(result.blits, plan.copier[..]) and identical(result.script, script)
-  }
-
-  claim if succeeds { result.frame_slots == plan.frame_lines * plan.line_slots }
-  claim if succeeds {
-    rules.has_no_deadlock(plan.copier, script.steps, plan.frame_lines)
-  }
-
-  claim if succeeds {
-    every line in 0..plan.lines { plan.reserves_once(line) }
-  }
-
-  check_lengths(plan)
-  all_chains = chains.chains_of(plan.copier, script)
-  fetches = fetch.fetches_of(plan)
-  reserved = Reservations.new(plan.line_slots, plan.lines, fetches)
-  prove every slot, use in reserved.uses { use == rules.use_of(plan, slot) } by {
-    use_by_plan(fetches, plan, slot)
-  }
-
-  prove every line in 0..plan.lines { plan.reserves_once(line) } by {
-    apart_in_plan(fetches, plan, line)
-  }
-
-  waits.check(plan, all_chains, script)
-  Setup {
-    fetches,
-    reserved,
-    blits: plan.copier,
-    script,
-    frame_slots: plan.frame_slots(),
-    chains: all_chains,
-  }
-}
-
-// Refuses a plan just as `set_up` would, but needs no room for its lines' masks.
-pub fn check(plan: Plan, script: Script) fails Problem {
-  check_lengths(plan)
-  all_chains = chains.chains_of(plan.copier, script)
-  fetches = fetch.fetches_of(plan)
-  holds.check_apart(holds.holds_of(fetches, plan.lines), plan.lines)
-  waits.check(plan, all_chains, script)
-}
-
 // Deals the run without recording who had each slot or when each job was done. The script stands in
 // for the plan's steps.
 pub fn totals(plan: Plan, script: Script) -> Totals fails Problem {
-  setup = set_up(plan, script)
+  setup = Setup.new(plan, script)
   reserved = setup.reserved
   var done = List<Size>()
   whole = pieces.whole(reserved, script, setup.chains, setup.blits, setup.frame_slots)
@@ -175,8 +95,8 @@ pub fn deal(plan: Plan) -> Schedule fails Problem {
     every line in 0..plan.lines { plan.reserves_once(line) }
   }
 
-  script = Script.of(plan.processor)
-  complete(set_up(plan, script))
+  script = with_lengths_checked(plan, () => Script.of(plan.processor))
+  complete(Setup.new(plan, script))
 }
 
 // Deals the run that was set up.

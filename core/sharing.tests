@@ -1,8 +1,8 @@
 import ../tests/generator
 import ../tests/model
 import ./pieces
-import ./schedule
 import ./script { Script }
+import ./setup { Setup }
 
 // The loop goes on well after the dealer has ended.
 test "stopping at every page changes nothing" {
@@ -11,7 +11,7 @@ test "stopping at every page changes nothing" {
   if model.first_clash(quick) is not none { return }
   plan = generator.slowed(generator.with_waits(quick, seed), 3000)
   steps = Script.of(plan.processor)
-  reserved = schedule.set_up(plan, steps).reserved
+  reserved = Setup.new(plan, steps).reserved
   all_chains = chains.chains_of(plan.copier, steps)
   piece = pieces.whole(reserved, steps, all_chains, plan.copier, plan.frame_slots())
 
