@@ -5,9 +5,7 @@ part proofs/machine
 import parallel
 import ../core/bits
 import ../core/chart { shared_slots }
-import ../core/fetch {
-  Fetch, are_fetches_of, bytes_asked, is_fetch_of, reads_in_own_slot, reads_in_run,
-}
+import ../core/fetch { Fetch, are_fetches_of, is_fetch_of, reads_in_own_slot, reads_in_run }
 import ../core/plan { Blit, Place, Plan, Sample, Step }
 import ../core/reservations { are_uses_by, use_by }
 import ../core/rules { Run, copied_before, served_before }
@@ -22,7 +20,7 @@ import ./footprint { Access, Footprint }
 import ./moves { Contents, History, Move, Stint, byte_in }
 import ./program { Program, has_made }
 import ./streams { Source, Streams }
-import ./survey
+import ./survey { Survey }
 
 // A race within this many slots is stepped through, as that's quicker than narrowing it down.
 const short_race = 32
@@ -139,33 +137,65 @@ pub fn run(plan: Plan, take memory: List<u8>) -> Outcome {
 
   claim if succeeds { reads_in_order(result, plan, memory) }
 
-  jobs = plan.video.size + plan.sound.size + plan.copier.size + plan.processor.size
-  (devices, (script, steps)) = with_lengths_checked(
-    plan,
-    () => threads.both(
-      jobs,
-      () => survey.of_devices(plan, memory.size),
-      () => survey.of_steps(plan.processor, memory.size),
-    ),
-  )
-
-  stream_bytes = plan.video.sum(band => i128(band.lines) * band.slots.count())
-    + plan.sound.sum(sample => bytes_asked(sample, plan.lines))
-    + steps.bytes_read
-  setup = Setup.new(plan, script, stream_bytes)
-  fetches = setup.fetches[..]
+  found = with_lengths_checked(plan, () => Survey.of(plan, memory.size))
+  setup = Setup.new(plan, found.script, found.stream_bytes)
   dealt = schedule.complete(setup)
+  carry_out(plan, found, setup.fetches, dealt, memory)
+}
+
+// Makes each access in the slot that it was dealt, and gathers the outcome.
+inline fn carry_out(
+  plan: Plan,
+  found: Survey,
+  fetches: [Fetch],
+  take dealt: Schedule,
+  take memory: List<u8>,
+) -> Outcome {
+  proved require are_of_plan(plan, found, fetches, dealt)
+  claim identical(result.schedule, dealt) and reads_in_order(result, plan, memory)
+
+  is_apart = should_run_apart(plan, found, memory.size)
+  var machine = Machine.new(plan, found, fetches, dealt, memory, proof_only(is_apart))
+  spec scene = machine.scene
+  if is_apart { machine.perform_apart(found.steps) } else { machine.perform(found.devices) }
+
+  var video = (take machine.streams).finish(machine.memory, dealt.chart.size())
+  proof streams_are_the_plans(scene, plan, video)
+  sound = video.split_off(plan.video.size)
+  processor = (take machine.program).into_stream()
+  Outcome { memory: take machine.memory, video, sound, processor, schedule: dealt }
+}
+
+// Returns true if it's both safe and quicker to give the processor a thread of its own, and a copy
+// of the memory.
+inline fn should_run_apart(plan: Plan, found: Survey, memory_size: Size) -> Bool {
+  claim if result { found.steps.is_apart_from(found.devices) }
+
+  threads.are_worth_it(plan.processor.size)
+    and memory_size <= bytes_per_step * plan.processor.size
+    and not found.steps.conflicts_with(found.devices)
+}
+
+inline fn Machine.new(
+  plan: Plan,
+  found: Survey,
+  fetches: [Fetch],
+  dealt: read Schedule,
+  take memory: List<u8>,
+  is_apart: ProofOnly<Bool>,
+) -> Machine {
+  proved require are_of_plan(plan, found, fetches, dealt)
+  proved require if is_apart { found.steps.is_apart_from(found.devices) }
+  spec scene = scene_of(plan, fetches, old memory, found.devices, found.steps, is_apart)
+  claim result.is_fresh() and identical(result.scene, scene)
+
   undisturbed = threads.filled_by(fetches.size, fetches.size, index => {
     streams.undisturbed(fetches[index], plan.lines, memory)
   })
 
-  is_worth_a_copy = threads.are_worth_it(plan.processor.size)
-    and memory.size <= bytes_per_step * plan.processor.size
-  is_apart = is_worth_a_copy and not steps.footprint.conflicts_with(devices)
-  spec scene = scene_of(plan, fetches, memory, devices, steps.footprint, is_apart)
-  proof scene_is_sound(plan, fetches, memory, devices, steps.footprint, is_apart)
+  proof scene_is_sound(plan, fetches, memory, found.devices, found.steps, is_apart)
   proof only_footprints_are_written(scene)
-  var machine = Machine {
+  Machine {
     dealt,
     blits: plan.copier,
     memory,
@@ -173,22 +203,14 @@ pub fn run(plan: Plan, take memory: List<u8>) -> Outcome {
       fetches,
       plan.line_slots,
       undisturbed,
-      devices,
-      steps.footprint,
+      found.devices,
+      found.steps,
       proof_only(scene.source),
     ),
-    program: Program.new(plan.processor, min(steps.bytes_read, dealt.chart.size())),
+    program: Program.new(plan.processor, min(found.bytes_read, dealt.chart.size())),
     copier: Copier.new(plan.copier.first() else no_blit),
     scene: proof_only(scene),
   }
-
-  if is_apart { machine.perform_apart(steps.footprint) } else { machine.perform(devices) }
-
-  var video = (take machine.streams).finish(machine.memory, dealt.chart.size())
-  proof streams_are_the_plans(scene, plan, video)
-  sound = video.split_off(plan.video.size)
-  processor = (take machine.program).into_stream()
-  Outcome { memory: take machine.memory, video, sound, processor, schedule: dealt }
 }
 
 // The processor runs ahead through the steps that the devices can't notice or affect. At any other

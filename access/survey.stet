@@ -2,17 +2,31 @@
 // and notes which pages its jobs touch. A job that would reach outside the memory is refused, even
 // if the run would end before it got there.
 import ../core/chart { Unit }
+import ../core/fetch { bytes_asked }
 import ../core/plan { Band, Blit, Job, Place, Plan, Problem, Sample, Step }
 import ../core/script { Script, batch_size }
+import ../core/threads
 import ./block { Block, Span }
 import ./footprint { Access, Footprint }
 
+// What one pass over a plan's jobs finds.
+pub data Survey {
+  // What video, sound and the copier touch, and what the processor does.
+  devices: Footprint,
+  steps: Footprint,
+  script: Script,
+
+  // The bytes that the processor asks to read, and those that all of the jobs ask to fetch.
+  bytes_read: Size,
+  stream_bytes: i128,
+}
+
 // What the processor's steps would do if they all finished. `bytes_read` stops at the largest Size,
 // as no run is longer.
-pub data Survey { footprint: Footprint, bytes_read: Size }
+data StepSurvey { footprint: Footprint, bytes_read: Size }
 
 // A batch's survey, or the index of its first step that reaches outside the memory.
-type Finding = fits(Survey) | outside(Size)
+type Finding = fits(StepSurvey) | outside(Size)
 
 // Whether the first `size` bytes of a block are all in the footprint.
 pub spec fn has_block(footprint: Footprint, access: Access, block: Block, size: Int) -> Bool {
@@ -60,8 +74,35 @@ pub spec fn is_clear_of(footprint: Footprint, step: Step) -> Bool {
   }
 }
 
+// Whether the footprints have every byte that the plan's jobs touch.
+pub spec fn Survey.covers(self, plan: Plan) -> Bool {
+  (every band in plan.video { has_band(@devices, band) })
+    and (every sample in plan.sound { has_sample(@devices, sample) })
+    and (every blit in plan.copier { has_blit(@devices, blit) })
+    and every step in plan.processor { has_step(@steps, step) }
+}
+
+pub fn Survey.of(plan: Plan, memory_size: Size) -> Survey fails Problem {
+  claim if succeeds {
+    result.covers(plan) and identical(result.script.steps, plan.processor)
+  }
+
+  jobs = plan.video.size + plan.sound.size + plan.copier.size + plan.processor.size
+  (devices, (script, steps)) = threads.both(
+    jobs,
+    () => of_devices(plan, memory_size),
+    () => of_steps(plan.processor, memory_size),
+  )
+
+  StepSurvey { footprint, bytes_read } = take steps
+  stream_bytes = plan.video.sum(band => i128(band.lines) * band.slots.count())
+    + plan.sound.sum(sample => bytes_asked(sample, plan.lines))
+    + bytes_read
+  Survey { devices, steps: footprint, script, bytes_read, stream_bytes }
+}
+
 // Returns the footprint of video, sound and the copier, which together are the devices.
-pub fn of_devices(plan: Plan, memory_size: Size) -> Footprint fails Problem {
+fn of_devices(plan: Plan, memory_size: Size) -> Footprint fails Problem {
   claim if succeeds {
     every band in plan.video { has_band(result, band) }
   }
@@ -104,7 +145,7 @@ pub fn of_devices(plan: Plan, memory_size: Size) -> Footprint fails Problem {
 }
 
 // Also returns the steps' script, which is made in the same pass.
-pub fn of_steps(steps: [Step], memory_size: Size) -> (Script, Survey) fails Problem {
+fn of_steps(steps: [Step], memory_size: Size) -> (Script, StepSurvey) fails Problem {
   claim if succeeds { identical(result.0.steps, steps) }
   claim if succeeds {
     every step in steps { has_step(result.1.footprint, step) }
@@ -127,7 +168,7 @@ pub fn of_steps(steps: [Step], memory_size: Size) -> (Script, Survey) fails Prob
     if findings[index / batch_size] is :fits(part) { has_step(part.footprint, step) }
   }
 
-  var whole = Survey { footprint: Footprint.new(memory_size), bytes_read: 0 }
+  var whole = StepSurvey { footprint: Footprint.new(memory_size), bytes_read: 0 }
   for index, finding in findings {
     invariant every earlier in findings[..index] {
       earlier is :fits(survey) and whole.footprint.has_all(survey.footprint)
@@ -163,7 +204,7 @@ fn of_batch(first: Size, steps: [Step], memory_size: Size) -> Finding {
     }
   }
 
-  :fits(Survey { footprint, bytes_read })
+  :fits(StepSurvey { footprint, bytes_read })
 }
 
 pub inline fn access_of(step: Step) -> (Access, Span)? {

@@ -22,6 +22,14 @@ spec fn scene_of(
   }
 }
 
+// Whether the survey, the fetches and the schedule are all this plan's.
+spec fn are_of_plan(plan: Plan, found: Survey, fetches: [Fetch], dealt: Schedule) -> Bool {
+  found.covers(plan)
+    and are_fetches_of(fetches, plan)
+    and are_uses_by(Run.of(plan).uses, fetches, plan.line_slots)
+    and schedule.follows(dealt, Run.of(plan))
+}
+
 spec fn Scene.history(self) -> History { @source.history }
 
 spec fn Scene.run(self) -> Run { @source.history.run }
