@@ -2,19 +2,14 @@
 // time that it waits for the next frame, and then what came before makes no difference. So the run
 // is cut at some of those waits, and each piece is dealt by itself. If a piece turns out not to
 // have finished, the guess was wrong, and the run is dealt whole.
-//
-// After a wrong guess, a piece may be busy through a stretch of any length that the real run skips.
-// So the pieces go in rounds, and none gets many more pages than the first that hasn't ended, whose
-// work is real.
 part proofs/pieces
 
 import parallel
-import ./chains { Chain, are_chains_of, are_unbroken }
 import ./page { Page }
-import ./plan { Blit }
 import ./reservations { Reservations }
 import ./rules { Run }
 import ./script { Script }
+import ./setup { Setup }
 import ./sharing { Cut, Dealer, Jobs, Piece, Scope, Share }
 
 // Each cut is a chance to guess wrong, so there are only enough to keep the cores busy.
@@ -25,8 +20,10 @@ const most_halvings = 5
 
 const fewest_steps = 1 << 13
 
-// Each round raises the limit on a piece's pages by a quarter, and by this many more.
+// Each round raises the limit on a piece's pages by at least this many.
 const round_pages = 16
+
+const first_cut = Cut { slot: 0, step: 0, chain: 0 }
 
 // A share, with when each step finished.
 pub data Record { share: Share, steps_done: List<Size> }
@@ -36,140 +33,140 @@ pub spec fn Record.is_of(self, scope: Scope) -> Bool {
 }
 
 // The scope of a whole run.
-pub spec fn scope_of(
-  reserved: Reservations,
-  script: Script,
-  chains: [Chain],
-  blits: [Blit],
-  frame_slots: Int,
-) -> Scope {
+pub spec fn scope_of(setup: Setup) -> Scope {
   Scope {
-    jobs: Jobs { uses: reserved.uses, blits, chains, steps: script.steps, frame_slots },
-    start: Cut { slot: 0, step: 0, chain: 0 },
-    end: Cut { slot: reserved.size, step: script.steps.size, chain: chains.size },
+    jobs: Jobs {
+      uses: setup.reserved.uses,
+      blits: setup.blits,
+      chains: setup.chains,
+      steps: setup.script.steps,
+      frame_slots: setup.frame_slots,
+    },
+    start: first_cut,
+    end: Cut { slot: setup.reserved.size, step: setup.script.steps.size, chain: setup.chains.size },
   }
 }
 
-internal fn whole(
-  reserved: Reservations,
-  script: Script,
-  chains: [Chain],
-  blits: [Blit],
-  frame_slots: i128,
-) -> Piece {
-  from script, chains
-  proved require are_chains_of(chains, blits, blits.size) and are_unbroken(chains, script.steps)
-  claim result.is_sound()
-    and identical(result.scope, scope_of(reserved, script, chains, blits, frame_slots))
+// Returns all of a run as one piece.
+pub fn uncut(setup: Setup) -> Piece {
+  claim result.is_sound() and identical(result.scope, scope_of(setup))
 
-  scope: ProofOnly<Scope> = proof_only(scope_of(reserved, script, chains, blits, frame_slots))
   Piece {
     start: 0,
-    end: reserved.size,
-    frame_slots,
-    steps: script.excerpt(0, script.size()),
+    end: setup.reserved.size,
+    frame_slots: setup.frame_slots,
+    steps: setup.script.excerpt(0, setup.script.size()),
     first_blit: 0,
-    chains,
-    scope,
+    chains: setup.chains,
+    scope: proof_only(scope_of(setup)),
   }
 }
 
 // A run with flips isn't cut, as a picture's slack depends on when the one before it was done.
-internal fn record(reserved: Reservations, run: Piece, script: Script) -> Record {
-  proved require is_whole(run, script) and identical(run.scope.jobs.uses, reserved.uses)
-  claim result.is_of(run.scope)
+pub fn record(setup: Setup) -> Record {
+  claim result.is_of(scope_of(setup))
 
+  (reserved, script) = (setup.reserved, setup.script)
+  whole = uncut(setup)
   if script.size() > fewest_steps and script.waits.first_flip is none {
-    pieces = cut(run, script, max(script.size() / most_pieces, fewest_steps))
-    if record_in(reserved, pieces, script.size()) is some(guessed) { return guessed }
+    pieces = cut(whole, script, max(script.size() / most_pieces, fewest_steps))
+    if record_in_pieces(reserved, pieces) is some(guessed) { return guessed }
   }
 
-  record_in(reserved, [run], script.size()) else panic("a whole run has no cut")
+  var done = List<Size>.filled(script.size(), 0)
+  share = sharing.deal_at_once(reserved, whole, edit done)
+  Record.new(share, done, whole.scope)
 }
 
-fn cut(run: Piece, script: Script, piece_steps: Size) -> List<Piece> {
-  proved require is_whole(run, script) and rules.has_no_flips(script.steps)
-  claim are_consecutive(result) and identical(joint_scope(result), run.scope)
+// `done` has room for every step, and a record keeps just those that finished.
+inline fn Record.new(take share: Share, take done: List<Size>, _scope: ProofOnly<Scope>) -> Record {
+  proved require share.is_of(_scope, done)
+  claim result.is_of(_scope)
 
-  chains = run.chains
-  var pieces = List<Piece>(), start: Size = 0, first_step: Size = 0, first_chain: Size = 0
-  while script.next_wait(first_step + piece_steps) is some((step, end)) {
-    invariant lead_up_to(pieces, run.scope, Cut {
-      slot: start,
-      step: first_step,
-      chain: first_chain,
-    })
+  done.truncate(share.steps_finished)
+  proof ends_are_kept(_scope, old done, done)
+  Record { share, steps_done: done }
+}
 
-    if end <= start or end >= run.end { break }
-    end_chain = first_chain + chains[first_chain..].partition_point(
-      chain => chain.not_before < end and chain.steps_needed <= step
+// Cuts at the first `:wait_until` after every `piece_steps` steps, for as long as their slots rise
+// and are within the run.
+fn cut(whole: Piece, script: Script, piece_steps: Size) -> List<Piece> {
+  proved require is_whole(whole, script) and rules.has_no_flips(script.steps)
+  claim are_consecutive(result) and identical(joint_scope(result), whole.scope)
+
+  var pieces = List<Piece>(), start = first_cut
+  while script.next_wait(start.step + piece_steps) is some((step, slot)) {
+    invariant lead_up_to(pieces, whole.scope, start)
+
+    if slot <= start.slot or slot >= whole.end { break }
+    ready_chains = whole.chains[start.chain..].partition_point(
+      chain => chain.not_before < slot and chain.steps_needed <= step
     )
-    piece = Piece {
-      start,
-      end,
-      frame_slots: run.frame_slots,
-      steps: script.excerpt(first_step, step),
-      first_blit: chains[..first_chain].last()?.end else 0,
-      chains: chains[first_chain..end_chain],
-      scope: proof_only(
-        Scope {
-          jobs: run.scope.jobs,
-          start: Cut { slot: start, step: first_step, chain: first_chain },
-          end: Cut { slot: end, step, chain: end_chain },
-        }
-      ),
-    }
-
-    pieces.push(piece)
-    (start, first_step, first_chain) = (end, step, end_chain)
+    end = Cut { slot, step, chain: start.chain + ready_chains }
+    pieces.push(piece_between(whole, script, start, end))
+    start = end
   }
 
-  last = Piece {
-    start,
-    end: run.end,
-    frame_slots: run.frame_slots,
-    steps: script.excerpt(first_step, script.size()),
-    first_blit: chains[..first_chain].last()?.end else 0,
-    chains: chains[first_chain..],
-    scope: proof_only(
-      Scope { ..run.scope, start: Cut { slot: start, step: first_step, chain: first_chain } }
-    ),
-  }
-
-  pieces.push(last)
+  last_cut = Cut { slot: whole.end, step: script.size(), chain: whole.chains.size }
+  pieces.push(piece_between(whole, script, start, last_cut))
   pieces
 }
 
+inline fn piece_between(whole: Piece, script: Script, start: Cut, end: Cut) -> Piece {
+  Piece {
+    start: start.slot,
+    end: end.slot,
+    frame_slots: whole.frame_slots,
+    steps: script.excerpt(start.step, end.step),
+    first_blit: whole.chains[..start.chain].last()?.end else 0,
+    chains: whole.chains[start.chain..end.chain],
+    scope: proof_only(Scope { jobs: whole.scope.jobs, start, end }),
+  }
+}
+
 // Returns none if a cut was wrong.
-fn record_in(reserved: Reservations, pieces: [Piece], steps: Size) -> Record? {
+fn record_in_pieces(reserved: Reservations, pieces: [Piece]) -> Record? {
   proved require are_consecutive(pieces) and identical(joint_scope(pieces).jobs.uses, reserved.uses)
-  proved require steps == steps_in(pieces)
   claim if result is some(record) { record.is_of(joint_scope(pieces)) }
 
   proof pieces_are_within(pieces)
-  var done = List<Size>.filled(steps, 0)
-  var dealers = pieces.map(piece => Dealer.new(reserved, piece)), most_pages: Size = 0
+  var done = List<Size>.filled(count_steps(pieces), 0)
+  var dealers = pieces.map(piece => Dealer.new(reserved, piece))
+  if not deal_in_rounds(edit dealers, pieces, edit done) { return none }
+  share = join(dealers, pieces, done)
+  Record.new(share, done, proof_only(joint_scope(pieces)))
+}
+
+// Deals each piece to its end, or returns false after the first round that shows a wrong cut.
+//
+// After a wrong cut, a piece may be busy through a stretch of any length that the real run skips.
+// In rounds, none gets many more pages than the first that hasn't ended, whose work is real.
+fn deal_in_rounds(edit dealers: [Dealer], pieces: [Piece], edit done: [Size]) -> Bool {
+  proved require are_consecutive(pieces) and are_dealing(dealers, pieces, done)
+  claim are_dealing(dealers, pieces, done)
+
+  var most_pages: Size = 0
   loop {
     // Between rounds, each dealer has followed the rules as far as it has come.
     invariant are_dealing(dealers, pieces, done)
 
-    most_pages += round_pages + most_pages / 4
+    most_pages = next_page_limit(most_pages)
     advance_all<most_halvings>(edit dealers, pieces, most_pages, edit done)
-    for index, dealer in dealers[..dealers.size - 1] {
-      if dealer.has_ended() and dealer.done_at(pieces[index]) is none { return none }
-    }
+    if has_wrong_cut(dealers, pieces) { return false }
+    if dealers.all(dealer => dealer.has_ended()) { return true }
+  }
+}
 
-    if dealers.all(dealer => dealer.has_ended()) { break }
+// The limit grows by a quarter as well, so that long pieces need few rounds.
+inline fn next_page_limit(most_pages: Size) -> Size { most_pages + most_pages / 4 + round_pages }
+
+// A cut is wrong if the piece before it has ended with jobs left over.
+fn has_wrong_cut(dealers: [Dealer], pieces: [Piece]) -> Bool {
+  for index, dealer in dealers[..dealers.size - 1] {
+    if dealer.has_ended() and dealer.done_at(pieces[index]) is none { return true }
   }
 
-  share = join(dealers, pieces, done)
-
-  // These steps keep the proof quick.
-  proof steps_add_up(pieces, pieces.size)
-  spec all_done = done
-  done.truncate(share.steps_finished)
-  proof ends_are_kept(joint_scope(pieces), all_done, done)
-  Record { share, steps_done: done }
+  false
 }
 
 // The depth is fixed when this is built, because an importer's proofs can't follow a true recursion

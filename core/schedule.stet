@@ -10,7 +10,7 @@ import ./plan { Blit, Plan, Problem }
 import ./rules { Run, copied_before, served_before }
 import ./script { Script }
 import ./setup { Setup, with_lengths_checked }
-import ./sharing { Dealer, Scope, Share, Turn }
+import ./sharing { Scope, Share, Turn }
 import ./threads
 import ./timeline { Timeline }
 
@@ -61,10 +61,7 @@ pub fn totals(plan: Plan, script: Script) -> Totals fails Problem {
   setup = Setup.new(plan, script)
   reserved = setup.reserved
   var done = List<Size>()
-  whole = pieces.whole(reserved, script, setup.chains, setup.blits, setup.frame_slots)
-  var dealer = Dealer.new(reserved, whole)
-  dealer.advance(whole, Size.largest(), edit done)
-  share = dealer.into_share(whole, done)
+  share = sharing.deal_at_once(reserved, pieces.uncut(setup), edit done)
   overdue = overdue_flip(share, script, reserved.size)
   Totals {
     video_slots: reserved.count_before(:video, reserved.size),
@@ -107,11 +104,9 @@ pub fn complete(setup: Setup) -> Schedule {
   )
   claim result.chart.line_slots == setup.reserved.line_slots
 
-  (blits, script) = (setup.blits, setup.script)
-  whole = pieces.whole(setup.reserved, script, setup.chains, blits, setup.frame_slots)
-  spec scope = whole.scope
+  spec scope = pieces.scope_of(setup)
   spec run = scope.run()
-  Record { share, steps_done } = pieces.record(setup.reserved, whole, script)
+  Record { share, steps_done } = pieces.record(setup)
   processor = Marks.new(take share.pages, setup.reserved.size)
   turns = share.turns
   proof turns_of_whole_run(turns, scope)
@@ -120,7 +115,7 @@ pub fn complete(setup: Setup) -> Schedule {
   proof chart.marks_are_free(run, setup.reserved, processor)
   dealt = Chart.new(setup.reserved, processor, copier)
   proof chart.parts_show_run(dealt, run, setup.reserved, parts.0, parts.1)
-  blits_done = blit_ends(dealt, blits, setup.chains, turns, proof_only(run))
+  blits_done = blit_ends(dealt, setup.blits, setup.chains, turns, proof_only(run))
   Schedule {
     chart: dealt,
     blits_done,

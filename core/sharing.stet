@@ -26,7 +26,7 @@ pub data Piece {
 pub spec data Jobs { uses: [Use], blits: [Blit], chains: [Chain], steps: [Step], frame_slots: Int }
 
 // A slot of a run, and the first step and the first chain that come after it.
-pub spec data Cut { slot: Size, step: Size, chain: Size }
+pub data Cut { slot: Size, step: Size, chain: Size }
 
 // The part of a run between two cuts.
 pub spec data Scope { jobs: Jobs, start: Cut, end: Cut }
@@ -142,6 +142,18 @@ pub spec fn Share.is_of(self, scope: Scope, done: [Size]) -> Bool {
         and @turns.size == scope.end.chain - scope.start.chain
         and have_ended(@turns)
     }
+}
+
+// Deals all of a piece without stopping. `done` is as for `Dealer.advance`.
+internal fn deal_at_once(reserved: Reservations, piece: Piece, edit done: [Size]) -> Share {
+  proved require piece.is_sound() and identical(piece.scope.jobs.uses, reserved.uses)
+  proved require done.is_empty() or done.size == piece.steps.briefs.size
+  claim done.size == old done.size
+  claim if done.size == piece.steps.briefs.size { result.is_of(piece.scope, done) }
+
+  var dealer = Dealer.new(reserved, piece)
+  dealer.advance(piece, Size.largest(), edit done)
+  dealer.into_share(piece, done)
 }
 
 internal fn Dealer.new(reserved: read Reservations, piece: Piece) -> Dealer {

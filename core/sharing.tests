@@ -11,9 +11,8 @@ test "stopping at every page changes nothing" {
   if model.first_clash(quick) is not none { return }
   plan = generator.slowed(generator.with_waits(quick, seed), 3000)
   steps = Script.of(plan.processor)
-  reserved = Setup.new(plan, steps).reserved
-  all_chains = chains.chains_of(plan.copier, steps)
-  piece = pieces.whole(reserved, steps, all_chains, plan.copier, plan.frame_slots())
+  setup = Setup.new(plan, steps)
+  (reserved, piece) = (setup.reserved, pieces.uncut(setup))
 
   var expected = List<Size>.filled(steps.size(), 0), done = List<Size>.filled(steps.size(), 0)
   var at_once = Dealer.new(reserved, piece), stopping = Dealer.new(reserved, piece)

@@ -1,11 +1,11 @@
 part of pieces
 
-internal spec fn is_whole(run: Piece, script: Script) -> Bool {
-  run.is_sound()
-    and identical(run.steps.steps, script.steps)
-    and run.scope.start == Cut { slot: 0, step: 0, chain: 0 }
-    and run.scope.end.step == script.steps.size
-    and run.scope.end.chain == run.scope.jobs.chains.size
+spec fn is_whole(whole: Piece, script: Script) -> Bool {
+  whole.is_sound()
+    and identical(whole.steps.steps, script.steps)
+    and whole.scope.start == Cut { slot: 0, step: 0, chain: 0 }
+    and whole.scope.end.step == script.steps.size
+    and whole.scope.end.chain == whole.scope.jobs.chains.size
 }
 
 // Whether a scope starts with the jobs that another leaves, and none of those can start before it.
@@ -49,12 +49,12 @@ spec fn are_dealing(dealers: [Dealer], pieces: [Piece], done: [Size]) -> Bool {
 }
 
 // Whether these are the pieces of a whole run that come before a cut.
-spec fn lead_up_to(pieces: [Piece], run: Scope, next: Cut) -> Bool {
-  if pieces.is_empty() { return next == run.start }
+spec fn lead_up_to(pieces: [Piece], whole: Scope, next: Cut) -> Bool {
+  if pieces.is_empty() { return next == whole.start }
   are_consecutive(pieces)
-    and identical(pieces[0].scope.jobs, run.jobs)
-    and pieces[0].scope.start == run.start
-    and is_next(pieces[pieces.size - 1].scope, Scope { ..run, start: next })
+    and identical(pieces[0].scope.jobs, whole.jobs)
+    and pieces[0].scope.start == whole.start
+    and is_next(pieces[pieces.size - 1].scope, Scope { ..whole, start: next })
 }
 
 proof fn steps_add_up(pieces: [Piece], count: Int) {
