@@ -74,7 +74,7 @@ pub fn record(setup: Setup) -> Record {
   }
 
   var done = List<Size>.filled(script.size(), 0)
-  share = sharing.deal_at_once(reserved, whole, edit done)
+  share = sharing.deal_at_once(reserved, whole, edit done, keeps_record: true)
   Record.new(share, done, whole.scope)
 }
 
@@ -131,7 +131,7 @@ fn record_in_pieces(reserved: Reservations, pieces: [Piece]) -> Record? {
 
   proof pieces_are_within(pieces)
   var done = List<Size>.filled(count_steps(pieces), 0)
-  var dealers = pieces.map(piece => Dealer.new(reserved, piece))
+  var dealers = pieces.map(piece => Dealer.new(reserved, piece, keeps_record: true))
   if not deal_in_rounds(edit dealers, pieces, edit done) { return none }
   share = join(dealers, pieces, done)
   Record.new(share, done, proof_only(joint_scope(pieces)))

@@ -1,7 +1,7 @@
 // Works out when the processor asks for memory, and which slots it gets.
 //
-// It notes when each step finished in `done`, and keeps its slots in pages. If `done` is empty it
-// records neither.
+// If it `keeps_record`, it notes when each step finished in `done`, which has room for them all,
+// and keeps its slots in pages. Otherwise it makes no pages, and never touches `done`.
 part proofs/processor
 
 import ./bits
@@ -22,6 +22,7 @@ pub type Processor {
   pub readonly end: Size,
   cursor: Cursor,
   hops: Hops,
+  pub readonly keeps_record: Bool,
 
   // How many steps have finished, and when the last of them did. The current step is the next one.
   pub readonly finished: Size = 0,
@@ -75,12 +76,13 @@ pub spec fn Processor.is_at(self, now: Int, done: [Size]) -> Bool {
     and @cursor.slot <= now
     and @asks_as_ruled(now)
     and @has_ends(done)
-    and if done.size == @steps.briefs.size { @has_marks(now) }
+    and if @keeps_record { @has_marks(now) }
 }
 
 pub spec fn Processor.is_like(self, other: Processor) -> Bool {
   identical(@run, other.run)
     and @end == other.end
+    and @keeps_record == other.keeps_record
     and @steps.first == other.steps.first
     and @steps.briefs.size == other.steps.briefs.size
 }
@@ -106,6 +108,7 @@ internal fn Processor.new(
   start: Size,
   end: Size,
   frame_slots: i128,
+  keeps_record: Bool,
   run: ProofOnly<Run>,
 ) -> Processor {
   proved require run.start == start <= end <= reserved.size and identical(run.uses, reserved.uses)
@@ -115,8 +118,9 @@ internal fn Processor.new(
   proved require frame_slots == run.frame_slots
   claim identical(result.run, run) and result.end == end and result.finished == 0
   claim result.steps.first == steps.first and result.steps.briefs.size == steps.briefs.size
+  claim result.keeps_record == keeps_record
   claim every done: List<Size> {
-    if done.is_empty() or done.size == steps.briefs.size { result.is_at(start, done) }
+    if not keeps_record or done.size == steps.briefs.size { result.is_at(start, done) }
   }
 
   hops = Hops.new(reserved.line_slots, reserved.patterns(), steps.briefs.size)
@@ -126,6 +130,7 @@ internal fn Processor.new(
     end,
     cursor: Cursor.new(reserved),
     hops,
+    keeps_record,
     finished_at: start,
     flips: Flips.new(frame_slots),
     page: Page.new(start, start),
@@ -259,7 +264,7 @@ simd fn Processor.take_steps(
     if now >= end { break }
     if now >= @page.end and @pages.size >= @most_pages { return Taken { count: taken, end: now } }
 
-    until = if done.is_empty() { end } else { min(end, @turn_to(now)) }
+    until = if @keeps_record { min(end, @turn_to(now)) } else { end }
     count = @take_mask(edit now, until, delay, edit done)
     taken += count
     if @left == 0 {
@@ -304,7 +309,7 @@ inline fn Processor.take_mask(
 ) -> Size {
   proved require @is_at(now, done) and @left > 0 and @asks_at + delay <= now < end <= @end
   proved require @run.has_delay(now, end, delay, @steps_done() + 1)
-    and (done.is_empty() or end <= @page.end)
+    and (not @keeps_record or end <= @page.end)
   claim @page.is_like(old @page) and @follows(old self) and done.size == old done.size
   claim old now <= now <= end and result == @run.served_by(now) - @run.served_by(old now)
   claim if @left > 0 {
@@ -328,13 +333,11 @@ inline fn Processor.take_mask(
   proof if slots != 0 { shows_free_slot(@cursor, now + slots.trailing_zeros()) }
   var taken = 0
   if slots != 0 {
-    if not done.is_empty() { @page.add(now, slots) }
+    if @keeps_record { @page.add(now, slots) }
     taken = @accept(now, slots)
   }
 
-  proof if done.size == @steps.briefs.size {
-    mask_is_marked(@run, earlier_page, @page, now, next, slots)
-  }
+  proof if @keeps_record { mask_is_marked(@run, earlier_page, @page, now, next, slots) }
 
   if @left > 0 {
     now = mask_end
@@ -362,7 +365,7 @@ inline fn Processor.hop(edit self, end: Size, delay: Size, stop: Size, edit done
   proved require @cursor.slot < @cursor.stretch_end
     and @run.has_delay(@finished_at, end, delay, @steps.first + stop)
   proved require @finished <= stop <= @steps.briefs.size
-  proved require done.is_empty() or end <= @page.end
+  proved require not @keeps_record or end <= @page.end
   claim @is_between_steps(done) and @follows(old self) and old @finished_at <= @finished_at <= end
   claim done.size == old done.size and @finished <= stop
   claim result == @run.served_by(@finished_at) - @run.served_by(old @finished_at)
@@ -385,10 +388,10 @@ inline fn Processor.hop(edit self, end: Size, delay: Size, stop: Size, edit done
 
     briefs = @steps.briefs[..stop]
     prove table.suits(briefs, course)
-    reached = if done.is_empty() {
-      table.hop(briefs, course)
-    } else {
+    reached = if @keeps_record {
       table.hop_and_record(briefs, course, edit done, edit @page)
+    } else {
+      table.hop(briefs, course)
     }
 
     proof script.skips_briefs(@steps, @finished, reached.step)
@@ -469,10 +472,10 @@ inline fn Processor.finish_step(edit self, end: Size, edit done: [Size]) {
   claim @has_ends(done) and done.size == old done.size
   claim identical(self, Processor { ..old self, finished: old @finished + 1, finished_at: end })
 
-  proof if not done.is_empty() {
+  proof if @keeps_record {
     rules.one_more_end(@run, done, @steps.first, @finished, @finished_at, end, @flips.last)
   }
 
-  if not done.is_empty() { done[@finished] = end }
+  if @keeps_record { done[@finished] = end }
   (@finished, @finished_at) = (@finished + 1, end)
 }

@@ -61,7 +61,7 @@ pub fn totals(plan: Plan, script: Script) -> Totals fails Problem {
   setup = Setup.new(plan, script)
   reserved = setup.reserved
   var done = List<Size>()
-  share = sharing.deal_at_once(reserved, pieces.uncut(setup), edit done)
+  share = sharing.deal_at_once(reserved, pieces.uncut(setup), edit done, keeps_record: false)
   overdue = overdue_flip(share, script, reserved.size)
   Totals {
     video_slots: reserved.count_before(:video, reserved.size),

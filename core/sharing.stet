@@ -144,22 +144,28 @@ pub spec fn Share.is_of(self, scope: Scope, done: [Size]) -> Bool {
     }
 }
 
-// Deals all of a piece without stopping. `done` is as for `Dealer.advance`.
-internal fn deal_at_once(reserved: Reservations, piece: Piece, edit done: [Size]) -> Share {
+// Deals all of a piece without stopping. `keeps_record` and `done` are as for a Dealer.
+internal fn deal_at_once(
+  reserved: Reservations,
+  piece: Piece,
+  edit done: [Size],
+  keeps_record: Bool,
+) -> Share {
   proved require piece.is_sound() and identical(piece.scope.jobs.uses, reserved.uses)
-  proved require done.is_empty() or done.size == piece.steps.briefs.size
-  claim done.size == old done.size
-  claim if done.size == piece.steps.briefs.size { result.is_of(piece.scope, done) }
+  proved require if keeps_record { done.size == piece.steps.briefs.size }
+  claim if keeps_record { result.is_of(piece.scope, done) }
 
-  var dealer = Dealer.new(reserved, piece)
+  var dealer = Dealer.new(reserved, piece, keeps_record)
   dealer.advance(piece, Size.largest(), edit done)
   dealer.into_share(piece, done)
 }
 
-internal fn Dealer.new(reserved: read Reservations, piece: Piece) -> Dealer {
+// Unless it `keeps_record`, it records neither the processor's slots nor when each step finished.
+internal fn Dealer.new(reserved: read Reservations, piece: Piece, keeps_record: Bool) -> Dealer {
   proved require piece.is_sound() and identical(piece.scope.jobs.uses, reserved.uses)
+  claim result.keeps_record() == keeps_record
   claim every done: List<Size> {
-    if done.is_empty() or done.size == piece.steps.briefs.size { result.is_of(piece, done) }
+    if not keeps_record or done.size == piece.steps.briefs.size { result.is_of(piece, done) }
   }
 
   var processor = Processor.new(
@@ -168,6 +174,7 @@ internal fn Dealer.new(reserved: read Reservations, piece: Piece) -> Dealer {
     piece.start,
     piece.end,
     piece.frame_slots,
+    keeps_record,
     proof_only(piece.scope.run()),
   )
   proof starts_afresh(piece.scope)
@@ -175,13 +182,13 @@ internal fn Dealer.new(reserved: read Reservations, piece: Piece) -> Dealer {
   Dealer { now: piece.start, processor, cursor: Cursor.new(reserved) }
 }
 
-// Goes on to the piece's end, or until the processor would need more than `most_pages` in all. It
-// notes when each step finished in `done`. If that's empty, it records neither those times nor the
-// processor's slots.
+// Goes on to the piece's end, or until the processor would need more than `most_pages` in all. If
+// it keeps a record, it notes when each step finished in `done`.
 internal fn Dealer.advance(edit self, piece: Piece, most_pages: Size, edit done: [Size]) {
   spec scope = piece.scope
   proved require piece.is_sound() and @is_of(piece, done)
   claim @is_of(piece, done) and done.size == old done.size
+  claim @keeps_record() == (old self).keeps_record()
 
   @processor.limit_pages(most_pages)
   for index in @turns.size..piece.chains.size {
@@ -221,7 +228,7 @@ pub fn Dealer.done_at(self, piece: Piece) -> Size? {
 internal fn Dealer.into_share(take self, piece: Piece, done: [Size]) -> Share {
   require @has_ended()
   proved require piece.is_sound() and @is_of(piece, done)
-  claim if done.size == piece.steps.briefs.size { result.is_of(piece.scope, done) }
+  claim if @keeps_record() { result.is_of(piece.scope, done) }
 
   proof at_end(@processor, done)
   done_at = @done_at(piece)
@@ -260,7 +267,7 @@ inline fn Dealer.start_turn(edit self, piece: Piece, chain: Chain, edit done: [S
   proved require piece.is_sound() and @is_of(piece, done) and @current is none
   proved require piece.chains.get(@turns.size) == chain and chain.not_before <= piece.end
   claim @is_of(piece, done) and done.size == old done.size
-  claim @turns == old @turns and @current is none
+  claim @turns == old @turns and @current is none and @keeps_record() == (old self).keeps_record()
   claim if result is some(turn) { turn.start == @now and turn.is_at(chain, @processor, @now) }
 
   proof copier_is_held(@turns, scope, @processor, @now, piece.end, chain.steps_needed)

@@ -15,7 +15,8 @@ test "stopping at every page changes nothing" {
   (reserved, piece) = (setup.reserved, pieces.uncut(setup))
 
   var expected = List<Size>.filled(steps.size(), 0), done = List<Size>.filled(steps.size(), 0)
-  var at_once = Dealer.new(reserved, piece), stopping = Dealer.new(reserved, piece)
+  var at_once = Dealer.new(reserved, piece, keeps_record: true)
+  var stopping = Dealer.new(reserved, piece, keeps_record: true)
   at_once.advance(piece, Size.largest(), edit expected)
   for pages in 0..1000 { stopping.advance(piece, pages, edit done) }
 

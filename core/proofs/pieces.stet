@@ -44,7 +44,9 @@ spec fn are_dealing(dealers: [Dealer], pieces: [Piece], done: [Size]) -> Bool {
     and every index, piece in pieces {
       first = pieces[0].scope.start.step
       (start, end) = (piece.scope.start.step - first, piece.scope.end.step - first)
-      0 <= start <= end <= done.size and dealers[index].is_of(piece, done[start..end])
+      0 <= start <= end <= done.size
+        and dealers[index].keeps_record()
+        and dealers[index].is_of(piece, done[start..end])
     }
 }
 

@@ -86,6 +86,8 @@ spec fn OpenTurn.is_at(self, chain: Chain, processor: Processor, now: Int) -> Bo
     and run.copied_by(now) + @left == copied_before(run.blits, chain.end)
 }
 
+pub spec fn Dealer.keeps_record(self) -> Bool { @processor.keeps_record }
+
 // Whether it has dealt a piece by the rules, as far as it has come.
 pub spec fn Dealer.is_of(self, piece: Piece, done: [Size]) -> Bool {
   opaque
