@@ -1,11 +1,11 @@
 // Shows what each extra color costs a game.
 import unicode
-import ./flips { Overdue }
 import ./mode { Colors }
+import ./pieces
 import ./plan { Plan, Problem, Step, prefetch_distance }
-import ./schedule
 import ./script { Script }
-import ./setup { with_lengths_checked }
+import ./setup { Setup, with_lengths_checked }
+import ./sharing { Share }
 import ./threads
 
 pub data Cost {
@@ -36,27 +36,60 @@ pub fn measure(colors: Colors, take plan: Plan) -> Cost fails Problem {
   // Freeing the steps takes as long as dealing them, so the two are done side by side.
   script = with_lengths_checked(plan, () => Script.of(plan.processor))
   var steps = plan.processor.take()
-  (_, totals) =
-    threads.both(steps.size, () => discard(edit steps), () => schedule.totals(plan, script))
-  (slack, overdue) = (totals.flips.slack[..], totals.overdue)
-  Cost {
+  (_, cost) = threads.both(
+    steps.size,
+    () => discard(edit steps),
+    () => cost_of(colors, Setup.new(plan, script)),
+  )
+
+  cost
+}
+
+// A cost needs only totals, so no record is kept of the slots or of when each step was done.
+fn cost_of(colors: Colors, setup: Setup) -> Cost {
+  reserved = setup.reserved
+  var done = List<Size>()
+  share = sharing.deal_at_once(reserved, pieces.uncut(setup), edit done, keeps_record: false)
+  var cost = Cost {
     colors,
-    video_slots: totals.video_slots,
-    slots_left: totals.free_slots,
-    processor_waits: totals.processor_waits,
-    done_at: totals.done_at,
-    pictures: slack.size,
-    late: slack.count(slots => slots < 0) + Int(overdue is not none),
-    least_slack: least_slack(slack, overdue),
-    speed: totals.flips.speed(overdue),
+    video_slots: reserved.count_before(:video, reserved.size),
+    slots_left: reserved.count_before(:free, reserved.size),
+    processor_waits: share.processor_waits,
+    done_at: share.done_at,
+  }
+
+  cost.count_pictures(share, setup.script, reserved.size)
+  cost
+}
+
+// Fills in `pictures`, `late`, `least_slack` and `speed`.
+fn Cost.count_pictures(edit self, share: Share, script: Script, run_end: Size) {
+  flips = share.flips
+  frame = flips.frame else return
+  @pictures = flips.slack.size
+  @late = flips.slack.count(slack => slack < 0)
+  @least_slack = flips.slack.min()
+
+  next_due = flips.last + frame
+  if next_due <= run_end and script.next_flip(share.steps_finished) is some(overdue_step) {
+    // An overdue flip is no picture, but a frozen game would look fast if it didn't count.
+    @late += 1
+    @speed = 100 * @pictures / (run_end / frame)
+    was_reached = overdue_step == share.steps_finished
+    @least_slack = if was_reached {
+      slack = next_due - share.steps_finished_at
+      min(slack, @least_slack else slack)
+    } else {
+      none
+    }
+  } else if @pictures > 0 {
+    @speed = 100 * @pictures / (flips.last / frame)
   }
 }
 
-fn least_slack(slack: [Int], overdue: Overdue?) -> Int? {
-  flip = overdue else return slack.min()
-  slots = try flip.slack
-  min(slots, slack.min() else slots)
-}
+// Returns true if it has a picture or an overdue flip. Nothing else can be late, so a cost that has
+// no picture has an overdue flip just if `late` isn't 0.
+fn Cost.has_flip_to_show(self) -> Bool { @pictures > 0 or @late > 0 }
 
 // Frees the steps. Dropping the list would do that too, but would wait for memory at each one.
 fn discard(edit steps: List<Step>) {
@@ -81,7 +114,7 @@ pub fn as_table(costs: [Cost]) -> Text {
     ])
   }
 
-  if costs.any(cost => cost.pictures > 0 or cost.late > 0) {
+  if costs.any(cost => cost.has_flip_to_show()) {
     rows[0].append(["pictures", "late", "least slack", "speed"])
     for index, cost in costs { rows[index + 1].append(picture_cells(cost)) }
   }

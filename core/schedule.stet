@@ -3,14 +3,13 @@ part proofs/schedule
 
 import ./chains { Chain, blits_before }
 import ./chart { Chart, is_in_busy_period, shows }
-import ./flips { Flips, Overdue }
 import ./marks { Marks }
 import ./pieces { Record }
 import ./plan { Blit, Plan, Problem }
 import ./rules { Run, copied_before, served_before }
 import ./script { Script }
 import ./setup { Setup, with_lengths_checked }
-import ./sharing { Scope, Share, Turn }
+import ./sharing { Scope, Turn }
 import ./threads
 import ./timeline { Timeline }
 
@@ -42,41 +41,6 @@ pub spec fn follows(dealt: Schedule, run: Run) -> Bool {
     and served_before(run.steps, steps) <= run.served_by(end) <= served_before(run.steps, steps + 1)
     and are_blit_ends(run, 0, dealt.blits_done)
     and run.copied_by(end) <= copied_before(run.blits, blits + 1)
-}
-
-// What's left of a schedule without its details. `done_at` is when the last blit and the last step
-// were both done, or none if the run ended first.
-pub data Totals {
-  video_slots: Size,
-  free_slots: Size,
-  processor_waits: Size,
-  done_at: Size?,
-  flips: Flips,
-  overdue: Overdue?,
-}
-
-// Deals the run without recording who had each slot or when each job was done. The script stands in
-// for the plan's steps.
-pub fn totals(plan: Plan, script: Script) -> Totals fails Problem {
-  setup = Setup.new(plan, script)
-  reserved = setup.reserved
-  var done = List<Size>()
-  share = sharing.deal_at_once(reserved, pieces.uncut(setup), edit done, keeps_record: false)
-  overdue = overdue_flip(share, script, reserved.size)
-  Totals {
-    video_slots: reserved.count_before(:video, reserved.size),
-    free_slots: reserved.count_before(:free, reserved.size),
-    processor_waits: share.processor_waits,
-    done_at: share.done_at,
-    flips: share.flips,
-    overdue,
-  }
-}
-
-fn overdue_flip(share: Share, script: Script, run_end: Size) -> Overdue? {
-  step = try script.next_flip(share.steps_finished)
-  reached: Size? = if step == share.steps_finished { share.steps_finished_at } else { none }
-  share.flips.overdue(reached, run_end)
 }
 
 pub fn deal(plan: Plan) -> Schedule fails Problem {
