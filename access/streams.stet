@@ -8,10 +8,6 @@ import ./block { Block, Span }
 import ./footprint { Footprint }
 import ./moves { History, Stint, byte_in }
 
-// Every write looks at each active stream, but so does dropping those that have ended. So they're
-// left until there are more than this many, plus an eighth of the active ones.
-const few_streams = 4
-
 // A stream whose memory may be written during the run. Its first `settled` bytes are final.
 type Watched {
   index: Size,
@@ -30,7 +26,8 @@ pub type Streams {
   waiting: List<Watched>,
   active: List<Watched> = [],
 
-  // When each watched stream has had all of its slots, in rising order.
+  // When each watched stream has had all of its slots, in rising order. It keeps the ends of those
+  // that were dropped.
   ends: List<Size>,
   pub readonly source: ProofOnly<Source>,
 }
@@ -174,7 +171,7 @@ internal fn Streams.new(
 internal inline fn Streams.catch_up(edit self, memory: [u8], now: Size) -> Size? {
   proved require @is_at(now) and @source.is_like(memory, now)
   claim @is_at(now) and identical(@source, old @source)
-  claim if result is some(start) { start > now and @starts_none_before(start) }
+  claim if result is some(change) { change > now and @starts_none_before(change) }
   claim if result is none {
     every end: Size { @starts_none_before(end) }
   }
@@ -189,9 +186,24 @@ internal inline fn Streams.catch_up(edit self, memory: [u8], now: Size) -> Size?
 // Returns when a stream next starts, or enough have ended to be worth dropping.
 inline fn Streams.next_change(self) -> Size? {
   start = @waiting.last()?.start
+  drop = @next_drop() else return start
+  min(drop, start else drop)
+}
+
+// Every write looks at each active stream, even one that has ended. But dropping those takes a look
+// at each too, so it isn't done for every end. This many may linger, plus one for each
+// `active_per_lingering` of the active streams.
+const always_lingering = 4
+const active_per_lingering = 8
+
+// Returns when more active streams will have ended than may linger, or none if that never happens.
+inline fn Streams.next_drop(self) -> Size? {
+  may_linger = always_lingering + @active.size / active_per_lingering
+
+  // A stream that's neither waiting nor active was dropped. `replace_active` drops all that have
+  // ended and no others, so their ends come first, and the rest are in the order they'll be met.
   dropped = @ends.size - @waiting.size - @active.size
-  end = @ends.get(dropped + @active.size / 8 + few_streams) else return start
-  min(end, start else end)
+  @ends.get(dropped + may_linger)
 }
 
 // Gets ready for writes to `span` in the slots from `now` up to `end`, in which no stream starts.
