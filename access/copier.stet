@@ -174,15 +174,15 @@ inline fn Copier.move_rows(self, edit memory: [u8], size: Size, rows: Size) {
   match @blit.from {
     :fill(value) if target.stride() == size => {
       memory[to..to + rows * size].fill(value)
-      proof rows_are_one_run(sweep, old memory, rows)
-      proof run_at_once(old memory, value, 0, to, rows * size)
+      proof rows_join_up(sweep, old memory, rows)
+      proof row_at_once(old memory, value, 0, to, rows * size)
     }
     :fill(value) => for row in 0..rows {
       invariant memory == sweep.after(old memory, row)
 
       spec earlier = memory
       memory[to + row * target.stride()..][..size].fill(value)
-      proof run_at_once(earlier, value, 0, to + row * target.stride(), size)
+      proof row_at_once(earlier, value, 0, to + row * target.stride(), size)
     }
     :memory(place) => {
       source = Block { place, width: @blit.width }
@@ -229,7 +229,7 @@ simd fn copy_rows(
 }
 
 inline fn copy_row(edit memory: [u8], from: Int, to: Int, size: Size) {
-  claim memory == after_run(old memory, none, from, to, size)
+  claim memory == after_row(old memory, none, from, to, size)
 
   if size < 8 or from < to < from + size {
     for offset in 0..size { memory[to + offset] = memory[from + offset] }
@@ -245,5 +245,5 @@ inline fn copy_row(edit memory: [u8], from: Int, to: Int, size: Size) {
     memory.copy_items(from, to, size)
   }
 
-  proof run_at_once(old memory, none, from, to, size)
+  proof row_at_once(old memory, none, from, to, size)
 }

@@ -1,21 +1,21 @@
 // Finds out whether the order of two units' accesses could ever matter.
 import ./block { Span }
 
-// The memory is cut into at most 2^12 pages, so that a footprint stays small.
-const page_count_bits = 12
+// The memory is cut into at most 2^12 regions, so that a footprint stays small.
+const region_count_bits = 12
 
 pub table Access | flag: u8 | conflicting_flags: u8 {
   reading        | 0b01     | 0b10
   writing        | 0b10     | 0b11
 }
 
-// The pages that some jobs read or write at any time in the run.
-pub type Footprint { page_bits: Int where 0 <= it <= 56, flags: List<u8> }
+// The regions that some jobs read or write at any time in the run.
+pub type Footprint { region_bits: Int where 0 <= it <= 56, flags: List<u8> }
 
 pub spec fn Footprint.has(self, access: Access, address: Int) -> Bool {
   opaque
 
-  address >= 0 and @flags.get(address >> @page_bits) is some(flags) and flags & access.flag != 0
+  address >= 0 and @flags.get(address >> @region_bits) is some(flags) and flags & access.flag != 0
 }
 
 pub spec fn Footprint.has_all(self, other: Footprint) -> Bool {
@@ -40,14 +40,14 @@ pub spec fn Footprint.is_apart_from(self, other: Footprint) -> Bool {
   }
 }
 
-// Whether the two have the same pages.
+// Whether the two have the same regions.
 pub spec fn Footprint.is_like(self, other: Footprint) -> Bool {
-  @page_bits == other.page_bits and @flags.size == other.flags.size
+  @region_bits == other.region_bits and @flags.size == other.flags.size
 }
 
 pub fn Footprint.new(memory_size: Size) -> Footprint {
-  page_bits = max(max(memory_size - 1, 0).bit_width() - page_count_bits, 0)
-  Footprint { page_bits, flags: List.filled(memory_size.ceil_div(1 << page_bits), 0) }
+  region_bits = max(max(memory_size - 1, 0).bit_width() - region_count_bits, 0)
+  Footprint { region_bits, flags: List.filled(memory_size.ceil_div(1 << region_bits), 0) }
 }
 
 pub inline fn Footprint.add(edit self, access: Access, span: Span) {
@@ -55,18 +55,18 @@ pub inline fn Footprint.add(edit self, access: Access, span: Span) {
   claim @has_all(old self) and @is_like(old self)
 
   if span.start == span.end { return }
-  (first, last) = (span.start >> @page_bits, (span.end - 1) >> @page_bits)
+  (first, last) = (span.start >> @region_bits, (span.end - 1) >> @region_bits)
   @flags[first] |= access.flag
   @flags[last] |= access.flag
-  for page in first + 1..last { @flags[page] |= access.flag }
+  for region in first + 1..last { @flags[region] |= access.flag }
 }
 
 // `other` is of the same memory.
 pub fn Footprint.add_all(edit self, other: Footprint) {
-  require other.page_bits == @page_bits, other.flags.size == @flags.size
+  require other.region_bits == @region_bits, other.flags.size == @flags.size
   claim @has_all(other) and @has_all(old self) and @is_like(old self)
 
-  for page, flags in other.flags { @flags[page] |= flags }
+  for region, flags in other.flags { @flags[region] |= flags }
 }
 
 // Returns true if it might matter whether this access comes before or after those of the jobs.
@@ -74,32 +74,33 @@ pub inline fn Footprint.conflicts(self, access: Access, span: Span) -> Bool {
   claim result or every address in span.start..span.end { not @may_race(access, address) }
 
   if span.start == span.end { return false }
-  (first, last) = (span.start >> @page_bits, (span.end - 1) >> @page_bits)
+  (first, last) = (span.start >> @region_bits, (span.end - 1) >> @region_bits)
   @flags[first..last + 1].any(flags => flags & access.conflicting_flags != 0)
 }
 
-// Returns true if one of the two writes a page that the other reads or writes.
+// Returns true if one of the two writes a region that the other reads or writes.
 pub fn Footprint.conflicts_with(self, other: Footprint) -> Bool {
-  require other.page_bits == @page_bits, other.flags.size == @flags.size
+  require other.region_bits == @region_bits, other.flags.size == @flags.size
   claim result or @is_apart_from(other)
 
-  for page, flags in @flags {
-    if flags_conflict(flags, other.flags[page]) { return true }
+  for region, flags in @flags {
+    if flags_conflict(flags, other.flags[region]) { return true }
   }
 
   false
 }
 
-// Copies the pages that the jobs write from one memory to another.
+// Copies the regions that the jobs write from one memory to another.
 pub fn Footprint.copy_written(self, from: [u8], edit to: [u8]) {
   require from.size == to.size
   claim every address in 0..to.size {
     to[address] == if @has(:writing, address) { from[address] } else { (old to)[address] }
   }
 
-  for page, flags in @flags {
+  for region, flags in @flags {
     if flags & Access.writing.flag != 0 {
-      to.chunk_up_to(page, 1 << @page_bits).copy_from(from.chunk_up_to(page, 1 << @page_bits))
+      to.chunk_up_to(region, 1 << @region_bits)
+        .copy_from(from.chunk_up_to(region, 1 << @region_bits))
     }
   }
 }

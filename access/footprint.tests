@@ -1,4 +1,4 @@
-test "a write conflicts with any access to its page, and a read only with a write" {
+test "a write conflicts with any access to its region, and a read only with a write" {
   (earlier, later) = (each(Access.all), each(Access.all))
   (start, end, is_shared) =
     each((5, 10, false), (5, 11, true), (12, 13, true), (19, 30, true), (20, 30, false))
@@ -8,7 +8,7 @@ test "a write conflicts with any access to its page, and a read only with a writ
   expect footprint.conflicts(later, Span { start, end }) == is_conflict
 }
 
-test "the pages of a large memory reach its last byte" {
+test "the regions of a large memory reach its last byte" {
   size = each(4096, 4097, 1 << 20, (1 << 56) - 1, 1 << 56)
   last_byte = Span { start: size - 1, end: size }
   var footprint = Footprint.new(size)

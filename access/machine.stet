@@ -5,7 +5,7 @@ part proofs/machine
 import parallel
 import ../core/bits
 import ../core/chart { shared_slots }
-import ../core/fetch { Fetch, are_fetches_of, is_fetch_of, reads_in_own_slot, reads_in_run }
+import ../core/fetch { Fetch, are_fetches_of, is_fetch_of, reads_in_own_slot }
 import ../core/plan { Blit, Place, Plan, Sample, Step }
 import ../core/reservations { are_uses_by, use_by }
 import ../core/rules { Run, copied_before, served_before }
@@ -13,7 +13,6 @@ import ../core/schedule { Schedule }
 import ../core/setup { Setup, with_lengths_checked }
 import ../core/slots { Slots }
 import ../core/threads
-import ../core/uses { Use }
 import ./block { Block, Span }
 import ./copier { Copier, Reach }
 import ./footprint { Access, Footprint }
@@ -244,7 +243,8 @@ fn Machine.perform(edit self, devices: Footprint) {
   proof ends_in_step(self)
 }
 
-// If the processor shares no page with the devices, it can run beside them on a copy of the memory.
+// If the processor shares no region with the devices, it can run beside them on a copy of the
+// memory.
 fn Machine.perform_apart(edit self, steps: Footprint) {
   proved require @is_fresh() and @scene.is_apart and identical(steps, @scene.steps)
   claim @has_finished() and identical(@scene, old @scene)

@@ -78,8 +78,8 @@ pub spec fn blit_move(blit: Blit, access: Int) -> Move {
 
 pub spec fn step_move(step: Step, access: Int) -> Move {
   match step {
-    :read(run) => :read(run.address + access)
-    :write(run) => :write(run.address + access, byte_in(run.bytes, access))
+    :read(reading) => :read(reading.address + access)
+    :write(writing) => :write(writing.address + access, byte_in(writing.bytes, access))
     :work(_) | :wait_until(_) | :wait_blit(_) | :flip => :read(-1)
   }
 }

@@ -5,7 +5,7 @@ import ../core/plan { Step }
 import ../core/rules { accesses_of, served_before }
 import ./block { Span }
 import ./footprint { Access }
-import ./moves { Contents, Move, step_moves }
+import ./moves { Contents, step_moves }
 import ./survey { access_of }
 
 // A read of up to this many bytes copies this many, which is quicker than finding out how few.
@@ -90,11 +90,11 @@ internal inline fn Program.run_ahead(
     step = steps[index]
     if access_of(step) is some((access, span)) and must_wait(access, span) { break }
     match step {
-      :read(run) => {
-        read_into(edit stream, filled, memory, run.address, run.size)
-        filled += run.size
+      :read(reading) => {
+        read_into(edit stream, filled, memory, reading.address, reading.size)
+        filled += reading.size
       }
-      :write(run) => write(edit memory, run.address, run.bytes)
+      :write(writing) => write(edit memory, writing.address, writing.bytes)
       :work(_) | :wait_until(_) | :wait_blit(_) | :flip => {}
     }
 
@@ -132,7 +132,7 @@ pub inline fn Program.next_write(self) -> Int? {
   spec move = moves.step_move(@steps[@index], @offset)
   claim result == if move.writes() { some(move.address()) } else { none }
 
-  if @steps[@index] is :write(run) { run.address + @offset } else { none }
+  if @steps[@index] is :write(writing) { writing.address + @offset } else { none }
 }
 
 // Makes the current step's next `count` accesses, with no other unit's in between.
@@ -146,11 +146,12 @@ internal inline fn Program.advance(edit self, edit memory: [u8], count: Size) {
   spec before = Contents { memory, seen: @seen() }
   if count == 0 { return }
   match @steps[@index] {
-    :read(run) => {
-      read_into(edit @stream, @filled, memory, run.address + @offset, count)
+    :read(reading) => {
+      read_into(edit @stream, @filled, memory, reading.address + @offset, count)
       @filled += count
     }
-    :write(run) => write(edit memory, run.address + @offset, run.bytes[@offset..@offset + count])
+    :write(writing) =>
+      write(edit memory, writing.address + @offset, writing.bytes[@offset..@offset + count])
     :work(_) | :wait_until(_) | :wait_blit(_) | :flip =>
       panic("a step that gets a slot uses memory")
   }

@@ -115,7 +115,7 @@ internal fn undisturbed(fetch: Fetch, lines: Size, memory: [u8]) -> List<u8> {
   var bytes = List<u8>()
   bytes.reserve_exact(size)
   while bytes.size < size {
-    span = run_from(fetch, bytes.size, size)
+    span = unbroken_span(fetch, bytes.size, size)
     bytes.extend(memory[span.start..span.end])
   }
 
@@ -316,14 +316,14 @@ inline fn read_into(edit bytes: [u8], fetch: Fetch, memory: [u8], start: Size, e
   while at < end {
     invariant start <= at <= max(start, end) and is_read(old bytes, bytes, fetch, memory, start, at)
 
-    span = run_from(fetch, at, end)
+    span = unbroken_span(fetch, at, end)
     bytes[at..at + span.end - span.start].copy_from(memory[span.start..span.end])
     at += span.end - span.start
   }
 }
 
 // Returns the addresses of a fetch's bytes from `start`, as far as `end` or the next gap.
-inline fn run_from(fetch: Fetch, start: Size, end: Size) -> Span {
+inline fn unbroken_span(fetch: Fetch, start: Size, end: Size) -> Span {
   proved require start < end and fetch.row_size > 0
   claim 0 < result.end - result.start <= end - start
   claim every byte in start..start + result.end - result.start {

@@ -1,6 +1,6 @@
 // Checks a plan's addresses before anything runs, so that a bad one can't leave a run half done,
-// and notes which pages its jobs touch. A job that would reach outside the memory is refused, even
-// if the run would end before it got there.
+// and notes which regions its jobs touch. A job that would reach outside the memory is refused,
+// even if the run would end before it got there.
 import ../core/chart { Unit }
 import ../core/fetch { bytes_asked }
 import ../core/plan { Band, Blit, Job, Place, Plan, Problem, Sample, Step }
@@ -53,8 +53,10 @@ pub spec fn has_blit(footprint: Footprint, blit: Blit) -> Bool {
 
 pub spec fn has_step(footprint: Footprint, step: Step) -> Bool {
   match step {
-    :read(run) => every at in run.address..run.address + run.size { footprint.has(:reading, at) }
-    :write(run) => every at in run.address..run.address + run.bytes.size {
+    :read(reading) => every at in reading.address..reading.address + reading.size {
+      footprint.has(:reading, at)
+    }
+    :write(writing) => every at in writing.address..writing.address + writing.bytes.size {
       footprint.has(:writing, at)
     }
     :work(_) | :wait_until(_) | :wait_blit(_) | :flip => true
@@ -64,10 +66,10 @@ pub spec fn has_step(footprint: Footprint, step: Step) -> Bool {
 // Whether none of a step's accesses races with those in a footprint.
 pub spec fn is_clear_of(footprint: Footprint, step: Step) -> Bool {
   match step {
-    :read(run) => every at in run.address..run.address + run.size {
+    :read(reading) => every at in reading.address..reading.address + reading.size {
       not footprint.may_race(:reading, at)
     }
-    :write(run) => every at in run.address..run.address + run.bytes.size {
+    :write(writing) => every at in writing.address..writing.address + writing.bytes.size {
       not footprint.may_race(:writing, at)
     }
     :work(_) | :wait_until(_) | :wait_blit(_) | :flip => true
@@ -209,8 +211,10 @@ fn of_batch(first: Size, steps: [Step], memory_size: Size) -> Finding {
 
 pub inline fn access_of(step: Step) -> (Access, Span)? {
   match step {
-    :read(run) => (Access.reading, Span { start: run.address, end: run.address + run.size })
-    :write(run) => (Access.writing, Span { start: run.address, end: run.address + run.bytes.size })
+    :read(reading) =>
+      (Access.reading, Span { start: reading.address, end: reading.address + reading.size })
+    :write(writing) =>
+      (Access.writing, Span { start: writing.address, end: writing.address + writing.bytes.size })
     :work(_) | :wait_until(_) | :wait_blit(_) | :flip => none
   }
 }

@@ -1,5 +1,6 @@
-// Times a minute of a game, as TICKET.md describes it. The answers go to standard output, so that
-// two builds can be compared, and the times go to standard error.
+// Times a minute of game.stet's game. It runs each scene in 16 colors, and then prices one in 2 to
+// 256. The answers go to standard output, so that two builds can be compared, and the times go to
+// standard error.
 import arbiter { Outcome, Unit }
 import crc
 import ./game { Scene }

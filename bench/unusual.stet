@@ -145,8 +145,8 @@ fn steps_all_over_the_screen() -> Plan {
   plan = game.plan(:shown, 16, 60)
   field = plan.video[1].address
   processor = plan.processor.map(step => match step {
-    :read(run) => Step.read(Read { ..run, address: field + run.address % 16_000 })
-    :write(run) => Step.write(Write { ..run, address: field + run.address % 16_000 })
+    :read(reading) => Step.read(Read { ..reading, address: field + reading.address % 16_000 })
+    :write(writing) => Step.write(Write { ..writing, address: field + writing.address % 16_000 })
     else => step
   })
 

@@ -14,7 +14,7 @@ import ./uses { Use }
 // These limits keep a table in the cache. Other steps are dealt a mask at a time.
 const most_accesses = 16
 const spacings = 32
-const longest_line = 2048
+const longest_table_line = 2048
 
 // How many slots a table's masks cover.
 const mask_slots = 2 * word_size
@@ -118,7 +118,7 @@ pub fn Hops.new(line_slots: LineSlots, patterns: Size, steps: Size) -> Hops {
     if reserved.line_slots == line_slots { result.are_for(reserved) }
   }
 
-  may_pay = line_slots <= longest_line and steps > misses_worth_a_table(line_slots)
+  may_pay = line_slots <= longest_table_line and steps > misses_worth_a_table(line_slots)
   entries = List.filled(if may_pay { patterns * spacings } else { 0 }, Entry.missed(0))
   Hops { line_slots, entries }
 }

@@ -432,8 +432,8 @@ inline fn Processor.start_next_access(
     invariant @run.served_by(now) == @run.served_by(old now) and @follows(old self)
 
     timing = @steps.read(@finished)
-    if timing is :access(run) {
-      (@left, @pause, @asks_at) = (run.count, run.pause, @finished_at + run.pause)
+    if timing is :access(accesses) {
+      (@left, @pause, @asks_at) = (accesses.count, accesses.pause, @finished_at + accesses.pause)
       @steps.pass(@finished)
       return
     }

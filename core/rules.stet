@@ -183,16 +183,16 @@ pub spec fn after_access(steps: [Step], request: Request, now: Int) -> Request {
 
 pub spec fn accesses_of(step: Step) -> Int {
   match step {
-    :read(run) => run.size
-    :write(run) => run.bytes.size
+    :read(reading) => reading.size
+    :write(writing) => writing.bytes.size
     :work(_) | :wait_until(_) | :wait_blit(_) | :flip => 0
   }
 }
 
 pub spec fn pause_of(step: Step) -> Int {
   match step {
-    :read(run) => run.pause
-    :write(run) => run.pause
+    :read(reading) => reading.pause
+    :write(writing) => writing.pause
     :work(_) | :wait_until(_) | :wait_blit(_) | :flip => 0
   }
 }

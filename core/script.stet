@@ -52,7 +52,8 @@ pub spec fn Excerpt.is_at(self, index: Int) -> Bool {
 
 pub spec fn is_timing(timing: Timing, step: Step) -> Bool {
   match timing {
-    :access(run) => run.count == accesses_of(step) > 0 and run.pause == pause_of(step)
+    :access(accesses) =>
+      accesses.count == accesses_of(step) > 0 and accesses.pause == pause_of(step)
     :work(slots) => step == :work(slots)
       or (slots == 0 and step is :read(_) | :write(_) and accesses_of(step) == 0)
     :wait_until(slot) => step == :wait_until(slot)
@@ -224,8 +225,8 @@ inline fn timing_of(step: Step) -> Timing {
   claim is_timing(result, step)
 
   match step {
-    :read(run) => timing_of_accesses(run.size, run.pause)
-    :write(run) => timing_of_accesses(run.bytes.size, run.pause)
+    :read(reading) => timing_of_accesses(reading.size, reading.pause)
+    :write(writing) => timing_of_accesses(writing.bytes.size, writing.pause)
     :work(slots) => :work(slots)
     :wait_until(slot) => :wait_until(slot)
     :wait_blit(blit) => :wait_blit(blit)
@@ -239,9 +240,9 @@ inline fn timing_of_accesses(count: Size, pause: Size) -> Timing {
 
 inline fn brief_of(timing: Timing) -> Brief? {
   match timing {
-    :access(run) if run.count < long_count => Brief {
-      count: u8(run.count),
-      pause: try u8.of(run.pause),
+    :access(accesses) if accesses.count < long_count => Brief {
+      count: u8(accesses.count),
+      pause: try u8.of(accesses.pause),
     }
     :work(slots) => Brief { count: 0, pause: try u8.of(slots) }
     :access(_) | :wait_until(_) | :wait_blit(_) | :flip => none

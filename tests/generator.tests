@@ -23,9 +23,9 @@ pub fn plan_and_memory(seed: u64) -> (Plan, List<u8>) {
   (plan, g.bytes(g.memory_size))
 }
 
-// Makes a longer plan that's more like a game's. A few modes keep coming back, blits come in runs
-// of one manner, and the processor takes many short steps. Its variables have the top of the memory
-// to themselves, though in some plans a few of its steps, or all of them, stray from there.
+// Makes a longer plan that's more like a game's. A few modes keep coming back, blits come in
+// chains of one manner, and the processor takes many short steps. Its variables have the top of the
+// memory to themselves, though in some plans a few of its steps, or all of them, stray from there.
 pub fn game_and_memory(seed: u64) -> (Plan, List<u8>) {
   var g = Generator { rng: random.new(seed), line_slots: 1, lines: 0, memory_size: 0 }
   g.line_slots = g.pick([1, 5, 24, 64, 100, 150])
@@ -39,7 +39,7 @@ pub fn game_and_memory(seed: u64) -> (Plan, List<u8>) {
     lines: g.lines,
     video: g.recurring_bands(),
     sound: List.filled_by(g.rng.below(4), voice => g.sample(voice)),
-    copier: List.filled_by(g.rng.below(8), _ => g.run_of_blits()).flatten(),
+    copier: List.filled_by(g.rng.below(8), _ => g.chain_of_blits()).flatten(),
     processor: List.filled_by(g.pick([300, 1500]), _ => {
       strays = g.rng.below(100) < strays_in_100
       g.short_step(if strays { 0 } else { g.memory_size + variables / 2 }, variables / 2, pause)
@@ -183,8 +183,8 @@ pub fn slowed(plan: Plan, times: Size) -> Plan {
       not_before: blit.not_before * times,
     }),
     processor: plan.processor.map(step => match step {
-      :read(run) => Step.read(Read { ..run, pause: run.pause * times })
-      :write(run) => :write(Write { ..run, pause: run.pause * times })
+      :read(reading) => Step.read(Read { ..reading, pause: reading.pause * times })
+      :write(writing) => :write(Write { ..writing, pause: writing.pause * times })
       :work(slots) => :work(slots * times)
       :wait_until(slot) => :wait_until(slot * times)
       :wait_blit(_) | :flip => step
@@ -322,7 +322,7 @@ fn Generator.recurring_bands(edit self) -> List<Band> {
   bands
 }
 
-fn Generator.run_of_blits(edit self) -> List<Blit> {
+fn Generator.chain_of_blits(edit self) -> List<Blit> {
   first = @blit()
   [first]
     + List.filled_by(@rng.below(6), _ => Blit { ..@blit(), manner: first.manner, not_before: 0 })

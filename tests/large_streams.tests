@@ -1,5 +1,5 @@
 // `run` refuses a plan whose jobs ask to fetch more than 2^32 bytes.
-import arbiter { Band, Blit, Job, Place, Plan, Problem, Read, Sample, Slots, Step }
+import arbiter { Band, Blit, Job, Place, Plan, Problem, Read, Sample, Slots }
 import ./generator
 import ./helpers { band, cost_of, expect_agreement, reads, refusal }
 import ./model

@@ -85,22 +85,22 @@ proof fn moved_by_accesses(blit: Blit, memory: [u8], start: Int, end: Int) {
 }
 
 // The memory after `size` bytes in a row are filled, or are copied one at a time.
-spec fn after_run(memory: [u8], fill: u8?, from: Int, to: Int, size: Int) -> [u8] {
+spec fn after_row(memory: [u8], fill: u8?, from: Int, to: Int, size: Int) -> [u8] {
   claim result.size == memory.size
 
   if size <= 0 { return memory }
-  earlier = after_run(memory, fill, from, to, size - 1)
+  earlier = after_row(memory, fill, from, to, size - 1)
   put(earlier, to + size - 1, fill else byte_in(earlier, from + size - 1))
 }
 
-// Evenly spaced runs of bytes.
+// Evenly spaced rows of bytes.
 spec data Sweep { fill: u8?, from: Int, from_stride: Int, to: Int, to_stride: Int, size: Int }
 
 spec fn Sweep.after(self, memory: [u8], rows: Int) -> [u8] {
   claim result.size == memory.size
 
   if rows <= 0 { return memory }
-  after_run(
+  after_row(
     @after(memory, rows - 1),
     @fill,
     @from + (rows - 1) * @from_stride,
@@ -128,10 +128,10 @@ spec fn sweep_of(blit: Blit, row: Int, column: Int, size: Int) -> Sweep {
   }
 }
 
-// A run that never reads what it has written can be moved all at once.
-proof fn run_at_once(memory: [u8], fill: u8?, from: Int, to: Int, size: Int) {
+// A row that never reads what it has written can be moved all at once.
+proof fn row_at_once(memory: [u8], fill: u8?, from: Int, to: Int, size: Int) {
   require size >= 0, fill is not none or not (from < to < from + size)
-  claim every address, byte in after_run(memory, fill, from, to, size) {
+  claim every address, byte in after_row(memory, fill, from, to, size) {
     byte
       == if to <= address < to + size {
         fill else byte_in(memory, address - to + from)
@@ -140,21 +140,21 @@ proof fn run_at_once(memory: [u8], fill: u8?, from: Int, to: Int, size: Int) {
       }
   }
 
-  if size > 0 { run_at_once(memory, fill, from, to, size - 1) }
+  if size > 0 { row_at_once(memory, fill, from, to, size - 1) }
 }
 
-proof fn rows_are_one_run(sweep: Sweep, memory: [u8], rows: Int) {
+proof fn rows_join_up(sweep: Sweep, memory: [u8], rows: Int) {
   require sweep.fill is not none,
     sweep.to_stride == sweep.size >= 0,
     sweep.from == 0,
     sweep.from_stride == 0,
     rows >= 0
-  claim sweep.after(memory, rows) == after_run(memory, sweep.fill, 0, sweep.to, rows * sweep.size)
+  claim sweep.after(memory, rows) == after_row(memory, sweep.fill, 0, sweep.to, rows * sweep.size)
 
   if rows > 0 {
-    rows_are_one_run(sweep, memory, rows - 1)
+    rows_join_up(sweep, memory, rows - 1)
     earlier = (rows - 1) * sweep.size
-    run_at_once(memory, sweep.fill, 0, sweep.to, earlier)
+    row_at_once(memory, sweep.fill, 0, sweep.to, earlier)
   }
 }
 
@@ -163,7 +163,7 @@ proof fn row_is_moved(blit: Blit, memory: [u8], row: Int, column: Int, size: Int
   decreases size
 
   spec (sweep, start) = (sweep_of(blit, row, column, size), row * blit.width + column)
-  claim after_run(memory, sweep.fill, sweep.from, sweep.to, size)
+  claim after_row(memory, sweep.fill, sweep.from, sweep.to, size)
     == moved(blit, memory, start, start + size)
 
   if size > 0 { row_is_moved(blit, memory, row, column, size - 1) }

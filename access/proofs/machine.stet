@@ -786,7 +786,7 @@ proof fn seen_is_kept(contents: Contents, all: [Move], end: Int) {
   if end > 0 { seen_is_kept(contents, all, end - 1) }
 }
 
-// The pages that the processor writes come from its copy of the memory, and the rest from the
+// The regions that the processor writes come from its copy of the memory, and the rest from the
 // other.
 proof fn halves_join(machine: Machine, alone: Contents, memory: [u8]) {
   spec (scene, end) = (machine.scene, machine.scene.end())

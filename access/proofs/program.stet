@@ -12,8 +12,8 @@ proof fn step_at_once(before: Contents, steps: [Step], index: Int, offset: Int, 
     0 <= offset,
     0 <= count,
     offset + count <= accesses_of(steps[index])
-  require if steps[index] is :read(run) {
-    count == 0 or run.address + offset + count <= before.memory.size
+  require if steps[index] is :read(reading) {
+    count == 0 or reading.address + offset + count <= before.memory.size
   }
 
   decreases count
@@ -24,15 +24,15 @@ proof fn step_at_once(before: Contents, steps: [Step], index: Int, offset: Int, 
     after == before
   } else {
     after.held == before.held and match steps[index] {
-      :read(run) => after.memory == before.memory
+      :read(reading) => after.memory == before.memory
         and after.seen
-          == before.seen + before.memory[run.address + offset..run.address + offset + count]
-      :write(run) => after.seen == before.seen
+          == before.seen + before.memory[reading.address + offset..reading.address + offset + count]
+      :write(writing) => after.seen == before.seen
         and is_written(
           before.memory,
           after.memory,
-          run.address + offset,
-          run.bytes[offset..offset + count],
+          writing.address + offset,
+          writing.bytes[offset..offset + count],
         )
       :work(_) | :wait_until(_) | :wait_blit(_) | :flip => false
     }
