@@ -16,7 +16,6 @@
 13. A cost never shows 0 late or a speed of 100% if a flip missed a due time within the run.
 
 ## Other rules
-- Every slot that the processor wants and doesn't get is a wait, whoever has that slot.
 - The processor's waits carry over from one blit to the next, and the manner of the blit that wants the slot decides.
 - The copier can lose the memory between reading a byte and writing it. It then writes the byte that it read.
 - With `:polite(0)` the processor always wins, so one that never pauses starves the copier.

@@ -1,7 +1,59 @@
 # arbiter
-In a cheap console, video, sound, a block copier and the processor all take turns at one memory. Give this package your screen modes and jobs, and it deals out every access slot and makes the reads and writes in that order. You get back the memory, the bytes that each unit fetched and a chart of the slots, and can see what each extra color costs the game.
+In a cheap console, video, sound, a block copier and the processor all take turns at one memory. Each turn is a *slot*, in which one byte is read or written. More colors take more slots for video, and leave fewer for the game. This Stet package shows a machine's designer what each extra color costs, exactly to the slot.
 
-Add it with `stet add PATH/TO/THIS/FOLDER console/arbiter`.
+You describe the screen modes and each unit's jobs in a `Plan`. The package can price that plan in several numbers of colors. It can also run the plan on a memory, and show who had each slot and which bytes they saw. Who gets each slot and what each read sees are proved, while the prices are only tested. [What's proved](#whats-proved) has the details.
+
+## Pricing colors
+Your program's folder needs a file named package.stet, which may have just the line `stet 2`. In that folder, add this package with `stet add PATH/TO/THIS/FOLDER console/arbiter`. Then save this as main.stet, and run it with `stet run main.stet`. It gives `color_costs` the numbers of colors to try, and a function that makes the plan for each.
+
+```stet
+import console/arbiter { Band, Colors, Mode, Plan, Read }
+
+// Video shows 100 lines of 64 pixels, while the processor reads 3,000 bytes.
+fn frame(colors: Colors) -> Plan {
+  mode = Mode { colors, width: 64 }
+  Plan {
+    line_slots: 80,
+    lines: 100,
+    video: [Band { first_line: 0, lines: 100, slots: mode.slots(), address: 0 }],
+    processor: [:read(Read { address: 0x2000, size: 3000 })],
+  }
+}
+
+fn main() {
+  costs = arbiter.color_costs([2, 4, 16, 256], frame)
+  Console.print(arbiter.cost_table(costs).trim_end())
+}
+```
+It prints a row for each number of colors. In 256 colors, the processor can't finish its work.
+```
+colors  video slots  slots left  waits   done at  delay
+     2          800        7200    335      3335      -
+     4         1600        6400    752      3752   +417
+    16         3200        4800   2008      5008  +1256
+   256         6400        1600   6400  too late      -
+```
+
+| Column | Field of `Cost` | What it means |
+|-|-|-|
+| colors | `colors` | The number of colors that the row's plan was made for. |
+| video slots | `video_slots` | The slots that video takes in the whole run. |
+| slots left | `slots_left` | The slots that video and sound leave for the copier and the processor, whether or not those use them. |
+| waits | `processor_waits` | The slots that the processor wanted and didn't get, whoever had them. |
+| done at | `done_at` | How many slots had passed when the copier and the processor had both finished all their jobs. It's `too late`, or none in a `Cost`, if the run ended first. |
+| delay | | How many slots later the row is done than the row above, which is negative if it's sooner. It's `-` in the first row, or if either row is too late. |
+
+A game can also `:flip` to a new picture when a frame ends. If a flip was due within the run, the table has four more columns, as [the demo's](#a-larger-example) does. [Waiting and flipping](#waiting-and-flipping) has their finer points.
+
+| Column | Field of `Cost` | What it means |
+|-|-|-|
+| pictures | `pictures` | The flips that were done within the run. |
+| late | `late` | The flips that missed their time. Each is due one frame after the one before it, and if it's late, the old picture stays up for at least another frame. |
+| least slack | `least_slack` | The fewest slots that any flip had to spare, which is negative if one was late. It's `-` if no flip was due, or if it can't be known. |
+| speed | `speed` | The new pictures in 100 frames, so at 50% the game runs half as fast as it should. It's `-` if no flip was due. |
+
+## Running a plan
+`run` takes a plan and a memory, and makes every read and write in its slot. Here the mode changes after the first line, while the copier fills the screen.
 
 ```stet
 import console/arbiter { Band, Blit, Mode, Place, Plan, Read, Sample, Slots }
@@ -33,7 +85,8 @@ SpccVcVpVcVcVpVcVcVpcccc
 [7, 7, 7, 7, 7, 0, 0, 0]
 ```
 
-demo/main.stet prices a frame of a game in 2 to 256 colors. Build it with `stet build demo/main.stet -o tmp/demo`, and run `tmp/demo`.
+## A larger example
+demo/main.stet prices a frame of a game in 2 to 256 colors. In this package's folder, build it with `stet build demo/main.stet -o tmp/demo`, and run `tmp/demo`.
 ```
 colors  video slots  slots left  waits   done at   delay
      2         4416       54796   2332     18333       -
@@ -58,10 +111,10 @@ colors  video slots  slots left  waits  done at    delay  pictures  late  least 
    128       219648      254048  25356   477888  +238944         4     4        -3957    50%
    256       250368      223328  79104   477888        0         4     4       -13233    50%
 ```
-A picture is due one frame after the one before it, and its *slack* is the slots that it had to spare. If that's negative it's *late*, and the old picture stays up for at least another frame. *Speed* is the new pictures in 100 frames. By the first table, 128 colors fit a frame of 59,736 slots with 2,269 to spare. With its real waits the game is 3,957 slots late, and runs at half speed.
+By the first table, 128 colors fit a frame of 59,736 slots with 2,269 to spare. With its real waits the game is 3,957 slots late, and runs at half speed.
 
 ## Plans
-A run is any number of lines, so it can span many frames. A slot moves one byte. Times are counted in slots from the start of the run.
+A plan describes a *run* of `lines` lines, each of which has `line_slots` slots. A run can span many frames, and times are counted in slots from its start. The plan has a list of jobs for each unit.
 
 | List | Item | What it does |
 |-|-|-|
@@ -70,7 +123,7 @@ A run is any number of lines, so it can span many frames. A slot moves one byte.
 | `copier` | `Blit` | Copies or fills a block, in order. A copied byte takes two slots, and a filled one takes one. It may wait for the slot `not_before`, and for the step `after_step`. |
 | `processor` | `Step` | Does a `:read`, `:write`, `:work`, `:wait_until`, `:wait_blit` or `:flip`, in order, and stalls until it gets each slot. |
 
-Video and sound come first. A `:greedy` blit takes all the other slots, and a `:polite(n)` one yields once the processor has waited for n. core/plan.stet describes every field, and NOTES.md has the finer rules.
+Video and sound come first. A `:greedy` blit takes all the other slots, and a `:polite(n)` one yields once the processor has waited for n. core/plan.stet describes every field, and NOTES.md has the finer rules, such as which of several faults a plan is refused for.
 
 To hold a note, give a sample `loops: true`: after its last byte it goes back to its first in its very next slot, and it plays until the run ends. Its stream lists every pass, each read afresh from the memory, so a game can change a waveform while it plays.
 
@@ -145,6 +198,7 @@ It's also proved that `deal` and `run` never accept a line of more than 65,536 s
 - A program's own claims can rely on these, and its first `stet prove` then takes about half a minute. A program with no claims proves nothing.
 
 ### What's only tested
+The tests check these things, and no proof does.
 - That a valid plan is accepted, and runs to its end without a panic. Each shortcut that dealing takes is tested at its edges.
 - That skipping is quick. Random plans are given stretches of 2^47 lines that are idle, as in a rest for a blit or a frame, or that the copier or video has all of. So are plans of tens of thousands of steps, under a limit on time and memory.
 - That bands and samples that have ended don't slow later writes.
@@ -154,4 +208,4 @@ It's also proved that `deal` and `run` never accept a line of more than 65,536 s
 - The exact `blits_done`, `steps_done`, `processor_waits` and `slack`.
 - `Mode.slots`, `color_costs`, `cost_table`, and the chart's `total`, `line_text` and `next_busy`.
 
-The tests compare every output with a plain model that steps through each slot, on random plans with and without waits, flips and loops, on extreme numbers, on races over a single byte, on whole frames and on games that are long enough to be dealt in pieces. test/minute.sh checks the whole minute on real threads. test/import.sh and slow/import-claims.sh use the package from another program.
+The tests compare every output with a plain model that steps through each slot, on random plans with and without waits, flips and loops, on extreme numbers, on races over a single byte, on whole frames and on games that are long enough to be dealt in pieces. test/minute.sh checks the whole minute on real threads. test/import.sh runs the two examples above, and slow/import-claims.sh proves a program whose own claims rely on the package.
