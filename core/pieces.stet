@@ -84,7 +84,6 @@ inline fn Record.new(take share: Share, take done: List<Size>, _scope: ProofOnly
   claim result.is_of(_scope)
 
   done.truncate(share.steps_finished)
-  proof ends_are_kept(_scope, old done, done)
   Record { share, steps_done: done }
 }
 

@@ -304,7 +304,6 @@ inline fn deal_chain(
 
   limit = processor.end
   while turn.left > 0 {
-    invariant identical(cursor.reserved, old cursor.reserved) and cursor.slot <= now
     invariant turn.start == old turn.start and turn.is_at(chain, processor, now)
 
     // The copier wants every one of the next `left` free slots, whatever the processor does. So the

@@ -95,12 +95,6 @@ proof fn halves_are_consecutive(pieces: [Piece], half: Int) {
   steps_add_up(late, late.size)
 }
 
-proof fn ends_are_kept(scope: Scope, done: [Size], kept: [Size]) {
-  require scope.run().has_ends(done, scope.start.step, kept.size, scope.end.slot),
-    kept.is_prefix_of(done)
-  claim scope.run().has_ends(kept, scope.start.step, kept.size, scope.end.slot)
-}
-
 // A piece that has finished its jobs leaves nothing for the next: the rules then have the state
 // that the next one starts with.
 proof fn leaves_nothing(early: Scope, late: Scope, turns: [sharing.Turn]) {

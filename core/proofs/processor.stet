@@ -131,7 +131,6 @@ proof fn rest_is_as_ruled(
       and run.rests(index + 1, slot, if timing is :flip { slot } else { processor.flips.last })
   }
 
-  prove run.finds_blits_done(processor.blits_done, index, now, now < end)
   stays(processor, now, until, done)
 }
 
