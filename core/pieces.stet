@@ -130,7 +130,15 @@ fn record_in_pieces(reserved: Reservations, pieces: [Piece]) -> Record? {
 
   proof pieces_are_within(pieces)
   var done = List<Size>.filled(count_steps(pieces), 0)
-  var dealers = pieces.map(piece => Dealer.new(reserved, piece, keeps_record: true))
+
+  // With a `map` here, a program that imports the package couldn't prove the claim.
+  var dealers = List<Dealer>()
+  for index, piece in pieces {
+    invariant dealers.size == index and are_dealing_first(dealers, pieces, done)
+
+    dealers.push(Dealer.new(reserved, piece, keeps_record: true))
+  }
+
   if not deal_in_rounds(edit dealers, pieces, edit done) { return none }
   share = join(dealers, pieces, done)
   Record.new(share, done, proof_only(joint_scope(pieces)))
