@@ -133,9 +133,7 @@ fn record_in_pieces(reserved: Reservations, pieces: [Piece]) -> Record? {
 
   // With a `map` here, a program that imports the package couldn't prove the claim.
   var dealers = List<Dealer>()
-  for index, piece in pieces {
-    invariant dealers.size == index and are_dealing_first(dealers, pieces, done)
-
+  for piece in pieces {
     dealers.push(Dealer.new(reserved, piece, keeps_record: true))
   }
 

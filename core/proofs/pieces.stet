@@ -41,19 +41,13 @@ spec fn steps_in(pieces: [Piece]) -> Int {
 spec fn are_dealing(dealers: [Dealer], pieces: [Piece], done: [Size]) -> Bool {
   dealers.size == pieces.size > 0
     and done.size == steps_in(pieces)
-    and are_dealing_first(dealers, pieces, done)
-}
-
-// The same, for as many of the pieces as there are dealers.
-spec fn are_dealing_first(dealers: [Dealer], pieces: [Piece], done: [Size]) -> Bool {
-  every index, piece in pieces {
-    first = pieces[0].scope.start.step
-    (start, end) = (piece.scope.start.step - first, piece.scope.end.step - first)
-    0 <= start <= end <= done.size
-      and if index < dealers.size {
-        dealers[index].keeps_record() and dealers[index].is_of(piece, done[start..end])
-      }
-  }
+    and every index, piece in pieces {
+      first = pieces[0].scope.start.step
+      (start, end) = (piece.scope.start.step - first, piece.scope.end.step - first)
+      0 <= start <= end <= done.size
+        and dealers[index].keeps_record()
+        and dealers[index].is_of(piece, done[start..end])
+    }
 }
 
 // Whether these are the pieces of a whole run that come before a cut.
