@@ -195,7 +195,7 @@ It's also proved that `deal` and `run` never accept a line of more than 65,536 s
 - They assume that several threads give the same answer as one.
 - They can't show that core/rules.stet and access/moves.stet say what SPEC.md means. The tests' model is a second reading of it.
 - The check of a block's addresses is proved to pass exactly when all of its rows are in the memory. That each job gets this check is only tested.
-- A program's own claims can rely on these, and its first `stet prove` then takes about half a minute. A program with no claims proves nothing.
+- A program's own claims can rely on these, and its first `stet prove` then takes about a minute. A program with no claims proves nothing.
 
 ### What's only tested
 The tests check these things, and no proof does.
